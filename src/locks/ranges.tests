@@ -1,4 +1,4 @@
-fn bytes(first: Offset, last: Offset) -> Range { Range { first, last } }
+import ./samples { bytes }
 
 test "a length counts forward, backward or to the end of the file" {
   expect from_length(10, 5) == bytes(10, 14)
