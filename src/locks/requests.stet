@@ -23,6 +23,7 @@ pub data Request {
   outcome: Outcome,
   start_line: Int,
   end_line: Int,
+  duration: Duration? = none,  // A trace has this only if it timed its calls.
 }
 
 // What a process still holds of the range that one request was granted.

@@ -1,0 +1,135 @@
+// Who stood in whose way on one file.
+//
+// A call takes effect at some moment between the line where it starts and the line where it
+// returns, and other processes' lines can come between those. So a waiter often returns before the
+// unlock that freed it does. The table changes when a call returns, and the calls that are under
+// way are kept beside it.
+pub module
+
+import ./lock_table { LockTable }
+import ./ranges { Range, whole_file }
+import ./requests { Conflict, Lock, Pid, Request, stands_in_way }
+
+// A call that takes this long has waited, even if the trace doesn't show what for.
+const long_wait = 1s
+
+// An unlock, a close, an exec or an exit, with the line where it starts.
+pub data Release { pid: Pid, range: Range, line: Int }
+
+// It isn't certain if the lock was being taken or released at the same time as the request ran.
+pub data Blocker { conflict: Conflict, is_certain: Bool }
+
+// There are no blockers if the holder isn't in the trace.
+pub type Explanation { pub readonly request: Request, pub readonly blockers: List<Blocker> }
+  claim every blocker in @blockers {
+    blocker.conflict.wanted == @request.range and stands_in_way(blocker.conflict.lock, @request)
+  }
+
+pub type Contention {
+  pub readonly table: LockTable = LockTable(),
+  attempts: List<Explanation> = [],  // The requests under way, with what each has met so far.
+  releases: List<Release> = [],      // The releases under way.
+}
+
+pub fn Contention.new() -> Contention { Contention {} }
+
+pub fn Contention.begin_release(edit self, release: Release) { @releases.push(release) }
+
+pub fn Contention.finish_release(edit self, release: Release) {
+  @releases.retain(other => other != release)
+  @table.unlock(release.pid, release.range)
+}
+
+// Drops all that a process holds, as it has ended.
+pub fn Contention.forget(edit self, pid: Pid) {
+  @releases.retain(release => release.pid != pid)
+  @table.unlock(pid, whole_file)
+}
+
+pub fn Contention.begin_request(edit self, request: Request) {
+  blockers = @table.conflicts(request)
+    .map(conflict => Blocker { conflict, is_certain: not @is_being_released(conflict) })
+  @attempts.push(Explanation { request, blockers })
+}
+
+// Returns the locks that a request was granted in spite of, though nothing was releasing them.
+// The trace must have left something out. Ask before the request is finished.
+pub fn Contention.contradictions(self, request: Request) -> List<Conflict> {
+  if request.outcome is :granted { @firm_conflicts(request) } else { [] }
+}
+
+// Returns none if the request was granted with no sign of a wait.
+pub fn Contention.finish_request(edit self, request: Request) -> Explanation? {
+  claim if request.outcome is not :granted { result is not none and @table == old @table }
+  claim if result is some(explanation) { explanation.request == request }
+
+  at = @attempts.find_where(attempt => attempt.request == request)
+    else panic("a request begins before it's finished")
+  attempt = @attempts.remove(at)
+  lock = request.lock() else return @explain_failure(attempt)
+
+  @table.settle(request)
+  for edit other in @attempts { other.meet(lock, is_certain: true) }
+
+  was_slow = request.duration is some(duration) and duration >= long_wait
+  if request.can_wait and (was_slow or not attempt.blockers.is_empty()) { attempt } else { none }
+}
+
+fn Explanation.meet(edit self, lock: Lock, is_certain: Bool) {
+  if @request.conflict_with(lock) is some(conflict) {
+    @blockers.push(Blocker { conflict, is_certain })
+  }
+}
+
+fn Contention.explain_failure(self, attempt: Explanation) -> Explanation {
+  claim result.request == attempt.request
+
+  var explanation = if attempt.request.can_wait { attempt } else { @at_one_moment(attempt) }
+  if explanation.blockers.any(blocker => blocker.is_certain) { return explanation }
+
+  // The kernel may have granted a request that hasn't returned yet, unless that's still blocked.
+  for other in @attempts {
+    if other.request.lock() is some(lock) and @firm_conflicts(other.request).is_empty() {
+      explanation.meet(lock, is_certain: false)
+    }
+  }
+
+  explanation
+}
+
+// A request that doesn't wait is decided at one moment, and the trace doesn't say which. So only
+// a lock that was held throughout the call is sure to have been in its way.
+fn Contention.at_one_moment(self, attempt: Explanation) -> Explanation {
+  claim result.request == attempt.request
+
+  request = attempt.request
+  held_throughout =
+    @firm_conflicts(request).filter(conflict => conflict.lock.request.end_line < request.start_line)
+  blockers = if held_throughout.is_empty() {
+    attempt.blockers.map(blocker => Blocker { conflict: blocker.conflict, is_certain: false })
+  } else {
+    held_throughout.map(conflict => Blocker { conflict, is_certain: true })
+  }
+
+  Explanation { request, blockers }
+}
+
+fn Contention.firm_conflicts(self, request: Request) -> List<Conflict> {
+  @table.conflicts(request).filter(conflict => not @is_being_released(conflict))
+}
+
+fn Contention.is_being_released(self, conflict: Conflict) -> Bool {
+  held = conflict.lock.request
+  is_being_downgraded = held.mode is :write and @attempts.any(attempt => {
+    request = attempt.request
+    request.pid == held.pid
+      and request.mode is :read
+      and request.outcome is :granted
+      and request.range.overlaps(conflict.overlap)
+  })
+
+  is_being_downgraded
+    or @releases.any(
+      release => release.pid == held.pid and release.range.overlaps(conflict.overlap)
+    )
+}

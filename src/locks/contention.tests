@@ -1,0 +1,100 @@
+import ./requests { Mode, Outcome }
+import ./samples { asks, bytes }
+
+// Returns a request that may wait, for the first ten bytes.
+fn waits(pid: Pid, mode: Mode, start_line: Int, end_line: Int, outcome: Outcome) -> Request {
+  Request { ..asks(pid, mode, bytes(0, 9), start_line, outcome), can_wait: true, end_line }
+}
+
+fn Contention.run(edit self, request: Request) -> Explanation? {
+  @begin_request(request)
+  @finish_request(request)
+}
+
+// Lists the processes that are blamed, with a question mark after each that isn't certain.
+fn blamed(found: Explanation?) -> Text {
+  explanation = found else return "no wait"
+  explanation.blockers
+    .map(
+      blocker => "{blocker.conflict.lock.request.pid}{if blocker.is_certain { "" } else { "?" }}"
+    )
+    .join(" ")
+}
+
+// Returns a file on which process 1 has a write lock on the first ten bytes.
+fn locked_file() -> Contention {
+  var file = Contention()
+  expect file.run(asks(1, :write, bytes(0, 9), 1)) is none
+  file
+}
+
+test "a refusal names each holder in its way" {
+  var file = locked_file()
+  _ = file.run(asks(2, :read, bytes(10, 19), 2))
+  expect blamed(file.run(asks(3, :write, whole_file, 3, :refused))) == "1 2"
+  expect blamed(file.run(asks(3, :read, whole_file, 4, :refused))) == "1"
+  expect blamed(file.run(asks(3, :read, bytes(50, 59), 5, :refused))) == ""
+}
+
+test "a wait also names those who got in ahead of it" {
+  var file = locked_file()
+  waiter = waits(2, :write, 2, 6, :granted)
+  file.begin_request(waiter)
+  file.forget(1)
+  _ = file.run(asks(3, :read, bytes(5, 5), 4))
+  file.forget(3)
+  expect blamed(file.finish_request(waiter)) == "1 3"
+}
+
+test "a waiter can return before the unlock that freed it" {
+  var file = locked_file()
+  waiter = waits(2, :write, 2, 4, :granted)
+  unlock = Release { pid: 1, range: whole_file, line: 3 }
+  file.begin_request(waiter)
+  expect file.contradictions(waiter).size == 1
+
+  file.begin_release(unlock)
+  expect file.contradictions(waiter).is_empty()
+  expect blamed(file.finish_request(waiter)) == "1"
+
+  file.finish_release(unlock)
+  expect file.table.locks.map(lock => lock.request) == [waiter]
+}
+
+test "a reader can return before the downgrade that freed it" {
+  var file = locked_file()
+  file.begin_request(asks(1, :read, bytes(0, 9), 2))
+  expect file.contradictions(waits(2, :read, 3, 3, :granted)).is_empty()
+}
+
+test "a refusal during a handover may be the fault of either side" {
+  var file = locked_file()
+  file.begin_request(waits(2, :write, 2, 9, :granted))
+  file.begin_request(waits(3, :write, 3, 9, :interrupted))
+  expect blamed(file.run(asks(4, :write, whole_file, 4, :refused))) == "1"
+
+  file.begin_release(Release { pid: 1, range: whole_file, line: 5 })
+  expect blamed(file.run(asks(4, :write, whole_file, 6, :refused))) == "1? 2?"
+}
+
+test "a lock that's taken while a refusal runs may have come too late to cause it" {
+  var file = Contention()
+  refusal = Request { ..asks(2, :write, whole_file, 1, :refused), end_line: 3 }
+  file.begin_request(refusal)
+  _ = file.run(asks(1, :write, bytes(0, 9), 2))
+  expect blamed(file.finish_request(refusal)) == "1?"
+}
+
+test "an interrupted wait is explained, and blocks nobody afterward" {
+  var file = locked_file()
+  expect blamed(file.run(waits(2, :write, 2, 2, :interrupted))) == "1"
+  file.forget(1)
+  expect blamed(file.run(waits(3, :write, 4, 4, :granted))) == "no wait"
+}
+
+test "a slow call has waited, even with no holder in sight" {
+  var file = Contention()
+  request = waits(1, :write, 1, 1, :granted)
+  expect file.run(Request { ..request, duration: 999ms }) is none
+  expect blamed(file.run(Request { ..request, duration: 1s })) == ""
+}
