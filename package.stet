@@ -6,3 +6,6 @@ limits src/main.stet
 
 // The lock table model, which knows nothing of traces or reports.
 folder src/locks restricted
+
+// Trace parsing, which turns the lines that strace writes into events.
+folder src/strace restricted
