@@ -1,0 +1,65 @@
+// What each call did.
+import ./events { Action, OpenCall, Problem }
+import ./harmless
+import ./lines
+import ./lock_calls
+import ./names
+import ./syntax { Call }
+
+// Returns none if the call changed nothing that matters to locks.
+internal fn decode(text: Str) -> Action? {
+  name = lines.call_name(text) else fail Problem.not_a_trace_line
+  if harmless.has_call(name) { return none }
+
+  call = syntax.parse_call(text) else fail Problem.unreadable_arguments(name)
+  match name {
+    "fcntl" | "fcntl64" => decode_fcntl(call)
+    "flock" => fail Problem.other_kind_of_lock(name)
+
+    // Any other error is reported after the descriptor has been closed.
+    "close" => if call.result is :error("EBADF") { none } else { :close(descriptor(call, 0)) }
+    "open" | "creat" => decode_open(call, 0)
+    "openat" | "openat2" => decode_open(call, 1)
+    else => fail Problem.unknown_call(name)
+  }
+}
+
+fn decode_fcntl(call: Call) -> Action? {
+  command = argument(call, 1)
+  match command {
+    "F_SETLK" | "F_SETLK64" => lock_calls.decode(call, can_wait: false) else fail unreadable(call)
+    "F_SETLKW" | "F_SETLKW64" => lock_calls.decode(call, can_wait: true) else fail unreadable(call)
+    "F_OFD_SETLK" | "F_OFD_SETLKW" | "F_SETLEASE" => fail Problem.other_kind_of_lock(command)
+    else => if harmless.has_command(command) { none } else { fail Problem.unknown_command(command) }
+  }
+}
+
+fn decode_open(call: Call, name_at: Int) -> Action? {
+  opened = try new_descriptor(call)
+  :open(OpenCall { name: file_name(call, name_at), opened })
+}
+
+fn unreadable(call: Call) -> Problem { :unreadable_arguments(call.name) }
+
+// Returns the text of the result, or none if the call failed.
+fn success(call: Call) -> Str? {
+  match call.result {
+    :value(_, text) => text
+    :error(_) => none
+    :killed | :missing => fail Problem.no_result(call.name)
+  }
+}
+
+fn new_descriptor(call: Call) -> names.Descriptor? {
+  names.parse_descriptor(try success(call)) else fail unreadable(call)
+}
+
+fn argument(call: Call, at: Int) -> Str { call.arguments.get(at) else fail unreadable(call) }
+
+fn descriptor(call: Call, at: Int) -> names.Descriptor {
+  names.parse_descriptor(argument(call, at)) else fail unreadable(call)
+}
+
+fn file_name(call: Call, at: Int) -> Text {
+  names.parse_quoted(argument(call, at)) else fail unreadable(call)
+}

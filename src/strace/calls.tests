@@ -1,0 +1,60 @@
+import locks/requests { Outcome }
+import ./events { LockCall, Span }
+import ./names { Descriptor }
+
+fn lock_call(command: Str, kind: Str, returned: Str, origin: Str = "SEEK_SET") -> Text {
+  "fcntl(3, {command}, \{l_type={kind}, l_whence={origin}, l_start=10, l_len=-5}) = {returned}"
+}
+
+fn outcome_for(returned: Str) -> Outcome? {
+  some(:lock(call)) = decode(lock_call("F_SETLKW", "F_WRLCK", returned)) else return none
+  call.outcome
+}
+
+const span: Span = Span { descriptor: Descriptor { number: 3 }, start: 10, length: -5 }
+
+test "a lock and an unlock" {
+  expect decode(lock_call("F_SETLK", "F_RDLCK", "0"))
+    == :lock(LockCall { span, mode: :read, can_wait: false, outcome: :granted, duration: none })
+  expect decode(lock_call("F_SETLKW", "F_UNLCK", "0")) == :unlock(span)
+  expect decode(`fcntl64(3, F_SETLK64, {type=F_UNLCK, whence=SEEK_SET, start=10, len=-5}) = 0`)
+    == :unlock(span)
+}
+
+test "each way that a request can end" {
+  expect outcome_for("0") == :granted
+  expect outcome_for(each("-1 EAGAIN (Try again)", "-1 EACCES (Permission denied)")) == :refused
+  expect outcome_for("-1 EDEADLK (Resource deadlock avoided)") == :deadlock
+  expect outcome_for(each("-1 EINTR (Interrupted)", "? ERESTARTSYS (x)", "? ERESTARTNOINTR (x)"))
+    == :interrupted
+  expect outcome_for("?") == :killed
+  expect decode("fcntl(3, F_SETLK, NULL) = -1 EFAULT (Bad address)") == :failed_lock("EFAULT")
+}
+
+test "opens and closes" {
+  expect decode(`openat(AT_FDCWD, "a", O_RDWR) = 3</d/a>`) is some(:open(call))
+    and call.opened.name == "/d/a"
+  expect decode(each("close(3) = 0", "close(3) = -1 EINTR (x)")) == :close(Descriptor { number: 3 })
+}
+
+test "a call that changes nothing has no action" {
+  text = each(
+    `write(1, "fcntl(", 6) = 6`,
+    `open("a", O_RDWR) = -1 ENOENT (x)`,
+    "close(-1) = -1 EBADF (x)",
+    "fcntl(3, F_GETFL) = 0x2 (flags O_RDWR)",
+  )
+  expect decode(text) is none
+}
+
+test "what isn't understood isn't guessed at" {
+  expect decode("io_uring_enter(3) = 0") fails :unknown_call("io_uring_enter")
+  expect decode("flock(3, LOCK_EX) = 0") fails :other_kind_of_lock("flock")
+  expect decode(lock_call("F_OFD_SETLK", "F_WRLCK", "0")) fails :other_kind_of_lock("F_OFD_SETLK")
+  expect decode(lock_call("0x6", "F_WRLCK", "0")) fails :unknown_command("0x6")
+  expect decode(lock_call("F_SETLK", "F_WRLCK", "0", "SEEK_END")) fails :unknown_origin("SEEK_END")
+  expect decode(lock_call("F_SETLK", "F_WRLCK", "?")) fails :no_result("fcntl")
+  expect decode(lock_call("F_SETLK", "0x9", "0")) fails :unreadable_arguments("fcntl")
+  expect decode(lock_call("F_SETLK", "F_WRLCK", "7")) fails :unreadable_arguments("fcntl")
+  expect decode("fcntl(3, F_SETLK, 0x7ffd) = 0") fails :unreadable_arguments("fcntl")
+}

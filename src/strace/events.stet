@@ -1,0 +1,38 @@
+// What a trace says happened, with nothing left of how strace spells it.
+pub module
+
+import locks/requests { Mode, Outcome }
+import ./names { Descriptor }
+
+// A call, from the line where it starts to the line where it returns.
+pub data Event { thread: Int, start_line: Int, end_line: Int, action: Action }
+
+// A call that failed changes nothing, so only a lock call has an action for that.
+pub type Action =
+  | lock(LockCall)
+  | unlock(Span)
+  | failed_lock(Text)  // It failed with this error, which no other lock causes.
+  | open(OpenCall)
+  | close(Descriptor)
+
+// The bytes that a lock call names.
+pub data Span { descriptor: Descriptor, start: Int, length: Int }
+
+pub data LockCall { span: Span, mode: Mode, can_wait: Bool, outcome: Outcome, duration: Duration? }
+
+pub data OpenCall { name: Text, opened: Descriptor }
+
+// Why a line wasn't understood. A Text is the name of its call.
+pub type Problem =
+  | not_a_trace_line
+  | unknown_call(Text)
+  | unreadable_arguments(Text)
+  | no_result(Text)
+  | missing_half
+  | unknown_command(Text)
+  | other_kind_of_lock(Text)
+  | unknown_origin(Text)
+
+pub data Unread { line: Int, problem: Problem }
+
+pub data Trace { events: List<Event>, unread: List<Unread>, line_count: Int }

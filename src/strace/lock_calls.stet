@@ -1,0 +1,62 @@
+// What a call of fcntl with F_SETLK or F_SETLKW did.
+import locks/requests { Mode, Outcome }
+import ./events { Action, LockCall, Problem, Span }
+import ./names
+import ./syntax { Call, Result }
+
+// Returns none if the arguments can't be read.
+internal fn decode(call: Call, can_wait: Bool) -> Action? {
+  outcome = outcome_of(call.result) else {
+    :error(name) = call.result else return none
+    return :failed_lock(name)
+  }
+
+  // Only a call that can wait is still worth explaining without its result.
+  has_no_result = outcome is :killed | :unfinished
+  if has_no_result and not can_wait { fail Problem.no_result(call.name) }
+
+  [descriptor, _, lock] = call.arguments else return none
+  span = try parse_span(descriptor, lock)
+  mode: Mode = match try lock_field(lock, "l_type") {
+    "F_RDLCK" => :read
+    "F_WRLCK" => :write
+    "F_UNLCK" if outcome is :granted => return :unlock(span)
+    "F_UNLCK" => fail Problem.no_result(call.name)
+    else => return none
+  }
+
+  :lock(LockCall { span, mode, can_wait, outcome, duration: call.duration })
+}
+
+// Returns none if the call failed for a reason that has nothing to do with other locks.
+fn outcome_of(returned: Result) -> Outcome? {
+  // Whatever else a call returns, and however a signal shows, it's granted only if it returns 0.
+  claim (result is some(:granted)) == (returned is :value(0, _))
+
+  match returned {
+    :value(0, _) => :granted
+    :error("EAGAIN" | "EACCES" | "EWOULDBLOCK") => :refused
+    :error("EDEADLK" | "EDEADLOCK") => :deadlock
+    :error(name) if name == "EINTR" or name.starts_with("ERESTART") => :interrupted
+    :killed => :killed
+    :missing => :unfinished
+    :value(_, _) | :error(_) => none
+  }
+}
+
+fn parse_span(descriptor: Str, lock: Str) -> Span? {
+  origin = try lock_field(lock, "l_whence")
+  if origin is "SEEK_CUR" | "SEEK_END" { fail Problem.unknown_origin(origin) }
+  if origin != "SEEK_SET" { return none }
+
+  Span {
+    descriptor: try names.parse_descriptor(descriptor),
+    start: try (try lock_field(lock, "l_start")).to_int(),
+    length: try (try lock_field(lock, "l_len")).to_int(),
+  }
+}
+
+// Older versions of strace leave out the `l_`.
+fn lock_field(lock: Str, name: Str) -> Str? {
+  syntax.field(lock, name) else syntax.field(lock, name.trim_prefix("l_"))
+}
