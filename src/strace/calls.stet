@@ -15,9 +15,7 @@ internal fn decode(text: Str) -> Action? {
   match name {
     "fcntl" | "fcntl64" => decode_fcntl(call)
     "flock" => fail Problem.other_kind_of_lock(name)
-
-    // Any other error is reported after the descriptor has been closed.
-    "close" => if call.result is :error("EBADF") { none } else { :close(descriptor(call, 0)) }
+    "close" => decode_close(call)
     "open" | "creat" => decode_open(call, 0)
     "openat" | "openat2" => decode_open(call, 1)
     else => fail Problem.unknown_call(name)
@@ -31,6 +29,16 @@ fn decode_fcntl(call: Call) -> Action? {
     "F_SETLKW" | "F_SETLKW64" => lock_calls.decode(call, can_wait: true) else fail unreadable(call)
     "F_OFD_SETLK" | "F_OFD_SETLKW" | "F_SETLEASE" => fail Problem.other_kind_of_lock(command)
     else => if harmless.has_command(command) { none } else { fail Problem.unknown_command(command) }
+  }
+}
+
+fn decode_close(call: Call) -> Action? {
+  match call.result {
+    :error("EBADF") => none
+
+    // Any other error is reported after the descriptor has been closed.
+    :value(_, _) | :error(_) => :close(descriptor(call, 0))
+    :killed | :missing => fail Problem.no_result(call.name)
   }
 }
 

@@ -4,13 +4,13 @@
 internal data Line { thread: Int?, body: Body }
 
 internal type Body =
-  | call(Str)        // A whole call, with its result.
-  | unfinished(Str)  // The first half of a call.
-  | resumed(Str)     // The second half, to be joined to the first.
-  | detached(Str)    // The first half of a call whose end strace didn't wait for.
-  | ended            // The thread exited or was killed.
-  | superseded(Int)  // That thread ran an exec, and goes on under this one's id.
-  | remark           // A signal, a blank line, a stack trace or a message from strace.
+  | call(Str)          // A whole call, with its result.
+  | unfinished(Str)    // The first half of a call.
+  | resumed(Str, Str)  // The call's name, and the second half, to be joined to the first.
+  | detached(Str)      // The first half of a call whose end strace didn't wait for.
+  | ended              // The thread exited or was killed.
+  | superseded(Int)    // That thread ran an exec, and goes on under this one's id.
+  | remark             // A signal, a blank line, a stack trace or a message from strace.
 
 const digits = ascii_set("0123456789")
 const name_bytes = ascii_set("abcdefghijklmnopqrstuvwxyz0123456789_")
@@ -76,7 +76,10 @@ fn parse_body(text: Str) -> Body? {
     return :superseded((try split_number(rest)).0)
   }
 
-  if text.starts_with("<... ") { return :resumed(try text.cut_text(" resumed>").1) }
+  if text.strip_prefix("<... ") is some(marked) {
+    (name, rest) = marked.cut_text(" resumed>")
+    return :resumed(name, try rest)
+  }
 
   _ = try call_name(text)
   if text.strip_suffix(" ...>") is not some(marked) { return :call(text) }

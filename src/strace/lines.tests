@@ -19,7 +19,7 @@ test "each kind of line" {
   expect parse("1 close(3</a> <unfinished ...>")?.body == :unfinished("close(3</a>")
   expect parse("1 execve(\"a\" <pid changed to 2 ...>")?.body == :unfinished("execve(\"a\"")
   expect parse("1 close(3 <detached ...>")?.body == :detached("close(3")
-  expect parse("1 <... close resumed>) = 0")?.body == :resumed(") = 0")
+  expect parse("1 <... close resumed>) = 0")?.body == :resumed("close", ") = 0")
   expect parse("1 +++ exited with 0 +++")?.body == :ended
   expect parse("1 +++ killed by SIGSEGV (core dumped) +++")?.body == :ended
   expect parse("1 +++ superseded by execve in pid 2 +++")?.body == :superseded(2)

@@ -1,0 +1,55 @@
+import locks/requests { Outcome }
+
+const wait = `fcntl(3, F_SETLKW, {l_type=F_WRLCK, l_whence=SEEK_SET, l_start=0, l_len=1}`
+
+fn read_lines(texts: [Str]) -> Trace {
+  var reader = Reader()
+  for text in texts { reader.add_line(text) }
+  reader.finish()
+}
+
+// Returns the lines and the outcome of each lock request.
+fn requests_in(texts: [Str]) -> List<(Int, Int, Outcome)> {
+  read_lines(texts).events.filter_map(event => {
+    :lock(call) = event.action else return none
+    (event.start_line, event.end_line, call.outcome)
+  })
+}
+
+test "each thread's halves are joined" {
+  requests = requests_in([
+    "1 {wait} <unfinished ...>",
+    "2 {wait} <unfinished ...>",
+    "1 <... fcntl resumed>) = ? ERESTARTSYS (To be restarted if SA_RESTART is set)",
+    "2 <... fcntl resumed>) = 0",
+  ])
+  expect requests == [(1, 3, :interrupted), (2, 4, :granted)]
+}
+
+test "a wait that never returns ends with its thread, or with the trace" {
+  expect requests_in(["1 {wait} <unfinished ...>", "1 +++ killed by SIGKILL +++", ""])
+    == [(1, 2, :killed)]
+  expect requests_in(["1 {wait} <unfinished ...>", "", ""]) == [(1, 3, :unfinished)]
+  expect requests_in(["1 {wait} <detached ...>", ""]) == [(1, 1, :unfinished)]
+  expect requests_in(["1 {wait}"]) == [(1, 1, :unfinished)]
+}
+
+test "a half without its other half is listed" {
+  lost_end = each("1 getpid() = 1", "1 getpid( <unfinished ...>")
+  expect read_lines(["1 {wait} <unfinished ...>", lost_end]).unread
+    == [Unread { line: 1, problem: :missing_half }]
+
+  trace = read_lines(["1 {wait} <unfinished ...>", "1 <... close resumed>) = 0"])
+  expect trace.events.is_empty()
+  expect trace.unread.map(unread => unread.line) == [1, 2]
+}
+
+test "a call that isn't understood is listed where it starts" {
+  trace =
+    read_lines(["hello", "1 frob(3 <unfinished ...>", "1 <... frob resumed>) = 0", "1 close(1"])
+  expect trace.unread == [
+    Unread { line: 1, problem: :not_a_trace_line },
+    Unread { line: 2, problem: :unknown_call("frob") },
+    Unread { line: 4, problem: :no_result("close") },
+  ]
+}
