@@ -9,3 +9,6 @@ folder src/locks restricted
 
 // Trace parsing, which turns the lines that strace writes into events.
 folder src/strace restricted
+
+// The replay, which applies a trace's events to processes, descriptors and lock tables.
+folder src/replay restricted

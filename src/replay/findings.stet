@@ -1,0 +1,30 @@
+// What a replay found. Each list is in the order of the trace's lines, except `held`.
+pub module
+
+import locks/contention { Explanation }
+import locks/requests { Conflict, Lock, Request }
+import strace/events { Problem }
+
+pub data Findings {
+  blocked: List<Blocked> = [],
+  held: List<Held> = [],  // When the trace ends, by file and offset.
+  failures: List<Failure> = [],
+  contradictions: List<Contradiction> = [],
+  gaps: List<Gap> = [],
+}
+
+// A request that was refused or had to wait.
+pub data Blocked { file: Text, explanation: Explanation }
+
+pub data Held { file: Text, lock: Lock }
+
+// A lock call that failed with an error that no other lock causes.
+pub data Failure { line: Int, error: Text }
+
+// A request that was granted although a lock seemed to be in its way.
+pub data Contradiction { file: Text, request: Request, conflict: Conflict }
+
+// A line that couldn't be replayed in full.
+pub data Gap { line: Int, reason: Reason }
+
+pub type Reason = unread(Problem) | unknown_descriptor | impossible_range

@@ -1,0 +1,156 @@
+// Replays a trace's calls in order. Each begins on its first line and is finished on its last.
+pub module
+
+import locks/contention { Contention, Release }
+import locks/ranges { Range, from_length, whole_file }
+import locks/requests { Pid, Request }
+import strace/events { Event, LockCall, Span, Trace }
+import ./directory { FileId }
+import ./findings { Blocked, Contradiction, Failure, Findings, Gap, Held, Reason }
+import ./machine { Machine, OpenFile }
+
+// The name is the one that the latest request knew the file by.
+data LockedFile { name: Text, contention: Contention = Contention() }
+
+// What's left to do when a call returns.
+type Pending = request(FileId, Request) | release(FileId, Release)
+
+type Replay {
+  machine: Machine = Machine(),
+  files: Map<FileId, LockedFile> = Map(),
+  pending: Map<Int, List<Pending>> = Map(),  // By the line where the call starts.
+  findings: Findings = Findings {},
+}
+
+pub fn run(trace: Trace) -> Findings {
+  var replay = Replay {}
+  for unread in trace.unread { replay.skip(unread.line, :unread(unread.problem)) }
+  for edge in edges(trace.events) {
+    event = trace.events[edge.event]
+    if edge.is_end { replay.finish(event) } else { replay.begin(event) }
+  }
+
+  replay.into_findings()
+}
+
+// The start or the end of the event at this index.
+data Edge { event: Int, is_end: Bool }
+
+fn edges(events: [Event]) -> List<Edge> {
+  var edges = List<Edge>()
+  for event in 0..events.size {
+    edges.push(Edge { event, is_end: false })
+    edges.push(Edge { event, is_end: true })
+  }
+
+  edges.sort_by_int(edge => {
+    event = events[edge.event]
+    if edge.is_end { 2 * event.end_line + 1 } else { 2 * event.start_line }
+  })
+
+  edges
+}
+
+fn Replay.begin(edit self, event: Event) {
+  pid = event.thread
+  line = event.start_line
+  match event.action {
+    :lock(call) => @begin_request(pid, call, event)
+    :unlock(span) => if @locate(pid, span, line) is some((open_file, range)) {
+      @begin_release(open_file.file, Release { pid, range, line })
+    }
+    :failed_lock(error) => @findings.failures.push(Failure { line, error })
+
+    // Closing any descriptor of a file releases all of the process's locks on it.
+    :close(descriptor) => if @machine.close(pid, descriptor) is some(file) {
+      @begin_release(file, Release { pid, range: whole_file, line })
+    }
+    :open(_) => {}
+  }
+}
+
+fn Replay.finish(edit self, event: Event) {
+  pid = event.thread
+  match event.action {
+    :lock(_) | :unlock(_) | :close(_) => @finish_pending(event.start_line)
+    :open(call) => @machine.open(pid, call)
+    :failed_lock(_) => {}
+  }
+}
+
+// Returns the file and the bytes that a lock call names, or else lists the call.
+fn Replay.locate(edit self, pid: Pid, span: Span, line: Int) -> (OpenFile, Range)? {
+  open_file = @machine.look_up(pid, span.descriptor) else {
+    @skip(line, :unknown_descriptor)
+    return none
+  }
+
+  range = from_length(span.start, span.length) else {
+    @skip(line, :impossible_range)
+    return none
+  }
+
+  (open_file, range)
+}
+
+fn Replay.begin_request(edit self, pid: Pid, call: LockCall, event: Event) {
+  (open_file, range) = @locate(pid, call.span, event.start_line) else return
+  request = Request {
+    pid,
+    mode: call.mode,
+    range,
+    can_wait: call.can_wait,
+    outcome: call.outcome,
+    start_line: event.start_line,
+    end_line: event.end_line,
+    duration: call.duration,
+  }
+
+  edit file = @files.get_or_insert(open_file.file, LockedFile { name: "" })
+  file.name = open_file.name
+  file.contention.begin_request(request)
+  @pending.get_or_insert(event.start_line, []).push(:request(open_file.file, request))
+}
+
+fn Replay.begin_release(edit self, id: FileId, release: Release) {
+  edit file = @files.get(id) else return  // Nobody has ever asked to lock it.
+  file.contention.begin_release(release)
+  @pending.get_or_insert(release.line, []).push(:release(id, release))
+}
+
+fn Replay.finish_pending(edit self, start_line: Int) {
+  steps = @pending.swap_remove(start_line) else return
+  for step in steps {
+    match step {
+      :request(id, request) => @finish_request(id, request)
+      :release(id, release) => @files[id].contention.finish_release(release)
+    }
+  }
+}
+
+fn Replay.finish_request(edit self, id: FileId, request: Request) {
+  edit file = @files[id]
+  for conflict in file.contention.contradictions(request) {
+    @findings.contradictions.push(Contradiction { file: file.name, request, conflict })
+  }
+
+  if file.contention.finish_request(request) is some(explanation) {
+    @findings.blocked.push(Blocked { file: file.name, explanation })
+  }
+}
+
+fn Replay.skip(edit self, line: Int, take reason: Reason) {
+  @findings.gaps.push(Gap { line, reason })
+}
+
+fn Replay.into_findings(take self) -> Findings {
+  var found = take @findings
+  for _, file in @files {
+    for lock in file.contention.table.locks { found.held.push(Held { file: file.name, lock }) }
+  }
+
+  found.held.sort_by(held => (held.file[..], held.lock.range.first, held.lock.request.end_line))
+  found.blocked.sort_by_int(blocked => blocked.explanation.request.start_line)
+  found.gaps.sort_by_int(gap => gap.line)
+  found
+}

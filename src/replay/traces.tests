@@ -1,0 +1,50 @@
+// Short ways to write a trace, and to look at what its replay found.
+import strace/reader { Reader }
+import ./findings { Findings, Reason }
+import ./replay
+
+pub const refused = "-1 EAGAIN (Resource temporarily unavailable)"
+
+// Returns the first half of a call of fcntl.
+pub fn asks(descriptor: Str, command: Str, kind: Str, start: Int = 0, length: Int = 10) -> Text {
+  "fcntl({descriptor}, {command}, \{l_type={kind}, l_whence=SEEK_SET, l_start={start}, l_len={length}}"
+}
+
+// These three are about a write lock on the first ten bytes.
+pub fn locks(descriptor: Str) -> Text { "{asks(descriptor, "F_SETLK", "F_WRLCK")}) = 0" }
+
+pub fn is_refused(descriptor: Str) -> Text {
+  "{asks(descriptor, "F_SETLK", "F_WRLCK")}) = {refused}"
+}
+
+pub fn waits(descriptor: Str) -> Text {
+  "{asks(descriptor, "F_SETLKW", "F_WRLCK")} <unfinished ...>"
+}
+
+pub fn replayed(lines: [Str]) -> Findings {
+  var reader = Reader()
+  for line in lines { reader.add_line(line) }
+  replay.run(reader.finish())
+}
+
+// Replays a trace that should be understood in full.
+pub fn clean(lines: [Str]) -> Findings {
+  found = replayed(lines)
+  expect found.gaps.is_empty() and found.contradictions.is_empty()
+  found
+}
+
+// Returns the request's line, the holder and the holder's line, for each lock that was in a way.
+pub fn blame(found: Findings) -> List<(Int, Int, Int)> {
+  found.blocked.flat_map(blocked => blocked.explanation.blockers.map(blocker => {
+    taken = blocker.conflict.lock.request
+    (blocked.explanation.request.start_line, taken.pid, taken.end_line)
+  }))
+}
+
+// Returns the process behind each lock that's held at the end.
+pub fn holders(found: Findings) -> List<Int> { found.held.map(held => held.lock.request.pid) }
+
+pub fn reasons(found: Findings) -> List<(Int, Reason)> {
+  found.gaps.map(gap => (gap.line, gap.reason))
+}
