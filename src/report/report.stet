@@ -1,0 +1,153 @@
+// Puts a replay's findings into words.
+pub module
+
+import printf
+import locks/contention { Blocker }
+import locks/ranges { Range, last_offset }
+import locks/requests { Lock, Pid, Request }
+import replay/findings { Blocked, Contradiction, Findings, Gap, Reason }
+import strace/events { Problem }
+import strace/reader { unnamed_thread }
+
+// Passes each line of the report to `print`.
+pub fn write<E>(found: Findings, print: fn(Str) fails E) fails E {
+  if found.blocked.is_empty() {
+    print("Found no lock request that was refused or had to wait.")
+  }
+
+  for at, blocked in found.blocked {
+    if at > 0 { print("") }
+    for line in explain(blocked) { print(line) }
+  }
+
+  held = found.held.map(held => {
+    "{held.file}: {process(held.lock.request.pid)} has a {describe_lock(held.lock)}"
+  })
+
+  failures = found.failures.map(failure => "line {failure.line}: {failure.error}")
+  write_section("Held when the trace ends", held, print)
+  write_section("Lock calls that failed, but not because of another lock", failures, print)
+  write_section(
+    "Releases missing from the trace",
+    found.contradictions.map(describe_contradiction),
+    print,
+  )
+  write_section("Not understood", list_gaps(found.gaps), print)
+}
+
+fn write_section<E>(title: Str, lines: [Text], print: fn(Str) fails E) {
+  if lines.is_empty() { return }
+  print("")
+  print("{title}:")
+  for line in lines { print("  {line}") }
+}
+
+fn explain(blocked: Blocked) -> List<Text> {
+  request = blocked.explanation.request
+  blockers = blocked.explanation.blockers
+  wanted = "{request.mode} lock on {bytes(request.range)} of {blocked.file}"
+  var lines: List<Text> = [
+    "line {request.start_line}: {process(request.pid)} asked for a {wanted}",
+    "  {ending(request, waited_for_sure(blocked))}",
+  ]
+
+  in_order = blockers.sorted_by(blocker => {
+    (blocker.conflict.lock.request.end_line, blocker.conflict.overlap.first)
+  })
+
+  for blocker in in_order { lines.push("  {describe_blocker(blocker)}") }
+  if blockers.is_empty() { lines.push("  the trace doesn't show who stood in the way") }
+  lines
+}
+
+fn waited_for_sure(blocked: Blocked) -> Bool {
+  blockers = blocked.explanation.blockers
+  blockers.is_empty() or blockers.any(blocker => blocker.is_certain)
+}
+
+fn ending(request: Request, is_sure: Bool) -> Text {
+  time = if request.duration is some(duration) and duration > 0ms { " {duration}" } else { "" }
+  line = request.end_line
+  match request.outcome {
+    :refused => "refused"
+    :deadlock => "refused, since waiting would have been a deadlock"
+    :granted if is_sure => "waited{time}, and was granted on line {line}"
+    :granted => "may have waited{time}, and was granted on line {line}"
+    :interrupted =>
+      "waited{time} until a signal interrupted it on line {line}, and was never granted"
+    :killed => "waited until it was killed on line {line}, and was never granted"
+    :unfinished => "was still waiting when its trace ended on line {line}"
+  }
+}
+
+fn describe_blocker(blocker: Blocker) -> Text {
+  conflict = blocker.conflict
+  verb = if blocker.is_certain { "blocked" } else { "perhaps blocked" }
+  holder = process(conflict.lock.request.pid)
+  "{verb} on {bytes(conflict.overlap)} by {holder}, with a {describe_lock(conflict.lock)}"
+}
+
+fn describe_lock(lock: Lock) -> Text {
+  taken = lock.request
+  asked = if taken.start_line == taken.end_line {
+    ""
+  } else {
+    " (asked for on line {taken.start_line})"
+  }
+
+  "{taken.mode} lock on {bytes(lock.range)} taken on line {taken.end_line}{asked}"
+}
+
+fn describe_contradiction(found: Contradiction) -> Text {
+  lock = found.conflict.lock
+  "line {found.request.end_line}: {process(found.request.pid)} was granted "
+    + "{bytes(found.conflict.overlap)} of {found.file}, "
+    + "though {process(lock.request.pid)} had a {describe_lock(lock)}"
+}
+
+fn process(pid: Pid) -> Text {
+  if pid == unnamed_thread { "the traced process" } else { "pid {pid}" }
+}
+
+fn bytes(range: Range) -> Text {
+  if range.first == range.last { return "byte {range.first}" }
+  if range.last == last_offset {
+    "bytes {range.first}-end"
+  } else {
+    "bytes {range.first}-{range.last}"
+  }
+}
+
+// Returns one line for each reason, with the numbers of all the lines that it applies to.
+fn list_gaps(gaps: [Gap]) -> List<Text> {
+  var lines_by_reason = Map<Text, List<Text>>()
+  for gap in gaps {
+    lines_by_reason.get_or_insert(describe_reason(gap.reason), []).push("{gap.line}")
+  }
+
+  lines_by_reason.map((reason, lines) => {
+    noun = if lines.size == 1 { "line" } else { "lines" }
+    "{printf.replace_control_chars(reason)}: {noun} {lines.join(", ")}"
+  })
+}
+
+fn describe_reason(reason: Reason) -> Text {
+  match reason {
+    :unread(problem) => describe_problem(problem)
+    :unknown_descriptor => "a lock call on a descriptor that the trace never opens (record with -y)"
+    :impossible_range => "a lock call on bytes that no file has"
+  }
+}
+
+fn describe_problem(problem: Problem) -> Text {
+  match problem {
+    :not_a_trace_line => "text that isn't strace's"
+    :unknown_call(name) => "{name}, an unknown call"
+    :unreadable_arguments(name) => "{name}, in a form that can't be read"
+    :no_result(name) => "{name}, with no result"
+    :missing_half => "half of a call, without the other half"
+    :unknown_command(name) => "fcntl, with the unknown command {name}"
+    :other_kind_of_lock(name) => "{name}, whose locks belong to an open file and not to a process"
+    :unknown_origin(origin) => "a lock call that counts from {origin}, which the trace doesn't give"
+  }
+}
