@@ -18,7 +18,8 @@ type Pending = request(FileId, Request) | release(FileId, Release)
 type Replay {
   machine: Machine = Machine(),
   files: Map<FileId, LockedFile> = Map(),
-  pending: Map<Int, List<Pending>> = Map(),  // By the line where the call starts.
+  files_asked_for: Map<Pid, Set<FileId>> = Map(),  // Where each living process may hold locks.
+  pending: Map<Int, List<Pending>> = Map(),        // By the line where the call starts.
   findings: Findings = Findings {},
 }
 
@@ -52,7 +53,7 @@ fn edges(events: [Event]) -> List<Edge> {
 }
 
 fn Replay.begin(edit self, event: Event) {
-  pid = event.thread
+  pid = @machine.pid_of(event.thread)
   line = event.start_line
   match event.action {
     :lock(call) => @begin_request(pid, call, event)
@@ -65,17 +66,41 @@ fn Replay.begin(edit self, event: Event) {
     :close(descriptor) => if @machine.close(pid, descriptor) is some(file) {
       @begin_release(file, Release { pid, range: whole_file, line })
     }
+
+    // A child's lines can come before its parent's call returns.
+    :fork(child) => {
+      @end_process(child)  // An id is only used again once its process has ended.
+      @machine.fork(pid, child)
+    }
+    :start_thread(thread) => @machine.start_thread(pid, thread)
+    :announce_exit | :end_process => @begin_exit(pid, line)
+    :end_thread => @machine.begin_ending(event.thread)
     :open(_) => {}
   }
 }
 
 fn Replay.finish(edit self, event: Event) {
-  pid = event.thread
+  pid = @machine.pid_of(event.thread)
   match event.action {
     :lock(_) | :unlock(_) | :close(_) => @finish_pending(event.start_line)
     :open(call) => @machine.open(pid, call)
-    :failed_lock(_) => {}
+    :end_process => @end_process(pid)
+    :end_thread => if @machine.end_thread(event.thread) { @end_process(pid) }
+    :failed_lock(_) | :fork(_) | :start_thread(_) | :announce_exit => {}
   }
+}
+
+fn Replay.begin_exit(edit self, pid: Pid, line: Int) {
+  ids = @files_asked_for.get(pid) else return
+  for id in ids {
+    @files[id].contention.begin_release(Release { pid, range: whole_file, line })
+  }
+}
+
+fn Replay.end_process(edit self, pid: Pid) {
+  @machine.end_process(pid)
+  ids = @files_asked_for.swap_remove(pid) else return
+  for id in ids { @files[id].contention.forget(pid) }
 }
 
 // Returns the file and the bytes that a lock call names, or else lists the call.
@@ -109,6 +134,7 @@ fn Replay.begin_request(edit self, pid: Pid, call: LockCall, event: Event) {
   edit file = @files.get_or_insert(open_file.file, LockedFile { name: "" })
   file.name = open_file.name
   file.contention.begin_request(request)
+  _ = @files_asked_for.get_or_insert(pid, Set()).add(open_file.file)
   @pending.get_or_insert(event.start_line, []).push(:request(open_file.file, request))
 }
 
@@ -131,12 +157,16 @@ fn Replay.finish_pending(edit self, start_line: Int) {
 fn Replay.finish_request(edit self, id: FileId, request: Request) {
   edit file = @files[id]
   for conflict in file.contention.contradictions(request) {
+    if @machine.is_ending(conflict.lock.request.pid) { continue }
     @findings.contradictions.push(Contradiction { file: file.name, request, conflict })
   }
 
   if file.contention.finish_request(request) is some(explanation) {
     @findings.blocked.push(Blocked { file: file.name, explanation })
   }
+
+  // One thread's call can return after another thread has exited for them both.
+  if not @files_asked_for.has(request.pid) { file.contention.forget(request.pid) }
 }
 
 fn Replay.skip(edit self, line: Int, take reason: Reason) {

@@ -51,3 +51,94 @@ test "a lock call that can't be placed is listed" {
   expect reasons(found) == [(1, :unknown_descriptor), (2, :impossible_range)]
   expect holders(found) == []
 }
+
+const opens = `open("/a", O_RDWR) = 3`
+
+const clones_thread =
+  `clone3({flags=CLONE_VM|CLONE_FILES|CLONE_THREAD} => {parent_tid=[2]}, 88) = 2`
+
+test "a child has its parent's descriptors, and none of its locks" {
+  fork = each(
+    "fork() = 2",
+    "clone(child_stack=NULL, flags=CLONE_CHILD_SETTID|SIGCHLD, child_tidptr=0x7f) = 2<app>",
+    "vfork() = 77 /* 2 in strace's PID NS */",
+  )
+  found =
+    clean(["1 {opens}", "1 {locks("3")}", "1 {fork}", "2 {is_refused("3")}", "2 close(3) = 0"])
+  expect blame(found) == [(4, 1, 2)]
+  expect holders(found) == [1]
+}
+
+test "a child can run before its parent's fork returns" {
+  found = clean([
+    "1 {opens}",
+    "1 vfork( <unfinished ...>",
+    "2 {locks("3")}",
+    "1 <... vfork resumed>) = 2",
+  ])
+  expect holders(found) == [2]
+}
+
+test "a thread's locks are its process's, and outlive it" {
+  found = clean([
+    "1 {clones_thread}",
+    "1 {opens}",
+    "1 {locks("3")}",
+    "2 {locks("3")}",
+    "2 exit(0) = ?",
+    "2 +++ exited with 0 +++",
+    "3 {is_refused("3</a>")}",
+  ])
+  expect blame(found) == [(7, 1, 4)]
+}
+
+test "each way of ending releases a process's locks" {
+  ending =
+    each("exit_group(0) = ?", "exit(0) = ?", "+++ exited with 0 +++", "+++ killed by SIGKILL +++")
+  expect holders(clean(["1 {locks("3</a>")}", "1 {locks("4</b>")}", "1 {ending}"])) == []
+}
+
+test "a process holds its locks until its last thread has gone" {
+  found = clean([
+    "1 {clones_thread}",
+    "1 {locks("3</a>")}",
+    "2 exit_group(0) = ?",
+    "2 +++ exited with 0 +++",
+    "3 {is_refused("3</a>")}",
+    "1 +++ exited with 0 +++",
+  ])
+  expect blame(found) == [(5, 1, 2)]
+  expect not found.blocked[0].explanation.blockers[0].is_certain
+  expect holders(found) == []
+}
+
+test "a waiter can return before the trace says that the holder was killed" {
+  found = clean([
+    "1 {locks("3</a>")}",
+    "2 {waits("3</a>")}",
+    "2 <... fcntl resumed>) = 0",
+    "1 +++ killed by SIGKILL +++",
+  ])
+  expect blame(found) == [(2, 1, 1)]
+  expect holders(found) == [2]
+}
+
+test "a process that has exited holds nothing, even if a thread's grant comes later" {
+  found = clean([
+    "1 {clones_thread}",
+    "2 {waits("3</a>")}",
+    "1 exit_group(0) = ?",
+    "2 <... fcntl resumed>) = 0",
+  ])
+  expect holders(found) == []
+}
+
+test "a process id that's used again starts afresh" {
+  expect holders(clean(["2 {locks("3</a>")}", "1 fork() = 2"])) == []
+}
+
+test "a clone that's neither a thread nor a process is listed" {
+  found = replayed(["1 clone(flags=CLONE_FILES|SIGCHLD) = 2", "1 clone(flags=0x1200000|17) = 3"])
+  expect reasons(found)
+    == [(1, :unread(:odd_sharing("clone"))), (2, :unread(:unreadable_arguments("clone")))]
+}

@@ -149,5 +149,6 @@ fn describe_problem(problem: Problem) -> Text {
     :unknown_command(name) => "fcntl, with the unknown command {name}"
     :other_kind_of_lock(name) => "{name}, whose locks belong to an open file and not to a process"
     :unknown_origin(origin) => "a lock call that counts from {origin}, which the trace doesn't give"
+    :odd_sharing(name) => "{name}, making something between a thread and a process"
   }
 }

@@ -18,6 +18,11 @@ internal fn decode(text: Str) -> Action? {
     "close" => decode_close(call)
     "open" | "creat" => decode_open(call, 0)
     "openat" | "openat2" => decode_open(call, 1)
+    "fork" | "vfork" => :fork(try child(call))
+    "clone" => decode_clone(call, syntax.named(call.arguments, "flags"))
+    "clone3" => decode_clone(call, syntax.field(argument(call, 0), "flags"))
+    "exit_group" => :end_process
+    "exit" | "_exit" => :end_thread
     else => fail Problem.unknown_call(name)
   }
 }
@@ -45,6 +50,30 @@ fn decode_close(call: Call) -> Action? {
 fn decode_open(call: Call, name_at: Int) -> Action? {
   opened = try new_descriptor(call)
   :open(OpenCall { name: file_name(call, name_at), opened })
+}
+
+// Record locks belong to a table of descriptors, which a thread shares and a new process doesn't.
+fn decode_clone(call: Call, given_flags: Str?) -> Action? {
+  id = try child(call)
+  flags = symbolic(call, given_flags)
+  is_thread = syntax.has_flag(flags, "CLONE_THREAD")
+  if is_thread != syntax.has_flag(flags, "CLONE_FILES") { fail Problem.odd_sharing(call.name) }
+  if is_thread { :start_thread(id) } else { :fork(id) }
+}
+
+// In a container, the call returns one id and the trace's lines have another, which
+// --pidns-translation adds in a comment.
+fn child(call: Call) -> Int? {
+  text = try success(call)
+  (id, _) = lines.split_number(text.cut_text("/* ").1 else text) else fail unreadable(call)
+  id
+}
+
+// Flags that are printed as a number depend on the processor.
+fn symbolic(call: Call, flags: Str?) -> Str {
+  text = flags else fail unreadable(call)
+  if text != "0" and lines.split_number(text) is not none { fail unreadable(call) }
+  text
 }
 
 fn unreadable(call: Call) -> Problem { :unreadable_arguments(call.name) }

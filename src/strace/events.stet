@@ -14,6 +14,11 @@ pub type Action =
   | failed_lock(Text)  // It failed with this error, which no other lock causes.
   | open(OpenCall)
   | close(Descriptor)
+  | fork(Int)  // It started the process with this id.
+  | start_thread(Int)
+  | announce_exit  // The process began to exit, and the end of each thread follows.
+  | end_process    // The process exited, and the trace says no more about it.
+  | end_thread     // This spans all the lines during which the thread may have ended.
 
 // The bytes that a lock call names.
 pub data Span { descriptor: Descriptor, start: Int, length: Int }
@@ -32,6 +37,7 @@ pub type Problem =
   | unknown_command(Text)
   | other_kind_of_lock(Text)
   | unknown_origin(Text)
+  | odd_sharing(Text)
 
 pub data Unread { line: Int, problem: Problem }
 

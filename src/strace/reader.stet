@@ -15,6 +15,9 @@ pub type Reader {
   unread: List<Unread> = [],
   line_number: Int = 0,
   unfinished: Map<Int, FirstHalf> = Map(),  // By thread.
+  latest_calls: Map<Int, Int> = Map(),      // The line where each thread last started a call.
+  // For each thread whose latest call was an exit, that event's index.
+  exits: Map<Int, Int> = Map(),
 }
 
 pub fn Reader.new() -> Reader { Reader {} }
@@ -26,15 +29,16 @@ pub fn Reader.add_line(edit self, bytes: [u8]) {
   thread = line.thread else unnamed_thread
   match line.body {
     :call(call) | :detached(call) => {
-      @abandon_unfinished(thread)
+      @start_call(thread)
       @add_call(thread, call, @line_number)
     }
     :unfinished(start) => {
-      @abandon_unfinished(thread)
+      @start_call(thread)
       @unfinished[thread] = FirstHalf { text: start, line: @line_number }
     }
     :resumed(name, rest) => @resume(thread, name, rest)
-    :ended | :superseded(_) => @kill_unfinished(thread)
+    :ended => @end_thread(thread)
+    :superseded(_) => @kill_unfinished(thread)
     :remark => {}
   }
 }
@@ -43,6 +47,31 @@ pub fn Reader.add_line(edit self, bytes: [u8]) {
 pub fn Reader.finish(take self) -> Trace {
   for thread, half in replace(edit @unfinished, Map()) { @add_call(thread, half.text, half.line) }
   Trace { events: @events, unread: @unread, line_count: @line_number }
+}
+
+fn Reader.start_call(edit self, thread: Int) {
+  @abandon_unfinished(thread)
+  @latest_calls[thread] = @line_number
+  _ = @exits.swap_remove(thread)
+}
+
+// strace hears of a thread's end late, so others may already have been granted its locks.
+fn Reader.end_thread(edit self, thread: Int) {
+  @kill_unfinished(thread)
+  start_line = @latest_calls.swap_remove(thread) else @line_number
+
+  // Until now, the exit call might have been the last that the trace says of the thread.
+  if @exits.swap_remove(thread) is some(at) {
+    edit exit = @events[at]
+    if exit.action is :end_thread {
+      exit.end_line = @line_number
+      return
+    }
+
+    exit.action = :announce_exit
+  }
+
+  @events.push(Event { thread, start_line, end_line: @line_number, action: :end_thread })
 }
 
 fn Reader.resume(edit self, thread: Int, name: Str, rest: Str) {
@@ -68,6 +97,7 @@ fn Reader.abandon_unfinished(edit self, thread: Int) {
 fn Reader.add_call(edit self, thread: Int, text: Str, start_line: Int) {
   decoded = calls.decode(text) catch problem { return @skip(start_line, problem) }
   action = decoded else return
+  if action is :end_process | :end_thread { @exits[thread] = @events.size }
   @events.push(Event { thread, start_line, end_line: @line_number, action })
 }
 
