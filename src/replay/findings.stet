@@ -27,4 +27,4 @@ pub data Contradiction { file: Text, request: Request, conflict: Conflict }
 // A line that couldn't be replayed in full.
 pub data Gap { line: Int, reason: Reason }
 
-pub type Reason = unread(Problem) | unknown_descriptor | impossible_range
+pub type Reason = unread(Problem) | unknown_descriptor | impossible_range | uncertain_exec

@@ -1,13 +1,16 @@
 // The traced processes, and the files that their descriptors stand for.
 import locks/requests { Pid }
-import strace/events { OpenCall }
+import strace/events { DuplicateCall, OpenCall }
 import strace/names { Descriptor }
 import ./directory { Directory, FileId }
 
-internal data OpenFile { file: FileId, name: Text }
+internal data OpenFile { file: FileId, name: Text, is_path_only: Bool = false }
+
+// The flag is none if the descriptor was opened before the trace began.
+internal data Slot { open_file: OpenFile, closes_on_exec: Bool? }
 
 data Process {
-  descriptors: Map<Int, OpenFile> = Map(),
+  descriptors: Map<Int, Slot> = Map(),
   threads: Set<Int>,
   ending_threads: Set<Int> = Set(),  // Those that have made their last call.
 }
@@ -36,6 +39,7 @@ internal fn Machine.fork(edit self, parent: Pid, child: Pid) {
 
 internal fn Machine.start_thread(edit self, pid: Pid, thread: Int) {
   _ = @process(pid).threads.add(thread)
+  _ = @process(pid).ending_threads.swap_remove(thread)
   @pids[thread] = pid
 }
 
@@ -64,22 +68,64 @@ internal fn Machine.end_process(edit self, pid: Pid) {
 
 internal fn Machine.open(edit self, pid: Pid, call: OpenCall) {
   name = call.opened.name else call.name
-  open_file = OpenFile { file: @directory.file_named(name), name }
-  @process(pid).descriptors[call.opened.number] = open_file
+  open_file = OpenFile { file: @directory.file_named(name), name, is_path_only: call.is_path_only }
+  @process(pid).descriptors[call.opened.number] = Slot {
+    open_file,
+    closes_on_exec: call.closes_on_exec,
+  }
 }
 
 // Returns none if the trace neither opens the descriptor nor gives its name.
 internal fn Machine.look_up(edit self, pid: Pid, descriptor: Descriptor) -> OpenFile? {
-  if @process(pid).descriptors.get(descriptor.number) is some(known) { return known }
+  if @process(pid).descriptors.get(descriptor.number) is some(slot) { return slot.open_file }
   name = try descriptor.name
   open_file = OpenFile { file: @directory.file_named(name), name }
-  @process(pid).descriptors[descriptor.number] = open_file
+  @process(pid).descriptors[descriptor.number] = Slot { open_file, closes_on_exec: none }
   open_file
+}
+
+internal fn Machine.duplicate(edit self, pid: Pid, call: DuplicateCall) {
+  open_file = @look_up(pid, call.source) else return
+  @process(pid).descriptors[call.new_number] = Slot {
+    open_file,
+    closes_on_exec: call.closes_on_exec,
+  }
+}
+
+internal fn Machine.set_close_on_exec(edit self, pid: Pid, descriptor: Descriptor, closes: Bool) {
+  _ = @look_up(pid, descriptor) else return
+  @process(pid).descriptors[descriptor.number].closes_on_exec = closes
+}
+
+internal fn Machine.close_range_on_exec(edit self, pid: Pid, first: Int, last: Int) {
+  for number, edit slot in @process(pid).descriptors {
+    if first <= number <= last { slot.closes_on_exec = true }
+  }
 }
 
 // Returns the file whose locks the process loses by this.
 internal fn Machine.close(edit self, pid: Pid, descriptor: Descriptor) -> FileId? {
   open_file = try @look_up(pid, descriptor)
   _ = @process(pid).descriptors.swap_remove(descriptor.number)
-  open_file.file
+  open_file.released_by_closing()
+}
+
+// Closes the chosen descriptors, and returns the files whose locks the process loses by that.
+internal fn Machine.close_where(
+  edit self,
+  pid: Pid,
+  is_chosen: fn(Int, Slot) -> Bool,
+) -> List<FileId> {
+  edit descriptors = @process(pid).descriptors
+  files = descriptors.filter_map((number, slot) => {
+    if is_chosen(number, slot) { slot.open_file.released_by_closing() } else { none }
+  })
+
+  descriptors.retain((number, slot) => not is_chosen(number, slot))
+  files
+}
+
+// Closing any descriptor of a file releases all of the process's locks on it, with one exception.
+fn OpenFile.released_by_closing(self) -> FileId? {
+  if @is_path_only { none } else { @file }
 }

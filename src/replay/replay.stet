@@ -5,6 +5,7 @@ import locks/contention { Contention, Release }
 import locks/ranges { Range, from_length, whole_file }
 import locks/requests { Pid, Request }
 import strace/events { Event, LockCall, Span, Trace }
+import strace/names { Descriptor }
 import ./directory { FileId }
 import ./findings { Blocked, Contradiction, Failure, Findings, Gap, Held, Reason }
 import ./machine { Machine, OpenFile }
@@ -62,10 +63,17 @@ fn Replay.begin(edit self, event: Event) {
     }
     :failed_lock(error) => @findings.failures.push(Failure { line, error })
 
-    // Closing any descriptor of a file releases all of the process's locks on it.
-    :close(descriptor) => if @machine.close(pid, descriptor) is some(file) {
-      @begin_release(file, Release { pid, range: whole_file, line })
+    // Another thread can be given a descriptor's number before the call that closed it returns.
+    :close(descriptor) => @begin_close(pid, descriptor, line)
+    :duplicate(call) => if call.replaced is some(descriptor) { @begin_close(pid, descriptor, line) }
+    :close_range(first, last) => {
+      for file in @machine.close_where(pid, (number, _) => first <= number <= last) {
+        @begin_release(file, Release { pid, range: whole_file, line })
+      }
     }
+    :set_close_on_exec(descriptor, closes) => @machine.set_close_on_exec(pid, descriptor, closes)
+    :close_range_on_exec(first, last) => @machine.close_range_on_exec(pid, first, last)
+    :exec => @begin_exec(pid, line)
 
     // A child's lines can come before its parent's call returns.
     :fork(child) => {
@@ -82,12 +90,41 @@ fn Replay.begin(edit self, event: Event) {
 fn Replay.finish(edit self, event: Event) {
   pid = @machine.pid_of(event.thread)
   match event.action {
-    :lock(_) | :unlock(_) | :close(_) => @finish_pending(event.start_line)
+    :lock(_) | :unlock(_) | :close(_) | :close_range(_, _) | :exec =>
+      @finish_pending(event.start_line)
+    :duplicate(call) => {
+      @finish_pending(event.start_line)
+      @machine.duplicate(pid, call)
+    }
     :open(call) => @machine.open(pid, call)
     :end_process => @end_process(pid)
     :end_thread => if @machine.end_thread(event.thread) { @end_process(pid) }
     :failed_lock(_) | :fork(_) | :start_thread(_) | :announce_exit => {}
+    :set_close_on_exec(_, _) | :close_range_on_exec(_, _) => {}
   }
+}
+
+fn Replay.begin_close(edit self, pid: Pid, descriptor: Descriptor, line: Int) {
+  file = @machine.close(pid, descriptor) else return
+  @begin_release(file, Release { pid, range: whole_file, line })
+}
+
+// Locks survive an exec, except on the files that it closes.
+fn Replay.begin_exec(edit self, pid: Pid, line: Int) {
+  closed = @machine.close_where(pid, (_, slot) => slot.closes_on_exec == true)
+  for file in closed {
+    @begin_release(file, Release { pid, range: whole_file, line })
+  }
+
+  // If one of these is still open, the next call that uses it gives its name again.
+  uncertain = @machine.close_where(pid, (_, slot) => slot.closes_on_exec is none)
+  if uncertain.any(file => not closed.has(file) and @has_locks(pid, file)) {
+    @skip(line, :uncertain_exec)
+  }
+}
+
+fn Replay.has_locks(self, pid: Pid, id: FileId) -> Bool {
+  @files.get(id) is some(file) and file.contention.table.locks.any(lock => lock.request.pid == pid)
 }
 
 fn Replay.begin_exit(edit self, pid: Pid, line: Int) {

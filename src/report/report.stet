@@ -135,6 +135,7 @@ fn describe_reason(reason: Reason) -> Text {
   match reason {
     :unread(problem) => describe_problem(problem)
     :unknown_descriptor => "a lock call on a descriptor that the trace never opens (record with -y)"
+    :uncertain_exec => "an exec that may have closed a locked file, which the trace never opens"
     :impossible_range => "a lock call on bytes that no file has"
   }
 }
@@ -149,6 +150,6 @@ fn describe_problem(problem: Problem) -> Text {
     :unknown_command(name) => "fcntl, with the unknown command {name}"
     :other_kind_of_lock(name) => "{name}, whose locks belong to an open file and not to a process"
     :unknown_origin(origin) => "a lock call that counts from {origin}, which the trace doesn't give"
-    :odd_sharing(name) => "{name}, making something between a thread and a process"
+    :odd_sharing(name) => "{name}, changing who shares descriptors in an unusual way"
   }
 }

@@ -1,5 +1,5 @@
 // What each call did.
-import ./events { Action, OpenCall, Problem }
+import ./events { Action, DuplicateCall, OpenCall, Problem }
 import ./harmless
 import ./lines
 import ./lock_calls
@@ -10,14 +10,27 @@ import ./syntax { Call }
 internal fn decode(text: Str) -> Action? {
   name = lines.call_name(text) else fail Problem.not_a_trace_line
   if harmless.has_call(name) { return none }
+  if name == "ioctl" and not text.contains("CLEX") { return none }
 
   call = syntax.parse_call(text) else fail Problem.unreadable_arguments(name)
   match name {
     "fcntl" | "fcntl64" => decode_fcntl(call)
     "flock" => fail Problem.other_kind_of_lock(name)
     "close" => decode_close(call)
-    "open" | "creat" => decode_open(call, 0)
-    "openat" | "openat2" => decode_open(call, 1)
+    "close_range" => decode_close_range(call)
+    "creat" => decode_open(call, 0, "O_WRONLY")
+    "open" => decode_open(call, 0, argument(call, 1))
+    "openat" => decode_open(call, 1, argument(call, 2))
+    "openat2" => decode_open(call, 1, syntax.field(argument(call, 2), "flags"))
+    "dup" => decode_duplicate(call, replaces: false, closes_on_exec: false)
+    "dup2" => decode_duplicate(call, replaces: true, closes_on_exec: false)
+    "dup3" => decode_duplicate(call, replaces: true, closes_on_exec: flag_at(call, 2, "O_CLOEXEC"))
+    "ioctl" => match argument(call, 1) {
+      "FIOCLEX" => decode_close_on_exec(call, true)
+      "FIONCLEX" => decode_close_on_exec(call, false)
+      else => none
+    }
+    "execve" | "execveat" => if success(call) is none { none } else { :exec }
     "fork" | "vfork" => :fork(try child(call))
     "clone" => decode_clone(call, syntax.named(call.arguments, "flags"))
     "clone3" => decode_clone(call, syntax.field(argument(call, 0), "flags"))
@@ -32,6 +45,9 @@ fn decode_fcntl(call: Call) -> Action? {
   match command {
     "F_SETLK" | "F_SETLK64" => lock_calls.decode(call, can_wait: false) else fail unreadable(call)
     "F_SETLKW" | "F_SETLKW64" => lock_calls.decode(call, can_wait: true) else fail unreadable(call)
+    "F_DUPFD" => decode_duplicate(call, replaces: false, closes_on_exec: false)
+    "F_DUPFD_CLOEXEC" => decode_duplicate(call, replaces: false, closes_on_exec: true)
+    "F_SETFD" => decode_close_on_exec(call, flag_at(call, 2, "FD_CLOEXEC"))
     "F_OFD_SETLK" | "F_OFD_SETLKW" | "F_SETLEASE" => fail Problem.other_kind_of_lock(command)
     else => if harmless.has_command(command) { none } else { fail Problem.unknown_command(command) }
   }
@@ -47,9 +63,47 @@ fn decode_close(call: Call) -> Action? {
   }
 }
 
-fn decode_open(call: Call, name_at: Int) -> Action? {
+fn decode_close_range(call: Call) -> Action? {
+  _ = try success(call)
+  if flag_at(call, 2, "CLOSE_RANGE_UNSHARE") { fail Problem.odd_sharing(call.name) }
+
+  first = descriptor(call, 0).number
+  last = if argument(call, 1).starts_with("~0") {
+    Int.max_value()
+  } else {
+    descriptor(call, 1).number
+  }
+
+  if flag_at(call, 2, "CLOSE_RANGE_CLOEXEC") {
+    :close_range_on_exec(first, last)
+  } else {
+    :close_range(first, last)
+  }
+}
+
+fn decode_open(call: Call, name_at: Int, given_flags: Str?) -> Action? {
   opened = try new_descriptor(call)
-  :open(OpenCall { name: file_name(call, name_at), opened })
+  flags = symbolic(call, given_flags)
+  :open(OpenCall {
+    name: file_name(call, name_at),
+    opened,
+    closes_on_exec: syntax.has_flag(flags, "O_CLOEXEC"),
+    is_path_only: syntax.has_flag(flags, "O_PATH"),
+  })
+}
+
+fn decode_duplicate(call: Call, replaces: Bool, closes_on_exec: Bool) -> Action? {
+  new_number = (try new_descriptor(call)).number
+  source = descriptor(call, 0)
+  if new_number == source.number { return none }
+
+  replaced = if replaces { descriptor(call, 1) } else { none }
+  :duplicate(DuplicateCall { source, new_number, replaced, closes_on_exec })
+}
+
+fn decode_close_on_exec(call: Call, closes: Bool) -> Action? {
+  _ = try success(call)
+  :set_close_on_exec(descriptor(call, 0), closes)
 }
 
 // Record locks belong to a table of descriptors, which a thread shares and a new process doesn't.
@@ -74,6 +128,10 @@ fn symbolic(call: Call, flags: Str?) -> Str {
   text = flags else fail unreadable(call)
   if text != "0" and lines.split_number(text) is not none { fail unreadable(call) }
   text
+}
+
+fn flag_at(call: Call, at: Int, flag: Str) -> Bool {
+  syntax.has_flag(symbolic(call, argument(call, at)), flag)
 }
 
 fn unreadable(call: Call) -> Problem { :unreadable_arguments(call.name) }

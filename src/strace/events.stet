@@ -14,6 +14,11 @@ pub type Action =
   | failed_lock(Text)  // It failed with this error, which no other lock causes.
   | open(OpenCall)
   | close(Descriptor)
+  | close_range(Int, Int)  // Both ends are included.
+  | duplicate(DuplicateCall)
+  | set_close_on_exec(Descriptor, Bool)
+  | close_range_on_exec(Int, Int)
+  | exec
   | fork(Int)  // It started the process with this id.
   | start_thread(Int)
   | announce_exit  // The process began to exit, and the end of each thread follows.
@@ -25,7 +30,19 @@ pub data Span { descriptor: Descriptor, start: Int, length: Int }
 
 pub data LockCall { span: Span, mode: Mode, can_wait: Bool, outcome: Outcome, duration: Duration? }
 
-pub data OpenCall { name: Text, opened: Descriptor }
+pub data OpenCall {
+  name: Text,
+  opened: Descriptor,
+  closes_on_exec: Bool,
+  is_path_only: Bool,  // O_PATH
+}
+
+pub data DuplicateCall {
+  source: Descriptor,
+  new_number: Int,
+  replaced: Descriptor?,  // dup2 and dup3 first close what had that number.
+  closes_on_exec: Bool,
+}
 
 // Why a line wasn't understood. A Text is the name of its call.
 pub type Problem =

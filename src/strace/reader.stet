@@ -2,7 +2,7 @@
 pub module
 
 import ./calls
-import ./events { Event, Problem, Trace, Unread }
+import ./events { Action, Event, Problem, Trace, Unread }
 import ./lines
 
 // Stands for the thread of a trace that doesn't give ids.
@@ -38,7 +38,7 @@ pub fn Reader.add_line(edit self, bytes: [u8]) {
     }
     :resumed(name, rest) => @resume(thread, name, rest)
     :ended => @end_thread(thread)
-    :superseded(_) => @kill_unfinished(thread)
+    :superseded(successor) => @hand_over(thread, successor)
     :remark => {}
   }
 }
@@ -72,6 +72,19 @@ fn Reader.end_thread(edit self, thread: Int) {
   }
 
   @events.push(Event { thread, start_line, end_line: @line_number, action: :end_thread })
+}
+
+// When another thread than the first runs an exec, it takes the first one's id in mid-call.
+fn Reader.hand_over(edit self, first_thread: Int, successor: Int) {
+  @kill_unfinished(first_thread)
+  @start_call(first_thread)
+  if @unfinished.swap_remove(successor) is some(exec) { @unfinished[first_thread] = exec }
+
+  // The first thread may have exited by itself, and then its id comes back to life.
+  line = @line_number
+  action: Action = :start_thread(first_thread)
+  @events.push(Event { thread: successor, start_line: line, end_line: line, action })
+  @end_thread(successor)
 }
 
 fn Reader.resume(edit self, thread: Int, name: Str, rest: Str) {
