@@ -27,4 +27,10 @@ pub data Contradiction { file: Text, request: Request, conflict: Conflict }
 // A line that couldn't be replayed in full.
 pub data Gap { line: Int, reason: Reason }
 
-pub type Reason = unread(Problem) | unknown_descriptor | impossible_range | uncertain_exec
+pub type Reason =
+  | unread(Problem)
+  | unknown_descriptor
+  | impossible_range
+  | uncertain_exec
+  | unknown_folder
+  | changed_name

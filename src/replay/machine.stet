@@ -1,8 +1,9 @@
 // The traced processes, and the files that their descriptors stand for.
 import locks/requests { Pid }
-import strace/events { DuplicateCall, OpenCall }
-import strace/names { Descriptor }
+import strace/events { DuplicateCall, OpenCall, Place }
+import strace/names { Descriptor, working_folder }
 import ./directory { Directory, FileId }
+import ./paths
 
 internal data OpenFile { file: FileId, name: Text, is_path_only: Bool = false }
 
@@ -11,6 +12,7 @@ internal data Slot { open_file: OpenFile, closes_on_exec: Bool? }
 
 data Process {
   descriptors: Map<Int, Slot> = Map(),
+  folder: Text = ".",
   threads: Set<Int>,
   ending_threads: Set<Int> = Set(),  // Those that have made their last call.
 }
@@ -18,7 +20,7 @@ data Process {
 internal type Machine {
   processes: Map<Pid, Process> = Map(),
   pids: Map<Int, Pid> = Map(),  // The process of each thread but its first.
-  directory: Directory = Directory(),
+  internal directory: Directory = Directory(),
 }
 
 internal fn Machine.new() -> Machine { Machine {} }
@@ -66,22 +68,66 @@ internal fn Machine.end_process(edit self, pid: Pid) {
   for thread in process.threads { _ = @pids.swap_remove(thread) }
 }
 
+// Returns none if the name is in a folder that isn't known.
+fn Machine.path_of(edit self, pid: Pid, place: Place) -> Text? {
+  edit process = @process(pid)
+  if place.folder.number == working_folder {
+    if place.folder.name is some(name) { process.folder = name }
+    return paths.join(process.folder, place.name)
+  }
+
+  if place.name.starts_with("/") { return paths.join("/", place.name) }
+  folder = try (place.folder.name else process.descriptors.get(place.folder.number)?.open_file.name)
+  paths.join(folder, place.name)
+}
+
+internal fn Machine.real_path_of(edit self, pid: Pid, place: Place) -> Text? {
+  path = try @path_of(pid, place)
+  @directory.follow_links(path)
+}
+
+internal fn Machine.change_folder(edit self, pid: Pid, take folder: Text) {
+  @process(pid).folder = folder
+}
+
 internal fn Machine.open(edit self, pid: Pid, call: OpenCall) {
-  name = call.opened.name else call.name
-  open_file = OpenFile { file: @directory.file_named(name), name, is_path_only: call.is_path_only }
+  given = @path_of(pid, call.place)
+  if given is some(path) and call.opened.name is some(real) { @directory.learn_links(path, real) }
+
+  // With no name, the descriptor stays unknown, and a lock call on it is listed.
+  name = call.opened.name else given else return
+  file = if call.is_nameless { @directory.new_file() } else { @file_of(call.opened, name) }
+  open_file = OpenFile { file, name, is_path_only: call.is_path_only }
   @process(pid).descriptors[call.opened.number] = Slot {
     open_file,
     closes_on_exec: call.closes_on_exec,
   }
 }
 
+fn Machine.file_of(edit self, descriptor: Descriptor, name: Text) -> FileId {
+  if descriptor.is_deleted { @directory.deleted_file(name) } else { @directory.file_named(name) }
+}
+
 // Returns none if the trace neither opens the descriptor nor gives its name.
 internal fn Machine.look_up(edit self, pid: Pid, descriptor: Descriptor) -> OpenFile? {
   if @process(pid).descriptors.get(descriptor.number) is some(slot) { return slot.open_file }
   name = try descriptor.name
-  open_file = OpenFile { file: @directory.file_named(name), name }
+  open_file = OpenFile { file: @file_of(descriptor, name), name }
   @process(pid).descriptors[descriptor.number] = Slot { open_file, closes_on_exec: none }
   open_file
+}
+
+// Compares the name that -y gives with what the replay believes. If that's another file's name,
+// the descriptor is forgotten, and the result is the file that it was thought to stand for.
+internal fn Machine.check_name(edit self, pid: Pid, descriptor: Descriptor) -> FileId? {
+  name = try descriptor.name
+  file = (try @process(pid).descriptors.get(descriptor.number)).open_file.file
+  is_named = @directory.is_named(file, name)
+  if descriptor.is_deleted and is_named { @directory.unlink(name) }
+  if descriptor.is_deleted or is_named { return none }
+
+  _ = @process(pid).descriptors.swap_remove(descriptor.number)
+  file
 }
 
 internal fn Machine.duplicate(edit self, pid: Pid, call: DuplicateCall) {

@@ -4,7 +4,7 @@ pub module
 import locks/contention { Contention, Release }
 import locks/ranges { Range, from_length, whole_file }
 import locks/requests { Pid, Request }
-import strace/events { Event, LockCall, Span, Trace }
+import strace/events { Event, LockCall, Place, Span, Trace }
 import strace/names { Descriptor }
 import ./directory { FileId }
 import ./findings { Blocked, Contradiction, Failure, Findings, Gap, Held, Reason }
@@ -83,7 +83,7 @@ fn Replay.begin(edit self, event: Event) {
     :start_thread(thread) => @machine.start_thread(pid, thread)
     :announce_exit | :end_process => @begin_exit(pid, line)
     :end_thread => @machine.begin_ending(event.thread)
-    :open(_) => {}
+    :open(_) | :change_folder(_) | :unlink(_) | :link(_, _) | :rename(_, _) | :exchange(_, _) => {}
   }
 }
 
@@ -97,6 +97,19 @@ fn Replay.finish(edit self, event: Event) {
       @machine.duplicate(pid, call)
     }
     :open(call) => @machine.open(pid, call)
+    :change_folder(place) => if @path_of(event, place) is some(path) {
+      @machine.change_folder(pid, path)
+    }
+    :unlink(place) => if @path_of(event, place) is some(path) { @machine.directory.unlink(path) }
+    :link(source, target) | :rename(source, target) | :exchange(source, target) => {
+      old_name = @path_of(event, source) else return
+      new_name = @path_of(event, target) else return
+      if event.action is :link(_, _) {
+        @machine.directory.link(old_name, new_name)
+      } else {
+        @machine.directory.rename(old_name, new_name, exchanges: event.action is :exchange(_, _))
+      }
+    }
     :end_process => @end_process(pid)
     :end_thread => if @machine.end_thread(event.thread) { @end_process(pid) }
     :failed_lock(_) | :fork(_) | :start_thread(_) | :announce_exit => {}
@@ -104,7 +117,23 @@ fn Replay.finish(edit self, event: Event) {
   }
 }
 
+// Returns the path that a call names, or else lists the call.
+fn Replay.path_of(edit self, event: Event, place: Place) -> Text? {
+  path = @machine.real_path_of(@machine.pid_of(event.thread), place)
+  if path is none { @skip(event.start_line, :unknown_folder) }
+  path
+}
+
+// A file that has changed unseen was renamed or closed. Its locks would only be blamed wrongly.
+fn Replay.check_name(edit self, pid: Pid, descriptor: Descriptor, line: Int) {
+  id = @machine.check_name(pid, descriptor) else return
+  if not @has_locks(pid, id) { return }
+  @files[id].contention.forget(pid)
+  @skip(line, :changed_name)
+}
+
 fn Replay.begin_close(edit self, pid: Pid, descriptor: Descriptor, line: Int) {
+  @check_name(pid, descriptor, line)
   file = @machine.close(pid, descriptor) else return
   @begin_release(file, Release { pid, range: whole_file, line })
 }
@@ -142,6 +171,7 @@ fn Replay.end_process(edit self, pid: Pid) {
 
 // Returns the file and the bytes that a lock call names, or else lists the call.
 fn Replay.locate(edit self, pid: Pid, span: Span, line: Int) -> (OpenFile, Range)? {
+  @check_name(pid, span.descriptor, line)
   open_file = @machine.look_up(pid, span.descriptor) else {
     @skip(line, :unknown_descriptor)
     return none
@@ -169,7 +199,9 @@ fn Replay.begin_request(edit self, pid: Pid, call: LockCall, event: Event) {
   }
 
   edit file = @files.get_or_insert(open_file.file, LockedFile { name: "" })
-  file.name = open_file.name
+  descriptor = call.span.descriptor
+  file.name = descriptor.name else open_file.name
+  if descriptor.is_deleted { file.name.add(" (deleted)") }
   file.contention.begin_request(request)
   _ = @files_asked_for.get_or_insert(pid, Set()).add(open_file.file)
   @pending.get_or_insert(event.start_line, []).push(:request(open_file.file, request))

@@ -136,6 +136,8 @@ fn describe_reason(reason: Reason) -> Text {
     :unread(problem) => describe_problem(problem)
     :unknown_descriptor => "a lock call on a descriptor that the trace never opens (record with -y)"
     :uncertain_exec => "an exec that may have closed a locked file, which the trace never opens"
+    :unknown_folder => "a name in a folder that the trace never opens (record with -y)"
+    :changed_name => "a locked file whose name changed outside the trace, so its locks are dropped"
     :impossible_range => "a lock call on bytes that no file has"
   }
 }

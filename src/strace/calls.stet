@@ -1,5 +1,5 @@
 // What each call did.
-import ./events { Action, DuplicateCall, OpenCall, Problem }
+import ./events { Action, DuplicateCall, OpenCall, Place, Problem }
 import ./harmless
 import ./lines
 import ./lock_calls
@@ -18,10 +18,10 @@ internal fn decode(text: Str) -> Action? {
     "flock" => fail Problem.other_kind_of_lock(name)
     "close" => decode_close(call)
     "close_range" => decode_close_range(call)
-    "creat" => decode_open(call, 0, "O_WRONLY")
-    "open" => decode_open(call, 0, argument(call, 1))
-    "openat" => decode_open(call, 1, argument(call, 2))
-    "openat2" => decode_open(call, 1, syntax.field(argument(call, 2), "flags"))
+    "creat" => decode_open(call, try place(call, 0), "O_WRONLY")
+    "open" => decode_open(call, try place(call, 0), argument(call, 1))
+    "openat" => decode_open(call, try place_in(call, 0), argument(call, 2))
+    "openat2" => decode_open(call, try place_in(call, 0), syntax.field(argument(call, 2), "flags"))
     "dup" => decode_duplicate(call, replaces: false, closes_on_exec: false)
     "dup2" => decode_duplicate(call, replaces: true, closes_on_exec: false)
     "dup3" => decode_duplicate(call, replaces: true, closes_on_exec: flag_at(call, 2, "O_CLOEXEC"))
@@ -31,6 +31,20 @@ internal fn decode(text: Str) -> Action? {
       else => none
     }
     "execve" | "execveat" => if success(call) is none { none } else { :exec }
+    "chdir" => :change_folder(try place(call, 0))
+    "fchdir" => {
+      _ = try success(call)
+      :change_folder(Place { folder: descriptor(call, 0), name: "." })
+    }
+    "unlink" => :unlink(try place(call, 0))
+    "unlinkat" => :unlink(try place_in(call, 0))
+    "link" => decode_link(call, try place(call, 0), try place(call, 1))
+    "linkat" => decode_link(call, try place_in(call, 0), try place_in(call, 2))
+    "rename" => :rename(try place(call, 0), try place(call, 1))
+    "renameat2" if flag_at(call, 4, "RENAME_EXCHANGE") => {
+      :exchange(try place_in(call, 0), try place_in(call, 2))
+    }
+    "renameat" | "renameat2" => :rename(try place_in(call, 0), try place_in(call, 2))
     "fork" | "vfork" => :fork(try child(call))
     "clone" => decode_clone(call, syntax.named(call.arguments, "flags"))
     "clone3" => decode_clone(call, syntax.field(argument(call, 0), "flags"))
@@ -81,14 +95,15 @@ fn decode_close_range(call: Call) -> Action? {
   }
 }
 
-fn decode_open(call: Call, name_at: Int, given_flags: Str?) -> Action? {
+fn decode_open(call: Call, take place: Place, given_flags: Str?) -> Action? {
   opened = try new_descriptor(call)
   flags = symbolic(call, given_flags)
   :open(OpenCall {
-    name: file_name(call, name_at),
+    place,
     opened,
     closes_on_exec: syntax.has_flag(flags, "O_CLOEXEC"),
     is_path_only: syntax.has_flag(flags, "O_PATH"),
+    is_nameless: syntax.has_flag(flags, "O_TMPFILE"),
   })
 }
 
@@ -104,6 +119,12 @@ fn decode_duplicate(call: Call, replaces: Bool, closes_on_exec: Bool) -> Action?
 fn decode_close_on_exec(call: Call, closes: Bool) -> Action? {
   _ = try success(call)
   :set_close_on_exec(descriptor(call, 0), closes)
+}
+
+fn decode_link(call: Call, take source: Place, take target: Place) -> Action {
+  is_by_descriptor = source.name.is_empty() or source.name.starts_with("/proc/")
+  if is_by_descriptor { fail unreadable(call) }
+  :link(source, target)
 }
 
 // Record locks belong to a table of descriptors, which a thread shares and a new process doesn't.
@@ -153,6 +174,17 @@ fn argument(call: Call, at: Int) -> Str { call.arguments.get(at) else fail unrea
 
 fn descriptor(call: Call, at: Int) -> names.Descriptor {
   names.parse_descriptor(argument(call, at)) else fail unreadable(call)
+}
+
+// These two return none if the call failed, since its names may then be anything.
+fn place(call: Call, at: Int) -> Place? {
+  _ = try success(call)
+  Place { folder: names.Descriptor { number: names.working_folder }, name: file_name(call, at) }
+}
+
+fn place_in(call: Call, folder_at: Int) -> Place? {
+  _ = try success(call)
+  Place { folder: descriptor(call, folder_at), name: file_name(call, folder_at + 1) }
 }
 
 fn file_name(call: Call, at: Int) -> Text {

@@ -19,6 +19,11 @@ pub type Action =
   | set_close_on_exec(Descriptor, Bool)
   | close_range_on_exec(Int, Int)
   | exec
+  | change_folder(Place)
+  | unlink(Place)
+  | link(Place, Place)  // The old name, and then the new one.
+  | rename(Place, Place)
+  | exchange(Place, Place)
   | fork(Int)  // It started the process with this id.
   | start_thread(Int)
   | announce_exit  // The process began to exit, and the end of each thread follows.
@@ -30,11 +35,15 @@ pub data Span { descriptor: Descriptor, start: Int, length: Int }
 
 pub data LockCall { span: Span, mode: Mode, can_wait: Bool, outcome: Outcome, duration: Duration? }
 
+// A name, with the folder that it starts from if it's relative.
+pub data Place { folder: Descriptor, name: Text }
+
 pub data OpenCall {
-  name: Text,
+  place: Place,
   opened: Descriptor,
   closes_on_exec: Bool,
   is_path_only: Bool,  // O_PATH
+  is_nameless: Bool,   // O_TMPFILE
 }
 
 pub data DuplicateCall {

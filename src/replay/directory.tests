@@ -1,0 +1,59 @@
+import ./traces { blame, clean, holders, is_refused, locks, reasons, replayed }
+
+// Process 1 locks /d/a and makes these calls. Returns whether it's then in the way at this name.
+fn blocks_at(name: Str, calls: [Str]) -> Bool {
+  var lines: List<Text> = [`1 open("/d/a", O_RDWR) = 3`, "1 {locks("3")}", "1 fork() = 2"]
+  for call in calls { lines.push("2 {call} = 0") }
+  lines.push("2 openat(AT_FDCWD, \"{name}\", O_RDWR|O_CREAT, 0644) = 4")
+  lines.push("2 {is_refused("4")}")
+  not blame(clean(lines.map(line => line[..]))).is_empty()
+}
+
+test "a relative name starts from the working folder" {
+  expect not blocks_at("a", [])
+  expect blocks_at("./a", [`chdir("/d")`])
+  expect blocks_at("../a", [`chdir("/")`, `chdir("d/e")`])
+  expect blocks_at("a", [`open("/d", O_RDONLY)`, "fchdir(0)"])
+}
+
+test "a file that's made again has none of the old one's locks" {
+  removes = each(`unlink("/d/a")`, `unlinkat(5</d>, "a", 0)`, `rename("/d/new", "/d/a")`)
+  expect not blocks_at("/d/a", [removes])
+}
+
+test "locks follow a file to its new name" {
+  expect blocks_at("/d/b", [`renameat(AT_FDCWD</d>, "a", AT_FDCWD</d>, "b")`])
+  expect not blocks_at("/d/a", [`rename("/d/a", "/d/b")`])
+  expect blocks_at("/d/a", [`rename("/d/a", "/d/a")`])
+  expect blocks_at("/e/a", [`rename("/d/", "/e")`])
+  expect blocks_at("/b", [`renameat2(AT_FDCWD, "/b", AT_FDCWD, "/d/a", RENAME_EXCHANGE)`])
+  expect blocks_at(each("/b", "/d/a"), [`link("/d/a", "/b")`])
+}
+
+test "an open shows where a linked folder is" {
+  found = clean([
+    `1 openat(AT_FDCWD</>, "/var/run/a", O_RDWR) = 3</run/a>`,
+    "1 {locks("3</run/a>")}",
+    `1 unlink("/var/run/a") = 0`,
+    "2 {locks("3</run/a>")}",
+    "3 {is_refused("3</run/a>(deleted)")}",
+  ])
+  expect blame(found) == [(5, 1, 2)]
+  expect found.held.map(held => held.file) == ["/run/a", "/run/a (deleted)"]
+}
+
+test "a file that was deleted outside the trace keeps its locks apart" {
+  expect holders(clean(["1 {locks("3</a>")}", "1 {locks("3</a>(deleted)")}", "2 {locks("3</a>")}"]))
+    == [2, 1]
+}
+
+test "each temporary file is a file of its own" {
+  opens = `open("/tmp", O_RDWR|O_TMPFILE, 0600) = 3`
+  expect holders(clean(["1 {opens}", "1 {locks("3")}", "2 {opens}", "2 {locks("3")}"])) == [1, 2]
+}
+
+test "names that can't be followed are listed" {
+  found = replayed([locks("3</a>"), locks("3</b>"), `unlinkat(7, "c", 0) = 0`])
+  expect reasons(found) == [(2, :changed_name), (3, :unknown_folder)]
+  expect found.held.map(held => held.file) == ["/b"]
+}
