@@ -30,6 +30,7 @@ pub data Gap { line: Int, reason: Reason }
 pub type Reason =
   | unread(Problem)
   | unknown_descriptor
+  | unknown_position
   | impossible_range
   | uncertain_exec
   | unknown_folder

@@ -1,11 +1,17 @@
 // The traced processes, and the files that their descriptors stand for.
 import locks/requests { Pid }
-import strace/events { DuplicateCall, OpenCall, Place }
+import strace/events { DuplicateCall, Movement, OpenCall, Place }
 import strace/names { Descriptor, working_folder }
 import ./directory { Directory, FileId }
 import ./paths
+import ./positions { PositionId, Positions }
 
-internal data OpenFile { file: FileId, name: Text, is_path_only: Bool = false }
+internal data OpenFile {
+  file: FileId,
+  name: Text,
+  position: PositionId,
+  is_path_only: Bool = false,
+}
 
 // The flag is none if the descriptor was opened before the trace began.
 internal data Slot { open_file: OpenFile, closes_on_exec: Bool? }
@@ -21,6 +27,7 @@ internal type Machine {
   processes: Map<Pid, Process> = Map(),
   pids: Map<Int, Pid> = Map(),  // The process of each thread but its first.
   internal directory: Directory = Directory(),
+  internal positions: Positions = Positions(),
 }
 
 internal fn Machine.new() -> Machine { Machine {} }
@@ -97,7 +104,8 @@ internal fn Machine.open(edit self, pid: Pid, call: OpenCall) {
   // With no name, the descriptor stays unknown, and a lock call on it is listed.
   name = call.opened.name else given else return
   file = if call.is_nameless { @directory.new_file() } else { @file_of(call.opened, name) }
-  open_file = OpenFile { file, name, is_path_only: call.is_path_only }
+  position = @positions.add(offset: 0, appends: call.appends)
+  open_file = OpenFile { file, name, position, is_path_only: call.is_path_only }
   @process(pid).descriptors[call.opened.number] = Slot {
     open_file,
     closes_on_exec: call.closes_on_exec,
@@ -112,7 +120,8 @@ fn Machine.file_of(edit self, descriptor: Descriptor, name: Text) -> FileId {
 internal fn Machine.look_up(edit self, pid: Pid, descriptor: Descriptor) -> OpenFile? {
   if @process(pid).descriptors.get(descriptor.number) is some(slot) { return slot.open_file }
   name = try descriptor.name
-  open_file = OpenFile { file: @file_of(descriptor, name), name }
+  position = @positions.add(offset: none, appends: none)
+  open_file = OpenFile { file: @file_of(descriptor, name), name, position }
   @process(pid).descriptors[descriptor.number] = Slot { open_file, closes_on_exec: none }
   open_file
 }
@@ -128,6 +137,11 @@ internal fn Machine.check_name(edit self, pid: Pid, descriptor: Descriptor) -> F
 
   _ = @process(pid).descriptors.swap_remove(descriptor.number)
   file
+}
+
+internal fn Machine.move(edit self, pid: Pid, number: Int, movement: Movement) {
+  position = @process(pid).descriptors.get(number)?.open_file.position else return
+  @positions.move(position, movement)
 }
 
 internal fn Machine.duplicate(edit self, pid: Pid, call: DuplicateCall) {

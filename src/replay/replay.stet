@@ -17,6 +17,7 @@ data LockedFile { name: Text, contention: Contention = Contention() }
 type Pending = request(FileId, Request) | release(FileId, Release)
 
 type Replay {
+  shows_reads_and_writes: Bool,  // If strace was told to leave them out, no position is known.
   machine: Machine = Machine(),
   files: Map<FileId, LockedFile> = Map(),
   files_asked_for: Map<Pid, Set<FileId>> = Map(),  // Where each living process may hold locks.
@@ -25,7 +26,8 @@ type Replay {
 }
 
 pub fn run(trace: Trace) -> Findings {
-  var replay = Replay {}
+  shows_reads_and_writes = trace.events.any(event => event.action is :move(_, :read(_) | :write(_)))
+  var replay = Replay { shows_reads_and_writes }
   for unread in trace.unread { replay.skip(unread.line, :unread(unread.problem)) }
   for edge in edges(trace.events) {
     event = trace.events[edge.event]
@@ -84,6 +86,7 @@ fn Replay.begin(edit self, event: Event) {
     :announce_exit | :end_process => @begin_exit(pid, line)
     :end_thread => @machine.begin_ending(event.thread)
     :open(_) | :change_folder(_) | :unlink(_) | :link(_, _) | :rename(_, _) | :exchange(_, _) => {}
+    :move(_, _) | :move_two(_, _) => {}
   }
 }
 
@@ -110,6 +113,8 @@ fn Replay.finish(edit self, event: Event) {
         @machine.directory.rename(old_name, new_name, exchanges: event.action is :exchange(_, _))
       }
     }
+    :move(number, movement) => @machine.move(pid, number, movement)
+    :move_two(one, other) => for number in [one, other] { @machine.move(pid, number, :unknown) }
     :end_process => @end_process(pid)
     :end_thread => if @machine.end_thread(event.thread) { @end_process(pid) }
     :failed_lock(_) | :fork(_) | :start_thread(_) | :announce_exit => {}
@@ -177,12 +182,26 @@ fn Replay.locate(edit self, pid: Pid, span: Span, line: Int) -> (OpenFile, Range
     return none
   }
 
-  range = from_length(span.start, span.length) else {
+  origin = @origin_of(span, open_file) else {
+    @skip(line, :unknown_position)
+    return none
+  }
+
+  range = range_from(origin, span) else {
     @skip(line, :impossible_range)
     return none
   }
 
   (open_file, range)
+}
+
+fn Replay.origin_of(self, span: Span, open_file: OpenFile) -> Int? {
+  if not span.is_from_position { return 0 }
+  if @shows_reads_and_writes { @machine.positions.offset(open_file.position) } else { none }
+}
+
+fn range_from(origin: Int, span: Span) -> Range? {
+  from_length(try origin.checked_add(span.start), span.length)
 }
 
 fn Replay.begin_request(edit self, pid: Pid, call: LockCall, event: Event) {

@@ -138,6 +138,7 @@ fn describe_reason(reason: Reason) -> Text {
     :uncertain_exec => "an exec that may have closed a locked file, which the trace never opens"
     :unknown_folder => "a name in a folder that the trace never opens (record with -y)"
     :changed_name => "a locked file whose name changed outside the trace, so its locks are dropped"
+    :unknown_position => "a lock call that counts from a position that the trace doesn't give"
     :impossible_range => "a lock call on bytes that no file has"
   }
 }
@@ -151,7 +152,7 @@ fn describe_problem(problem: Problem) -> Text {
     :missing_half => "half of a call, without the other half"
     :unknown_command(name) => "fcntl, with the unknown command {name}"
     :other_kind_of_lock(name) => "{name}, whose locks belong to an open file and not to a process"
-    :unknown_origin(origin) => "a lock call that counts from {origin}, which the trace doesn't give"
+    :counts_from_end => "a lock call that counts from the file's end, which the trace doesn't give"
     :odd_sharing(name) => "{name}, changing who shares descriptors in an unusual way"
   }
 }

@@ -1,5 +1,5 @@
 // What each call did.
-import ./events { Action, DuplicateCall, OpenCall, Place, Problem }
+import ./events { Action, DuplicateCall, Movement, OpenCall, Place, Problem }
 import ./harmless
 import ./lines
 import ./lock_calls
@@ -31,6 +31,12 @@ internal fn decode(text: Str) -> Action? {
       else => none
     }
     "execve" | "execveat" => if success(call) is none { none } else { :exec }
+    "read" | "readv" => decode_move(call, count => :read(count))
+    "write" | "writev" => decode_move(call, count => :write(count))
+    "lseek" => decode_move(call, position => :seek(position))
+    "_llseek" | "preadv2" | "pwritev2" => decode_move(call, _ => :unknown)
+    "sendfile" | "sendfile64" => decode_copy(call, 1)
+    "splice" | "copy_file_range" => decode_copy(call, 2)
     "chdir" => :change_folder(try place(call, 0))
     "fchdir" => {
       _ = try success(call)
@@ -61,6 +67,10 @@ fn decode_fcntl(call: Call) -> Action? {
     "F_SETLKW" | "F_SETLKW64" => lock_calls.decode(call, can_wait: true) else fail unreadable(call)
     "F_DUPFD" => decode_duplicate(call, replaces: false, closes_on_exec: false)
     "F_DUPFD_CLOEXEC" => decode_duplicate(call, replaces: false, closes_on_exec: true)
+    "F_SETFL" => {
+      appends = flag_at(call, 2, "O_APPEND")
+      decode_move(call, _ => :set_append(appends))
+    }
     "F_SETFD" => decode_close_on_exec(call, flag_at(call, 2, "FD_CLOEXEC"))
     "F_OFD_SETLK" | "F_OFD_SETLKW" | "F_SETLEASE" => fail Problem.other_kind_of_lock(command)
     else => if harmless.has_command(command) { none } else { fail Problem.unknown_command(command) }
@@ -102,6 +112,7 @@ fn decode_open(call: Call, take place: Place, given_flags: Str?) -> Action? {
     place,
     opened,
     closes_on_exec: syntax.has_flag(flags, "O_CLOEXEC"),
+    appends: syntax.has_flag(flags, "O_APPEND"),
     is_path_only: syntax.has_flag(flags, "O_PATH"),
     is_nameless: syntax.has_flag(flags, "O_TMPFILE"),
   })
@@ -119,6 +130,21 @@ fn decode_duplicate(call: Call, replaces: Bool, closes_on_exec: Bool) -> Action?
 fn decode_close_on_exec(call: Call, closes: Bool) -> Action? {
   _ = try success(call)
   :set_close_on_exec(descriptor(call, 0), closes)
+}
+
+fn decode_move(call: Call, movement_of: fn(Int) -> Movement) -> Action? {
+  movement: Movement = match call.result {
+    :value(number, _) => movement_of(number)
+    :error(_) => return none
+    :killed | :missing => :unknown
+  }
+
+  :move(descriptor(call, 0).number, movement)
+}
+
+fn decode_copy(call: Call, second_at: Int) -> Action? {
+  if call.result is :error(_) { return none }
+  :move_two(descriptor(call, 0).number, descriptor(call, second_at).number)
 }
 
 fn decode_link(call: Call, take source: Place, take target: Place) -> Action {

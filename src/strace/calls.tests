@@ -39,7 +39,7 @@ test "opens and closes" {
 
 test "a call that changes nothing has no action" {
   text = each(
-    `write(1, "fcntl(", 6) = 6`,
+    `pwrite64(1, "fcntl(", 6, 0) = 6`,
     `open("a", O_RDWR) = -1 ENOENT (x)`,
     "close(-1) = -1 EBADF (x)",
     "fcntl(3, F_GETFL) = 0x2 (flags O_RDWR)",
@@ -52,7 +52,7 @@ test "what isn't understood isn't guessed at" {
   expect decode("flock(3, LOCK_EX) = 0") fails :other_kind_of_lock("flock")
   expect decode(lock_call("F_OFD_SETLK", "F_WRLCK", "0")) fails :other_kind_of_lock("F_OFD_SETLK")
   expect decode(lock_call("0x6", "F_WRLCK", "0")) fails :unknown_command("0x6")
-  expect decode(lock_call("F_SETLK", "F_WRLCK", "0", "SEEK_END")) fails :unknown_origin("SEEK_END")
+  expect decode(lock_call("F_SETLK", "F_WRLCK", "0", "SEEK_END")) fails :counts_from_end
   expect decode(lock_call("F_SETLK", "F_WRLCK", "?")) fails :no_result("fcntl")
   expect decode(lock_call("F_SETLK", "0x9", "0")) fails :unreadable_arguments("fcntl")
   expect decode(lock_call("F_SETLK", "F_WRLCK", "7")) fails :unreadable_arguments("fcntl")

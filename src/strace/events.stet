@@ -18,6 +18,8 @@ pub type Action =
   | duplicate(DuplicateCall)
   | set_close_on_exec(Descriptor, Bool)
   | close_range_on_exec(Int, Int)
+  | move(Int, Movement)  // It changed the position of the descriptor with this number.
+  | move_two(Int, Int)   // It may have changed the positions of both.
   | exec
   | change_folder(Place)
   | unlink(Place)
@@ -30,8 +32,10 @@ pub type Action =
   | end_process    // The process exited, and the trace says no more about it.
   | end_thread     // This spans all the lines during which the thread may have ended.
 
-// The bytes that a lock call names.
-pub data Span { descriptor: Descriptor, start: Int, length: Int }
+pub type Movement = seek(Int) | read(Int) | write(Int) | set_append(Bool) | unknown
+
+// The bytes that a lock call names. With SEEK_CUR, which lockf uses, the start is relative.
+pub data Span { descriptor: Descriptor, start: Int, length: Int, is_from_position: Bool = false }
 
 pub data LockCall { span: Span, mode: Mode, can_wait: Bool, outcome: Outcome, duration: Duration? }
 
@@ -42,6 +46,7 @@ pub data OpenCall {
   place: Place,
   opened: Descriptor,
   closes_on_exec: Bool,
+  appends: Bool,
   is_path_only: Bool,  // O_PATH
   is_nameless: Bool,   // O_TMPFILE
 }
@@ -62,7 +67,7 @@ pub type Problem =
   | missing_half
   | unknown_command(Text)
   | other_kind_of_lock(Text)
-  | unknown_origin(Text)
+  | counts_from_end
   | odd_sharing(Text)
 
 pub data Unread { line: Int, problem: Problem }

@@ -46,13 +46,14 @@ fn outcome_of(returned: Result) -> Outcome? {
 
 fn parse_span(descriptor: Str, lock: Str) -> Span? {
   origin = try lock_field(lock, "l_whence")
-  if origin is "SEEK_CUR" | "SEEK_END" { fail Problem.unknown_origin(origin) }
-  if origin != "SEEK_SET" { return none }
+  if origin == "SEEK_END" { fail Problem.counts_from_end }
+  if origin is not "SEEK_SET" | "SEEK_CUR" { return none }
 
   Span {
     descriptor: try names.parse_descriptor(descriptor),
     start: try (try lock_field(lock, "l_start")).to_int(),
     length: try (try lock_field(lock, "l_len")).to_int(),
+    is_from_position: origin == "SEEK_CUR",
   }
 }
 

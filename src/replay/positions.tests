@@ -1,0 +1,35 @@
+import ./traces { reasons, replayed }
+
+const lockf = `fcntl(3, F_SETLK, {l_type=F_WRLCK, l_whence=SEEK_CUR, l_start=0, l_len=1}) = 0`
+
+// Returns the byte that lockf locks after these calls, or none if the call is listed instead.
+fn locked_byte(calls: [Str]) -> Int? {
+  var lines: List<Text> = [`1 write(1, "hi", 2) = 2`, `1 open("/a", O_RDWR) = 3`]
+  for call in calls { lines.push(call) }
+  lines.push("1 {lockf}")
+  found = replayed(lines.map(line => line[..]))
+  if found.held is [held] { return held.lock.range.first }
+  expect reasons(found) == [(lines.size, :unknown_position)]
+  none
+}
+
+test "seeks, reads and writes move the position" {
+  expect locked_byte([]) == 0
+  expect locked_byte(["1 lseek(3, -5, SEEK_END) = 95"]) == 95
+  expect locked_byte([`1 read(3, "abc", 9) = 3`, `1 write(3, "de", 2) = 2`]) == 5
+  expect locked_byte([`1 pwrite64(3, "de", 2, 7) = 2`, `1 read(3, 0x7f, 9) = -1 EIO (x)`]) == 0
+}
+
+test "a dup and a fork share the position, and another open doesn't" {
+  expect locked_byte(["1 dup(3) = 4", "1 fork() = 2", "2 lseek(4, 7, SEEK_SET) = 7"]) == 7
+  expect locked_byte([`1 open("/a", O_RDWR) = 4`, "1 lseek(4, 7, SEEK_SET) = 7"]) == 0
+}
+
+test "a position that the trace doesn't give isn't guessed" {
+  appends = each("1 fcntl(3, F_SETFL, O_RDWR|O_APPEND) = 0", `1 open("/a", O_RDWR|O_APPEND) = 3`)
+  expect locked_byte([appends]) == 0
+  expect locked_byte([appends, `1 write(3, "de", 2) = 2`]) is none
+  expect locked_byte(["1 sendfile(1, 3, NULL, 9) = 9"]) is none
+  expect locked_byte(["1 close(3) = 0", "1 dup(5</a>) = 3"]) is none
+  expect reasons(replayed([`open("/a", O_RDWR) = 3`, lockf])) == [(2, :unknown_position)]
+}
