@@ -149,6 +149,7 @@ fn describe_problem(problem: Problem) -> Text {
     :unknown_call(name) => "{name}, an unknown call"
     :unreadable_arguments(name) => "{name}, in a form that can't be read"
     :no_result(name) => "{name}, with no result"
+    :unknown_thread => "a line with no pid, among several processes (record with -o)"
     :missing_half => "half of a call, without the other half"
     :unknown_command(name) => "fcntl, with the unknown command {name}"
     :other_kind_of_lock(name) => "{name}, whose locks belong to an open file and not to a process"

@@ -7,6 +7,11 @@ import ./names { Descriptor }
 // A call, from the line where it starts to the line where it returns.
 pub data Event { thread: Int, start_line: Int, end_line: Int, action: Action }
 
+internal fn Event.rename_thread(edit self, old_id: Int, new_id: Int) {
+  if @thread == old_id { @thread = new_id }
+  if @action == :start_thread(old_id) { @action = :start_thread(new_id) }
+}
+
 // A call that failed changes nothing, so only a lock call has an action for that.
 pub type Action =
   | lock(LockCall)
@@ -65,6 +70,7 @@ pub type Problem =
   | unreadable_arguments(Text)
   | no_result(Text)
   | missing_half
+  | unknown_thread
   | unknown_command(Text)
   | other_kind_of_lock(Text)
   | counts_from_end
@@ -72,4 +78,4 @@ pub type Problem =
 
 pub data Unread { line: Int, problem: Problem }
 
-pub data Trace { events: List<Event>, unread: List<Unread>, line_count: Int }
+pub data Trace { events: List<Event>, unread: List<Unread> }

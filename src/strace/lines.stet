@@ -26,6 +26,16 @@ internal fn parse(text: Str) -> Line? {
   Line { thread, body: try parse_body(try skip_columns(rest)) }
 }
 
+// On standard error, strace says when it starts or stops following a thread, even in mid-line.
+internal data Announcement { before: Str, thread: Int, is_attached: Bool }
+
+internal fn find_announcement(text: Str) -> Announcement? {
+  if not (text.ends_with(" attached") or text.ends_with(" detached")) { return none }
+  (before, message) = text.cut_text("strace: Process ")
+  (thread, rest) = try split_number(try message)
+  Announcement { before, thread, is_attached: rest == " attached" }
+}
+
 // Returns the name of the call that the text starts with.
 internal fn call_name(text: Str) -> Str? {
   end = text.skip(0, name_bytes)

@@ -3,10 +3,11 @@ pub module
 
 import ./calls
 import ./events { Action, Event, Problem, Trace, Unread }
-import ./lines
+import ./lines { Line }
+import ./roster { Roster, unnamed }
 
 // Stands for the thread of a trace that doesn't give ids.
-pub const unnamed_thread = 0
+pub const unnamed_thread = unnamed
 
 data FirstHalf { text: Text, line: Int }
 
@@ -14,8 +15,11 @@ pub type Reader {
   events: List<Event> = [],
   unread: List<Unread> = [],
   line_number: Int = 0,
+  roster: Roster = Roster(),
+  has_announcements: Bool = false,
+  broken_line: FirstHalf? = none,  // What came before an announcement, on the previous line.
   unfinished: Map<Int, FirstHalf> = Map(),  // By thread.
-  latest_calls: Map<Int, Int> = Map(),      // The line where each thread last started a call.
+  latest_calls: Map<Int, Int> = Map(),  // The line where each thread last started a call.
   // For each thread whose latest call was an exit, that event's index.
   exits: Map<Int, Int> = Map(),
 }
@@ -24,17 +28,48 @@ pub fn Reader.new() -> Reader { Reader {} }
 
 pub fn Reader.add_line(edit self, bytes: [u8]) {
   @line_number += 1
-  text = bytes.utf8_lossy()
-  line = lines.parse(text) else return @skip(@line_number, :not_a_trace_line)
-  thread = line.thread else unnamed_thread
+  var text = bytes.utf8_lossy(), start_line = @line_number
+  if @broken_line.take() is some(start) {
+    text = start.text + text
+    start_line = start.line
+  }
+
+  announcement = lines.find_announcement(text) else return @add_whole_line(text, start_line)
+  @has_announcements = true
+  if announcement.before.contains("(") {
+    // The line began before the new thread was followed, so it isn't that thread's.
+    @broken_line = FirstHalf { text: announcement.before, line: start_line }
+    if announcement.is_attached { @roster.expect_child(announcement.thread) }
+  } else if announcement.is_attached {
+    @roster.follow(announcement.thread)
+  }
+}
+
+// The calls that are still unfinished last until the end of the trace.
+pub fn Reader.finish(take self) -> Trace {
+  if @broken_line.take() is some(start) { @add_whole_line(start.text, start.line) }
+  for thread, half in replace(edit @unfinished, Map()) { @add_call(thread, half.text, half.line) }
+  if @roster.id_of_unnamed is some(id) {
+    for edit event in @events { event.rename_thread(unnamed_thread, id) }
+  }
+
+  Trace { events: @events, unread: @unread }
+}
+
+fn Reader.add_whole_line(edit self, text: Str, start_line: Int) {
+  line = lines.parse(text) else return @skip(start_line, :not_a_trace_line)
+  if line.body is :remark { return }
+
+  thread = @thread_of(line) else return @skip(start_line, :unknown_thread)
+  @roster.follow(thread)
   match line.body {
     :call(call) | :detached(call) => {
       @start_call(thread)
-      @add_call(thread, call, @line_number)
+      @add_call(thread, call, start_line)
     }
     :unfinished(start) => {
       @start_call(thread)
-      @unfinished[thread] = FirstHalf { text: start, line: @line_number }
+      @unfinished[thread] = FirstHalf { text: start, line: start_line }
     }
     :resumed(name, rest) => @resume(thread, name, rest)
     :ended => @end_thread(thread)
@@ -43,10 +78,20 @@ pub fn Reader.add_line(edit self, bytes: [u8]) {
   }
 }
 
-// The calls that are still unfinished last until the end of the trace.
-pub fn Reader.finish(take self) -> Trace {
-  for thread, half in replace(edit @unfinished, Map()) { @add_call(thread, half.text, half.line) }
-  Trace { events: @events, unread: @unread, line_count: @line_number }
+fn Reader.thread_of(edit self, line: Line) -> Int? {
+  id = line.thread else return @roster.only_thread(is_ending: line.body is :ended)
+  if @roster.could_be_unnamed(id) and (line.body is :resumed(_, _) or not @is_child_unannounced()) {
+    @roster.name_unnamed(id)
+  }
+
+  @roster.thread_with_id(id)
+}
+
+// With -q, nothing announces a child, and its lines can come before the fork that returns its id.
+fn Reader.is_child_unannounced(self) -> Bool {
+  not @has_announcements and @unfinished.any((_, half) => {
+    lines.call_name(half.text) is some("fork" | "vfork" | "clone" | "clone3")
+  })
 }
 
 fn Reader.start_call(edit self, thread: Int) {
@@ -58,6 +103,7 @@ fn Reader.start_call(edit self, thread: Int) {
 // strace hears of a thread's end late, so others may already have been granted its locks.
 fn Reader.end_thread(edit self, thread: Int) {
   @kill_unfinished(thread)
+  @roster.drop(thread)
   start_line = @latest_calls.swap_remove(thread) else @line_number
 
   // Until now, the exit call might have been the last that the trace says of the thread.
@@ -110,7 +156,12 @@ fn Reader.abandon_unfinished(edit self, thread: Int) {
 fn Reader.add_call(edit self, thread: Int, text: Str, start_line: Int) {
   decoded = calls.decode(text) catch problem { return @skip(start_line, problem) }
   action = decoded else return
-  if action is :end_process | :end_thread { @exits[thread] = @events.size }
+  if action is :fork(child) | :start_thread(child) { @roster.expect_child(child) }
+  if action is :end_process | :end_thread {
+    @exits[thread] = @events.size
+    @roster.begin_exit(thread)
+  }
+
   @events.push(Event { thread, start_line, end_line: @line_number, action })
 }
 

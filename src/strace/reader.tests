@@ -53,3 +53,51 @@ test "a call that isn't understood is listed where it starts" {
     Unread { line: 4, problem: :no_result("close") },
   ]
 }
+
+// Returns the thread of each close.
+fn closers(texts: [Str]) -> List<Int> {
+  trace = read_lines(texts)
+  expect trace.unread.is_empty()
+  trace.events.filter(event => event.action is :close(_)).map(event => event.thread)
+}
+
+test "on standard error, the first process and the last one have no id" {
+  threads = closers([
+    "close(3) = 0",
+    "clone(child_stack=NULL, flags=SIGCHLDstrace: Process 8 attached",
+    ", child_tidptr=0x7f) = 8",
+    "[pid 8] close(3) = 0",
+    "[pid 7] close(4) = 0",
+    "[pid 7] exit_group(0) = ?",
+    "[pid 7] +++ exited with 0 +++",
+    "close(4) = 0",
+  ])
+  expect threads == [7, 8, 7, 8]
+}
+
+test "the same with -qq, which announces no child and no exit" {
+  threads = closers([
+    "close(3) = 0",
+    "vfork( <unfinished ...>",
+    "[pid 8] close(3) = 0",
+    "[pid 7] <... vfork resumed>) = 8",
+    "[pid 7] exit_group(0) = ?",
+    "close(4) = 0",
+  ])
+  expect threads == [7, 8, 8]
+}
+
+test "a wait that strace is stopped in the middle of" {
+  texts: List<Text> = [
+    "strace: Process 7 attached",
+    "{wait}strace: Process 7 detached",
+    " <detached ...>",
+  ]
+  expect requests_in(texts.map(text => text[..])) == [(2, 3, :unfinished)]
+  expect closers(["strace: Process 7 attached", "close(3) = 0"]) == [7]
+}
+
+test "a line with no id is listed if it could be anyone's" {
+  expect read_lines(["1 getpid() = 1", "2 getpid() = 2", "close(3) = 0"]).unread
+    == [Unread { line: 3, problem: :unknown_thread }]
+}
