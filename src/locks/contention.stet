@@ -28,7 +28,8 @@ pub type Explanation { pub readonly request: Request, pub readonly blockers: Lis
 pub type Contention {
   pub readonly table: LockTable = LockTable(),
   attempts: List<Explanation> = [],  // The requests under way, with what each has met so far.
-  releases: List<Release> = [],      // The releases under way.
+  releases: List<Release> = [],  // The releases under way.
+  lingering: List<Lock> = [],  // What exiting processes held when the trace last mentioned them.
 }
 
 pub fn Contention.new() -> Contention { Contention {} }
@@ -44,6 +45,13 @@ pub fn Contention.finish_release(edit self, release: Release) {
 pub fn Contention.forget(edit self, pid: Pid) {
   @releases.retain(release => release.pid != pid)
   @table.unlock(pid, whole_file)
+}
+
+// The same, for a process that has only begun to exit. The kernel releases its locks a little
+// later, so they can still explain a failure that nothing else does.
+pub fn Contention.let_linger(edit self, pid: Pid) {
+  @lingering.append(@table.locks.filter(lock => lock.request.pid == pid))
+  @forget(pid)
 }
 
 pub fn Contention.begin_request(edit self, request: Request) {
@@ -69,6 +77,8 @@ pub fn Contention.finish_request(edit self, request: Request) -> Explanation? {
   lock = request.lock() else return @explain_failure(attempt)
 
   @table.settle(request)
+  gone = Set.of(@lingering.filter_map(other => request.conflict_with(other)?.lock.request.pid))
+  if not gone.is_empty() { @lingering.retain(other => not gone.has(other.request.pid)) }
   for edit other in @attempts { other.meet(lock, is_certain: true) }
 
   was_slow = request.duration is some(duration) and duration >= long_wait
@@ -86,6 +96,8 @@ fn Contention.explain_failure(self, attempt: Explanation) -> Explanation {
 
   var explanation = if attempt.request.can_wait { attempt } else { @at_one_moment(attempt) }
   if explanation.blockers.any(blocker => blocker.is_certain) { return explanation }
+
+  for lock in @lingering { explanation.meet(lock, is_certain: false) }
 
   // The kernel may have granted a request that hasn't returned yet, unless that's still blocked.
   for other in @attempts {

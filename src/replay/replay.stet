@@ -115,7 +115,13 @@ fn Replay.finish(edit self, event: Event) {
     }
     :move(number, movement) => @machine.move(pid, number, movement)
     :move_two(one, other) => for number in [one, other] { @machine.move(pid, number, :unknown) }
-    :end_process => @end_process(pid)
+    :end_process => {
+      if @files_asked_for.get(pid) is some(ids) {
+        for id in ids { @files[id].contention.let_linger(pid) }
+      }
+
+      @end_process(pid)
+    }
     :end_thread => if @machine.end_thread(event.thread) { @end_process(pid) }
     :failed_lock(_) | :fork(_) | :start_thread(_) | :announce_exit => {}
     :set_close_on_exec(_, _) | :close_range_on_exec(_, _) => {}

@@ -142,3 +142,16 @@ test "a clone that's neither a thread nor a process is listed" {
   expect reasons(found)
     == [(1, :unread(:odd_sharing("clone"))), (2, :unread(:unreadable_arguments("clone")))]
 }
+
+test "if the trace doesn't say when an exit was over, its locks may explain a refusal" {
+  found = clean([
+    "1 {locks("3</a>")}",
+    "1 exit_group(0) = ?",
+    "2 {is_refused("3</a>")}",
+    "2 {asks("3</a>", "F_SETLKW", "F_WRLCK")}) = 0",
+    "2 close(3</a>) = 0",
+    "2 {is_refused("3</a>")}",
+  ])
+  expect blame(found) == [(3, 1, 1)]
+  expect found.blocked.size == 2 and not found.blocked[0].explanation.blockers[0].is_certain
+}

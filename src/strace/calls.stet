@@ -15,6 +15,9 @@ internal fn decode(text: Str) -> Action? {
   call = syntax.parse_call(text) else fail Problem.unreadable_arguments(name)
   match name {
     "fcntl" | "fcntl64" => decode_fcntl(call)
+
+    // The thread was killed on its way into a call, which never ran.
+    "???" if call.result is :killed => none
     "flock" => fail Problem.other_kind_of_lock(name)
     "close" => decode_close(call)
     "close_range" => decode_close_range(call)

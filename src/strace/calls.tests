@@ -41,6 +41,7 @@ test "a call that changes nothing has no action" {
   text = each(
     `pwrite64(1, "fcntl(", 6, 0) = 6`,
     `open("a", O_RDWR) = -1 ENOENT (x)`,
+    "???()         = ?",
     "close(-1) = -1 EBADF (x)",
     "fcntl(3, F_GETFL) = 0x2 (flags O_RDWR)",
   )

@@ -13,7 +13,7 @@ internal type Body =
   | remark             // A signal, a blank line, a stack trace or a message from strace.
 
 const digits = ascii_set("0123456789")
-const name_bytes = ascii_set("abcdefghijklmnopqrstuvwxyz0123456789_")
+const name_bytes = ascii_set("abcdefghijklmnopqrstuvwxyz0123456789_?")
 const remark_starts: List<Text> = ["strace: ", "[ Process PID=", " > ", " | ", " * "]
 
 // Returns none if strace wouldn't write such a line.
