@@ -156,7 +156,8 @@ fn Reader.abandon_unfinished(edit self, thread: Int) {
 fn Reader.add_call(edit self, thread: Int, text: Str, start_line: Int) {
   decoded = calls.decode(text) catch problem { return @skip(start_line, problem) }
   action = decoded else return
-  if action is :fork(child) | :start_thread(child) { @roster.expect_child(child) }
+  if action is :fork(child) { @roster.expect_child(child) }
+  if action is :start_thread(child) { @roster.add_later_thread(child) }
   if action is :end_process | :end_thread {
     @exits[thread] = @events.size
     @roster.begin_exit(thread)

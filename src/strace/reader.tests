@@ -101,3 +101,20 @@ test "a line with no id is listed if it could be anyone's" {
   expect read_lines(["1 getpid() = 1", "2 getpid() = 2", "close(3) = 0"]).unread
     == [Unread { line: 3, problem: :unknown_thread }]
 }
+
+test "with -qq, a thread can vanish with its process and leave no line" {
+  threads = closers([
+    "fork() = 8",
+    "[pid 8] clone(flags=CLONE_FILES|CLONE_THREAD) = 9",
+    "[pid 9] close(3) = 0",
+    "[pid 7] getpid() = 7",
+    "[pid 8] exit_group(0) = ?",
+    "close(4) = 0",
+  ])
+  expect threads == [9, 7]
+}
+
+test "a call's result can be cut off from it by an announcement" {
+  texts = [wait + "strace: Process 8 attached", ") = -1 EDEADLK (Resource deadlock avoided)"]
+  expect requests_in(texts.map(text => text[..])) == [(1, 2, :deadlock)]
+}
