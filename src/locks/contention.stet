@@ -29,6 +29,7 @@ pub type Contention {
   pub readonly table: LockTable = LockTable(),
   attempts: List<Explanation> = [],  // The requests under way, with what each has met so far.
   releases: List<Release> = [],  // The releases under way.
+  dying: Set<Pid> = Set(),  // These may have been killed at any time since their last call.
   lingering: List<Lock> = [],  // What exiting processes held when the trace last mentioned them.
 }
 
@@ -41,8 +42,11 @@ pub fn Contention.finish_release(edit self, release: Release) {
   @table.unlock(release.pid, release.range)
 }
 
+pub fn Contention.note_dying(edit self, pid: Pid) { _ = @dying.add(pid) }
+
 // Drops all that a process holds, as it has ended.
 pub fn Contention.forget(edit self, pid: Pid) {
+  _ = @dying.swap_remove(pid)
   @releases.retain(release => release.pid != pid)
   @table.unlock(pid, whole_file)
 }
@@ -63,7 +67,7 @@ pub fn Contention.begin_request(edit self, request: Request) {
 // Returns the locks that a request was granted in spite of, though nothing was releasing them.
 // The trace must have left something out. Ask before the request is finished.
 pub fn Contention.contradictions(self, request: Request) -> List<Conflict> {
-  if request.outcome is :granted { @firm_conflicts(request) } else { [] }
+  if request.outcome is :granted { @obstacles(request) } else { [] }
 }
 
 // Returns none if the request was granted with no sign of a wait.
@@ -101,7 +105,7 @@ fn Contention.explain_failure(self, attempt: Explanation) -> Explanation {
 
   // The kernel may have granted a request that hasn't returned yet, unless that's still blocked.
   for other in @attempts {
-    if other.request.lock() is some(lock) and @firm_conflicts(other.request).is_empty() {
+    if other.request.lock() is some(lock) and @obstacles(other.request).is_empty() {
       explanation.meet(lock, is_certain: false)
     }
   }
@@ -124,6 +128,11 @@ fn Contention.at_one_moment(self, attempt: Explanation) -> Explanation {
   }
 
   Explanation { request, blockers }
+}
+
+// Returns the locks that the kernel can't have granted this request past.
+fn Contention.obstacles(self, request: Request) -> List<Conflict> {
+  @firm_conflicts(request).filter(conflict => not @dying.has(conflict.lock.request.pid))
 }
 
 fn Contention.firm_conflicts(self, request: Request) -> List<Conflict> {

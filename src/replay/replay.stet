@@ -84,7 +84,10 @@ fn Replay.begin(edit self, event: Event) {
     }
     :start_thread(thread) => @machine.start_thread(pid, thread)
     :announce_exit | :end_process => @begin_exit(pid, line)
-    :end_thread => @machine.begin_ending(event.thread)
+    :end_thread => {
+      @machine.begin_ending(event.thread)
+      @note_if_dying(pid)
+    }
     :open(_) | :change_folder(_) | :unlink(_) | :link(_, _) | :rename(_, _) | :exchange(_, _) => {}
     :move(_, _) | :move_two(_, _) => {}
   }
@@ -174,6 +177,12 @@ fn Replay.begin_exit(edit self, pid: Pid, line: Int) {
   }
 }
 
+fn Replay.note_if_dying(edit self, pid: Pid) {
+  if not @machine.is_ending(pid) { return }
+  ids = @files_asked_for.get(pid) else return
+  for id in ids { @files[id].contention.note_dying(pid) }
+}
+
 fn Replay.end_process(edit self, pid: Pid) {
   @machine.end_process(pid)
   ids = @files_asked_for.swap_remove(pid) else return
@@ -251,7 +260,6 @@ fn Replay.finish_pending(edit self, start_line: Int) {
 fn Replay.finish_request(edit self, id: FileId, request: Request) {
   edit file = @files[id]
   for conflict in file.contention.contradictions(request) {
-    if @machine.is_ending(conflict.lock.request.pid) { continue }
     @findings.contradictions.push(Contradiction { file: file.name, request, conflict })
   }
 

@@ -1,4 +1,6 @@
-import ./traces { asks, blame, clean, holders, is_refused, locks, reasons, replayed, waits }
+import ./traces {
+  asks, blame, clean, holders, is_refused, locks, reasons, refused, replayed, waits,
+}
 
 test "a refusal is blamed on the holder of the same file" {
   found = clean([
@@ -154,4 +156,15 @@ test "if the trace doesn't say when an exit was over, its locks may explain a re
   ])
   expect blame(found) == [(3, 1, 1)]
   expect found.blocked.size == 2 and not found.blocked[0].explanation.blockers[0].is_certain
+}
+
+test "a refusal can be the fault of a waiter whose holder isn't yet known to be dead" {
+  found = clean([
+    "1 {asks("3</a>", "F_SETLK", "F_RDLCK")}) = 0",
+    "2 {waits("3</a>")}",
+    "3 {asks("3</a>", "F_SETLK", "F_RDLCK")}) = {refused}",
+    "2 <... fcntl resumed>) = 0",
+    "1 +++ killed by SIGKILL +++",
+  ])
+  expect blame(found) == [(2, 1, 1), (3, 2, 4)]
 }
