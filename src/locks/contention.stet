@@ -98,10 +98,15 @@ fn Explanation.meet(edit self, lock: Lock, is_certain: Bool) {
 fn Contention.explain_failure(self, attempt: Explanation) -> Explanation {
   claim result.request == attempt.request
 
-  var explanation = if attempt.request.can_wait { attempt } else { @at_one_moment(attempt) }
-  if explanation.blockers.any(blocker => blocker.is_certain) { return explanation }
+  request = attempt.request
+  held_throughout =
+    @firm_conflicts(request).filter(conflict => conflict.lock.request.end_line < request.start_line)
+  var explanation = if request.can_wait { attempt } else { at_one_moment(attempt, held_throughout) }
+  if not held_throughout.is_empty() { return explanation }
 
-  for lock in @lingering { explanation.meet(lock, is_certain: false) }
+  if not explanation.blockers.any(blocker => blocker.is_certain) {
+    for lock in @lingering { explanation.meet(lock, is_certain: false) }
+  }
 
   // The kernel may have granted a request that hasn't returned yet, unless that's still blocked.
   for other in @attempts {
@@ -115,19 +120,20 @@ fn Contention.explain_failure(self, attempt: Explanation) -> Explanation {
 
 // A request that doesn't wait is decided at one moment, and the trace doesn't say which. So only
 // a lock that was held throughout the call is sure to have been in its way.
-fn Contention.at_one_moment(self, attempt: Explanation) -> Explanation {
+fn at_one_moment(attempt: Explanation, held_throughout: [Conflict]) -> Explanation {
+  proved require every conflict in held_throughout {
+    conflict.wanted == attempt.request.range and stands_in_way(conflict.lock, attempt.request)
+  }
+
   claim result.request == attempt.request
 
-  request = attempt.request
-  held_throughout =
-    @firm_conflicts(request).filter(conflict => conflict.lock.request.end_line < request.start_line)
   blockers = if held_throughout.is_empty() {
     attempt.blockers.map(blocker => Blocker { conflict: blocker.conflict, is_certain: false })
   } else {
     held_throughout.map(conflict => Blocker { conflict, is_certain: true })
   }
 
-  Explanation { request, blockers }
+  Explanation { request: attempt.request, blockers }
 }
 
 // Returns the locks that the kernel can't have granted this request past.

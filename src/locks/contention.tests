@@ -98,3 +98,12 @@ test "a slow call has waited, even with no holder in sight" {
   expect file.run(Request { ..request, duration: 999ms }) is none
   expect blamed(file.run(Request { ..request, duration: 1s })) == ""
 }
+
+test "an interrupted wait may have been held up last by a grant that hasn't returned" {
+  var file = locked_file()
+  waiter = waits(2, :write, 2, 5, :interrupted)
+  file.begin_request(waiter)
+  file.forget(1)
+  file.begin_request(waits(3, :read, 4, 6, :granted))
+  expect blamed(file.finish_request(waiter)) == "1 3?"
+}
