@@ -1,0 +1,66 @@
+#!/usr/bin/env python3
+"""Runs the built program on large traces, each of which is large in a different way."""
+import os
+import subprocess
+import time
+
+REFUSED = "-1 EAGAIN (Resource temporarily unavailable)"
+
+
+def call(pid, kind, start, command="F_SETLK", name="/db"):
+    return f"{pid} fcntl(3<{name}>, {command}, {{l_type={kind}, l_whence=SEEK_SET, l_start={start}, l_len=1}}"
+
+
+def busy_service(rounds):
+    for _ in range(rounds):
+        yield call(1, "F_WRLCK", 0) + ") = 0"
+        yield '1 write(3</db>, "0123456789abcdef0123456789abcdef"..., 4096) = 4096'
+        yield call(2, "F_RDLCK", 0) + f") = {REFUSED}"
+        yield '2 futex(0x7fdb6e34e6f4, FUTEX_WAKE_PRIVATE, 1) = 0'
+        yield call(1, "F_UNLCK", 0) + ") = 0"
+
+
+def many_locks(count):
+    for at in range(count):
+        yield call(1, "F_WRLCK", 2 * at) + ") = 0"
+    for at in range(count):
+        yield call(2, "F_WRLCK", 2 * at) + f") = {REFUSED}"
+        yield call(1, "F_UNLCK", 2 * at) + ") = 0"
+
+
+def many_processes_and_files(count):
+    for pid in range(10, 10 + count):
+        yield f"1 fork() = {pid}"
+        yield call(pid, "F_WRLCK", 0, name=f"/new/{pid}") + ") = 0"
+        yield f'{pid} rename("/new/{pid}", "/cur/{pid}") = 0'
+        yield call(2, "F_WRLCK", 0, name=f"/cur/{pid}") + f") = {REFUSED}"
+        yield f"2 close(3</cur/{pid}>) = 0"
+        yield f"{pid} +++ exited with 0 +++"
+
+
+def many_waiters(count):
+    """Each waiter is blocked by the first holder, and then by each waiter that's ahead of it."""
+    yield call(1, "F_WRLCK", 0) + ") = 0"
+    for pid in range(2, 2 + count):
+        yield call(pid, "F_WRLCK", 0, "F_SETLKW") + " <unfinished ...>"
+    for pid in range(2, 2 + count):
+        yield f"{pid - 1} close(3</db>) = 0"
+        yield f"{pid} <... fcntl resumed>) = 0"
+
+
+def check(name, lines, expected_blockers):
+    with open("trace", "w") as trace:
+        trace.writelines(line + "\n" for line in lines)
+    started = time.monotonic()
+    with open("report", "w") as report:
+        subprocess.run([os.environ["PROGRAM"], "trace"], stdout=report, check=True)
+    print(f"{name}: {time.monotonic() - started:.1f} s")
+    with open("report") as report:
+        blockers = sum(line.startswith("  blocked on byte ") for line in report)
+    assert blockers == expected_blockers, (name, blockers)
+
+
+check("a million lines", busy_service(200_000), 200_000)
+check("10,000 locks on one file", many_locks(10_000), 10_000)
+check("100,000 processes and files", many_processes_and_files(100_000), 100_000)
+check("1,000 waiters", many_waiters(1000), 1000 * 1001 // 2)
