@@ -122,3 +122,34 @@ test "the command line" with scenarios {
     expect run_command("--help").stdout.contains("usage")
   })
 }
+
+const example: [u8] = embed "../example.trace"
+
+type Damage = change(u8) | remove_byte | cut_off | remove_line | repeat_line
+
+fn damaged(damages: [(u16, Damage)]) -> List<u8> {
+  var trace = copy example
+  for (position, damage) in damages {
+    if trace.is_empty() { break }
+    at = Int(position) % trace.size
+    line_start = if trace[..at].find_last('\n') is some(newline) { newline + 1 } else { 0 }
+    line_end = min(at + trace[at..].find_or_end('\n') + 1, trace.size)
+    match damage {
+      :change(byte) => trace[at] = byte
+      :remove_byte => _ = trace.remove(at)
+      :cut_off => trace.truncate(at)
+      :remove_line => trace.remove_range(line_start, line_end)
+      :repeat_line => trace = concat([trace, "\n", trace[line_start..line_end]])
+    }
+  }
+
+  trace
+}
+
+test "a damaged trace gets a report that's safe to print" (damages: List<(u16, Damage)>) {
+  var reader = Reader()
+  for line in damaged(damages).split('\n') { reader.add_line(line) }
+  report.write(replay.run(reader.finish()), line => {
+    expect not line.chars.any(char => char.is_unsafe_to_print())
+  })
+}
