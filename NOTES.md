@@ -7,6 +7,9 @@
 - **Are `F_OFD_SETLK` and `flock` record-lock calls?** Their locks belong to an open file, which
   several processes can share, and the spec has each lock held by one process. They are listed as
   not understood.
+- **When did a granted request "have to wait"?** A trace doesn't say. We report it if a traced lock
+  was in its way, or if `-T` shows that it took a second or more. A shorter wait for a holder that
+  isn't in the trace goes unreported.
 
 ## Rules that must always hold
 1. The overlap that I'm shown is exactly the bytes that are in both the refused range and the
@@ -16,3 +19,24 @@
 4. A request that ended in an interruption never appears as held.
 5. Every lock that stands in a request's way is named, and no lock that doesn't.
 6. A call that isn't understood is listed with its line number, and never guessed at.
+
+## Other rules
+- A wait names the locks that were in its way when it began, and those granted while it went on.
+- A wait that's restarted after a signal is a new request.
+- `EAGAIN`, `EACCES` and `EDEADLK` are refusals. A lock call that fails with any other error, apart
+  from an interruption, is listed by itself and blamed on nobody.
+- A lock that was waited for is taken on the line where its call returns.
+- Locks that touch aren't merged, so each keeps its own line. Locking bytes again gives them the
+  new line.
+- If the kernel grants a lock that the table says it can't, the kernel is believed. The old holder
+  loses those bytes, and unless it was already releasing them, the report lists a missing release.
+- A thread's locks are reported under its process's pid.
+- Closing any descriptor of a file releases the process's locks on it, also by `dup2`, `close_range`
+  or an exec. An `O_PATH` descriptor doesn't.
+- A file is known by its path, followed through the trace's renames, links and unlinks. Without
+  `-y`, symbolic links aren't followed, all the processes that the trace doesn't start are taken to
+  share a working folder, and a relative name isn't matched with an absolute one.
+- If `-y` gives a locked file a name that the trace doesn't account for, that process's locks on it
+  are dropped and the line is listed.
+- A lock that counts from `SEEK_CUR`, as `lockf`'s do, is replayed if the trace has reads or writes
+  and gives the position. Otherwise it's listed, and one that counts from `SEEK_END` always is.
