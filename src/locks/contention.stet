@@ -6,7 +6,7 @@
 // way are kept beside it.
 pub module
 
-import ./lock_table { LockTable }
+import ./lock_table { LockTable, parts_missing_from }
 import ./ranges { Range, whole_file }
 import ./requests { Conflict, Lock, Pid, Request, stands_in_way }
 
@@ -95,6 +95,13 @@ fn Explanation.meet(edit self, lock: Lock, is_certain: Bool) {
   }
 }
 
+// Names the parts of these locks that aren't named yet, as ones that may have been in the way.
+fn Explanation.suspect(edit self, locks: [Lock]) {
+  for lock in parts_missing_from(@locks(), locks) { @meet(lock, is_certain: false) }
+}
+
+fn Explanation.locks(self) -> List<Lock> { @blockers.map(blocker => blocker.conflict.lock) }
+
 fn Contention.explain_failure(self, attempt: Explanation) -> Explanation {
   claim result.request == attempt.request
 
@@ -102,20 +109,28 @@ fn Contention.explain_failure(self, attempt: Explanation) -> Explanation {
   held_throughout =
     @firm_conflicts(request).filter(conflict => conflict.lock.request.end_line < request.start_line)
   var explanation = if request.can_wait { attempt } else { at_one_moment(attempt, held_throughout) }
-  if not held_throughout.is_empty() { return explanation }
-
   if not explanation.blockers.any(blocker => blocker.is_certain) {
-    for lock in @lingering { explanation.meet(lock, is_certain: false) }
+    explanation.suspect(@lingering.filter(lock => request.conflict_with(lock) is not none))
   }
 
   // The kernel may have granted a request that hasn't returned yet, unless that's still blocked.
   for other in @attempts {
-    if other.request.lock() is some(lock) and @obstacles(other.request).is_empty() {
+    lock = other.request.lock() else continue
+    if request.conflict_with(lock) is none { continue }
+    if not @is_still_blocked(other.request, held_throughout) {
       explanation.meet(lock, is_certain: false)
     }
   }
 
   explanation
+}
+
+// A process is only supposed to have been killed already if no lock was held throughout a failure.
+// Otherwise, killing a holder to end a stall would put its waiters under suspicion for all of it.
+fn Contention.is_still_blocked(self, request: Request, held_throughout: [Conflict]) -> Bool {
+  if held_throughout.is_empty() { return not @obstacles(request).is_empty() }
+  held_throughout.any(conflict => request.conflict_with(conflict.lock) is not none)
+    or not @firm_conflicts(request).is_empty()
 }
 
 // A request that doesn't wait is decided at one moment, and the trace doesn't say which. So only
@@ -127,13 +142,10 @@ fn at_one_moment(attempt: Explanation, held_throughout: [Conflict]) -> Explanati
 
   claim result.request == attempt.request
 
-  blockers = if held_throughout.is_empty() {
-    attempt.blockers.map(blocker => Blocker { conflict: blocker.conflict, is_certain: false })
-  } else {
-    held_throughout.map(conflict => Blocker { conflict, is_certain: true })
-  }
-
-  Explanation { request: attempt.request, blockers }
+  blockers = held_throughout.map(conflict => Blocker { conflict, is_certain: true })
+  var explanation = Explanation { request: attempt.request, blockers }
+  explanation.suspect(attempt.locks())
+  explanation
 }
 
 // Returns the locks that the kernel can't have granted this request past.

@@ -107,3 +107,42 @@ test "an interrupted wait may have been held up last by a grant that hasn't retu
   file.begin_request(waits(3, :read, 4, 6, :granted))
   expect blamed(file.finish_request(waiter)) == "1 3?"
 }
+
+test "one sure holder doesn't hide a lock that's being released" {
+  var file = locked_file()
+  _ = file.run(asks(2, :write, bytes(10, 19), 2))
+  file.begin_release(Release { pid: 2, range: whole_file, line: 3 })
+  expect blamed(file.run(asks(3, :write, whole_file, 4, :refused))) == "1 2?"
+}
+
+test "nor one whose grant hasn't returned" {
+  var file = locked_file()
+  file.begin_request(Request { ..asks(2, :write, bytes(10, 19), 2), end_line: 4 })
+  failure = Request { ..asks(3, :write, whole_file, 3, :refused), can_wait: each(false, true) }
+  expect blamed(file.run(failure)) == "1 2?"
+}
+
+test "the part of a lock that's unlocked while a refusal runs is named apart from the rest" {
+  var file = locked_file()
+  refusal = Request { ..asks(2, :write, whole_file, 2, :refused), end_line: 4 }
+  file.begin_request(refusal)
+  file.finish_release(Release { pid: 1, range: bytes(0, 3), line: 3 })
+  explanation = file.finish_request(refusal) else panic("a refusal is explained")
+  expect explanation.blockers.map(blocker => (blocker.conflict.overlap, blocker.is_certain))
+    == [(bytes(4, 9), true), (bytes(0, 3), false)]
+}
+
+test "a holder that exits while a refusal runs is named once" {
+  var file = locked_file()
+  refusal = Request { ..asks(2, :write, whole_file, 2, :refused), end_line: 4 }
+  file.begin_request(refusal)
+  file.let_linger(1)
+  expect blamed(file.finish_request(refusal)) == "1?"
+}
+
+test "killing a holder later doesn't put its waiters under suspicion" {
+  var file = locked_file()
+  file.note_dying(1)
+  file.begin_request(waits(2, :write, 2, 9, :granted))
+  expect blamed(file.run(asks(3, :write, whole_file, 3, :refused))) == "1"
+}

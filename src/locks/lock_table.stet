@@ -74,11 +74,21 @@ spec fn can_share(a: Request, b: Request) -> Bool {
   a.pid != b.pid and a.mode is :read and b.mode is :read
 }
 
-type Selection = owned_by(Pid) | displaced_by(Pid, Mode)
+// Returns the parts of `locks` that `others` doesn't have.
+internal fn parts_missing_from(others: [Lock], locks: [Lock]) -> List<Lock> {
+  // Most locks are there whole, and cutting all of those would take quadratic time.
+  whole = Set.of(others)
+  var parts = locks.filter(lock => not whole.has(lock))
+  for other in others { parts = cut(parts, other.range, :taken_by(other.request)) }
+  parts
+}
+
+type Selection = owned_by(Pid) | taken_by(Request) | displaced_by(Pid, Mode)
 
 fn Selection.includes(self, taken: Request) -> Bool {
   match self {
     :owned_by(pid) => taken.pid == pid
+    :taken_by(request) => taken == request
     :displaced_by(pid, mode) => taken.pid == pid or mode.excludes(taken.mode)
   }
 }
