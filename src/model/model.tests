@@ -1,0 +1,163 @@
+// Compares the printed report on a plain kernel's trace with what that kernel did.
+import random
+import replay/replay
+import report/printed { Blame, NamedLock, Paragraph, Printed, Stretch, end_of_file, read_report }
+import report/report
+import strace/reader { Reader }
+import ./kernel { Ask, Call, Hold, Kernel, Kind, Step, last_byte, not_yet }
+
+fn report_on(trace: [Text]) -> Printed {
+  var reader = Reader(), lines = List<Text>()
+  for line in trace { reader.add_line(line) }
+  report.write(replay.run(reader.finish()), line => lines.push(line))
+  read_report(lines)
+}
+
+fn stretch(first: Int, last: Int) -> Stretch {
+  Stretch { first, last: if last == last_byte { end_of_file } else { last } }
+}
+
+// Returns the holds that a report means by these bytes of a lock, which must all have been granted.
+fn Kernel.holds_named(self, lock: NamedLock, bytes: Stretch) -> List<Hold> {
+  holds = @holds.filter(hold => {
+    taken = @calls[hold.taken_by]
+    bytes.first <= hold.byte <= bytes.last
+      and (taken.first_line, taken.last_line) == (lock.asked_line, lock.taken_line)
+      and (hold.pid, hold.kind.name) == (lock.pid, lock.mode)
+  })
+
+  expect holds is [first, ..]
+    and holds.last() is some(last)
+    and stretch(first.byte, last.byte) == bytes
+  holds
+}
+
+// Whether the trace leaves it open that the byte was held at some time during the call.
+fn Kernel.may_overlap(self, hold: Hold, call: Call) -> Bool {
+  known_gone = if hold.lost_by is some(at) { @calls[at].returned } else { not_yet }
+  @calls[hold.taken_by].began < call.returned and call.began < known_gone
+}
+
+// Returns when the byte stopped being in the call's way. If its holder swapped it for another lock
+// in the way, that counts from when the holder's call returned.
+fn Kernel.in_way_until(self, hold: Hold, call: Call) -> Int {
+  at = hold.lost_by else return hold.until
+  is_swapped =
+    @holds.any(next => next.taken_by == at and next.byte == hold.byte and next.is_in_way_of(call))
+  if is_swapped { @calls[at].returned } else { hold.until }
+}
+
+// Returns the bytes that were held all through a call, by processes that did nothing meanwhile.
+fn Kernel.steady_holds(self, call: Call) -> List<Hold> {
+  busy = @calls.filter(other => other.began < call.returned and call.began < other.returned)
+  @holds.filter(hold => {
+    hold.from < call.began
+      and call.returned <= hold.until
+      and not busy.any(other => other.pid == hold.pid)
+  })
+}
+
+fn can_coexist(a: Hold, b: Hold) -> Bool {
+  a.pid == b.pid or a.byte != b.byte or (a.kind is :read and b.kind is :read)
+}
+
+// No lock is named that wasn't in the way, or with "perhaps", that the trace shows wasn't.
+fn Kernel.check_blame(self, call: Call, blame: Blame, steady: [Hold]) {
+  expect @holds_named(blame.lock, blame.lock.bytes).filter(hold => hold.is_in_way_of(call))
+    == @holds_named(blame.lock, blame.overlap)
+  expect @holds_named(blame.lock, blame.lock.bytes).all(hold => @may_overlap(hold, call))
+
+  // A wait counts from its first line to its last, and any other request is decided at one moment.
+  (from, to) = if call.ask.can_wait {
+    (call.began, call.returned)
+  } else {
+    (call.decided, call.decided)
+  }
+
+  for hold in @holds_named(blame.lock, blame.overlap) {
+    expect steady.all(other => can_coexist(hold, other))
+    if blame.is_certain { expect hold.from < to and from < @in_way_until(hold, call) }
+  }
+}
+
+fn Kernel.check_request(self, call: Call, found: Paragraph?) {
+  stood_in_way = @holds.filter(hold => {
+    hold.is_in_way_of(call) and hold.from < call.decided and call.first_tried < hold.until
+  })
+
+  paragraph = found else {
+    expect stood_in_way.is_empty() and call.result is some(:done)
+    return
+  }
+
+  ask = call.ask
+  expect (paragraph.pid, paragraph.mode[..], paragraph.bytes, paragraph.file[..])
+    == (call.pid, ask.kind.name, stretch(ask.first(), ask.last()), "/a")
+  expect paragraph.ending == ending(call, paragraph.blames)
+
+  steady = @steady_holds(call)
+  var named = List<Hold>(), named_for_sure = List<Hold>()
+  for blame in paragraph.blames {
+    @check_blame(call, blame, steady)
+    holds = @holds_named(blame.lock, blame.overlap)
+    named.extend(holds)
+    if blame.is_certain { named_for_sure.extend(holds) }
+  }
+
+  expect named.all(hold => named.count(other => other == hold) == 1)
+  expect stood_in_way.filter(hold => not named.has(hold)) == []
+  expect steady.filter(hold => hold.is_in_way_of(call) and not named_for_sure.has(hold)) == []
+}
+
+fn ending(call: Call, blames: [Blame]) -> Text {
+  line = call.last_line
+  match call.result {
+    some(:refused) => "refused"
+    some(:interrupted) =>
+      "waited until a signal interrupted it on line {line}, and was never granted"
+    some(:done) => {
+      expect call.ask.can_wait and not blames.is_empty()
+      verb = if blames.any(blame => blame.is_certain) { "waited" } else { "may have waited" }
+      "{verb}, and was granted on line {line}"
+    }
+    none => "was still waiting when its trace ended on line {line}"
+  }
+}
+
+fn compare(steps: [Step]) {
+  truth = kernel.run(steps)
+  printed = report_on(truth.trace)
+  requests = truth.calls.filter(call => call.ask.kind is not :unlock)
+  for call in requests {
+    truth.check_request(call, printed.paragraphs.first_where(each => each.line == call.first_line))
+  }
+
+  lines = printed.paragraphs.map(paragraph => paragraph.line)
+  expect lines == requests.map(call => call.first_line).filter(line => lines.has(line))
+
+  held = printed.held.flat_map(((_, lock)) => truth.holds_named(lock, lock.bytes))
+  expect held.sorted_by(hold => (hold.from, hold.byte))
+    == truth.holds.filter(hold => hold.until == not_yet)
+  expect printed.failures == [] and printed.missing_releases == [] and printed.not_understood == []
+}
+
+// A step that's repeated often makes a whole call.
+test "agrees with a plain kernel, however calls overlap" (steps: List<(Step, u8)>) {
+  compare(steps.flat_map(((step, repeats)) => List.filled(1 + Int(repeats) % 4, step)))
+}
+
+fn random_step(edit rng: random.Rng) -> Step {
+  ask = Ask {
+    kind: Kind.all[rng.below(3)],
+    one_end: rng.below(last_byte + 1),
+    other_end: rng.below(last_byte + 1),
+    can_wait: rng.below(2) == 0,
+  }
+
+  Step { actor: u8(rng.below(60)), ask, is_signaled: rng.below(4) == 0 }
+}
+
+test "the same, on long runs" {
+  var rng = random.new(each(1, 2, 3, 4, 5))
+  compare(List.filled_by(3000, _ => random_step(edit rng)))
+}
