@@ -20,20 +20,32 @@ pub fn Ask.first(self) -> Int { min(@one_end, @other_end) }
 
 pub fn Ask.last(self) -> Int { max(@one_end, @other_end) }
 
-// A process takes its next step. It starts this call if it's idle, or its call takes effect, or
-// its call returns. A wait that's blocked goes on, unless a signal comes.
-pub data Step { actor: u8, ask: Ask, is_signaled: Bool }
+pub type File = a | b
+pub type Number = Int where 3 <= it <= 6  // A descriptor's.
+pub data Opened { file: File, closes_on_exec: Bool = false, is_path_only: Bool = false }
 
-pub table Result | text: Str {
-  done           | "0"
-  refused        | "-1 EAGAIN (Resource temporarily unavailable)"
-  interrupted    | "? ERESTARTSYS (To be restarted if SA_RESTART is set)"
-}
+pub type Action =
+  | lock(Ask)
+  | open(Opened)
+  | close
+  | close_range(Number)      // As far as this one.
+  | duplicate(Number, Bool)  // To this number, and whether that closes on exec.
+  | set_close_on_exec(Bool)
+  | exec
+  | unknown
+
+// A process takes its next step. It starts this action if it's idle, or its call takes effect, or
+// its call returns. A wait that's blocked goes on, unless a signal comes.
+pub data Step { actor: u8, action: Action, descriptor: u8, is_signaled: Bool }
+
+pub type Result = done(Int) | refused | interrupted | bad_descriptor
 
 // A call, with its lines and with the moments of its stages.
 pub data Call {
   pid: Int,
-  ask: Ask,
+  action: Action,
+  descriptor: Int,
+  opened: Opened?,  // What that descriptor stood for.
   result: Result? = none,
   first_line: Int,
   last_line: Int = 0,
@@ -43,8 +55,16 @@ pub data Call {
   returned: Int = not_yet,
 }
 
+// Returns the file that the call locks or unlocks, if the kernel accepts its descriptor.
+pub fn Call.target(self) -> (File, Ask)? {
+  :lock(ask) = @action else return none
+  opened = try @opened
+  if opened.is_path_only { none } else { (opened.file, ask) }
+}
+
 // One byte of a lock, from the moment when it was granted until the one when it was lost.
 pub data Hold {
+  file: File,
   pid: Int,
   byte: Int,
   kind: Kind,
@@ -55,17 +75,18 @@ pub data Hold {
 }
 
 pub fn Hold.is_in_way_of(self, call: Call) -> Bool {
-  ask = call.ask
-  is_shared = ask.kind is :read and @kind is :read
-  @pid != call.pid
-    and ask.first() <= @byte <= ask.last()
-    and ask.kind is not :unlock
-    and not is_shared
+  (file, ask) = call.target() else return false
+  can_share = ask.kind is :unlock or (ask.kind is :read and @kind is :read)
+  @file == file and @pid != call.pid and ask.first() <= @byte <= ask.last() and not can_share
 }
 
-data Process { running: Int? = none }
+data Process { descriptors: Map<Int, Opened> = Map(), running: Int? = none }
+
+// How strace was run.
+pub data Options { shows_names: Bool }
 
 pub data Kernel {
+  options: Options,
   now: Int = 0,
   processes: Map<Int, Process> = Map(),
   calls: List<Call> = [],
@@ -73,16 +94,20 @@ pub data Kernel {
   trace: List<Text> = [],
 }
 
-pub fn run(steps: [Step]) -> Kernel {
-  var kernel = Kernel {}
-  for pid in 1..=4 { kernel.processes[pid] = Process {} }
+pub fn run(options: Options, steps: [Step]) -> Kernel {
+  var kernel = Kernel { options }
+  for pid in 1..=4 {
+    kernel.processes[pid] = Process {}
+    for file in File.all {
+      kernel.begin(pid, :open(Opened { file }), choice: 0)
+      kernel.finish_call(pid)
+    }
+  }
+
   for step in steps { kernel.advance(step) }
 
   // Only the waits that are blocked are left unfinished.
-  for pid in kernel.processes.keys() {
-    for _ in 0..2 { kernel.go_on(pid, is_signaled: false) }
-  }
-
+  for pid in kernel.processes.keys() { kernel.finish_call(pid) }
   for edit call in kernel.calls {
     if call.returned == not_yet { call.last_line = kernel.trace.size }
   }
@@ -93,41 +118,51 @@ pub fn run(steps: [Step]) -> Kernel {
 fn Kernel.advance(edit self, step: Step) {
   pid = @processes.keys()[Int(step.actor) % @processes.size]
   if @processes[pid].running is none {
-    @begin(pid, step.ask)
+    @begin(pid, step.action, Int(step.descriptor))
   } else {
     @go_on(pid, step.is_signaled)
   }
 }
 
-fn Kernel.begin(edit self, pid: Int, ask: Ask) {
+fn Kernel.finish_call(edit self, pid: Int) {
+  for _ in 0..2 { @go_on(pid, is_signaled: false) }
+}
+
+fn Kernel.begin(edit self, pid: Int, action: Action, choice: Int) {
   @now += 1
-  command = if ask.can_wait { "F_SETLKW" } else { "F_SETLK" }
-  length = if ask.last() == last_byte { 0 } else { ask.last() - ask.first() + 1 }
-  lock = "l_type={ask.kind.name_in_trace}, l_whence=SEEK_SET, l_start={ask.first()}, l_len={length}"
-  @trace.push("{pid} fcntl(3</a>, {command}, \{{lock}} <unfinished ...>")
+  descriptors = @processes[pid].descriptors
+  descriptor = if descriptors.is_empty() {
+    3
+  } else {
+    descriptors.keys()[choice % descriptors.size]
+  }
+
+  opened = descriptors.get(descriptor)
+  call = Call { pid, action, descriptor, opened, first_line: @trace.size + 1, began: @now }
+  @trace.push("{pid} {@spell_call(call)} <unfinished ...>")
   @processes[pid].running = @calls.size
-  @calls.push(Call { pid, ask, first_line: @trace.size, began: @now })
+  @calls.push(call)
 }
 
 fn Kernel.go_on(edit self, pid: Int, is_signaled: Bool) {
   at = @processes[pid].running else return
   @now += 1
-  if @calls[at].result is some(result) { return @end_call(at, result.text) }
+  if @calls[at].result is some(result) { return @end_call(at, @spell_result(@calls[at], result)) }
 
   @calls[at].first_tried = min(@calls[at].first_tried, @now)
-  result = @try_lock(at, is_signaled) else return
+  result = @perform(at, is_signaled) else return
   @calls[at].result = result
   @calls[at].decided = @now
 }
 
 // strace writes a call on one line, unless another line has come between its halves.
-fn Kernel.end_call(edit self, at: Int, result: Str) {
+fn Kernel.end_call(edit self, at: Int, take result: Text) {
   edit call = @calls[at]
+  first_half = @trace[call.first_line - 1].trim_suffix(" <unfinished ...>")
   if call.first_line == @trace.size {
-    first_half = @trace.pop() else panic("the call has begun")
-    @trace.push("{first_half.trim_suffix(" <unfinished ...>")}) = {result}")
+    @trace[call.first_line - 1] = "{first_half}) = {result}"
   } else {
-    @trace.push("{call.pid} <... fcntl resumed>) = {result}")
+    @trace.push("{first_half.cut('(').0.replace(" ", " <... ")} resumed>) = {result}")
   }
 
   call.last_line = @trace.size
@@ -136,21 +171,66 @@ fn Kernel.end_call(edit self, at: Int, result: Str) {
 }
 
 // Returns none if the call goes on waiting.
+fn Kernel.perform(edit self, at: Int, is_signaled: Bool) -> Result? {
+  call = @calls[at]
+  match call.action {
+    :lock(_) => return @try_lock(at, is_signaled)
+    :open(opened) => {
+      var number = 3
+      while @processes[call.pid].descriptors.has(number) { number += 1 }
+      @processes[call.pid].descriptors[number] = opened
+      return :done(number)
+    }
+    :close => {
+      if call.opened is none { return :bad_descriptor }
+      @close(at, (number, _) => number == call.descriptor)
+    }
+    :close_range(last) => @close(at, (number, _) => min(call.descriptor, last) <= number <= last)
+    :duplicate(target, closes_on_exec) => {
+      opened = call.opened else return :bad_descriptor
+      if target != call.descriptor {
+        @close(at, (number, _) => number == target)
+        @processes[call.pid].descriptors[target] = Opened { ..opened, closes_on_exec }
+      }
+
+      return :done(target)
+    }
+    :set_close_on_exec(closes) => {
+      if call.opened is none { return :bad_descriptor }
+      @processes[call.pid].descriptors[call.descriptor].closes_on_exec = closes
+    }
+    :exec => @close(at, (_, opened) => opened.closes_on_exec)
+    :unknown => {}
+  }
+
+  :done(0)
+}
+
 fn Kernel.try_lock(edit self, at: Int, is_signaled: Bool) -> Result? {
   call = @calls[at]
-  ask = call.ask
+  (file, ask) = call.target() else return :bad_descriptor
   if @holds.any(hold => hold.until == not_yet and hold.is_in_way_of(call)) {
     if not ask.can_wait { return :refused }
     return if is_signaled { :interrupted } else { none }
   }
 
-  @release(at, hold => ask.first() <= hold.byte <= ask.last())
-  if ask.kind is :unlock { return :done }
+  @release(at, hold => hold.file == file and ask.first() <= hold.byte <= ask.last())
+  if ask.kind is :unlock { return :done(0) }
   for byte in ask.first()..=ask.last() {
-    @holds.push(Hold { pid: call.pid, byte, kind: ask.kind, from: @now, taken_by: at })
+    @holds.push(Hold { file, pid: call.pid, byte, kind: ask.kind, from: @now, taken_by: at })
   }
 
-  :done
+  :done(0)
+}
+
+// Closing any descriptor of a file releases the process's locks on it, unless it's only a path.
+fn Kernel.close(edit self, at: Int, is_chosen: fn(Int, Opened) -> Bool) {
+  pid = @calls[at].pid
+  for number, opened in copy @processes[pid].descriptors {
+    if not is_chosen(number, opened) { continue }
+    _ = @processes[pid].descriptors.swap_remove(number)
+    if not opened.is_path_only { @release(at, hold => hold.file == opened.file) }
+  }
 }
 
 // The process that's making this call loses the chosen bytes.
@@ -160,5 +240,48 @@ fn Kernel.release(edit self, at: Int, is_chosen: fn(Hold) -> Bool) {
       hold.until = @now
       hold.lost_by = at
     }
+  }
+}
+
+// Returns the call's first half.
+fn Kernel.spell_call(self, call: Call) -> Text {
+  descriptor = @spell_descriptor(call.pid, call.descriptor)
+  match call.action {
+    :lock(ask) => {
+      command = if ask.can_wait { "F_SETLKW" } else { "F_SETLK" }
+      length = if ask.last() == last_byte { 0 } else { ask.last() - ask.first() + 1 }
+      bytes = "l_whence=SEEK_SET, l_start={ask.first()}, l_len={length}"
+      "fcntl({descriptor}, {command}, \{l_type={ask.kind.name_in_trace}, {bytes}}"
+    }
+    :open(opened) => {
+      flags = if opened.is_path_only { "O_RDONLY|O_PATH" } else { "O_RDWR" }
+      "open(\"/{opened.file}\", {flags}{if opened.closes_on_exec { "|O_CLOEXEC" } else { "" }}"
+    }
+    :close => "close({descriptor}"
+    :close_range(last) => "close_range({min(call.descriptor, last)}, {last}, 0"
+    :duplicate(target, true) if target != call.descriptor =>
+      "dup3({descriptor}, {@spell_descriptor(call.pid, target)}, O_CLOEXEC"
+    :duplicate(target, _) => "dup2({descriptor}, {@spell_descriptor(call.pid, target)}"
+    :set_close_on_exec(closes) =>
+      "fcntl({descriptor}, F_SETFD, {if closes { "FD_CLOEXEC" } else { "0" }}"
+    :exec => `execve("/bin/app", ["app"], 0x7ffd /* 4 vars */`
+    :unknown => "frob({descriptor}"
+  }
+}
+
+fn Kernel.spell_result(self, call: Call, result: Result) -> Text {
+  match result {
+    :done(number) => @spell_descriptor(call.pid, number)
+    :refused => "-1 EAGAIN (Resource temporarily unavailable)"
+    :interrupted => "? ERESTARTSYS (To be restarted if SA_RESTART is set)"
+    :bad_descriptor => "-1 EBADF (Bad file descriptor)"
+  }
+}
+
+fn Kernel.spell_descriptor(self, pid: Int, number: Int) -> Text {
+  if @options.shows_names and @processes[pid].descriptors.get(number) is some(opened) {
+    "{number}</{opened.file}>"
+  } else {
+    "{number}"
   }
 }

@@ -4,7 +4,9 @@ import replay/replay
 import report/printed { Blame, NamedLock, Paragraph, Printed, Stretch, end_of_file, read_report }
 import report/report
 import strace/reader { Reader }
-import ./kernel { Ask, Call, Hold, Kernel, Kind, Step, last_byte, not_yet }
+import ./kernel {
+  Action, Ask, Call, File, Hold, Kernel, Kind, Number, Opened, Options, Step, last_byte, not_yet,
+}
 
 fn report_on(trace: [Text]) -> Printed {
   var reader = Reader(), lines = List<Text>()
@@ -58,21 +60,17 @@ fn Kernel.steady_holds(self, call: Call) -> List<Hold> {
 }
 
 fn can_coexist(a: Hold, b: Hold) -> Bool {
-  a.pid == b.pid or a.byte != b.byte or (a.kind is :read and b.kind is :read)
+  a.pid == b.pid or (a.file, a.byte) != (b.file, b.byte) or (a.kind is :read and b.kind is :read)
 }
 
 // No lock is named that wasn't in the way, or with "perhaps", that the trace shows wasn't.
-fn Kernel.check_blame(self, call: Call, blame: Blame, steady: [Hold]) {
+fn Kernel.check_blame(self, call: Call, ask: Ask, blame: Blame, steady: [Hold]) {
   expect @holds_named(blame.lock, blame.lock.bytes).filter(hold => hold.is_in_way_of(call))
     == @holds_named(blame.lock, blame.overlap)
   expect @holds_named(blame.lock, blame.lock.bytes).all(hold => @may_overlap(hold, call))
 
   // A wait counts from its first line to its last, and any other request is decided at one moment.
-  (from, to) = if call.ask.can_wait {
-    (call.began, call.returned)
-  } else {
-    (call.decided, call.decided)
-  }
+  (from, to) = if ask.can_wait { (call.began, call.returned) } else { (call.decided, call.decided) }
 
   for hold in @holds_named(blame.lock, blame.overlap) {
     expect steady.all(other => can_coexist(hold, other))
@@ -81,24 +79,24 @@ fn Kernel.check_blame(self, call: Call, blame: Blame, steady: [Hold]) {
 }
 
 fn Kernel.check_request(self, call: Call, found: Paragraph?) {
+  (file, ask) = call.target() else panic("the call is a request")
   stood_in_way = @holds.filter(hold => {
     hold.is_in_way_of(call) and hold.from < call.decided and call.first_tried < hold.until
   })
 
   paragraph = found else {
-    expect stood_in_way.is_empty() and call.result is some(:done)
+    expect stood_in_way.is_empty() and call.result is some(:done(_))
     return
   }
 
-  ask = call.ask
   expect (paragraph.pid, paragraph.mode[..], paragraph.bytes, paragraph.file[..])
-    == (call.pid, ask.kind.name, stretch(ask.first(), ask.last()), "/a")
+    == (call.pid, ask.kind.name, stretch(ask.first(), ask.last()), "/{file}")
   expect paragraph.ending == ending(call, paragraph.blames)
 
   steady = @steady_holds(call)
   var named = List<Hold>(), named_for_sure = List<Hold>()
   for blame in paragraph.blames {
-    @check_blame(call, blame, steady)
+    @check_blame(call, ask, blame, steady)
     holds = @holds_named(blame.lock, blame.overlap)
     named.extend(holds)
     if blame.is_certain { named_for_sure.extend(holds) }
@@ -115,19 +113,20 @@ fn ending(call: Call, blames: [Blame]) -> Text {
     some(:refused) => "refused"
     some(:interrupted) =>
       "waited until a signal interrupted it on line {line}, and was never granted"
-    some(:done) => {
-      expect call.ask.can_wait and not blames.is_empty()
+    some(:done(_)) => {
+      expect call.action is :lock(Ask { can_wait: true, .. }) and not blames.is_empty()
       verb = if blames.any(blame => blame.is_certain) { "waited" } else { "may have waited" }
       "{verb}, and was granted on line {line}"
     }
+    some(:bad_descriptor) => panic("the call is a request")
     none => "was still waiting when its trace ended on line {line}"
   }
 }
 
-fn compare(steps: [Step]) {
-  truth = kernel.run(steps)
+fn compare(options: Options, steps: [Step]) {
+  truth = kernel.run(options, steps)
   printed = report_on(truth.trace)
-  requests = truth.calls.filter(call => call.ask.kind is not :unlock)
+  requests = truth.calls.filter(call => call.target() is some((_, ask)) and ask.kind is not :unlock)
   for call in requests {
     truth.check_request(call, printed.paragraphs.first_where(each => each.line == call.first_line))
   }
@@ -135,29 +134,72 @@ fn compare(steps: [Step]) {
   lines = printed.paragraphs.map(paragraph => paragraph.line)
   expect lines == requests.map(call => call.first_line).filter(line => lines.has(line))
 
-  held = printed.held.flat_map(((_, lock)) => truth.holds_named(lock, lock.bytes))
+  var held = List<Hold>()
+  for (file, lock) in printed.held {
+    holds = truth.holds_named(lock, lock.bytes)
+    expect holds.all(hold => file == "/{hold.file}")
+    held.extend(holds)
+  }
+
   expect held.sorted_by(hold => (hold.from, hold.byte))
     == truth.holds.filter(hold => hold.until == not_yet)
-  expect printed.failures == [] and printed.missing_releases == [] and printed.not_understood == []
+
+  failed = truth.calls.filter(call => call.action is :lock(_) and call.result == :bad_descriptor)
+  expect printed.failures.map(((line, error)) => (line, error[..]))
+    == failed.map(call => (call.first_line, "EBADF"))
+  expect printed.not_understood
+    == truth.calls.filter(call => call.action is :unknown).map(call => call.first_line)
+  expect printed.missing_releases == []
 }
 
 // A step that's repeated often makes a whole call.
-test "agrees with a plain kernel, however calls overlap" (steps: List<(Step, u8)>) {
-  compare(steps.flat_map(((step, repeats)) => List.filled(1 + Int(repeats) % 4, step)))
+test "agrees with a plain kernel, however calls overlap" (
+  options: Options,
+  steps: List<(Step, u8)>,
+) {
+  compare(options, steps.flat_map(((step, repeats)) => List.filled(1 + Int(repeats) % 4, step)))
 }
 
-fn random_step(edit rng: random.Rng) -> Step {
-  ask = Ask {
-    kind: Kind.all[rng.below(3)],
-    one_end: rng.below(last_byte + 1),
-    other_end: rng.below(last_byte + 1),
-    can_wait: rng.below(2) == 0,
-  }
+fn flip(edit rng: random.Rng) -> Bool { rng.below(2) == 0 }
 
-  Step { actor: u8(rng.below(60)), ask, is_signaled: rng.below(4) == 0 }
+// Most are lock calls, so that the others have locks to meet.
+fn random_action(edit rng: random.Rng) -> Action {
+  number: Number = 3 + rng.below(4)
+  match rng.below(40) {
+    0..=2 => :open(Opened {
+      file: File.all[rng.below(2)],
+      closes_on_exec: flip(edit rng),
+      is_path_only: rng.below(4) == 0,
+    })
+    3 | 4 => :close
+    5 => :close_range(number)
+    6 | 7 => :duplicate(number, flip(edit rng))
+    8 => :set_close_on_exec(flip(edit rng))
+    9 => :exec
+    10 => :unknown
+    else => :lock(Ask {
+      kind: Kind.all[rng.below(3)],
+      one_end: rng.below(last_byte + 1),
+      other_end: rng.below(last_byte + 1),
+      can_wait: flip(edit rng),
+    })
+  }
+}
+
+fn random_steps(seed: u64, count: Size) -> List<Step> {
+  var rng = random.new(seed)
+  List.filled_by(count, _ => Step {
+    actor: u8(rng.below(60)),
+    action: random_action(edit rng),
+    descriptor: u8(rng.below(60)),
+    is_signaled: rng.below(4) == 0,
+  })
+}
+
+test "the same, on busy runs" (options: Options, seed: u64) {
+  compare(options, random_steps(seed, 400))
 }
 
 test "the same, on long runs" {
-  var rng = random.new(each(1, 2, 3, 4, 5))
-  compare(List.filled_by(3000, _ => random_step(edit rng)))
+  compare(Options { shows_names: each(false, true) }, random_steps(each(1, 2, 3, 4, 5), 3000))
 }
