@@ -10,6 +10,12 @@
 - **When did a granted request "have to wait"?** A trace doesn't say. We report it if a traced lock
   was in its way, or if `-T` shows that it took a second or more. A shorter wait for a holder that
   isn't in the trace goes unreported.
+- **When does an ending process lose its locks?** Rule 5 needs the moment, and a trace can lack it.
+  A killed process is taken to hold them until the trace says that it was killed, or a grant in spite
+  of one shows that they're gone. So in the instant before that line, it can be blamed for sure while
+  the waiter that has just taken over goes unnamed. With `-qq`, an exit's locks are named after its
+  last line only with "perhaps", and only if a reported request has no sure blocker. Doubting more
+  would put "perhaps" all over a stall that was ended by killing the holder.
 
 ## Rules that must always hold
 1. The overlap that I'm shown is exactly the bytes that are in both the refused range and the
@@ -22,6 +28,9 @@
 
 ## Other rules
 - A wait names the locks that were in its way when it began, and those granted while it went on.
+- Any other refusal is blamed for sure only on locks that were held from before it began until it
+  returned. Those taken or released meanwhile are named too, with "perhaps".
+- A request that isn't granted also names, with "perhaps", a lock whose grant hasn't returned yet.
 - A wait that's restarted after a signal is a new request.
 - `EAGAIN`, `EACCES` and `EDEADLK` are refusals. A lock call that fails with any other error, apart
   from an interruption, is listed by itself and blamed on nobody.

@@ -25,12 +25,18 @@ pub type Explanation { pub readonly request: Request, pub readonly blockers: Lis
     blocker.conflict.wanted == @request.range and stands_in_way(blocker.conflict.lock, @request)
   }
 
+// A request that's under way, with what it has met so far.
+data Attempt {
+  explanation: Explanation,
+  lingering: List<Lock>,  // Those that were in its way when it began.
+}
+
 pub type Contention {
   pub readonly table: LockTable = LockTable(),
-  attempts: List<Explanation> = [],  // The requests under way, with what each has met so far.
+  attempts: List<Attempt> = [],
   releases: List<Release> = [],  // The releases under way.
-  dying: Set<Pid> = Set(),  // These may have been killed at any time since their last call.
-  lingering: List<Lock> = [],  // What exiting processes held when the trace last mentioned them.
+  dying: Set<Pid> = Set(),       // These may have been killed at any time since their last call.
+  lingering: List<Lock> = [],    // What exiting processes held when the trace last mentioned them.
 }
 
 pub fn Contention.new() -> Contention { Contention {} }
@@ -52,7 +58,7 @@ pub fn Contention.forget(edit self, pid: Pid) {
 }
 
 // The same, for a process that has only begun to exit. The kernel releases its locks a little
-// later, so they can still explain a failure that nothing else does.
+// later, so they can still explain a request that nothing else does.
 pub fn Contention.let_linger(edit self, pid: Pid) {
   @lingering.append(@table.locks.filter(lock => lock.request.pid == pid))
   @forget(pid)
@@ -61,7 +67,8 @@ pub fn Contention.let_linger(edit self, pid: Pid) {
 pub fn Contention.begin_request(edit self, request: Request) {
   blockers = @table.conflicts(request)
     .map(conflict => Blocker { conflict, is_certain: not @is_being_released(conflict) })
-  @attempts.push(Explanation { request, blockers })
+  lingering = @lingering.filter(lock => request.conflict_with(lock) is not none)
+  @attempts.push(Attempt { explanation: Explanation { request, blockers }, lingering })
 }
 
 // Returns the locks that a request was granted in spite of, though nothing was releasing them.
@@ -75,18 +82,38 @@ pub fn Contention.finish_request(edit self, request: Request) -> Explanation? {
   claim if request.outcome is not :granted { result is not none and @table == old @table }
   claim if result is some(explanation) { explanation.request == request }
 
-  at = @attempts.find_where(attempt => attempt.request == request)
+  at = @attempts.find_where(attempt => attempt.explanation.request == request)
     else panic("a request begins before it's finished")
   attempt = @attempts.remove(at)
   lock = request.lock() else return @explain_failure(attempt)
 
+  @drop_the_dead(request)
   @table.settle(request)
-  gone = Set.of(@lingering.filter_map(other => request.conflict_with(other)?.lock.request.pid))
-  if not gone.is_empty() { @lingering.retain(other => not gone.has(other.request.pid)) }
-  for edit other in @attempts { other.meet(lock, is_certain: true) }
+  for edit other in @attempts { other.explanation.meet(lock, is_certain: true) }
 
   was_slow = request.duration is some(duration) and duration >= long_wait
-  if request.can_wait and (was_slow or not attempt.blockers.is_empty()) { attempt } else { none }
+  has_waited = request.can_wait and (was_slow or not attempt.explanation.blockers.is_empty())
+  if not has_waited { return none }
+  var explanation = attempt.explanation
+  explanation.suspect(attempt.lingering)
+  explanation
+}
+
+// A process that's ending loses all its locks on a file at once. So a grant in spite of one of them
+// shows that the rest are gone too.
+fn Contention.drop_the_dead(edit self, granted: Request) {
+  gone = Set.of(@lingering.filter_map(other => granted.conflict_with(other)?.lock.request.pid))
+  if not gone.is_empty() { @lingering.retain(other => not gone.has(other.request.pid)) }
+
+  if @dying.is_empty() { return }
+  dead = @table.conflicts(granted).filter_map(conflict => {
+    pid = conflict.lock.request.pid
+    is_only_unlocking = @is_being_released(conflict)
+      and not @releases.any(release => release.pid == pid and release.range == whole_file)
+    if @dying.has(pid) and not is_only_unlocking { pid } else { none }
+  })
+
+  for pid in Set.of(dead) { @table.unlock(pid, whole_file) }
 }
 
 fn Explanation.meet(edit self, lock: Lock, is_certain: Bool) {
@@ -95,29 +122,27 @@ fn Explanation.meet(edit self, lock: Lock, is_certain: Bool) {
   }
 }
 
-// Names the parts of these locks that aren't named yet, as ones that may have been in the way.
-fn Explanation.suspect(edit self, locks: [Lock]) {
-  for lock in parts_missing_from(@locks(), locks) { @meet(lock, is_certain: false) }
+// An exit may have been over long ago, so its locks are only named if there's no sure blocker.
+fn Explanation.suspect(edit self, lingering: [Lock]) {
+  if @blockers.any(blocker => blocker.is_certain) { return }
+  for lock in lingering { @meet(lock, is_certain: false) }
 }
 
-fn Explanation.locks(self) -> List<Lock> { @blockers.map(blocker => blocker.conflict.lock) }
+fn Contention.explain_failure(self, attempt: Attempt) -> Explanation {
+  claim result.request == attempt.explanation.request
 
-fn Contention.explain_failure(self, attempt: Explanation) -> Explanation {
-  claim result.request == attempt.request
-
-  request = attempt.request
+  var explanation = attempt.explanation
+  request = explanation.request
   held_throughout =
     @firm_conflicts(request).filter(conflict => conflict.lock.request.end_line < request.start_line)
-  var explanation = if request.can_wait { attempt } else { at_one_moment(attempt, held_throughout) }
-  if not explanation.blockers.any(blocker => blocker.is_certain) {
-    explanation.suspect(@lingering.filter(lock => request.conflict_with(lock) is not none))
-  }
+  if not request.can_wait { explanation = at_one_moment(explanation, held_throughout) }
+  explanation.suspect(attempt.lingering)
 
   // The kernel may have granted a request that hasn't returned yet, unless that's still blocked.
   for other in @attempts {
-    lock = other.request.lock() else continue
+    lock = other.explanation.request.lock() else continue
     if request.conflict_with(lock) is none { continue }
-    if not @is_still_blocked(other.request, held_throughout) {
+    if not @is_still_blocked(lock.request, held_throughout) {
       explanation.meet(lock, is_certain: false)
     }
   }
@@ -144,7 +169,11 @@ fn at_one_moment(attempt: Explanation, held_throughout: [Conflict]) -> Explanati
 
   blockers = held_throughout.map(conflict => Blocker { conflict, is_certain: true })
   var explanation = Explanation { request: attempt.request, blockers }
-  explanation.suspect(attempt.locks())
+  met = attempt.blockers.map(blocker => blocker.conflict.lock)
+  for lock in parts_missing_from(held_throughout.map(conflict => conflict.lock), met) {
+    explanation.meet(lock, is_certain: false)
+  }
+
   explanation
 }
 
@@ -160,7 +189,7 @@ fn Contention.firm_conflicts(self, request: Request) -> List<Conflict> {
 fn Contention.is_being_released(self, conflict: Conflict) -> Bool {
   held = conflict.lock.request
   is_being_downgraded = held.mode is :write and @attempts.any(attempt => {
-    request = attempt.request
+    request = attempt.explanation.request
     request.pid == held.pid
       and request.mode is :read
       and request.outcome is :granted

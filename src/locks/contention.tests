@@ -146,3 +146,37 @@ test "killing a holder later doesn't put its waiters under suspicion" {
   file.begin_request(waits(2, :write, 2, 9, :granted))
   expect blamed(file.run(asks(3, :write, whole_file, 3, :refused))) == "1"
 }
+
+test "a grant past one of a dying process's locks shows that the rest are gone" {
+  var file = locked_file()
+  file.note_dying(1)
+  if each(false, true) {
+    file.begin_release(Release { pid: 1, range: whole_file, line: 2 })
+  }
+
+  _ = file.run(asks(2, :write, bytes(0, 3), 3))
+  expect blamed(file.run(asks(3, :write, whole_file, 4, :refused))) == "2"
+}
+
+test "unless it was unlocking those bytes" {
+  var file = locked_file()
+  file.note_dying(1)
+  file.begin_release(Release { pid: 1, range: bytes(0, 3), line: 2 })
+  _ = file.run(asks(2, :write, bytes(0, 3), 3))
+  expect blamed(file.run(asks(3, :write, whole_file, 4, :refused))) == "1 2"
+}
+
+test "a slow exit can explain a slow grant" {
+  var file = locked_file()
+  file.let_linger(1)
+  expect blamed(file.run(Request { ..waits(2, :write, 3, 3, :granted), duration: 3s })) == "1?"
+}
+
+test "and a refusal, even if a grant shows that it's over before the refusal returns" {
+  var file = locked_file()
+  file.let_linger(1)
+  refusal = Request { ..asks(2, :write, bytes(0, 3), 3, :refused), end_line: 5 }
+  file.begin_request(refusal)
+  _ = file.run(asks(3, :write, bytes(4, 9), 4))
+  expect blamed(file.finish_request(refusal)) == "1?"
+}

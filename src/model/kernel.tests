@@ -32,13 +32,16 @@ pub type Action =
   | duplicate(Number, Bool)  // To this number, and whether that closes on exec.
   | set_close_on_exec(Bool)
   | exec
+  | fork
+  | exit
+  | be_killed  // This isn't a call, and has no line until strace hears of it.
   | unknown
 
 // A process takes its next step. It starts this action if it's idle, or its call takes effect, or
 // its call returns. A wait that's blocked goes on, unless a signal comes.
 pub data Step { actor: u8, action: Action, descriptor: u8, is_signaled: Bool }
 
-pub type Result = done(Int) | refused | interrupted | bad_descriptor
+pub type Result = done(Int) | refused | interrupted | bad_descriptor | killed
 
 // A call, with its lines and with the moments of its stages.
 pub data Call {
@@ -47,6 +50,7 @@ pub data Call {
   descriptor: Int,
   opened: Opened?,  // What that descriptor stood for.
   result: Result? = none,
+  child: Int,  // The pid that a fork would give out.
   first_line: Int,
   last_line: Int = 0,
   began: Int,
@@ -54,6 +58,8 @@ pub data Call {
   decided: Int = not_yet,
   returned: Int = not_yet,
 }
+
+pub fn Call.ends_process(self) -> Bool { @action is :exit | :be_killed }
 
 // Returns the file that the call locks or unlocks, if the kernel accepts its descriptor.
 pub fn Call.target(self) -> (File, Ask)? {
@@ -82,8 +88,8 @@ pub fn Hold.is_in_way_of(self, call: Call) -> Bool {
 
 data Process { descriptors: Map<Int, Opened> = Map(), running: Int? = none }
 
-// How strace was run.
-pub data Options { shows_names: Bool }
+// Whether strace was run with -y, and with -qq.
+pub data Options { shows_names: Bool, is_quiet: Bool }
 
 pub data Kernel {
   options: Options,
@@ -96,7 +102,7 @@ pub data Kernel {
 
 pub fn run(options: Options, steps: [Step]) -> Kernel {
   var kernel = Kernel { options }
-  for pid in 1..=4 {
+  for pid in 1..=3 {
     kernel.processes[pid] = Process {}
     for file in File.all {
       kernel.begin(pid, :open(Opened { file }), choice: 0)
@@ -115,13 +121,33 @@ pub fn run(options: Options, steps: [Step]) -> Kernel {
   kernel
 }
 
+// Keeps between two and five processes alive, so that they go on meeting each other.
 fn Kernel.advance(edit self, step: Step) {
   pid = @processes.keys()[Int(step.actor) % @processes.size]
+  alive = @processes.count(
+    (_, process) => not (process.running is some(at) and @calls[at].ends_process())
+  )
+  if step.action is :exit | :be_killed and alive <= 2 { return }
+  if step.action is :fork and @processes.size >= 5 { return }
+  if step.action is :be_killed { @cut_call_short(pid) }
+
   if @processes[pid].running is none {
     @begin(pid, step.action, Int(step.descriptor))
   } else {
     @go_on(pid, step.is_signaled)
   }
+}
+
+// A call that has taken effect is left to return, since no trace could show what it had done.
+fn Kernel.cut_call_short(edit self, pid: Int) {
+  at = @processes[pid].running else return
+  edit call = @calls[at]
+  will_fail = call.action is :lock(_) and call.target() is none
+  if call.result is not none or call.ends_process() or will_fail { return }
+  @now += 1
+  call.result = :killed
+  call.decided = @now
+  @go_on(pid, is_signaled: false)
 }
 
 fn Kernel.finish_call(edit self, pid: Int) {
@@ -138,16 +164,37 @@ fn Kernel.begin(edit self, pid: Int, action: Action, choice: Int) {
   }
 
   opened = descriptors.get(descriptor)
-  call = Call { pid, action, descriptor, opened, first_line: @trace.size + 1, began: @now }
-  @trace.push("{pid} {@spell_call(call)} <unfinished ...>")
+  child = @unused_pid()
+  call = Call { pid, action, descriptor, opened, child, first_line: @trace.size + 1, began: @now }
+  match action {
+    :exit => @trace.push("{pid} exit_group(0) = ?")
+    :be_killed => {}
+    else => @trace.push("{pid} {@spell_call(call)} <unfinished ...>")
+  }
+
   @processes[pid].running = @calls.size
   @calls.push(call)
 }
 
+// A pid is used again as soon as it's free.
+fn Kernel.unused_pid(self) -> Int {
+  promised = @processes.filter_map((_, process) => {
+    call = @calls[try process.running]
+    if call.action is :fork { call.child } else { none }
+  })
+
+  var pid = 1
+  while @processes.has(pid) or promised.has(pid) { pid += 1 }
+  pid
+}
+
 fn Kernel.go_on(edit self, pid: Int, is_signaled: Bool) {
-  at = @processes[pid].running else return
+  at = @processes.get(pid)?.running else return
   @now += 1
-  if @calls[at].result is some(result) { return @end_call(at, @spell_result(@calls[at], result)) }
+  if @calls[at].result is some(result) {
+    if @calls[at].ends_process() { return @end_process(at) }
+    return @end_call(at, @spell_result(@calls[at], result))
+  }
 
   @calls[at].first_tried = min(@calls[at].first_tried, @now)
   result = @perform(at, is_signaled) else return
@@ -168,6 +215,18 @@ fn Kernel.end_call(edit self, at: Int, take result: Text) {
   call.last_line = @trace.size
   call.returned = @now
   @processes[call.pid].running = none
+}
+
+fn Kernel.end_process(edit self, at: Int) {
+  edit call = @calls[at]
+  if call.action is :be_killed {
+    @trace.push("{call.pid} +++ killed by SIGKILL +++")
+  } else if not @options.is_quiet {
+    @trace.push("{call.pid} +++ exited with 0 +++")
+  }
+
+  call.returned = @now
+  _ = @processes.swap_remove(call.pid)
 }
 
 // Returns none if the call goes on waiting.
@@ -200,6 +259,11 @@ fn Kernel.perform(edit self, at: Int, is_signaled: Bool) -> Result? {
       @processes[call.pid].descriptors[call.descriptor].closes_on_exec = closes
     }
     :exec => @close(at, (_, opened) => opened.closes_on_exec)
+    :fork => {
+      @processes[call.child] = Process { descriptors: @processes[call.pid].descriptors }
+      return :done(call.child)
+    }
+    :exit | :be_killed => @close(at, (_, _) => true)
     :unknown => {}
   }
 
@@ -265,16 +329,20 @@ fn Kernel.spell_call(self, call: Call) -> Text {
     :set_close_on_exec(closes) =>
       "fcntl({descriptor}, F_SETFD, {if closes { "FD_CLOEXEC" } else { "0" }}"
     :exec => `execve("/bin/app", ["app"], 0x7ffd /* 4 vars */`
+    :fork => "clone(child_stack=NULL, flags=SIGCHLD"
+    :exit | :be_killed => panic("these have no halves")
     :unknown => "frob({descriptor}"
   }
 }
 
 fn Kernel.spell_result(self, call: Call, result: Result) -> Text {
   match result {
+    :done(child) if call.action is :fork => "{child}"
     :done(number) => @spell_descriptor(call.pid, number)
     :refused => "-1 EAGAIN (Resource temporarily unavailable)"
     :interrupted => "? ERESTARTSYS (To be restarted if SA_RESTART is set)"
     :bad_descriptor => "-1 EBADF (Bad file descriptor)"
+    :killed => "?"
   }
 }
 

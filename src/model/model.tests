@@ -34,19 +34,32 @@ fn Kernel.holds_named(self, lock: NamedLock, bytes: Stretch) -> List<Hold> {
   holds
 }
 
-// Whether the trace leaves it open that the byte was held at some time during the call.
-fn Kernel.may_overlap(self, hold: Hold, call: Call) -> Bool {
-  known_gone = if hold.lost_by is some(at) { @calls[at].returned } else { not_yet }
-  @calls[hold.taken_by].began < call.returned and call.began < known_gone
+// Returns the moment by which the trace has shown that the byte was lost. A grant in spite of a
+// dead process's lock shows that its other locks on that file are gone too.
+fn Kernel.known_lost(self, hold: Hold) -> Int {
+  at = hold.lost_by else return not_yet
+  if not @calls[at].ends_process() { return @calls[at].returned }
+
+  lost = @holds.filter(other => other.lost_by == at and other.file == hold.file)
+  grants = @holds
+    .filter(next => next.from > hold.until and lost.any(other => not can_coexist(other, next)))
+    .map(next => @calls[next.taken_by].returned)
+  is_reported = @calls[at].action is :be_killed or not @options.is_quiet
+  min(if is_reported { @calls[at].returned } else { not_yet }, grants.min() else not_yet)
 }
 
-// Returns when the byte stopped being in the call's way. If its holder swapped it for another lock
-// in the way, that counts from when the holder's call returned.
+// Whether the trace leaves it open that the byte was held at some time during the call.
+fn Kernel.may_overlap(self, hold: Hold, call: Call) -> Bool {
+  @calls[hold.taken_by].began < call.returned and call.began < @known_lost(hold)
+}
+
+// Returns when the byte stopped being in the call's way. If its holder was killed, or swapped it
+// for another lock in the way, that counts from when the trace shows it.
 fn Kernel.in_way_until(self, hold: Hold, call: Call) -> Int {
   at = hold.lost_by else return hold.until
   is_swapped =
     @holds.any(next => next.taken_by == at and next.byte == hold.byte and next.is_in_way_of(call))
-  if is_swapped { @calls[at].returned } else { hold.until }
+  if is_swapped or @calls[at].action is :be_killed { @known_lost(hold) } else { hold.until }
 }
 
 // Returns the bytes that were held all through a call, by processes that did nothing meanwhile.
@@ -78,6 +91,24 @@ fn Kernel.check_blame(self, call: Call, ask: Ask, blame: Blame, steady: [Hold]) 
   }
 }
 
+// Whether the trace had already said all that it would of the holder's exit when the call began.
+fn Kernel.had_exited(self, hold: Hold, call: Call) -> Bool {
+  exit = @calls[hold.lost_by else return false]
+  @options.is_quiet and exit.action is :exit and exit.began < call.began
+}
+
+// Whether the trace still had the holder waiting behind a process that had in fact been killed.
+fn Kernel.seemed_to_wait(self, hold: Hold, call: Call) -> Bool {
+  taken = @calls[hold.taken_by]
+  call.returned < taken.returned and @holds.any(other => {
+    other.lost_by is some(at)
+      and @calls[at].action is :be_killed
+      and other.is_in_way_of(taken)
+      and other.until < hold.from
+      and call.returned < @known_lost(other)
+  })
+}
+
 fn Kernel.check_request(self, call: Call, found: Paragraph?) {
   (file, ask) = call.target() else panic("the call is a request")
   stood_in_way = @holds.filter(hold => {
@@ -85,7 +116,7 @@ fn Kernel.check_request(self, call: Call, found: Paragraph?) {
   })
 
   paragraph = found else {
-    expect stood_in_way.is_empty() and call.result is some(:done(_))
+    expect stood_in_way.all(hold => @had_exited(hold, call)) and call.result is some(:done(_))
     return
   }
 
@@ -103,7 +134,12 @@ fn Kernel.check_request(self, call: Call, found: Paragraph?) {
   }
 
   expect named.all(hold => named.count(other => other == hold) == 1)
-  expect stood_in_way.filter(hold => not named.has(hold)) == []
+
+  // Beside a sure holder, the report doesn't suppose that an exit was slow or a kill was early.
+  unnamed = stood_in_way.filter(hold => not named.has(hold))
+  expect unnamed == [] or not named_for_sure.is_empty()
+  expect unnamed.all(hold => @had_exited(hold, call) or @seemed_to_wait(hold, call))
+
   expect steady.filter(hold => hold.is_in_way_of(call) and not named_for_sure.has(hold)) == []
 }
 
@@ -113,6 +149,7 @@ fn ending(call: Call, blames: [Blame]) -> Text {
     some(:refused) => "refused"
     some(:interrupted) =>
       "waited until a signal interrupted it on line {line}, and was never granted"
+    some(:killed) => "waited until it was killed on line {line}, and was never granted"
     some(:done(_)) => {
       expect call.action is :lock(Ask { can_wait: true, .. }) and not blames.is_empty()
       verb = if blames.any(blame => blame.is_certain) { "waited" } else { "may have waited" }
@@ -123,10 +160,18 @@ fn ending(call: Call, blames: [Blame]) -> Text {
   }
 }
 
+// Of the calls that never return, only a wait can be followed.
+fn is_listed(call: Call) -> Bool {
+  is_wait = call.action is :lock(ask) and ask.can_wait and ask.kind is not :unlock
+  call.action is :unknown or (call.result == :killed and not is_wait)
+}
+
 fn compare(options: Options, steps: [Step]) {
   truth = kernel.run(options, steps)
   printed = report_on(truth.trace)
-  requests = truth.calls.filter(call => call.target() is some((_, ask)) and ask.kind is not :unlock)
+  requests = truth.calls
+    .filter(call => not is_listed(call))
+    .filter(call => call.target() is some((_, ask)) and ask.kind is not :unlock)
   for call in requests {
     truth.check_request(call, printed.paragraphs.first_where(each => each.line == call.first_line))
   }
@@ -147,8 +192,7 @@ fn compare(options: Options, steps: [Step]) {
   failed = truth.calls.filter(call => call.action is :lock(_) and call.result == :bad_descriptor)
   expect printed.failures.map(((line, error)) => (line, error[..]))
     == failed.map(call => (call.first_line, "EBADF"))
-  expect printed.not_understood
-    == truth.calls.filter(call => call.action is :unknown).map(call => call.first_line)
+  expect printed.not_understood == truth.calls.filter(is_listed).map(call => call.first_line)
   expect printed.missing_releases == []
 }
 
@@ -165,7 +209,7 @@ fn flip(edit rng: random.Rng) -> Bool { rng.below(2) == 0 }
 // Most are lock calls, so that the others have locks to meet.
 fn random_action(edit rng: random.Rng) -> Action {
   number: Number = 3 + rng.below(4)
-  match rng.below(40) {
+  match rng.below(50) {
     0..=2 => :open(Opened {
       file: File.all[rng.below(2)],
       closes_on_exec: flip(edit rng),
@@ -177,6 +221,9 @@ fn random_action(edit rng: random.Rng) -> Action {
     8 => :set_close_on_exec(flip(edit rng))
     9 => :exec
     10 => :unknown
+    11 | 12 | 13 => :fork
+    14 => :exit
+    15 => :be_killed
     else => :lock(Ask {
       kind: Kind.all[rng.below(3)],
       one_end: rng.below(last_byte + 1),
@@ -200,6 +247,13 @@ test "the same, on busy runs" (options: Options, seed: u64) {
   compare(options, random_steps(seed, 400))
 }
 
+// Each of these has a rare ending of a process, which once made this test fail.
+test "the same, on busy runs that have failed" {
+  options = Options { shows_names: false, is_quiet: each(false, true) }
+  compare(options, random_steps(each(16, 132, 301, 1369, 1977, 4689, 5723), 400))
+}
+
 test "the same, on long runs" {
-  compare(Options { shows_names: each(false, true) }, random_steps(each(1, 2, 3, 4, 5), 3000))
+  options = Options { shows_names: each(false, true), is_quiet: each(false, true) }
+  compare(options, random_steps(each(1, 2, 3, 4, 5), 3000))
 }

@@ -168,3 +168,14 @@ test "a refusal can be the fault of a waiter whose holder isn't yet known to be 
   ])
   expect blame(found) == [(2, 1, 1), (3, 2, 4)]
 }
+
+test "with -qq, an exit isn't drawn out until the next owner of its id is killed" {
+  found = clean([
+    "2 {locks("3</a>")}",
+    "2 exit_group(0) = ?",
+    "3 {asks("3</a>", "F_SETLKW", "F_WRLCK")}) = 0",
+    "1 fork() = 2",
+    "2 +++ killed by SIGKILL +++",
+  ])
+  expect found.blocked.is_empty()
+}

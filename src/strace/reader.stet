@@ -156,6 +156,7 @@ fn Reader.abandon_unfinished(edit self, thread: Int) {
 fn Reader.add_call(edit self, thread: Int, text: Str, start_line: Int) {
   decoded = calls.decode(text) catch problem { return @skip(start_line, problem) }
   action = decoded else return
+  if action is :fork(child) | :start_thread(child) { @forget_earlier_exit(child, start_line) }
   if action is :fork(child) { @roster.expect_child(child) }
   if action is :start_thread(child) { @roster.add_later_thread(child) }
   if action is :end_process | :end_thread {
@@ -164,6 +165,14 @@ fn Reader.add_call(edit self, thread: Int, text: Str, start_line: Int) {
   }
 
   @events.push(Event { thread, start_line, end_line: @line_number, action })
+}
+
+// With -qq no line follows an exit, so the end of the id's next owner could be taken for that line.
+fn Reader.forget_earlier_exit(edit self, thread: Int, line: Int) {
+  if @exits.get(thread) is some(at) and @events[at].end_line < line {
+    _ = @exits.swap_remove(thread)
+    _ = @latest_calls.swap_remove(thread)
+  }
 }
 
 fn Reader.skip(edit self, line: Int, take problem: Problem) {
