@@ -42,6 +42,8 @@
 - A thread's locks are reported under its process's pid.
 - Closing any descriptor of a file releases the process's locks on it, also by `dup2`, `close_range`
   or an exec. An `O_PATH` descriptor doesn't.
+- Without `-y`, closing a descriptor that the trace never opens as a file is taken to release
+  nothing, and isn't listed, since every pipe and socket is one.
 - A file is known by its path, followed through the trace's renames, links and unlinks. Without
   `-y`, symbolic links aren't followed, all the processes that the trace doesn't start are taken to
   share a working folder, and a relative name isn't matched with an absolute one.

@@ -1,18 +1,8 @@
 // Compares the printed report on a plain kernel's trace with what that kernel did.
 import random
-import replay/replay
-import report/printed { Blame, NamedLock, Paragraph, Printed, Stretch, end_of_file, read_report }
-import report/report
-import strace/reader { Reader }
+import report/printed { Blame, NamedLock, Paragraph, Stretch, end_of_file, report_on }
 import ./kernel {
   Action, Ask, Call, File, Hold, Kernel, Kind, Number, Opened, Options, Step, last_byte, not_yet,
-}
-
-fn report_on(trace: [Text]) -> Printed {
-  var reader = Reader(), lines = List<Text>()
-  for line in trace { reader.add_line(line) }
-  report.write(replay.run(reader.finish()), line => lines.push(line))
-  read_report(lines)
 }
 
 fn stretch(first: Int, last: Int) -> Stretch {

@@ -97,12 +97,12 @@ internal fn Machine.change_folder(edit self, pid: Pid, take folder: Text) {
   @process(pid).folder = folder
 }
 
-internal fn Machine.open(edit self, pid: Pid, call: OpenCall) {
+// Returns false if the trace doesn't show which file was opened.
+internal fn Machine.open(edit self, pid: Pid, call: OpenCall) -> Bool {
   given = @path_of(pid, call.place)
   if given is some(path) and call.opened.name is some(real) { @directory.learn_links(path, real) }
 
-  // With no name, the descriptor stays unknown, and a lock call on it is listed.
-  name = call.opened.name else given else return
+  name = call.opened.name else given else return false
   file = if call.is_nameless { @directory.new_file() } else { @file_of(call.opened, name) }
   position = @positions.add(offset: 0, appends: call.appends)
   open_file = OpenFile { file, name, position, is_path_only: call.is_path_only }
@@ -110,6 +110,8 @@ internal fn Machine.open(edit self, pid: Pid, call: OpenCall) {
     open_file,
     closes_on_exec: call.closes_on_exec,
   }
+
+  true
 }
 
 fn Machine.file_of(edit self, descriptor: Descriptor, name: Text) -> FileId {

@@ -102,7 +102,7 @@ fn Replay.finish(edit self, event: Event) {
       @finish_pending(event.start_line)
       @machine.duplicate(pid, call)
     }
-    :open(call) => @machine.open(pid, call)
+    :open(call) => if not @machine.open(pid, call) { @skip(event.start_line, :unknown_folder) }
     :change_folder(place) => if @path_of(event, place) is some(path) {
       @machine.change_folder(pid, path)
     }

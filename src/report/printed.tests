@@ -1,4 +1,7 @@
-// Reads a report back from its text, as a person would. It shares no code with the report.
+// Reads a report back from its text, as a person would. That shares no code with the report.
+import replay/replay
+import strace/reader { Reader }
+import ./report
 
 // What "end" stands for in a range.
 pub const end_of_file = 0x7fff_ffff_ffff_ffff
@@ -25,6 +28,13 @@ pub data Printed {
   failures: List<(Int, Text)> = [],
   missing_releases: List<MissingRelease> = [],
   not_understood: List<Int> = [],  // In order, whatever their reasons.
+}
+
+pub fn report_on(trace: [Text]) -> Printed {
+  var reader = Reader(), lines = List<Text>()
+  for line in trace { reader.add_line(line) }
+  report.write(replay.run(reader.finish()), line => lines.push(line))
+  read_report(lines)
 }
 
 // Panics at any line that a report shouldn't have.

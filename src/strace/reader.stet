@@ -36,12 +36,13 @@ pub fn Reader.add_line(edit self, bytes: [u8]) {
 
   announcement = lines.find_announcement(text) else return @add_whole_line(text, start_line)
   @has_announcements = true
-  if announcement.before.contains("(") {
+  if lines.parse(announcement.before)?.body is some(:call(_) | :unfinished(_)) {
     // The line began before the new thread was followed, so it isn't that thread's.
     @broken_line = FirstHalf { text: announcement.before, line: start_line }
     if announcement.is_attached { @roster.expect_child(announcement.thread) }
-  } else if announcement.is_attached {
-    @roster.follow(announcement.thread)
+  } else {
+    if not announcement.before.is_blank() { @skip(start_line, :not_a_trace_line) }
+    if announcement.is_attached { @roster.follow(announcement.thread) }
   }
 }
 

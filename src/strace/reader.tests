@@ -118,3 +118,8 @@ test "a call's result can be cut off from it by an announcement" {
   texts = [wait + "strace: Process 8 attached", ") = -1 EDEADLK (Resource deadlock avoided)"]
   expect requests_in(texts.map(text => text[..])) == [(1, 2, :deadlock)]
 }
+
+test "so can a call that strace joined in the middle" {
+  start = "restart_syscall(<... resuming interrupted read ...>"
+  expect read_lines([start + "strace: Process 7 detached", " <detached ...>"]).unread.is_empty()
+}
