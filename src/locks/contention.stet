@@ -6,7 +6,7 @@
 // way are kept beside it.
 pub module
 
-import ./lock_table { LockTable, parts_missing_from }
+import ./lock_table { LockTable, holds, is_in_way, parts_missing_from }
 import ./ranges { Range, whole_file }
 import ./requests { Conflict, Lock, Pid, Request, stands_in_way }
 
@@ -25,6 +25,36 @@ pub type Explanation { pub readonly request: Request, pub readonly blockers: Lis
     blocker.conflict.wanted == @request.range and stands_in_way(blocker.conflict.lock, @request)
   }
 
+// Whether it says that this byte was in the way, locked by that request.
+spec fn Explanation.names(self, taken: Request, byte: Int) -> Bool {
+  any blocker in @blockers {
+    blocker.conflict.lock.request == taken and blocker.conflict.overlap.has(byte)
+  }
+}
+
+// The same, with no "perhaps".
+spec fn Explanation.names_for_sure(self, taken: Request, byte: Int) -> Bool {
+  any blocker in @blockers {
+    blocker.is_certain
+      and blocker.conflict.lock.request == taken
+      and blocker.conflict.overlap.has(byte)
+  }
+}
+
+// Whether it names all that the earlier one does, and each of these locks that's in its way, and no
+// more.
+spec fn Explanation.adds(self, earlier: Explanation, locks: [Lock]) -> Bool {
+  @request == earlier.request and every taken: Request, byte: Int {
+    @names(taken, byte) == (earlier.names(taken, byte) or is_in_way(locks, @request, taken, byte))
+  }
+}
+
+spec fn Explanation.is_no_surer_than(self, earlier: Explanation) -> Bool {
+  every taken: Request, byte: Int {
+    if @names_for_sure(taken, byte) { earlier.names_for_sure(taken, byte) }
+  }
+}
+
 // A request that's under way, with what it has met so far.
 data Attempt {
   explanation: Explanation,
@@ -38,6 +68,16 @@ pub type Contention {
   dying: Set<Pid> = Set(),       // These may have been killed at any time since their last call.
   lingering: List<Lock> = [],    // What exiting processes held when the trace last mentioned them.
 }
+  // For as long as a request is under way, it names each lock that the table has in its way.
+  claim every attempt in @attempts {
+    every taken: Request, byte: Int {
+      if is_in_way(@table.locks, attempt.explanation.request, taken, byte) {
+        attempt.explanation.names(taken, byte)
+      }
+    }
+  }
+
+  claim every pub method except [begin_request, finish_request] { @attempts == old @attempts }
 
 pub fn Contention.new() -> Contention { Contention {} }
 
@@ -65,6 +105,15 @@ pub fn Contention.let_linger(edit self, pid: Pid) {
 }
 
 pub fn Contention.begin_request(edit self, request: Request) {
+  // It starts by naming the locks that the table has in its way, and no others.
+  claim @attempts.last() is some(attempt)
+    and @attempts == old @attempts + [attempt]
+    and attempt.explanation.request == request
+    and (every lock in attempt.lingering { @lingering.has(lock) })
+    and every taken: Request, byte: Int {
+      attempt.explanation.names(taken, byte) == is_in_way(@table.locks, request, taken, byte)
+    }
+
   blockers = @table.conflicts(request)
     .map(conflict => Blocker { conflict, is_certain: not @is_being_released(conflict) })
   lingering = @lingering.filter(lock => request.conflict_with(lock) is not none)
@@ -81,6 +130,19 @@ pub fn Contention.contradictions(self, request: Request) -> List<Conflict> {
 pub fn Contention.finish_request(edit self, request: Request) -> Explanation? {
   claim if request.outcome is not :granted { result is not none and @table == old @table }
   claim if result is some(explanation) { explanation.request == request }
+  claim (old @attempts).find_where(attempt => attempt.explanation.request == request) is some(at)
+    and (old self).allows(result, (old @attempts)[at])
+
+  // The other requests under way forget nothing, and gain only the lock that this one was granted.
+  claim (old @attempts).find_where(attempt => attempt.explanation.request == request) is some(at)
+    and @attempts.size == (old @attempts).size - 1
+    and every index, other in (old @attempts).without(at) {
+      @attempts[index].lingering == other.lingering
+        and @attempts[index].explanation.adds(
+          other.explanation,
+          if request.lock() is some(lock) { [lock] } else { [] },
+        )
+    }
 
   at = @attempts.find_where(attempt => attempt.explanation.request == request)
     else panic("a request begins before it's finished")
@@ -95,13 +157,36 @@ pub fn Contention.finish_request(edit self, request: Request) -> Explanation? {
   has_waited = request.can_wait and (was_slow or not attempt.explanation.blockers.is_empty())
   if not has_waited { return none }
   var explanation = attempt.explanation
-  explanation.suspect(attempt.lingering)
+  explanation.fall_back_on(attempt.lingering)
   explanation
+}
+
+// What a request's last word may be, given what it met while it was under way.
+spec fn Contention.allows(self, last_word: Explanation?, attempt: Attempt) -> Bool {
+  met = attempt.explanation
+  request = met.request
+  explanation = last_word else return not request.can_wait or met.blockers.is_empty()
+  every taken: Request, byte: Int {
+    is_possible = met.names(taken, byte)
+      or holds(attempt.lingering, taken, byte)
+      or any other in @attempts { other.explanation.request == taken }
+    is_sure = if request.can_wait {
+      met.names(taken, byte)
+    } else {
+      holds(@table.locks, taken, byte) and taken.end_line < request.start_line
+    }
+
+    (if met.names(taken, byte) { explanation.names(taken, byte) })
+      and (if explanation.names(taken, byte) { is_possible })
+      and (if explanation.names_for_sure(taken, byte) { is_sure })
+  }
 }
 
 // A process that's ending loses all its locks on a file at once. So a grant in spite of one of them
 // shows that the rest are gone too.
 fn Contention.drop_the_dead(edit self, granted: Request) {
+  claim @attempts == old @attempts
+
   gone = Set.of(@lingering.filter_map(other => granted.conflict_with(other)?.lock.request.pid))
   if not gone.is_empty() { @lingering.retain(other => not gone.has(other.request.pid)) }
 
@@ -117,37 +202,61 @@ fn Contention.drop_the_dead(edit self, granted: Request) {
 }
 
 fn Explanation.meet(edit self, lock: Lock, is_certain: Bool) {
+  claim @adds(old self, [lock])
+  claim if not is_certain { @is_no_surer_than(old self) }
+
   if @request.conflict_with(lock) is some(conflict) {
     @blockers.push(Blocker { conflict, is_certain })
   }
 }
 
+// Names those of the locks that are in the way, with "perhaps".
+fn Explanation.suspect(edit self, locks: [Lock]) {
+  claim @adds(old self, locks) and @is_no_surer_than(old self)
+
+  for at, lock in locks {
+    invariant @adds(old self, locks[..at]) and @is_no_surer_than(old self)
+
+    @meet(lock, is_certain: false)
+  }
+}
+
 // An exit may have been over long ago, so its locks are only named if there's no sure blocker.
-fn Explanation.suspect(edit self, lingering: [Lock]) {
-  if @blockers.any(blocker => blocker.is_certain) { return }
-  for lock in lingering { @meet(lock, is_certain: false) }
+fn Explanation.fall_back_on(edit self, lingering: [Lock]) {
+  if not @blockers.any(blocker => blocker.is_certain) { @suspect(lingering) }
 }
 
 fn Contention.explain_failure(self, attempt: Attempt) -> Explanation {
+  proved require every taken: Request, byte: Int {
+    if is_in_way(@table.locks, attempt.explanation.request, taken, byte) {
+      attempt.explanation.names(taken, byte)
+    }
+  }
+
   claim result.request == attempt.explanation.request
+  claim @allows(result, attempt)
 
   var explanation = attempt.explanation
   request = explanation.request
   held_throughout =
     @firm_conflicts(request).filter(conflict => conflict.lock.request.end_line < request.start_line)
   if not request.can_wait { explanation = at_one_moment(explanation, held_throughout) }
-  explanation.suspect(attempt.lingering)
+  explanation.fall_back_on(attempt.lingering)
+  explanation.suspect(@early_grants(request, held_throughout))
+  explanation
+}
 
-  // The kernel may have granted a request that hasn't returned yet, unless that's still blocked.
-  for other in @attempts {
-    lock = other.explanation.request.lock() else continue
-    if request.conflict_with(lock) is none { continue }
-    if not @is_still_blocked(lock.request, held_throughout) {
-      explanation.meet(lock, is_certain: false)
-    }
+// The kernel may have granted a request that hasn't returned yet, unless that's still blocked.
+fn Contention.early_grants(self, failed: Request, held_throughout: [Conflict]) -> List<Lock> {
+  claim every lock in result {
+    any other in @attempts { other.explanation.request == lock.request }
   }
 
-  explanation
+  @attempts.filter_map(other => {
+    lock = try other.explanation.request.lock()
+    _ = try failed.conflict_with(lock)
+    if @is_still_blocked(lock.request, held_throughout) { none } else { lock }
+  })
 }
 
 // A process is only supposed to have been killed already if no lock was held throughout a failure.
@@ -166,14 +275,19 @@ fn at_one_moment(attempt: Explanation, held_throughout: [Conflict]) -> Explanati
   }
 
   claim result.request == attempt.request
+  claim every taken: Request, byte: Int {
+    is_held = any conflict in held_throughout {
+      conflict.lock.request == taken and conflict.overlap.has(byte)
+    }
+
+    result.names(taken, byte) == (attempt.names(taken, byte) or is_held)
+      and if result.names_for_sure(taken, byte) { is_held }
+  }
 
   blockers = held_throughout.map(conflict => Blocker { conflict, is_certain: true })
   var explanation = Explanation { request: attempt.request, blockers }
   met = attempt.blockers.map(blocker => blocker.conflict.lock)
-  for lock in parts_missing_from(held_throughout.map(conflict => conflict.lock), met) {
-    explanation.meet(lock, is_certain: false)
-  }
-
+  explanation.suspect(parts_missing_from(held_throughout.map(conflict => conflict.lock), met))
   explanation
 }
 

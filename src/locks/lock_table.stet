@@ -70,16 +70,37 @@ pub fn LockTable.settle(edit self, request: Request) {
   @locks = locks
 }
 
+// Whether that request's lock on this byte is among these, and stands in this request's way.
+pub spec fn is_in_way(locks: [Lock], request: Request, taken: Request, byte: Int) -> Bool {
+  holds(locks, taken, byte)
+    and request.range.has(byte)
+    and taken.pid != request.pid
+    and not can_share(taken, request)
+}
+
 spec fn can_share(a: Request, b: Request) -> Bool {
   a.pid != b.pid and a.mode is :read and b.mode is :read
 }
 
 // Returns the parts of `locks` that `others` doesn't have.
 internal fn parts_missing_from(others: [Lock], locks: [Lock]) -> List<Lock> {
+  claim every taken: Request, byte: Int {
+    holds(result, taken, byte) == (holds(locks, taken, byte) and not holds(others, taken, byte))
+  }
+
   // Most locks are there whole, and cutting all of those would take quadratic time.
   whole = Set.of(others)
   var parts = locks.filter(lock => not whole.has(lock))
-  for other in others { parts = cut(parts, other.range, :taken_by(other.request)) }
+  spec broken = parts
+  for at, other in others {
+    invariant every taken: Request, byte: Int {
+      holds(parts, taken, byte)
+        == (holds(broken, taken, byte) and not holds(others[..at], taken, byte))
+    }
+
+    parts = cut(parts, other.range, :taken_by(other.request))
+  }
+
   parts
 }
 
