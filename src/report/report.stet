@@ -8,16 +8,36 @@ import locks/requests { Lock, Pid, Request }
 import replay/findings { Blocked, Contradiction, Findings, Gap, Reason }
 import strace/events { Problem }
 import strace/reader { unnamed_thread }
+import ./wording
 
 // Passes each line of the report to `print`.
 pub fn write<E>(found: Findings, print: fn(Str) fails E) fails E {
+  // It begins with each request's paragraph, whole and in order.
+  claim before say(line, _) {
+    if say.calls.size < paragraphs(found.blocked).size {
+      line == paragraphs(found.blocked)[say.calls.size]
+    }
+  }
+
+  claim if succeeds { say.calls.size >= paragraphs(found.blocked).size }
+
   if found.blocked.is_empty() {
-    print("Found no lock request that was refused or had to wait.")
+    say("Found no lock request that was refused or had to wait.", print)
   }
 
   for at, blocked in found.blocked {
-    if at > 0 { print("") }
-    for line in explain(blocked) { print(line) }
+    invariant found.blocked.is_empty() or say.calls.size == paragraphs(found.blocked[..at]).size
+
+    proof paragraphs_grow(found.blocked, at + 1)
+    if at > 0 { say("", print) }
+    lines = explain(blocked)
+    spec start = say.calls.size
+    prove paragraphs(found.blocked[..at + 1])[start..] == lines
+    for done, line in lines {
+      invariant say.calls.size == start + done
+
+      say(line, print)
+    }
   }
 
   held = found.held.map(held => {
@@ -35,14 +55,40 @@ pub fn write<E>(found: Findings, print: fn(Str) fails E) fails E {
   write_section("Not understood", list_gaps(found.gaps), print)
 }
 
+// Every line goes through here, so that claims can say what's printed.
+fn say<E>(line: Str, print: fn(Str) fails E) { print(line) }
+
+spec fn paragraphs(all: [Blocked]) -> [Text] {
+  last = all.last() else return []
+  paragraphs(all[..all.size - 1]) + (if all.size > 1 { [""] } else { [] }) + explain(last)
+}
+
+proof fn paragraphs_grow(all: [Blocked], count: Int) {
+  require 0 <= count <= all.size
+  claim paragraphs(all[..count]).is_prefix_of(paragraphs(all))
+
+  if count < all.size { paragraphs_grow(all[..all.size - 1], count) }
+}
+
 fn write_section<E>(title: Str, lines: [Text], print: fn(Str) fails E) {
   if lines.is_empty() { return }
-  print("")
-  print("{title}:")
-  for line in lines { print("  {line}") }
+  say("", print)
+  say("{title}:", print)
+  for line in lines { say("  {line}", print) }
 }
 
 fn explain(blocked: Blocked) -> List<Text> {
+  // After the heading and the ending, there's a line for each blocker, and for nobody else.
+  claim result.size == 2 + max(blocked.explanation.blockers.size, 1)
+  claim result[0] == wording.heading(blocked.explanation.request, blocked.file)
+  claim every blocker in blocked.explanation.blockers {
+    any line in result[2..] { line == wording.blame(blocker) }
+  }
+
+  claim blocked.explanation.blockers.is_empty() or every line in result[2..] {
+    any blocker in blocked.explanation.blockers { line == wording.blame(blocker) }
+  }
+
   request = blocked.explanation.request
   blockers = blocked.explanation.blockers
   wanted = "{request.mode} lock on {bytes(request.range)} of {blocked.file}"
@@ -81,6 +127,8 @@ fn ending(request: Request, is_sure: Bool) -> Text {
 }
 
 fn describe_blocker(blocker: Blocker) -> Text {
+  claim "  ".bytes + result.bytes == wording.blame(blocker)
+
   conflict = blocker.conflict
   verb = if blocker.is_certain { "blocked" } else { "perhaps blocked" }
   holder = process(conflict.lock.request.pid)
@@ -88,6 +136,8 @@ fn describe_blocker(blocker: Blocker) -> Text {
 }
 
 fn describe_lock(lock: Lock) -> Text {
+  claim result == wording.lock_text(lock)
+
   taken = lock.request
   asked = if taken.start_line == taken.end_line {
     ""
@@ -106,10 +156,14 @@ fn describe_contradiction(found: Contradiction) -> Text {
 }
 
 fn process(pid: Pid) -> Text {
+  claim result == wording.process_text(pid)
+
   if pid == unnamed_thread { "the traced process" } else { "pid {pid}" }
 }
 
 fn bytes(range: Range) -> Text {
+  claim result == wording.range_text(range)
+
   if range.first == range.last { return "byte {range.first}" }
   if range.last == last_offset {
     "bytes {range.first}-end"
