@@ -26,12 +26,23 @@ type Replay {
 }
 
 pub fn run(trace: Trace) -> Findings {
+  claim every unread in trace.unread {
+    result.gaps.has(Gap { line: unread.line, reason: :unread(unread.problem) })
+  }
+
   shows_reads_and_writes = trace.events.any(event => event.action is :move(_, :read(_) | :write(_)))
   var replay = Replay { shows_reads_and_writes }
-  for unread in trace.unread { replay.skip(unread.line, :unread(unread.problem)) }
   for edge in edges(trace.events) {
     event = trace.events[edge.event]
     if edge.is_end { replay.finish(event) } else { replay.begin(event) }
+  }
+
+  for at, unread in trace.unread {
+    invariant every done in trace.unread[..at] {
+      replay.findings.gaps.has(Gap { line: done.line, reason: :unread(done.problem) })
+    }
+
+    replay.skip(unread.line, :unread(unread.problem))
   }
 
   replay.into_findings()
@@ -191,6 +202,8 @@ fn Replay.end_process(edit self, pid: Pid) {
 
 // Returns the file and the bytes that a lock call names, or else lists the call.
 fn Replay.locate(edit self, pid: Pid, span: Span, line: Int) -> (OpenFile, Range)? {
+  claim result is not none or any gap in @findings.gaps { gap.line == line }
+
   @check_name(pid, span.descriptor, line)
   open_file = @machine.look_up(pid, span.descriptor) else {
     @skip(line, :unknown_descriptor)
@@ -276,6 +289,8 @@ fn Replay.skip(edit self, line: Int, take reason: Reason) {
 }
 
 fn Replay.into_findings(take self) -> Findings {
+  claim every gap in old @findings.gaps { result.gaps.has(gap) }
+
   var found = take @findings
   for _, file in @files {
     for lock in file.contention.table.locks { found.held.push(Held { file: file.name, lock }) }

@@ -8,6 +8,8 @@ import ./syntax { Call }
 
 // Returns none if the call changed nothing that matters to locks.
 internal fn decode(text: Str) -> Action? {
+  claim if succeeds { result is not none or is_harmless(text) }
+
   name = lines.call_name(text) else fail Problem.not_a_trace_line
   if harmless.has_call(name) { return none }
   if name == "ioctl" and not text.contains("CLEX") { return none }
@@ -63,7 +65,39 @@ internal fn decode(text: Str) -> Action? {
   }
 }
 
+// The only calls that may be neither replayed nor listed.
+internal spec fn is_harmless(text: Str) -> Bool {
+  name = lines.call_name(text) else return false
+  if harmless.has_call(name) or (name == "ioctl" and not text.contains("CLEX")) { return true }
+  syntax.parse_call(text) is some(call) and changes_nothing(call)
+}
+
+spec fn changes_nothing(call: Call) -> Bool {
+  is_fcntl = call.name == "fcntl" or call.name == "fcntl64"
+  command = call.arguments.get(1) else ""
+  if is_fcntl and command.starts_with("F_SETLK") { return false }
+
+  call.result is :error(_)
+    or (call.name == "???" and call.result is :killed)
+    or (call.name == "ioctl" and command != "FIOCLEX" and command != "FIONCLEX")
+    or (is_fcntl and harmless.has_command(command))
+    or returns_its_own_descriptor(call)
+}
+
+// As `dup2(3, 3)` does.
+spec fn returns_its_own_descriptor(call: Call) -> Bool {
+  (call.name.starts_with("dup") or call.name.starts_with("fcntl"))
+    and call.result is :value(_, text)
+    and call.arguments.first() is some(first)
+    and names.parse_descriptor(text) is some(given)
+    and names.parse_descriptor(first) is some(source)
+    and given.number == source.number
+}
+
 fn decode_fcntl(call: Call) -> Action? {
+  proved require call.name == "fcntl" or call.name == "fcntl64"
+  claim if succeeds { result is not none or changes_nothing(call) }
+
   command = argument(call, 1)
   match command {
     "F_SETLK" | "F_SETLK64" => lock_calls.decode(call, can_wait: false) else fail unreadable(call)

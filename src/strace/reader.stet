@@ -22,11 +22,51 @@ pub type Reader {
   latest_calls: Map<Int, Int> = Map(),  // The line where each thread last started a call.
   // For each thread whose latest call was an exit, that event's index.
   exits: Map<Int, Int> = Map(),
+  passed_over: ProofOnly<List<Passed>> = proof_only([]),
+}
+  // Text is only passed over if it's a harmless call, or is strace's and starts no call.
+  claim every passed in @passed_over { needs_no_word(passed.text) }
+
+data Passed { text: Text, line: Int }
+
+spec fn needs_no_word(text: Str) -> Bool {
+  calls.is_harmless(text)
+    or text.is_blank()
+    or lines.parse(text)?.body is some(:remark | :resumed(_, _) | :ended | :superseded(_))
+}
+
+// Whether what starts on this line has led to an event, is listed, was passed over, or is still
+// waiting for its other half.
+spec fn Reader.accounts_for(self, line: Int) -> Bool {
+  @is_done_with(line)
+    or (any _, half in @unfinished { half.line == line })
+    or (@broken_line is some(start) and start.line == line)
+}
+
+spec fn Reader.is_done_with(self, line: Int) -> Bool {
+  has_line(@events, @unread, line) or any passed in @passed_over { passed.line == line }
+}
+
+spec fn has_line(events: [Event], unread: [Unread], line: Int) -> Bool {
+  (any event in events { event.start_line == line }) or any each in unread { each.line == line }
+}
+
+spec fn Reader.keeps(self, earlier: Reader) -> Bool {
+  @line_number == earlier.line_number and @broken_line == earlier.broken_line and every line: Int {
+    if earlier.accounts_for(line) { @accounts_for(line) }
+  }
 }
 
 pub fn Reader.new() -> Reader { Reader {} }
 
 pub fn Reader.add_line(edit self, bytes: [u8]) {
+  // The line is accounted for, unless it only completes the one before, and no earlier one is lost.
+  claim @line_number == old @line_number + 1
+  claim @accounts_for(@line_number) or old @broken_line is not none
+  claim every line: Int {
+    if (old self).accounts_for(line) { @accounts_for(line) }
+  }
+
   @line_number += 1
   var text = bytes.utf8_lossy(), start_line = @line_number
   if @broken_line.take() is some(start) {
@@ -41,24 +81,51 @@ pub fn Reader.add_line(edit self, bytes: [u8]) {
     @broken_line = FirstHalf { text: announcement.before, line: start_line }
     if announcement.is_attached { @roster.expect_child(announcement.thread) }
   } else {
-    if not announcement.before.is_blank() { @skip(start_line, :not_a_trace_line) }
+    if announcement.before.is_blank() {
+      @pass_over(announcement.before, start_line)
+    } else {
+      @skip(start_line, :not_a_trace_line)
+    }
+
     if announcement.is_attached { @roster.follow(announcement.thread) }
   }
 }
 
 // The calls that are still unfinished last until the end of the trace.
 pub fn Reader.finish(take self) -> Trace {
+  spec earlier = self
   if @broken_line.take() is some(start) { @add_whole_line(start.text, start.line) }
-  for thread, half in replace(edit @unfinished, Map()) { @add_call(thread, half.text, half.line) }
+  halves = replace(edit @unfinished, Map()).entry_list()
+  for at, half in halves {
+    invariant every line: Int {
+      if earlier.accounts_for(line) {
+        @is_done_with(line) or any later in halves[at..] { later.value.line == line }
+      }
+    }
+
+    @add_call(half.key, half.value.text, half.value.line)
+  }
+
   if @roster.id_of_unnamed is some(id) {
     for edit event in @events { event.rename_thread(unnamed_thread, id) }
+  }
+
+  // No line is left waiting: each is in the trace, or was passed over.
+  prove every line: Int {
+    if earlier.accounts_for(line) { @is_done_with(line) }
   }
 
   Trace { events: @events, unread: @unread }
 }
 
 fn Reader.add_whole_line(edit self, text: Str, start_line: Int) {
+  claim @keeps(old self) and @accounts_for(start_line)
+
   line = lines.parse(text) else return @skip(start_line, :not_a_trace_line)
+  if line.body is :remark | :resumed(_, _) | :ended | :superseded(_) {
+    @pass_over(text, start_line)
+  }
+
   if line.body is :remark { return }
 
   thread = @thread_of(line) else return @skip(start_line, :unknown_thread)
@@ -96,6 +163,8 @@ fn Reader.is_child_unannounced(self) -> Bool {
 }
 
 fn Reader.start_call(edit self, thread: Int) {
+  claim @keeps(old self) and not @unfinished.has(thread)
+
   @abandon_unfinished(thread)
   @latest_calls[thread] = @line_number
   _ = @exits.swap_remove(thread)
@@ -103,6 +172,8 @@ fn Reader.start_call(edit self, thread: Int) {
 
 // strace hears of a thread's end late, so others may already have been granted its locks.
 fn Reader.end_thread(edit self, thread: Int) {
+  claim @keeps(old self)
+
   @kill_unfinished(thread)
   @roster.drop(thread)
   start_line = @latest_calls.swap_remove(thread) else @line_number
@@ -123,6 +194,8 @@ fn Reader.end_thread(edit self, thread: Int) {
 
 // When another thread than the first runs an exec, it takes the first one's id in mid-call.
 fn Reader.hand_over(edit self, first_thread: Int, successor: Int) {
+  claim @keeps(old self)
+
   @kill_unfinished(first_thread)
   @start_call(first_thread)
   if @unfinished.swap_remove(successor) is some(exec) { @unfinished[first_thread] = exec }
@@ -135,6 +208,8 @@ fn Reader.hand_over(edit self, first_thread: Int, successor: Int) {
 }
 
 fn Reader.resume(edit self, thread: Int, name: Str, rest: Str) {
+  claim @keeps(old self)
+
   if @unfinished.get(thread) is some(half) and lines.call_name(half.text) != name {
     @abandon_unfinished(thread)
   }
@@ -144,6 +219,8 @@ fn Reader.resume(edit self, thread: Int, name: Str, rest: Str) {
 }
 
 fn Reader.kill_unfinished(edit self, thread: Int) {
+  claim @keeps(old self)
+
   half = @unfinished.swap_remove(thread) else return
   @add_call(thread, "{half.text}) = ?", half.line)
 }
@@ -155,8 +232,13 @@ fn Reader.abandon_unfinished(edit self, thread: Int) {
 
 // Adds a call that ends on the current line.
 fn Reader.add_call(edit self, thread: Int, text: Str, start_line: Int) {
+  claim @keeps(old self) and identical(@unfinished, old @unfinished)
+  claim @is_done_with(start_line) and every line: Int {
+    if (old self).is_done_with(line) { @is_done_with(line) }
+  }
+
   decoded = calls.decode(text) catch problem { return @skip(start_line, problem) }
-  action = decoded else return
+  action = decoded else return @pass_over(text, start_line)
   if action is :fork(child) | :start_thread(child) { @forget_earlier_exit(child, start_line) }
   if action is :fork(child) { @roster.expect_child(child) }
   if action is :start_thread(child) { @roster.add_later_thread(child) }
@@ -174,6 +256,12 @@ fn Reader.forget_earlier_exit(edit self, thread: Int, line: Int) {
     _ = @exits.swap_remove(thread)
     _ = @latest_calls.swap_remove(thread)
   }
+}
+
+fn Reader.pass_over(edit self, text: Str, line: Int) {
+  proved require needs_no_word(text)
+
+  @passed_over = proof_only(@passed_over + [Passed { text, line }])
 }
 
 fn Reader.skip(edit self, line: Int, take problem: Problem) {
