@@ -48,6 +48,26 @@ def many_waiters(count):
         yield f"{pid} <... fcntl resumed>) = 0"
 
 
+def refusals_in_a_stall(count):
+    """None of the waiters is to blame, though each is granted the lock in the end."""
+    waiters = list(many_waiters(1000))
+    yield from waiters[:1001]
+    for _ in range(count):
+        yield call(5000, "F_WRLCK", 0) + f") = {REFUSED}"
+    yield from waiters[1001:]
+
+
+def wide_refusals(count, rounds):
+    """Each refusal meets all of the locks, and one of them is released while it runs."""
+    for at in range(count):
+        yield call(1, "F_WRLCK", 2 * at) + ") = 0"
+    for at in range(rounds):
+        yield call(2, "F_WRLCK", 0).replace("l_len=1", "l_len=0") + " <unfinished ...>"
+        yield call(1, "F_UNLCK", 2 * at) + ") = 0"
+        yield f"2 <... fcntl resumed>) = {REFUSED}"
+        yield call(1, "F_WRLCK", 2 * at) + ") = 0"
+
+
 def check(name, lines, expected_blockers):
     with open("trace", "w") as trace:
         trace.writelines(line + "\n" for line in lines)
@@ -64,3 +84,5 @@ check("a million lines", busy_service(200_000), 200_000)
 check("10,000 locks on one file", many_locks(10_000), 10_000)
 check("100,000 processes and files", many_processes_and_files(100_000), 100_000)
 check("1,000 waiters", many_waiters(1000), 1000 * 1001 // 2)
+check("50,000 refusals among 1,000 waiters", refusals_in_a_stall(50_000), 50_000 + 1000 * 1001 // 2)
+check("refusals by 10,000 locks at once", wide_refusals(10_000, 50), 50 * 9_999)
