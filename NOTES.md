@@ -28,8 +28,8 @@
 
 ## Other rules
 - A wait names the locks that were in its way when it began, and those granted while it went on.
-- Any other refusal is blamed for sure only on locks that were held from before it began until it
-  returned. Those taken or released meanwhile are named too, with "perhaps".
+- A request that doesn't wait is blamed for sure only on locks that were held from before it began
+  until it returned. Those taken or released meanwhile are named too, with "perhaps".
 - A request that isn't granted also names, with "perhaps", a lock whose grant hasn't returned yet.
 - A wait that's restarted after a signal is a new request.
 - `EAGAIN`, `EACCES` and `EDEADLK` are refusals. A lock call that fails with any other error, apart
