@@ -179,3 +179,18 @@ test "with -qq, an exit isn't drawn out until the next owner of its id is killed
   ])
   expect found.blocked.is_empty()
 }
+
+test "a process that was killed holds nothing, though no line ends one of its threads" {
+  // With -qq, an exec ends the other threads silently. Without -f, they have no lines at all.
+  thread_ran = each("2 getpid() = 1", "")
+  found = clean([
+    "1 {opens}",
+    "1 {locks("3")}",
+    "1 {clones_thread}",
+    thread_ran,
+    if thread_ran.is_empty() { "" } else { `1 execve("/bin/app", [], NULL) = 0` },
+    "1 +++ killed by SIGKILL +++",
+    "3 {is_refused("3</a>")}",
+  ])
+  expect blame(found) == [] and holders(found) == []
+}
