@@ -1,0 +1,77 @@
+// A process holds its locks for just as long as it lives, whatever its threads do.
+import report/printed { report_on }
+
+type Recording =
+  | full
+  | quiet              // With -qq, only a kill has a line of its own.
+  | first_thread_only  // Without -f.
+  | other_ids          // In a container, a clone returns an id that no line has.
+
+type Step = start_thread | exit_thread | exec | exit_process | be_killed
+
+const lock = `fcntl(3</a>, F_SETLK, {l_type=F_WRLCK, l_whence=SEEK_SET, l_start=0, l_len=0})`
+
+// Its pid is 1, which is also its first thread's id.
+data Process {
+  recording: Recording,
+  threads: List<Int> = [1],
+  last_id: Int = 1,
+  trace: List<Text> = [`1 open("/a", O_RDWR) = 3</a>`, "1 {lock} = 0"],
+}
+
+fn Process.write(edit self, thread: Int, text: Str) {
+  if thread == 1 or @recording is not :first_thread_only { @trace.push("{thread} {text}") }
+}
+
+fn Process.report_exit(edit self, thread: Int) {
+  if @recording is not :quiet { @write(thread, "+++ exited with 0 +++") }
+}
+
+// strace hears of the first thread's end only after that of all the others.
+fn Process.take_step(edit self, thread: Int, step: Step) {
+  later_threads = @threads.filter(each => each != 1)
+  match step {
+    :start_thread => {
+      @last_id += 1
+      id = if @recording is :other_ids { 1000 + @last_id } else { @last_id }
+      @write(thread, "clone(flags=CLONE_FILES|CLONE_THREAD) = {id}")
+      @write(@last_id, "gettid() = {id}")
+      @threads.push(@last_id)
+    }
+    :exit_thread => {
+      @write(thread, "exit(0) = ?")
+      @threads.retain(each => each != thread)
+      if thread != 1 { @report_exit(thread) }
+      if @threads.is_empty() { @report_exit(1) }
+    }
+    :exec => if thread == 1 {
+      @write(1, `execve("/bin/app", [], NULL <unfinished ...>`)
+      for other in later_threads { @report_exit(other) }
+      @write(1, "<... execve resumed>) = 0")
+      @threads = [1]
+    }
+    :exit_process => {
+      @write(thread, "exit_group(0) = ?")
+      for each in later_threads + [1] { @report_exit(each) }
+      @threads.clear()
+    }
+    :be_killed => {
+      for each in later_threads + [1] { @write(each, "+++ killed by SIGKILL +++") }
+      @threads.clear()
+    }
+  }
+}
+
+test "a lock is held until its process ends, and no longer" (
+  recording: Recording,
+  steps: List<(u8, Step)>,
+) {
+  var process = Process { recording }
+  for (actor, step) in steps {
+    process.take_step(process.threads[Int(actor) % process.threads.size], step)
+    printed = report_on(process.trace)
+    expect printed.not_understood == []
+    expect printed.held.is_empty() == process.threads.is_empty()
+    if process.threads.is_empty() { break }
+  }
+}
