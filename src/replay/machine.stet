@@ -21,6 +21,7 @@ data Process {
   folder: Text = ".",
   threads: Set<Int>,
   ending_threads: Set<Int> = Set(),  // Those that have made their last call.
+  has_unseen_threads: Bool = false,  // They have no lines, so nothing says when they end.
 }
 
 internal type Machine {
@@ -41,7 +42,13 @@ internal fn Machine.pid_of(self, thread: Int) -> Pid { @pids.get(thread) else th
 
 // A child gets its parent's descriptors, but none of its locks.
 internal fn Machine.fork(edit self, parent: Pid, child: Pid) {
-  process = Process { ..@process(parent), threads: Set.of([child]), ending_threads: Set() }
+  copied = @process(parent)
+  process = Process {
+    descriptors: copied.descriptors,
+    folder: copied.folder,
+    threads: Set.of([child]),
+  }
+
   @processes[child] = process
   _ = @pids.swap_remove(child)
 }
@@ -50,6 +57,20 @@ internal fn Machine.start_thread(edit self, pid: Pid, thread: Int) {
   _ = @process(pid).threads.add(thread)
   _ = @process(pid).ending_threads.swap_remove(thread)
   @pids[thread] = pid
+}
+
+// Without -f, or in a container, a thread has no lines under the id that its clone returns.
+internal fn Machine.start_unseen_thread(edit self, pid: Pid) {
+  @process(pid).has_unseen_threads = true
+}
+
+// An exec leaves one thread, which has the process's id. With -qq, no line ends the others.
+internal fn Machine.end_other_threads(edit self, pid: Pid) {
+  edit process = @process(pid)
+  ended = replace(edit process.threads, Set.of([pid]))
+  process.ending_threads.retain(thread => thread == pid)
+  process.has_unseen_threads = false
+  for thread in ended { _ = @pids.swap_remove(thread) }
 }
 
 internal fn Machine.begin_ending(edit self, thread: Int) {
@@ -61,13 +82,14 @@ internal fn Machine.is_ending(self, pid: Pid) -> Bool {
   @processes.get(pid) is some(process) and process.ending_threads.has_all(process.threads)
 }
 
-// Returns true if that was its process's last thread.
-internal fn Machine.end_thread(edit self, thread: Int) -> Bool {
+// Returns true if that was its process's last thread. strace reports the end of the first thread
+// only once the others are gone, so then the unseen ones are too.
+internal fn Machine.end_thread(edit self, thread: Int, is_reported: Bool) -> Bool {
   pid = @pids.swap_remove(thread) else thread
   edit process = @process(pid)
   _ = process.threads.swap_remove(thread)
   _ = process.ending_threads.swap_remove(thread)
-  process.threads.is_empty()
+  process.threads.is_empty() and (is_reported or not process.has_unseen_threads)
 }
 
 internal fn Machine.end_process(edit self, pid: Pid) {

@@ -18,6 +18,7 @@ type Pending = request(FileId, Request) | release(FileId, Release)
 
 type Replay {
   shows_reads_and_writes: Bool,  // If strace was told to leave them out, no position is known.
+  threads_with_lines: Set<Int>,
   machine: Machine = Machine(),
   files: Map<FileId, LockedFile> = Map(),
   files_asked_for: Map<Pid, Set<FileId>> = Map(),  // Where each living process may hold locks.
@@ -31,7 +32,7 @@ pub fn run(trace: Trace) -> Findings {
   }
 
   shows_reads_and_writes = trace.events.any(event => event.action is :move(_, :read(_) | :write(_)))
-  var replay = Replay { shows_reads_and_writes }
+  var replay = Replay { shows_reads_and_writes, threads_with_lines: trace.threads }
   for edge in edges(trace.events) {
     event = trace.events[edge.event]
     if edge.is_end { replay.finish(event) } else { replay.begin(event) }
@@ -93,9 +94,10 @@ fn Replay.begin(edit self, event: Event) {
       @end_process(child)  // An id is only used again once its process has ended.
       @machine.fork(pid, child)
     }
-    :start_thread(thread) => @machine.start_thread(pid, thread)
+    :start_thread(thread) if @threads_with_lines.has(thread) => @machine.start_thread(pid, thread)
+    :start_thread(_) => @machine.start_unseen_thread(pid)
     :announce_exit | :end_process => @begin_exit(pid, line)
-    :end_thread => {
+    :exit_thread | :end_thread => {
       @machine.begin_ending(event.thread)
       @note_if_dying(pid)
     }
@@ -107,8 +109,11 @@ fn Replay.begin(edit self, event: Event) {
 fn Replay.finish(edit self, event: Event) {
   pid = @machine.pid_of(event.thread)
   match event.action {
-    :lock(_) | :unlock(_) | :close(_) | :close_range(_, _) | :exec =>
+    :lock(_) | :unlock(_) | :close(_) | :close_range(_, _) => @finish_pending(event.start_line)
+    :exec => {
       @finish_pending(event.start_line)
+      @machine.end_other_threads(pid)
+    }
     :duplicate(call) => {
       @finish_pending(event.start_line)
       @machine.duplicate(pid, call)
@@ -136,7 +141,11 @@ fn Replay.finish(edit self, event: Event) {
 
       @end_process(pid)
     }
-    :end_thread => if @machine.end_thread(event.thread) { @end_process(pid) }
+    :exit_thread | :end_thread => {
+      if @machine.end_thread(event.thread, is_reported: event.action is :end_thread) {
+        @end_process(pid)
+      }
+    }
     :failed_lock(_) | :fork(_) | :start_thread(_) | :announce_exit => {}
     :set_close_on_exec(_, _) | :close_range_on_exec(_, _) => {}
   }

@@ -60,7 +60,7 @@ internal fn decode(text: Str) -> Action? {
     "clone" => decode_clone(call, syntax.named(call.arguments, "flags"))
     "clone3" => decode_clone(call, syntax.field(argument(call, 0), "flags"))
     "exit_group" => :end_process
-    "exit" | "_exit" => :end_thread
+    "exit" | "_exit" => :exit_thread
     else => fail Problem.unknown_call(name)
   }
 }

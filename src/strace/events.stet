@@ -35,6 +35,7 @@ pub type Action =
   | start_thread(Int)
   | announce_exit  // The process began to exit, and the end of each thread follows.
   | end_process    // The process exited, and the trace says no more about it.
+  | exit_thread    // The thread exited, and the trace says no more about it.
   | end_thread     // This spans all the lines during which the thread may have ended.
 
 pub type Movement = seek(Int) | read(Int) | write(Int) | set_append(Bool) | unknown
@@ -78,4 +79,8 @@ pub type Problem =
 
 pub data Unread { line: Int, problem: Problem }
 
-pub data Trace { events: List<Event>, unread: List<Unread> }
+pub data Trace {
+  events: List<Event>,
+  unread: List<Unread>,
+  threads: Set<Int>,  // Those that have any line.
+}

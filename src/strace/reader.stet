@@ -14,6 +14,7 @@ data FirstHalf { text: Text, line: Int }
 pub type Reader {
   events: List<Event> = [],
   unread: List<Unread> = [],
+  threads: Set<Int> = Set(),
   line_number: Int = 0,
   roster: Roster = Roster(),
   has_announcements: Bool = false,
@@ -115,7 +116,7 @@ pub fn Reader.finish(take self) -> Trace {
     if earlier.accounts_for(line) { @is_done_with(line) }
   }
 
-  Trace { events: @events, unread: @unread }
+  Trace { events: @events, unread: @unread, threads: @threads }
 }
 
 fn Reader.add_whole_line(edit self, text: Str, start_line: Int) {
@@ -130,6 +131,7 @@ fn Reader.add_whole_line(edit self, text: Str, start_line: Int) {
 
   thread = @thread_of(line) else return @skip(start_line, :unknown_thread)
   @roster.follow(thread)
+  _ = @threads.add(thread)
   match line.body {
     :call(call) | :detached(call) => {
       @start_call(thread)
@@ -181,7 +183,8 @@ fn Reader.end_thread(edit self, thread: Int) {
   // Until now, the exit call might have been the last that the trace says of the thread.
   if @exits.swap_remove(thread) is some(at) {
     edit exit = @events[at]
-    if exit.action is :end_thread {
+    if exit.action is :exit_thread {
+      exit.action = :end_thread
       exit.end_line = @line_number
       return
     }
@@ -242,7 +245,7 @@ fn Reader.add_call(edit self, thread: Int, text: Str, start_line: Int) {
   if action is :fork(child) | :start_thread(child) { @forget_earlier_exit(child, start_line) }
   if action is :fork(child) { @roster.expect_child(child) }
   if action is :start_thread(child) { @roster.add_later_thread(child) }
-  if action is :end_process | :end_thread {
+  if action is :end_process | :exit_thread {
     @exits[thread] = @events.size
     @roster.begin_exit(thread)
   }
