@@ -194,3 +194,15 @@ test "a process that was killed holds nothing, though no line ends one of its th
   ])
   expect blame(found) == [] and holders(found) == []
 }
+
+test "a wait whose descriptor another thread closes is still explained" {
+  found = clean([
+    "3 {locks("3</a>")}",
+    "1 {clones_thread}",
+    "1 {waits("3</a>")}",
+    "2 close(3</a>) = 0",
+    "3 close(3</a>) = 0",
+    "1 <... fcntl resumed>) = -1 EBADF (Bad file descriptor)",
+  ])
+  expect blame(found) == [(3, 3, 1)] and holders(found) == []
+}
