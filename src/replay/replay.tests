@@ -206,3 +206,26 @@ test "a wait whose descriptor another thread closes is still explained" {
   ])
   expect blame(found) == [(3, 3, 1)] and holders(found) == []
 }
+
+test "a call that stalls behind a lock is explained, however it ends" (number: u8, seconds: u16) {
+  errors = ["EBADF", "ENOLCK", "EIO", "ESTALE", "ENOMEM", "EINTR", "EDEADLK", "ERRNO_{number}"]
+  result = each(["0", "?", "? ERESTARTSYS (x)"] + errors.map(error => "-1 {error} (x)"))
+  found = clean([
+    "1 {locks("3</a>")}",
+    "2 {waits("3</a>")}",
+    "1 close(3</a>) = 0",
+    "2 <... fcntl resumed>) = {result} <{1 + Int(seconds)}.000100>",
+  ])
+  expect blame(found) == [(2, 1, 1)]
+  expect holders(found) == if result == "0" { [2] } else { [] }
+}
+
+test "a call that fails at once is blamed on nobody" {
+  found = clean([
+    "1 {locks("3</a>")}",
+    "2 {waits(each("3</a>", "4"))}",
+    "1 getpid() = 1",
+    "2 <... fcntl resumed>) = -1 {each("EBADF", "ENOLCK")} (x){each("", " <0.000100>")}",
+  ])
+  expect found.blocked.is_empty() and found.failures.size == 1
+}
