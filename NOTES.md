@@ -33,7 +33,8 @@
 - A request that isn't granted also names, with "perhaps", a lock whose grant hasn't returned yet.
 - A wait that's restarted after a signal is a new request.
 - `EAGAIN`, `EACCES` and `EDEADLK` are refusals. A lock call that fails with any other error, apart
-  from an interruption, is listed by itself and blamed on nobody.
+  from an interruption, is listed by itself. It's explained as a wait too if it could wait, and
+  either took a second or more, or met a lock and had its descriptor closed meanwhile.
 - A lock that was waited for is taken on the line where its call returns.
 - Locks that touch aren't merged, so each keeps its own line. Locking bytes again gives them the
   new line.

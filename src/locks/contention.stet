@@ -10,9 +10,6 @@ import ./lock_table { LockTable, holds, is_in_way, parts_missing_from }
 import ./ranges { Range, whole_file }
 import ./requests { Conflict, Lock, Pid, Request, stands_in_way }
 
-// A call that takes this long has waited, even if the trace doesn't show what for.
-const long_wait = 1s
-
 // An unlock, a close, an exec or an exit, with the line where it starts.
 pub data Release { pid: Pid, range: Range, line: Int }
 
@@ -153,8 +150,8 @@ pub fn Contention.finish_request(edit self, request: Request) -> Explanation? {
   @table.settle(request)
   for edit other in @attempts { other.explanation.meet(lock, is_certain: true) }
 
-  was_slow = request.duration is some(duration) and duration >= long_wait
-  has_waited = request.can_wait and (was_slow or not attempt.explanation.blockers.is_empty())
+  has_waited =
+    request.can_wait and (request.was_slow() or not attempt.explanation.blockers.is_empty())
   if not has_waited { return none }
   var explanation = attempt.explanation
   explanation.fall_back_on(attempt.lingering)

@@ -11,6 +11,7 @@ pub type Outcome =
   | refused      // It asked not to wait, and another lock was in the way.
   | deadlock     // The kernel refused it, since the wait would never have ended.
   | interrupted  // A signal cut the wait short. If the call is restarted, that's a new request.
+  | failed       // It ended with an error that no other lock causes, perhaps after a wait.
   | killed       // The thread was ended before the call returned.
   | unfinished   // The trace stops before the call returns.
 
@@ -25,6 +26,11 @@ pub data Request {
   end_line: Int,
   duration: Duration? = none,  // A trace has this only if it timed its calls.
 }
+
+// A call that takes this long has waited, even if the trace doesn't show what for.
+const long_wait = 1s
+
+pub fn Request.was_slow(self) -> Bool { @duration is some(duration) and duration >= long_wait }
 
 // What a process still holds of the range that one request was granted.
 pub type Lock { pub readonly request: Request, pub readonly range: Range }

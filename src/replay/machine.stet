@@ -150,6 +150,11 @@ internal fn Machine.look_up(edit self, pid: Pid, descriptor: Descriptor) -> Open
   open_file
 }
 
+// Whether the descriptor still comes from the same open.
+internal fn Machine.still_has(self, pid: Pid, number: Int, open_file: OpenFile) -> Bool {
+  @processes.get(pid)?.descriptors.get(number)?.open_file.position == open_file.position
+}
+
 // Compares the name that -y gives with what the replay believes. If that's another file's name,
 // the descriptor is forgotten, and the result is the file that it was thought to stand for.
 internal fn Machine.check_name(edit self, pid: Pid, descriptor: Descriptor) -> FileId? {

@@ -14,7 +14,10 @@ import ./machine { Machine, OpenFile }
 data LockedFile { name: Text, contention: Contention = Contention() }
 
 // What's left to do when a call returns.
-type Pending = request(FileId, Request) | release(FileId, Release)
+type Pending =
+  | request(FileId, Request)
+  | failed_wait(Int, OpenFile, Request)  // With the descriptor's number.
+  | release(FileId, Release)
 
 type Replay {
   shows_reads_and_writes: Bool,  // If strace was told to leave them out, no position is known.
@@ -71,11 +74,22 @@ fn Replay.begin(edit self, event: Event) {
   pid = @machine.pid_of(event.thread)
   line = event.start_line
   match event.action {
-    :lock(call) => @begin_request(pid, call, event)
+    :lock(call) => if @locate(pid, call.span, line) is some((open_file, range)) {
+      request = @begin_request(pid, call, event, open_file, range)
+      @defer(line, :request(open_file.file, request))
+    }
     :unlock(span) => if @locate(pid, span, line) is some((open_file, range)) {
       @begin_release(open_file.file, Release { pid, range, line })
     }
     :failed_lock(error) => @findings.failures.push(Failure { line, error })
+    :failed_wait(error, call) => {
+      @findings.failures.push(Failure { line, error })
+
+      // If its file or its bytes can't be found, that's probably why it failed.
+      (open_file, range) = @find_target(pid, call.span, line) catch _ { return }
+      request = @begin_request(pid, call, event, open_file, range)
+      @defer(line, :failed_wait(call.span.descriptor.number, open_file, request))
+    }
 
     // Another thread can be given a descriptor's number before the call that closed it returns.
     :close(descriptor) => @begin_close(pid, descriptor, line)
@@ -109,7 +123,8 @@ fn Replay.begin(edit self, event: Event) {
 fn Replay.finish(edit self, event: Event) {
   pid = @machine.pid_of(event.thread)
   match event.action {
-    :lock(_) | :unlock(_) | :close(_) | :close_range(_, _) => @finish_pending(event.start_line)
+    :lock(_) | :failed_wait(_, _) | :unlock(_) | :close(_) | :close_range(_, _) =>
+      @finish_pending(event.start_line)
     :exec => {
       @finish_pending(event.start_line)
       @machine.end_other_threads(pid)
@@ -213,22 +228,17 @@ fn Replay.end_process(edit self, pid: Pid) {
 fn Replay.locate(edit self, pid: Pid, span: Span, line: Int) -> (OpenFile, Range)? {
   claim result is not none or any gap in @findings.gaps { gap.line == line }
 
+  @find_target(pid, span, line) catch reason {
+    @skip(line, reason)
+    none
+  }
+}
+
+fn Replay.find_target(edit self, pid: Pid, span: Span, line: Int) -> (OpenFile, Range) {
   @check_name(pid, span.descriptor, line)
-  open_file = @machine.look_up(pid, span.descriptor) else {
-    @skip(line, :unknown_descriptor)
-    return none
-  }
-
-  origin = @origin_of(span, open_file) else {
-    @skip(line, :unknown_position)
-    return none
-  }
-
-  range = range_from(origin, span) else {
-    @skip(line, :impossible_range)
-    return none
-  }
-
+  open_file = @machine.look_up(pid, span.descriptor) else fail Reason.unknown_descriptor
+  origin = @origin_of(span, open_file) else fail Reason.unknown_position
+  range = range_from(origin, span) else fail Reason.impossible_range
   (open_file, range)
 }
 
@@ -241,8 +251,14 @@ fn range_from(origin: Int, span: Span) -> Range? {
   from_length(try origin.checked_add(span.start), span.length)
 }
 
-fn Replay.begin_request(edit self, pid: Pid, call: LockCall, event: Event) {
-  (open_file, range) = @locate(pid, call.span, event.start_line) else return
+fn Replay.begin_request(
+  edit self,
+  pid: Pid,
+  call: LockCall,
+  event: Event,
+  open_file: OpenFile,
+  range: Range,
+) -> Request {
   request = Request {
     pid,
     mode: call.mode,
@@ -260,13 +276,17 @@ fn Replay.begin_request(edit self, pid: Pid, call: LockCall, event: Event) {
   if descriptor.is_deleted { file.name.add(" (deleted)") }
   file.contention.begin_request(request)
   _ = @files_asked_for.get_or_insert(pid, Set()).add(open_file.file)
-  @pending.get_or_insert(event.start_line, []).push(:request(open_file.file, request))
+  request
 }
 
 fn Replay.begin_release(edit self, id: FileId, release: Release) {
   edit file = @files.get(id) else return  // Nobody has ever asked to lock it.
   file.contention.begin_release(release)
-  @pending.get_or_insert(release.line, []).push(:release(id, release))
+  @defer(release.line, :release(id, release))
+}
+
+fn Replay.defer(edit self, start_line: Int, take step: Pending) {
+  @pending.get_or_insert(start_line, []).push(step)
 }
 
 fn Replay.finish_pending(edit self, start_line: Int) {
@@ -274,6 +294,7 @@ fn Replay.finish_pending(edit self, start_line: Int) {
   for step in steps {
     match step {
       :request(id, request) => @finish_request(id, request)
+      :failed_wait(number, open_file, request) => @finish_failed_wait(number, open_file, request)
       :release(id, release) => @files[id].contention.finish_release(release)
     }
   }
@@ -291,6 +312,16 @@ fn Replay.finish_request(edit self, id: FileId, request: Request) {
 
   // One thread's call can return after another thread has exited for them both.
   if not @files_asked_for.has(request.pid) { file.contention.forget(request.pid) }
+}
+
+// Most errors come at once. But a wait can end in one, as when its descriptor is closed meanwhile.
+fn Replay.finish_failed_wait(edit self, number: Int, open_file: OpenFile, request: Request) {
+  edit file = @files[open_file.file]
+  explanation = file.contention.finish_request(request) else panic("a failure is always explained")
+  was_closed = not @machine.still_has(request.pid, number, open_file)
+  if request.was_slow() or (was_closed and not explanation.blockers.is_empty()) {
+    @findings.blocked.push(Blocked { file: file.name, explanation })
+  }
 }
 
 fn Replay.skip(edit self, line: Int, take reason: Reason) {

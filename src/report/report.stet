@@ -121,6 +121,7 @@ fn ending(request: Request, is_sure: Bool) -> Text {
     :granted => "may have waited{time}, and was granted on line {line}"
     :interrupted =>
       "waited{time} until a signal interrupted it on line {line}, and was never granted"
+    :failed => "waited{time} until it failed on line {line}, and was never granted"
     :killed => "waited until it was killed on line {line}, and was never granted"
     :unfinished => "was still waiting when its trace ended on line {line}"
   }

@@ -83,6 +83,7 @@ fn paragraph_for(blocked: Blocked) -> Paragraph {
       :refused => "refused"
       :deadlock => "refused, since waiting would have been a deadlock"
       :interrupted => "waited until a signal interrupted it on line {line}, and was never granted"
+      :failed => "waited until it failed on line {line}, and was never granted"
       :killed => "waited until it was killed on line {line}, and was never granted"
       :unfinished => "was still waiting when its trace ended on line {line}"
     },

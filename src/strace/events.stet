@@ -16,7 +16,8 @@ internal fn Event.rename_thread(edit self, old_id: Int, new_id: Int) {
 pub type Action =
   | lock(LockCall)
   | unlock(Span)
-  | failed_lock(Text)  // It failed with this error, which no other lock causes.
+  | failed_lock(Text)            // It failed with this error, which no other lock causes.
+  | failed_wait(Text, LockCall)  // The same, for a request that may have waited first.
   | open(OpenCall)
   | close(Descriptor)
   | close_range(Int, Int)  // Both ends are included.

@@ -6,15 +6,29 @@ import ./syntax { Call, Result }
 
 // Returns none if the arguments can't be read.
 internal fn decode(call: Call, can_wait: Bool) -> Action? {
-  outcome = outcome_of(call.result) else {
-    :error(name) = call.result else return none
-    return :failed_lock(name)
+  outcome = try outcome_of(call.result)
+  if outcome is :failed and call.result is :error(name) {
+    return decode_failure(call, name, can_wait)
   }
 
   // Only a call that can wait is still worth explaining without its result.
   has_no_result = outcome is :killed | :unfinished
   if has_no_result and not can_wait { fail Problem.no_result(call.name) }
 
+  decode_arguments(call, can_wait, outcome)
+}
+
+// A call may have failed because of its arguments, so they needn't make sense.
+fn decode_failure(call: Call, error: Str, can_wait: Bool) -> Action {
+  action = decode_arguments(call, can_wait, :failed) catch _ { none }
+  if can_wait and action is some(:lock(wait)) {
+    :failed_wait(error, wait)
+  } else {
+    :failed_lock(error)
+  }
+}
+
+fn decode_arguments(call: Call, can_wait: Bool, outcome: Outcome) -> Action? {
   [descriptor, _, lock] = call.arguments else return none
   span = try parse_span(descriptor, lock)
   mode: Mode = match try lock_field(lock, "l_type") {
@@ -28,7 +42,7 @@ internal fn decode(call: Call, can_wait: Bool) -> Action? {
   :lock(LockCall { span, mode, can_wait, outcome, duration: call.duration })
 }
 
-// Returns none if the call failed for a reason that has nothing to do with other locks.
+// Returns none if no lock call returns that.
 fn outcome_of(returned: Result) -> Outcome? {
   // Whatever else a call returns, and however a signal shows, it's granted only if it returns 0.
   claim (result is some(:granted)) == (returned is :value(0, _))
@@ -38,9 +52,10 @@ fn outcome_of(returned: Result) -> Outcome? {
     :error("EAGAIN" | "EACCES" | "EWOULDBLOCK") => :refused
     :error("EDEADLK" | "EDEADLOCK") => :deadlock
     :error(name) if name == "EINTR" or name.starts_with("ERESTART") => :interrupted
+    :error(_) => :failed
     :killed => :killed
     :missing => :unfinished
-    :value(_, _) | :error(_) => none
+    :value(_, _) => none
   }
 }
 
