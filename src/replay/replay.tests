@@ -229,3 +229,27 @@ test "a call that fails at once is blamed on nobody" {
   ])
   expect found.blocked.is_empty() and found.failures.size == 1
 }
+
+test "a holder that's unlocking part of a lock is still blamed for sure on the rest" {
+  found = clean([
+    "1 {locks("3</a>")}",
+    "1 {asks("3</a>", "F_SETLK", "F_UNLCK", 0, 1)} <unfinished ...>",
+    "2 {waits("3</a>")}",
+    "1 <... fcntl resumed>) = 0",
+  ])
+  blockers = found.blocked[0].explanation.blockers
+  expect blockers.map(
+    each => (each.conflict.overlap.first, each.conflict.overlap.last, each.is_certain)
+  ) == [(1, 9, true), (0, 0, false)]
+}
+
+test "nor does that account for a grant of the rest" {
+  found = replayed([
+    "1 {locks("3</a>")}",
+    "1 {asks("3</a>", "F_SETLK", "F_UNLCK", 0, 1)} <unfinished ...>",
+    "2 {locks("3</a>")}",
+    "1 <... fcntl resumed>) = 0",
+  ])
+  expect found.contradictions.map(each => (each.conflict.overlap.first, each.conflict.overlap.last))
+    == [(1, 9)]
+}
