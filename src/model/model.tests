@@ -52,13 +52,11 @@ fn Kernel.in_way_until(self, hold: Hold, call: Call) -> Int {
   if is_swapped or @calls[at].action is :be_killed { @known_lost(hold) } else { hold.until }
 }
 
-// Returns the bytes that were held all through a call, by processes that did nothing meanwhile.
+// Returns the bytes that were held all through a call, and that no call took or gave up meanwhile.
 fn Kernel.steady_holds(self, call: Call) -> List<Hold> {
-  busy = @calls.filter(other => other.began < call.returned and call.began < other.returned)
   @holds.filter(hold => {
-    hold.from < call.began
-      and call.returned <= hold.until
-      and not busy.any(other => other.pid == hold.pid)
+    @calls[hold.taken_by].returned < call.began
+      and not (hold.lost_by is some(at) and @calls[at].began < call.returned)
   })
 }
 
