@@ -6,7 +6,9 @@
 // way are kept beside it.
 pub module
 
-import ./lock_table { LockTable, holds, is_in_way, parts_missing_from }
+import ./lock_table {
+  LockTable, holds, is_in_way, is_part_of_one, parts_missing_from, parts_outside_all,
+}
 import ./ranges { Range, whole_file }
 import ./requests { Conflict, Lock, Pid, Request, stands_in_way }
 
@@ -111,10 +113,10 @@ pub fn Contention.begin_request(edit self, request: Request) {
       attempt.explanation.names(taken, byte) == is_in_way(@table.locks, request, taken, byte)
     }
 
-  blockers = @table.conflicts(request)
-    .map(conflict => Blocker { conflict, is_certain: not @is_being_released(conflict) })
+  blockers = @table.conflicts(request).map(conflict => Blocker { conflict, is_certain: false })
+  explanation = sure_only_of(Explanation { request, blockers }, @firm_conflicts(request))
   lingering = @lingering.filter(lock => request.conflict_with(lock) is not none)
-  @attempts.push(Attempt { explanation: Explanation { request, blockers }, lingering })
+  @attempts.push(Attempt { explanation, lingering })
 }
 
 // Returns the locks that a request was granted in spite of, though nothing was releasing them.
@@ -188,9 +190,10 @@ fn Contention.drop_the_dead(edit self, granted: Request) {
   if not gone.is_empty() { @lingering.retain(other => not gone.has(other.request.pid)) }
 
   if @dying.is_empty() { return }
+  overruled = Set.of(@firm_conflicts(granted).map(conflict => conflict.lock.request.pid))
   dead = @table.conflicts(granted).filter_map(conflict => {
     pid = conflict.lock.request.pid
-    is_only_unlocking = @is_being_released(conflict)
+    is_only_unlocking = not overruled.has(pid)
       and not @releases.any(release => release.pid == pid and release.range == whole_file)
     if @dying.has(pid) and not is_only_unlocking { pid } else { none }
   })
@@ -237,7 +240,10 @@ fn Contention.explain_failure(self, attempt: Attempt) -> Explanation {
   request = explanation.request
   held_throughout =
     @firm_conflicts(request).filter(conflict => conflict.lock.request.end_line < request.start_line)
-  if not request.can_wait { explanation = at_one_moment(explanation, held_throughout) }
+
+  // A request that doesn't wait is decided at one moment, and the trace doesn't say which. So only
+  // a lock that was held throughout the call is sure to have been in its way.
+  if not request.can_wait { explanation = sure_only_of(explanation, held_throughout) }
   explanation.fall_back_on(attempt.lingering)
   explanation.suspect(@early_grants(request, held_throughout))
   explanation
@@ -264,16 +270,15 @@ fn Contention.is_still_blocked(self, request: Request, held_throughout: [Conflic
     or not @firm_conflicts(request).is_empty()
 }
 
-// A request that doesn't wait is decided at one moment, and the trace doesn't say which. So only
-// a lock that was held throughout the call is sure to have been in its way.
-fn at_one_moment(attempt: Explanation, held_throughout: [Conflict]) -> Explanation {
-  proved require every conflict in held_throughout {
+// Names these conflicts for sure, and all the other bytes that the attempt names with "perhaps".
+fn sure_only_of(attempt: Explanation, sure: [Conflict]) -> Explanation {
+  proved require every conflict in sure {
     conflict.wanted == attempt.request.range and stands_in_way(conflict.lock, attempt.request)
   }
 
   claim result.request == attempt.request
   claim every taken: Request, byte: Int {
-    is_held = any conflict in held_throughout {
+    is_held = any conflict in sure {
       conflict.lock.request == taken and conflict.overlap.has(byte)
     }
 
@@ -281,10 +286,10 @@ fn at_one_moment(attempt: Explanation, held_throughout: [Conflict]) -> Explanati
       and if result.names_for_sure(taken, byte) { is_held }
   }
 
-  blockers = held_throughout.map(conflict => Blocker { conflict, is_certain: true })
+  blockers = sure.map(conflict => Blocker { conflict, is_certain: true })
   var explanation = Explanation { request: attempt.request, blockers }
   met = attempt.blockers.map(blocker => blocker.conflict.lock)
-  explanation.suspect(parts_missing_from(held_throughout.map(conflict => conflict.lock), met))
+  explanation.suspect(parts_missing_from(sure.map(conflict => conflict.lock), met))
   explanation
 }
 
@@ -293,22 +298,48 @@ fn Contention.obstacles(self, request: Request) -> List<Conflict> {
   @firm_conflicts(request).filter(conflict => not @dying.has(conflict.lock.request.pid))
 }
 
+// Returns what's in the request's way, apart from the bytes that are being released.
 fn Contention.firm_conflicts(self, request: Request) -> List<Conflict> {
-  @table.conflicts(request).filter(conflict => not @is_being_released(conflict))
+  claim every conflict in result { @is_in_table(conflict, request) }
+
+  var firm = List<Conflict>()
+  for conflict in @table.conflicts(request) {
+    invariant every each in firm { @is_in_table(each, request) }
+
+    holes = @ranges_being_released(conflict)
+    if holes.is_empty() {
+      firm.push(conflict)
+    } else {
+      parts = parts_outside_all(conflict.lock, holes)
+      firm.append(parts.filter_map(part => request.conflict_with(part)))
+    }
+  }
+
+  firm
 }
 
-fn Contention.is_being_released(self, conflict: Conflict) -> Bool {
-  held = conflict.lock.request
-  is_being_downgraded = held.mode is :write and @attempts.any(attempt => {
-    request = attempt.explanation.request
-    request.pid == held.pid
-      and request.mode is :read
-      and request.outcome is :granted
-      and request.range.overlaps(conflict.overlap)
-  })
+spec fn Contention.is_in_table(self, conflict: Conflict, request: Request) -> Bool {
+  conflict.wanted == request.range
+    and stands_in_way(conflict.lock, request)
+    and is_part_of_one(conflict.lock, @table.locks)
+}
 
-  is_being_downgraded
-    or @releases.any(
-      release => release.pid == held.pid and release.range.overlaps(conflict.overlap)
-    )
+// Returns the ranges of the holder's unlocks and downgrades under way that touch the overlap.
+fn Contention.ranges_being_released(self, conflict: Conflict) -> List<Range> {
+  held = conflict.lock.request
+  var ranges = List<Range>()
+  for release in @releases {
+    if release.pid == held.pid and release.range.overlaps(conflict.overlap) {
+      ranges.push(release.range)
+    }
+  }
+
+  if held.mode is :read { return ranges }
+  for attempt in @attempts {
+    request = attempt.explanation.request
+    is_downgrade = request.pid == held.pid and request.mode is :read and request.outcome is :granted
+    if is_downgrade and request.range.overlaps(conflict.overlap) { ranges.push(request.range) }
+  }
+
+  ranges
 }

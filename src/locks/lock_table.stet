@@ -104,6 +104,20 @@ internal fn parts_missing_from(others: [Lock], locks: [Lock]) -> List<Lock> {
   parts
 }
 
+// Returns the parts of the lock that are in none of the holes.
+internal fn parts_outside_all(lock: Lock, holes: [Range]) -> List<Lock> {
+  claim every part in result { is_part_of_one(part, [lock]) }
+
+  var parts: List<Lock> = [lock]
+  for hole in holes {
+    invariant every part in parts { is_part_of_one(part, [lock]) }
+
+    parts = cut(parts, hole, :taken_by(lock.request))
+  }
+
+  parts
+}
+
 type Selection = owned_by(Pid) | taken_by(Request) | displaced_by(Pid, Mode)
 
 fn Selection.includes(self, taken: Request) -> Bool {
@@ -149,7 +163,7 @@ fn cut(locks: [Lock], hole: Range, selection: Selection) -> List<Lock> {
   kept
 }
 
-spec fn is_part_of_one(part: Lock, locks: [Lock]) -> Bool {
+internal spec fn is_part_of_one(part: Lock, locks: [Lock]) -> Bool {
   any lock in locks {
     lock.request == part.request
       and lock.range.first <= part.range.first
