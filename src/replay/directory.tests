@@ -57,3 +57,9 @@ test "names that can't be followed are listed" {
   expect reasons(found) == [(2, :changed_name), (3, :unknown_folder)]
   expect found.held.map(held => held.file) == ["/b"]
 }
+
+test "a held lock is listed under the name that its file has when the trace ends" {
+  (call, name) = each((`unlink("/a")`, "/a (deleted)"), (`rename("/a", "/b")`, "/b"))
+  found = clean(["1 {locks("3</a>")}", "1 {call} = 0", "2 {locks("3</a>")}"])
+  expect found.held.map(held => (held.file[..], held.lock.request.pid)) == [("/a", 2), (name, 1)]
+}
