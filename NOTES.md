@@ -48,6 +48,8 @@
 - A file is known by its path, followed through the trace's renames, links and unlinks. Without
   `-y`, symbolic links aren't followed, all the processes that the trace doesn't start are taken to
   share a working folder, and a relative name isn't matched with an absolute one.
+- A lock that's held at the end is listed under the name that its file has by then. A file with none
+  is "NAME (deleted)", and another like it is "NAME (deleted) #2".
 - If `-y` gives a locked file a name that the trace doesn't account for, that process's locks on it
   are dropped and the line is listed.
 - A lock that counts from `SEEK_CUR`, as `lockf`'s do, is replayed if the trace has reads or writes

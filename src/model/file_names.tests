@@ -134,7 +134,7 @@ fn Kernel.check_held(self, printed: Printed) {
     file = @files[call.file else panic("it locked no file")]
     expect file.lock is some(at) and @calls[at] == call
     expect if file.is_deleted {
-      name.starts_with("{file.name} (deleted")
+      name.starts_with("{file.name} (deleted)")
     } else {
       name == file.name
     }

@@ -6,6 +6,7 @@ internal type FileId = Int
 internal type Directory {
   files: SortedMap<Text, FileId> = SortedMap(),
   deleted: Map<Text, FileId> = Map(),     // The latest file to lose each name.
+  lost_names: Map<FileId, Text> = Map(),  // The latest name that each file lost.
   real_folders: Map<Text, Text> = Map(),  // Where the symbolic links to folders lead.
   next_id: FileId = 0,
 }
@@ -23,19 +24,29 @@ internal fn Directory.file_named(edit self, name: Text) -> FileId {
 
 internal fn Directory.deleted_file(edit self, name: Text) -> FileId {
   if @deleted.get(name) is some(file) { return file }
+  @new_nameless_file(name)
+}
+
+// Such a file shows as if it had had this name, and been deleted.
+internal fn Directory.new_nameless_file(edit self, name: Text) -> FileId {
   file = @new_file()
-  @deleted[name] = file
+  @note_deleted(name, file)
   file
 }
 
-internal fn Directory.new_file(edit self) -> FileId {
+fn Directory.note_deleted(edit self, name: Text, file: FileId) {
+  @deleted[name] = file
+  @lost_names[file] = name
+}
+
+fn Directory.new_file(edit self) -> FileId {
   @next_id += 1
   @next_id
 }
 
 // The file keeps its locks, and a file that's later given the name starts with none.
 internal fn Directory.unlink(edit self, name: Text) {
-  if @files.remove(name) is some(file) { @deleted[name] = file }
+  if @files.remove(name) is some(file) { @note_deleted(name, file) }
 }
 
 internal fn Directory.link(edit self, old_name: Text, new_name: Text) {
@@ -66,6 +77,27 @@ fn Directory.take_tree(edit self, name: Text) -> List<(Text, FileId)> {
 
 fn Directory.put_tree(edit self, name: Text, tree: [(Text, FileId)]) {
   for (rest, file) in tree { _ = @files.put(name + rest, file) }
+}
+
+// Returns what to call each of these files now, given the name that it was last used by.
+internal fn Directory.current_names(self, used: Map<FileId, Text>) -> Map<FileId, Text> {
+  var names = Map<FileId, Text>()
+  for (name, file) in @files.pairs() {
+    if used.get(file) is some(known) and (known == name or not names.has(file)) {
+      names[file] = name
+    }
+  }
+
+  var counts = Map<Text, Int>()
+  for file, known in used {
+    if names.has(file) { continue }
+    name = @lost_names.get(file) else known
+    edit count = counts.get_or_insert(name, 0)
+    count += 1
+    names[file] = if count == 1 { "{name} (deleted)" } else { "{name} (deleted) #{count}" }
+  }
+
+  names
 }
 
 // With -y, an open shows where the links in its path lead. An unlink or a rename doesn't.

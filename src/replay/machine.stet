@@ -125,7 +125,12 @@ internal fn Machine.open(edit self, pid: Pid, call: OpenCall) -> Bool {
   if given is some(path) and call.opened.name is some(real) { @directory.learn_links(path, real) }
 
   name = call.opened.name else given else return false
-  file = if call.is_nameless { @directory.new_file() } else { @file_of(call.opened, name) }
+  file = if call.is_nameless {
+    @directory.new_nameless_file(name)
+  } else {
+    @file_of(call.opened, name)
+  }
+
   position = @positions.add(offset: 0, appends: call.appends)
   open_file = OpenFile { file, name, position, is_path_only: call.is_path_only }
   @process(pid).descriptors[call.opened.number] = Slot {

@@ -332,8 +332,10 @@ fn Replay.into_findings(take self) -> Findings {
   claim every gap in old @findings.gaps { result.gaps.has(gap) }
 
   var found = take @findings
-  for _, file in @files {
-    for lock in file.contention.table.locks { found.held.push(Held { file: file.name, lock }) }
+  @files.retain((_, file) => not file.contention.table.locks.is_empty())
+  names = @machine.directory.current_names(Map.of_pairs(@files.map((id, file) => (id, file.name))))
+  for id, file in @files {
+    for lock in file.contention.table.locks { found.held.push(Held { file: names[id], lock }) }
   }
 
   found.held.sort_by(held => (held.file[..], held.lock.range.first, held.lock.request.end_line))
