@@ -1,3 +1,4 @@
+import ./findings { Findings }
 import ./traces { blame, clean, holders, is_refused, locks, reasons, replayed }
 
 // Process 1 locks /d/a and makes these calls. Returns whether it's then in the way at this name.
@@ -62,4 +63,30 @@ test "a held lock is listed under the name that its file has when the trace ends
   (call, name) = each((`unlink("/a")`, "/a (deleted)"), (`rename("/a", "/b")`, "/b"))
   found = clean(["1 {locks("3</a>")}", "1 {call} = 0", "2 {locks("3</a>")}"])
   expect found.held.map(held => (held.file[..], held.lock.request.pid)) == [("/a", 2), (name, 1)]
+}
+
+// Process 1 locks /a, and then runs this call. Process 2's lines come between its halves.
+fn racing(change: Str, meanwhile: [Text], afterward: [Text]) -> Findings {
+  lines = [`1 open("/a", O_RDWR) = 3`, "1 {locks("3")}", "1 {change} <unfinished ...>"]
+    + meanwhile.map(call => "2 {call}")
+    + ["1 <... {change.cut('(').0} resumed>) = 0"]
+    + afterward.map(call => "2 {call}")
+  replayed(lines.map(line => line[..]))
+}
+
+const creates = `open("/a", O_RDWR|O_CREAT, 0600) = `
+
+test "-y can show that a name has gone before the call that took it returns" {
+  (change, shown) = each((`unlink("/a"`, "3</a>(deleted)"), (`rename("/a", "/b"`, "3</b>"))
+  found = racing(change, [creates + shown], [is_refused(shown)])
+  expect blame(found) == [(6, 1, 2)] and reasons(found) == []
+}
+
+test "a later line can show which file an open got, if it overlapped an unlink" {
+  found =
+    racing(`unlink("/a"`, [creates + "3</a>", is_refused("3</a>")], ["close(3</a>(deleted)) = 0"])
+  expect blame(found) == [(5, 1, 2)] and reasons(found) == []
+
+  other = racing(`unlink("/a"`, [creates + "3</a>", locks("3</a>")], [locks("3</a>")])
+  expect holders(other) == [2, 1] and reasons(other) == [] and other.contradictions.is_empty()
 }
