@@ -10,14 +10,28 @@ type Action = open(Text) | lock | close | unlink(Text) | rename(Text, Text)
 
 data File { name: Text, is_deleted: Bool = false, lock: Int? = none }  // The call that took it.
 
+fn Action.names(self) -> List<Text> {
+  match self {
+    :open(name) | :unlink(name) => [name]
+    :rename(old_name, new_name) => [old_name, new_name]
+    :lock | :close => []
+  }
+}
+
+fn Action.is_change(self) -> Bool { self is :unlink(_) | :rename(_, _) }
+
 data Call {
   pid: Int,
   action: Action,
   first_line: Int,
-  last_line: Int? = none,
+  last_line: Int = 0,
   result: Text? = none,
   file: Int? = none,        // The one that it opened or locked.
   refused_by: Int? = none,  // The index of that call.
+}
+
+fn Call.overlaps(self, other: Call) -> Bool {
+  @pid != other.pid and @first_line < other.last_line and other.first_line < @last_line
 }
 
 // A process has at most one descriptor, which is number 3.
@@ -115,22 +129,81 @@ fn Kernel.go_on(edit self, pid: Int) {
   _ = @running.swap_remove(pid)
 }
 
-fn run(shows_names: Bool, seed: u64) -> Kernel {
+fn Kernel.finish_call(edit self, pid: Int) {
+  for _ in 0..2 { @go_on(pid) }
+}
+
+// Which calls may be under way at once.
+type Overlap = no_calls | all_but_two_changes | any_calls
+
+fn run(shows_names: Bool, overlap: Overlap, seed: u64) -> Kernel {
   var kernel = Kernel { shows_names }, rng = random.new(seed)
-  for _ in 0..100 {
+  for _ in 0..200 {
     pid = 1 + rng.below(4)
-    kernel.begin(pid, kernel.choose(pid, edit rng))
-    for _ in 0..2 { kernel.go_on(pid) }
+    action = kernel.choose(pid, edit rng)
+    is_changing = kernel.running.any((_, at) => kernel.calls[at].action.is_change())
+    if kernel.running.has(pid) {
+      kernel.go_on(pid)
+    } else if not (action.is_change() and is_changing and overlap is :all_but_two_changes) {
+      kernel.begin(pid, action)
+    }
+
+    if overlap is :no_calls { kernel.finish_call(pid) }
   }
 
+  for pid in 1..=4 { kernel.finish_call(pid) }
   kernel
+}
+
+fn Kernel.call_on(self, line: Int) -> read Call {
+  @calls.first_where(call => call.first_line == line) else panic("no call starts on line {line}")
+}
+
+// Whether the call overlaps a change of one of the names that it gives, or that its file had.
+fn Kernel.races(self, call: Call) -> Bool {
+  @calls.any(change => {
+    change.action.is_change()
+      and change.result == "0"
+      and change.overlaps(call)
+      and (change.action.names().any(name => call.action.names().has(name))
+        or (@shows_names and call.action is :open(_)))
+  })
+}
+
+// A line may only be listed if it races, or if it's a lock call on what such an open returned.
+fn Kernel.check_listed(self, line: Int) {
+  call = @call_on(line)
+  opened = @calls.last_where(
+    other => other.pid == call.pid and other.action is :open(_) and other.first_line < line
+  )
+  expect if call.action is :lock {
+    opened is some(open) and @races(open)
+  } else {
+    call.action.is_change() and @races(call)
+  }
+}
+
+// A refusal names the lock that was in its way, and no lock on another file.
+fn Kernel.check_refusals(self, printed: Printed) {
+  listed = printed.not_understood
+  for call in @calls {
+    holder = @calls[call.refused_by else continue]
+    if listed.has(call.first_line) { continue }
+    paragraph = printed.paragraphs.first_where(each => each.line == call.first_line)
+      else panic("no paragraph")
+    blamed = paragraph.blames.map(blame => @call_on(blame.lock.asked_line))
+    expect blamed.all(other => other.file == call.file)
+    expect blamed.has(holder) or listed.has(holder.first_line)
+  }
 }
 
 // Each lock is listed under its file's last name, and no two files look alike.
 fn Kernel.check_held(self, printed: Printed) {
-  expect printed.held.size == @files.count(file => file.lock is not none)
+  expect printed.held.size == @files.count(
+    file => file.lock is some(at) and not printed.not_understood.has(@calls[at].first_line)
+  )
   for (name, lock) in printed.held {
-    call = @calls.first_where(call => call.first_line == lock.asked_line) else panic("no such call")
+    call = @call_on(lock.asked_line)
     file = @files[call.file else panic("it locked no file")]
     expect file.lock is some(at) and @calls[at] == call
     expect if file.is_deleted {
@@ -143,9 +216,18 @@ fn Kernel.check_held(self, printed: Printed) {
   }
 }
 
-test "a lock stays with its file, whatever happens to the name" (shows_names: Bool, seed: u64) {
-  truth = run(shows_names, seed)
+test "a lock stays with its file, whatever happens to the name" (
+  shows_names: Bool,
+  overlap: Overlap,
+  seed: u64,
+) {
+  truth = run(shows_names, overlap, seed)
   printed = report_on(truth.trace)
-  expect printed.not_understood == [] and printed.missing_releases == []
+  for line in printed.not_understood { truth.check_listed(line) }
+
+  // If the order of two changes isn't known, neither is which file has which name.
+  if printed.not_understood.any(line => truth.call_on(line).action.is_change()) { return }
+  expect printed.missing_releases == []
+  truth.check_refusals(printed)
   truth.check_held(printed)
 }
