@@ -48,6 +48,9 @@
 - A file is known by its path, followed through the trace's renames, links and unlinks. Without
   `-y`, symbolic links aren't followed, all the processes that the trace doesn't start are taken to
   share a working folder, and a relative name isn't matched with an absolute one.
+- An open that overlaps an unlink or a rename of its name may have got either file. With `-y`, a later
+  lock call or close usually shows which. Otherwise its lock calls are listed, and not replayed.
+- Of two calls that change one name at the same time, the later is listed, and replayed second.
 - A lock that's held at the end is listed under the name that its file has by then. A file with none
   is "NAME (deleted)", and another like it is "NAME (deleted) #2".
 - If `-y` gives a locked file a name that the trace doesn't account for, that process's locks on it

@@ -223,10 +223,13 @@ test "a lock stays with its file, whatever happens to the name" (
 ) {
   truth = run(shows_names, overlap, seed)
   printed = report_on(truth.trace)
-  for line in printed.not_understood { truth.check_listed(line) }
+  for line in printed.not_understood {
+    truth.check_listed(line)
 
-  // If the order of two changes isn't known, neither is which file has which name.
-  if printed.not_understood.any(line => truth.call_on(line).action.is_change()) { return }
+    // If the order of two changes isn't known, neither is which file has which name from then on.
+    if truth.call_on(line).action.is_change() { return }
+  }
+
   expect printed.missing_releases == []
   truth.check_refusals(printed)
   truth.check_held(printed)

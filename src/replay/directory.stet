@@ -1,42 +1,78 @@
 // Which file each name stands for. A trace has no inode numbers, so the replay gives out its own.
+//
+// An unlink or a rename takes effect at some moment between its two lines. Here it's made on the
+// first, and until the last a file may still go by the name that it lost.
 import sorted { SortedMap }
+import ./doubts { Doubts }
 
 internal type FileId = Int
 
+// A file has lost a name by this line at the latest.
+data Loss { file: FileId, line: Int, is_deleted: Bool }
+
 internal type Directory {
+  internal line: Int = 0,  // The one that's being replayed.
+  internal doubts: Doubts,
   files: SortedMap<Text, FileId> = SortedMap(),
-  deleted: Map<Text, FileId> = Map(),     // The latest file to lose each name.
-  lost_names: Map<FileId, Text> = Map(),  // The latest name that each file lost.
+  losses: Map<Text, List<Loss>> = Map(),  // By name, in the order of their lines.
+  deleted_as: Map<FileId, Text> = Map(),  // The latest name that each file was deleted under.
+  changing: List<(Text, Int)> = [],  // The names that calls are changing, and until which line.
   real_folders: Map<Text, Text> = Map(),  // Where the symbolic links to folders lead.
   next_id: FileId = 0,
 }
 
-internal fn Directory.new() -> Directory { Directory {} }
+internal fn Directory.new(take doubts: Doubts) -> Directory { Directory { doubts } }
 
-internal fn Directory.is_named(self, file: FileId, name: Text) -> Bool { @files.get(name) == file }
+fn Directory.losses_since(self, name: Text, line: Int) -> [Loss] {
+  losses = @losses.get(name) else return []
+  losses[losses.partition_point(loss => loss.line < line)..]
+}
 
-internal fn Directory.file_named(edit self, name: Text) -> FileId {
+// Whether -y could show this file in this way on the current line.
+internal fn Directory.fits(self, file: FileId, name: Text, is_deleted: Bool) -> Bool {
+  if @files.get(name) == file { return not is_deleted }
+  if is_deleted { return @deleted_as.get(file) == name }
+  @losses_since(name, @line).any(loss => loss.file == file)
+}
+
+// Returns the file that had this name at some moment from that line to the current one.
+internal fn Directory.file_since(edit self, name: Text, line: Int) -> FileId {
+  file = @file_named(name)
+  earlier = @losses_since(name, line).map(loss => loss.file)
+  if earlier.is_empty() { file } else { @one_of(earlier + [file]) }
+}
+
+// Returns the file that was deleted under this name, from that line on if there's such a one.
+internal fn Directory.deleted_file(edit self, name: Text, line: Int) -> FileId {
+  recent = @losses_since(name, line).filter(loss => loss.is_deleted).map(loss => loss.file)
+  if not recent.is_empty() { return @one_of(recent) }
+  @losses_since(name, 0).last_where(loss => loss.is_deleted)?.file else @new_nameless_file(name)
+}
+
+fn Directory.one_of(edit self, files: [FileId]) -> FileId {
+  different = Set.of(files).keys()
+  if different is [only] { only } else { @doubts.add(@new_file(), different) }
+}
+
+// Uses the name that -y shows for a file to settle any doubt about it, and returns the file.
+internal fn Directory.recognize(edit self, file: FileId, name: Text, is_deleted: Bool) -> FileId {
+  candidates = @doubts.candidates(file) else return file
+  if candidates is [only] { return only }
+  @doubts.narrow(file, candidates.filter(each => @fits(each, name, is_deleted)))
+}
+
+fn Directory.file_named(edit self, name: Text) -> FileId {
   if @files.get(name) is some(file) { return file }
   file = @new_file()
   _ = @files.put(name, file)
   file
 }
 
-internal fn Directory.deleted_file(edit self, name: Text) -> FileId {
-  if @deleted.get(name) is some(file) { return file }
-  @new_nameless_file(name)
-}
-
 // Such a file shows as if it had had this name, and been deleted.
 internal fn Directory.new_nameless_file(edit self, name: Text) -> FileId {
   file = @new_file()
-  @note_deleted(name, file)
+  @note_loss(name, Loss { file, line: 0, is_deleted: true })
   file
-}
-
-fn Directory.note_deleted(edit self, name: Text, file: FileId) {
-  @deleted[name] = file
-  @lost_names[file] = name
 }
 
 fn Directory.new_file(edit self) -> FileId {
@@ -44,9 +80,31 @@ fn Directory.new_file(edit self) -> FileId {
   @next_id
 }
 
+fn Directory.note_loss(edit self, name: Text, loss: Loss) {
+  edit losses = @losses.get_or_insert(name, [])
+  line = max(loss.line, losses.last()?.line else 0)
+  losses.push(Loss { ..loss, line })
+  if loss.is_deleted { @deleted_as[loss.file] = name }
+}
+
+// Returns false if another call is changing one of the names, since either may have come first.
+internal fn Directory.begin_change(edit self, names: [Text], end_line: Int) -> Bool {
+  now = @line
+  @changing.retain(((_, until)) => until >= now)
+  is_alone = not @changing.any(((name, _)) => names.has(name))
+  for name in names { @changing.push((name, end_line)) }
+  is_alone
+}
+
 // The file keeps its locks, and a file that's later given the name starts with none.
-internal fn Directory.unlink(edit self, name: Text) {
-  if @files.remove(name) is some(file) { @note_deleted(name, file) }
+internal fn Directory.unlink(edit self, name: Text, end_line: Int) {
+  file = @files.remove(name) else @new_file()
+  @note_loss(name, Loss { file, line: end_line, is_deleted: true })
+}
+
+// For when -y shows that a file was deleted, though no call in the trace did that.
+internal fn Directory.unlink_if_named(edit self, file: FileId, name: Text) {
+  if @files.get(name) == file { @unlink(name, @line) }
 }
 
 internal fn Directory.link(edit self, old_name: Text, new_name: Text) {
@@ -54,16 +112,27 @@ internal fn Directory.link(edit self, old_name: Text, new_name: Text) {
   _ = @files.put(new_name, file)
 }
 
-internal fn Directory.rename(edit self, old_name: Text, new_name: Text, exchanges: Bool) {
-  moved = @take_tree(old_name)
-  if exchanges { @put_tree(old_name, @take_tree(new_name)) } else { @unlink(new_name) }
+internal fn Directory.rename(
+  edit self,
+  old_name: Text,
+  new_name: Text,
+  end_line: Int,
+  exchanges: Bool,
+) {
+  if old_name == new_name { return }
+  moved = @take_tree(old_name, end_line)
+  if exchanges {
+    @put_tree(old_name, @take_tree(new_name, end_line))
+  } else {
+    @unlink(new_name, end_line)
+  }
+
   @put_tree(new_name, moved)
 }
 
 // Removes a name and all below it, and returns each file with what followed that name in its own.
-fn Directory.take_tree(edit self, name: Text) -> List<(Text, FileId)> {
-  var tree = List<(Text, FileId)>()
-  if @files.get(name) is some(file) { tree.push(("", file)) }
+fn Directory.take_tree(edit self, name: Text, end_line: Int) -> List<(Text, FileId)> {
+  var tree: List<(Text, FileId)> = [("", @file_named(name))]
 
   // '0' is the byte after '/'.
   @files.update_range(
@@ -71,7 +140,11 @@ fn Directory.take_tree(edit self, name: Text) -> List<(Text, FileId)> {
     "{name}0",
     (path, edit file) => tree.push((path[name.size..], file)),
   )
-  for (rest, _) in tree { _ = @files.remove(name + rest) }
+  for (rest, file) in tree {
+    _ = @files.remove(name + rest)
+    @note_loss(name + rest, Loss { file, line: end_line, is_deleted: false })
+  }
+
   tree
 }
 
@@ -91,7 +164,7 @@ internal fn Directory.current_names(self, used: Map<FileId, Text>) -> Map<FileId
   var counts = Map<Text, Int>()
   for file, known in used {
     if names.has(file) { continue }
-    name = @lost_names.get(file) else known
+    name = @deleted_as.get(file) else known
     edit count = counts.get_or_insert(name, 0)
     count += 1
     names[file] = if count == 1 { "{name} (deleted)" } else { "{name} (deleted) #{count}" }
@@ -101,7 +174,10 @@ internal fn Directory.current_names(self, used: Map<FileId, Text>) -> Map<FileId
 }
 
 // With -y, an open shows where the links in its path lead. An unlink or a rename doesn't.
-internal fn Directory.learn_links(edit self, given: Str, real: Str) {
+internal fn Directory.learn_links(edit self, given: Str, real: Str, start_line: Int) {
+  // The file may have been renamed while it was being opened.
+  if not @losses_since(@follow_links(given), start_line).is_empty() { return }
+
   (given_folder, given_name) = given.cut_last('/')
   (real_folder, real_name) = real.cut_last('/')
   if not given.starts_with("/") or given_name != real_name { return }

@@ -35,3 +35,5 @@ pub type Reason =
   | uncertain_exec
   | unknown_folder
   | changed_name
+  | uncertain_file
+  | racing_names

@@ -3,6 +3,7 @@ import locks/requests { Pid }
 import strace/events { DuplicateCall, Movement, OpenCall, Place }
 import strace/names { Descriptor, working_folder }
 import ./directory { Directory, FileId }
+import ./doubts { Doubts }
 import ./paths
 import ./positions { PositionId, Positions }
 
@@ -27,11 +28,11 @@ data Process {
 internal type Machine {
   processes: Map<Pid, Process> = Map(),
   pids: Map<Int, Pid> = Map(),  // The process of each thread but its first.
-  internal directory: Directory = Directory(),
+  internal directory: Directory,
   internal positions: Positions = Positions(),
 }
 
-internal fn Machine.new() -> Machine { Machine {} }
+internal fn Machine.new(take doubts: Doubts) -> Machine { Machine { directory: Directory(doubts) } }
 
 // A process that the trace doesn't start was already running.
 fn Machine.process(edit self, pid: Pid) -> edit Process {
@@ -120,15 +121,17 @@ internal fn Machine.change_folder(edit self, pid: Pid, take folder: Text) {
 }
 
 // Returns false if the trace doesn't show which file was opened.
-internal fn Machine.open(edit self, pid: Pid, call: OpenCall) -> Bool {
+internal fn Machine.open(edit self, pid: Pid, call: OpenCall, start_line: Int) -> Bool {
   given = @path_of(pid, call.place)
-  if given is some(path) and call.opened.name is some(real) { @directory.learn_links(path, real) }
+  if given is some(path) and call.opened.name is some(real) {
+    @directory.learn_links(path, real, start_line)
+  }
 
   name = call.opened.name else given else return false
   file = if call.is_nameless {
     @directory.new_nameless_file(name)
   } else {
-    @file_of(call.opened, name)
+    @file_of(call.opened, name, start_line)
   }
 
   position = @positions.add(offset: 0, appends: call.appends)
@@ -141,8 +144,10 @@ internal fn Machine.open(edit self, pid: Pid, call: OpenCall) -> Bool {
   true
 }
 
-fn Machine.file_of(edit self, descriptor: Descriptor, name: Text) -> FileId {
-  if descriptor.is_deleted { @directory.deleted_file(name) } else { @directory.file_named(name) }
+// -y gives the name that the file has now. Without it, that's the name at some moment of the call.
+fn Machine.file_of(edit self, descriptor: Descriptor, name: Text, start_line: Int) -> FileId {
+  if descriptor.is_deleted { return @directory.deleted_file(name, start_line) }
+  @directory.file_since(name, if descriptor.name is none { start_line } else { @directory.line })
 }
 
 // Returns none if the trace neither opens the descriptor nor gives its name.
@@ -150,7 +155,7 @@ internal fn Machine.look_up(edit self, pid: Pid, descriptor: Descriptor) -> Open
   if @process(pid).descriptors.get(descriptor.number) is some(slot) { return slot.open_file }
   name = try descriptor.name
   position = @positions.add(offset: none, appends: none)
-  open_file = OpenFile { file: @file_of(descriptor, name), name, position }
+  open_file = OpenFile { file: @file_of(descriptor, name, @directory.line), name, position }
   @process(pid).descriptors[descriptor.number] = Slot { open_file, closes_on_exec: none }
   open_file
 }
@@ -164,10 +169,12 @@ internal fn Machine.still_has(self, pid: Pid, number: Int, open_file: OpenFile) 
 // the descriptor is forgotten, and the result is the file that it was thought to stand for.
 internal fn Machine.check_name(edit self, pid: Pid, descriptor: Descriptor) -> FileId? {
   name = try descriptor.name
-  file = (try @process(pid).descriptors.get(descriptor.number)).open_file.file
-  is_named = @directory.is_named(file, name)
-  if descriptor.is_deleted and is_named { @directory.unlink(name) }
-  if descriptor.is_deleted or is_named { return none }
+  edit slot = (try @processes.get(pid)).descriptors.get(descriptor.number) else return none
+  file = @directory.recognize(slot.open_file.file, name, descriptor.is_deleted)
+  slot.open_file.file = file
+  if @directory.doubts.candidates(file) is not none { return none }
+  if descriptor.is_deleted { @directory.unlink_if_named(file, name) }
+  if descriptor.is_deleted or @directory.fits(file, name, is_deleted: false) { return none }
 
   _ = @process(pid).descriptors.swap_remove(descriptor.number)
   file

@@ -7,6 +7,7 @@ import locks/requests { Pid, Request }
 import strace/events { Event, LockCall, Place, Span, Trace }
 import strace/names { Descriptor }
 import ./directory { FileId }
+import ./doubts { Doubts }
 import ./findings { Blocked, Contradiction, Failure, Findings, Gap, Held, Reason }
 import ./machine { Machine, OpenFile }
 
@@ -22,7 +23,7 @@ type Pending =
 type Replay {
   shows_reads_and_writes: Bool,  // If strace was told to leave them out, no position is known.
   threads_with_lines: Set<Int>,
-  machine: Machine = Machine(),
+  machine: Machine,
   files: Map<FileId, LockedFile> = Map(),
   files_asked_for: Map<Pid, Set<FileId>> = Map(),  // Where each living process may hold locks.
   pending: Map<Int, List<Pending>> = Map(),        // By the line where the call starts.
@@ -34,12 +35,9 @@ pub fn run(trace: Trace) -> Findings {
     result.gaps.has(Gap { line: unread.line, reason: :unread(unread.problem) })
   }
 
-  shows_reads_and_writes = trace.events.any(event => event.action is :move(_, :read(_) | :write(_)))
-  var replay = Replay { shows_reads_and_writes, threads_with_lines: trace.threads }
-  for edge in edges(trace.events) {
-    event = trace.events[edge.event]
-    if edge.is_end { replay.finish(event) } else { replay.begin(event) }
-  }
+  // A line may show which file an open got only after locks were asked for on it.
+  var replay = play(trace, Doubts())
+  if replay.machine.directory.doubts.hindsight() is some(doubts) { replay = play(trace, doubts) }
 
   for at, unread in trace.unread {
     invariant every done in trace.unread[..at] {
@@ -50,6 +48,24 @@ pub fn run(trace: Trace) -> Findings {
   }
 
   replay.into_findings()
+}
+
+fn play(trace: Trace, take doubts: Doubts) -> Replay {
+  var replay = Replay {
+    shows_reads_and_writes: trace.events.any(
+      event => event.action is :move(_, :read(_) | :write(_))
+    ),
+    threads_with_lines: trace.threads,
+    machine: Machine(doubts),
+  }
+
+  for edge in edges(trace.events) {
+    event = trace.events[edge.event]
+    replay.machine.directory.line = if edge.is_end { event.end_line } else { event.start_line }
+    if edge.is_end { replay.finish(event) } else { replay.begin(event) }
+  }
+
+  replay
 }
 
 // The start or the end of the event at this index.
@@ -115,8 +131,22 @@ fn Replay.begin(edit self, event: Event) {
       @machine.begin_ending(event.thread)
       @note_if_dying(pid)
     }
-    :open(_) | :change_folder(_) | :unlink(_) | :link(_, _) | :rename(_, _) | :exchange(_, _) => {}
-    :move(_, _) | :move_two(_, _) => {}
+    :unlink(place) => if @names_changed_by(event, [place]) is some([name]) {
+      @machine.directory.unlink(name, event.end_line)
+    }
+    :link(source, target) => if @names_changed_by(event, [source, target]) is some([from, to]) {
+      @machine.directory.link(from, to)
+    }
+    :rename(source, target) | :exchange(source, target) => {
+      some([from, to]) = @names_changed_by(event, [source, target]) else return
+      @machine.directory.rename(
+        from,
+        to,
+        event.end_line,
+        exchanges: event.action is :exchange(_, _),
+      )
+    }
+    :open(_) | :change_folder(_) | :move(_, _) | :move_two(_, _) => {}
   }
 }
 
@@ -133,19 +163,11 @@ fn Replay.finish(edit self, event: Event) {
       @finish_pending(event.start_line)
       @machine.duplicate(pid, call)
     }
-    :open(call) => if not @machine.open(pid, call) { @skip(event.start_line, :unknown_folder) }
+    :open(call) => if not @machine.open(pid, call, event.start_line) {
+      @skip(event.start_line, :unknown_folder)
+    }
     :change_folder(place) => if @path_of(event, place) is some(path) {
       @machine.change_folder(pid, path)
-    }
-    :unlink(place) => if @path_of(event, place) is some(path) { @machine.directory.unlink(path) }
-    :link(source, target) | :rename(source, target) | :exchange(source, target) => {
-      old_name = @path_of(event, source) else return
-      new_name = @path_of(event, target) else return
-      if event.action is :link(_, _) {
-        @machine.directory.link(old_name, new_name)
-      } else {
-        @machine.directory.rename(old_name, new_name, exchanges: event.action is :exchange(_, _))
-      }
     }
     :move(number, movement) => @machine.move(pid, number, movement)
     :move_two(one, other) => for number in [one, other] { @machine.move(pid, number, :unknown) }
@@ -163,6 +185,7 @@ fn Replay.finish(edit self, event: Event) {
     }
     :failed_lock(_) | :fork(_) | :start_thread(_) | :announce_exit => {}
     :set_close_on_exec(_, _) | :close_range_on_exec(_, _) => {}
+    :unlink(_) | :link(_, _) | :rename(_, _) | :exchange(_, _) => {}
   }
 }
 
@@ -171,6 +194,17 @@ fn Replay.path_of(edit self, event: Event, place: Place) -> Text? {
   path = @machine.real_path_of(@machine.pid_of(event.thread), place)
   if path is none { @skip(event.start_line, :unknown_folder) }
   path
+}
+
+// Returns the paths of a call that changes names. It's listed if it races with another such call.
+fn Replay.names_changed_by(edit self, event: Event, places: [Place]) -> List<Text>? {
+  var names = List<Text>()
+  for place in places { names.push(try @path_of(event, place)) }
+  if not @machine.directory.begin_change(names, event.end_line) {
+    @skip(event.start_line, :racing_names)
+  }
+
+  names
 }
 
 // A file that has changed unseen was renamed or closed. Its locks would only be blamed wrongly.
@@ -237,6 +271,7 @@ fn Replay.locate(edit self, pid: Pid, span: Span, line: Int) -> (OpenFile, Range
 fn Replay.find_target(edit self, pid: Pid, span: Span, line: Int) -> (OpenFile, Range) {
   @check_name(pid, span.descriptor, line)
   open_file = @machine.look_up(pid, span.descriptor) else fail Reason.unknown_descriptor
+  if @machine.directory.doubts.candidates(open_file.file) is not none { fail Reason.uncertain_file }
   origin = @origin_of(span, open_file) else fail Reason.unknown_position
   range = range_from(origin, span) else fail Reason.impossible_range
   (open_file, range)
@@ -280,6 +315,11 @@ fn Replay.begin_request(
 }
 
 fn Replay.begin_release(edit self, id: FileId, release: Release) {
+  if @machine.directory.doubts.candidates(id) is some(files)
+      and files.any(each => @has_locks(release.pid, each)) {
+    @skip(release.line, :uncertain_file)
+  }
+
   edit file = @files.get(id) else return  // Nobody has ever asked to lock it.
   file.contention.begin_release(release)
   @defer(release.line, :release(id, release))
