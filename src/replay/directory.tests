@@ -90,3 +90,13 @@ test "a later line can show which file an open got, if it overlapped an unlink" 
   other = racing(`unlink("/a"`, [creates + "3</a>", locks("3</a>")], [locks("3</a>")])
   expect holders(other) == [2, 1] and reasons(other) == [] and other.contradictions.is_empty()
 }
+
+test "closing one memory file doesn't release the locks on another of that name" {
+  found = clean([
+    `1 memfd_create("m", MFD_CLOEXEC) = 3</memfd:m>(deleted)`,
+    `1 memfd_create("m", MFD_CLOEXEC) = 4</memfd:m>(deleted)`,
+    "1 {locks("3</memfd:m>(deleted)")}",
+    "1 close(4</memfd:m>(deleted)) = 0",
+  ])
+  expect holders(found) == [1]
+}
