@@ -100,3 +100,27 @@ test "closing one memory file doesn't release the locks on another of that name"
   ])
   expect holders(found) == [1]
 }
+
+test "files that look alike are kept apart, or else the call is listed" {
+  ways = [
+    (`memfd_create("m", 0)`, "/memfd:m", "getpid()"),
+    (`open("/d", O_RDWR|O_TMPFILE, 0600)`, "/d/#7", "getpid()"),
+    (`open("/d/a", O_RDWR|O_CREAT, 0600)`, "/d/a", `unlink("/d/a")`),
+  ]
+  (makes, name, removes) = each(ways)
+  descriptor = "3<{name}>(deleted)"
+  count = each(1, 2, 3)
+  var lines = List<Text>()
+  for pid in 1..=count {
+    lines.push("{pid} {makes} = {if name == "/d/a" { "3<{name}>" } else { descriptor }}")
+    lines.push("{pid} {removes} = 0")
+    lines.push("{pid} {locks(descriptor)}")
+  }
+
+  // This process was sent one of the descriptors over a socket.
+  lines.push("9 {is_refused(descriptor)}")
+  found = replayed(lines.map(line => line[..]))
+  expect found.held.size == count and found.contradictions.is_empty()
+  expect blame(found) == if count == 1 { [(4, 1, 3)] } else { [] }
+  expect found.gaps.map(gap => gap.line) == if count == 1 { [] } else { [lines.size] }
+}
