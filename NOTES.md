@@ -50,6 +50,7 @@
   share a working folder, and a relative name isn't matched with an absolute one.
 - An open that overlaps an unlink or a rename of its name may have got either file. With `-y`, a later
   lock call or close usually shows which. Otherwise its lock calls are listed, and not replayed.
+- So are those on a descriptor that the trace doesn't open, if its name is that of two deleted files.
 - Of two calls that change one name at the same time, the later is listed, and replayed second.
 - A lock that's held at the end is listed under the name that its file has by then. A file with none
   is "NAME (deleted)", and another like it is "NAME (deleted) #2".

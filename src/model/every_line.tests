@@ -141,9 +141,10 @@ test "a lock call with any one byte damaged is never passed over" {
 test "no call that can change locks, descriptors, names or positions is taken to be harmless" {
   names = """
     chdir chroot clone clone3 close close_range copy_file_range creat dup dup2 dup3 execve execveat
-    fchdir fcntl fcntl64 flock fork io_uring_enter link linkat lseek _llseek mount move_mount open
-    openat openat2 open_by_handle_at open_tree pidfd_getfd pivot_root preadv2 pwritev2 read readv
-    rename renameat renameat2 sendfile setns splice umount2 unlink unlinkat unshare vfork write writev
+    fchdir fcntl fcntl64 flock fork io_uring_enter link linkat lseek _llseek memfd_create mount
+    move_mount open openat openat2 open_by_handle_at open_tree pidfd_getfd pivot_root preadv2
+    pwritev2 read readv rename renameat renameat2 sendfile setns splice umount2 unlink unlinkat
+    unshare vfork write writev
     """
   for name in names.words() {
     expect (name, report_on(["1 {name}(?) = -"]).not_understood) == (name, [1])

@@ -44,9 +44,20 @@ internal fn Directory.file_since(edit self, name: Text, line: Int) -> FileId {
 
 // Returns the file that was deleted under this name, from that line on if there's such a one.
 internal fn Directory.deleted_file(edit self, name: Text, line: Int) -> FileId {
-  recent = @losses_since(name, line).filter(loss => loss.is_deleted).map(loss => loss.file)
-  if not recent.is_empty() { return @one_of(recent) }
-  @losses_since(name, 0).last_where(loss => loss.is_deleted)?.file else @new_nameless_file(name)
+  var files = latest_deleted(@losses_since(name, line))
+  if files.is_empty() { files = latest_deleted(@losses_since(name, 0)) }
+  if files.is_empty() { @new_nameless_file(name) } else { @one_of(files) }
+}
+
+// Two are enough to leave a doubt, since -y shows them all alike.
+fn latest_deleted(losses: [Loss]) -> List<FileId> {
+  var files = List<FileId>()
+  for loss in reverse losses {
+    if loss.is_deleted { files.push(loss.file) }
+    if files.size == 2 { break }
+  }
+
+  files
 }
 
 fn Directory.one_of(edit self, files: [FileId]) -> FileId {

@@ -155,7 +155,7 @@ internal fn Machine.look_up(edit self, pid: Pid, descriptor: Descriptor) -> Open
   if @process(pid).descriptors.get(descriptor.number) is some(slot) { return slot.open_file }
   name = try descriptor.name
   position = @positions.add(offset: none, appends: none)
-  open_file = OpenFile { file: @file_of(descriptor, name, @directory.line), name, position }
+  open_file = OpenFile { file: @file_of(descriptor, name, start_line: 0), name, position }
   @process(pid).descriptors[descriptor.number] = Slot { open_file, closes_on_exec: none }
   open_file
 }

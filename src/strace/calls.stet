@@ -27,6 +27,7 @@ internal fn decode(text: Str) -> Action? {
     "open" => decode_open(call, try place(call, 0), argument(call, 1))
     "openat" => decode_open(call, try place_in(call, 0), argument(call, 2))
     "openat2" => decode_open(call, try place_in(call, 0), syntax.field(argument(call, 2), "flags"))
+    "memfd_create" => decode_memory_file(call)
     "dup" => decode_duplicate(call, replaces: false, closes_on_exec: false)
     "dup2" => decode_duplicate(call, replaces: true, closes_on_exec: false)
     "dup3" => decode_duplicate(call, replaces: true, closes_on_exec: flag_at(call, 2, "O_CLOEXEC"))
@@ -152,6 +153,19 @@ fn decode_open(call: Call, take place: Place, given_flags: Str?) -> Action? {
     appends: syntax.has_flag(flags, "O_APPEND"),
     is_path_only: syntax.has_flag(flags, "O_PATH"),
     is_nameless: syntax.has_flag(flags, "O_TMPFILE"),
+  })
+}
+
+fn decode_memory_file(call: Call) -> Action? {
+  opened = try new_descriptor(call)
+  folder = names.Descriptor { number: names.working_folder }
+  :open(OpenCall {
+    place: Place { folder, name: "/memfd:{file_name(call, 0)}" },
+    opened,
+    closes_on_exec: flag_at(call, 1, "MFD_CLOEXEC"),
+    appends: false,
+    is_path_only: false,
+    is_nameless: true,
   })
 }
 

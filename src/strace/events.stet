@@ -55,7 +55,7 @@ pub data OpenCall {
   closes_on_exec: Bool,
   appends: Bool,
   is_path_only: Bool,  // O_PATH
-  is_nameless: Bool,   // O_TMPFILE
+  is_nameless: Bool,   // O_TMPFILE or memfd_create
 }
 
 pub data DuplicateCall {

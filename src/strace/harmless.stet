@@ -1,5 +1,5 @@
 // The calls that are known to leave record locks alone. One that makes a descriptor is here if
-// that can't be for a file with a name.
+// that can't be for a file, or was opened by another process.
 
 const calls: Set<Text> = Set.of(
   """
@@ -14,7 +14,7 @@ const calls: Set<Text> = Set.of(
     getresgid getresuid getrlimit getrusage getsid getsockname getsockopt gettid gettimeofday getuid
     getuid32 getxattr inotify_add_watch inotify_init inotify_init1 inotify_rm_watch io_cancel
     io_destroy io_getevents io_setup io_submit ioprio_get ioprio_set kill lchown lgetxattr listen
-    listxattr llistxattr lremovexattr lsetxattr lstat lstat64 madvise mbind membarrier memfd_create
+    listxattr llistxattr lremovexattr lsetxattr lstat lstat64 madvise mbind membarrier
     mincore mkdir mkdirat mknod mknodat mlock mlock2 mlockall mmap mmap2 mprotect mremap msgctl
     msgget msgrcv msgsnd msync munlock munlockall munmap nanosleep newfstatat _newselect pause
     personality pidfd_open pidfd_send_signal pipe pipe2 pkey_alloc pkey_free pkey_mprotect poll
