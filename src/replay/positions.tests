@@ -33,3 +33,23 @@ test "a position that the trace doesn't give isn't guessed" {
   expect locked_byte(["1 close(3) = 0", "1 dup(5</a>) = 3"]) is none
   expect reasons(replayed([`open("/a", O_RDWR) = 3`, lockf])) == [(2, :unknown_position)]
 }
+
+// Returns the bytes that are locked, and the lines that are listed, after attaching to processes.
+fn after_attaching(calls: [Text]) -> (List<Int>, List<Int>) {
+  lines = [`1 write(1, "hi", 2) = 2`] + calls.map(call => call.replace("(3,", "(3</a>,"))
+  found = replayed(lines.map(line => line[..]))
+  (found.held.map(held => held.lock.range.first), found.gaps.map(gap => gap.line))
+}
+
+test "a seek counts, even as the first use of a descriptor that the trace doesn't open" {
+  expect after_attaching(["1 lseek(3, 5, SEEK_SET) = 5", "1 {lockf}"]) == ([5], [])
+}
+
+test "but another process may share that descriptor's position" {
+  expect after_attaching([
+    "1 fcntl(3, F_SETFD, 0) = 0",
+    "1 lseek(3, 5, SEEK_SET) = 5",
+    "2 lseek(3, 500, SEEK_SET) = 500",
+    "1 {lockf}",
+  ]) == ([], [5])
+}
