@@ -58,3 +58,5 @@
   are dropped and the line is listed.
 - A lock that counts from `SEEK_CUR`, as `lockf`'s do, is replayed if the trace has reads or writes
   and gives the position. Otherwise it's listed, and one that counts from `SEEK_END` always is.
+- Descriptors of one file that the trace doesn't open may share a position, so moving one makes the
+  others' unknown. They're taken not to share it with any that the trace does open.

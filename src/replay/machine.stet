@@ -134,7 +134,7 @@ internal fn Machine.open(edit self, pid: Pid, call: OpenCall, start_line: Int) -
     @file_of(call.opened, name, start_line)
   }
 
-  position = @positions.add(offset: 0, appends: call.appends)
+  position = @positions.add_opened(call.appends)
   open_file = OpenFile { file, name, position, is_path_only: call.is_path_only }
   @process(pid).descriptors[call.opened.number] = Slot {
     open_file,
@@ -154,8 +154,8 @@ fn Machine.file_of(edit self, descriptor: Descriptor, name: Text, start_line: In
 internal fn Machine.look_up(edit self, pid: Pid, descriptor: Descriptor) -> OpenFile? {
   if @process(pid).descriptors.get(descriptor.number) is some(slot) { return slot.open_file }
   name = try descriptor.name
-  position = @positions.add(offset: none, appends: none)
-  open_file = OpenFile { file: @file_of(descriptor, name, start_line: 0), name, position }
+  file = @file_of(descriptor, name, start_line: 0)
+  open_file = OpenFile { file, name, position: @positions.add_inherited(file) }
   @process(pid).descriptors[descriptor.number] = Slot { open_file, closes_on_exec: none }
   open_file
 }
@@ -180,8 +180,10 @@ internal fn Machine.check_name(edit self, pid: Pid, descriptor: Descriptor) -> F
   file
 }
 
-internal fn Machine.move(edit self, pid: Pid, number: Int, movement: Movement) {
-  position = @process(pid).descriptors.get(number)?.open_file.position else return
+internal fn Machine.move(edit self, pid: Pid, descriptor: Descriptor, movement: Movement) {
+  position = @process(pid).descriptors.get(descriptor.number)?.open_file.position
+    else @look_up(pid, descriptor)?.position
+    else return
   @positions.move(position, movement)
 }
 

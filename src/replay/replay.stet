@@ -169,8 +169,8 @@ fn Replay.finish(edit self, event: Event) {
     :change_folder(place) => if @path_of(event, place) is some(path) {
       @machine.change_folder(pid, path)
     }
-    :move(number, movement) => @machine.move(pid, number, movement)
-    :move_two(one, other) => for number in [one, other] { @machine.move(pid, number, :unknown) }
+    :move(descriptor, movement) => @machine.move(pid, descriptor, movement)
+    :move_two(one, other) => for each in [one, other] { @machine.move(pid, each, :unknown) }
     :end_process => {
       if @files_asked_for.get(pid) is some(ids) {
         for id in ids { @files[id].contention.let_linger(pid) }

@@ -190,12 +190,12 @@ fn decode_move(call: Call, movement_of: fn(Int) -> Movement) -> Action? {
     :killed | :missing => :unknown
   }
 
-  :move(descriptor(call, 0).number, movement)
+  :move(descriptor(call, 0), movement)
 }
 
 fn decode_copy(call: Call, second_at: Int) -> Action? {
   if call.result is :error(_) { return none }
-  :move_two(descriptor(call, 0).number, descriptor(call, second_at).number)
+  :move_two(descriptor(call, 0), descriptor(call, second_at))
 }
 
 fn decode_link(call: Call, take source: Place, take target: Place) -> Action {

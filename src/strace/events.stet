@@ -24,8 +24,8 @@ pub type Action =
   | duplicate(DuplicateCall)
   | set_close_on_exec(Descriptor, Bool)
   | close_range_on_exec(Int, Int)
-  | move(Int, Movement)  // It changed the position of the descriptor with this number.
-  | move_two(Int, Int)   // It may have changed the positions of both.
+  | move(Descriptor, Movement)        // It changed the descriptor's position.
+  | move_two(Descriptor, Descriptor)  // It may have changed the positions of both.
   | exec
   | change_folder(Place)
   | unlink(Place)
