@@ -253,3 +253,27 @@ test "nor does that account for a grant of the rest" {
   expect found.contradictions.map(each => (each.conflict.overlap.first, each.conflict.overlap.last))
     == [(1, 9)]
 }
+
+test "a lock is listed if another thread's close may have come before it or after" {
+  found = replayed([
+    "1 {clones_thread}",
+    "1 close(4</a> <unfinished ...>",
+    "2 {locks("3</a>")}",
+    "1 <... close resumed>) = 0",
+  ])
+  expect found.gaps.map(gap => gap.line) == [3]
+}
+
+test "but not if it was still blocked when the close returned, or the process was exiting" {
+  found = clean([
+    "3 {locks("3</a>")}",
+    "1 {clones_thread}",
+    "2 {waits("3</a>")}",
+    "1 close(4</a>) = 0",
+    "3 close(3</a>) = 0",
+    "1 exit_group(0 <unfinished ...>",
+    "2 <... fcntl resumed>) = 0",
+    "1 <... exit_group resumed>) = ?",
+  ])
+  expect blame(found) == [(3, 3, 1)]
+}
