@@ -41,6 +41,8 @@
 - If the kernel grants a lock that the table says it can't, the kernel is believed. The old holder
   loses those bytes, and unless it was already releasing them, the report lists a missing release.
 - A thread's locks are reported under its process's pid.
+- If two threads of a process change the same bytes in different ways at the same time, the call that
+  returns first is listed, and replayed first.
 - Closing any descriptor of a file releases the process's locks on it, also by `dup2`, `close_range`
   or an exec. An `O_PATH` descriptor doesn't.
 - Without `-y`, closing a descriptor that the trace never opens as a file is taken to release

@@ -10,10 +10,15 @@ import ./lock_table {
   LockTable, holds, is_in_way, is_part_of_one, parts_missing_from, parts_outside_all,
 }
 import ./ranges { Range, whole_file }
-import ./requests { Conflict, Lock, Pid, Request, stands_in_way }
+import ./requests { Conflict, Lock, Mode, Pid, Request, stands_in_way }
 
 // An unlock, a close, an exec or an exit, with the line where it starts.
-pub data Release { pid: Pid, range: Range, line: Int }
+pub data Release {
+  pid: Pid,
+  range: Range,
+  line: Int,
+  ends_threads: Bool = false,  // So it takes effect after their calls, as an exec or an exit does.
+}
 
 // It isn't certain if the lock was being taken or released at the same time as the request ran.
 pub data Blocker { conflict: Conflict, is_certain: Bool }
@@ -123,6 +128,24 @@ pub fn Contention.begin_request(edit self, request: Request) {
 // The trace must have left something out. Ask before the request is finished.
 pub fn Contention.contradictions(self, request: Request) -> List<Conflict> {
   if request.outcome is :granted { @obstacles(request) } else { [] }
+}
+
+// Whether a call that's returning may have taken effect after one that another thread of its
+// process has under way, with another result. A wait that was blocked all through the call can't
+// have come first. The mode is none for a release.
+pub fn Contention.is_racing(self, pid: Pid, range: Range, mode: Mode?, start_line: Int) -> Bool {
+  meets_release = mode is not none and @releases.any(release => {
+    release.pid == pid and release.range.overlaps(range) and not release.ends_threads
+  })
+
+  meets_release or @attempts.any(attempt => {
+    other = attempt.explanation.request
+    other.pid == pid
+      and other.outcome is :granted
+      and other.mode != mode
+      and other.range.overlaps(range)
+      and not @obstacles(other).any(conflict => conflict.lock.request.end_line < start_line)
+  })
 }
 
 // Returns none if the request was granted with no sign of a wait.

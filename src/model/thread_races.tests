@@ -83,7 +83,7 @@ fn Kernel.go_on(edit self, thread: Int) {
   call.is_done = true
 }
 
-test "the locks that are held are the true ones, unless a call that races is listed" (seed: u64) {
+fn compare(seed: u64) {
   var truth = Kernel {}, rng = random.new(seed)
   for _ in 0..rng.below(40) {
     thread = 1 + rng.below(3)
@@ -110,4 +110,12 @@ test "the locks that are held are the true ones, unless a call that races is lis
 
   expect held == Map.of_pairs(truth.held.map((key, kind) => (key, "{kind}")))
   expect printed.missing_releases == []
+}
+
+test "the locks that are held are the true ones, unless a call that races is listed" (seed: u64) {
+  compare(seed)
+}
+
+test "the same, where a wait seems blocked by a lock that came after its grant" {
+  compare(10221533716492318598)
 }

@@ -37,3 +37,4 @@ pub type Reason =
   | changed_name
   | uncertain_file
   | racing_names
+  | racing_threads

@@ -78,6 +78,10 @@ internal fn Machine.begin_ending(edit self, thread: Int) {
   _ = @process(@pid_of(thread)).ending_threads.add(thread)
 }
 
+internal fn Machine.has_several_threads(self, pid: Pid) -> Bool {
+  @processes.get(pid) is some(process) and process.threads.size > 1
+}
+
 // Whether the process may already be dead, though the trace hasn't said so yet.
 internal fn Machine.is_ending(self, pid: Pid) -> Bool {
   @processes.get(pid) is some(process) and process.ending_threads.has_all(process.threads)

@@ -12,7 +12,7 @@ import ./findings { Blocked, Contradiction, Failure, Findings, Gap, Held, Reason
 import ./machine { Machine, OpenFile }
 
 // The name is the one that the latest request knew the file by.
-data LockedFile { name: Text, contention: Contention = Contention() }
+data LockedFile { name: Text = "", contention: Contention = Contention() }
 
 // What's left to do when a call returns.
 type Pending =
@@ -225,7 +225,7 @@ fn Replay.begin_close(edit self, pid: Pid, descriptor: Descriptor, line: Int) {
 fn Replay.begin_exec(edit self, pid: Pid, line: Int) {
   closed = @machine.close_where(pid, (_, slot) => slot.closes_on_exec == true)
   for file in closed {
-    @begin_release(file, Release { pid, range: whole_file, line })
+    @begin_release(file, Release { pid, range: whole_file, line, ends_threads: true })
   }
 
   // If one of these is still open, the next call that uses it gives its name again.
@@ -242,7 +242,12 @@ fn Replay.has_locks(self, pid: Pid, id: FileId) -> Bool {
 fn Replay.begin_exit(edit self, pid: Pid, line: Int) {
   ids = @files_asked_for.get(pid) else return
   for id in ids {
-    @files[id].contention.begin_release(Release { pid, range: whole_file, line })
+    @files[id].contention.begin_release(Release {
+      pid,
+      range: whole_file,
+      line,
+      ends_threads: true,
+    })
   }
 }
 
@@ -305,7 +310,7 @@ fn Replay.begin_request(
     duration: call.duration,
   }
 
-  edit file = @files.get_or_insert(open_file.file, LockedFile { name: "" })
+  edit file = @files.get_or_insert(open_file.file, LockedFile {})
   descriptor = call.span.descriptor
   file.name = descriptor.name else open_file.name
   if descriptor.is_deleted { file.name.add(" (deleted)") }
@@ -320,7 +325,9 @@ fn Replay.begin_release(edit self, id: FileId, release: Release) {
     @skip(release.line, :uncertain_file)
   }
 
-  edit file = @files.get(id) else return  // Nobody has ever asked to lock it.
+  // If nobody has ever asked to lock the file, this only matters to another thread that's about to.
+  if not (@files.has(id) or @machine.has_several_threads(release.pid)) { return }
+  edit file = @files.get_or_insert(id, LockedFile {})
   file.contention.begin_release(release)
   @defer(release.line, :release(id, release))
 }
@@ -335,12 +342,27 @@ fn Replay.finish_pending(edit self, start_line: Int) {
     match step {
       :request(id, request) => @finish_request(id, request)
       :failed_wait(number, open_file, request) => @finish_failed_wait(number, open_file, request)
-      :release(id, release) => @files[id].contention.finish_release(release)
+      :release(id, release) => @finish_release(id, release)
     }
   }
 }
 
+fn Replay.finish_release(edit self, id: FileId, release: Release) {
+  if @files[id].contention.is_racing(release.pid, release.range, none, release.line) {
+    @skip(release.line, :racing_threads)
+  }
+
+  @files[id].contention.finish_release(release)
+}
+
 fn Replay.finish_request(edit self, id: FileId, request: Request) {
+  if request.outcome is :granted
+      and @files[id].contention.is_racing(
+        request.pid, request.range, request.mode, request.start_line,
+      ) {
+    @skip(request.start_line, :racing_threads)
+  }
+
   edit file = @files[id]
   for conflict in file.contention.contradictions(request) {
     @findings.contradictions.push(Contradiction { file: file.name, request, conflict })

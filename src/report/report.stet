@@ -195,6 +195,8 @@ fn describe_reason(reason: Reason) -> Text {
     :changed_name => "a locked file whose name changed outside the trace, so its locks are dropped"
     :uncertain_file => "a call on a descriptor that may be any of several files that had one name"
     :racing_names => "a change of a name that another call is changing, so either may be first"
+    :racing_threads =>
+      "a call that overlaps another thread's on the same bytes, so either may be first"
     :unknown_position => "a lock call that counts from a position that the trace doesn't give"
     :impossible_range => "a lock call on bytes that no file has"
   }
