@@ -123,3 +123,13 @@ test "so can a call that strace joined in the middle" {
   start = "restart_syscall(<... resuming interrupted read ...>"
   expect read_lines([start + "strace: Process 7 detached", " <detached ...>"]).unread.is_empty()
 }
+
+test "a refusal whose error is cut short isn't taken for another error" {
+  expect read_lines(["1 {wait}) = -1 EDEA"]).unread.map(unread => unread.line) == [1]
+}
+
+test "a wait whose line is broken by other text isn't said to last until the trace ends" {
+  texts: List<Text> = ["1 {wait}ready", ") = 0", "1 close(3) = 0"]
+  expect requests_in(texts.map(text => text[..])) == []
+  expect read_lines(texts.map(text => text[..])).unread.map(unread => unread.line) == [1, 2]
+}
