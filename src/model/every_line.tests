@@ -150,3 +150,16 @@ test "no call that can change locks, descriptors, names or positions is taken to
     expect (name, report_on(["1 {name}(?) = -"]).not_understood) == (name, [1])
   }
 }
+
+test "a call that's cut short anywhere is listed, unless it still reads as the whole one does" {
+  sample = each(Sample.all.filter(each => each.fate is :held | :paragraph | :failure))
+  var writer = Writer {}
+  writer.add(:whole(1, sample))
+  line = writer.trace[0]
+  next = "[pid 2] getpid() = 2"
+  whole = report_on([line, next])
+  for at in 1..line.size {
+    printed = report_on([line[..at], next])
+    expect (at, printed == whole or fates_in(printed) == [(1, :listed)]) == (at, true)
+  }
+}
