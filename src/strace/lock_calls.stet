@@ -4,6 +4,11 @@ import ./events { Action, LockCall, Problem, Span }
 import ./names
 import ./syntax { Call, Result }
 
+// Whether the text is that of a wait, and stops before its result.
+internal fn is_cut_wait(text: Str) -> Bool {
+  text.contains("F_SETLKW") and syntax.parse_call(text)?.result is some(:missing)
+}
+
 // Returns none if the arguments can't be read.
 internal fn decode(call: Call, can_wait: Bool) -> Action? {
   outcome = try outcome_of(call.result)

@@ -4,6 +4,7 @@ pub module
 import ./calls
 import ./events { Action, Event, Problem, Trace, Unread }
 import ./lines { Line }
+import ./lock_calls
 import ./roster { Roster, unnamed }
 
 // Stands for the thread of a trace that doesn't give ids.
@@ -20,6 +21,7 @@ pub type Reader {
   has_announcements: Bool = false,
   broken_line: FirstHalf? = none,  // What came before an announcement, on the previous line.
   unfinished: Map<Int, FirstHalf> = Map(),  // By thread.
+  cut_waiter: Int? = none,  // The thread of the previous line, if that's a wait with no end.
   latest_calls: Map<Int, Int> = Map(),  // The line where each thread last started a call.
   // For each thread whose latest call was an exit, that event's index.
   exits: Map<Int, Int> = Map(),
@@ -122,6 +124,9 @@ pub fn Reader.finish(take self) -> Trace {
 fn Reader.add_whole_line(edit self, text: Str, start_line: Int) {
   claim @keeps(old self) and @accounts_for(start_line)
 
+  // Only the last line can stop in mid-wait. Any other was broken, and its result is lost.
+  if @cut_waiter.take() is some(waiter) { @abandon_unfinished(waiter) }
+
   line = lines.parse(text) else return @skip(start_line, :not_a_trace_line)
   if line.body is :remark | :resumed(_, _) | :ended | :superseded(_) {
     @pass_over(text, start_line)
@@ -133,6 +138,11 @@ fn Reader.add_whole_line(edit self, text: Str, start_line: Int) {
   @roster.follow(thread)
   _ = @threads.add(thread)
   match line.body {
+    :call(call) if lock_calls.is_cut_wait(call) => {
+      @start_call(thread)
+      @unfinished[thread] = FirstHalf { text: call, line: start_line }
+      @cut_waiter = thread
+    }
     :call(call) | :detached(call) => {
       @start_call(thread)
       @add_call(thread, call, start_line)

@@ -88,7 +88,9 @@ internal fn closing_angle(text: Str, opening: Int) -> Int? {
 fn parse_result(text: Str) -> Result? {
   if (text.strip_prefix("-1 ") else text.strip_prefix("? ")) is some(rest)
       and rest.starts_with("E") {
-    return :error(rest[..rest.skip(0, error_bytes)])
+    // A description follows, unless the line is cut short, and then the name may be too.
+    end = rest.skip(0, error_bytes)
+    return if rest.get(end) == ' ' { :error(rest[..end]) } else { none }
   }
 
   if text.starts_with("?") { return :killed }
