@@ -133,3 +133,12 @@ test "a wait whose line is broken by other text isn't said to last until the tra
   expect requests_in(texts.map(text => text[..])) == []
   expect read_lines(texts.map(text => text[..])).unread.map(unread => unread.line) == [1, 2]
 }
+
+test "a time in whole seconds isn't a pid" {
+  expect closers(["1799334177 close(3) = 0", "1799334178 close(4) = 0"]) == [0, 0]
+}
+
+test "the path that strace was run by isn't part of the call that it announces in" {
+  trace = read_lines([`open("/a", O_RDWR|O_CLOEXEC/usr/bin/strace: Process 8 attached`, ") = 3"])
+  expect trace.events[0].action is :open(call) and call.closes_on_exec
+}
