@@ -163,3 +163,28 @@ test "a call that's cut short anywhere is listed, unless it still reads as the w
     expect (at, printed == whole or fates_in(printed) == [(1, :listed)]) == (at, true)
   }
 }
+
+test "a report is the same whatever the times look like, and however strace was run" (now: u32) {
+  program = each("strace", "/usr/bin/strace", "/opt/strace-6.1/bin/strace", "./strace", "../strace")
+  form = each("1#", "1#.250", "1#.250000000", "10:35:37", "10:35:37.250", "     0.000194")
+  lines: List<Text> = [
+    "%: Process 7 attached",
+    `@open("/a", O_RDWR|O_CLOEXEC%: Process 8 attached`,
+    ") = 3",
+    "%: Process 8 detached",
+    "%: Exit of unknown pid 9 ignored",
+    "@fcntl(3, F_SETLK, {whole_file}) = 0",
+    `@execve("/bin/app", [], NULL) = 0`,
+    "@fcntl(4</b>, F_SETLK, {whole_file}) = 0",
+  ]
+
+  var dressed = List<Text>()
+  for at, line in lines {
+    time = form.replace("#", (Int(now) % 999_999_000 + at).zero_pad(9))
+    dressed.push(line.replace("%", program).replace("@", "{time} "))
+  }
+
+  plain = report_on(lines.map(line => line.replace("%", "strace").replace("@", "")))
+  expect fates_in(plain) == [(8, :held)]
+  expect report_on(dressed) == plain
+}
