@@ -14,16 +14,38 @@ internal type Body =
 
 const digits = ascii_set("0123456789")
 const name_bytes = ascii_set("abcdefghijklmnopqrstuvwxyz0123456789_?")
-const remark_starts: List<Text> = ["strace: ", "[ Process PID=", " > ", " | ", " * "]
+const remark_starts: List<Text> = ["[ Process PID=", " > ", " | ", " * "]
+
+const path_bytes =
+  ascii_set_where(c => c is 'a'..='z' | 'A'..='Z' | '0'..='9' | '/' | '.' | '_' | '-' | '+')
+
+// Linux gives out no larger id, so a larger number is a time in seconds.
+const max_thread_id = 4_194_304
 
 // Returns none if strace wouldn't write such a line.
 internal fn parse(text: Str) -> Line? {
-  if text.is_blank() or remark_starts.any(start => text.starts_with(start)) {
+  if text.is_blank() or is_message(text) or remark_starts.any(start => text.starts_with(start)) {
     return Line { thread: none, body: :remark }
   }
 
   (thread, rest) = try split_thread(text.trim())
   Line { thread, body: try parse_body(try skip_columns(rest)) }
+}
+
+// strace begins its messages with the name or the path that it was run by.
+fn is_message(text: Str) -> Bool {
+  end = text.skip(0, path_bytes)
+  text[end..].starts_with(": ")
+    and text[..end].strip_suffix("strace") is some(folder)
+    and without_folder(folder).is_empty()
+}
+
+// Removes the folder, such as `/usr/bin/` or `../`, that the text ends with.
+fn without_folder(text: Str) -> Str {
+  if not text.ends_with("/") { return text }
+  var start = text.size
+  while start > 0 and path_bytes.has(text[start - 1]) { start -= 1 }
+  text[..start + text[start..].find_or_end('/')].trim_suffix(".").trim_suffix(".")
 }
 
 // On standard error, strace says when it starts or stops following a thread, even in mid-line.
@@ -33,7 +55,7 @@ internal fn find_announcement(text: Str) -> Announcement? {
   if not (text.ends_with(" attached") or text.ends_with(" detached")) { return none }
   (before, message) = text.cut_text("strace: Process ")
   (thread, rest) = try split_number(try message)
-  Announcement { before, thread, is_attached: rest == " attached" }
+  Announcement { before: without_folder(before), thread, is_attached: rest == " attached" }
 }
 
 // Returns the name of the call that the text starts with.
@@ -55,7 +77,10 @@ fn split_thread(text: Str) -> (Int?, Str)? {
     return (thread, try rest.strip_prefix("]"))
   }
 
-  if split_id(text) is some((thread, rest)) and rest.starts_with(" ") { return (thread, rest) }
+  if split_id(text) is some((thread, rest)) and rest.starts_with(" ") and thread <= max_thread_id {
+    return (thread, rest)
+  }
+
   (none, text)
 }
 
