@@ -7,7 +7,7 @@
 pub module
 
 import ./lock_table {
-  LockTable, holds, is_in_way, is_part_of_one, parts_missing_from, parts_outside_all,
+  LockTable, can_share, holds, is_in_way, is_part_of_one, parts_missing_from, parts_outside_all,
 }
 import ./ranges { Range, whole_file }
 import ./requests { Conflict, Lock, Mode, Pid, Request, stands_in_way }
@@ -83,11 +83,42 @@ pub type Contention {
 
   claim every pub method except [begin_request, finish_request] { @attempts == old @attempts }
 
+  // Nothing that's only under way changes the table.
+  claim every pub method except [finish_release, forget, let_linger, finish_request] {
+    @table == old @table
+  }
+
+// Whether the table is the earlier one without that process's locks on these bytes.
+spec fn Contention.has_unlocked(self, earlier: Contention, pid: Pid, range: Range) -> Bool {
+  every taken: Request, byte: Int {
+    holds(@table.locks, taken, byte)
+      == (holds(earlier.table.locks, taken, byte) and not (taken.pid == pid and range.has(byte)))
+  }
+}
+
+// Whether the table has gained this request's lock and no other, and has lost only what that takes
+// the place of, or what a dying process held.
+spec fn Contention.has_granted(self, earlier: Contention, request: Request) -> Bool {
+  every taken: Request, byte: Int {
+    is_new = taken == request and request.range.has(byte)
+    was_held = holds(earlier.table.locks, taken, byte)
+    may_go =
+      earlier.dying.has(taken.pid) or (request.range.has(byte) and not can_share(taken, request))
+    if holds(@table.locks, taken, byte) {
+      is_new or was_held
+    } else {
+      not is_new and (may_go or not was_held)
+    }
+  }
+}
+
 pub fn Contention.new() -> Contention { Contention {} }
 
 pub fn Contention.begin_release(edit self, release: Release) { @releases.push(release) }
 
 pub fn Contention.finish_release(edit self, release: Release) {
+  claim @has_unlocked(old self, release.pid, release.range)
+
   @releases.retain(other => other != release)
   @table.unlock(release.pid, release.range)
 }
@@ -96,6 +127,8 @@ pub fn Contention.note_dying(edit self, pid: Pid) { _ = @dying.add(pid) }
 
 // Drops all that a process holds, as it has ended.
 pub fn Contention.forget(edit self, pid: Pid) {
+  claim @has_unlocked(old self, pid, whole_file)
+
   _ = @dying.swap_remove(pid)
   @releases.retain(release => release.pid != pid)
   @table.unlock(pid, whole_file)
@@ -104,6 +137,8 @@ pub fn Contention.forget(edit self, pid: Pid) {
 // The same, for a process that has only begun to exit. The kernel releases its locks a little
 // later, so they can still explain a request that nothing else does.
 pub fn Contention.let_linger(edit self, pid: Pid) {
+  claim @has_unlocked(old self, pid, whole_file)
+
   @lingering.append(@table.locks.filter(lock => lock.request.pid == pid))
   @forget(pid)
 }
@@ -151,6 +186,8 @@ pub fn Contention.is_racing(self, pid: Pid, range: Range, mode: Mode?, start_lin
 // Returns none if the request was granted with no sign of a wait.
 pub fn Contention.finish_request(edit self, request: Request) -> Explanation? {
   claim if request.outcome is not :granted { result is not none and @table == old @table }
+  claim if request.outcome is :granted { @has_granted(old self, request) }
+  claim if request.outcome is :granted and not request.can_wait { result is none }
   claim if result is some(explanation) { explanation.request == request }
   claim (old @attempts).find_where(attempt => attempt.explanation.request == request) is some(at)
     and (old self).allows(result, (old @attempts)[at])
@@ -208,6 +245,7 @@ spec fn Contention.allows(self, last_word: Explanation?, attempt: Attempt) -> Bo
 // shows that the rest are gone too.
 fn Contention.drop_the_dead(edit self, granted: Request) {
   claim @attempts == old @attempts
+  claim @has_lost_only_the_dying(old self)
 
   gone = Set.of(@lingering.filter_map(other => granted.conflict_with(other)?.lock.request.pid))
   if not gone.is_empty() { @lingering.retain(other => not gone.has(other.request.pid)) }
@@ -221,7 +259,22 @@ fn Contention.drop_the_dead(edit self, granted: Request) {
     if @dying.has(pid) and not is_only_unlocking { pid } else { none }
   })
 
-  for pid in Set.of(dead) { @table.unlock(pid, whole_file) }
+  for pid in Set.of(dead) {
+    invariant @has_lost_only_the_dying(old self)
+
+    @table.unlock(pid, whole_file)
+  }
+}
+
+spec fn Contention.has_lost_only_the_dying(self, earlier: Contention) -> Bool {
+  every taken: Request, byte: Int {
+    was_held = holds(earlier.table.locks, taken, byte)
+    if holds(@table.locks, taken, byte) {
+      was_held
+    } else {
+      not was_held or earlier.dying.has(taken.pid)
+    }
+  }
 }
 
 fn Explanation.meet(edit self, lock: Lock, is_certain: Bool) {

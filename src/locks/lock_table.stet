@@ -78,7 +78,7 @@ pub spec fn is_in_way(locks: [Lock], request: Request, taken: Request, byte: Int
     and not can_share(taken, request)
 }
 
-spec fn can_share(a: Request, b: Request) -> Bool {
+internal spec fn can_share(a: Request, b: Request) -> Bool {
   a.pid != b.pid and a.mode is :read and b.mode is :read
 }
 

@@ -11,6 +11,11 @@ internal fn is_cut_wait(text: Str) -> Bool {
 
 // Returns none if the arguments can't be read.
 internal fn decode(call: Call, can_wait: Bool) -> Action? {
+  // The replay is told that a call took effect just if it returned 0.
+  claim if succeeds and result is some(action) {
+    takes_effect(action) == (call.result is :value(0, _))
+  }
+
   outcome = try outcome_of(call.result)
   if outcome is :failed and call.result is :error(name) {
     return decode_failure(call, name, can_wait)
@@ -21,6 +26,14 @@ internal fn decode(call: Call, can_wait: Bool) -> Action? {
   if has_no_result and not can_wait { fail Problem.no_result(call.name) }
 
   decode_arguments(call, can_wait, outcome)
+}
+
+spec fn takes_effect(action: Action) -> Bool {
+  match action {
+    :lock(call) | :failed_wait(_, call) => call.outcome is :granted
+    :failed_lock(_) => false
+    else => true
+  }
 }
 
 // A call may have failed because of its arguments, so they needn't make sense.
