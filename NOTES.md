@@ -11,11 +11,23 @@
   was in its way, or if `-T` shows that it took a second or more. A shorter wait for a holder that
   isn't in the trace goes unreported.
 - **When does an ending process lose its locks?** Rule 5 needs the moment, and a trace can lack it.
-  A killed process is taken to hold them until the trace says that it was killed, or a grant in spite
-  of one shows that they're gone. So in the instant before that line, it can be blamed for sure while
-  the waiter that has just taken over goes unnamed. With `-qq`, an exit's locks are named after its
-  last line only with "perhaps", and only if a reported request has no sure blocker. Doubting more
-  would put "perhaps" all over a stall that was ended by killing the holder.
+  A killed process is taken to hold them until the trace says that it was killed, or a grant in
+  spite of one shows that they're gone. So in the instant before that line, it can be blamed for
+  sure while the waiter that has just taken over goes unnamed. With `-qq`, an exit's locks are named
+  after its last line only with "perhaps", and only if a reported request has no sure blocker.
+  Doubting more would put "perhaps" all over a stall that was ended by killing the holder. Under
+  `-qq` the exits also pile up: a refusal after 40,000 readers have exited names them all. A
+  parent's `wait4` could rule those out.
+- **Which threads are one process, after `strace -p`?** The trace doesn't say, so each thread that
+  was already running counts as a process. If one locks and another unlocks, the first is blamed for
+  sure from then on, until a grant shows a missing release. The same goes for a container's threads
+  without `--pidns-translation`. The alternative is to have the user list each process's threads.
+- **Is the folder or the file the symbolic link?** If an open of /etc/db gives /var/db, we take /etc
+  to lead to /var, as /var/run does to /run. If it's the file that is the link, an unlink or a
+  rename in /etc is applied to /var, and a holder can go unnamed. The alternative is to list every
+  such call.
+- **How many locks can one file have?** The spec gives no size, and the time grows with their square
+  (see README.md). A tree in place of the list would mend that, and need the table's proofs redone.
 
 ## Rules that must always hold
 1. The overlap that I'm shown is exactly the bytes that are in both the refused range and the
@@ -31,6 +43,7 @@
 - A request that doesn't wait is blamed for sure only on locks that were held from before it began
   until it returned. Those taken or released meanwhile are named too, with "perhaps".
 - A request that isn't granted also names, with "perhaps", a lock whose grant hasn't returned yet.
+- If only part of a lock is being released, only that part gets "perhaps".
 - A wait that's restarted after a signal is a new request.
 - `EAGAIN`, `EACCES` and `EDEADLK` are refusals. A lock call that fails with any other error, apart
   from an interruption, is listed by itself. It's explained as a wait too if it could wait, and
@@ -41,8 +54,8 @@
 - If the kernel grants a lock that the table says it can't, the kernel is believed. The old holder
   loses those bytes, and unless it was already releasing them, the report lists a missing release.
 - A thread's locks are reported under its process's pid.
-- If two threads of a process change the same bytes in different ways at the same time, the call that
-  returns first is listed, and replayed first.
+- If two threads of a process change the same bytes in different ways at the same time, the call
+  that returns first is listed, and replayed first.
 - Closing any descriptor of a file releases the process's locks on it, also by `dup2`, `close_range`
   or an exec. An `O_PATH` descriptor doesn't.
 - Without `-y`, closing a descriptor that the trace never opens as a file is taken to release
@@ -50,9 +63,11 @@
 - A file is known by its path, followed through the trace's renames, links and unlinks. Without
   `-y`, symbolic links aren't followed, all the processes that the trace doesn't start are taken to
   share a working folder, and a relative name isn't matched with an absolute one.
-- An open that overlaps an unlink or a rename of its name may have got either file. With `-y`, a later
-  lock call or close usually shows which. Otherwise its lock calls are listed, and not replayed.
-- So are those on a descriptor that the trace doesn't open, if its name is that of two deleted files.
+- An open that overlaps an unlink or a rename of its name may have got either file. With `-y`, a
+  later lock call or close usually shows which. Otherwise its lock calls are listed, and not
+  replayed.
+- So are those on a descriptor that the trace doesn't open, if its name is that of two deleted
+  files.
 - Of two calls that change one name at the same time, the later is listed, and replayed second.
 - A lock that's held at the end is listed under the name that its file has by then. A file with none
   is "NAME (deleted)", and another like it is "NAME (deleted) #2".
