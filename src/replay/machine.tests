@@ -86,3 +86,16 @@ test "a number can be given out again before its close returns" {
   ])
   expect found.held.map(held => held.file) == ["/b"]
 }
+
+test "a first thread that has exited comes back with an exec, even if it began with no id" {
+  found = clean([
+    opens,
+    locks("3"),
+    "clone(flags=CLONE_FILES|CLONE_THREAD) = 2",
+    "[pid 1] exit(0) = ?",
+    `[pid 2] execve("/bin/app", [], NULL <pid changed to 1 ...>`,
+    "[pid 1] +++ superseded by execve in pid 2 +++",
+    "[pid 1] <... execve resumed>) = 0",
+  ])
+  expect holders(found) == [1]
+}
