@@ -3,6 +3,7 @@ import report/printed { report_on }
 
 type Recording =
   | full
+  | on_stderr          // The first lines have no id.
   | quiet              // With -qq, only a kill has a line of its own.
   | first_thread_only  // Without -f.
   | other_ids          // In a container, a clone returns an id that no line has.
@@ -16,10 +17,11 @@ data Process {
   recording: Recording,
   threads: List<Int> = [1],
   last_id: Int = 1,
-  trace: List<Text> = [`1 open("/a", O_RDWR) = 3</a>`, "1 {lock} = 0"],
+  trace: List<Text> = [],
 }
 
 fn Process.write(edit self, thread: Int, text: Str) {
+  if @recording is :on_stderr and @last_id == 1 { return @trace.push(text) }
   if thread == 1 or @recording is not :first_thread_only { @trace.push("{thread} {text}") }
 }
 
@@ -32,10 +34,11 @@ fn Process.take_step(edit self, thread: Int, step: Step) {
   later_threads = @threads.filter(each => each != 1)
   match step {
     :start_thread => {
-      @last_id += 1
-      id = if @recording is :other_ids { 1000 + @last_id } else { @last_id }
+      id = @last_id + if @recording is :other_ids { 1000 } else { 1 }
       @write(thread, "clone(flags=CLONE_FILES|CLONE_THREAD) = {id}")
+      @last_id += 1
       @write(@last_id, "gettid() = {id}")
+      @write(thread, "getpid() = 1")
       @threads.push(@last_id)
     }
     :exit_thread => {
@@ -47,6 +50,12 @@ fn Process.take_step(edit self, thread: Int, step: Step) {
     :exec => if thread == 1 {
       @write(1, `execve("/bin/app", [], NULL <unfinished ...>`)
       for other in later_threads { @report_exit(other) }
+      @write(1, "<... execve resumed>) = 0")
+      @threads = [1]
+    } else if @recording is :full | :on_stderr | :quiet {
+      for other in later_threads.filter(each => each != thread) { @report_exit(other) }
+      @write(thread, `execve("/bin/app", [], NULL <pid changed to 1 ...>`)
+      @write(1, "+++ superseded by execve in pid {thread} +++")
       @write(1, "<... execve resumed>) = 0")
       @threads = [1]
     }
@@ -67,6 +76,8 @@ test "a lock is held until its process ends, and no longer" (
   steps: List<(u8, Step)>,
 ) {
   var process = Process { recording }
+  process.write(1, `open("/a", O_RDWR) = 3</a>`)
+  process.write(1, "{lock} = 0")
   for (actor, step) in steps {
     process.take_step(process.threads[Int(actor) % process.threads.size], step)
     printed = report_on(process.trace)
