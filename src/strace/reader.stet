@@ -111,6 +111,7 @@ pub fn Reader.finish(take self) -> Trace {
 
   if @roster.id_of_unnamed is some(id) {
     for edit event in @events { event.rename_thread(unnamed_thread, id) }
+    _ = @threads.add(id)
   }
 
   // No line is left waiting: each is in the trace, or was passed over.
