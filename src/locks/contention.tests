@@ -180,3 +180,11 @@ test "and a refusal, even if a grant shows that it's over before the refusal ret
   _ = file.run(asks(3, :write, bytes(4, 9), 4))
   expect blamed(file.finish_request(refusal)) == "1?"
 }
+
+test "a process is alive during its own call, so a waiter that it blocks can't be in its way" {
+  var file = locked_file()
+  file.begin_request(waits(2, :write, 2, 9, :granted))
+  file.note_dying(1)
+  expect blamed(file.run(asks(1, :write, whole_file, 3, each(Outcome.refused, Outcome.killed))))
+    == ""
+}

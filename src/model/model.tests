@@ -238,7 +238,10 @@ test "the same, on busy runs" (options: Options, seed: u64) {
 // Each of these has a rare ending of a process, which once made this test fail.
 test "the same, on busy runs that have failed" {
   options = Options { shows_names: false, is_quiet: each(false, true) }
-  compare(options, random_steps(each(16, 132, 301, 1369, 1977, 4689, 5723), 400))
+  compare(
+    options,
+    random_steps(each(16, 132, 301, 1369, 1977, 4689, 5723, 4248417440899488992), 400),
+  )
 }
 
 test "the same, on long runs" {
