@@ -334,14 +334,26 @@ fn Contention.early_grants(self, failed: Request, held_throughout: [Conflict]) -
   @attempts.filter_map(other => {
     lock = try other.explanation.request.lock()
     _ = try failed.conflict_with(lock)
-    if @is_still_blocked(lock.request, held_throughout) { none } else { lock }
+    if @is_still_blocked(lock.request, failed.pid, held_throughout) { none } else { lock }
   })
 }
 
 // A process is only supposed to have been killed already if no lock was held throughout a failure.
 // Otherwise, killing a holder to end a stall would put its waiters under suspicion for all of it.
-fn Contention.is_still_blocked(self, request: Request, held_throughout: [Conflict]) -> Bool {
-  if held_throughout.is_empty() { return not @obstacles(request).is_empty() }
+// The process whose call failed was alive in any case.
+fn Contention.is_still_blocked(
+  self,
+  request: Request,
+  caller: Pid,
+  held_throughout: [Conflict],
+) -> Bool {
+  if held_throughout.is_empty() {
+    return @firm_conflicts(request).any(conflict => {
+      holder = conflict.lock.request.pid
+      holder == caller or not @dying.has(holder)
+    })
+  }
+
   held_throughout.any(conflict => request.conflict_with(conflict.lock) is not none)
     or not @firm_conflicts(request).is_empty()
 }
