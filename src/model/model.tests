@@ -240,7 +240,10 @@ test "the same, on busy runs that have failed" {
   options = Options { shows_names: false, is_quiet: each(false, true) }
   compare(
     options,
-    random_steps(each(16, 132, 301, 1369, 1977, 4689, 5723, 4248417440899488992), 400),
+    random_steps(
+      each(16, 132, 301, 1369, 1977, 4689, 5723, 4248417440899488992, 13862067352536028742),
+      400,
+    ),
   )
 }
 

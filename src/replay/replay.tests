@@ -277,3 +277,14 @@ test "but not if it was still blocked when the close returned, or the process wa
   ])
   expect blame(found) == [(3, 3, 1)]
 }
+
+test "a process whose last call returned wasn't dead before that" {
+  found = replayed([
+    "1 {locks("3</a>")}",
+    "1 nanosleep(\{tv_sec=3600, tv_nsec=0},  <unfinished ...>",
+    "2 {locks("3</a>")}",
+    "1 <... nanosleep resumed>NULL) = 0",
+    "1 +++ killed by SIGKILL +++",
+  ])
+  expect found.contradictions.map(each => each.request.start_line) == [3]
+}
