@@ -22,7 +22,7 @@ pub type Reader {
   broken_line: FirstHalf? = none,  // What came before an announcement, on the previous line.
   unfinished: Map<Int, FirstHalf> = Map(),  // By thread.
   cut_waiter: Int? = none,  // The thread of the previous line, if that's a wait with no end.
-  latest_calls: Map<Int, Int> = Map(),  // The line where each thread last started a call.
+  alive_until: Map<Int, Int> = Map(),  // The last line that shows each thread alive.
   // For each thread whose latest call was an exit, that event's index.
   exits: Map<Int, Int> = Map(),
   passed_over: ProofOnly<List<Passed>> = proof_only([]),
@@ -179,7 +179,7 @@ fn Reader.start_call(edit self, thread: Int) {
   claim @keeps(old self) and not @unfinished.has(thread)
 
   @abandon_unfinished(thread)
-  @latest_calls[thread] = @line_number
+  @alive_until[thread] = @line_number
   _ = @exits.swap_remove(thread)
 }
 
@@ -189,7 +189,7 @@ fn Reader.end_thread(edit self, thread: Int) {
 
   @kill_unfinished(thread)
   @roster.drop(thread)
-  start_line = @latest_calls.swap_remove(thread) else @line_number
+  start_line = @alive_until.swap_remove(thread) else @line_number
 
   // Until now, the exit call might have been the last that the trace says of the thread.
   if @exits.swap_remove(thread) is some(at) {
@@ -229,6 +229,7 @@ fn Reader.resume(edit self, thread: Int, name: Str, rest: Str) {
   }
 
   half = @unfinished.swap_remove(thread) else return @skip(@line_number, :missing_half)
+  if not rest.contains("= ?") { @alive_until[thread] = @line_number }
   @add_call(thread, half.text + rest, half.line)
 }
 
@@ -268,7 +269,7 @@ fn Reader.add_call(edit self, thread: Int, text: Str, start_line: Int) {
 fn Reader.forget_earlier_exit(edit self, thread: Int, line: Int) {
   if @exits.get(thread) is some(at) and @events[at].end_line < line {
     _ = @exits.swap_remove(thread)
-    _ = @latest_calls.swap_remove(thread)
+    _ = @alive_until.swap_remove(thread)
   }
 }
 
