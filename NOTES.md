@@ -44,6 +44,8 @@
   until it returned. Those taken or released meanwhile are named too, with "perhaps".
 - A request that isn't granted also names, with "perhaps", a lock whose grant hasn't returned yet.
 - If only part of a lock is being released, only that part gets "perhaps".
+- A process that's killed may have died at any time since its last call returned a result. If no
+  lock was in a request's way throughout, the waiters behind such a process are named with "perhaps".
 - A wait that's restarted after a signal is a new request.
 - `EAGAIN`, `EACCES` and `EDEADLK` are refusals. A lock call that fails with any other error, apart
   from an interruption, is listed by itself. It's explained as a wait too if it could wait, and

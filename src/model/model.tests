@@ -64,6 +64,20 @@ fn can_coexist(a: Hold, b: Hold) -> Bool {
   a.pid == b.pid or (a.file, a.byte) != (b.file, b.byte) or (a.kind is :read and b.kind is :read)
 }
 
+// Whether the trace leaves it open that a steady holder had been killed before the call returned.
+// The report may only suppose so if no steady lock accounts for the call.
+fn Kernel.may_be_dead(self, hold: Hold, call: Call, steady: [Hold]) -> Bool {
+  kill = @calls[hold.lost_by else return false]
+  kill.action is :be_killed
+    and hold.pid != call.pid
+    and not steady.any(other => other.is_in_way_of(call))
+    and not @calls.any(other => {
+      other.pid == hold.pid
+        and other.result != :killed
+        and call.returned < other.returned < kill.began
+    })
+}
+
 // No lock is named that wasn't in the way, or with "perhaps", that the trace shows wasn't.
 fn Kernel.check_blame(self, call: Call, ask: Ask, blame: Blame, steady: [Hold]) {
   expect @holds_named(blame.lock, blame.lock.bytes).filter(hold => hold.is_in_way_of(call))
@@ -74,7 +88,7 @@ fn Kernel.check_blame(self, call: Call, ask: Ask, blame: Blame, steady: [Hold]) 
   (from, to) = if ask.can_wait { (call.began, call.returned) } else { (call.decided, call.decided) }
 
   for hold in @holds_named(blame.lock, blame.overlap) {
-    expect steady.all(other => can_coexist(hold, other))
+    expect steady.all(other => can_coexist(hold, other) or @may_be_dead(other, call, steady))
     if blame.is_certain { expect hold.from < to and from < @in_way_until(hold, call) }
   }
 }
@@ -241,7 +255,19 @@ test "the same, on busy runs that have failed" {
   compare(
     options,
     random_steps(
-      each(16, 132, 301, 1369, 1977, 4689, 5723, 4248417440899488992, 13862067352536028742),
+      each(
+        16,
+        132,
+        301,
+        1369,
+        1977,
+        4689,
+        5723,
+        4248417440899488992,
+        13862067352536028742,
+        12995763383020103739,
+        13970593643755442543,
+      ),
       400,
     ),
   )

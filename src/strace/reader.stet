@@ -229,7 +229,8 @@ fn Reader.resume(edit self, thread: Int, name: Str, rest: Str) {
   }
 
   half = @unfinished.swap_remove(thread) else return @skip(@line_number, :missing_half)
-  if not rest.contains("= ?") { @alive_until[thread] = @line_number }
+  was_killed = rest.contains("= ?") and not rest.contains("= ? E")
+  if not was_killed { @alive_until[thread] = @line_number }
   @add_call(thread, half.text + rest, half.line)
 }
 
