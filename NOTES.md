@@ -45,7 +45,8 @@
 - A request that isn't granted also names, with "perhaps", a lock whose grant hasn't returned yet.
 - If only part of a lock is being released, only that part gets "perhaps".
 - A process that's killed may have died at any time since its last call returned a result. If no
-  lock was in a request's way throughout, the waiters behind such a process are named with "perhaps".
+  lock was in a request's way throughout, a grant that was waiting behind such a process is named
+  with "perhaps".
 - A wait that's restarted after a signal is a new request.
 - `EAGAIN`, `EACCES` and `EDEADLK` are refusals. A lock call that fails with any other error, apart
   from an interruption, is listed by itself. It's explained as a wait too if it could wait, and
@@ -68,8 +69,8 @@
 - An open that overlaps an unlink or a rename of its name may have got either file. With `-y`, a
   later lock call or close usually shows which. Otherwise its lock calls are listed, and not
   replayed.
-- So are those on a descriptor that the trace doesn't open, if its name is that of two deleted
-  files.
+- A lock call on a descriptor that the trace doesn't open is listed, and not replayed, if its name is
+  that of several deleted files.
 - Of two calls that change one name at the same time, the later is listed, and replayed second.
 - A lock that's held at the end is listed under the name that its file has by then. A file with none
   is "NAME (deleted)", and another like it is "NAME (deleted) #2".
