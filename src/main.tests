@@ -1,12 +1,15 @@
 // These tests run the real main on a simulated machine.
 import server/scenarios { CommandResult, run_command }
 
-fn expect_report(trace: [Str], report: Str, exit_code: u8 = 0) {
+fn expect_report(trace: [Str], report: Str, exit_code: u8 = 0, threads: Str = "") {
   input = trace.join("\n")
-  scenarios.run(main, autostart: false, () => {
-    expect run_command("", input: input) == CommandResult { exit_code, stdout: "{report}\n" }
+  arguments = if threads.is_empty() { "" } else { "--threads threads" }
+  scenarios.run(main, autostart: false, files: [("threads", threads)], () => {
+    expect run_command(arguments, input: input) == CommandResult { exit_code, stdout: "{report}\n" }
   })
 }
+
+const refused = "-1 EAGAIN (Resource temporarily unavailable)"
 
 fn call(command: Str, kind: Str, start: Int, length: Int) -> Text {
   "fcntl(3</db>, {command}, \{l_type={kind}, l_whence=SEEK_SET, l_start={start}, l_len={length}}"
@@ -109,6 +112,73 @@ test "what isn't understood is listed, and the exit code says so" with scenarios
         text that isn't strace's: line 2
       """,
     exit_code: 1,
+  )
+}
+
+test "the threads of an attached process share its locks" with scenarios {
+  expect_report(
+    [
+      "101 {call("F_SETLK", "F_WRLCK", 0, 100)}) = 0",
+      "102 {call("F_SETLK", "F_UNLCK", 0, 50)}) = 0",
+      "300 {call("F_SETLK", "F_WRLCK", 40, 20)}) = {refused}",
+    ],
+    """
+      line 3: pid 300 asked for a write lock on bytes 40-59 of /db
+        refused
+        blocked on bytes 50-59 by pid 100, with a write lock on bytes 50-99 taken on line 1
+
+      Held when the trace ends:
+        /db: pid 100 has a write lock on bytes 50-99 taken on line 1
+      """,
+    threads: "    PID     TID\n    100     100\n    100     101\n    100     102\n    300     300\n",
+  )
+}
+
+test "any of them can release a lock that another took before it exited" with scenarios {
+  expect_report(
+    [
+      "101 {call("F_SETLK", "F_WRLCK", 0, 10)}) = 0",
+      "102 {call("F_SETLK", "F_WRLCK", 5, 10)}) = 0",
+      "101 exit(0) = ?",
+      "101 +++ exited with 0 +++",
+      "200 {call("F_SETLKW", "F_RDLCK", 0, 0)} <unfinished ...>",
+      "100 close(4</db>) = 0",
+      "200 <... fcntl resumed>) = 0",
+    ],
+    """
+      line 5: pid 200 asked for a read lock on bytes 0-end of /db
+        waited, and was granted on line 7
+        blocked on bytes 0-4 by pid 100, with a write lock on bytes 0-4 taken on line 1
+        blocked on bytes 5-14 by pid 100, with a write lock on bytes 5-14 taken on line 2
+
+      Held when the trace ends:
+        /db: pid 200 has a read lock on bytes 0-end taken on line 7 (asked for on line 5)
+      """,
+    threads: "100 101\n\n100 102\n100 101\n",
+  )
+}
+
+test "the trace is believed about a listed id that it ends or starts" with scenarios {
+  expect_report(
+    [
+      "101 {call("F_SETLK", "F_WRLCK", 0, 10)}) = 0",
+      "101 exit(0) = ?",
+      "101 +++ exited with 0 +++",
+      "200 clone(child_stack=NULL, flags=CLONE_CHILD_SETTID|SIGCHLD, child_tidptr=0x7f10) = 101",
+      "101 {call("F_SETLK", "F_WRLCK", 5, 1)}) = {refused}",
+      "100 getpid() = 100",
+      "100 +++ killed by SIGKILL +++",
+      "101 {call("F_SETLK", "F_WRLCK", 5, 1)}) = 0",
+    ],
+    """
+      line 5: pid 101 asked for a write lock on byte 5 of /db
+        refused
+        blocked on byte 5 by pid 100, with a write lock on bytes 0-9 taken on line 1
+
+      Held when the trace ends:
+        /db: pid 101 has a write lock on byte 5 taken on line 8
+      """,
+    threads: "100 100\n100 101\n100 102\n200 200\n",
   )
 }
 
