@@ -18,10 +18,6 @@
   Doubting more would put "perhaps" all over a stall that was ended by killing the holder. Under
   `-qq` the exits also pile up: a refusal after 40,000 readers have exited names them all. A
   parent's `wait4` could rule those out.
-- **Which threads are one process, after `strace -p`?** The trace doesn't say, so each thread that
-  was already running counts as a process. If one locks and another unlocks, the first is blamed for
-  sure from then on, until a grant shows a missing release. The same goes for a container's threads
-  without `--pidns-translation`. The alternative is to have the user list each process's threads.
 - **Is the folder or the file the symbolic link?** If an open of /etc/db gives /var/db, we take /etc
   to lead to /var, as /var/run does to /run. If it's the file that is the link, an unlink or a
   rename in /etc is applied to /var, and a holder can go unnamed. The alternative is to list every
@@ -37,6 +33,7 @@
 4. A request that ended in an interruption never appears as held.
 5. Every lock that stands in a request's way is named, and no lock that doesn't.
 6. A call that isn't understood is listed with its line number, and never guessed at.
+7. With a true list of threads, I get the report that I'd get if the trace had shown them starting.
 
 ## Other rules
 - A wait names the locks that were in its way when it began, and those granted while it went on.
@@ -57,6 +54,14 @@
 - If the kernel grants a lock that the table says it can't, the kernel is believed. The old holder
   loses those bytes, and unless it was already releasing them, the report lists a missing release.
 - A thread's locks are reported under its process's pid.
+- A thread that `--threads` lists belongs to its process as if the trace had begun by starting it. A
+  process's id counts as one of its own threads, listed or not.
+- A listed id that the trace never mentions changes nothing, and keeps no process alive. A mention
+  is a line of that thread's, an exec that it takes over by, or `strace: Process N attached` for a
+  process's own id.
+- Once the trace starts or ends a thread or process with some id, it's believed about that id. A
+  thread whose id is given out again has ended, and so has its process if it has no other.
+- In the list, only line 1 can be a heading, and a number of 2^63 or more isn't an id.
 - If two threads of a process change the same bytes in different ways at the same time, the call
   that returns first is listed, and replayed first.
 - Closing any descriptor of a file releases the process's locks on it, also by `dup2`, `close_range`

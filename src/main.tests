@@ -182,6 +182,19 @@ test "the trace is believed about a listed id that it ends or starts" with scena
   )
 }
 
+test "a list of threads that's wrong or missing gives no report" with scenarios {
+  files: List<(Str, [u8])> = [("twice", "PID TID\n100 101\n200 101\nx\n"), ("odd", "100 101 102")]
+  (name, message) = each(
+    ("twice", "--threads: line 3: a thread can't be in two processes"),
+    ("odd", "--threads: line 1: expected a process's id and then a thread's id"),
+    ("x", `"x": no such file or folder`),
+  )
+  scenarios.run(main, autostart: false, files: files, () => {
+    expect run_command("--threads {name}", input: "101 {call("F_SETLK", "F_WRLCK", 0, 10)}) = 0")
+      == CommandResult { exit_code: 2, stderr: "whylock: {message}\n" }
+  })
+}
+
 test "the command line" with scenarios {
   scenarios.run(main, autostart: false, files: [("empty", "")], () => {
     nothing = CommandResult { stdout: "Found no lock request that was refused or had to wait.\n" }

@@ -6,6 +6,10 @@ import report/printed { report_on }
 // Each process and thread that's running when the trace begins.
 const running = [(10, 10), (10, 11), (10, 12), (20, 20), (20, 21), (30, 30)]
 
+// ps also lists ids that the trace never mentions, or that it only gives out later.
+const listed: List<Text> =
+  running.map(((pid, id)) => "{pid} {id}") + ["10 98", "20 13", "14 14", "14 97", "99 99"]
+
 // Whether strace writes to standard error, and whether it was run with -qq.
 data Options { is_on_stderr: Bool, is_quiet: Bool }
 
@@ -157,7 +161,7 @@ test "the report is the one that a trace of the threads' starts would give" (
 ) {
   trace = run(options, seed).trace
   starts = running.filter(((pid, id)) => id != pid).map(((pid, id)) => "{pid} {starts_thread(id)}")
-  expect report_on(List.filled(starts.size, "") + trace) == report_on(starts + trace)
+  expect report_on(List.filled(starts.size, "") + trace, listed) == report_on(starts + trace)
 }
 
 test "the locks that are held in the end are the true ones, under their processes' pids" (
@@ -165,6 +169,6 @@ test "the locks that are held in the end are the true ones, under their processe
   seed: u64,
 ) {
   truth = run(Options { is_on_stderr: false, is_quiet }, seed)
-  printed = report_on(truth.trace)
+  printed = report_on(truth.trace, listed)
   expect Map.of(printed.held, ((_, held)) => (held.bytes.first, held.pid)) == truth.holders
 }

@@ -32,7 +32,17 @@ internal type Machine {
   internal positions: Positions = Positions(),
 }
 
-internal fn Machine.new(take doubts: Doubts) -> Machine { Machine { directory: Directory(doubts) } }
+// `running` has the process of each thread that's known to be there from the start.
+internal fn Machine.new(take doubts: Doubts, running: Map<Int, Pid>) -> Machine {
+  var machine = Machine { directory: Directory(doubts) }
+  for thread, pid in running {
+    // Only these keep the process alive, and its first thread may not be among them.
+    _ = machine.processes.get_or_insert(pid, Process { threads: Set() }).threads.add(thread)
+    if thread != pid { machine.pids[thread] = pid }
+  }
+
+  machine
+}
 
 // A process that the trace doesn't start was already running.
 fn Machine.process(edit self, pid: Pid) -> edit Process {

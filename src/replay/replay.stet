@@ -56,7 +56,7 @@ fn play(trace: Trace, take doubts: Doubts) -> Replay {
       event => event.action is :move(_, :read(_) | :write(_))
     ),
     threads_with_lines: trace.threads,
-    machine: Machine(doubts),
+    machine: Machine(doubts, trace.running),
   }
 
   for edge in edges(trace.events) {
@@ -121,10 +121,14 @@ fn Replay.begin(edit self, event: Event) {
 
     // A child's lines can come before its parent's call returns.
     :fork(child) => {
+      @end_earlier_thread(child)
       @end_process(child)  // An id is only used again once its process has ended.
       @machine.fork(pid, child)
     }
-    :start_thread(thread) if @threads_with_lines.has(thread) => @machine.start_thread(pid, thread)
+    :start_thread(thread) if @threads_with_lines.has(thread) => {
+      @end_earlier_thread(thread)
+      @machine.start_thread(pid, thread)
+    }
     :start_thread(_) => @machine.start_unseen_thread(pid)
     :announce_exit | :end_process => @begin_exit(pid, line)
     :exit_thread | :end_thread => {
@@ -255,6 +259,13 @@ fn Replay.note_if_dying(edit self, pid: Pid) {
   if not @machine.is_ending(pid) { return }
   ids = @files_asked_for.get(pid) else return
   for id in ids { @files[id].contention.note_dying(pid) }
+}
+
+// If a process's later thread had an id that's given out again, it has ended with no line to say
+// so.
+fn Replay.end_earlier_thread(edit self, id: Int) {
+  pid = @machine.pid_of(id)
+  if pid != id and @machine.end_thread(id, is_reported: false) { @end_process(pid) }
 }
 
 fn Replay.end_process(edit self, pid: Pid) {

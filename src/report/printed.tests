@@ -1,6 +1,7 @@
 // Reads a report back from its text, as a person would. That shares no code with the report.
 import replay/replay
 import strace/reader { Reader }
+import strace/thread_list { ThreadList }
 import ./report
 
 // What "end" stands for in a range.
@@ -30,8 +31,10 @@ pub data Printed {
   not_understood: List<Int> = [],  // In order, whatever their reasons.
 }
 
-pub fn report_on(trace: [Text]) -> Printed {
-  var reader = Reader(), lines = List<Text>()
+pub fn report_on(trace: [Text], threads: [Text] = []) -> Printed {
+  var list = ThreadList()
+  for line in threads { list.add_line(line) }
+  var reader = Reader(list), lines = List<Text>()
   for line in trace { reader.add_line(line) }
   report.write(replay.run(reader.finish()), line => lines.push(line))
   read_report(lines)

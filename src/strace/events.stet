@@ -83,5 +83,6 @@ pub data Unread { line: Int, problem: Problem }
 pub data Trace {
   events: List<Event>,
   unread: List<Unread>,
-  threads: Set<Int>,  // Those that have any line.
+  threads: Set<Int>,       // Those that have any line.
+  running: Map<Int, Int>,  // The process of each listed thread that it begins with.
 }

@@ -58,6 +58,12 @@ internal fn find_announcement(text: Str) -> Announcement? {
   Announcement { before: without_folder(before), thread, is_attached: rest == " attached" }
 }
 
+// Returns the process in `strace: Process 7 attached`, which may go on `with 3 threads`.
+internal fn attached_process(text: Str) -> Int? {
+  (pid, rest) = try split_number(try text.cut_text("strace: Process ").1)
+  if rest.starts_with(" attached") { pid } else { none }
+}
+
 // Returns the name of the call that the text starts with.
 internal fn call_name(text: Str) -> Str? {
   end = text.skip(0, name_bytes)

@@ -6,6 +6,8 @@ import ./events { Action, Event, Problem, Trace, Unread }
 import ./lines { Line }
 import ./lock_calls
 import ./roster { Roster, unnamed }
+import ./running { Running }
+import ./thread_list { ThreadList }
 
 // Stands for the thread of a trace that doesn't give ids.
 pub const unnamed_thread = unnamed
@@ -18,6 +20,7 @@ pub type Reader {
   threads: Set<Int> = Set(),
   line_number: Int = 0,
   roster: Roster = Roster(),
+  running: Running,
   has_announcements: Bool = false,
   broken_line: FirstHalf? = none,  // What came before an announcement, on the previous line.
   unfinished: Map<Int, FirstHalf> = Map(),  // By thread.
@@ -60,7 +63,7 @@ spec fn Reader.keeps(self, earlier: Reader) -> Bool {
   }
 }
 
-pub fn Reader.new() -> Reader { Reader {} }
+pub fn Reader.new(list: ThreadList = ThreadList()) -> Reader { Reader { running: Running(list) } }
 
 pub fn Reader.add_line(edit self, bytes: [u8]) {
   // The line is accounted for, unless it only completes the one before, and no earlier one is lost.
@@ -91,6 +94,7 @@ pub fn Reader.add_line(edit self, bytes: [u8]) {
     }
 
     if announcement.is_attached { @roster.follow(announcement.thread) }
+    @note_attached(text)
   }
 }
 
@@ -119,7 +123,7 @@ pub fn Reader.finish(take self) -> Trace {
     if earlier.accounts_for(line) { @is_done_with(line) }
   }
 
-  Trace { events: @events, unread: @unread, threads: @threads }
+  Trace { events: @events, unread: @unread, threads: @threads, running: @running.pids() }
 }
 
 fn Reader.add_whole_line(edit self, text: Str, start_line: Int) {
@@ -133,11 +137,12 @@ fn Reader.add_whole_line(edit self, text: Str, start_line: Int) {
     @pass_over(text, start_line)
   }
 
-  if line.body is :remark { return }
+  if line.body is :remark { return @note_attached(text) }
 
   thread = @thread_of(line) else return @skip(start_line, :unknown_thread)
   @roster.follow(thread)
   _ = @threads.add(thread)
+  @mention(thread)
   match line.body {
     :call(call) if lock_calls.is_cut_wait(call) => {
       @start_call(thread)
@@ -163,6 +168,7 @@ fn Reader.thread_of(edit self, line: Line) -> Int? {
   id = line.thread else return @roster.only_thread(is_ending: line.body is :ended)
   if @roster.could_be_unnamed(id) and (line.body is :resumed(_, _) or not @is_child_unannounced()) {
     @roster.name_unnamed(id)
+    _ = @running.mention(id, line: 0)
   }
 
   @roster.thread_with_id(id)
@@ -173,6 +179,19 @@ fn Reader.is_child_unannounced(self) -> Bool {
   not @has_announcements and @unfinished.any((_, half) => {
     lines.call_name(half.text) is some("fork" | "vfork" | "clone" | "clone3")
   })
+}
+
+// It's as if a listed process had started its other threads just before the trace's first line.
+fn Reader.mention(edit self, id: Int) {
+  later_threads = @running.mention(id, @line_number) else return
+  @alive_until[id] = 0
+  @roster.follow(id)
+  for thread in later_threads { @roster.add_later_thread(thread) }
+}
+
+// If the trace leaves out some calls, this may be all that it says of a process's first thread.
+fn Reader.note_attached(edit self, text: Str) {
+  if lines.attached_process(text) is some(pid) and @running.is_process(pid) { @mention(pid) }
 }
 
 fn Reader.start_call(edit self, thread: Int) {
@@ -210,6 +229,7 @@ fn Reader.end_thread(edit self, thread: Int) {
 fn Reader.hand_over(edit self, first_thread: Int, successor: Int) {
   claim @keeps(old self)
 
+  @mention(successor)
   @kill_unfinished(first_thread)
   @start_call(first_thread)
   if @unfinished.swap_remove(successor) is some(exec) { @unfinished[first_thread] = exec }
@@ -255,7 +275,11 @@ fn Reader.add_call(edit self, thread: Int, text: Str, start_line: Int) {
 
   decoded = calls.decode(text) catch problem { return @skip(start_line, problem) }
   action = decoded else return @pass_over(text, start_line)
-  if action is :fork(child) | :start_thread(child) { @forget_earlier_exit(child, start_line) }
+  if action is :fork(child) | :start_thread(child) {
+    @forget_earlier_exit(child, start_line)
+    @running.note_start(child, start_line)
+  }
+
   if action is :fork(child) { @roster.expect_child(child) }
   if action is :start_thread(child) { @roster.add_later_thread(child) }
   if action is :end_process | :exit_thread {

@@ -31,6 +31,7 @@ internal fn Roster.expect_child(edit self, thread: Int) {
 // Such a thread is never the only one left, so it doesn't matter if it vanishes without a line.
 internal fn Roster.add_later_thread(edit self, thread: Int) {
   @drop(thread)
+  _ = @exiting.swap_remove(thread)
   _ = @children.swap_remove(thread)
   _ = @later_threads.add(thread)
 }
