@@ -155,13 +155,21 @@ fn run(options: Options, seed: u64) -> Kernel {
   kernel
 }
 
+fn compare(options: Options, seed: u64) {
+  trace = run(options, seed).trace
+  starts = running.filter(((pid, id)) => id != pid).map(((pid, id)) => "{pid} {starts_thread(id)}")
+  expect report_on(List.filled(starts.size, "") + trace, listed) == report_on(starts + trace)
+}
+
 test "the report is the one that a trace of the threads' starts would give" (
   options: Options,
   seed: u64,
 ) {
-  trace = run(options, seed).trace
-  starts = running.filter(((pid, id)) => id != pid).map(((pid, id)) => "{pid} {starts_thread(id)}")
-  expect report_on(List.filled(starts.size, "") + trace, listed) == report_on(starts + trace)
+  compare(options, seed)
+}
+
+test "the same, where a process is killed just after an exec that ends a thread silently" {
+  compare(Options { is_on_stderr: false, is_quiet: true }, 14444159468485804195)
 }
 
 test "the locks that are held in the end are the true ones, under their processes' pids" (

@@ -288,3 +288,16 @@ test "a process whose last call returned wasn't dead before that" {
   ])
   expect found.contradictions.map(each => each.request.start_line) == [3]
 }
+
+test "a process may have been killed at any time since an exec that ended its other threads" {
+  found = clean([
+    "1 {opens}",
+    "1 {locks("3")}",
+    "1 {clones_thread}",
+    "2 getpid() = 1",
+    `1 execve("/bin/app", [], NULL) = 0`,
+    "3 {locks("3</a>")}",
+    "1 +++ killed by SIGKILL +++",
+  ])
+  expect holders(found) == [3]
+}
