@@ -162,6 +162,7 @@ fn Replay.finish(edit self, event: Event) {
     :exec => {
       @finish_pending(event.start_line)
       @machine.end_other_threads(pid)
+      @note_if_dying(pid)
     }
     :duplicate(call) => {
       @finish_pending(event.start_line)
