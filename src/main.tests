@@ -11,8 +11,8 @@ fn expect_report(trace: [Str], report: Str, exit_code: u8 = 0, threads: Str = ""
 
 const refused = "-1 EAGAIN (Resource temporarily unavailable)"
 
-fn call(command: Str, kind: Str, start: Int, length: Int) -> Text {
-  "fcntl(3</db>, {command}, \{l_type={kind}, l_whence=SEEK_SET, l_start={start}, l_len={length}}"
+fn call(command: Str, kind: Str, start: Int, length: Int, file: Str = "/db") -> Text {
+  "fcntl(3<{file}>, {command}, \{l_type={kind}, l_whence=SEEK_SET, l_start={start}, l_len={length}}"
 }
 
 test "a refusal names each holder, overlap and line" with scenarios {
@@ -193,6 +193,52 @@ test "a list of threads that's wrong or missing gives no report" with scenarios 
     expect run_command("--threads {name}", input: "101 {call("F_SETLK", "F_WRLCK", 0, 10)}) = 0")
       == CommandResult { exit_code: 2, stderr: "whylock: {message}\n" }
   })
+}
+
+test "removing what may be a symbolic link to a locked file is listed" with scenarios {
+  expect_report(
+    [
+      `100 openat(AT_FDCWD</>, "/app/jobs.db", O_RDWR) = 3</data/jobs.db>`,
+      "100 {call("F_SETLK", "F_WRLCK", 0, 100, "/data/jobs.db")}) = 0",
+      `200 unlink("/app/jobs.db") = 0`,
+      `200 openat(AT_FDCWD</>, "/data/jobs.db", O_RDWR|O_CREAT, 0644) = 3</data/jobs.db>`,
+      "200 {call("F_SETLK", "F_WRLCK", 0, 10, "/data/jobs.db")}) = {refused}",
+    ],
+    """
+      line 5: pid 200 asked for a write lock on bytes 0-9 of /data/jobs.db
+        refused
+        the trace doesn't show who stood in the way
+
+      Held when the trace ends:
+        /data/jobs.db (deleted): pid 100 has a write lock on bytes 0-99 taken on line 2
+
+      Not understood:
+        a name that may be a symbolic link to a locked file: line 3
+      """,
+    exit_code: 1,
+  )
+}
+
+test "but not if the file has no lock, or the call gives its real name" with scenarios {
+  opens = `openat(AT_FDCWD</>, "/var/run/app.pid", O_RDWR|O_CREAT, 0644) = 3</run/app.pid>`
+  locks = "{call("F_SETLK", "F_WRLCK", 0, 0, "/run/app.pid")}) = 0"
+  expect_report(
+    [
+      "100 {opens}",
+      "100 {locks}",
+      "100 close(3</run/app.pid>) = 0",
+      `100 unlink("/var/run/app.pid") = 0`,
+      "200 {opens}",
+      "200 {locks}",
+      `200 unlink("/run/app.pid") = 0`,
+    ],
+    """
+      Found no lock request that was refused or had to wait.
+
+      Held when the trace ends:
+        /run/app.pid (deleted): pid 200 has a write lock on bytes 0-end taken on line 6
+      """,
+  )
 }
 
 test "the command line" with scenarios {
