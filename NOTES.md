@@ -18,10 +18,6 @@
   Doubting more would put "perhaps" all over a stall that was ended by killing the holder. Under
   `-qq` the exits also pile up: a refusal after 40,000 readers have exited names them all. A
   parent's `wait4` could rule those out.
-- **Is the folder or the file the symbolic link?** If an open of /etc/db gives /var/db, we take /etc
-  to lead to /var, as /var/run does to /run. If it's the file that is the link, an unlink or a
-  rename in /etc is applied to /var, and a holder can go unnamed. The alternative is to list every
-  such call.
 - **How many locks can one file have?** The spec gives no size, and the time grows with their square
   (see README.md). A tree in place of the list would mend that, and need the table's proofs redone.
 
@@ -34,6 +30,7 @@
 5. Every lock that stands in a request's way is named, and no lock that doesn't.
 6. A call that isn't understood is listed with its line number, and never guessed at.
 7. With a true list of threads, I get the report that I'd get if the trace had shown them starting.
+8. A call that takes a locked file's name on a guess about links is listed.
 
 ## Other rules
 - A wait names the locks that were in its way when it began, and those granted while it went on.
@@ -71,6 +68,11 @@
 - A file is known by its path, followed through the trace's renames, links and unlinks. Without
   `-y`, symbolic links aren't followed, all the processes that the trace doesn't start are taken to
   share a working folder, and a relative name isn't matched with an absolute one.
+- If an open of /app/db gives /data/db, the folder is supposed to be the symbolic link. An unlink or
+  a rename is replayed on that guess, and also listed if by it alone it takes a name from a file
+  that has a lock when the call begins. That may be a rename's source or target, or a file below it.
+- A name is a guess if its own folder is, or if it starts from a working folder that was entered on
+  one and that `-y` hasn't shown since. A name that an earlier call gave on a guess isn't one.
 - An open that overlaps an unlink or a rename of its name may have got either file. With `-y`, a
   later lock call or close usually shows which. Otherwise its lock calls are listed, and not
   replayed.

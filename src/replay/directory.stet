@@ -107,15 +107,17 @@ internal fn Directory.begin_change(edit self, names: [Text], end_line: Int) -> B
   is_alone
 }
 
-// The file keeps its locks, and a file that's later given the name starts with none.
-internal fn Directory.unlink(edit self, name: Text, end_line: Int) {
+// Returns the file that had the name. That keeps its locks, and one that's later given the name
+// starts with none.
+internal fn Directory.unlink(edit self, name: Text, end_line: Int) -> FileId {
   file = @files.remove(name) else @new_file()
   @note_loss(name, Loss { file, line: end_line, is_deleted: true })
+  file
 }
 
 // For when -y shows that a file was deleted, though no call in the trace did that.
 internal fn Directory.unlink_if_named(edit self, file: FileId, name: Text) {
-  if @files.get(name) == file { @unlink(name, @line) }
+  if @files.get(name) == file { _ = @unlink(name, @line) }
 }
 
 internal fn Directory.link(edit self, old_name: Text, new_name: Text) {
@@ -123,22 +125,26 @@ internal fn Directory.link(edit self, old_name: Text, new_name: Text) {
   _ = @files.put(new_name, file)
 }
 
+// Returns the files that were at or below the old name, and those that lose the new one.
 internal fn Directory.rename(
   edit self,
   old_name: Text,
   new_name: Text,
   end_line: Int,
   exchanges: Bool,
-) {
-  if old_name == new_name { return }
+) -> (List<FileId>, List<FileId>) {
+  if old_name == new_name { return ([], []) }
   moved = @take_tree(old_name, end_line)
-  if exchanges {
-    @put_tree(old_name, @take_tree(new_name, end_line))
+  displaced: List<FileId> = if exchanges {
+    tree = @take_tree(new_name, end_line)
+    @put_tree(old_name, tree)
+    tree.map(((_, file)) => file)
   } else {
-    @unlink(new_name, end_line)
+    [@unlink(new_name, end_line)]
   }
 
   @put_tree(new_name, moved)
+  (moved.map(((_, file)) => file), displaced)
 }
 
 // Removes a name and all below it, and returns each file with what followed that name in its own.

@@ -36,5 +36,6 @@ pub type Reason =
   | unknown_folder
   | changed_name
   | uncertain_file
+  | guessed_link
   | racing_names
   | racing_threads

@@ -17,9 +17,12 @@ internal data OpenFile {
 // The flag is none if the descriptor was opened before the trace began.
 internal data Slot { open_file: OpenFile, closes_on_exec: Bool? }
 
+// It's a guess if it depends on supposing that a folder is a symbolic link, and not a file in it.
+internal data Resolved { path: Text, is_guess: Bool = false }
+
 data Process {
   descriptors: Map<Int, Slot> = Map(),
-  folder: Text = ".",
+  folder: Resolved = Resolved { path: "." },
   threads: Set<Int>,
   ending_threads: Set<Int> = Set(),  // Those that have made their last call.
   has_unseen_threads: Bool = false,  // They have no lines, so nothing says when they end.
@@ -113,30 +116,33 @@ internal fn Machine.end_process(edit self, pid: Pid) {
 }
 
 // Returns none if the name is in a folder that isn't known.
-fn Machine.path_of(edit self, pid: Pid, place: Place) -> Text? {
+fn Machine.path_of(edit self, pid: Pid, place: Place) -> Resolved? {
   edit process = @process(pid)
+  is_absolute = place.name.starts_with("/")
   if place.folder.number == working_folder {
-    if place.folder.name is some(name) { process.folder = name }
-    return paths.join(process.folder, place.name)
+    if place.folder.name is some(path) { process.folder = Resolved { path } }
+    path = paths.join(process.folder.path, place.name)
+    return Resolved { path, is_guess: process.folder.is_guess and not is_absolute }
   }
 
-  if place.name.starts_with("/") { return paths.join("/", place.name) }
+  if is_absolute { return Resolved { path: paths.join("/", place.name) } }
   folder = try (place.folder.name else process.descriptors.get(place.folder.number)?.open_file.name)
-  paths.join(folder, place.name)
+  Resolved { path: paths.join(folder, place.name) }
 }
 
-internal fn Machine.real_path_of(edit self, pid: Pid, place: Place) -> Text? {
-  path = try @path_of(pid, place)
-  @directory.follow_links(path)
+internal fn Machine.real_path_of(edit self, pid: Pid, place: Place) -> Resolved? {
+  given = try @path_of(pid, place)
+  path = @directory.follow_links(given.path)
+  Resolved { is_guess: given.is_guess or path != given.path, path }
 }
 
-internal fn Machine.change_folder(edit self, pid: Pid, take folder: Text) {
+internal fn Machine.change_folder(edit self, pid: Pid, take folder: Resolved) {
   @process(pid).folder = folder
 }
 
 // Returns false if the trace doesn't show which file was opened.
 internal fn Machine.open(edit self, pid: Pid, call: OpenCall, start_line: Int) -> Bool {
-  given = @path_of(pid, call.place)
+  given = @path_of(pid, call.place)?.path
   if given is some(path) and call.opened.name is some(real) {
     @directory.learn_links(path, real, start_line)
   }

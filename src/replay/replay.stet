@@ -9,7 +9,7 @@ import strace/names { Descriptor }
 import ./directory { FileId }
 import ./doubts { Doubts }
 import ./findings { Blocked, Contradiction, Failure, Findings, Gap, Held, Reason }
-import ./machine { Machine, OpenFile }
+import ./machine { Machine, OpenFile, Resolved }
 
 // The name is the one that the latest request knew the file by.
 data LockedFile { name: Text = "", contention: Contention = Contention() }
@@ -136,19 +136,25 @@ fn Replay.begin(edit self, event: Event) {
       @note_if_dying(pid)
     }
     :unlink(place) => if @names_changed_by(event, [place]) is some([name]) {
-      @machine.directory.unlink(name, event.end_line)
+      file = @machine.directory.unlink(name.path, event.end_line)
+      if name.is_guess and @is_locked(file) { @skip(line, :guessed_link) }
     }
     :link(source, target) => if @names_changed_by(event, [source, target]) is some([from, to]) {
-      @machine.directory.link(from, to)
+      @machine.directory.link(from.path, to.path)
     }
     :rename(source, target) | :exchange(source, target) => {
       some([from, to]) = @names_changed_by(event, [source, target]) else return
-      @machine.directory.rename(
-        from,
-        to,
+      (moved, displaced) = @machine.directory.rename(
+        from.path,
+        to.path,
         event.end_line,
         exchanges: event.action is :exchange(_, _),
       )
+
+      if (from.is_guess and moved.any(file => @is_locked(file)))
+          or (to.is_guess and displaced.any(file => @is_locked(file))) {
+        @skip(line, :guessed_link)
+      }
     }
     :open(_) | :change_folder(_) | :move(_, _) | :move_two(_, _) => {}
   }
@@ -195,17 +201,17 @@ fn Replay.finish(edit self, event: Event) {
 }
 
 // Returns the path that a call names, or else lists the call.
-fn Replay.path_of(edit self, event: Event, place: Place) -> Text? {
+fn Replay.path_of(edit self, event: Event, place: Place) -> Resolved? {
   path = @machine.real_path_of(@machine.pid_of(event.thread), place)
   if path is none { @skip(event.start_line, :unknown_folder) }
   path
 }
 
 // Returns the paths of a call that changes names. It's listed if it races with another such call.
-fn Replay.names_changed_by(edit self, event: Event, places: [Place]) -> List<Text>? {
-  var names = List<Text>()
+fn Replay.names_changed_by(edit self, event: Event, places: [Place]) -> List<Resolved>? {
+  var names = List<Resolved>()
   for place in places { names.push(try @path_of(event, place)) }
-  if not @machine.directory.begin_change(names, event.end_line) {
+  if not @machine.directory.begin_change(names.map(name => name.path), event.end_line) {
     @skip(event.start_line, :racing_names)
   }
 
@@ -238,6 +244,10 @@ fn Replay.begin_exec(edit self, pid: Pid, line: Int) {
   if uncertain.any(file => not closed.has(file) and @has_locks(pid, file)) {
     @skip(line, :uncertain_exec)
   }
+}
+
+fn Replay.is_locked(self, id: FileId) -> Bool {
+  @files.get(id) is some(file) and not file.contention.table.locks.is_empty()
 }
 
 fn Replay.has_locks(self, pid: Pid, id: FileId) -> Bool {
