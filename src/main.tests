@@ -241,6 +241,64 @@ test "but not if the file has no lock, or the call gives its real name" with sce
   )
 }
 
+fn forks(child: Int) -> Text {
+  "50 clone(child_stack=NULL, flags=CLONE_CHILD_SETTID|SIGCHLD, child_tidptr=0x7f10) = {child}"
+}
+
+const exited = `[{WIFEXITED(s) && WEXITSTATUS(s) == 0}]`
+
+test "with -qq, children that have been reaped aren't blamed" with scenarios {
+  children = [101, 102, 103, 104]
+  info = `{si_signo=SIGCHLD, si_code=CLD_EXITED, si_pid=102, si_uid=0, si_status=0, si_utime=0}`
+  trace = children.map(forks)
+    + children.map(pid => "{pid} {call("F_SETLK", "F_RDLCK", 0, 10)}) = 0")
+    + children.map(pid => "{pid} exit_group(0) = ?")
+    + [
+      "50 wait4(-1, {exited}, 0, NULL) = 101",
+      "50 waitid(P_PID, 102, {info}, WEXITED, NULL) = 0",
+      "50 wait4(103, NULL, WNOHANG, NULL) = 103",
+      "50 wait4(104, 0x7ffd10, WNOHANG, NULL) = 0",
+      "50 {call("F_SETLK", "F_WRLCK", 0, 10)}) = {refused}",
+    ]
+  expect_report(trace.map(line => line[..]), """
+    line 17: pid 50 asked for a write lock on bytes 0-9 of /db
+      refused
+      perhaps blocked on bytes 0-9 by pid 104, with a read lock on bytes 0-9 taken on line 8
+    """)
+}
+
+test "but one that's only stopped is, and so is one whose wait hasn't returned" with scenarios {
+  expect_report(
+    [
+      forks(101),
+      "101 {call("F_SETLK", "F_WRLCK", 0, 10)}) = 0",
+      `101 --- SIGSTOP {si_signo=SIGSTOP, si_code=SI_USER, si_pid=7, si_uid=0} ---`,
+      "101 --- stopped by SIGSTOP ---",
+      `50 wait4(-1, [{WIFSTOPPED(s) && WSTOPSIG(s) == SIGSTOP}], WSTOPPED, NULL) = 101`,
+      "50 {call("F_SETLK", "F_RDLCK", 0, 1)}) = {refused}",
+      `101 --- SIGCONT {si_signo=SIGCONT, si_code=SI_USER, si_pid=7, si_uid=0} ---`,
+      "101 exit_group(0) = ?",
+      "50 wait4(-1,  <unfinished ...>",
+      "300 {call("F_SETLK", "F_RDLCK", 1, 1)}) = {refused}",
+      "50 <... wait4 resumed>{exited}, WSTOPPED, NULL) = 101",
+      "300 {call("F_SETLK", "F_RDLCK", 2, 1)}) = {refused}",
+    ],
+    """
+      line 6: pid 50 asked for a read lock on byte 0 of /db
+        refused
+        blocked on byte 0 by pid 101, with a write lock on bytes 0-9 taken on line 2
+
+      line 10: pid 300 asked for a read lock on byte 1 of /db
+        refused
+        perhaps blocked on byte 1 by pid 101, with a write lock on bytes 0-9 taken on line 2
+
+      line 12: pid 300 asked for a read lock on byte 2 of /db
+        refused
+        the trace doesn't show who stood in the way
+      """,
+  )
+}
+
 test "the command line" with scenarios {
   scenarios.run(main, autostart: false, files: [("empty", "")], () => {
     nothing = CommandResult { stdout: "Found no lock request that was refused or had to wait.\n" }
