@@ -57,6 +57,7 @@ pub data Call {
   first_tried: Int = not_yet,
   decided: Int = not_yet,
   returned: Int = not_yet,
+  reaped: Int = not_yet,  // For the end of a process, when a wait returned it.
 }
 
 pub fn Call.ends_process(self) -> Bool { @action is :exit | :be_killed }
@@ -88,8 +89,10 @@ pub fn Hold.is_in_way_of(self, call: Call) -> Bool {
 
 data Process { descriptors: Map<Int, Opened> = Map(), running: Int? = none }
 
-// Whether strace was run with -y, and with -qq.
-pub data Options { shows_names: Bool, is_quiet: Bool }
+// Whether strace was run with -y, and with -qq, and whether a traced process reaps the others.
+pub data Options { shows_names: Bool, is_quiet: Bool, reaps: Bool = false }
+
+const reaper = 99
 
 pub data Kernel {
   options: Options,
@@ -97,6 +100,8 @@ pub data Kernel {
   processes: Map<Int, Process> = Map(),
   calls: List<Call> = [],
   holds: List<Hold> = [],
+  zombies: List<Int> = [],  // The indexes of the calls that ended them.
+  is_reaper_waiting: Bool = false,
   trace: List<Text> = [],
 }
 
@@ -110,7 +115,10 @@ pub fn run(options: Options, steps: [Step]) -> Kernel {
     }
   }
 
-  for step in steps { kernel.advance(step) }
+  for step in steps {
+    kernel.advance(step)
+    if options.reaps and step.descriptor % 4 == 0 { kernel.reap(Int(step.actor)) }
+  }
 
   // Only the waits that are blocked are left unfinished.
   for pid in kernel.processes.keys() { kernel.finish_call(pid) }
@@ -135,6 +143,26 @@ fn Kernel.advance(edit self, step: Step) {
     @begin(pid, step.action, Int(step.descriptor))
   } else {
     @go_on(pid, step.is_signaled)
+  }
+}
+
+// The reaper begins a wait, or its wait returns some process that has ended.
+fn Kernel.reap(edit self, choice: Int) {
+  @now += 1
+  if not @is_reaper_waiting {
+    @trace.push("{reaper} wait4(-1,  <unfinished ...>")
+    @is_reaper_waiting = true
+  } else if not @zombies.is_empty() {
+    edit end = @calls[@zombies.remove(choice % @zombies.size)]
+    end.reaped = @now
+    status = if end.action is :exit {
+      "WIFEXITED(s) && WEXITSTATUS(s) == 0"
+    } else {
+      "WIFSIGNALED(s) && WTERMSIG(s) == SIGKILL"
+    }
+
+    @trace.push("{reaper} <... wait4 resumed>[\{{status}}], 0, NULL) = {end.pid}")
+    @is_reaper_waiting = false
   }
 }
 
@@ -183,8 +211,9 @@ fn Kernel.unused_pid(self) -> Int {
     if call.action is :fork { call.child } else { none }
   })
 
+  unreaped = @zombies.map(at => @calls[at].pid)
   var pid = 1
-  while @processes.has(pid) or promised.has(pid) { pid += 1 }
+  while @processes.has(pid) or promised.has(pid) or unreaped.has(pid) or pid == reaper { pid += 1 }
   pid
 }
 
@@ -227,6 +256,7 @@ fn Kernel.end_process(edit self, at: Int) {
 
   call.returned = @now
   _ = @processes.swap_remove(call.pid)
+  if @options.reaps { @zombies.push(at) }
 }
 
 // Returns none if the call goes on waiting.

@@ -35,7 +35,7 @@ fn Kernel.known_lost(self, hold: Hold) -> Int {
     .filter(next => next.from > hold.until and lost.any(other => not can_coexist(other, next)))
     .map(next => @calls[next.taken_by].returned)
   is_reported = @calls[at].action is :be_killed or not @options.is_quiet
-  min(if is_reported { @calls[at].returned } else { not_yet }, grants.min() else not_yet)
+  min(if is_reported { @calls[at].returned } else { @calls[at].reaped }, grants.min() else not_yet)
 }
 
 // Whether the trace leaves it open that the byte was held at some time during the call.
@@ -274,6 +274,11 @@ test "the same, on busy runs that have failed" {
 }
 
 test "the same, on long runs" {
-  options = Options { shows_names: each(false, true), is_quiet: each(false, true) }
+  options = Options {
+    shows_names: each(false, true),
+    is_quiet: each(false, true),
+    reaps: each(false, true),
+  }
+
   compare(options, random_steps(each(1, 2, 3, 4, 5), 3000))
 }
