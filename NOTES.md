@@ -15,9 +15,7 @@
   spite of one shows that they're gone. So in the instant before that line, it can be blamed for
   sure while the waiter that has just taken over goes unnamed. With `-qq`, an exit's locks are named
   after its last line only with "perhaps", and only if a reported request has no sure blocker.
-  Doubting more would put "perhaps" all over a stall that was ended by killing the holder. Under
-  `-qq` the exits also pile up: a refusal after 40,000 readers have exited names them all. A
-  parent's `wait4` could rule those out.
+  Doubting more would put "perhaps" all over a stall that was ended by killing the holder.
 - **How many locks can one file have?** The spec gives no size, and the time grows with their square
   (see README.md). A tree in place of the list would mend that, and need the table's proofs redone.
 
@@ -31,6 +29,7 @@
 6. A call that isn't understood is listed with its line number, and never guessed at.
 7. With a true list of threads, I get the report that I'd get if the trace had shown them starting.
 8. A call that takes a locked file's name on a guess about links is listed.
+9. A process that has exited and been reaped is never blamed for a later request.
 
 ## Other rules
 - A wait names the locks that were in its way when it began, and those granted while it went on.
@@ -41,6 +40,11 @@
 - A process that's killed may have died at any time since its last call returned a result. If no
   lock was in a request's way throughout, a grant that was waiting behind such a process is named
   with "perhaps".
+- Once the trace has shown a process's exit, and a `wait4` or `waitid` has returned it as exited or
+  killed, its locks aren't named for a request that begins on a later line. A returned pid with no
+  status counts, unless the call also asked for stopped or continued children.
+- Any other wait changes nothing, and isn't listed. That goes for `waitpid`, a `waitid` that shows
+  no `si_pid`, and a wait that returns before the exit is shown.
 - A wait that's restarted after a signal is a new request.
 - `EAGAIN`, `EACCES` and `EDEADLK` are refusals. A lock call that fails with any other error, apart
   from an interruption, is listed by itself. It's explained as a wait too if it could wait, and

@@ -68,12 +68,33 @@ def wide_refusals(count, rounds):
         yield call(1, "F_WRLCK", 2 * at) + ") = 0"
 
 
-def check(name, lines, expected_blockers):
+def reaped_readers(count):
+    """With -qq, each reader exits with its lock. None of them is named."""
+    for pid in range(10, 10 + count):
+        yield f"1 fork() = {pid}"
+        yield call(pid, "F_RDLCK", 0) + ") = 0"
+        yield f"{pid} exit_group(0) = ?"
+        yield f"1 wait4(-1, NULL, 0, NULL) = {pid}"
+        yield call(1, "F_WRLCK", 0) + f") = {REFUSED}"
+
+
+def attached_threads(count):
+    """Each listed thread locks one byte again, so only the last one's lock is named."""
+    with open("threads", "w") as threads:
+        threads.writelines(f"1 {thread}\n" for thread in range(10, 10 + count))
+    for thread in range(10, 10 + count):
+        yield call(thread, "F_WRLCK", 0) + ") = 0"
+    yield call(2, "F_WRLCK", 0) + f") = {REFUSED}"
+    for thread in range(10, 10 + count):
+        yield f"{thread} +++ killed by SIGKILL +++"
+
+
+def check(name, lines, expected_blockers, options=()):
     with open("trace", "w") as trace:
         trace.writelines(line + "\n" for line in lines)
     started = time.monotonic()
     with open("report", "w") as report:
-        subprocess.run([os.environ["PROGRAM"], "trace"], stdout=report, check=True)
+        subprocess.run([os.environ["PROGRAM"], *options, "trace"], stdout=report, check=True)
     print(f"{name}: {time.monotonic() - started:.1f} s")
     with open("report") as report:
         blockers = sum(line.startswith("  blocked on byte ") for line in report)
@@ -86,3 +107,7 @@ check("100,000 processes and files", many_processes_and_files(100_000), 100_000)
 check("1,000 waiters", many_waiters(1000), 1000 * 1001 // 2)
 check("50,000 refusals among 1,000 waiters", refusals_in_a_stall(50_000), 50_000 + 1000 * 1001 // 2)
 check("refusals by 10,000 locks at once", wide_refusals(10_000, 50), 50 * 9_999)
+check("100,000 listed threads", attached_threads(100_000), 1, ["--threads", "threads"])
+check("100,000 reaped readers", reaped_readers(100_000), 0)
+with open("report") as report:
+    assert "perhaps" not in report.read()

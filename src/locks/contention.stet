@@ -143,6 +143,16 @@ pub fn Contention.let_linger(edit self, pid: Pid) {
   @forget(pid)
 }
 
+// A wait has shown that the process's exit is over. Requests under way may still have met its
+// locks.
+pub fn Contention.stop_lingering(edit self, pid: Pid) {
+  claim every lock: Lock {
+    @lingering.has(lock) == ((old @lingering).has(lock) and lock.request.pid != pid)
+  }
+
+  @lingering.retain(lock => lock.request.pid != pid)
+}
+
 pub fn Contention.begin_request(edit self, request: Request) {
   // It starts by naming the locks that the table has in its way, and no others.
   claim @attempts.last() is some(attempt)

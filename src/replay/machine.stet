@@ -24,7 +24,9 @@ data Process {
   descriptors: Map<Int, Slot> = Map(),
   folder: Resolved = Resolved { path: "." },
   threads: Set<Int>,
-  ending_threads: Set<Int> = Set(),  // Those that have made their last call.
+  // Those that have made their last call, and whether that was an exit.
+  ending_threads: Map<Int, Bool> = Map(),
+  has_exited: Bool = false,          // A line has shown it exiting as a whole, or gone.
   has_unseen_threads: Bool = false,  // They have no lines, so nothing says when they end.
 }
 
@@ -82,13 +84,21 @@ internal fn Machine.start_unseen_thread(edit self, pid: Pid) {
 internal fn Machine.end_other_threads(edit self, pid: Pid) {
   edit process = @process(pid)
   ended = replace(edit process.threads, Set.of([pid]))
-  process.ending_threads.retain(thread => thread == pid)
+  process.ending_threads.retain((thread, _) => thread == pid)
   process.has_unseen_threads = false
   for thread in ended { _ = @pids.swap_remove(thread) }
 }
 
-internal fn Machine.begin_ending(edit self, thread: Int) {
-  _ = @process(@pid_of(thread)).ending_threads.add(thread)
+internal fn Machine.begin_ending(edit self, thread: Int, is_exit: Bool) {
+  @process(@pid_of(thread)).ending_threads[thread] = is_exit
+}
+
+internal fn Machine.note_exit(edit self, pid: Pid) { @process(pid).has_exited = true }
+
+// Whether the trace has shown the exit of a process, though not yet the end of all its threads.
+internal fn Machine.has_shown_exit(self, pid: Pid) -> Bool {
+  process = @processes.get(pid) else return false
+  process.has_exited or process.threads.all(thread => process.ending_threads.get(thread) == true)
 }
 
 internal fn Machine.has_several_threads(self, pid: Pid) -> Bool {
@@ -97,7 +107,11 @@ internal fn Machine.has_several_threads(self, pid: Pid) -> Bool {
 
 // Whether the process may already be dead, though the trace hasn't said so yet.
 internal fn Machine.is_ending(self, pid: Pid) -> Bool {
-  @processes.get(pid) is some(process) and process.ending_threads.has_all(process.threads)
+  process = @processes.get(pid) else return false
+  ending = process.ending_threads
+
+  // Without the sizes, the end of each of many threads would look at all those before it.
+  ending.size >= process.threads.size and process.threads.all(thread => ending.has(thread))
 }
 
 // Returns true if that was its process's last thread. strace reports the end of the first thread
@@ -107,6 +121,7 @@ internal fn Machine.end_thread(edit self, thread: Int, is_reported: Bool) -> Boo
   edit process = @process(pid)
   _ = process.threads.swap_remove(thread)
   _ = process.ending_threads.swap_remove(thread)
+  if is_reported and thread == pid { process.has_exited = true }
   process.threads.is_empty() and (is_reported or not process.has_unseen_threads)
 }
 

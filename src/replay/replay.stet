@@ -26,6 +26,7 @@ type Replay {
   machine: Machine,
   files: Map<FileId, LockedFile> = Map(),
   files_asked_for: Map<Pid, Set<FileId>> = Map(),  // Where each living process may hold locks.
+  lingering_in: Map<Pid, Set<FileId>> = Map(),     // Where each one that has exited left some.
   pending: Map<Int, List<Pending>> = Map(),        // By the line where the call starts.
   findings: Findings = Findings {},
 }
@@ -131,8 +132,8 @@ fn Replay.begin(edit self, event: Event) {
     }
     :start_thread(_) => @machine.start_unseen_thread(pid)
     :announce_exit | :end_process => @begin_exit(pid, line)
-    :exit_thread | :end_thread => {
-      @machine.begin_ending(event.thread)
+    :exit_thread | :reported_exit | :end_thread => {
+      @machine.begin_ending(event.thread, is_exit: event.action is not :end_thread)
       @note_if_dying(pid)
     }
     :unlink(place) => if @names_changed_by(event, [place]) is some([name]) {
@@ -156,7 +157,7 @@ fn Replay.begin(edit self, event: Event) {
         @skip(line, :guessed_link)
       }
     }
-    :open(_) | :change_folder(_) | :move(_, _) | :move_two(_, _) => {}
+    :open(_) | :change_folder(_) | :move(_, _) | :move_two(_, _) | :reap(_) => {}
   }
 }
 
@@ -184,16 +185,20 @@ fn Replay.finish(edit self, event: Event) {
     :move_two(one, other) => for each in [one, other] { @machine.move(pid, each, :unknown) }
     :end_process => {
       if @files_asked_for.get(pid) is some(ids) {
-        for id in ids { @files[id].contention.let_linger(pid) }
+        for id in ids {
+          if @has_locks(pid, id) { _ = @lingering_in.get_or_insert(pid, Set()).add(id) }
+          @files[id].contention.let_linger(pid)
+        }
       }
 
       @end_process(pid)
     }
-    :exit_thread | :end_thread => {
-      if @machine.end_thread(event.thread, is_reported: event.action is :end_thread) {
+    :exit_thread | :reported_exit | :end_thread => {
+      if @machine.end_thread(event.thread, is_reported: event.action is not :exit_thread) {
         @end_process(pid)
       }
     }
+    :reap(child) => @reap(child)
     :failed_lock(_) | :fork(_) | :start_thread(_) | :announce_exit => {}
     :set_close_on_exec(_, _) | :close_range_on_exec(_, _) => {}
     :unlink(_) | :link(_, _) | :rename(_, _) | :exchange(_, _) => {}
@@ -255,6 +260,7 @@ fn Replay.has_locks(self, pid: Pid, id: FileId) -> Bool {
 }
 
 fn Replay.begin_exit(edit self, pid: Pid, line: Int) {
+  @machine.note_exit(pid)
   ids = @files_asked_for.get(pid) else return
   for id in ids {
     @files[id].contention.begin_release(Release {
@@ -283,6 +289,13 @@ fn Replay.end_process(edit self, pid: Pid) {
   @machine.end_process(pid)
   ids = @files_asked_for.swap_remove(pid) else return
   for id in ids { @files[id].contention.forget(pid) }
+}
+
+// A wait's word isn't enough, since its id may be a container's, or already be a new process's.
+fn Replay.reap(edit self, pid: Pid) {
+  if @machine.has_shown_exit(pid) { @end_process(pid) }
+  ids = @lingering_in.swap_remove(pid) else return
+  for id in ids { @files[id].contention.stop_lingering(pid) }
 }
 
 // Returns the file and the bytes that a lock call names, or else lists the call.

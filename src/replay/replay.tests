@@ -301,3 +301,71 @@ test "a process may have been killed at any time since an exec that ended its ot
   ])
   expect holders(found) == [3]
 }
+
+const reaps = "9 wait4(-1, NULL, 0, NULL) = 1"
+
+// Process 1 takes a lock. Returns whether that's named for a refusal after these lines.
+fn is_blamed_after(lines: [Text]) -> Bool {
+  all = ["1 {locks("3</a>")}"] + lines + ["3 {is_refused("3</a>")}"]
+  not blame(clean(all.map(line => line[..]))).is_empty()
+}
+
+test "a wait only clears a process whose exit the trace has shown" {
+  expect is_blamed_after([reaps])
+  expect is_blamed_after([reaps, "1 exit_group(0) = ?"])
+  expect is_blamed_after(["1 exit_group(0) = ?", "9 wait4(-1, NULL, 0, NULL) = 2"])
+  expect is_blamed_after(["1 {clones_thread}", "2 getpid() = 1", "{each(1, 2)} exit(0) = ?", reaps])
+}
+
+test "it does so however the exit is shown" {
+  endings: List<List<Text>> = [
+    ["1 exit_group(0) = ?"],
+    ["1 exit_group(0 <unfinished ...>"],
+    ["1 {clones_thread}", "2 exit_group(0) = ?"],
+    ["1 {clones_thread}", "1 exit(0) = ?"],
+    ["1 {clones_thread}", "2 getpid() = 1", "1 +++ killed by SIGKILL +++"],
+  ]
+  ending = each(endings)
+  expect is_blamed_after(ending) and not is_blamed_after(ending + [reaps])
+}
+
+test "even if the line that reports the end comes later" {
+  found = clean([
+    "1 {locks("3</a>")}",
+    "1 {each("exit_group", "exit")}(0) = ?",
+    "3 {is_refused("3</a>")}",
+    reaps,
+    "3 {is_refused("3</a>")}",
+    "1 +++ exited with 0 +++",
+  ])
+  expect blame(found) == [(3, 1, 1)]
+}
+
+test "a request that began before the wait returned still names the process, on each file" {
+  found = clean([
+    "1 {locks("3</a>")}",
+    "1 {locks("4</b>")}",
+    "1 exit_group(0) = ?",
+    "3 {asks("4</b>", "F_SETLK", "F_WRLCK")} <unfinished ...>",
+    reaps,
+    "3 <... fcntl resumed>) = {refused}",
+    "3 {is_refused("3</a>")}",
+    "3 {is_refused("4</b>")}",
+  ])
+  expect blame(found) == [(4, 1, 2)]
+}
+
+test "the next owner of a reaped id is blamed for its own locks" {
+  found = clean([
+    "1 {locks("3</a>")}",
+    "1 exit_group(0) = ?",
+    "9 wait4(-1,  <unfinished ...>",
+    "8 fork() = 1",
+    "1 {locks("3</b>")}",
+    "9 <... wait4 resumed>NULL, 0, NULL) = 1",
+    each("", "1 exit_group(0) = ?"),
+    "3 {is_refused("4</a>")}",
+    "3 {is_refused("3</b>")}",
+  ])
+  expect blame(found) == [(9, 1, 5)]
+}

@@ -5,13 +5,17 @@ import ./lines
 import ./lock_calls
 import ./names
 import ./syntax { Call }
+import ./waits
 
 // Returns none if the call changed nothing that matters to locks.
 internal fn decode(text: Str) -> Action? {
   claim if succeeds { result is not none or is_harmless(text) }
 
   name = lines.call_name(text) else fail Problem.not_a_trace_line
-  if harmless.has_call(name) { return none }
+  if harmless.has_call(name) {
+    return if name is "wait4" | "waitid" { :reap(try waits.dead_child(text)) } else { none }
+  }
+
   if name == "ioctl" and not text.contains("CLEX") { return none }
 
   call = syntax.parse_call(text) else fail Problem.unreadable_arguments(name)
@@ -213,12 +217,8 @@ fn decode_clone(call: Call, given_flags: Str?) -> Action? {
   if is_thread { :start_thread(id) } else { :fork(id) }
 }
 
-// In a container, the call returns one id and the trace's lines have another, which
-// --pidns-translation adds in a comment.
 fn child(call: Call) -> Int? {
-  text = try success(call)
-  (id, _) = lines.split_number(text.cut_text("/* ").1 else text) else fail unreadable(call)
-  id
+  syntax.parse_pid(try success(call)) else fail unreadable(call)
 }
 
 // Flags that are printed as a number depend on the processor.

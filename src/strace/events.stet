@@ -37,7 +37,9 @@ pub type Action =
   | announce_exit  // The process began to exit, and the end of each thread follows.
   | end_process    // The process exited, and the trace says no more about it.
   | exit_thread    // The thread exited, and the trace says no more about it.
+  | reported_exit  // The thread exited, and this lasts until the line that reports its end.
   | end_thread     // This spans all the lines during which the thread may have ended.
+  | reap(Int)      // A wait returned the process with this id as exited or killed.
 
 pub type Movement = seek(Int) | read(Int) | write(Int) | set_append(Bool) | unknown
 

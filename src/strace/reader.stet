@@ -214,7 +214,7 @@ fn Reader.end_thread(edit self, thread: Int) {
   if @exits.swap_remove(thread) is some(at) {
     edit exit = @events[at]
     if exit.action is :exit_thread {
-      exit.action = :end_thread
+      exit.action = :reported_exit
       exit.end_line = @line_number
       return
     }

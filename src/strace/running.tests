@@ -59,6 +59,12 @@ test "a line with no id can be a listed thread's, if its process's first thread 
   ]) == [10, 10]
 }
 
+test "a wait clears the locks that a listed thread took" {
+  exits: List<Text> = ["11 {locks("3</a>")}", "11 exit_group(0) = ?"]
+  trace = exits + ["9 wait4(-1, NULL, 0, NULL) = 10", "20 {is_refused("3</a>")}"]
+  expect report_on(trace, threads: ["10 11"]).paragraphs[0].blames == []
+}
+
 test "a trace's first lines can be a listed thread's, though they have no id" {
   trace: List<Text> = [locks("3</a>"), "fork() = 20", "11 gettid() = 11", "20 {is_refused("3")}"]
   expect report_on(trace, threads: ["10 11"]).paragraphs[0].blames[0].lock.pid == 10

@@ -37,6 +37,12 @@ internal fn named(items: [Str], name: Str) -> Str? {
 
 internal fn has_flag(flags: Str, flag: Str) -> Bool { flags.split('|').any(each => each == flag) }
 
+// In a container, a call has one id for a process and the trace's lines have another, which
+// --pidns-translation adds in a comment.
+internal fn parse_pid(text: Str) -> Int? {
+  (try lines.split_number(text.cut_text("/* ").1 else text)).0
+}
+
 // Splits at the commas that aren't nested. Also returns what follows `closer`, if the list has one.
 fn split_list(text: Str, closer: u8) -> (List<Str>, Str?)? {
   var items = List<Str>(), start = 0, at = 0, depth = 0
