@@ -1,23 +1,13 @@
 # Notes
 
 ## Open questions about the spec
-- **Which trace format?** The spec names none. We read the text that Linux's `strace -f` writes.
-- **Is `read` or `mmap` a call that it "doesn't understand"?** We say no. Calls that are known to
-  leave locks alone are passed over, since they would bury the list. Any other call is listed.
-- **Are `F_OFD_SETLK` and `flock` record-lock calls?** Their locks belong to an open file, which
-  several processes can share, and the spec has each lock held by one process. They are listed as
-  not understood.
-- **When did a granted request "have to wait"?** A trace doesn't say. We report it if a traced lock
-  was in its way, or if `-T` shows that it took a second or more. A shorter wait for a holder that
-  isn't in the trace goes unreported.
-- **When does an ending process lose its locks?** Rule 5 needs the moment, and a trace can lack it.
-  A killed process is taken to hold them until the trace says that it was killed, or a grant in
-  spite of one shows that they're gone. So in the instant before that line, it can be blamed for
-  sure while the waiter that has just taken over goes unnamed. With `-qq`, an exit's locks are named
-  after its last line only with "perhaps", and only if a reported request has no sure blocker.
-  Doubting more would put "perhaps" all over a stall that was ended by killing the holder.
-- **How many locks can one file have?** The spec gives no size, and the time grows with their square
-  (see README.md). A tree in place of the list would mend that, and need the table's proofs redone.
+- **How far does a guess about links reach?** Rule 8 is applied to the call's own path. If a rename
+  puts a locked file at /app/b on a guess, a later unlink of /data/b takes it away and isn't listed.
+  The alternative is to keep each guessed name until `-y` confirms it.
+- **When did a killed thread that has no calls die?** If `-e trace=` hides all the calls of a later
+  thread, it's taken to live until its `+++ killed` line. A grant just before that line is then
+  listed as a missing release. The alternative is to doubt it from its start, as a listed process's
+  first thread is. That would change the rules on when an ending process loses its locks.
 
 ## Rules that must always hold
 1. The overlap that I'm shown is exactly the bytes that are in both the refused range and the
@@ -32,6 +22,13 @@
 9. A process that has exited and been reaped is never blamed for a later request.
 
 ## Other rules
+- The trace is the text that Linux's `strace -f` writes.
+- Calls that are known to leave locks alone, such as `read` or `mmap`, aren't listed. Any other call
+  that isn't replayed is.
+- `flock` and OFD locks, which belong to an open file, are listed and not replayed.
+- A granted request is reported as a wait if a traced lock was in its way, or if `-T` shows that it
+  took a second or more. A shorter wait for a holder that isn't in the trace goes unreported.
+- A file can have any number of locks, though the time grows with their square (see README.md).
 - A wait names the locks that were in its way when it began, and those granted while it went on.
 - A request that doesn't wait is blamed for sure only on locks that were held from before it began
   until it returned. Those taken or released meanwhile are named too, with "perhaps".
@@ -40,6 +37,11 @@
 - A process that's killed may have died at any time since its last call returned a result. If no
   lock was in a request's way throughout, a grant that was waiting behind such a process is named
   with "perhaps".
+- A killed process is taken to hold its locks until the trace says that it was killed, or a grant in
+  spite of one shows that they're gone. So in the instant before that line, it can be blamed for
+  sure while the waiter that has just taken over goes unnamed.
+- With `-qq`, an exit's locks are named after its last line only with "perhaps", and only if a
+  reported request has no sure blocker.
 - Once the trace has shown a process's exit, and a `wait4` or `waitid` has returned it as exited or
   killed, its locks aren't named for a request that begins on a later line. A returned pid with no
   status counts, unless the call also asked for stopped or continued children.
@@ -76,7 +78,7 @@
   a rename is replayed on that guess, and also listed if by it alone it takes a name from a file
   that has a lock when the call begins. That may be a rename's source or target, or a file below it.
 - A name is a guess if its own folder is, or if it starts from a working folder that was entered on
-  one and that `-y` hasn't shown since. A name that an earlier call gave on a guess isn't one.
+  one and that `-y` hasn't shown since.
 - An open that overlaps an unlink or a rename of its name may have got either file. With `-y`, a
   later lock call or close usually shows which. Otherwise its lock calls are listed, and not
   replayed.
