@@ -1,13 +1,10 @@
 # Notes
 
 ## Open questions about the spec
-- **How far does a guess about links reach?** Rule 8 is applied to the call's own path. If a rename
-  puts a locked file at /app/b on a guess, a later unlink of /data/b takes it away and isn't listed.
-  The alternative is to keep each guessed name until `-y` confirms it.
-- **When did a killed thread that has no calls die?** If `-e trace=` hides all the calls of a later
-  thread, it's taken to live until its `+++ killed` line. A grant just before that line is then
-  listed as a missing release. The alternative is to doubt it from its start, as a listed process's
-  first thread is. That would change the rules on when an ending process loses its locks.
+- **Does a time of day ever go back a day?** As the ticket has it, only forward. So if the clock is
+  set back across midnight, 23:59:59 after 00:00:01 adds nearly a day to the locks held then. The
+  alternative is to put a time over 12 hours after the last one in the previous day, which would
+  lose a real gap of that length.
 
 ## Rules that must always hold
 1. The overlap that I'm shown is exactly the bytes that are in both the refused range and the
@@ -20,6 +17,9 @@
 7. With a true list of threads, I get the report that I'd get if the trace had shown them starting.
 8. A call that takes a locked file's name on a guess about links is listed.
 9. A process that has exited and been reaped is never blamed for a later request.
+10. The summary blames just what the full report blames, and each count agrees with its paragraphs.
+11. A lock is never in the way for longer than it was held.
+12. Without `--top`, the summary changes no report, and makes none slower.
 
 ## Other rules
 - The trace is the text that Linux's `strace -f` writes.
@@ -40,6 +40,7 @@
 - A killed process is taken to hold its locks until the trace says that it was killed, or a grant in
   spite of one shows that they're gone. So in the instant before that line, it can be blamed for
   sure while the waiter that has just taken over goes unnamed.
+- A later thread whose calls are all left out of the trace lives until its `+++ killed` line.
 - With `-qq`, an exit's locks are named after its last line only with "perhaps", and only if a
   reported request has no sure blocker.
 - Once the trace has shown a process's exit, and a `wait4` or `waitid` has returned it as exited or
@@ -78,7 +79,8 @@
   a rename is replayed on that guess, and also listed if by it alone it takes a name from a file
   that has a lock when the call begins. That may be a rename's source or target, or a file below it.
 - A name is a guess if its own folder is, or if it starts from a working folder that was entered on
-  one and that `-y` hasn't shown since.
+  one and that `-y` hasn't shown since. Only the call's own path counts, so a name that an earlier
+  rename gave on a guess isn't one.
 - An open that overlaps an unlink or a rename of its name may have got either file. With `-y`, a
   later lock call or close usually shows which. Otherwise its lock calls are listed, and not
   replayed.
@@ -93,3 +95,36 @@
   and gives the position. Otherwise it's listed, and one that counts from `SEEK_END` always is.
 - Descriptors of one file that the trace doesn't open may share a position, so moving one makes the
   others' unknown. They're taken not to share it with any that the trace does open.
+
+### The summary
+- `--top N` replaces the paragraphs and "Held when the trace ends". The other sections and the exit
+  code stay. N is written in digits, is at least 1 and has no upper limit.
+- A lock is one grant that a paragraph names, however it's split later. It's shown with its range as
+  granted, and its file as the first paragraph that names it has it.
+- A paragraph counts once for each lock that it names: under perhaps if it names it only so, else
+  under refusals if it was refused, as a deadlock is, else under waits.
+- The command is the argument list, as strace printed it, of the process's latest successful
+  `execve` or `execveat` before the grant. Children inherit it. With none, the line is left out.
+- The times of `-t`, `-tt` and `-ttt` are read, to the nanosecond. A number under 1,000,000,000 is
+  `-r`'s, and is no time. Nor is one on a line that isn't strace's. A time of day over 12 hours
+  before the last one is in the next day.
+- A line begins at its time, or where the previous line ended if that's later or it has none. It
+  ends then too, plus its `-T` duration if it holds a whole call. A call that only an announcement
+  of strace's cuts in two is whole. Lines before the first time begin and end at that time.
+- A lock is taken when its call ends. It loses bytes when a call that releases them begins, when a
+  grant that takes them over ends, or at the line that shows its process dead, whichever is first.
+  If a release was already under way when it was taken, that's an earlier line than its own.
+- `exit_group` is a call that releases locks. `exit` only ends a thread, so the locks last until
+  the line that shows the last thread gone, as they do in the full report.
+- Where the full report drops locks, they're lost in the summary too: all that a dying process has
+  on a file at a grant in spite of one, and those on a file whose name changed outside the trace.
+- "Held" lasts until the lock loses its last byte, or else to the end of the last line.
+- A lock blocks a request that names it for sure from when the request begins or the lock is taken,
+  whichever is later, until the request ends or the lock loses its last byte in the request's range,
+  whichever is earlier. An unfinished request ends with the line that its paragraph gives.
+- "In the way" runs from the earliest of those starts to the latest of those ends, or is zero.
+- Durations are rounded down to the millisecond, and are never negative. In a trace with no times,
+  each is `unknown`, and ranks as zero.
+- Locks that still block an unfinished wait when that wait's trace ends come first. Then the order
+  is the longest "in the way" as printed, the most refusals plus waits, the most perhaps, and the
+  earliest line taken.
