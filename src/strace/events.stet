@@ -3,6 +3,7 @@ pub module
 
 import locks/requests { Mode, Outcome }
 import ./names { Descriptor }
+import ./timeline { Timeline }
 
 // A call, from the line where it starts to the line where it returns.
 pub data Event { thread: Int, start_line: Int, end_line: Int, action: Action }
@@ -87,4 +88,5 @@ pub data Trace {
   unread: List<Unread>,
   threads: Set<Int>,       // Those that have any line.
   running: Map<Int, Int>,  // The process of each listed thread that it begins with.
+  timeline: Timeline?,     // Only if the reader was asked to keep times.
 }

@@ -32,6 +32,11 @@ internal fn parse(text: Str) -> Line? {
   Line { thread, body: try parse_body(try skip_columns(rest)) }
 }
 
+// Returns the word after the thread's id, which is where strace puts a time.
+internal fn time_column(text: Str) -> Str? {
+  (try split_thread(text.trim())).1.trim_start().cut(' ').0
+}
+
 // strace begins its messages with the name or the path that it was run by.
 fn is_message(text: Str) -> Bool {
   end = text.skip(0, path_bytes)

@@ -8,6 +8,7 @@ import ./lock_calls
 import ./roster { Roster, unnamed }
 import ./running { Running }
 import ./thread_list { ThreadList }
+import ./timeline { Timeline }
 
 // Stands for the thread of a trace that doesn't give ids.
 pub const unnamed_thread = unnamed
@@ -21,6 +22,7 @@ pub type Reader {
   line_number: Int = 0,
   roster: Roster = Roster(),
   running: Running,
+  timeline: Timeline?,
   has_announcements: Bool = false,
   broken_line: FirstHalf? = none,  // What came before an announcement, on the previous line.
   unfinished: Map<Int, FirstHalf> = Map(),  // By thread.
@@ -63,7 +65,9 @@ spec fn Reader.keeps(self, earlier: Reader) -> Bool {
   }
 }
 
-pub fn Reader.new(list: ThreadList = ThreadList()) -> Reader { Reader { running: Running(list) } }
+pub fn Reader.new(list: ThreadList = ThreadList(), keeps_times: Bool = false) -> Reader {
+  Reader { running: Running(list), timeline: if keeps_times { Timeline() } else { none } }
+}
 
 pub fn Reader.add_line(edit self, bytes: [u8]) {
   // The line is accounted for, unless it only completes the one before, and no earlier one is lost.
@@ -123,7 +127,13 @@ pub fn Reader.finish(take self) -> Trace {
     if earlier.accounts_for(line) { @is_done_with(line) }
   }
 
-  Trace { events: @events, unread: @unread, threads: @threads, running: @running.pids() }
+  Trace {
+    events: @events,
+    unread: @unread,
+    threads: @threads,
+    running: @running.pids(),
+    timeline: @timeline,
+  }
 }
 
 fn Reader.add_whole_line(edit self, text: Str, start_line: Int) {
@@ -133,6 +143,7 @@ fn Reader.add_whole_line(edit self, text: Str, start_line: Int) {
   if @cut_waiter.take() is some(waiter) { @abandon_unfinished(waiter) }
 
   line = lines.parse(text) else return @skip(start_line, :not_a_trace_line)
+  if edit @timeline is some(times) { times.add(text, line.body, start_line, @line_number) }
   if line.body is :remark | :resumed(_, _) | :ended | :superseded(_) {
     @pass_over(text, start_line)
   }
