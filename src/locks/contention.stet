@@ -68,9 +68,9 @@ data Attempt {
 pub type Contention {
   pub readonly table: LockTable = LockTable(),
   attempts: List<Attempt> = [],
-  releases: List<Release> = [],  // The releases under way.
-  dying: Set<Pid> = Set(),       // These may have been killed at any time since their last call.
-  lingering: List<Lock> = [],    // What exiting processes held when the trace last mentioned them.
+  pub readonly releases: List<Release> = [],  // The releases under way.
+  dying: Set<Pid> = Set(),  // These may have been killed at any time since their last call.
+  lingering: List<Lock> = [],  // What exiting processes held when the trace last mentioned them.
 }
   // For as long as a request is under way, it names each lock that the table has in its way.
   claim every attempt in @attempts {
@@ -261,6 +261,17 @@ fn Contention.drop_the_dead(edit self, granted: Request) {
   if not gone.is_empty() { @lingering.retain(other => not gone.has(other.request.pid)) }
 
   if @dying.is_empty() { return }
+  for pid in @shown_dead_by(granted) {
+    invariant @has_lost_only_the_dying(old self)
+
+    @table.unlock(pid, whole_file)
+  }
+}
+
+// Returns the processes that lose all their locks on the file by this grant. Ask before the request
+// is finished.
+pub fn Contention.shown_dead_by(self, granted: Request) -> Set<Pid> {
+  if @dying.is_empty() { return Set() }
   overruled = Set.of(@firm_conflicts(granted).map(conflict => conflict.lock.request.pid))
   dead = @table.conflicts(granted).filter_map(conflict => {
     pid = conflict.lock.request.pid
@@ -269,11 +280,7 @@ fn Contention.drop_the_dead(edit self, granted: Request) {
     if @dying.has(pid) and not is_only_unlocking { pid } else { none }
   })
 
-  for pid in Set.of(dead) {
-    invariant @has_lost_only_the_dying(old self)
-
-    @table.unlock(pid, whole_file)
-  }
+  Set.of(dead)
 }
 
 spec fn Contention.has_lost_only_the_dying(self, earlier: Contention) -> Bool {

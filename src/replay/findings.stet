@@ -4,6 +4,7 @@ pub module
 import locks/contention { Explanation }
 import locks/requests { Conflict, Lock, Request }
 import strace/events { Problem }
+import ./history { History }
 
 pub data Findings {
   blocked: List<Blocked> = [],
@@ -11,6 +12,7 @@ pub data Findings {
   failures: List<Failure> = [],
   contradictions: List<Contradiction> = [],
   gaps: List<Gap> = [],
+  history: History? = none,  // Only if the replay was asked to keep it.
 }
 
 // A request that was refused or had to wait.

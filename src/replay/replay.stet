@@ -2,6 +2,7 @@
 pub module
 
 import locks/contention { Contention, Release }
+import locks/instants { Instant, end_of, start_of }
 import locks/ranges { Range, from_length, whole_file }
 import locks/requests { Pid, Request }
 import strace/events { Event, LockCall, Place, Span, Trace }
@@ -9,6 +10,7 @@ import strace/names { Descriptor }
 import ./directory { FileId }
 import ./doubts { Doubts }
 import ./findings { Blocked, Contradiction, Failure, Findings, Gap, Held, Reason }
+import ./history { History }
 import ./machine { Machine, OpenFile, Resolved }
 
 // The name is the one that the latest request knew the file by.
@@ -28,17 +30,20 @@ type Replay {
   files_asked_for: Map<Pid, Set<FileId>> = Map(),  // Where each living process may hold locks.
   lingering_in: Map<Pid, Set<FileId>> = Map(),     // Where each one that has exited left some.
   pending: Map<Int, List<Pending>> = Map(),        // By the line where the call starts.
-  findings: Findings = Findings {},
+  now: Instant = 0,
+  findings: Findings,
 }
 
-pub fn run(trace: Trace) -> Findings {
+pub fn run(trace: Trace, keeps_history: Bool = false) -> Findings {
   claim every unread in trace.unread {
     result.gaps.has(Gap { line: unread.line, reason: :unread(unread.problem) })
   }
 
   // A line may show which file an open got only after locks were asked for on it.
-  var replay = play(trace, Doubts())
-  if replay.machine.directory.doubts.hindsight() is some(doubts) { replay = play(trace, doubts) }
+  var replay = play(trace, Doubts(), keeps_history)
+  if replay.machine.directory.doubts.hindsight() is some(doubts) {
+    replay = play(trace, doubts, keeps_history)
+  }
 
   for at, unread in trace.unread {
     invariant every done in trace.unread[..at] {
@@ -51,18 +56,20 @@ pub fn run(trace: Trace) -> Findings {
   replay.into_findings()
 }
 
-fn play(trace: Trace, take doubts: Doubts) -> Replay {
+fn play(trace: Trace, take doubts: Doubts, keeps_history: Bool) -> Replay {
   var replay = Replay {
     shows_reads_and_writes: trace.events.any(
       event => event.action is :move(_, :read(_) | :write(_))
     ),
     threads_with_lines: trace.threads,
     machine: Machine(doubts, trace.running),
+    findings: Findings { history: if keeps_history { History() } else { none } },
   }
 
   for edge in edges(trace.events) {
     event = trace.events[edge.event]
     replay.machine.directory.line = if edge.is_end { event.end_line } else { event.start_line }
+    replay.now = edge.instant(event)
     if edge.is_end { replay.finish(event) } else { replay.begin(event) }
   }
 
@@ -72,6 +79,10 @@ fn play(trace: Trace, take doubts: Doubts) -> Replay {
 // The start or the end of the event at this index.
 data Edge { event: Int, is_end: Bool }
 
+fn Edge.instant(self, event: Event) -> Instant {
+  if @is_end { end_of(event.end_line) } else { start_of(event.start_line) }
+}
+
 fn edges(events: [Event]) -> List<Edge> {
   var edges = List<Edge>()
   for event in 0..events.size {
@@ -79,11 +90,7 @@ fn edges(events: [Event]) -> List<Edge> {
     edges.push(Edge { event, is_end: true })
   }
 
-  edges.sort_by_int(edge => {
-    event = events[edge.event]
-    if edge.is_end { 2 * event.end_line + 1 } else { 2 * event.start_line }
-  })
-
+  edges.sort_by_int(edge => edge.instant(events[edge.event]))
   edges
 }
 
@@ -184,9 +191,10 @@ fn Replay.finish(edit self, event: Event) {
     :move(descriptor, movement) => @machine.move(pid, descriptor, movement)
     :move_two(one, other) => for each in [one, other] { @machine.move(pid, each, :unknown) }
     :end_process => {
-      if @files_asked_for.get(pid) is some(ids) {
+      if @files_asked_for.swap_remove(pid) is some(ids) {
         for id in ids {
           if @has_locks(pid, id) { _ = @lingering_in.get_or_insert(pid, Set()).add(id) }
+          @note_loss(id, pid, whole_file)
           @files[id].contention.let_linger(pid)
         }
       }
@@ -227,7 +235,7 @@ fn Replay.names_changed_by(edit self, event: Event, places: [Place]) -> List<Res
 fn Replay.check_name(edit self, pid: Pid, descriptor: Descriptor, line: Int) {
   id = @machine.check_name(pid, descriptor) else return
   if not @has_locks(pid, id) { return }
-  @files[id].contention.forget(pid)
+  @forget(id, pid)
   @skip(line, :changed_name)
 }
 
@@ -262,6 +270,11 @@ fn Replay.has_locks(self, pid: Pid, id: FileId) -> Bool {
 fn Replay.begin_exit(edit self, pid: Pid, line: Int) {
   @machine.note_exit(pid)
   ids = @files_asked_for.get(pid) else return
+  if edit @findings.history is some(kept) {
+    kept.begin_exit(pid, @now)
+    for id in ids { kept.release(@files[id].contention, pid, whole_file, @now) }
+  }
+
   for id in ids {
     @files[id].contention.begin_release(Release {
       pid,
@@ -288,7 +301,17 @@ fn Replay.end_earlier_thread(edit self, id: Int) {
 fn Replay.end_process(edit self, pid: Pid) {
   @machine.end_process(pid)
   ids = @files_asked_for.swap_remove(pid) else return
-  for id in ids { @files[id].contention.forget(pid) }
+  for id in ids { @forget(id, pid) }
+}
+
+fn Replay.forget(edit self, id: FileId, pid: Pid) {
+  @note_loss(id, pid, whole_file)
+  @files[id].contention.forget(pid)
+}
+
+fn Replay.note_loss(edit self, id: FileId, pid: Pid, range: Range) {
+  edit kept = @findings.history else return
+  kept.release(@files[id].contention, pid, range, @now)
 }
 
 // A wait's word isn't enough, since its id may be a container's, or already be a new process's.
@@ -364,6 +387,7 @@ fn Replay.begin_release(edit self, id: FileId, release: Release) {
   if not (@files.has(id) or @machine.has_several_threads(release.pid)) { return }
   edit file = @files.get_or_insert(id, LockedFile {})
   file.contention.begin_release(release)
+  @note_loss(id, release.pid, release.range)
   @defer(release.line, :release(id, release))
 }
 
@@ -387,6 +411,7 @@ fn Replay.finish_release(edit self, id: FileId, release: Release) {
     @skip(release.line, :racing_threads)
   }
 
+  @note_loss(id, release.pid, release.range)
   @files[id].contention.finish_release(release)
 }
 
@@ -403,12 +428,18 @@ fn Replay.finish_request(edit self, id: FileId, request: Request) {
     @findings.contradictions.push(Contradiction { file: file.name, request, conflict })
   }
 
+  // One thread's call can return after another thread has exited for them both.
+  has_ended = not @files_asked_for.has(request.pid)
+  if request.outcome is :granted and edit @findings.history is some(kept) {
+    kept.grant(file.contention, request)
+    if has_ended { kept.void(request) }
+  }
+
   if file.contention.finish_request(request) is some(explanation) {
     @findings.blocked.push(Blocked { file: file.name, explanation })
   }
 
-  // One thread's call can return after another thread has exited for them both.
-  if not @files_asked_for.has(request.pid) { file.contention.forget(request.pid) }
+  if has_ended { file.contention.forget(request.pid) }
 }
 
 // Most errors come at once. But a wait can end in one, as when its descriptor is closed meanwhile.

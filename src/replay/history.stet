@@ -1,0 +1,56 @@
+// What the summary needs beyond the findings, which is how each grant went on. It follows the lock
+// tables, but is ahead of them while a release is under way, since that counts from its start.
+pub module
+
+import locks/contention { Contention }
+import locks/instants { Instant, end_of, start_of }
+import locks/ranges { Range, whole_file }
+import locks/requests { Pid, Request }
+import locks/tenure { Tenure }
+
+pub type History {
+  tenures: Map<Int, Tenure> = Map(),  // By the line where the request starts.
+  exits: Map<Pid, Instant> = Map(),   // When each process began to exit.
+}
+
+pub fn History.new() -> History { History {} }
+
+pub fn History.tenure_of(self, grant: Request) -> read Tenure { @tenures[grant.start_line] }
+
+// Call this before the file's table changes.
+internal fn History.release(edit self, file: Contention, pid: Pid, range: Range, now: Instant) {
+  for lock in file.table.locks {
+    if lock.request.pid == pid and lock.range.overlaps(range) { @lose(lock.request, range, now) }
+  }
+}
+
+// Call this before the file finishes the request.
+internal fn History.grant(edit self, file: Contention, request: Request) {
+  now = end_of(request.end_line)
+  dead = file.shown_dead_by(request)
+  for lock in file.table.locks {
+    held = lock.request
+    is_displaced = held.pid == request.pid or request.mode.excludes(held.mode)
+    if dead.has(held.pid) {
+      @lose(held, whole_file, now)
+    } else if is_displaced and lock.range.overlaps(request.range) {
+      @lose(held, request.range, now)
+    }
+  }
+
+  @tenures[request.start_line] = Tenure(request)
+  for release in file.releases {
+    if release.pid == request.pid { @lose(request, release.range, start_of(release.line)) }
+  }
+}
+
+internal fn History.begin_exit(edit self, pid: Pid, now: Instant) { @exits[pid] = now }
+
+// The grant has returned after its process ended, and the file no longer knows when that was.
+internal fn History.void(edit self, grant: Request) {
+  @lose(grant, whole_file, @exits.get(grant.pid) else end_of(grant.end_line))
+}
+
+fn History.lose(edit self, grant: Request, hole: Range, at: Instant) {
+  @tenures[grant.start_line].lose(hole, at)
+}
