@@ -1,15 +1,22 @@
-// The life of one grant, however it's split: when it was taken, and when it lost each byte.
+// The life of one grant, however it's split: when it was taken, when it lost each byte, and when it
+// was in anyone's way.
 pub module
 
-import ./instants { Instant, end_of }
+import ./instants { Instant, end_of, start_of }
 import ./ranges { Range }
 import ./requests { Request }
 
 data Loss { range: Range, at: Instant }
 
+// It's empty if it ends before it starts.
+pub data Period { from: Instant, until: Instant }
+
 pub type Tenure {
   pub readonly taken: Instant,
   pub readonly lost: Instant? = none,  // When it lost its last byte.
+  // From the first time that it blocked a request to the last.
+  pub readonly in_way: Period? = none,
+  pub readonly is_still_blocking: Bool = false,  // When an unfinished wait's trace ended.
   left: List<Range>,
   losses: List<Loss> = [],  // In order. No byte is in two.
 }
@@ -28,6 +35,16 @@ pub fn Tenure.lose(edit self, hole: Range, at: Instant) {
   }
 
   if @left.is_empty() { @lost = at }
+}
+
+// Call this as a request that names it for sure ends.
+pub fn Tenure.block(edit self, request: Request) {
+  gone = @lost_in(request.range)
+  from = max(start_of(request.start_line), @taken)
+  until = min(end_of(request.end_line), gone else end_of(request.end_line))
+  so_far = @in_way else Period { from, until }
+  @in_way = Period { from: min(so_far.from, from), until: max(so_far.until, until) }
+  if request.outcome is :unfinished and gone is none { @is_still_blocking = true }
 }
 
 fn Tenure.has_any_of(self, range: Range) -> Bool { @left.any(part => part.overlaps(range)) }

@@ -15,6 +15,11 @@ pub data Findings {
   history: History? = none,  // Only if the replay was asked to keep it.
 }
 
+internal fn Findings.add_blocked(edit self, take blocked: Blocked) {
+  if edit @history is some(kept) { kept.blame(blocked.explanation) }
+  @blocked.push(blocked)
+}
+
 // A request that was refused or had to wait.
 pub data Blocked { file: Text, explanation: Explanation }
 

@@ -2,7 +2,7 @@
 // tables, but is ahead of them while a release is under way, since that counts from its start.
 pub module
 
-import locks/contention { Contention }
+import locks/contention { Contention, Explanation }
 import locks/instants { Instant, end_of, start_of }
 import locks/ranges { Range, whole_file }
 import locks/requests { Pid, Request }
@@ -42,6 +42,15 @@ internal fn History.grant(edit self, file: Contention, request: Request) {
   for release in file.releases {
     if release.pid == request.pid { @lose(request, release.range, start_of(release.line)) }
   }
+}
+
+// Call this as the request ends. A lock may be named in many pieces, and counts once.
+internal fn History.blame(edit self, explanation: Explanation) {
+  sure = explanation.blockers.filter_map(blocker => {
+    if blocker.is_certain { blocker.conflict.lock.request.start_line } else { none }
+  })
+
+  for line in Set.of(sure) { @tenures[line].block(explanation.request) }
 }
 
 internal fn History.begin_exit(edit self, pid: Pid, now: Instant) { @exits[pid] = now }

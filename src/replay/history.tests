@@ -1,4 +1,5 @@
 import locks/instants { line_of }
+import locks/tenure { Period }
 import strace/reader { Reader }
 import ./replay
 import ./traces { asks, is_refused, locks, waits }
@@ -17,11 +18,14 @@ fn tenure_from(line: Int, texts: [Str]) -> Tenure {
   (found.history else panic("it was asked for")).tenure_of(grant)
 }
 
-// Returns when pid 1 loses the lock that it has on lines 1 and 2.
-fn loss_in(later: [Text]) -> Instant? {
-  texts = ["1 {locks("3</db>")}", "2 {is_refused("3</db>")}"] + later
-  tenure_from(1, texts.map(text => text[..])).lost
+// Returns the lock that pid 1 takes before these lines.
+fn first_lock(later: [Text]) -> Tenure {
+  texts = ["1 {locks("3</db>")}"] + later
+  tenure_from(1, texts.map(text => text[..]))
 }
+
+// These lines begin with the third.
+fn loss_in(later: [Text]) -> Instant? { first_lock(["2 {is_refused("3</db>")}"] + later).lost }
 
 fn sets(kind: Str, start: Int = 0, length: Int = 10) -> Text {
   asks("3</db>", "F_SETLK", kind, start, length)
@@ -100,4 +104,60 @@ test "a lock that's taken during a release is lost from that release's start" {
     end,
   ])
   expect tenure.taken == end_of(5) and tenure.lost == start_of(4)
+}
+
+fn waits_for(start: Int, length: Int) -> Text {
+  asks("3</db>", "F_SETLKW", "F_WRLCK", start, length)
+}
+
+test "retries are in the way from the first one's start to the last one's end" {
+  retry = "2 {is_refused("3</db>")}"
+  tenure = first_lock(["1 getpid() = 1", retry, "1 getpid() = 1", retry, "1 close(3</db>) = 0"])
+  expect tenure.in_way == Period { from: start_of(3), until: end_of(5) }
+}
+
+test "a wait is blocked from when the lock is taken, until the bytes that it wants are gone" {
+  tenure = tenure_from(2, [
+    "2 {waits_for(5, 20)} <unfinished ...>",
+    "1 {locks("3</db>")}",
+    "1 {sets("F_UNLCK", 8, 2)}) = 0",
+    "1 {sets("F_UNLCK", 4, 4)}) = 0",
+    "1 {sets("F_UNLCK", 0, 1)}) = 0",
+    "2 <... fcntl resumed>) = 0",
+  ])
+  expect tenure.in_way == Period { from: end_of(2), until: start_of(4) } and tenure.lost is none
+}
+
+test "a wait that ends in any way is blocked no longer" {
+  result = each("-1 EINTR (Interrupted)", "?", "-1 ENOLCK (No locks available) <1.000000>")
+  tenure =
+    first_lock(["2 {waits("3</db>")}", "2 <... fcntl resumed>) = {result}", "1 getpid() = 1"])
+  expect tenure.in_way == Period { from: start_of(2), until: end_of(3) }
+  expect not tenure.is_still_blocking
+}
+
+test "a lock that's only named with perhaps is never in the way" {
+  tenure = first_lock([
+    "1 close(3</db> <unfinished ...>",
+    "2 {waits_for(0, 1)} <detached ...>",
+    "1 <... close resumed>) = 0",
+  ])
+  expect tenure.in_way is none and not tenure.is_still_blocking
+}
+
+test "a lock is still blocking if it has a wanted byte when the wait's own trace ends" {
+  wait = "2 {waits_for(5, 20)} <unfinished ...>"
+  expect first_lock([wait, "1 {sets("F_UNLCK", 6, 4)}) = 0"]).is_still_blocking
+  expect first_lock([
+    "2 {waits_for(5, 20)} <detached ...>",
+    "1 close(3</db>) = 0",
+  ]).is_still_blocking
+
+  last_line = each(
+    "1 {sets("F_UNLCK", 5, 5)}) = 0",
+    "1 {sets("F_RDLCK", 5, 5)}) = 0",
+    "1 exit_group(0) = ?",
+    "1 +++ killed by SIGKILL +++",
+  )
+  expect not first_lock([wait, last_line]).is_still_blocking
 }

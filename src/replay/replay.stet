@@ -436,7 +436,7 @@ fn Replay.finish_request(edit self, id: FileId, request: Request) {
   }
 
   if file.contention.finish_request(request) is some(explanation) {
-    @findings.blocked.push(Blocked { file: file.name, explanation })
+    @findings.add_blocked(Blocked { file: file.name, explanation })
   }
 
   if has_ended { file.contention.forget(request.pid) }
@@ -448,7 +448,7 @@ fn Replay.finish_failed_wait(edit self, number: Int, open_file: OpenFile, reques
   explanation = file.contention.finish_request(request) else panic("a failure is always explained")
   was_closed = not @machine.still_has(request.pid, number, open_file)
   if request.was_slow() or (was_closed and not explanation.blockers.is_empty()) {
-    @findings.blocked.push(Blocked { file: file.name, explanation })
+    @findings.add_blocked(Blocked { file: file.name, explanation })
   }
 }
 
