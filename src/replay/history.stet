@@ -9,13 +9,24 @@ import locks/requests { Pid, Request }
 import locks/tenure { Tenure }
 
 pub type History {
-  tenures: Map<Int, Tenure> = Map(),  // By the line where the request starts.
-  exits: Map<Pid, Instant> = Map(),   // When each process began to exit.
+  tenures: Map<Int, Tenure> = Map(),         // By the line where the request starts.
+  commands: Map<Int, Frozen<Text>> = Map(),  // The same, for those that have one.
+  exits: Map<Pid, Instant> = Map(),          // When each process began to exit.
 }
 
 pub fn History.new() -> History { History {} }
 
 pub fn History.tenure_of(self, grant: Request) -> read Tenure { @tenures[grant.start_line] }
+
+pub fn History.command_of(self, grant: Request) -> Text? {
+  (try @commands.get(grant.start_line)).value
+}
+
+internal fn History.note_command(edit self, request: Request, command: Frozen<Text>?) {
+  if request.outcome is :granted and command is some(known) {
+    @commands[request.start_line] = known
+  }
+}
 
 // Call this before the file's table changes.
 internal fn History.release(edit self, file: Contention, pid: Pid, range: Range, now: Instant) {

@@ -5,7 +5,7 @@ import ./replay
 import ./traces { asks, is_refused, locks, waits }
 
 // Returns the grant on that line, which some request must have been blamed on.
-fn tenure_from(line: Int, texts: [Str]) -> Tenure {
+fn grant_from(line: Int, texts: [Str]) -> (History, Request) {
   var reader = Reader()
   for text in texts { reader.add_line(text) }
   found = replay.run(reader.finish(), keeps_history: true)
@@ -15,7 +15,12 @@ fn tenure_from(line: Int, texts: [Str]) -> Tenure {
       )
       .first_where(request => request.end_line == line)
     else panic("no such lock is named")
-  (found.history else panic("it was asked for")).tenure_of(grant)
+  (found.history else panic("it was asked for"), grant)
+}
+
+fn tenure_from(line: Int, texts: [Str]) -> Tenure {
+  (kept, grant) = grant_from(line, texts)
+  kept.tenure_of(grant)
 }
 
 // Returns the lock that pid 1 takes before these lines.
@@ -160,4 +165,49 @@ test "a lock is still blocking if it has a wanted byte when the wait's own trace
     "1 +++ killed by SIGKILL +++",
   )
   expect not first_lock([wait, last_line]).is_still_blocking
+}
+
+// Returns the command of a lock that the thread takes after these lines. Its later exec has no say.
+fn command_after(earlier: [Text], thread: Int) -> Text? {
+  texts = earlier
+    + ["{thread} {locks("3</db>")}", "9 {is_refused("3</db>")}", runs(thread, `["too late"]`)]
+  (kept, grant) = grant_from(earlier.size + 1, texts.map(text => text[..]))
+  kept.command_of(grant)
+}
+
+fn runs(thread: Int, list: Str, result: Str = "0") -> Text {
+  "{thread} execve(\"/bin/a\", {list}, 0x7ffd /* 3 vars */) = {result}"
+}
+
+test "a command is the list as strace printed it" {
+  list = each(`["a", "-n", "3"]`, `["a\", <b>) = 0", "long"..., ...]`, "[]", "NULL")
+  expect command_after([runs(1, list)], 1) == list
+  expect command_after([`1 execveat(4</bin>, "a", ` + "{list}, NULL, 0) = 0"], 1) == list
+}
+
+test "it comes from the latest exec that succeeded, if there's one" {
+  failed = runs(1, `["c"]`, "-1 ENOENT (No such file or directory)")
+  expect command_after([runs(1, `["a"]`), runs(1, `["b"]`), failed], 1) == `["b"]`
+  expect command_after([failed, runs(2, `["b"]`)], 1) is none
+}
+
+test "children and threads have the command that their process had" {
+  family = [runs(1, `["a"]`), "1 fork() = 2", runs(1, `["b"]`), "2 fork() = 3", starts_thread]
+  expect command_after(family, 3) == `["a"]`
+  expect command_after(family, 11) == `["b"]`
+}
+
+test "an exec by a later thread is its process's" {
+  texts: List<Text> = [
+    starts_thread,
+    `11 execve("/bin/a", ["a"], 0x7ffd /* 3 vars */ <unfinished ...>`,
+    "1 +++ superseded by execve in pid 11 +++",
+    "1 <... execve resumed>) = 0",
+  ]
+  expect command_after(texts, 1) == `["a"]`
+}
+
+test "a command doesn't pass to the next process with that id" {
+  expect command_after([runs(1, `["a"]`), each("1 +++ exited with 0 +++", "2 fork() = 1")], 1)
+    is none
 }

@@ -23,6 +23,7 @@ internal data Resolved { path: Text, is_guess: Bool = false }
 data Process {
   descriptors: Map<Int, Slot> = Map(),
   folder: Resolved = Resolved { path: "." },
+  command: Frozen<Text>? = none,  // From its latest exec, or its parent's.
   threads: Set<Int>,
   // Those that have made their last call, and whether that was an exit.
   ending_threads: Map<Int, Bool> = Map(),
@@ -62,6 +63,7 @@ internal fn Machine.fork(edit self, parent: Pid, child: Pid) {
   process = Process {
     descriptors: copied.descriptors,
     folder: copied.folder,
+    command: copied.command,
     threads: Set.of([child]),
   }
 
@@ -79,6 +81,12 @@ internal fn Machine.start_thread(edit self, pid: Pid, thread: Int) {
 internal fn Machine.start_unseen_thread(edit self, pid: Pid) {
   @process(pid).has_unseen_threads = true
 }
+
+internal fn Machine.set_command(edit self, pid: Pid, command: Text?) {
+  @process(pid).command = command.map(text => Frozen.of(text))
+}
+
+internal fn Machine.command_of(self, pid: Pid) -> Frozen<Text>? { @processes.get(pid)?.command }
 
 // An exec leaves one thread, which has the process's id. With -qq, no line ends the others.
 internal fn Machine.end_other_threads(edit self, pid: Pid) {

@@ -125,7 +125,7 @@ fn Replay.begin(edit self, event: Event) {
     }
     :set_close_on_exec(descriptor, closes) => @machine.set_close_on_exec(pid, descriptor, closes)
     :close_range_on_exec(first, last) => @machine.close_range_on_exec(pid, first, last)
-    :exec => @begin_exec(pid, line)
+    :exec(_) => @begin_exec(pid, line)
 
     // A child's lines can come before its parent's call returns.
     :fork(child) => {
@@ -173,8 +173,9 @@ fn Replay.finish(edit self, event: Event) {
   match event.action {
     :lock(_) | :failed_wait(_, _) | :unlock(_) | :close(_) | :close_range(_, _) =>
       @finish_pending(event.start_line)
-    :exec => {
+    :exec(command) => {
       @finish_pending(event.start_line)
+      if @findings.history is not none { @machine.set_command(pid, command) }
       @machine.end_other_threads(pid)
       @note_if_dying(pid)
     }
@@ -367,6 +368,9 @@ fn Replay.begin_request(
     end_line: event.end_line,
     duration: call.duration,
   }
+
+  // An exec would end this call, so the command can't change before the grant.
+  if edit @findings.history is some(kept) { kept.note_command(request, @machine.command_of(pid)) }
 
   edit file = @files.get_or_insert(open_file.file, LockedFile {})
   descriptor = call.span.descriptor

@@ -40,7 +40,8 @@ internal fn decode(text: Str) -> Action? {
       "FIONCLEX" => decode_close_on_exec(call, false)
       else => none
     }
-    "execve" | "execveat" => if success(call) is none { none } else { :exec }
+    "execve" => decode_exec(call, 1)
+    "execveat" => decode_exec(call, 2)
     "read" | "readv" => decode_move(call, count => :read(count))
     "write" | "writev" => decode_move(call, count => :write(count))
     "lseek" => decode_move(call, position => :seek(position))
@@ -185,6 +186,11 @@ fn decode_duplicate(call: Call, replaces: Bool, closes_on_exec: Bool) -> Action?
 fn decode_close_on_exec(call: Call, closes: Bool) -> Action? {
   _ = try success(call)
   :set_close_on_exec(descriptor(call, 0), closes)
+}
+
+fn decode_exec(call: Call, list_at: Int) -> Action? {
+  _ = try success(call)
+  :exec(call.arguments.get(list_at))
 }
 
 fn decode_move(call: Call, movement_of: fn(Int) -> Movement) -> Action? {

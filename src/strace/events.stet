@@ -25,9 +25,9 @@ pub type Action =
   | duplicate(DuplicateCall)
   | set_close_on_exec(Descriptor, Bool)
   | close_range_on_exec(Int, Int)
-  | move(Descriptor, Movement)        // It changed the descriptor's position.
+  | move(Descriptor, Movement)  // It changed the descriptor's position.
   | move_two(Descriptor, Descriptor)  // It may have changed the positions of both.
-  | exec
+  | exec(Text?)  // With the list of arguments as strace printed it, if the line has one.
   | change_folder(Place)
   | unlink(Place)
   | link(Place, Place)  // The old name, and then the new one.
