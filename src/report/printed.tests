@@ -3,6 +3,7 @@ import replay/replay
 import strace/reader { Reader }
 import strace/thread_list { ThreadList }
 import ./report
+import ./summary
 
 // What "end" stands for in a range.
 pub const end_of_file = 0x7fff_ffff_ffff_ffff
@@ -38,6 +39,16 @@ pub fn report_on(trace: [Text], threads: [Text] = []) -> Printed {
   for line in trace { reader.add_line(line) }
   report.write(replay.run(reader.finish()), line => lines.push(line))
   read_report(lines)
+}
+
+// Returns the lines of a summary that has every lock.
+pub fn summary_of(trace: [Text]) -> List<Text> {
+  var reader = Reader(keeps_times: true), lines = List<Text>()
+  for line in trace { reader.add_line(line) }
+  read = reader.finish()
+  times = read.timeline else panic("it was asked for")
+  summary.write(replay.run(read, keeps_history: true), times, trace.size, line => lines.push(line))
+  lines
 }
 
 // Panics at any line that a report shouldn't have.

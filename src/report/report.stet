@@ -44,8 +44,13 @@ pub fn write<E>(found: Findings, print: fn(Str) fails E) fails E {
     "{held.file}: {process(held.lock.request.pid)} has a {describe_lock(held.lock)}"
   })
 
-  failures = found.failures.map(failure => "line {failure.line}: {failure.error}")
   write_section("Held when the trace ends", held, print)
+  write_problems(found, print)
+}
+
+// These sections end the summary too.
+internal fn write_problems<E>(found: Findings, print: fn(Str) fails E) fails E {
+  failures = found.failures.map(failure => "line {failure.line}: {failure.error}")
   write_section("Lock calls that failed, but not because of another lock", failures, print)
   write_section(
     "Releases missing from the trace",
@@ -156,13 +161,13 @@ fn describe_contradiction(found: Contradiction) -> Text {
     + "though {process(lock.request.pid)} had a {describe_lock(lock)}"
 }
 
-fn process(pid: Pid) -> Text {
+internal fn process(pid: Pid) -> Text {
   claim result == wording.process_text(pid)
 
   if pid == unnamed_thread { "the traced process" } else { "pid {pid}" }
 }
 
-fn bytes(range: Range) -> Text {
+internal fn bytes(range: Range) -> Text {
   claim result == wording.range_text(range)
 
   if range.first == range.last { return "byte {range.first}" }
