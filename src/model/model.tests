@@ -60,7 +60,7 @@ fn Kernel.steady_holds(self, call: Call) -> List<Hold> {
   })
 }
 
-fn can_coexist(a: Hold, b: Hold) -> Bool {
+pub fn can_coexist(a: Hold, b: Hold) -> Bool {
   a.pid == b.pid or (a.file, a.byte) != (b.file, b.byte) or (a.kind is :read and b.kind is :read)
 }
 
@@ -235,7 +235,7 @@ fn random_action(edit rng: random.Rng) -> Action {
   }
 }
 
-fn random_steps(seed: u64, count: Size) -> List<Step> {
+pub fn random_steps(seed: u64, count: Size) -> List<Step> {
   var rng = random.new(seed)
   List.filled_by(count, _ => Step {
     actor: u8(rng.below(60)),
