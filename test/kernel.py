@@ -10,6 +10,7 @@ import struct
 import subprocess
 import sys
 import threading
+import time
 
 FLOCK = "hhqqi4x"
 SIZE = 16
@@ -89,6 +90,28 @@ def race():
         os.wait()
 
 
+def stall():
+    """Thirty workers wait while their parent keeps the lock for half a second."""
+    fd = os.open("data", os.O_RDWR | os.O_CREAT)
+    lock_call(fd, fcntl.F_SETLK, fcntl.F_WRLCK, 0, SIZE)
+    for _ in range(30):
+        if os.fork() == 0:
+            lock_call(fd, fcntl.F_SETLKW, fcntl.F_WRLCK, 0, 1)
+            os._exit(0)
+    while waits_begun() < 30:
+        time.sleep(0.05)
+    time.sleep(0.5)
+    os.close(fd)
+    for _ in range(30):
+        os.wait()
+
+
+def waits_begun():
+    """Reads just once, since each read adds to the trace."""
+    with open("trace", "rb", buffering=0) as trace:
+        return len(re.findall(rb"fcntl\(\d+[^,]*, F_SETLKW", trace.read(1 << 24)))
+
+
 def record(scene, options):
     """Returns the trace of a scene, and the report's paragraphs about requests."""
     for name in ["data", "answers", "trace"]:
@@ -128,6 +151,20 @@ def check_race(options):
         assert "blocked on" in paragraph, (options, paragraph)
 
 
+def check_stall(options):
+    record("stall", options)
+    run = subprocess.run([os.environ["PROGRAM"], "--top", "1", "trace"], capture_output=True, text=True)
+    found = re.fullmatch(
+        r"requests refused or delayed: 30; with no sure holder: 0; locks named: 30\n\n"
+        r"pid \d+: write lock on bytes 0-15 of \S*data taken on line \d+\n"
+        r'  command: \[.*, "-B", .*, "stall"\]\n'
+        r"  in the way: ([\d.]+)s; refusals: 0; waits: 30; perhaps: 0\n"
+        r"  held: ([\d.]+)s, until line \d+\n",
+        run.stdout,
+    )
+    assert found and 0.5 <= float(found[1]) <= float(found[2]) < 100, (options, run.stdout)
+
+
 def can_trace():
     try:
         return subprocess.run(["strace", "-o", "trace", "true"], capture_output=True).returncode == 0
@@ -136,7 +173,7 @@ def can_trace():
 
 
 if len(sys.argv) > 1:
-    {"turns": turns, "race": race}[sys.argv[1]]()
+    {"turns": turns, "race": race, "stall": stall}[sys.argv[1]]()
 elif not can_trace():
     with open(os.environ["SKIP_FILE"], "w") as reason:
         print("strace is missing, or isn't allowed to trace", file=reason)
@@ -144,3 +181,5 @@ else:
     for options in [["-y", "-T", "-o", "trace"], ["-tt", "-o", "trace"], ["-yy", "-r"], ["-qq"]]:
         check_turns(options)
         check_race(options)
+    for options in [["-y", "-ttt", "-T", "-o", "trace"], ["-tt", "-r"]]:
+        check_stall(options)

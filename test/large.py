@@ -1,6 +1,7 @@
 #!/usr/bin/env python3
 """Runs the built program on large traces, each of which is large in a different way."""
 import os
+import re
 import subprocess
 import time
 
@@ -89,16 +90,36 @@ def attached_threads(count):
         yield f"{thread} +++ killed by SIGKILL +++"
 
 
-def check(name, lines, expected_blockers, options=()):
-    with open("trace", "w") as trace:
-        trace.writelines(line + "\n" for line in lines)
+def shrinking_lock(count):
+    """One lock gives up a byte at a time, and each of its bytes is asked for."""
+    yield call(1, "F_WRLCK", 0).replace("l_len=1", "l_len=0") + ") = 0"
+    for at in range(count):
+        yield call(2, "F_WRLCK", at, "F_SETLKW") + " <unfinished ...>"
+        yield call(1, "F_UNLCK", at) + ") = 0"
+        yield "2 <... fcntl resumed>) = 0"
+        yield "2 close(3</db>) = 0"
+
+
+def run(output, options):
     started = time.monotonic()
-    with open("report", "w") as report:
-        subprocess.run([os.environ["PROGRAM"], *options, "trace"], stdout=report, check=True)
-    print(f"{name}: {time.monotonic() - started:.1f} s")
+    with open(output, "w") as file:
+        subprocess.run([os.environ["PROGRAM"], *options, "trace"], stdout=file, check=True)
+    return time.monotonic() - started
+
+
+def check(name, lines, expected_blockers, options=()):
+    """No paragraph here names two pieces of a lock, so the summary counts each blocker."""
+    with open("trace", "w") as trace:
+        for number, line in enumerate(lines):
+            trace.write(line.replace(" ", f" {1_800_000_000 + number}.000000 ", 1) + "\n")
+    times = run("report", options), run("summary", ["--top", "1000000", *options])
+    print(f"{name}: {times[0]:.1f} s, and {times[1]:.1f} s with --top")
     with open("report") as report:
         blockers = sum(line.startswith("  blocked on byte ") for line in report)
-    assert blockers == expected_blockers, (name, blockers)
+    with open("summary") as summary:
+        counts = re.findall(r"refusals: (\d+); waits: (\d+)", summary.read())
+    counted = sum(int(refusals) + int(waits) for refusals, waits in counts)
+    assert blockers == counted == expected_blockers, (name, blockers, counted)
 
 
 check("a million lines", busy_service(200_000), 200_000)
@@ -107,6 +128,7 @@ check("100,000 processes and files", many_processes_and_files(100_000), 100_000)
 check("1,000 waiters", many_waiters(1000), 1000 * 1001 // 2)
 check("50,000 refusals among 1,000 waiters", refusals_in_a_stall(50_000), 50_000 + 1000 * 1001 // 2)
 check("refusals by 10,000 locks at once", wide_refusals(10_000, 50), 50 * 9_999)
+check("a lock that goes in 200,000 steps", shrinking_lock(200_000), 200_000)
 check("100,000 listed threads", attached_threads(100_000), 1, ["--threads", "threads"])
 check("100,000 reaped readers", reaped_readers(100_000), 0)
 with open("report") as report:
