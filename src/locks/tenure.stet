@@ -20,6 +20,15 @@ pub type Tenure {
   left: List<Range>,
   losses: List<Loss> = [],  // In order. No byte is in two.
 }
+  // It's only in the way between when it's taken and when it's lost.
+  claim if @in_way is some(period) {
+    @taken <= period.from and if @lost is some(lost) { period.until <= lost }
+  }
+
+  claim every loss in @losses { loss.at <= @losses[@losses.size - 1].at }
+  claim if @lost is some(lost) {
+    @left.is_empty() and every loss in @losses { loss.at <= lost }
+  }
 
 pub fn Tenure.new(grant: Request) -> Tenure {
   Tenure { taken: end_of(grant.end_line), left: [grant.range] }
@@ -28,6 +37,7 @@ pub fn Tenure.new(grant: Request) -> Tenure {
 // A byte is lost the first time that it's in a hole.
 pub fn Tenure.lose(edit self, hole: Range, at: Instant) {
   if not @has_any_of(hole) { return }
+  if not @has_heard_nothing_after(at) { panic("a lock's story is told in order") }
   for part in replace(edit @left, []) {
     if part.intersection(hole) is some(range) { @losses.push(Loss { range, at }) }
     if part.part_before(hole) is some(rest) { @left.push(rest) }
@@ -47,9 +57,16 @@ pub fn Tenure.block(edit self, request: Request) {
   if request.outcome is :unfinished and gone is none { @is_still_blocking = true }
 }
 
+fn Tenure.has_heard_nothing_after(self, instant: Instant) -> Bool {
+  (@losses.last()?.at else instant) <= instant and (@in_way?.until else instant) <= instant
+}
+
 fn Tenure.has_any_of(self, range: Range) -> Bool { @left.any(part => part.overlaps(range)) }
 
-// Returns when it lost its last byte in the range, or none if it hasn't.
+// Returns when it lost its last byte in the range, or none if it still has one.
 fn Tenure.lost_in(self, range: Range) -> Instant? {
-  if @has_any_of(range) { none } else { @losses.last_where(loss => loss.range.overlaps(range))?.at }
+  if @has_any_of(range) { return none }
+  last = @losses.last_where(loss => loss.range.overlaps(range))
+    else panic("a lock is only blamed for bytes that it was granted")
+  last.at
 }

@@ -35,8 +35,8 @@ internal fn History.release(edit self, file: Contention, pid: Pid, range: Range,
   }
 }
 
-// Call this before the file finishes the request.
-internal fn History.grant(edit self, file: Contention, request: Request) {
+// Call this before the file finishes the request. Its process may have ended since it began.
+internal fn History.grant(edit self, file: Contention, request: Request, has_ended: Bool) {
   now = end_of(request.end_line)
   dead = file.shown_dead_by(request)
   for lock in file.table.locks {
@@ -49,7 +49,9 @@ internal fn History.grant(edit self, file: Contention, request: Request) {
     }
   }
 
+  // What began to release the new lock before it was taken counts from then.
   @tenures[request.start_line] = Tenure(request)
+  if has_ended { @lose(request, whole_file, @exits.get(request.pid) else now) }
   for release in file.releases {
     if release.pid == request.pid { @lose(request, release.range, start_of(release.line)) }
   }
@@ -65,11 +67,6 @@ internal fn History.blame(edit self, explanation: Explanation) {
 }
 
 internal fn History.begin_exit(edit self, pid: Pid, now: Instant) { @exits[pid] = now }
-
-// The grant has returned after its process ended, and the file no longer knows when that was.
-internal fn History.void(edit self, grant: Request) {
-  @lose(grant, whole_file, @exits.get(grant.pid) else end_of(grant.end_line))
-}
 
 fn History.lose(edit self, grant: Request, hole: Range, at: Instant) {
   @tenures[grant.start_line].lose(hole, at)

@@ -435,8 +435,7 @@ fn Replay.finish_request(edit self, id: FileId, request: Request) {
   // One thread's call can return after another thread has exited for them both.
   has_ended = not @files_asked_for.has(request.pid)
   if request.outcome is :granted and edit @findings.history is some(kept) {
-    kept.grant(file.contention, request)
-    if has_ended { kept.void(request) }
+    kept.grant(file.contention, request, has_ended)
   }
 
   if file.contention.finish_request(request) is some(explanation) {

@@ -44,6 +44,10 @@ pub fn write<E>(found: Findings, times: Timeline, top: Size, print: fn(Str) fail
 }
 
 fn entry_for(grant: Request, take tally: Tally, tenure: Tenure, times: Timeline) -> Entry {
+  // A lock is never in the way for longer than it was held, and neither time is negative.
+  claim (result.in_way is none) == (result.held is none)
+  claim if result.in_way is some(in_way) and result.held is some(held) { 0 <= in_way <= held }
+
   in_way = if tenure.in_way is some(period) {
     times.between(period.from, period.until)
   } else {

@@ -18,6 +18,10 @@ pub type Timeline {
   midnight: Nanoseconds = 0,      // The latest, counting from the first day's.
   time_of_day: Nanoseconds = 0,   // The last one that was read.
 }
+  // Time never goes back, whatever the trace's clock does.
+  claim every i in 0..@times.size {
+    every j in i..@times.size { @times[i] <= @times[j] }
+  }
 
 pub fn Timeline.new() -> Timeline { Timeline {} }
 
