@@ -4,6 +4,7 @@ import os
 import re
 import subprocess
 import time
+from concurrent.futures import ThreadPoolExecutor
 
 REFUSED = "-1 EAGAIN (Resource temporarily unavailable)"
 
@@ -112,7 +113,8 @@ def check(name, lines, expected_blockers, options=()):
     with open("trace", "w") as trace:
         for number, line in enumerate(lines):
             trace.write(line.replace(" ", f" {1_800_000_000 + number}.000000 ", 1) + "\n")
-    times = run("report", options), run("summary", ["--top", "1000000", *options])
+    with ThreadPoolExecutor() as pool:
+        times = list(pool.map(run, ["report", "summary"], [options, ["--top", "1000000", *options]]))
     print(f"{name}: {times[0]:.1f} s, and {times[1]:.1f} s with --top")
     with open("report") as report:
         blockers = sum(line.startswith("  blocked on byte ") for line in report)
