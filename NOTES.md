@@ -1,10 +1,11 @@
 # Notes
 
 ## Open questions about the spec
-- **Does a time of day ever go back a day?** As the ticket has it, only forward. So if the clock is
-  set back across midnight, 23:59:59 after 00:00:01 adds nearly a day to the locks held then. The
-  alternative is to put a time over 12 hours after the last one in the previous day, which would
-  lose a real gap of that length.
+- **Should `--brief` fold locks that have a gap between them?** It doesn't. The ticket's range, from
+  the lowest byte to the highest, would then take in bytes that the holder doesn't have. That breaks
+  rule 1 in a paragraph, and under "Held when the trace ends" it shows what rules 2 to 4 forbid. So
+  a job that locks every other record still gets a line for each. One line could do for those too if
+  it listed its ranges, or said that it has gaps, but the ticket gives no such form.
 
 ## Rules that must always hold
 1. The overlap that I'm shown is exactly the bytes that are in both the refused range and the
@@ -20,6 +21,8 @@
 10. The summary blames just what the full report blames, and each count agrees with its paragraphs.
 11. A lock is never in the way for longer than it was held.
 12. Without `--top`, the summary changes no report, and makes none slower.
+13. With `--brief`, each paragraph names the same processes as without, and every line of the full
+    report is counted exactly once.
 
 ## Other rules
 - The trace is the text that Linux's `strace -f` writes.
@@ -96,6 +99,18 @@
 - Descriptors of one file that the trace doesn't open may share a position, so moving one makes the
   others' unknown. They're taken not to share it with any that the trace does open.
 
+### The brief report
+- `--brief` folds a paragraph's "blocked" lines that have the same pid and mode, and agree on
+  "perhaps". It folds those of "Held when the trace ends" that have the same file, pid and mode.
+- Such lines fold if their bytes touch or overlap, directly or through others of them, in whatever
+  order they were taken. They never fold across a gap.
+- A folded line counts lines, even where two are parts of one grant, or a wait met the same bytes
+  locked again. Each of its ranges runs from their lowest byte to their highest.
+- It gives the earliest and the latest line on which they were taken, even if that's "lines 2 to 2",
+  and leaves out "(asked for on line N)".
+- It stands where the first of its lines stood. A line that folds with no other stays as it is.
+- `--brief` changes nothing with `--top`.
+
 ### The summary
 - `--top N` replaces the paragraphs and "Held when the trace ends". The other sections and the exit
   code stay. N is written in digits, is at least 1 and has no upper limit.
@@ -108,6 +123,7 @@
 - The times of `-t`, `-tt` and `-ttt` are read, to the nanosecond. A number under 1,000,000,000 is
   `-r`'s, and is no time. Nor is one on a line that isn't strace's. A time of day over 12 hours
   before the last one is in the next day.
+- A time of day never goes back a day, even if the clock was set back across midnight.
 - A line begins at its time, or where the previous line ended if that's later or it has none. It
   ends then too, plus its `-T` duration if it holds a whole call. A call that only an announcement
   of strace's cuts in two is whole. Lines before the first time begin and end at that time.
