@@ -91,6 +91,16 @@ test "a time of day is in the next day only if it's over 12 hours before the las
     == [0, 0, 1, 12 * 3600, 34 * 3600, 35 * 3600]
 }
 
+test "a clock that's set back across midnight adds nearly a day, unless it has the date" {
+  (clock, expected) = each(
+    (["00:00:01", "23:59:59", "00:00:02"], [0, 86_398, 86_401]),
+    (["1799280001", "1799279999", "1799280002"], [0, 0, 1]),
+  )
+
+  texts = clock.map(time => "1 {time} getpid() = 1")
+  expect times_of(texts.map(text => text[..])).map(((begins, _)) => begins / 1000) == expected
+}
+
 test "no time or duration makes it panic" (time: Text, number: u64, duration: Text) {
   column = each(time, "{number}", "{number}:{number}:{number}.{time}")
   _ = timeline_of(["1 {column} f() = 0 <{number}.{duration}>"]).between(start_of(1), end_of(1))
