@@ -1,4 +1,4 @@
-// whylock [--threads FILE] [--top N] [TRACE]
+// whylock [--threads FILE] [--brief] [--top N] [TRACE]
 //
 // Reads a trace, replays it and prints the report. Only this file uses files and streams.
 import cli
@@ -14,6 +14,7 @@ import strace/thread_list { BadLine, ThreadList }
 // Record the trace with `strace -f -y -ttt -T -o TRACE`. With no TRACE, it reads standard input.
 data Options {
   threads: cli.File?,  // what `ps -eLo pid,tid` printed, for a trace that begins by attaching
+  brief: Bool,         // fold the lines for a holder's locks into one, where their bytes touch
   top: Count?,         // sum up the N locks that held others up the most, in place of each request
   trace: cli.FileOrDash?,
 }
@@ -69,7 +70,7 @@ fn main() -> u8 {
       times = trace.timeline else panic("the reader keeps times for a summary")
       summary.write(found, times, top.value, line => add("{line}\n"))
     } else {
-      report.write(found, line => add("{line}\n"))
+      report.write(found, options.brief, line => add("{line}\n"))
     }
   }) catch e {
     return io.report(2, "whylock: the report is incomplete: {e}")

@@ -37,7 +37,7 @@ pub fn report_on(trace: [Text], threads: [Text] = []) -> Printed {
   for line in threads { list.add_line(line) }
   var reader = Reader(list), lines = List<Text>()
   for line in trace { reader.add_line(line) }
-  report.write(replay.run(reader.finish()), line => lines.push(line))
+  report.write(replay.run(reader.finish()), is_brief: false, line => lines.push(line))
   read_report(lines)
 }
 

@@ -5,34 +5,36 @@ import printf
 import locks/contention { Blocker }
 import locks/ranges { Range, last_offset }
 import locks/requests { Lock, Pid, Request }
-import replay/findings { Blocked, Contradiction, Findings, Gap, Reason }
+import replay/findings { Blocked, Contradiction, Findings, Gap, Held, Reason }
 import strace/events { Problem }
 import strace/reader { unnamed_thread }
+import ./folds { Fold }
 import ./wording
 
-// Passes each line of the report to `print`.
-pub fn write<E>(found: Findings, print: fn(Str) fails E) fails E {
+// Passes each line of the report to `print`. A brief one folds each holder's lines together.
+pub fn write<E>(found: Findings, is_brief: Bool, print: fn(Str) fails E) fails E {
   // It begins with each request's paragraph, whole and in order.
   claim before say(line, _) {
-    if say.calls.size < paragraphs(found.blocked).size {
-      line == paragraphs(found.blocked)[say.calls.size]
+    if say.calls.size < paragraphs(found.blocked, is_brief).size {
+      line == paragraphs(found.blocked, is_brief)[say.calls.size]
     }
   }
 
-  claim if succeeds { say.calls.size >= paragraphs(found.blocked).size }
+  claim if succeeds { say.calls.size >= paragraphs(found.blocked, is_brief).size }
 
   if found.blocked.is_empty() {
     say("Found no lock request that was refused or had to wait.", print)
   }
 
   for at, blocked in found.blocked {
-    invariant found.blocked.is_empty() or say.calls.size == paragraphs(found.blocked[..at]).size
+    invariant found.blocked.is_empty()
+      or say.calls.size == paragraphs(found.blocked[..at], is_brief).size
 
-    proof paragraphs_grow(found.blocked, at + 1)
+    proof paragraphs_grow(found.blocked, is_brief, at + 1)
     if at > 0 { say("", print) }
-    lines = explain(blocked)
+    lines = explain(blocked, is_brief)
     spec start = say.calls.size
-    prove paragraphs(found.blocked[..at + 1])[start..] == lines
+    prove paragraphs(found.blocked[..at + 1], is_brief)[start..] == lines
     for done, line in lines {
       invariant say.calls.size == start + done
 
@@ -40,9 +42,11 @@ pub fn write<E>(found: Findings, print: fn(Str) fails E) fails E {
     }
   }
 
-  held = found.held.map(held => {
-    "{held.file}: {process(held.lock.request.pid)} has a {describe_lock(held.lock)}"
-  })
+  held = if is_brief {
+    found.held.chunks_by(each => each.file[..]).flat_map(fold_held)
+  } else {
+    found.held.map(describe_held)
+  }
 
   write_section("Held when the trace ends", held, print)
   write_problems(found, print)
@@ -63,16 +67,17 @@ internal fn write_problems<E>(found: Findings, print: fn(Str) fails E) fails E {
 // Every line goes through here, so that claims can say what's printed.
 fn say<E>(line: Str, print: fn(Str) fails E) { print(line) }
 
-spec fn paragraphs(all: [Blocked]) -> [Text] {
+spec fn paragraphs(all: [Blocked], is_brief: Bool) -> [Text] {
   last = all.last() else return []
-  paragraphs(all[..all.size - 1]) + (if all.size > 1 { [""] } else { [] }) + explain(last)
+  gap = if all.size > 1 { [""] } else { [] }
+  paragraphs(all[..all.size - 1], is_brief) + gap + explain(last, is_brief)
 }
 
-proof fn paragraphs_grow(all: [Blocked], count: Int) {
+proof fn paragraphs_grow(all: [Blocked], is_brief: Bool, count: Int) {
   require 0 <= count <= all.size
-  claim paragraphs(all[..count]).is_prefix_of(paragraphs(all))
+  claim paragraphs(all[..count], is_brief).is_prefix_of(paragraphs(all, is_brief))
 
-  if count < all.size { paragraphs_grow(all[..all.size - 1], count) }
+  if count < all.size { paragraphs_grow(all[..all.size - 1], is_brief, count) }
 }
 
 fn write_section<E>(title: Str, lines: [Text], print: fn(Str) fails E) {
@@ -82,15 +87,18 @@ fn write_section<E>(title: Str, lines: [Text], print: fn(Str) fails E) {
   for line in lines { say("  {line}", print) }
 }
 
-fn explain(blocked: Blocked) -> List<Text> {
-  // After the heading and the ending, there's a line for each blocker, and for nobody else.
-  claim result.size == 2 + max(blocked.explanation.blockers.size, 1)
+fn explain(blocked: Blocked, is_brief: Bool) -> List<Text> {
+  claim result.size >= 2
   claim result[0] == wording.heading(blocked.explanation.request, blocked.file)
-  claim every blocker in blocked.explanation.blockers {
+
+  // In full, after the heading and the ending, there's a line for each blocker, and for nobody
+  // else.
+  claim is_brief or result.size == 2 + max(blocked.explanation.blockers.size, 1)
+  claim is_brief or every blocker in blocked.explanation.blockers {
     any line in result[2..] { line == wording.blame(blocker) }
   }
 
-  claim blocked.explanation.blockers.is_empty() or every line in result[2..] {
+  claim is_brief or blocked.explanation.blockers.is_empty() or every line in result[2..] {
     any blocker in blocked.explanation.blockers { line == wording.blame(blocker) }
   }
 
@@ -106,7 +114,12 @@ fn explain(blocked: Blocked) -> List<Text> {
     (blocker.conflict.lock.request.end_line, blocker.conflict.overlap.first)
   })
 
-  for blocker in in_order { lines.push("  {describe_blocker(blocker)}") }
+  if is_brief {
+    for line in fold_blockers(in_order, request.range) { lines.push("  {line}") }
+  } else {
+    for blocker in in_order { lines.push("  {describe_blocker(blocker)}") }
+  }
+
   if blockers.is_empty() { lines.push("  the trace doesn't show who stood in the way") }
   lines
 }
@@ -139,6 +152,37 @@ fn describe_blocker(blocker: Blocker) -> Text {
   verb = if blocker.is_certain { "blocked" } else { "perhaps blocked" }
   holder = process(conflict.lock.request.pid)
   "{verb} on {bytes(conflict.overlap)} by {holder}, with a {describe_lock(conflict.lock)}"
+}
+
+fn fold_blockers(blockers: [Blocker], wanted: Range) -> List<Text> {
+  lines = List.filled_by(blockers.size, at => {
+    Fold(at, blockers[at].conflict.lock, blockers[at].is_certain)
+  })
+
+  folds.fold(lines).map(fold => {
+    if fold.count == 1 { return describe_blocker(blockers[fold.place]) }
+    overlap = wanted.intersection(fold.range) else panic("each of its locks is in the way")
+    verb = if fold.holder.is_certain { "blocked" } else { "perhaps blocked" }
+    "{verb} on {bytes(overlap)} by {process(fold.holder.pid)}, with {describe_fold(fold)}"
+  })
+}
+
+fn describe_held(held: Held) -> Text {
+  "{held.file}: {process(held.lock.request.pid)} has a {describe_lock(held.lock)}"
+}
+
+fn fold_held(on_one_file: [Held]) -> List<Text> {
+  lines = List.filled_by(on_one_file.size, at => Fold(at, on_one_file[at].lock))
+  folds.fold(lines).map(fold => {
+    first = on_one_file[fold.place]
+    if fold.count == 1 { return describe_held(first) }
+    "{first.file}: {process(fold.holder.pid)} has {describe_fold(fold)}"
+  })
+}
+
+fn describe_fold(fold: Fold) -> Text {
+  "{fold.count} {fold.holder.mode} locks on {bytes(fold.range)} "
+    + "taken on lines {fold.first_taken} to {fold.last_taken}"
 }
 
 fn describe_lock(lock: Lock) -> Text {

@@ -98,7 +98,7 @@ test "a report reads back as all that was found, and nothing else" (
 ) {
   found = findings_for(all_asked, gaps, failures)
   var lines = List<Text>()
-  write(found, line => lines.push(line))
+  write(found, is_brief: false, line => lines.push(line))
   expect read_report(lines) == Printed {
     paragraphs: found.blocked.map(paragraph_for),
     held: found.held.map(held => (held.file, named(held.lock))),
