@@ -688,6 +688,52 @@ test "parts of one grant count apart, files don't fold, and the rest stays" with
   )
 }
 
+test "--brief doesn't fold over bytes that were unlocked, and that another process took"
+    with scenarios {
+  expect_report(
+    [
+      "1 {call("F_SETLK", "F_WRLCK", 0, 30)}) = 0",
+      "1 {call("F_SETLK", "F_WRLCK", 30, 10)}) = 0",
+      "1 {call("F_SETLK", "F_UNLCK", 10, 10)}) = 0",
+      "2 {call("F_SETLK", "F_WRLCK", 10, 10)}) = 0",
+      "3 {call("F_SETLK", "F_RDLCK", 5, 30)}) = {refused}",
+    ],
+    """
+      line 5: pid 3 asked for a read lock on bytes 5-34 of /db
+        refused
+        blocked on bytes 5-9 by pid 1, with a write lock on bytes 0-9 taken on line 1
+        blocked on bytes 20-34 by pid 1, with 2 write locks on bytes 20-39 taken on lines 1 to 2
+        blocked on bytes 10-19 by pid 2, with a write lock on bytes 10-19 taken on line 4
+
+      Held when the trace ends:
+        /db: pid 1 has a write lock on bytes 0-9 taken on line 1
+        /db: pid 2 has a write lock on bytes 10-19 taken on line 4
+        /db: pid 1 has 2 write locks on bytes 20-39 taken on lines 1 to 2
+      """,
+    options: "--brief",
+  )
+}
+
+test "nor over bytes whose request was interrupted" with scenarios {
+  expect_report(
+    [
+      "1 {call("F_SETLK", "F_WRLCK", 0, 1)}) = 0",
+      "1 {call("F_SETLKW", "F_WRLCK", 1, 1)}) = -1 EINTR (Interrupted system call)",
+      "1 {call("F_SETLK", "F_WRLCK", 2, 1)}) = 0",
+    ],
+    """
+      line 2: pid 1 asked for a write lock on byte 1 of /db
+        waited until a signal interrupted it on line 2, and was never granted
+        the trace doesn't show who stood in the way
+
+      Held when the trace ends:
+        /db: pid 1 has a write lock on byte 0 taken on line 1
+        /db: pid 1 has a write lock on byte 2 taken on line 3
+      """,
+    options: "--brief",
+  )
+}
+
 test "--brief changes nothing with --top" with scenarios {
   expect_report(
     [

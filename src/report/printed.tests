@@ -33,12 +33,16 @@ pub data Printed {
 }
 
 pub fn report_on(trace: [Text], threads: [Text] = []) -> Printed {
+  read_report(lines_of_report(trace, threads))
+}
+
+pub fn lines_of_report(trace: [Text], threads: [Text] = [], is_brief: Bool = false) -> List<Text> {
   var list = ThreadList()
   for line in threads { list.add_line(line) }
   var reader = Reader(list), lines = List<Text>()
   for line in trace { reader.add_line(line) }
-  report.write(replay.run(reader.finish()), is_brief: false, line => lines.push(line))
-  read_report(lines)
+  report.write(replay.run(reader.finish()), is_brief, line => lines.push(line))
+  lines
 }
 
 // Returns the lines of a summary that has every lock.
