@@ -70,6 +70,14 @@ def wide_refusals(count, rounds):
         yield call(1, "F_WRLCK", 2 * at) + ") = 0"
 
 
+def batch_job(count, rounds):
+    """It locks the even records, and then the odd ones between them. Each refusal meets them all."""
+    for at in [*range(0, count, 2), *range(1, count, 2)]:
+        yield call(1, "F_WRLCK", at) + ") = 0"
+    for _ in range(rounds):
+        yield call(2, "F_WRLCK", 0).replace("l_len=1", "l_len=0") + f") = {REFUSED}"
+
+
 def reaped_readers(count):
     """With -qq, each reader exits with its lock. None of them is named."""
     for pid in range(10, 10 + count):
@@ -113,15 +121,19 @@ def check(name, lines, expected_blockers, options=()):
     with open("trace", "w") as trace:
         for number, line in enumerate(lines):
             trace.write(line.replace(" ", f" {1_800_000_000 + number}.000000 ", 1) + "\n")
+    runs = {"report": options, "summary": ["--top", "1000000", *options], "brief": ["--brief", *options]}
     with ThreadPoolExecutor() as pool:
-        times = list(pool.map(run, ["report", "summary"], [options, ["--top", "1000000", *options]]))
-    print(f"{name}: {times[0]:.1f} s, and {times[1]:.1f} s with --top")
+        times = list(pool.map(run, runs.keys(), runs.values()))
+    print(f"{name}: {times[0]:.1f} s, {times[1]:.1f} s with --top, and {times[2]:.1f} s with --brief")
     with open("report") as report:
         blockers = sum(line.startswith("  blocked on byte ") for line in report)
     with open("summary") as summary:
         counts = re.findall(r"refusals: (\d+); waits: (\d+)", summary.read())
     counted = sum(int(refusals) + int(waits) for refusals, waits in counts)
-    assert blockers == counted == expected_blockers, (name, blockers, counted)
+    with open("brief") as brief:
+        folds = re.findall(r"^  blocked on .*, with (a|\d+) ", brief.read(), re.MULTILINE)
+    folded = sum(1 if count == "a" else int(count) for count in folds)
+    assert blockers == counted == folded == expected_blockers, (name, blockers, counted, folded)
 
 
 check("a million lines", busy_service(200_000), 200_000)
@@ -130,6 +142,12 @@ check("100,000 processes and files", many_processes_and_files(100_000), 100_000)
 check("1,000 waiters", many_waiters(1000), 1000 * 1001 // 2)
 check("50,000 refusals among 1,000 waiters", refusals_in_a_stall(50_000), 50_000 + 1000 * 1001 // 2)
 check("refusals by 10,000 locks at once", wide_refusals(10_000, 50), 50 * 9_999)
+check("a batch job's 10,000 records", batch_job(10_000, 50), 50 * 10_000)
+with open("brief") as brief:
+    locks = "10000 write locks on bytes 0-9999 taken on lines 1 to 10000"
+    assert [line for line in brief if "pid 1" in line] == (
+        [f"  blocked on bytes 0-9999 by pid 1, with {locks}\n"] * 50 + [f"  /db: pid 1 has {locks}\n"]
+    )
 check("a lock that goes in 200,000 steps", shrinking_lock(200_000), 200_000)
 check("100,000 listed threads", attached_threads(100_000), 1, ["--threads", "threads"])
 check("100,000 reaped readers", reaped_readers(100_000), 0)
