@@ -145,7 +145,8 @@ fn ending(request: Request, is_sure: Bool) -> Text {
   }
 }
 
-fn describe_blocker(blocker: Blocker) -> Text {
+// This and describe_held are inline so that their second caller doesn't slow the full report.
+inline fn describe_blocker(blocker: Blocker) -> Text {
   claim "  ".bytes + result.bytes == wording.blame(blocker)
 
   conflict = blocker.conflict
@@ -167,7 +168,7 @@ fn fold_blockers(blockers: [Blocker], wanted: Range) -> List<Text> {
   })
 }
 
-fn describe_held(held: Held) -> Text {
+inline fn describe_held(held: Held) -> Text {
   "{held.file}: {process(held.lock.request.pid)} has a {describe_lock(held.lock)}"
 }
 
