@@ -27,9 +27,53 @@ internal fn Fold.new(place: Int, lock: Lock, is_certain: Bool = true) -> Fold {
   }
 }
 
+spec fn shows(lines: [Fold], holder: Holder, byte: Int) -> Bool {
+  any line in lines { line.holder == holder and line.range.has(byte) }
+}
+
+spec fn counted(lines: [Fold], holder: Holder) -> Int {
+  lines.sum(line => if line.holder == holder { line.count } else { 0 })
+}
+
+spec fn are_apart(a: Fold, b: Fold) -> Bool {
+  a.holder != b.holder or a.range.last + 1 < b.range.first or b.range.last + 1 < a.range.first
+}
+
 internal fn fold(lines: [Fold]) -> List<Fold> {
+  // Each holder is shown with just the bytes that it was before, and its lines are counted once.
+  claim every holder: Holder, byte: Int {
+    shows(result, holder, byte) == shows(lines, holder, byte)
+  }
+
+  claim every holder: Holder { counted(result, holder) == counted(lines, holder) }
+
+  // No fewer lines could do that, since there's a gap between any two of a holder's.
+  claim every i in 0..result.size {
+    every j in 0..i { are_apart(result[i], result[j]) }
+  }
+
   var folds = List<Fold>()
-  for line in lines.sorted_by(by_holder_and_offset) {
+  in_order = lines.sorted_by(by_holder_and_offset)
+  for at, line in in_order {
+    invariant every holder: Holder, byte: Int {
+      shows(folds, holder, byte) == shows(in_order[..at], holder, byte)
+    }
+
+    invariant every holder: Holder { counted(folds, holder) == counted(in_order[..at], holder) }
+    invariant every i in 0..folds.size {
+      every j in 0..i { are_apart(folds[i], folds[j]) }
+    }
+
+    invariant every i in 0..folds.size {
+      every j in 0..i {
+        by_holder_and_offset(folds[j]) <= by_holder_and_offset(folds[i])
+      }
+    }
+
+    invariant every done in folds {
+      every next in in_order[at..] { by_holder_and_offset(done) <= by_holder_and_offset(next) }
+    }
+
     if edit folds.last() is some(last) and last.touches(line) {
       last = last.joined(line)
     } else {
