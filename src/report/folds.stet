@@ -31,8 +31,8 @@ spec fn shows(lines: [Fold], holder: Holder, byte: Int) -> Bool {
   any line in lines { line.holder == holder and line.range.has(byte) }
 }
 
-spec fn counted(lines: [Fold], holder: Holder) -> Int {
-  lines.sum(line => if line.holder == holder { line.count } else { 0 })
+spec fn count_after(lines: [Fold], holder: Holder, byte: Int) -> Int {
+  lines.sum(line => if line.holder == holder and line.range.first > byte { line.count } else { 0 })
 }
 
 spec fn are_apart(a: Fold, b: Fold) -> Bool {
@@ -40,12 +40,17 @@ spec fn are_apart(a: Fold, b: Fold) -> Bool {
 }
 
 internal fn fold(lines: [Fold]) -> List<Fold> {
-  // Each holder is shown with just the bytes that it was before, and its lines are counted once.
+  // Each holder is shown with just the bytes that it was before.
   claim every holder: Holder, byte: Int {
     shows(result, holder, byte) == shows(lines, holder, byte)
   }
 
-  claim every holder: Holder { counted(result, holder) == counted(lines, holder) }
+  // Its count is kept past each gap, and past byte -1. So a line counts once, in the fold that has
+  // its bytes.
+  claim every holder: Holder, byte: Int {
+    shows(lines, holder, byte)
+      or count_after(result, holder, byte) == count_after(lines, holder, byte)
+  }
 
   // No fewer lines could do that, since there's a gap between any two of a holder's.
   claim every i in 0..result.size {
@@ -59,7 +64,11 @@ internal fn fold(lines: [Fold]) -> List<Fold> {
       shows(folds, holder, byte) == shows(in_order[..at], holder, byte)
     }
 
-    invariant every holder: Holder { counted(folds, holder) == counted(in_order[..at], holder) }
+    invariant every holder: Holder, byte: Int {
+      shows(folds, holder, byte)
+        or count_after(folds, holder, byte) == count_after(in_order[..at], holder, byte)
+    }
+
     invariant every i in 0..folds.size {
       every j in 0..i { are_apart(folds[i], folds[j]) }
     }
