@@ -1,11 +1,7 @@
 # Notes
 
 ## Open questions about the spec
-- **Should `--brief` fold locks that have a gap between them?** It doesn't. The ticket's range, from
-  the lowest byte to the highest, would then take in bytes that the holder doesn't have. That breaks
-  rule 1 in a paragraph, and under "Held when the trace ends" it shows what rules 2 to 4 forbid. So
-  a job that locks every other record still gets a line for each. One line could do for those too if
-  it listed its ranges, or said that it has gaps, but the ticket gives no such form.
+None.
 
 ## Rules that must always hold
 1. The overlap that I'm shown is exactly the bytes that are in both the refused range and the
@@ -23,6 +19,7 @@
 12. Without `--top`, the summary changes no report, and makes none slower.
 13. With `--brief`, each paragraph names the same processes as without, and every line of the full
     report is counted exactly once.
+14. `--brief` never folds across a gap.
 
 ## Other rules
 - The trace is the text that Linux's `strace -f` writes.
@@ -103,7 +100,7 @@
 - `--brief` folds a paragraph's "blocked" lines that have the same pid and mode, and agree on
   "perhaps". It folds those of "Held when the trace ends" that have the same file, pid and mode.
 - Such lines fold if their bytes touch or overlap, directly or through others of them, in whatever
-  order they were taken. They never fold across a gap.
+  order they were taken.
 - A folded line counts lines, even where two are parts of one grant, or a wait met the same bytes
   locked again. Each of its ranges runs from their lowest byte to their highest.
 - It gives the earliest and the latest line on which they were taken, even if that's "lines 2 to 2",
