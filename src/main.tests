@@ -248,6 +248,28 @@ test "but not if the file has no lock, or the call gives its real name" with sce
   )
 }
 
+test "a relative name starts from the folder that a later line shows" with scenarios {
+  expect_report(
+    [
+      "100 {call("F_SETLK", "F_WRLCK", 0, 10, "/srv/db")}) = 0",
+      `200 unlink("db") = 0`,
+      `200 openat(AT_FDCWD</srv>, "db", O_RDWR|O_CREAT, 0666) = 3</srv/db>`,
+      "200 {call("F_SETLK", "F_WRLCK", 20, 10, "/srv/db")}) = 0",
+      `300 openat(AT_FDCWD</srv>, "db", O_RDWR) = 3</srv/db>`,
+      "300 {call("F_SETLK", "F_WRLCK", 0, 0, "/srv/db")}) = {refused}",
+    ],
+    """
+      line 6: pid 300 asked for a write lock on bytes 0-end of /srv/db
+        refused
+        blocked on bytes 20-29 by pid 200, with a write lock on bytes 20-29 taken on line 4
+
+      Held when the trace ends:
+        /srv/db: pid 200 has a write lock on bytes 20-29 taken on line 4
+        /srv/db (deleted): pid 100 has a write lock on bytes 0-9 taken on line 1
+      """,
+  )
+}
+
 fn forks(child: Int) -> Text {
   "50 clone(child_stack=NULL, flags=CLONE_CHILD_SETTID|SIGCHLD, child_tidptr=0x7f10) = {child}"
 }
