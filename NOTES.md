@@ -75,11 +75,17 @@ None.
 - A file is known by its path, followed through the trace's renames, links and unlinks. Without
   `-y`, symbolic links aren't followed, all the processes that the trace doesn't start are taken to
   share a working folder, and a relative name isn't matched with an absolute one.
+- In an unlink, a link or a rename, a relative name starts from the folder that `-y` shows for that
+  process, earlier or later, if it hasn't changed folder in between. Any call of any of its threads
+  can show it, even one that fails. If two do and they differ, the earlier counts. A child starts
+  in the folder that its parent is known to be in at the fork.
+- With `-y`, a folder's path doesn't count across a traced rename of it or of a folder above it. No
+  folder counts for a call that overlaps another thread's `chdir`.
 - If an open of /app/db gives /data/db, the folder is supposed to be the symbolic link. An unlink or
   a rename is replayed on that guess, and also listed if by it alone it takes a name from a file
   that has a lock when the call begins. That may be a rename's source or target, or a file below it.
 - A name is a guess if its own folder is, or if it starts from a working folder that was entered on
-  one and that `-y` hasn't shown since. Only the call's own path counts, so a name that an earlier
+  one and that `-y` never shows. Only the call's own path counts, so a name that an earlier
   rename gave on a guess isn't one.
 - An open that overlaps an unlink or a rename of its name may have got either file. With `-y`, a
   later lock call or close usually shows which. Otherwise its lock calls are listed, and not

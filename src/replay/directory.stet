@@ -11,7 +11,8 @@ internal type FileId = Int
 data Loss { file: FileId, line: Int, is_deleted: Bool }
 
 internal type Directory {
-  internal line: Int = 0,  // The one that's being replayed.
+  internal line: Int = 0,      // The one that's being replayed.
+  internal shows_names: Bool,  // Whether the trace was recorded with -y.
   internal doubts: Doubts,
   files: SortedMap<Text, FileId> = SortedMap(),
   losses: Map<Text, List<Loss>> = Map(),  // By name, in the order of their lines.
@@ -21,11 +22,24 @@ internal type Directory {
   next_id: FileId = 0,
 }
 
-internal fn Directory.new(take doubts: Doubts) -> Directory { Directory { doubts } }
+internal fn Directory.new(shows_names: Bool, take doubts: Doubts) -> Directory {
+  Directory { shows_names, doubts }
+}
 
-fn Directory.losses_since(self, name: Text, line: Int) -> [Loss] {
+fn Directory.losses_since(self, name: Str, line: Int) -> [Loss] {
   losses = @losses.get(name) else return []
   losses[losses.partition_point(loss => loss.line < line)..]
+}
+
+// Whether this name, or a folder above it, may have been unlinked or renamed from that line on.
+internal fn Directory.has_changed_since(self, name: Str, line: Int) -> Bool {
+  var rest = name
+  while rest.starts_with("/") {
+    if not @losses_since(rest, line).is_empty() { return true }
+    rest = rest.cut_last('/').0
+  }
+
+  false
 }
 
 // Whether -y could show this file in this way on the current line.

@@ -1,10 +1,10 @@
 // The traced processes, and the files that their descriptors stand for.
 import locks/requests { Pid }
-import strace/events { DuplicateCall, Movement, OpenCall, Place }
+import strace/events { DuplicateCall, Event, Movement, OpenCall, Place }
 import strace/names { Descriptor, working_folder }
 import ./directory { Directory, FileId }
-import ./doubts { Doubts }
-import ./paths
+import ./folders { FoldersOfCalls, WorkingFolder }
+import ./paths { Resolved }
 import ./positions { PositionId, Positions }
 
 internal data OpenFile {
@@ -17,12 +17,9 @@ internal data OpenFile {
 // The flag is none if the descriptor was opened before the trace began.
 internal data Slot { open_file: OpenFile, closes_on_exec: Bool? }
 
-// It's a guess if it depends on supposing that a folder is a symbolic link, and not a file in it.
-internal data Resolved { path: Text, is_guess: Bool = false }
-
 data Process {
   descriptors: Map<Int, Slot> = Map(),
-  folder: Resolved = Resolved { path: "." },
+  folder: WorkingFolder = WorkingFolder(),
   command: Frozen<Text>? = none,  // From its latest exec, or its parent's.
   threads: Set<Int>,
   // Those that have made their last call, and whether that was an exit.
@@ -36,11 +33,16 @@ internal type Machine {
   pids: Map<Int, Pid> = Map(),  // The process of each thread but its first.
   internal directory: Directory,
   internal positions: Positions = Positions(),
+  internal folders_of_calls: FoldersOfCalls,
 }
 
 // `running` has the process of each thread that's known to be there from the start.
-internal fn Machine.new(take doubts: Doubts, running: Map<Int, Pid>) -> Machine {
-  var machine = Machine { directory: Directory(doubts) }
+internal fn Machine.new(
+  take directory: Directory,
+  take folders_of_calls: FoldersOfCalls,
+  running: Map<Int, Pid>,
+) -> Machine {
+  var machine = Machine { directory, folders_of_calls }
   for thread, pid in running {
     // Only these keep the process alive, and its first thread may not be among them.
     _ = machine.processes.get_or_insert(pid, Process { threads: Set() }).threads.add(thread)
@@ -62,7 +64,7 @@ internal fn Machine.fork(edit self, parent: Pid, child: Pid) {
   copied = @process(parent)
   process = Process {
     descriptors: copied.descriptors,
-    folder: copied.folder,
+    folder: copied.folder.for_child(),
     command: copied.command,
     threads: Set.of([child]),
   }
@@ -141,26 +143,46 @@ internal fn Machine.end_process(edit self, pid: Pid) {
 // Returns none if the name is in a folder that isn't known.
 fn Machine.path_of(edit self, pid: Pid, place: Place) -> Resolved? {
   edit process = @process(pid)
-  is_absolute = place.name.starts_with("/")
-  if place.folder.number == working_folder {
-    if place.folder.name is some(path) { process.folder = Resolved { path } }
-    path = paths.join(process.folder.path, place.name)
-    return Resolved { path, is_guess: process.folder.is_guess and not is_absolute }
+  if place.name.starts_with("/") { return Resolved { path: paths.join("/", place.name) } }
+  if place.folder.number == working_folder and place.folder.name is none {
+    return process.folder.now(@directory).join(place.name)
   }
 
-  if is_absolute { return Resolved { path: paths.join("/", place.name) } }
   folder = try (place.folder.name else process.descriptors.get(place.folder.number)?.open_file.name)
   Resolved { path: paths.join(folder, place.name) }
 }
 
-internal fn Machine.real_path_of(edit self, pid: Pid, place: Place) -> Resolved? {
-  given = try @path_of(pid, place)
+// Returns the path of one of the names that an unlink, a link or a rename is beginning to change.
+internal fn Machine.path_changed_by(edit self, call: Event, place: Place) -> Resolved? {
+  pid = @pid_of(call.thread)
+  if place.folder.number != working_folder or place.name.starts_with("/") {
+    return @follow_links(try @path_of(pid, place))
+  }
+
+  if place.folder.name is some(path) { @show_folder(pid, path) }
+  var folder = @process(pid).folder.use_for(call, @directory)
+  if @folders_of_calls.get(call.start_line) is some(path) { folder = Resolved { path } }
+  @follow_links(folder.join(place.name))
+}
+
+fn Machine.follow_links(self, given: Resolved) -> Resolved {
   path = @directory.follow_links(given.path)
   Resolved { is_guess: given.is_guess or path != given.path, path }
 }
 
-internal fn Machine.change_folder(edit self, pid: Pid, take folder: Resolved) {
-  @process(pid).folder = folder
+internal fn Machine.show_folder(edit self, pid: Pid, path: Text) {
+  @process(pid).folder.show(path, @directory, edit @folders_of_calls)
+}
+
+internal fn Machine.begin_folder_change(edit self, pid: Pid, call: Event) {
+  @process(pid).folder.begin_change(call, edit @folders_of_calls)
+}
+
+// Returns false if the trace doesn't show which folder it is.
+internal fn Machine.change_folder(edit self, pid: Pid, place: Place) -> Bool {
+  folder = @follow_links(@path_of(pid, place) else return false)
+  @process(pid).folder.finish_change(folder, @directory.line)
+  true
 }
 
 // Returns false if the trace doesn't show which file was opened.

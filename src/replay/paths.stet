@@ -1,5 +1,12 @@
 // Paths as text. They're about the traced machine, so nothing here looks at a disk.
 
+// It's a guess if it depends on supposing that a folder is a symbolic link, and not a file in it.
+internal data Resolved { path: Text, is_guess: Bool = false }
+
+internal fn Resolved.join(self, name: Str) -> Resolved {
+  Resolved { path: join(@path, name), is_guess: @is_guess and not name.starts_with("/") }
+}
+
 // Returns the path in its shortest form. A relative one is relative to where the trace began.
 internal fn join(folder: Str, name: Str) -> Text {
   path: Text = if name.starts_with("/") { name } else { "{folder}/{name}" }

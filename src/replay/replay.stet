@@ -2,16 +2,18 @@
 pub module
 
 import locks/contention { Contention, Release }
-import locks/instants { Instant, end_of, start_of }
+import locks/instants { Instant, end_of, line_of, start_of }
 import locks/ranges { Range, from_length, whole_file }
 import locks/requests { Pid, Request }
-import strace/events { Event, LockCall, Place, Span, Trace }
+import strace/events { Event, LockCall, Place, Sighting, Span, Trace }
 import strace/names { Descriptor }
-import ./directory { FileId }
+import ./directory { Directory, FileId }
 import ./doubts { Doubts }
 import ./findings { Blocked, Contradiction, Failure, Findings, Gap, Held, Reason }
+import ./folders { FoldersOfCalls }
 import ./history { History }
-import ./machine { Machine, OpenFile, Resolved }
+import ./machine { Machine, OpenFile }
+import ./paths { Resolved }
 
 // The name is the one that the latest request knew the file by.
 data LockedFile { name: Text = "", contention: Contention = Contention() }
@@ -39,12 +41,7 @@ pub fn run(trace: Trace, keeps_history: Bool = false) -> Findings {
     result.gaps.has(Gap { line: unread.line, reason: :unread(unread.problem) })
   }
 
-  // A line may show which file an open got only after locks were asked for on it.
-  var replay = play(trace, Doubts(), keeps_history)
-  if replay.machine.directory.doubts.hindsight() is some(doubts) {
-    replay = play(trace, doubts, keeps_history)
-  }
-
+  var replay = play_with_hindsight(trace, keeps_history)
   for at, unread in trace.unread {
     invariant every done in trace.unread[..at] {
       replay.findings.gaps.has(Gap { line: done.line, reason: :unread(done.problem) })
@@ -56,23 +53,50 @@ pub fn run(trace: Trace, keeps_history: Bool = false) -> Findings {
   replay.into_findings()
 }
 
-fn play(trace: Trace, take doubts: Doubts, keeps_history: Bool) -> Replay {
+// What a trace shows only after the lines that depend on it. One replay finds it for the next.
+data Hindsight { folders: FoldersOfCalls = Map(), doubts: Doubts? = none }
+
+fn play_with_hindsight(trace: Trace, keeps_history: Bool) -> Replay {
+  var known = Hindsight {}
+  loop {
+    replay = play(trace, known, keeps_history)
+
+    // Each kind is learned once, and depends on those before it.
+    if known.folders.is_empty() and not replay.machine.folders_of_calls.is_empty() {
+      known = Hindsight { folders: replay.machine.folders_of_calls }
+    } else if known.doubts is none and replay.machine.directory.doubts.hindsight() is some(doubts) {
+      known = Hindsight { folders: known.folders, doubts }
+    } else {
+      return replay
+    }
+  }
+}
+
+fn play(trace: Trace, known: Hindsight, keeps_history: Bool) -> Replay {
+  directory = Directory(trace.shows_names(), known.doubts else Doubts())
   var replay = Replay {
     shows_reads_and_writes: trace.events.any(
       event => event.action is :move(_, :read(_) | :write(_))
     ),
     threads_with_lines: trace.threads,
-    machine: Machine(doubts, trace.running),
+    machine: Machine(directory, known.folders, trace.running),
     findings: Findings { history: if keeps_history { History() } else { none } },
   }
 
+  var unseen = trace.sightings[..]
   for edge in edges(trace.events) {
     event = trace.events[edge.event]
-    replay.machine.directory.line = if edge.is_end { event.end_line } else { event.start_line }
-    replay.now = edge.instant(event)
+    instant = edge.instant(event)
+    while unseen.first() is some(sighting) and start_of(sighting.line) <= instant {
+      replay.see(sighting)
+      unseen = unseen[1..]
+    }
+
+    replay.advance_to(instant)
     if edge.is_end { replay.finish(event) } else { replay.begin(event) }
   }
 
+  for sighting in unseen { replay.see(sighting) }
   replay
 }
 
@@ -92,6 +116,18 @@ fn edges(events: [Event]) -> List<Edge> {
 
   edges.sort_by_int(edge => edge.instant(events[edge.event]))
   edges
+}
+
+fn Replay.advance_to(edit self, instant: Instant) {
+  @now = instant
+  @machine.directory.line = line_of(instant)
+}
+
+fn Replay.see(edit self, sighting: Sighting) {
+  @advance_to(start_of(sighting.line))
+  if sighting.descriptor.name is some(path) {
+    @machine.show_folder(@machine.pid_of(sighting.thread), path)
+  }
 }
 
 fn Replay.begin(edit self, event: Event) {
@@ -164,7 +200,8 @@ fn Replay.begin(edit self, event: Event) {
         @skip(line, :guessed_link)
       }
     }
-    :open(_) | :change_folder(_) | :move(_, _) | :move_two(_, _) | :reap(_) => {}
+    :change_folder(_) => @machine.begin_folder_change(pid, event)
+    :open(_) | :move(_, _) | :move_two(_, _) | :reap(_) => {}
   }
 }
 
@@ -186,8 +223,8 @@ fn Replay.finish(edit self, event: Event) {
     :open(call) => if not @machine.open(pid, call, event.start_line) {
       @skip(event.start_line, :unknown_folder)
     }
-    :change_folder(place) => if @path_of(event, place) is some(path) {
-      @machine.change_folder(pid, path)
+    :change_folder(place) => if not @machine.change_folder(pid, place) {
+      @skip(event.start_line, :unknown_folder)
     }
     :move(descriptor, movement) => @machine.move(pid, descriptor, movement)
     :move_two(one, other) => for each in [one, other] { @machine.move(pid, each, :unknown) }
@@ -214,17 +251,19 @@ fn Replay.finish(edit self, event: Event) {
   }
 }
 
-// Returns the path that a call names, or else lists the call.
-fn Replay.path_of(edit self, event: Event, place: Place) -> Resolved? {
-  path = @machine.real_path_of(@machine.pid_of(event.thread), place)
-  if path is none { @skip(event.start_line, :unknown_folder) }
-  path
-}
-
-// Returns the paths of a call that changes names. It's listed if it races with another such call.
+// Returns the paths of a call that changes names, or else lists it. It's listed too if it races
+// with another such call.
 fn Replay.names_changed_by(edit self, event: Event, places: [Place]) -> List<Resolved>? {
   var names = List<Resolved>()
-  for place in places { names.push(try @path_of(event, place)) }
+  for place in places {
+    name = @machine.path_changed_by(event, place) else {
+      @skip(event.start_line, :unknown_folder)
+      return none
+    }
+
+    names.push(name)
+  }
+
   if not @machine.directory.begin_change(names.map(name => name.path), event.end_line) {
     @skip(event.start_line, :racing_names)
   }

@@ -83,10 +83,17 @@ pub type Problem =
 
 pub data Unread { line: Int, problem: Problem }
 
+// A descriptor that -y gave a name, as the call on this line began.
+pub data Sighting { thread: Int, line: Int, descriptor: Descriptor }
+
 pub data Trace {
   events: List<Event>,
+  sightings: List<Sighting>,  // In order, and without most of those that say nothing new.
   unread: List<Unread>,
   threads: Set<Int>,       // Those that have any line.
   running: Map<Int, Int>,  // The process of each listed thread that it begins with.
   timeline: Timeline?,     // Only if the reader was asked to keep times.
 }
+
+// Whether it was recorded with -y.
+pub fn Trace.shows_names(self) -> Bool { not @sightings.is_empty() }

@@ -7,6 +7,7 @@ import ./lines { Line }
 import ./lock_calls
 import ./roster { Roster, unnamed }
 import ./running { Running }
+import ./sightings { Sightings }
 import ./thread_list { ThreadList }
 import ./timeline { Timeline }
 
@@ -18,6 +19,7 @@ data FirstHalf { text: Text, line: Int }
 pub type Reader {
   events: List<Event> = [],
   unread: List<Unread> = [],
+  sightings: Sightings = Sightings(),
   threads: Set<Int> = Set(),
   line_number: Int = 0,
   roster: Roster = Roster(),
@@ -119,6 +121,7 @@ pub fn Reader.finish(take self) -> Trace {
 
   if @roster.id_of_unnamed is some(id) {
     for edit event in @events { event.rename_thread(unnamed_thread, id) }
+    @sightings.rename_thread(unnamed_thread, id)
     _ = @threads.add(id)
   }
 
@@ -129,6 +132,7 @@ pub fn Reader.finish(take self) -> Trace {
 
   Trace {
     events: @events,
+    sightings: @sightings.into_list(),
     unread: @unread,
     threads: @threads,
     running: @running.pids(),
@@ -154,6 +158,10 @@ fn Reader.add_whole_line(edit self, text: Str, start_line: Int) {
   @roster.follow(thread)
   _ = @threads.add(thread)
   @mention(thread)
+  if line.body is :call(call) | :unfinished(call) | :detached(call) {
+    @sightings.add(thread, call, start_line)
+  }
+
   match line.body {
     :call(call) if lock_calls.is_cut_wait(call) => {
       @start_call(thread)
@@ -219,6 +227,7 @@ fn Reader.end_thread(edit self, thread: Int) {
 
   @kill_unfinished(thread)
   @roster.drop(thread)
+  @sightings.note(:end_thread)
   start_line = @alive_until.swap_remove(thread) else @line_number
 
   // Until now, the exit call might have been the last that the trace says of the thread.
@@ -286,6 +295,7 @@ fn Reader.add_call(edit self, thread: Int, text: Str, start_line: Int) {
 
   decoded = calls.decode(text) catch problem { return @skip(start_line, problem) }
   action = decoded else return @pass_over(text, start_line)
+  @sightings.note(action)
   if action is :fork(child) | :start_thread(child) {
     @forget_earlier_exit(child, start_line)
     @running.note_start(child, start_line)

@@ -1,0 +1,50 @@
+// What -y shows of a thread's working folder. Any call can show it, even one that fails or that
+// leaves locks alone.
+import ./events { Action, Sighting }
+import ./lines
+import ./names
+import ./syntax
+
+internal type Sightings {
+  all: List<Sighting> = [],
+  // Most lines only repeat this, and aren't kept. It's by thread, in strace's spelling.
+  latest: Map<Int, Text> = Map(),
+}
+
+internal fn Sightings.new() -> Sightings { Sightings {} }
+
+// Takes a call, or its first half.
+internal fn Sightings.add(edit self, thread: Int, call: Str, line: Int) {
+  name = lines.call_name(call) else return
+  if name is "symlinkat" | "linkat" | "renameat" | "renameat2" {
+    parsed = syntax.parse_call(call) else return
+    for argument in parsed.arguments { @add_argument(thread, argument, line) }
+  } else {
+    @add_argument(thread, call[name.size + 1..], line)
+  }
+}
+
+// The argument is at the start of the text.
+fn Sightings.add_argument(edit self, thread: Int, text: Str, line: Int) {
+  spelling = (text.strip_prefix("AT_FDCWD<") else return).cut('>').0
+  if @latest.get(thread) is some(latest) and latest == spelling { return }
+  descriptor = names.parse_descriptor(text) else return
+  @latest[thread] = spelling
+  if descriptor.name is not none { @all.push(Sighting { thread, line, descriptor }) }
+}
+
+// After some calls, the same name or the same id may stand for something else.
+internal fn Sightings.note(edit self, action: Action) {
+  if action is :unlink(_) | :rename(_, _) | :exchange(_, _) | :change_folder(_)
+      or action is :fork(_) | :start_thread(_) | :end_process | :exit_thread | :end_thread {
+    @latest = Map()
+  }
+}
+
+internal fn Sightings.rename_thread(edit self, old_id: Int, new_id: Int) {
+  for edit sighting in @all {
+    if sighting.thread == old_id { sighting.thread = new_id }
+  }
+}
+
+internal fn Sightings.into_list(take self) -> List<Sighting> { @all }
