@@ -270,6 +270,79 @@ test "a relative name starts from the folder that a later line shows" with scena
   )
 }
 
+test "but not if the process has changed folder by then, so the call is listed" with scenarios {
+  expect_report(
+    [
+      "100 {call("F_SETLK", "F_WRLCK", 0, 10, "/srv/db")}) = 0",
+      `200 rename("db", "db.old") = 0`,
+      `200 chdir("/srv") = 0`,
+      `200 openat(AT_FDCWD</srv>, "db", O_RDWR) = 3</srv/db>`,
+      "200 {call("F_SETLK", "F_WRLCK", 0, 10, "/srv/db")}) = {refused}",
+    ],
+    """
+      line 5: pid 200 asked for a write lock on bytes 0-9 of /srv/db
+        refused
+        blocked on bytes 0-9 by pid 100, with a write lock on bytes 0-9 taken on line 1
+
+      Held when the trace ends:
+        /srv/db: pid 100 has a write lock on bytes 0-9 taken on line 1
+
+      Not understood:
+        a name that may lead to a locked file: line 2
+      """,
+    exit_code: 1,
+  )
+}
+
+test "so is an unlink through a linked folder that nothing has opened" with scenarios {
+  expect_report(
+    [
+      "100 {call("F_SETLK", "F_WRLCK", 0, 10, "/run/x")}) = 0",
+      `200 unlink("/var/run/x") = 0`,
+      `200 openat(AT_FDCWD</>, "/var/run/x", O_RDWR|O_CREAT, 0666) = 4</run/x>`,
+      `200 fcntl(4</run/x>, F_SETLK, {l_type=F_WRLCK, l_whence=SEEK_SET, l_start=20, l_len=10}) = 0`,
+      "300 {call("F_SETLK", "F_WRLCK", 0, 0, "/run/x")}) = {refused}",
+    ],
+    """
+      line 5: pid 300 asked for a write lock on bytes 0-end of /run/x
+        refused
+        blocked on bytes 0-9 by pid 100, with a write lock on bytes 0-9 taken on line 1
+        blocked on bytes 20-29 by pid 200, with a write lock on bytes 20-29 taken on line 4
+
+      Held when the trace ends:
+        /run/x: pid 100 has a write lock on bytes 0-9 taken on line 1
+        /run/x: pid 200 has a write lock on bytes 20-29 taken on line 4
+
+      Not understood:
+        a name that may lead to a locked file: line 2
+      """,
+    exit_code: 1,
+  )
+}
+
+test "but not a name that's another file's, a call that fails, or one that's followed"
+    with scenarios {
+  expect_report(
+    [
+      "100 {call("F_SETLK", "F_WRLCK", 0, 10, "/srv/db")}) = 0",
+      `200 openat(AT_FDCWD</>, "/tmp/db", O_RDWR) = 3</tmp/db>`,
+      `200 unlink("/tmp/db") = 0`,
+      `200 unlink("/tmp/olddb") = 0`,
+      `200 unlink("/opt/db") = -1 ENOENT (No such file or directory)`,
+      `200 rename("/srv/db", "/backup/db") = 0`,
+      "300 {call("F_SETLK", "F_WRLCK", 0, 0, "/backup/db")}) = {refused}",
+    ],
+    """
+      line 7: pid 300 asked for a write lock on bytes 0-end of /backup/db
+        refused
+        blocked on bytes 0-9 by pid 100, with a write lock on bytes 0-9 taken on line 1
+
+      Held when the trace ends:
+        /backup/db: pid 100 has a write lock on bytes 0-9 taken on line 1
+      """,
+  )
+}
+
 fn forks(child: Int) -> Text {
   "50 clone(child_stack=NULL, flags=CLONE_CHILD_SETTID|SIGCHLD, child_tidptr=0x7f10) = {child}"
 }
