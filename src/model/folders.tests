@@ -36,6 +36,7 @@ data Kernel {
   processes: Map<Int, Process> =
     Map.of_pairs([(1, Process { folder: :p }), (3, Process { folder: :q })]),
   holders: Map<Spot, Int> = Map(),  // Of the files that have names.
+  current: Folder = :p,
   trace: List<Text> = ["1 clone(flags=CLONE_FS|CLONE_FILES|CLONE_THREAD) = 2"],
 }
 
@@ -116,4 +117,124 @@ test "a relative name is followed if -y shows the folder at any time while the p
 
   for thread in reverse Thread.all { truth.show_if_unshown(thread, form) }
   truth.check_held(report_on(truth.trace))
+}
+
+// How a call spells a name. /current is a symbolic link to one of the folders.
+type Route = relative | full | linked | back_from_link
+
+// These can hide from the trace which file a name leads to.
+type Twist =
+  | plain(Step)
+  | unlink(Thread, Spot, Route)
+  | rename(Thread, Spot, Route, Spot, Route)
+  | open(Spot, Route)
+  | open_link_in(Folder)  // It leads to a file of the same name in the other folder.
+  | point_link_at(Folder)
+  | swap_folders
+
+fn Folder.other(self) -> Folder {
+  if self is :p { :q } else { :p }
+}
+
+fn Kernel.spell_by(self, route: Route, thread: Thread, spot: Spot) -> Text {
+  match route {
+    :relative => @spell(thread, spot)
+    :linked if @current == spot.folder => "\"/current/{spot.name}\""
+    :full | :linked => "\"{@path(spot)}\""
+    :back_from_link => "\"/r/link_into_{spot.folder}/../{spot.name}\""
+  }
+}
+
+fn Kernel.take_twist(edit self, twist: Twist) {
+  match twist {
+    :plain(step) => if step is not :unlink(_, _) | :rename(_, _, _) | :move_by_link(_, _, _) {
+      @take_step(step)
+    }
+    :unlink(thread, spot, route) => {
+      @call(thread, "unlink({@spell_by(route, thread, spot)}) = 0")
+      _ = @holders.swap_remove(spot)
+    }
+    :rename(thread, from, from_route, to, to_route) => {
+      names = "{@spell_by(from_route, thread, from)}, {@spell_by(to_route, thread, to)}"
+      @call(thread, "rename({names}) = 0")
+      @move(from, to)
+    }
+    :open(spot, route) =>
+      @call(:other, "open({@spell_by(route, :other, spot)}, O_RDWR) = 7<{@path(spot)}>")
+    :open_link_in(folder) =>
+      @call(:other, "open(\"/{folder}/conf\", O_RDONLY) = 7</{folder.other()}/conf>")
+    :point_link_at(folder) => {
+      @call(:other, `rename("/next", "/current") = 0`)
+      @current = folder
+    }
+    :swap_folders => {
+      @call(:other, `renameat2(5</>, "p", 5</>, "q", RENAME_EXCHANGE) = 0`)
+      for _, edit process in @processes { process.folder = process.folder.other() }
+      @holders = Map.of_pairs(
+        @holders.map((spot, pid) => (Spot { ..spot, folder: spot.folder.other() }, pid))
+      )
+    }
+  }
+}
+
+fn check_followed_or_listed(locked: [Spot], twists: [Twist]) {
+  var truth = Kernel {}
+  for at, name in Name.all { truth.call(:other, "fsync({8 + at}</r/{name}>) = 0") }
+  for spot in locked { truth.take_step(:lock(spot)) }
+  for twist in twists {
+    before = truth.holders
+    truth.take_twist(twist)
+    printed = report_on(truth.trace)
+    if not printed.not_understood.is_empty() { return }
+
+    // A locked file leaves its old name. The new one may be spelled as the call has it.
+    if twist is :rename(_, from, _, to, _) and before.get(from) is some(pid) {
+      (name, _) = printed.held.first_where(((_, lock)) => lock.pid == pid) else panic("it's held")
+      if name != truth.path(to) {
+        expect name != truth.path(from)
+        return
+      }
+    }
+
+    truth.check_held(printed)
+  }
+}
+
+test "an unlink or a rename of a locked file is either followed or listed" (
+  locked: List<Spot>,
+  twists: List<Twist>,
+) {
+  check_followed_or_listed(locked, twists)
+}
+
+test "the same, after any two steps that can mislead" {
+  spot = Spot { folder: :p, name: :x }
+  var misleading: List<Twist> = [:swap_folders]
+  for folder in Folder.all {
+    misleading.extend([
+      :plain(:enter(:other, folder, true)),
+      :open(Spot { folder, name: :x }, :linked),
+      :open(Spot { folder, name: :x }, :back_from_link),
+      :open_link_in(folder),
+      :point_link_at(folder),
+    ])
+  }
+
+  for first in misleading {
+    for second in misleading {
+      for route in Route.all {
+        check_followed_or_listed(
+          [],
+          [
+            :plain(:show(:other, :looks)),
+            :open(Spot { folder: :q, name: :x }, :full),
+            first,
+            second,
+            :plain(:lock(spot)),
+            :unlink(:other, spot, route),
+          ],
+        )
+      }
+    }
+  }
 }

@@ -45,6 +45,13 @@ pub fn lines_of_report(trace: [Text], threads: [Text] = [], is_brief: Bool = fal
   lines
 }
 
+// Returns the lines that are listed for a name that may lead to a locked file.
+pub fn listed_for_namesakes(trace: [Text]) -> List<Int> {
+  lines_of_report(trace)
+    .filter(line => line.starts_with("  a name that may lead to a locked file: "))
+    .flat_map(read_line_numbers)
+}
+
 // Returns the lines of a summary that has every lock.
 pub fn summary_of(trace: [Text]) -> List<Text> {
   var reader = Reader(keeps_times: true), lines = List<Text>()
