@@ -1,7 +1,11 @@
 # Notes
 
 ## Open questions about the spec
-None.
+- **Should a name that `-y` has shown be trusted against a locked file whose own name it hasn't?**
+  It is, as the ticket says. But if a locked file is renamed to /var/run/x through a link that
+  nothing has opened, it really has the name /run/x. If `-y` has shown that name, a later unlink of
+  it is neither followed nor listed, against rule 15. Listing it would also list harmless calls that
+  the ticket says to leave out.
 
 ## Rules that must always hold
 1. The overlap that I'm shown is exactly the bytes that are in both the refused range and the
@@ -20,6 +24,7 @@ None.
 13. With `--brief`, each paragraph names the same processes as without, and every line of the full
     report is counted exactly once.
 14. `--brief` never folds across a gap.
+15. With `-y`, a traced unlink or rename of a locked file is either followed or listed.
 
 ## Other rules
 - The trace is the text that Linux's `strace -f` writes.
@@ -87,6 +92,12 @@ None.
 - A name is a guess if its own folder is, or if it starts from a working folder that was entered on
   one and that `-y` never shows. Only the call's own path counts, so a name that an earlier
   rename gave on a guess isn't one.
+- With `-y`, a successful unlink or rename is listed if one of its names has the same last part as a
+  name of a file that's locked when the call begins, yet it's replayed as leaving that file alone.
+  A deleted file has no name. Renaming a file to its own name, or a folder above it, is followed.
+- It isn't listed for a name that `-y` has already shown to be another file's: as a descriptor's, in
+  any call, or as the path that an open was given. That lasts until the name is unlinked or renamed
+  away, or a folder above it is. A name whose `..` may step back from a link is never shown.
 - An open that overlaps an unlink or a rename of its name may have got either file. With `-y`, a
   later lock call or close usually shows which. Otherwise its lock calls are listed, and not
   replayed.

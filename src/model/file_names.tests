@@ -1,7 +1,7 @@
 // Processes lock files while others delete, rename and make them again. This kernel knows which
 // file is which, and the report has only their names to go by.
 import random
-import report/printed { Printed, report_on }
+import report/printed { Printed, listed_for_namesakes, report_on }
 
 const paths: List<Text> = ["/d/a", "/d/b", "/e/a"]
 const whole_file = `{l_type=F_WRLCK, l_whence=SEEK_SET, l_start=0, l_len=0}`
@@ -223,7 +223,16 @@ test "a lock stays with its file, whatever happens to the name" (
 ) {
   truth = run(shows_names, overlap, seed)
   printed = report_on(truth.trace)
-  for line in printed.not_understood {
+
+  // Two of the paths end alike. Such a call is still followed, and namesakes.tests has its rule.
+  var listed = copy printed.not_understood
+  for line in listed_for_namesakes(truth.trace) {
+    expect shows_names and truth.call_on(line).action.is_change()
+    expect truth.call_on(line).action.names().any(name => name.ends_with("/a"))
+    _ = listed.remove(listed.find(line) else panic("it's listed"))
+  }
+
+  for line in listed {
     truth.check_listed(line)
 
     // If the order of two changes isn't known, neither is which file has which name from then on.

@@ -10,11 +10,16 @@ internal type FileId = Int
 // A file has lost a name by this line at the latest.
 data Loss { file: FileId, line: Int, is_deleted: Bool }
 
+// On this line, -y showed a name to be a file's own, or else to lead to the real one.
+data Showing { line: Int, real: Text? = none }
+
 internal type Directory {
   internal line: Int = 0,      // The one that's being replayed.
   internal shows_names: Bool,  // Whether the trace was recorded with -y.
   internal doubts: Doubts,
   files: SortedMap<Text, FileId> = SortedMap(),
+  names: Map<FileId, List<Text>> = Map(),  // The other way around.
+  showings: Map<Text, Showing> = Map(),
   losses: Map<Text, List<Loss>> = Map(),  // By name, in the order of their lines.
   deleted_as: Map<FileId, Text> = Map(),  // The latest name that each file was deleted under.
   changing: List<(Text, Int)> = [],  // The names that calls are changing, and until which line.
@@ -40,6 +45,48 @@ internal fn Directory.has_changed_since(self, name: Str, line: Int) -> Bool {
   }
 
   false
+}
+
+internal fn Directory.note_shown(edit self, name: Str) { @showings[name] = Showing { line: @line } }
+
+// Call this after noting the real name, which an open of the given one has returned.
+internal fn Directory.note_opened_as(edit self, given: Str, real: Str, start_line: Int) {
+  if given != real and given.starts_with("/") {
+    @showings[given] = Showing { line: start_line, real }
+  }
+}
+
+// Returns the real name that -y has shown this one to stand for, unless either has changed since.
+internal fn Directory.shown_as(self, name: Str) -> Text? {
+  showing = try @showings.get(name)
+  if @has_changed_since(name, showing.line) { return none }
+  real = showing.real else return name
+  if @is_shown(real) { real } else { none }
+}
+
+fn Directory.is_shown(self, name: Str) -> Bool {
+  @showings.get(name) is some(Showing { line, real: none }) and not @has_changed_since(name, line)
+}
+
+internal fn Directory.file_at(self, name: Text) -> FileId? { @files.get(name) }
+
+internal fn Directory.names_of(self, file: FileId) -> [Text] { @names.get(file) else return [] }
+
+fn Directory.give_name(edit self, name: Text, file: FileId) {
+  if @files.put(name, file) is some(earlier) { @drop_name_of(earlier, name) }
+  @names.get_or_insert(file, []).push(name)
+}
+
+// Returns the file that had it.
+fn Directory.take_name(edit self, name: Text) -> FileId? {
+  file = try @files.remove(name)
+  @drop_name_of(file, name)
+  file
+}
+
+fn Directory.drop_name_of(edit self, file: FileId, name: Text) {
+  @names[file].retain(each => each != name)
+  if @names[file].is_empty() { _ = @names.swap_remove(file) }
 }
 
 // Whether -y could show this file in this way on the current line.
@@ -89,7 +136,7 @@ internal fn Directory.recognize(edit self, file: FileId, name: Text, is_deleted:
 fn Directory.file_named(edit self, name: Text) -> FileId {
   if @files.get(name) is some(file) { return file }
   file = @new_file()
-  _ = @files.put(name, file)
+  @give_name(name, file)
   file
 }
 
@@ -124,7 +171,7 @@ internal fn Directory.begin_change(edit self, names: [Text], end_line: Int) -> B
 // Returns the file that had the name. That keeps its locks, and one that's later given the name
 // starts with none.
 internal fn Directory.unlink(edit self, name: Text, end_line: Int) -> FileId {
-  file = @files.remove(name) else @new_file()
+  file = @take_name(name) else @new_file()
   @note_loss(name, Loss { file, line: end_line, is_deleted: true })
   file
 }
@@ -134,9 +181,11 @@ internal fn Directory.unlink_if_named(edit self, file: FileId, name: Text) {
   if @files.get(name) == file { _ = @unlink(name, @line) }
 }
 
-internal fn Directory.link(edit self, old_name: Text, new_name: Text) {
+// Returns the file that has both names.
+internal fn Directory.link(edit self, old_name: Text, new_name: Text) -> FileId {
   file = @file_named(old_name)
-  _ = @files.put(new_name, file)
+  @give_name(new_name, file)
+  file
 }
 
 // Returns the files that were at or below the old name, and those that lose the new one.
@@ -148,6 +197,11 @@ internal fn Directory.rename(
   exchanges: Bool,
 ) -> (List<FileId>, List<FileId>) {
   if old_name == new_name { return ([], []) }
+
+  // A name that passes straight to another file is never free, so it's still as -y showed it.
+  if @is_shown(new_name) { @showings[new_name].line = end_line + 1 }
+  if exchanges and @is_shown(old_name) { @showings[old_name].line = end_line + 1 }
+
   moved = @take_tree(old_name, end_line)
   displaced: List<FileId> = if exchanges {
     tree = @take_tree(new_name, end_line)
@@ -172,7 +226,7 @@ fn Directory.take_tree(edit self, name: Text, end_line: Int) -> List<(Text, File
     (path, edit file) => tree.push((path[name.size..], file)),
   )
   for (rest, file) in tree {
-    _ = @files.remove(name + rest)
+    _ = @take_name(name + rest)
     @note_loss(name + rest, Loss { file, line: end_line, is_deleted: false })
   }
 
@@ -180,7 +234,7 @@ fn Directory.take_tree(edit self, name: Text, end_line: Int) -> List<(Text, File
 }
 
 fn Directory.put_tree(edit self, name: Text, tree: [(Text, FileId)]) {
-  for (rest, file) in tree { _ = @files.put(name + rest, file) }
+  for (rest, file) in tree { @give_name(name + rest, file) }
 }
 
 // Returns what to call each of these files now, given the name that it was last used by.

@@ -44,5 +44,6 @@ pub type Reason =
   | changed_name
   | uncertain_file
   | guessed_link
+  | namesake
   | racing_names
   | racing_threads

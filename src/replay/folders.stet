@@ -14,10 +14,10 @@ data Call { start_line: Int, end_line: Int }
 
 internal type WorkingFolder {
   place: Resolved = Resolved { path: unknown },
-  since: Int = 0,              // The line on which it had that path.
-  is_shown: Bool = false,      // By -y, since the process came to it.
-  changing_until: Int = 0,     // The line on which the latest chdir returns.
-  unplaced: List<Int> = [],    // The calls that used it before it was shown.
+  since: Int = 0,  // The line on which it had that path.
+  internal readonly is_shown: Bool = false,  // By -y, since the process came to it.
+  changing_until: Int = 0,  // The line on which the latest chdir returns.
+  unplaced: List<Int> = [],  // The calls that used it before it was shown.
   under_way: List<Call> = [],  // The latest ones that used it, which may not have returned.
 }
 

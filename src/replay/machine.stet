@@ -17,6 +17,12 @@ internal data OpenFile {
 // The flag is none if the descriptor was opened before the trace began.
 internal data Slot { open_file: OpenFile, closes_on_exec: Bool? }
 
+internal data ChangedName {
+  path: Text,
+  is_guess: Bool,
+  shown_as: Text?,  // The real name that -y has shown for the one that the call gives.
+}
+
 data Process {
   descriptors: Map<Int, Slot> = Map(),
   folder: WorkingFolder = WorkingFolder(),
@@ -152,17 +158,30 @@ fn Machine.path_of(edit self, pid: Pid, place: Place) -> Resolved? {
   Resolved { path: paths.join(folder, place.name) }
 }
 
-// Returns the path of one of the names that an unlink, a link or a rename is beginning to change.
-internal fn Machine.path_changed_by(edit self, call: Event, place: Place) -> Resolved? {
+// Returns one of the names that an unlink, a link or a rename is beginning to change.
+internal fn Machine.name_changed_by(edit self, call: Event, place: Place) -> ChangedName? {
   pid = @pid_of(call.thread)
-  if place.folder.number != working_folder or place.name.starts_with("/") {
-    return @follow_links(try @path_of(pid, place))
+  (given, starts_in_real_folder) = if place.folder.number == working_folder
+      and not place.name.starts_with("/") {
+    if place.folder.name is some(path) { @show_folder(pid, path) }
+    (folder, is_shown) = @folder_for(pid, call)
+    (folder.join(place.name), is_shown)
+  } else {
+    (try @path_of(pid, place), true)
   }
 
-  if place.folder.name is some(path) { @show_folder(pid, path) }
-  var folder = @process(pid).folder.use_for(call, @directory)
-  if @folders_of_calls.get(call.start_line) is some(path) { folder = Resolved { path } }
-  @follow_links(folder.join(place.name))
+  is_unsure = paths.may_back_out_of_link(place.name, starts_in_real_folder)
+  shown_as = if is_unsure { none } else { @directory.shown_as(given.path) }
+  Resolved { path, is_guess } = @follow_links(given)
+  ChangedName { path, is_guess, shown_as }
+}
+
+// Also returns whether -y has shown it.
+fn Machine.folder_for(edit self, pid: Pid, call: Event) -> (Resolved, Bool) {
+  edit folder = @process(pid).folder
+  place = folder.use_for(call, @directory)
+  path = @folders_of_calls.get(call.start_line) else return (place, folder.is_shown)
+  (Resolved { path }, true)
 }
 
 fn Machine.follow_links(self, given: Resolved) -> Resolved {
@@ -190,6 +209,13 @@ internal fn Machine.open(edit self, pid: Pid, call: OpenCall, start_line: Int) -
   given = @path_of(pid, call.place)?.path
   if given is some(path) and call.opened.name is some(real) {
     @directory.learn_links(path, real, start_line)
+  }
+
+  if call.opened.name is some(real) and not call.opened.is_deleted {
+    @directory.note_shown(real)
+    if given is some(path) and not paths.may_back_out_of_link(call.place.name, false) {
+      @directory.note_opened_as(path, real, start_line)
+    }
   }
 
   name = call.opened.name else given else return false

@@ -23,6 +23,24 @@ internal fn join(folder: Str, name: Str) -> Text {
   if is_absolute { "/{parts.join("/")}" } else if parts.is_empty() { "." } else { parts.join("/") }
 }
 
+internal fn last_part(path: Str) -> Str { path.cut_last('/').1 else path }
+
+// Whether the path is the other one, or is below it.
+internal fn is_within(path: Str, other: Str) -> Bool {
+  path.strip_prefix(other) is some(rest) and (rest.is_empty() or rest.starts_with("/"))
+}
+
+// Whether a `..` in the name may step back from a symbolic link, so that `join` gets it wrong.
+internal fn may_back_out_of_link(name: Str, starts_in_real_folder: Bool) -> Bool {
+  var is_real = starts_in_real_folder
+  for part in name.split('/') {
+    if part == ".." and not is_real { return true }
+    if part is not "" | "." | ".." { is_real = false }
+  }
+
+  false
+}
+
 test "a path has one form" {
   expect join("/a/b", "../c//./d/") == "/a/c/d"
   expect join("/a", "/../b") == "/b"

@@ -6,14 +6,14 @@ import locks/instants { Instant, end_of, line_of, start_of }
 import locks/ranges { Range, from_length, whole_file }
 import locks/requests { Pid, Request }
 import strace/events { Event, LockCall, Place, Sighting, Span, Trace }
-import strace/names { Descriptor }
+import strace/names { Descriptor, working_folder }
 import ./directory { Directory, FileId }
 import ./doubts { Doubts }
 import ./findings { Blocked, Contradiction, Failure, Findings, Gap, Held, Reason }
 import ./folders { FoldersOfCalls }
 import ./history { History }
-import ./machine { Machine, OpenFile }
-import ./paths { Resolved }
+import ./machine { ChangedName, Machine, OpenFile }
+import ./namesakes { Namesakes }
 
 // The name is the one that the latest request knew the file by.
 data LockedFile { name: Text = "", contention: Contention = Contention() }
@@ -29,6 +29,7 @@ type Replay {
   threads_with_lines: Set<Int>,
   machine: Machine,
   files: Map<FileId, LockedFile> = Map(),
+  namesakes: Namesakes = Namesakes(),
   files_asked_for: Map<Pid, Set<FileId>> = Map(),  // Where each living process may hold locks.
   lingering_in: Map<Pid, Set<FileId>> = Map(),     // Where each one that has exited left some.
   pending: Map<Int, List<Pending>> = Map(),        // By the line where the call starts.
@@ -125,9 +126,11 @@ fn Replay.advance_to(edit self, instant: Instant) {
 
 fn Replay.see(edit self, sighting: Sighting) {
   @advance_to(start_of(sighting.line))
-  if sighting.descriptor.name is some(path) {
-    @machine.show_folder(@machine.pid_of(sighting.thread), path)
-  }
+  pid = @machine.pid_of(sighting.thread)
+  descriptor = sighting.descriptor
+  name = descriptor.name else return
+  if descriptor.number == working_folder { return @machine.show_folder(pid, name) }
+  if not descriptor.is_deleted { @machine.directory.note_shown(name) }
 }
 
 fn Replay.begin(edit self, event: Event) {
@@ -180,14 +183,16 @@ fn Replay.begin(edit self, event: Event) {
       @note_if_dying(pid)
     }
     :unlink(place) => if @names_changed_by(event, [place]) is some([name]) {
+      @check_namesakes([name], line)
       file = @machine.directory.unlink(name.path, event.end_line)
       if name.is_guess and @is_locked(file) { @skip(line, :guessed_link) }
     }
     :link(source, target) => if @names_changed_by(event, [source, target]) is some([from, to]) {
-      @machine.directory.link(from.path, to.path)
+      @note_namesake(@machine.directory.link(from.path, to.path))
     }
     :rename(source, target) | :exchange(source, target) => {
       some([from, to]) = @names_changed_by(event, [source, target]) else return
+      @check_namesakes([from, to], line)
       (moved, displaced) = @machine.directory.rename(
         from.path,
         to.path,
@@ -195,6 +200,7 @@ fn Replay.begin(edit self, event: Event) {
         exchanges: event.action is :exchange(_, _),
       )
 
+      for file in moved + displaced { @note_namesake(file) }
       if (from.is_guess and moved.any(file => @is_locked(file)))
           or (to.is_guess and displaced.any(file => @is_locked(file))) {
         @skip(line, :guessed_link)
@@ -253,10 +259,10 @@ fn Replay.finish(edit self, event: Event) {
 
 // Returns the paths of a call that changes names, or else lists it. It's listed too if it races
 // with another such call.
-fn Replay.names_changed_by(edit self, event: Event, places: [Place]) -> List<Resolved>? {
-  var names = List<Resolved>()
+fn Replay.names_changed_by(edit self, event: Event, places: [Place]) -> List<ChangedName>? {
+  var names = List<ChangedName>()
   for place in places {
-    name = @machine.path_changed_by(event, place) else {
+    name = @machine.name_changed_by(event, place) else {
       @skip(event.start_line, :unknown_folder)
       return none
     }
@@ -269,6 +275,17 @@ fn Replay.names_changed_by(edit self, event: Event, places: [Place]) -> List<Res
   }
 
   names
+}
+
+fn Replay.check_namesakes(edit self, names: [ChangedName], line: Int) {
+  if @namesakes.may_be_missed(names, @machine.directory, id => is_locked(@files, id)) {
+    @skip(line, :namesake)
+  }
+}
+
+// Without -y, the replay makes no claim to follow links.
+fn Replay.note_namesake(edit self, id: FileId) {
+  if @machine.directory.shows_names and @is_locked(id) { @namesakes.note(id) }
 }
 
 // A file that has changed unseen was renamed or closed. Its locks would only be blamed wrongly.
@@ -299,8 +316,10 @@ fn Replay.begin_exec(edit self, pid: Pid, line: Int) {
   }
 }
 
-fn Replay.is_locked(self, id: FileId) -> Bool {
-  @files.get(id) is some(file) and not file.contention.table.locks.is_empty()
+fn Replay.is_locked(self, id: FileId) -> Bool { is_locked(@files, id) }
+
+fn is_locked(files: Map<FileId, LockedFile>, id: FileId) -> Bool {
+  files.get(id) is some(file) and not file.contention.table.locks.is_empty()
 }
 
 fn Replay.has_locks(self, pid: Pid, id: FileId) -> Bool {
@@ -482,6 +501,7 @@ fn Replay.finish_request(edit self, id: FileId, request: Request) {
   }
 
   if has_ended { file.contention.forget(request.pid) }
+  if request.outcome is :granted { @note_namesake(id) }
 }
 
 // Most errors come at once. But a wait can end in one, as when its descriptor is closed meanwhile.

@@ -245,6 +245,7 @@ fn describe_reason(reason: Reason) -> Text {
     :changed_name => "a locked file whose name changed outside the trace, so its locks are dropped"
     :uncertain_file => "a call on a descriptor that may be any of several files that had one name"
     :guessed_link => "a name that may be a symbolic link to a locked file"
+    :namesake => "a name that may lead to a locked file"
     :racing_names => "a change of a name that another call is changing, so either may be first"
     :racing_threads =>
       "a call that overlaps another thread's on the same bytes, so either may be first"

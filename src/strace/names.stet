@@ -14,13 +14,8 @@ pub const working_folder = -100
 
 // Reads `3`, `3</a/b>` or `AT_FDCWD</a>` from the start of the text.
 internal fn parse_descriptor(text: Str) -> Descriptor? {
-  (number, rest) = if text.strip_prefix("AT_FDCWD") is some(after) {
-    (working_folder, after)
-  } else {
-    try lines.split_number(text)
-  }
-
-  if not (rest.starts_with("</") or rest.starts_with(`<\x2f`)) { return Descriptor { number } }
+  (number, rest) = try split_descriptor(text)
+  if not starts_with_name(rest) { return Descriptor { number } }
 
   end = try syntax.closing_angle(rest, 0)
   escaped = rest[1..end].cut('<').0
@@ -28,6 +23,16 @@ internal fn parse_descriptor(text: Str) -> Descriptor? {
   // Older versions of strace put the mark inside the brackets.
   is_deleted = rest[end + 1..].starts_with("(deleted)") or escaped.ends_with(" (deleted)")
   Descriptor { number, name: spell(try unescape(escaped.trim_suffix(" (deleted)"))), is_deleted }
+}
+
+// Returns the number of the descriptor that the text starts with, and the rest of the text.
+internal fn split_descriptor(text: Str) -> (Int, Str)? {
+  rest = text.strip_prefix("AT_FDCWD") else return lines.split_number(text)
+  (working_folder, rest)
+}
+
+internal fn starts_with_name(text: Str) -> Bool {
+  text.starts_with("</") or text.starts_with(`<\x2f`)
 }
 
 // Reads a name in quotes. Returns none if it's cut short, or is only an address.

@@ -1,5 +1,5 @@
-// What -y shows of a thread's working folder. Any call can show it, even one that fails or that
-// leaves locks alone.
+// The names that -y shows for descriptors and working folders. Any call can show one, even a call
+// that fails or that leaves locks alone.
 import ./events { Action, Sighting }
 import ./lines
 import ./names
@@ -7,8 +7,8 @@ import ./syntax
 
 internal type Sightings {
   all: List<Sighting> = [],
-  // Most lines only repeat this, and aren't kept. It's by thread, in strace's spelling.
-  latest: Map<Int, Text> = Map(),
+  // Most lines only repeat this, and aren't kept. It's by thread and number, as strace spells it.
+  latest: Map<(Int, Int), Text> = Map(),
 }
 
 internal fn Sightings.new() -> Sightings { Sightings {} }
@@ -16,7 +16,7 @@ internal fn Sightings.new() -> Sightings { Sightings {} }
 // Takes a call, or its first half.
 internal fn Sightings.add(edit self, thread: Int, call: Str, line: Int) {
   name = lines.call_name(call) else return
-  if name is "symlinkat" | "linkat" | "renameat" | "renameat2" {
+  if has_later_descriptors(name) {
     parsed = syntax.parse_call(call) else return
     for argument in parsed.arguments { @add_argument(thread, argument, line) }
   } else {
@@ -24,13 +24,20 @@ internal fn Sightings.add(edit self, thread: Int, call: Str, line: Int) {
   }
 }
 
+fn has_later_descriptors(name: Str) -> Bool {
+  name is "symlinkat" | "linkat" | "renameat" | "renameat2" | "dup2" | "dup3" | "mmap" | "mmap2"
+    or name is "sendfile" | "sendfile64" | "splice" | "copy_file_range"
+}
+
 // The argument is at the start of the text.
 fn Sightings.add_argument(edit self, thread: Int, text: Str, line: Int) {
-  spelling = (text.strip_prefix("AT_FDCWD<") else return).cut('>').0
-  if @latest.get(thread) is some(latest) and latest == spelling { return }
+  (number, rest) = names.split_descriptor(text) else return
+  if not names.starts_with_name(rest) { return }
+  spelling = rest.cut('>').0
+  if @latest.get((thread, number)) is some(latest) and latest == spelling { return }
   descriptor = names.parse_descriptor(text) else return
-  @latest[thread] = spelling
-  if descriptor.name is not none { @all.push(Sighting { thread, line, descriptor }) }
+  @latest[(thread, number)] = spelling
+  @all.push(Sighting { thread, line, descriptor })
 }
 
 // After some calls, the same name or the same id may stand for something else.
