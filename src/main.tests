@@ -343,6 +343,37 @@ test "but not a name that's another file's, a call that fails, or one that's fol
   )
 }
 
+test "a log that's rotated from outside is listed, whoever shows its new name" with scenarios {
+  expect_report(
+    [
+      `100 openat(AT_FDCWD</>, "/log", O_RDWR) = 3</log>`,
+      "100 {call("F_SETLK", "F_WRLCK", 0, 10, "/log")}) = 0",
+      `200 openat(AT_FDCWD</>, "/log", O_RDWR) = 3</log>`,
+      "200 {call("F_SETLK", "F_WRLCK", 0, 10, "/log.1")}) = {refused}",
+      `300 openat(AT_FDCWD</>, "/log", O_RDWR) = 3</log>`,
+      "300 {call("F_SETLK", "F_WRLCK", 20, 10, "/log")}) = 0",
+      `400 openat(AT_FDCWD</>, "/log", O_RDWR) = 3</log>`,
+      "400 {call("F_SETLK", "F_WRLCK", 0, 0, "/log")}) = {refused}",
+    ],
+    """
+      line 4: pid 200 asked for a write lock on bytes 0-9 of /log.1
+        refused
+        the trace doesn't show who stood in the way
+
+      line 8: pid 400 asked for a write lock on bytes 0-end of /log
+        refused
+        blocked on bytes 20-29 by pid 300, with a write lock on bytes 20-29 taken on line 6
+
+      Held when the trace ends:
+        /log: pid 300 has a write lock on bytes 20-29 taken on line 6
+
+      Not understood:
+        a locked file whose name changed outside the trace, so its locks are dropped: line 4
+      """,
+    exit_code: 1,
+  )
+}
+
 fn forks(child: Int) -> Text {
   "50 clone(child_stack=NULL, flags=CLONE_CHILD_SETTID|SIGCHLD, child_tidptr=0x7f10) = {child}"
 }
