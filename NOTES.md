@@ -106,8 +106,14 @@
 - Of two calls that change one name at the same time, the later is listed, and replayed second.
 - A lock that's held at the end is listed under the name that its file has by then. A file with none
   is "NAME (deleted)", and another like it is "NAME (deleted) #2".
-- If `-y` gives a locked file a name that the trace doesn't account for, that process's locks on it
-  are dropped and the line is listed.
+- When a descriptor that the trace opened shows a new name that the trace doesn't account for, every
+  process's locks on that file are dropped. If there were any, the line is listed. Any call can show
+  it, and a duplicate or a child's copy counts as opened. "(deleted)" isn't a new name.
+- From then on the old name is another file's, so the same rename drops no lock that's asked for
+  later. A request that was under way, if it's granted, is dropped and listed when a descriptor from
+  before is next used. Until then it's held under the new name, and is in no later request's way.
+- If a lock call or a close shows such a name for a descriptor that the trace doesn't open, only
+  that process's locks on the file are dropped. If there were any, the line is listed.
 - A lock that counts from `SEEK_CUR`, as `lockf`'s do, is replayed if the trace has reads or writes
   and gives the position. Otherwise it's listed, and one that counts from `SEEK_END` always is.
 - Descriptors of one file that the trace doesn't open may share a position, so moving one makes the

@@ -22,6 +22,7 @@ internal type Directory {
   showings: Map<Text, Showing> = Map(),
   losses: Map<Text, List<Loss>> = Map(),  // By name, in the order of their lines.
   deleted_as: Map<FileId, Text> = Map(),  // The latest name that each file was deleted under.
+  strays: Map<FileId, Text> = Map(),  // The name that each showed when the replay lost track of it.
   changing: List<(Text, Int)> = [],  // The names that calls are changing, and until which line.
   real_folders: Map<Text, Text> = Map(),  // Where the symbolic links to folders lead.
   next_id: FileId = 0,
@@ -181,6 +182,15 @@ internal fn Directory.unlink_if_named(edit self, file: FileId, name: Text) {
   if @files.get(name) == file { _ = @unlink(name, @line) }
 }
 
+// For when -y shows a file under a name that no call in the trace gave it. Descriptors of the next
+// file with its old name may have been taken for it too, so from now on no name leads to it.
+internal fn Directory.lose_track(edit self, file: FileId, new_name: Text) {
+  for name in copy @names_of(file) { _ = @take_name(name) }
+  @strays[file] = new_name
+}
+
+internal fn Directory.has_lost_track(self, file: FileId) -> Bool { @strays.has(file) }
+
 // Returns the file that has both names.
 internal fn Directory.link(edit self, old_name: Text, new_name: Text) -> FileId {
   file = @file_named(old_name)
@@ -248,6 +258,7 @@ internal fn Directory.current_names(self, used: Map<FileId, Text>) -> Map<FileId
 
   var counts = Map<Text, Int>()
   for file, known in used {
+    if @strays.get(file) is some(name) { names[file] = name }
     if names.has(file) { continue }
     name = @deleted_as.get(file) else known
     edit count = counts.get_or_insert(name, 0)

@@ -1,5 +1,5 @@
 import ./findings { Findings }
-import ./traces { blame, clean, holders, is_refused, locks, reasons, replayed }
+import ./traces { blame, clean, holders, is_refused, locks, reasons, replayed, waits }
 
 // Process 1 locks /d/a and makes these calls. Returns whether it's then in the way at this name.
 fn blocks_at(name: Str, calls: [Str]) -> Bool {
@@ -224,4 +224,38 @@ test "a locked file that moves with its folder isn't left alone" {
 
 test "without -y, no name is listed for its last part" {
   expect holders(clean([`open("/d/a", O_RDWR) = 3`, locks("3"), `unlink("/e/a") = 0`])).size == 1
+}
+
+const opens_log = `open("/log", O_RDWR) = 3</log>`
+
+test "a new name drops only its own process's locks, if the trace doesn't open the descriptor" {
+  start: List<Text> = ["1 {opens_log}", "1 {locks("3</log>")}", "2 {is_refused("3</log>")}"]
+  lines = start + ["2 fsync(3</log.1>) = 0", "2 close(3</log.1>) = 0"]
+  expect holders(clean(lines.map(line => line[..]))) == [1]
+}
+
+test "a file that's deleted outside the trace keeps its locks, whoever shows that" {
+  found = clean([
+    "1 {opens_log}",
+    "2 {opens_log}",
+    "1 {locks("3</log>")}",
+    "2 fsync(3</log>) = 0",
+    "2 {is_refused("3</log>(deleted)")}",
+    "2 {is_refused("3</log>(deleted)")}",
+  ])
+  expect blame(found) == [(5, 1, 3), (6, 1, 3)]
+}
+
+test "a lock that's granted after its file shows a new name isn't blamed on the next file" {
+  found = replayed([
+    "1 {opens_log}",
+    "2 {opens_log}",
+    "1 {locks("3</log>")}",
+    "2 {waits("3</log>")}",
+    "1 close(3</log.1>) = 0",
+    "2 <... fcntl resumed>) = 0",
+    "3 {is_refused("3</log>")}",
+  ])
+  expect blame(found) == [(4, 1, 3)] and reasons(found) == [(5, :changed_name)]
+  expect found.held.map(held => held.file) == ["/log.1"]
 }

@@ -12,6 +12,7 @@ internal data OpenFile {
   name: Text,
   position: PositionId,
   is_path_only: Bool = false,
+  is_traced: Bool = false,  // The trace has its open.
 }
 
 // The flag is none if the descriptor was opened before the trace began.
@@ -226,7 +227,7 @@ internal fn Machine.open(edit self, pid: Pid, call: OpenCall, start_line: Int) -
   }
 
   position = @positions.add_opened(call.appends)
-  open_file = OpenFile { file, name, position, is_path_only: call.is_path_only }
+  open_file = OpenFile { file, name, position, is_path_only: call.is_path_only, is_traced: true }
   @process(pid).descriptors[call.opened.number] = Slot {
     open_file,
     closes_on_exec: call.closes_on_exec,
@@ -257,8 +258,8 @@ internal fn Machine.still_has(self, pid: Pid, number: Int, open_file: OpenFile) 
 }
 
 // Compares the name that -y gives with what the replay believes. If that's another file's name,
-// the descriptor is forgotten, and the result is the file that it was thought to stand for.
-internal fn Machine.check_name(edit self, pid: Pid, descriptor: Descriptor) -> FileId? {
+// the descriptor now stands for that file, and the result is what it was thought to stand for.
+internal fn Machine.check_name(edit self, pid: Pid, descriptor: Descriptor) -> OpenFile? {
   name = try descriptor.name
   edit slot = (try @processes.get(pid)).descriptors.get(descriptor.number) else return none
   file = @directory.recognize(slot.open_file.file, name, descriptor.is_deleted)
@@ -267,8 +268,28 @@ internal fn Machine.check_name(edit self, pid: Pid, descriptor: Descriptor) -> F
   if descriptor.is_deleted { @directory.unlink_if_named(file, name) }
   if descriptor.is_deleted or @directory.fits(file, name, is_deleted: false) { return none }
 
+  earlier = copy slot.open_file
+  if earlier.is_traced and earlier.name == name and @directory.has_lost_track(file) {
+    // It was another descriptor's file that was renamed, and this is the next of that name.
+    slot.open_file.file = @directory.file_since(name, @directory.line)
+    return earlier
+  }
+
+  // The number may have been closed and used again unseen, so its position and flag are forgotten.
   _ = @process(pid).descriptors.swap_remove(descriptor.number)
-  file
+  if earlier.is_traced {
+    @directory.lose_track(file, name)
+    _ = @look_up(pid, descriptor)
+    @process(pid).descriptors[descriptor.number].open_file.is_traced = true
+  }
+
+  earlier
+}
+
+// Whether the trace opened the descriptor, and there's no doubt about which file it got.
+internal fn Machine.saw_open(self, pid: Pid, number: Int) -> Bool {
+  open_file = @processes.get(pid)?.descriptors.get(number)?.open_file else return false
+  open_file.is_traced and @directory.doubts.candidates(open_file.file) is none | some([_])
 }
 
 internal fn Machine.move(edit self, pid: Pid, descriptor: Descriptor, movement: Movement) {

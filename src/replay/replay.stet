@@ -130,7 +130,9 @@ fn Replay.see(edit self, sighting: Sighting) {
   descriptor = sighting.descriptor
   name = descriptor.name else return
   if descriptor.number == working_folder { return @machine.show_folder(pid, name) }
-  if not descriptor.is_deleted { @machine.directory.note_shown(name) }
+  if descriptor.is_deleted { return }
+  @machine.directory.note_shown(name)
+  if @machine.saw_open(pid, descriptor.number) { @check_name(pid, descriptor, sighting.line) }
 }
 
 fn Replay.begin(edit self, event: Event) {
@@ -289,11 +291,14 @@ fn Replay.note_namesake(edit self, id: FileId) {
 }
 
 // A file that has changed unseen was renamed or closed. Its locks would only be blamed wrongly.
+// A descriptor that the trace doesn't open is only supposed to be for the same file as others are.
 fn Replay.check_name(edit self, pid: Pid, descriptor: Descriptor, line: Int) {
-  id = @machine.check_name(pid, descriptor) else return
-  if not @has_locks(pid, id) { return }
-  @forget(id, pid)
-  @skip(line, :changed_name)
+  earlier = @machine.check_name(pid, descriptor) else return
+  file = @files.get(earlier.file) else return
+  holders = Set.of(file.contention.table.locks.map(lock => lock.request.pid))
+    .filter(holder => earlier.is_traced or holder == pid)
+  for holder in holders { @forget(earlier.file, holder) }
+  if not holders.is_empty() { @skip(line, :changed_name) }
 }
 
 fn Replay.begin_close(edit self, pid: Pid, descriptor: Descriptor, line: Int) {

@@ -31,8 +31,13 @@ internal fn split_descriptor(text: Str) -> (Int, Str)? {
   (working_folder, rest)
 }
 
-internal fn starts_with_name(text: Str) -> Bool {
-  text.starts_with("</") or text.starts_with(`<\x2f`)
+fn starts_with_name(text: Str) -> Bool { text.starts_with("</") or text.starts_with(`<\x2f`) }
+
+// Returns enough of what follows a descriptor's number to tell one name from another, quickly.
+internal fn spelling_of_name(text: Str) -> Str? {
+  if not starts_with_name(text) { return none }
+  end = try text.find('>')
+  text[..end + if text[end..].starts_with(">(deleted)") { ">(deleted)".size } else { 0 }]
 }
 
 // Reads a name in quotes. Returns none if it's cut short, or is only an address.

@@ -227,7 +227,7 @@ fn Reader.end_thread(edit self, thread: Int) {
 
   @kill_unfinished(thread)
   @roster.drop(thread)
-  @sightings.note(:end_thread)
+  @sightings.note(thread, :end_thread)
   start_line = @alive_until.swap_remove(thread) else @line_number
 
   // Until now, the exit call might have been the last that the trace says of the thread.
@@ -295,7 +295,7 @@ fn Reader.add_call(edit self, thread: Int, text: Str, start_line: Int) {
 
   decoded = calls.decode(text) catch problem { return @skip(start_line, problem) }
   action = decoded else return @pass_over(text, start_line)
-  @sightings.note(action)
+  @sightings.note(thread, action)
   if action is :fork(child) | :start_thread(child) {
     @forget_earlier_exit(child, start_line)
     @running.note_start(child, start_line)

@@ -5,10 +5,16 @@ import ./lines
 import ./names
 import ./syntax
 
+// Lines that give one descriptor the same name. Only the first and the last are kept.
+data Run {
+  spelling: Text,
+  first: Int,  // These two are indexes of sightings.
+  last: Int? = none,
+}
+
 internal type Sightings {
   all: List<Sighting> = [],
-  // Most lines only repeat this, and aren't kept. It's by thread and number, as strace spells it.
-  latest: Map<(Int, Int), Text> = Map(),
+  runs: Map<(Int, Int), Run> = Map(),  // By thread and number.
 }
 
 internal fn Sightings.new() -> Sightings { Sightings {} }
@@ -32,19 +38,30 @@ fn has_later_descriptors(name: Str) -> Bool {
 // The argument is at the start of the text.
 fn Sightings.add_argument(edit self, thread: Int, text: Str, line: Int) {
   (number, rest) = names.split_descriptor(text) else return
-  if not names.starts_with_name(rest) { return }
-  spelling = rest.cut('>').0
-  if @latest.get((thread, number)) is some(latest) and latest == spelling { return }
+  spelling = names.spelling_of_name(rest) else return
+  if edit @runs.get((thread, number)) is some(run) and run.spelling == spelling {
+    if run.last is some(at) {
+      @all[at].line = line
+    } else {
+      run.last = @all.size
+      @all.push(Sighting { ..@all[run.first], line })
+    }
+
+    return
+  }
+
   descriptor = names.parse_descriptor(text) else return
-  @latest[(thread, number)] = spelling
+  @runs[(thread, number)] = Run { spelling, first: @all.size }
   @all.push(Sighting { thread, line, descriptor })
 }
 
 // After some calls, the same name or the same id may stand for something else.
-internal fn Sightings.note(edit self, action: Action) {
+internal fn Sightings.note(edit self, thread: Int, action: Action) {
+  if action is :open(call) { _ = @runs.swap_remove((thread, call.opened.number)) }
+  if action is :duplicate(call) { _ = @runs.swap_remove((thread, call.new_number)) }
   if action is :unlink(_) | :rename(_, _) | :exchange(_, _) | :change_folder(_)
       or action is :fork(_) | :start_thread(_) | :end_process | :exit_thread | :end_thread {
-    @latest = Map()
+    @runs = Map()
   }
 }
 
@@ -54,4 +71,7 @@ internal fn Sightings.rename_thread(edit self, old_id: Int, new_id: Int) {
   }
 }
 
-internal fn Sightings.into_list(take self) -> List<Sighting> { @all }
+internal fn Sightings.into_list(take self) -> List<Sighting> {
+  @all.sort_by_int(sighting => sighting.line)
+  @all
+}
