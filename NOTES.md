@@ -116,6 +116,11 @@
   that process's locks on the file are dropped. If there were any, the line is listed.
 - A lock that counts from `SEEK_CUR`, as `lockf`'s do, is replayed if the trace has reads or writes
   and gives the position. Otherwise it's listed, and one that counts from `SEEK_END` always is.
+- It's listed too, and not replayed, if a call that moves that position is under way when it begins.
+  So is one that can't wait, such as any unlock, if such a call begins before it returns. One that
+  can wait keeps the position that it began with.
+- A call doesn't move a position if it fails, reads or writes no bytes, or seeks to where that is.
+- After a seek that overlaps another move, the position is unknown until the next seek.
 - Descriptors of one file that the trace doesn't open may share a position, so moving one makes the
   others' unknown. They're taken not to share it with any that the trace does open.
 

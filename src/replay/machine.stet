@@ -39,17 +39,18 @@ internal type Machine {
   processes: Map<Pid, Process> = Map(),
   pids: Map<Int, Pid> = Map(),  // The process of each thread but its first.
   internal directory: Directory,
-  internal positions: Positions = Positions(),
+  internal positions: Positions,
   internal folders_of_calls: FoldersOfCalls,
 }
 
 // `running` has the process of each thread that's known to be there from the start.
 internal fn Machine.new(
   take directory: Directory,
+  take positions: Positions,
   take folders_of_calls: FoldersOfCalls,
   running: Map<Int, Pid>,
 ) -> Machine {
-  var machine = Machine { directory, folders_of_calls }
+  var machine = Machine { directory, positions, folders_of_calls }
   for thread, pid in running {
     // Only these keep the process alive, and its first thread may not be among them.
     _ = machine.processes.get_or_insert(pid, Process { threads: Set() }).threads.add(thread)
@@ -292,11 +293,19 @@ internal fn Machine.saw_open(self, pid: Pid, number: Int) -> Bool {
   open_file.is_traced and @directory.doubts.candidates(open_file.file) is none | some([_])
 }
 
-internal fn Machine.move(edit self, pid: Pid, descriptor: Descriptor, movement: Movement) {
-  position = @process(pid).descriptors.get(descriptor.number)?.open_file.position
+fn Machine.position_of(edit self, pid: Pid, descriptor: Descriptor) -> PositionId? {
+  @process(pid).descriptors.get(descriptor.number)?.open_file.position
     else @look_up(pid, descriptor)?.position
-    else return
-  @positions.move(position, movement)
+}
+
+internal fn Machine.begin_move(edit self, call: Event, descriptor: Descriptor, movement: Movement) {
+  position = @position_of(@pid_of(call.thread), descriptor) else return
+  @positions.begin_move(position, movement, call)
+}
+
+internal fn Machine.finish_move(edit self, pid: Pid, descriptor: Descriptor, movement: Movement) {
+  position = @position_of(pid, descriptor) else return
+  @positions.finish_move(position, movement, @directory.line)
 }
 
 internal fn Machine.duplicate(edit self, pid: Pid, call: DuplicateCall) {

@@ -53,3 +53,36 @@ test "but another process may share that descriptor's position" {
     "1 {lockf}",
   ]) == ([], [5])
 }
+
+// Processes 1 to 3 share a position. Returns the lines that are listed, of those that follow.
+fn listed_among(calls: [Text]) -> List<Int> {
+  start: List<Text> = [
+    `1 write(1, "hi", 2) = 2`,
+    `1 open("/a", O_RDWR) = 3`,
+    "1 fork() = 2",
+    "1 fork() = 3",
+  ]
+  lines = start + calls
+  replayed(lines.map(line => line[..])).gaps.map(gap => gap.line - start.size)
+}
+
+test "a call that's under way only counts if it may move the position" {
+  (start, ending, moves) = each(
+    ("write(3, \"ab\", 2", "write resumed>) = 2", true),
+    ("sendfile(1, 3, NULL, 9", "sendfile resumed>) = 9", true),
+    ("read(3, ", "read resumed> <unfinished ...>) = ?", true),
+    ("write(3, \"ab\", 2", "write resumed>) = -1 ENOSPC (x)", false),
+    ("lseek(3, 0, SEEK_CUR", "lseek resumed>) = 0", false),
+  )
+  expect listed_among(["2 {start} <unfinished ...>", "1 {lockf}", "2 <... {ending}"])
+    == if moves { [2] } else { [] }
+}
+
+test "an unlock can't wait, whatever its command, so it's listed if a move begins meanwhile" {
+  unlocks = lockf.replace("F_WRLCK", "F_UNLCK").replace("F_SETLK", each("F_SETLK", "F_SETLKW"))
+  expect listed_among([
+    "1 {unlocks.trim_suffix(") = 0")} <unfinished ...>",
+    "2 lseek(3, 7, SEEK_SET) = 7",
+    "1 <... fcntl resumed>) = 0",
+  ]) == [1]
+}

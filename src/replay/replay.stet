@@ -14,6 +14,7 @@ import ./folders { FoldersOfCalls }
 import ./history { History }
 import ./machine { ChangedName, Machine, OpenFile }
 import ./namesakes { Namesakes }
+import ./positions { Positions }
 
 // The name is the one that the latest request knew the file by.
 data LockedFile { name: Text = "", contention: Contention = Contention() }
@@ -55,7 +56,11 @@ pub fn run(trace: Trace, keeps_history: Bool = false) -> Findings {
 }
 
 // What a trace shows only after the lines that depend on it. One replay finds it for the next.
-data Hindsight { folders: FoldersOfCalls = Map(), doubts: Doubts? = none }
+data Hindsight {
+  folders: FoldersOfCalls = Map(),
+  doubts: Doubts? = none,
+  disturbed: Set<Int> = Set(),
+}
 
 fn play_with_hindsight(trace: Trace, keeps_history: Bool) -> Replay {
   var known = Hindsight {}
@@ -67,6 +72,8 @@ fn play_with_hindsight(trace: Trace, keeps_history: Bool) -> Replay {
       known = Hindsight { folders: replay.machine.folders_of_calls }
     } else if known.doubts is none and replay.machine.directory.doubts.hindsight() is some(doubts) {
       known = Hindsight { folders: known.folders, doubts }
+    } else if known.disturbed.is_empty() and not replay.machine.positions.disturbed.is_empty() {
+      known.disturbed = replay.machine.positions.disturbed
     } else {
       return replay
     }
@@ -80,7 +87,7 @@ fn play(trace: Trace, known: Hindsight, keeps_history: Bool) -> Replay {
       event => event.action is :move(_, :read(_) | :write(_))
     ),
     threads_with_lines: trace.threads,
-    machine: Machine(directory, known.folders, trace.running),
+    machine: Machine(directory, Positions(known.disturbed), known.folders, trace.running),
     findings: Findings { history: if keeps_history { History() } else { none } },
   }
 
@@ -139,11 +146,11 @@ fn Replay.begin(edit self, event: Event) {
   pid = @machine.pid_of(event.thread)
   line = event.start_line
   match event.action {
-    :lock(call) => if @locate(pid, call.span, line) is some((open_file, range)) {
+    :lock(call) => if @locate(event, call.span, call.can_wait) is some((open_file, range)) {
       request = @begin_request(pid, call, event, open_file, range)
       @defer(line, :request(open_file.file, request))
     }
-    :unlock(span) => if @locate(pid, span, line) is some((open_file, range)) {
+    :unlock(span) => if @locate(event, span, can_wait: false) is some((open_file, range)) {
       @begin_release(open_file.file, Release { pid, range, line })
     }
     :failed_lock(error) => @findings.failures.push(Failure { line, error })
@@ -151,7 +158,7 @@ fn Replay.begin(edit self, event: Event) {
       @findings.failures.push(Failure { line, error })
 
       // If its file or its bytes can't be found, that's probably why it failed.
-      (open_file, range) = @find_target(pid, call.span, line) catch _ { return }
+      (open_file, range) = @find_target(event, call.span, call.can_wait) catch _ { return }
       request = @begin_request(pid, call, event, open_file, range)
       @defer(line, :failed_wait(call.span.descriptor.number, open_file, request))
     }
@@ -209,7 +216,9 @@ fn Replay.begin(edit self, event: Event) {
       }
     }
     :change_folder(_) => @machine.begin_folder_change(pid, event)
-    :open(_) | :move(_, _) | :move_two(_, _) | :reap(_) => {}
+    :move(descriptor, movement) => @machine.begin_move(event, descriptor, movement)
+    :move_two(one, other) => for each in [one, other] { @machine.begin_move(event, each, :unknown) }
+    :open(_) | :reap(_) => {}
   }
 }
 
@@ -234,8 +243,8 @@ fn Replay.finish(edit self, event: Event) {
     :change_folder(place) => if not @machine.change_folder(pid, place) {
       @skip(event.start_line, :unknown_folder)
     }
-    :move(descriptor, movement) => @machine.move(pid, descriptor, movement)
-    :move_two(one, other) => for each in [one, other] { @machine.move(pid, each, :unknown) }
+    :move(descriptor, movement) => @machine.finish_move(pid, descriptor, movement)
+    :move_two(one, other) => for each in [one, other] { @machine.finish_move(pid, each, :unknown) }
     :end_process => {
       if @files_asked_for.swap_remove(pid) is some(ids) {
         for id in ids {
@@ -386,27 +395,29 @@ fn Replay.reap(edit self, pid: Pid) {
 }
 
 // Returns the file and the bytes that a lock call names, or else lists the call.
-fn Replay.locate(edit self, pid: Pid, span: Span, line: Int) -> (OpenFile, Range)? {
-  claim result is not none or any gap in @findings.gaps { gap.line == line }
+fn Replay.locate(edit self, event: Event, span: Span, can_wait: Bool) -> (OpenFile, Range)? {
+  claim result is not none or any gap in @findings.gaps { gap.line == event.start_line }
 
-  @find_target(pid, span, line) catch reason {
-    @skip(line, reason)
+  @find_target(event, span, can_wait) catch reason {
+    @skip(event.start_line, reason)
     none
   }
 }
 
-fn Replay.find_target(edit self, pid: Pid, span: Span, line: Int) -> (OpenFile, Range) {
-  @check_name(pid, span.descriptor, line)
+fn Replay.find_target(edit self, event: Event, span: Span, can_wait: Bool) -> (OpenFile, Range) {
+  pid = @machine.pid_of(event.thread)
+  @check_name(pid, span.descriptor, event.start_line)
   open_file = @machine.look_up(pid, span.descriptor) else fail Reason.unknown_descriptor
   if @machine.directory.doubts.candidates(open_file.file) is not none { fail Reason.uncertain_file }
-  origin = @origin_of(span, open_file) else fail Reason.unknown_position
+  origin = if span.is_from_position {
+    if not @shows_reads_and_writes { fail Reason.unknown_position }
+    @machine.positions.origin(open_file.position, event, can_wait) else fail Reason.unknown_position
+  } else {
+    0
+  }
+
   range = range_from(origin, span) else fail Reason.impossible_range
   (open_file, range)
-}
-
-fn Replay.origin_of(self, span: Span, open_file: OpenFile) -> Int? {
-  if not span.is_from_position { return 0 }
-  if @shows_reads_and_writes { @machine.positions.offset(open_file.position) } else { none }
 }
 
 fn range_from(origin: Int, span: Span) -> Range? {
