@@ -420,6 +420,38 @@ test "but a wait keeps the position that it began with" with scenarios {
   )
 }
 
+test "a holder is blamed for sure while its wait for a read lock is blocked" with scenarios {
+  expect_report(
+    [
+      "100 {call("F_SETLK", "F_WRLCK", 0, 10)}) = 0",
+      "200 {call("F_SETLK", "F_WRLCK", 10, 10)}) = 0",
+      "100 {call("F_SETLKW", "F_RDLCK", 0, 20)} <unfinished ...>",
+      "300 {call("F_SETLKW", "F_RDLCK", 0, 5)} <unfinished ...>",
+      "400 {call("F_SETLK", "F_WRLCK", 0, 5)}) = {refused}",
+      "200 close(3</db>) = 0",
+      "100 <... fcntl resumed>) = 0",
+      "300 <... fcntl resumed>) = 0",
+    ],
+    """
+      line 3: pid 100 asked for a read lock on bytes 0-19 of /db
+        waited, and was granted on line 7
+        blocked on bytes 10-19 by pid 200, with a write lock on bytes 10-19 taken on line 2
+
+      line 4: pid 300 asked for a read lock on bytes 0-4 of /db
+        waited, and was granted on line 8
+        blocked on bytes 0-4 by pid 100, with a write lock on bytes 0-9 taken on line 1
+
+      line 5: pid 400 asked for a write lock on bytes 0-4 of /db
+        refused
+        blocked on bytes 0-4 by pid 100, with a write lock on bytes 0-9 taken on line 1
+
+      Held when the trace ends:
+        /db: pid 100 has a read lock on bytes 0-19 taken on line 7 (asked for on line 3)
+        /db: pid 300 has a read lock on bytes 0-4 taken on line 8 (asked for on line 4)
+      """,
+  )
+}
+
 fn forks(child: Int) -> Text {
   "50 clone(child_stack=NULL, flags=CLONE_CHILD_SETTID|SIGCHLD, child_tidptr=0x7f10) = {child}"
 }
