@@ -52,11 +52,33 @@ fn Kernel.in_way_until(self, hold: Hold, call: Call) -> Int {
   if is_swapped or @calls[at].action is :be_killed { @known_lost(hold) } else { hold.until }
 }
 
-// Returns the bytes that were held all through a call, and that no call took or gave up meanwhile.
-fn Kernel.steady_holds(self, call: Call) -> List<Hold> {
-  @holds.filter(hold => {
-    @calls[hold.taken_by].returned < call.began
-      and not (hold.lost_by is some(at) and @calls[at].began < call.returned)
+// Returns the bytes that the trace shows to have been held from before a call until this moment.
+fn Kernel.steady_holds(self, call: Call, moment: Int) -> List<Hold> {
+  @holds.filter(hold => @calls[hold.taken_by].returned < call.began and @is_kept(hold, moment))
+}
+
+// Whether no call can have taken the byte away by this moment, as far as the trace shows.
+fn Kernel.is_kept(self, hold: Hold, moment: Int) -> Bool {
+  loser = @calls[hold.lost_by else return true]
+  moment < loser.began or @is_surely_blocked(loser, moment)
+}
+
+fn Kernel.is_surely_blocked(self, call: Call, moment: Int) -> Bool {
+  moment < call.decided and @holds.any(hold => {
+    hold.is_in_way_of(call)
+      and @calls[hold.taken_by].returned <= moment < hold.until < call.decided
+      and not @may_have_been_killed(hold, moment)
+      and @is_kept(hold, moment)
+  })
+}
+
+// Whether the holder ends by being killed, and has no call that returns after this moment.
+fn Kernel.may_have_been_killed(self, hold: Hold, moment: Int) -> Bool {
+  end = @calls.first_where(
+    call => call.pid == hold.pid and call.ends_process() and call.began > hold.from
+  ) else return false
+  end.action is :be_killed and not @calls.any(other => {
+    other.pid == hold.pid and other.result != :killed and moment < other.returned < end.began
   })
 }
 
@@ -83,6 +105,10 @@ fn Kernel.check_blame(self, call: Call, ask: Ask, blame: Blame, steady: [Hold]) 
   expect @holds_named(blame.lock, blame.lock.bytes).filter(hold => hold.is_in_way_of(call))
     == @holds_named(blame.lock, blame.overlap)
   expect @holds_named(blame.lock, blame.lock.bytes).all(hold => @may_overlap(hold, call))
+
+  // A wait that's surely still blocked holds nothing.
+  expect @holds_named(blame.lock, blame.overlap)
+    .all(hold => not @is_surely_blocked(@calls[hold.taken_by], call.returned))
 
   // A wait counts from its first line to its last, and any other request is decided at one moment.
   (from, to) = if ask.can_wait { (call.began, call.returned) } else { (call.decided, call.decided) }
@@ -126,7 +152,7 @@ fn Kernel.check_request(self, call: Call, found: Paragraph?) {
     == (call.pid, ask.kind.name, stretch(ask.first(), ask.last()), "/{file}")
   expect paragraph.ending == ending(call, paragraph.blames)
 
-  steady = @steady_holds(call)
+  steady = @steady_holds(call, call.returned)
   var named = List<Hold>(), named_for_sure = List<Hold>()
   for blame in paragraph.blames {
     @check_blame(call, ask, blame, steady)
@@ -142,7 +168,8 @@ fn Kernel.check_request(self, call: Call, found: Paragraph?) {
   expect unnamed == [] or not named_for_sure.is_empty()
   expect unnamed.all(hold => @had_exited(hold, call) or @seemed_to_wait(hold, call))
 
-  expect steady.filter(hold => hold.is_in_way_of(call) and not named_for_sure.has(hold)) == []
+  sure = if ask.can_wait { steady + @steady_holds(call, call.began) } else { steady }
+  expect sure.filter(hold => hold.is_in_way_of(call) and not named_for_sure.has(hold)) == []
 }
 
 fn ending(call: Call, blames: [Blame]) -> Text {
@@ -243,6 +270,22 @@ pub fn random_steps(seed: u64, count: Size) -> List<Step> {
     descriptor: u8(rng.below(60)),
     is_signaled: rng.below(4) == 0,
   })
+}
+
+// Processes that have write locks wait for read locks over them, and meet each other's.
+test "the same, on runs that are full of downgrades" (options: Options, seed: u64) {
+  var steps = random_steps(seed, 400)
+  for edit step in steps {
+    :lock(ask) = step.action else continue
+    step.descriptor = 0
+    step.is_signaled = step.is_signaled and step.actor < 10
+    step.action = :lock(match ask.kind {
+      :read => Ask { ..ask, can_wait: true }
+      :write | :unlock => Ask { ..ask, other_end: ask.one_end, can_wait: false }
+    })
+  }
+
+  compare(options, steps)
 }
 
 test "the same, on busy runs" (options: Options, seed: u64) {
