@@ -25,6 +25,7 @@
     report is counted exactly once.
 14. `--brief` never folds across a gap.
 15. With `-y`, a traced unlink or rename of a locked file is either followed or listed.
+16. A wait that's surely still blocked casts no doubt on any lock.
 
 ## Other rules
 - The trace is the text that Linux's `strace -f` writes.
@@ -39,6 +40,9 @@
   until it returned. Those taken or released meanwhile are named too, with "perhaps".
 - A request that isn't granted also names, with "perhaps", a lock whose grant hasn't returned yet.
 - If only part of a lock is being released, only that part gets "perhaps".
+- While a lock is surely in a wait's way, that wait has changed none of its process's locks, and
+  holds nothing. A lock isn't surely in the way where it's being released, where a request for a read
+  lock that isn't itself blocked may have replaced it, or if its holder may have been killed already.
 - A process that's killed may have died at any time since its last call returned a result. If no
   lock was in a request's way throughout, a grant that was waiting behind such a process is named
   with "perhaps".

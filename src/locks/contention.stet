@@ -63,6 +63,7 @@ spec fn Explanation.is_no_surer_than(self, earlier: Explanation) -> Bool {
 data Attempt {
   explanation: Explanation,
   lingering: List<Lock>,  // Those that were in its way when it began.
+  doubted_until: Int,  // The last line of the downgrades that made any of its blockers uncertain.
 }
 
 pub type Contention {
@@ -164,9 +165,19 @@ pub fn Contention.begin_request(edit self, request: Request) {
     }
 
   blockers = @table.conflicts(request).map(conflict => Blocker { conflict, is_certain: false })
-  explanation = sure_only_of(Explanation { request, blockers }, @firm_conflicts(request))
+  firm = @firm_conflicts(request, request.pid)
+  explanation = sure_only_of(Explanation { request, blockers }, firm)
   lingering = @lingering.filter(lock => request.conflict_with(lock) is not none)
-  @attempts.push(Attempt { explanation, lingering })
+  @attempts.push(Attempt { explanation, lingering, doubted_until: @doubted_until(explanation) })
+}
+
+fn Contention.doubted_until(self, explanation: Explanation) -> Int {
+  explanation.blockers
+      .filter(blocker => not blocker.is_certain)
+      .flat_map(blocker => @downgrades_by(blocker.conflict.lock.request.pid))
+      .map(downgrade => downgrade.end_line)
+      .max()
+    else 0
 }
 
 // Returns the locks that a request was granted in spite of, though nothing was releasing them.
@@ -221,6 +232,7 @@ pub fn Contention.finish_request(edit self, request: Request) -> Explanation? {
   @drop_the_dead(request)
   @table.settle(request)
   for edit other in @attempts { other.explanation.meet(lock, is_certain: true) }
+  @confirm_blockers(request)
 
   has_waited =
     request.can_wait and (request.was_slow() or not attempt.explanation.blockers.is_empty())
@@ -228,6 +240,33 @@ pub fn Contention.finish_request(edit self, request: Request) -> Explanation? {
   var explanation = attempt.explanation
   explanation.fall_back_on(attempt.lingering)
   explanation
+}
+
+// A grant can block a downgrade that seemed free to go ahead. The lock that it was to replace is
+// then sure to have been in the way of the requests under way.
+fn Contention.confirm_blockers(edit self, granted: Request) {
+  claim @table == old @table and @attempts.size == (old @attempts).size
+  claim every index, other in old @attempts {
+    @attempts[index].lingering == other.lingering
+      and @attempts[index].explanation.adds(other.explanation, [])
+  }
+
+  for at in 0..@attempts.size {
+    if @attempts[at].doubted_until < granted.end_line { continue }
+    firm = @firm_conflicts(@attempts[at].explanation.request, granted.pid)
+    @attempts[at].explanation.confirm(firm)
+  }
+}
+
+fn Explanation.confirm(edit self, firm: [Conflict]) {
+  claim @adds(old self, [])
+
+  sure = Set.of(firm.map(conflict => (conflict.lock.request, conflict.overlap)))
+  @blockers = @blockers.map(blocker => Blocker {
+    conflict: blocker.conflict,
+    is_certain: blocker.is_certain
+      or sure.has((blocker.conflict.lock.request, blocker.conflict.overlap)),
+  })
 }
 
 // What a request's last word may be, given what it met while it was under way.
@@ -272,7 +311,8 @@ fn Contention.drop_the_dead(edit self, granted: Request) {
 // is finished.
 pub fn Contention.shown_dead_by(self, granted: Request) -> Set<Pid> {
   if @dying.is_empty() { return Set() }
-  overruled = Set.of(@firm_conflicts(granted).map(conflict => conflict.lock.request.pid))
+  overruled =
+    Set.of(@firm_conflicts(granted, granted.pid).map(conflict => conflict.lock.request.pid))
   dead = @table.conflicts(granted).filter_map(conflict => {
     pid = conflict.lock.request.pid
     is_only_unlocking = not overruled.has(pid)
@@ -331,8 +371,8 @@ fn Contention.explain_failure(self, attempt: Attempt) -> Explanation {
 
   var explanation = attempt.explanation
   request = explanation.request
-  held_throughout =
-    @firm_conflicts(request).filter(conflict => conflict.lock.request.end_line < request.start_line)
+  held_throughout = @firm_conflicts(request, request.pid)
+    .filter(conflict => conflict.lock.request.end_line < request.start_line)
 
   // A request that doesn't wait is decided at one moment, and the trace doesn't say which. So only
   // a lock that was held throughout the call is sure to have been in its way.
@@ -365,14 +405,14 @@ fn Contention.is_still_blocked(
   held_throughout: [Conflict],
 ) -> Bool {
   if held_throughout.is_empty() {
-    return @firm_conflicts(request).any(conflict => {
+    return @firm_conflicts(request, caller).any(conflict => {
       holder = conflict.lock.request.pid
       holder == caller or not @dying.has(holder)
     })
   }
 
   held_throughout.any(conflict => request.conflict_with(conflict.lock) is not none)
-    or not @firm_conflicts(request).is_empty()
+    or not @firm_conflicts(request, caller).is_empty()
 }
 
 // Names these conflicts for sure, and all the other bytes that the attempt names with "perhaps".
@@ -400,18 +440,22 @@ fn sure_only_of(attempt: Explanation, sure: [Conflict]) -> Explanation {
 
 // Returns the locks that the kernel can't have granted this request past.
 fn Contention.obstacles(self, request: Request) -> List<Conflict> {
-  @firm_conflicts(request).filter(conflict => not @dying.has(conflict.lock.request.pid))
+  @firm_conflicts(request, request.pid)
+    .filter(conflict => not @dying.has(conflict.lock.request.pid))
 }
 
-// Returns what's in the request's way, apart from the bytes that are being released.
-fn Contention.firm_conflicts(self, request: Request) -> List<Conflict> {
+// Returns what's in the request's way, apart from the bytes that are being released. The caller is
+// the process whose line is being replayed, so it's alive.
+fn Contention.firm_conflicts(self, request: Request, caller: Pid) -> List<Conflict> {
   claim every conflict in result { @is_in_table(conflict, request) }
 
+  conflicts = @table.conflicts(request)
+  downgrades = @unblocked_downgrades(conflicts, caller)
   var firm = List<Conflict>()
-  for conflict in @table.conflicts(request) {
+  for conflict in conflicts {
     invariant every each in firm { @is_in_table(each, request) }
 
-    holes = @ranges_being_released(conflict)
+    holes = @ranges_being_released(conflict, downgrades)
     if holes.is_empty() {
       firm.push(conflict)
     } else {
@@ -429,8 +473,13 @@ spec fn Contention.is_in_table(self, conflict: Conflict, request: Request) -> Bo
     and is_part_of_one(conflict.lock, @table.locks)
 }
 
-// Returns the ranges of the holder's unlocks and downgrades under way that touch the overlap.
-fn Contention.ranges_being_released(self, conflict: Conflict) -> List<Range> {
+// Returns the ranges of the holder's unlocks, and of its downgrades among these, that touch the
+// overlap.
+fn Contention.ranges_being_released(
+  self,
+  conflict: Conflict,
+  downgrades: [Request],
+) -> List<Range> {
   held = conflict.lock.request
   var ranges = List<Range>()
   for release in @releases {
@@ -440,11 +489,59 @@ fn Contention.ranges_being_released(self, conflict: Conflict) -> List<Range> {
   }
 
   if held.mode is :read { return ranges }
-  for attempt in @attempts {
-    request = attempt.explanation.request
-    is_downgrade = request.pid == held.pid and request.mode is :read and request.outcome is :granted
-    if is_downgrade and request.range.overlaps(conflict.overlap) { ranges.push(request.range) }
+  for request in downgrades {
+    if request.pid == held.pid and request.range.overlaps(conflict.overlap) {
+      ranges.push(request.range)
+    }
   }
 
   ranges
+}
+
+// Returns the process's requests under way that will put read locks in place of any that it has.
+fn Contention.downgrades_by(self, pid: Pid) -> List<Request> {
+  @attempts.filter_map(attempt => {
+    request = attempt.explanation.request
+    if request.pid == pid and request.mode is :read and request.outcome is :granted {
+      request
+    } else {
+      none
+    }
+  })
+}
+
+// Returns the downgrades that may have taken effect, of those that these conflicts depend on. One
+// may free another, but those that block each other in a ring all stay blocked.
+fn Contention.unblocked_downgrades(self, conflicts: [Conflict], caller: Pid) -> List<Request> {
+  var unblocked = List<Request>(), queue = List<Request>()
+  var behind = Map<Pid, List<Request>>()  // Those that are blocked, for each holder met so far.
+  for conflict in conflicts {
+    held = conflict.lock.request
+    if held.mode is :write and not behind.has(held.pid) {
+      behind[held.pid] = []
+      queue.append(@downgrades_by(held.pid))
+    }
+  }
+
+  while queue.pop() is some(downgrade) {
+    if @sure_blocker_of(downgrade, unblocked, caller) is some(holder) {
+      if not behind.has(holder) { queue.append(@downgrades_by(holder)) }
+      behind.get_or_insert(holder, []).push(downgrade)
+    } else {
+      unblocked.push(downgrade)
+      queue.append(replace(edit behind[downgrade.pid], []))
+    }
+  }
+
+  unblocked
+}
+
+// Returns a process that's surely alive, and in the request's way even after these downgrades.
+fn Contention.sure_blocker_of(self, request: Request, downgrades: [Request], caller: Pid) -> Pid? {
+  @table.locks.first_where(lock => {
+    conflict = request.conflict_with(lock) else return false
+    (lock.request.pid == caller or not @dying.has(lock.request.pid))
+      and parts_outside_all(lock, @ranges_being_released(conflict, downgrades))
+        .any(part => part.range.overlaps(request.range))
+  })?.request.pid
 }
