@@ -98,7 +98,8 @@
   rename gave on a guess isn't one.
 - With `-y`, a successful unlink or rename is listed if one of its names has the same last part as a
   name of a file that's locked when the call begins, yet it's replayed as leaving that file alone.
-  A deleted file has no name. Renaming a file to its own name, or a folder above it, is followed.
+  A deleted file has no name. A rename of a file to its own name leaves it alone, and one of a folder
+  above it doesn't.
 - It isn't listed for a name that `-y` has already shown to be another file's: as a descriptor's, in
   any call, or as the path that an open was given. That lasts until the name is unlinked or renamed
   away, or a folder above it is. A name whose `..` may step back from a link is never shown.

@@ -238,3 +238,8 @@ test "the same, after any two steps that can mislead" {
     }
   }
 }
+
+test "the same, if a wrong guess makes a rename's two names look like one" {
+  (from, to) = (Spot { folder: :q, name: :y }, Spot { folder: :p, name: :y })
+  check_followed_or_listed([from], [:open_link_in(:p), :rename(:first, from, :full, to, :full)])
+}

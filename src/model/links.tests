@@ -26,14 +26,14 @@ type Step = lock(Name) | release(Name) | unlink(Spelled) | rename(Spelled, Spell
 data Kernel {
   holders: Map<Name, Int> = Map(),
   trace: List<Text> = [`1 open("/app/a", O_RDWR) = 3</data/a>`, `1 chdir("/app/work") = 0`],
-  guesses: List<Int> = [],  // The lines that took a locked file's name on a guess.
+  listed: List<Int> = [],
 }
 
 // Writes a call that takes each of these names from its file.
 fn Kernel.take_names(edit self, call: Str, names: [Spelled]) {
   @trace.push("1 {call} = 0")
   if names.any(each => each.route.is_guess and @holders.has(each.name)) {
-    @guesses.push(@trace.size)
+    @listed.push(@trace.size)
   }
 }
 
@@ -58,7 +58,12 @@ fn Kernel.take_step(edit self, step: Step) {
       swaps = exchanges or to.name.is_folder()
       flags = if swaps { "RENAME_EXCHANGE" } else { "0" }
       call = "renameat2({from.arguments()}, {to.arguments()}, {flags})"
-      if from.name == to.name { return @take_names(call, []) }
+      if from.name == to.name {
+        // It leaves the file alone, so it's listed if it has the last part of a locked file's name.
+        @take_names(call, [])
+        if @holders.has(to.name) and not to.name.is_folder() { @listed.push(@trace.size) }
+        return
+      }
 
       @take_names(call, [from, to])
       moved = @holders.swap_remove(from.name)
@@ -68,7 +73,7 @@ fn Kernel.take_step(edit self, step: Step) {
   }
 }
 
-test "a call is listed just if it takes a locked file's name on a guess about links" (
+test "a call is listed just if it takes a locked file's name on a guess, or gives it its own" (
   locked: List<Name>,
   steps: List<Step>,
 ) {
@@ -76,7 +81,7 @@ test "a call is listed just if it takes a locked file's name on a guess about li
   for name in locked { truth.take_step(:lock(name)) }
   for step in steps { truth.take_step(step) }
   printed = report_on(truth.trace)
-  expect printed.not_understood == truth.guesses
+  expect printed.not_understood == truth.listed
 
   // The report goes on supposing that the folder is the link.
   named = printed.held.filter(((file, _)) => not file.contains("(deleted)"))

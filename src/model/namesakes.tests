@@ -36,11 +36,14 @@ fn Kernel.file_at(edit self, spot: Spot) -> Int { @files.get_or_insert(spot, @tr
 
 // Writes a call that takes these names.
 fn Kernel.take_names(edit self, call: Str, spots: [Spot]) {
-  touched = spots.filter_map(spot => @files.get(spot))
+  is_idle = spots is [from, to] and from == to
+  touched = spots.filter_map(spot => if is_idle { none } else { @files.get(spot) })
   is_listed = @files.any((own, file) => {
     @holders.has(file)
       and not touched.has(file)
-      and spots.any(spot => spot.name == own.name and not @shown.has(spot))
+      and spots.any(
+        spot => spot.name == own.name and (not @shown.has(spot) or @files.get(spot) == file)
+      )
   })
 
   @trace.push("1 {call} = 0")

@@ -59,5 +59,6 @@ fn any_ends_in(own: [Text], last_part: Str) -> Bool {
 }
 
 fn is_left_alone(own: [Text], changed: [ChangedName]) -> Bool {
+  if changed is [from, to] and from.path == to.path { return true }
   not own.any(each => changed.any(name => paths.is_within(each, name.path)))
 }
