@@ -273,7 +273,7 @@ pub fn random_steps(seed: u64, count: Size) -> List<Step> {
 }
 
 // Processes that have write locks wait for read locks over them, and meet each other's.
-test "the same, on runs that are full of downgrades" (options: Options, seed: u64) {
+fn steps_with_downgrades(seed: u64) -> List<Step> {
   var steps = random_steps(seed, 400)
   for edit step in steps {
     :lock(ask) = step.action else continue
@@ -285,7 +285,15 @@ test "the same, on runs that are full of downgrades" (options: Options, seed: u6
     })
   }
 
-  compare(options, steps)
+  steps
+}
+
+test "the same, on runs that are full of downgrades" (options: Options, seed: u64) {
+  compare(options, steps_with_downgrades(seed))
+}
+
+test "the same, where two processes with one id exit and aren't reaped" {
+  compare(Options { shows_names: false, is_quiet: true }, steps_with_downgrades(25834351370208748))
 }
 
 test "the same, on busy runs" (options: Options, seed: u64) {

@@ -369,3 +369,16 @@ test "the next owner of a reaped id is blamed for its own locks" {
   ])
   expect blame(found) == [(9, 1, 5)]
 }
+
+test "a grant past an earlier owner of an id doesn't show that the next one's exit is over" {
+  found = clean([
+    "1 {asks("3</a>", "F_SETLK", "F_WRLCK", 20)}) = 0",
+    "1 exit_group(0) = ?",
+    "8 fork() = 1",
+    "1 {locks("3</a>")}",
+    "1 exit_group(0) = ?",
+    "2 {asks("3</a>", "F_SETLK", "F_WRLCK", 20)}) = 0",
+    "3 {is_refused("3</a>")}",
+  ])
+  expect blame(found) == [(7, 1, 4)]
+}
