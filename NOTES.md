@@ -51,7 +51,8 @@
   sure while the waiter that has just taken over goes unnamed.
 - A later thread whose calls are all left out of the trace lives until its `+++ killed` line.
 - With `-qq`, an exit's locks are named after its last line only with "perhaps", and only if a
-  reported request has no sure blocker.
+  reported request has no sure blocker. That ends if a later process with its id asks for a lock and
+  then exits.
 - Once the trace has shown a process's exit, and a `wait4` or `waitid` has returned it as exited or
   killed, its locks aren't named for a request that begins on a later line. A returned pid with no
   status counts, unless the call also asked for stopped or continued children.

@@ -247,6 +247,7 @@ fn Replay.finish(edit self, event: Event) {
     :move_two(one, other) => for each in [one, other] { @machine.finish_move(pid, each, :unknown) }
     :end_process => {
       if @files_asked_for.swap_remove(pid) is some(ids) {
+        @stop_lingering(pid)  // Any earlier process with this id has been reaped.
         for id in ids {
           if @has_locks(pid, id) { _ = @lingering_in.get_or_insert(pid, Set()).add(id) }
           @note_loss(id, pid, whole_file)
@@ -390,6 +391,10 @@ fn Replay.note_loss(edit self, id: FileId, pid: Pid, range: Range) {
 // A wait's word isn't enough, since its id may be a container's, or already be a new process's.
 fn Replay.reap(edit self, pid: Pid) {
   if @machine.has_shown_exit(pid) { @end_process(pid) }
+  @stop_lingering(pid)
+}
+
+fn Replay.stop_lingering(edit self, pid: Pid) {
   ids = @lingering_in.swap_remove(pid) else return
   for id in ids { @files[id].contention.stop_lingering(pid) }
 }
