@@ -109,24 +109,74 @@ def shrinking_lock(count):
         yield "2 close(3</db>) = 0"
 
 
-def run(output, options):
+def folders_shown_late(count):
+    """Each process locks its own db, and removes it long before -y shows where it works."""
+    pids = range(10, 10 + count)
+    for pid in pids:
+        yield call(pid, "F_WRLCK", 0, name=f"/{pid}/db") + ") = 0"
+    for pid in pids:
+        yield f'{pid} unlink("db") = 0'
+    for pid in pids:
+        yield f'{pid} unlink("/elsewhere/{pid}/db") = 0'
+        yield f'{pid} faccessat(AT_FDCWD</{pid}>, "db", F_OK) = -1 ENOENT (No such file or directory)'
+        yield call(2, "F_WRLCK", 0, name=f"/{pid}/db") + f") = {REFUSED}"
+        yield f"2 close(3</{pid}/db>) = 0"
+
+
+def rotations(count):
+    """Each log is renamed from outside the trace, after one refusal."""
+    for at in range(count):
+        for pid in [1, 2]:
+            yield f'{pid} open("/log", O_RDWR) = 3</log>'
+        yield call(1, "F_WRLCK", 0, name="/log") + ") = 0"
+        yield call(2, "F_WRLCK", 0, name="/log") + f") = {REFUSED}"
+        for pid in [2, 1]:
+            yield f"{pid} close(3</log.{at}>) = 0"
+
+
+def seeks_during_lockf(count):
+    yield from ['1 open("/db", O_RDWR) = 3</db>', '1 read(3</db>, "", 1) = 0', "1 fork() = 2"]
+    for at in range(1, count + 1):
+        yield call(1, "F_WRLCK", 0).replace("SEEK_SET", "SEEK_CUR") + " <unfinished ...>"
+        yield f"2 lseek(3</db>, {at % 2}, SEEK_SET) = {at % 2}"
+        yield "1 <... fcntl resumed>) = 0"
+
+
+def chain_of_downgrades(count, rounds):
+    """Each holder waits to read its byte and the next. Each refusal meets the first of them."""
+    for pid in range(10, 11 + count):
+        yield call(pid, "F_WRLCK", pid) + ") = 0"
+    for pid in range(10, 10 + count):
+        yield call(pid, "F_RDLCK", pid, "F_SETLKW").replace("l_len=1", "l_len=2") + " <unfinished ...>"
+    for _ in range(rounds):
+        yield call(2, "F_WRLCK", 10) + f") = {REFUSED}"
+    yield f"{10 + count} close(3</db>) = 0"
+    for pid in reversed(range(10, 10 + count)):
+        yield f"{pid} <... fcntl resumed>) = 0"
+
+
+def run(output, options, exit_code):
     started = time.monotonic()
     with open(output, "w") as file:
-        subprocess.run([os.environ["PROGRAM"], *options, "trace"], stdout=file, check=True)
+        ended = subprocess.run([os.environ["PROGRAM"], *options, "trace"], stdout=file)
+    assert ended.returncode == exit_code, (output, ended.returncode)
     return time.monotonic() - started
 
 
-def check(name, lines, expected_blockers, options=()):
+def check(name, lines, expected_blockers, options=(), listed=0):
     """No paragraph here names two pieces of a lock, so the summary counts each blocker."""
     with open("trace", "w") as trace:
         for number, line in enumerate(lines):
             trace.write(line.replace(" ", f" {1_800_000_000 + number}.000000 ", 1) + "\n")
     runs = {"report": options, "summary": ["--top", "1000000", *options], "brief": ["--brief", *options]}
     with ThreadPoolExecutor() as pool:
-        times = list(pool.map(run, runs.keys(), runs.values()))
+        times = list(pool.map(run, runs.keys(), runs.values(), [1 if listed else 0] * len(runs)))
     print(f"{name}: {times[0]:.1f} s, {times[1]:.1f} s with --top, and {times[2]:.1f} s with --brief")
     with open("report") as report:
         blockers = sum(line.startswith("  blocked on byte ") for line in report)
+    with open("report") as report:
+        not_understood = report.read().partition("Not understood:")[2]
+    assert len(re.findall(r"\d+", not_understood)) == listed, name
     with open("summary") as summary:
         counts = re.findall(r"refusals: (\d+); waits: (\d+)", summary.read())
     counted = sum(int(refusals) + int(waits) for refusals, waits in counts)
@@ -150,6 +200,10 @@ with open("brief") as brief:
     )
 check("a lock that goes in 200,000 steps", shrinking_lock(200_000), 200_000)
 check("100,000 listed threads", attached_threads(100_000), 1, ["--threads", "threads"])
+check("100,000 folders that are shown late", folders_shown_late(100_000), 0)
+check("100,000 rotations", rotations(100_000), 100_000, listed=100_000)
+check("100,000 seeks during lockf", seeks_during_lockf(100_000), 0, listed=100_000)
+check("a chain of 500 downgrades", chain_of_downgrades(500, 1000), 500 + 1000)
 check("100,000 reaped readers", reaped_readers(100_000), 0)
 with open("report") as report:
     assert "perhaps" not in report.read()
