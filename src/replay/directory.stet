@@ -92,7 +92,7 @@ fn Directory.drop_name_of(edit self, file: FileId, name: Text) {
 
 // Whether -y could show this file in this way on the current line.
 internal fn Directory.fits(self, file: FileId, name: Text, is_deleted: Bool) -> Bool {
-  if @files.get(name) == file { return not is_deleted }
+  if @names_of(file).has(name) { return not is_deleted }
   if is_deleted { return @deleted_as.get(file) == name }
   @losses_since(name, @line).any(loss => loss.file == file)
 }

@@ -33,6 +33,8 @@ internal fn split_descriptor(text: Str) -> (Int, Str)? {
 
 fn starts_with_name(text: Str) -> Bool { text.starts_with("</") or text.starts_with(`<\x2f`) }
 
+internal fn may_have_name(text: Str) -> Bool { text.contains("</") or text.contains(`<\x2f`) }
+
 // Returns enough of what follows a descriptor's number to tell one name from another, quickly.
 internal fn spelling_of_name(text: Str) -> Str? {
   if not starts_with_name(text) { return none }

@@ -23,6 +23,7 @@ internal fn Sightings.new() -> Sightings { Sightings {} }
 internal fn Sightings.add(edit self, thread: Int, call: Str, line: Int) {
   name = lines.call_name(call) else return
   if has_later_descriptors(name) {
+    if not names.may_have_name(call) { return }
     parsed = syntax.parse_call(call) else return
     for argument in parsed.arguments { @add_argument(thread, argument, line) }
   } else {
