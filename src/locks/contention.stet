@@ -172,12 +172,10 @@ pub fn Contention.begin_request(edit self, request: Request) {
 }
 
 fn Contention.doubted_until(self, explanation: Explanation) -> Int {
-  explanation.blockers
-      .filter(blocker => not blocker.is_certain)
-      .flat_map(blocker => @downgrades_by(blocker.conflict.lock.request.pid))
-      .map(downgrade => downgrade.end_line)
-      .max()
-    else 0
+  downgrades = explanation.blockers
+    .filter(blocker => not blocker.is_certain)
+    .flat_map(blocker => @downgrades_by(blocker.conflict.lock.request.pid))
+  downgrades.map(downgrade => downgrade.end_line).max() else 0
 }
 
 // Returns the locks that a request was granted in spite of, though nothing was releasing them.

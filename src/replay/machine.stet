@@ -162,14 +162,12 @@ fn Machine.path_of(edit self, pid: Pid, place: Place) -> Resolved? {
 
 // Returns one of the names that an unlink, a link or a rename is beginning to change.
 internal fn Machine.name_changed_by(edit self, call: Event, place: Place) -> ChangedName? {
-  pid = @pid_of(call.thread)
-  (given, starts_in_real_folder) = if place.folder.number == working_folder
-      and not place.name.starts_with("/") {
-    if place.folder.name is some(path) { @show_folder(pid, path) }
-    (folder, is_shown) = @folder_for(pid, call)
+  is_relative = place.folder.number == working_folder and not place.name.starts_with("/")
+  (given, starts_in_real_folder) = if is_relative {
+    (folder, is_shown) = @folder_for(call, place.folder.name)
     (folder.join(place.name), is_shown)
   } else {
-    (try @path_of(pid, place), true)
+    (try @path_of(@pid_of(call.thread), place), true)
   }
 
   is_unsure = paths.may_back_out_of_link(place.name, starts_in_real_folder)
@@ -178,8 +176,10 @@ internal fn Machine.name_changed_by(edit self, call: Event, place: Place) -> Cha
   ChangedName { path, is_guess, shown_as }
 }
 
-// Also returns whether -y has shown it.
-fn Machine.folder_for(edit self, pid: Pid, call: Event) -> (Resolved, Bool) {
+// Returns the call's working folder, which its own line may give, and whether -y has shown that.
+fn Machine.folder_for(edit self, call: Event, on_its_line: Text?) -> (Resolved, Bool) {
+  pid = @pid_of(call.thread)
+  if on_its_line is some(shown) { @show_folder(pid, shown) }
   edit folder = @process(pid).folder
   place = folder.use_for(call, @directory)
   path = @folders_of_calls.get(call.start_line) else return (place, folder.is_shown)

@@ -295,13 +295,13 @@ fn Replay.check_namesakes(edit self, names: [ChangedName], line: Int) {
   }
 }
 
-// Without -y, the replay makes no claim to follow links.
+// Without -y, no file is noted, so no call is listed for its last part.
 fn Replay.note_namesake(edit self, id: FileId) {
   if @machine.directory.shows_names and @is_locked(id) { @namesakes.note(id) }
 }
 
 // A file that has changed unseen was renamed or closed. Its locks would only be blamed wrongly.
-// A descriptor that the trace doesn't open is only supposed to be for the same file as others are.
+// If the trace doesn't open the descriptor, it's too unsure of the file to drop anyone else's.
 fn Replay.check_name(edit self, pid: Pid, descriptor: Descriptor, line: Int) {
   earlier = @machine.check_name(pid, descriptor) else return
   file = @files.get(earlier.file) else return
