@@ -1,4 +1,5 @@
 # Reviews
+Each describes the program at its commit. README.md has the limits that remain today.
 
 ## 2027-01-07, at 10afb70
 I found four bugs, none of them in `--brief` or `--top`. The first three also showed in real traces
