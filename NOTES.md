@@ -41,8 +41,9 @@
 - A request that isn't granted also names, with "perhaps", a lock whose grant hasn't returned yet.
 - If only part of a lock is being released, only that part gets "perhaps".
 - While a lock is surely in a wait's way, that wait has changed none of its process's locks, and
-  holds nothing. A lock isn't surely in the way where it's being released, where a request for a read
-  lock that isn't itself blocked may have replaced it, or if its holder may have been killed already.
+  holds nothing. A lock isn't surely in the way where it's being released, where a request for a
+  read lock that isn't itself blocked may have replaced it, or if its holder may have been killed
+  already.
 - A process that's killed may have died at any time since its last call returned a result. If no
   lock was in a request's way throughout, a grant that was waiting behind such a process is named
   with "perhaps".
@@ -98,8 +99,8 @@
   one and that `-y` never shows. Only the call's own path counts, so a name that an earlier
   rename gave on a guess isn't one.
 - With `-y`, a successful unlink or rename is listed if one of its names has the same last part as a
-  name of a file that's locked when the call begins, yet it's replayed as leaving that file alone.
-  A deleted file has no name. A rename of a file to its own name leaves it alone, and one of a folder
+  name of a file that's locked when the call begins, yet it's replayed as leaving that file alone. A
+  deleted file has no name. A rename of a file to its own name leaves it alone, and one of a folder
   above it doesn't.
 - It isn't listed for a name that `-y` has already shown to be another file's: as a descriptor's, in
   any call, or as the path that an open was given. That lasts until the name is unlinked or renamed
@@ -107,8 +108,8 @@
 - An open that overlaps an unlink or a rename of its name may have got either file. With `-y`, a
   later lock call or close usually shows which. Otherwise its lock calls are listed, and not
   replayed.
-- A lock call on a descriptor that the trace doesn't open is listed, and not replayed, if its name is
-  that of several deleted files.
+- A lock call on a descriptor that the trace doesn't open is listed, and not replayed, if its name
+  is that of several deleted files.
 - Of two calls that change one name at the same time, the later is listed, and replayed second.
 - A lock that's held at the end is listed under the name that its file has by then. A file with none
   is "NAME (deleted)", and another like it is "NAME (deleted) #2".
