@@ -1,0 +1,23 @@
+// The tests in this folder run the real main on a simulated machine, and check all that it prints.
+import server/scenarios { CommandResult, run_command }
+import /src/main
+
+pub fn expect_report(
+  trace: [Str],
+  report: Str,
+  exit_code: u8 = 0,
+  threads: Str = "",
+  options: Str = "",
+) {
+  input = trace.join("\n")
+  arguments = if threads.is_empty() { "{options}" } else { "--threads threads {options}" }
+  scenarios.run(main.main, autostart: false, files: [("threads", threads)], () => {
+    expect run_command(arguments, input: input) == CommandResult { exit_code, stdout: "{report}\n" }
+  })
+}
+
+pub const refused = "-1 EAGAIN (Resource temporarily unavailable)"
+
+pub fn call(command: Str, kind: Str, start: Int, length: Int, file: Str = "/db") -> Text {
+  "fcntl(3<{file}>, {command}, \{l_type={kind}, l_whence=SEEK_SET, l_start={start}, l_len={length}}"
+}
