@@ -174,3 +174,91 @@ test "a log that's rotated from outside is listed, whoever shows its new name" w
     exit_code: 1,
   )
 }
+
+test "one trace can show a folder, an open's file and a seek during a lockf, each of them late"
+    with scenarios {
+  expect_report(
+    [
+      `100 openat(AT_FDCWD</srv>, "db", O_RDWR) = 3</srv/db>`,
+      "100 {call("F_SETLK", "F_WRLCK", 0, 10, "/srv/db")}) = 0",
+      `200 unlink("db" <unfinished ...>`,
+      `300 openat(AT_FDCWD</>, "/srv/db", O_RDWR|O_CREAT, 0666) = 3</srv/db>`,
+      "300 {call("F_SETLK", "F_WRLCK", 5, 10, "/srv/db")}) = {refused}",
+      "200 <... unlink resumed>) = 0",
+      "300 close(3</srv/db>(deleted)) = 0",
+      `200 openat(AT_FDCWD</srv>, "db", O_RDWR|O_CREAT, 0666) = 3</srv/db>`,
+      `200 write(3</srv/db>, "ab", 2) = 2`,
+      "200 fork() = 201",
+      `200 fcntl(3</srv/db>, F_SETLK, {l_type=F_WRLCK, l_whence=SEEK_CUR, l_start=0, l_len=10} <unfinished ...>`,
+      "201 lseek(3</srv/db>, 100, SEEK_SET) = 100",
+      "200 <... fcntl resumed>) = 0",
+    ],
+    """
+      line 5: pid 300 asked for a write lock on bytes 5-14 of /srv/db
+        refused
+        blocked on bytes 5-9 by pid 100, with a write lock on bytes 0-9 taken on line 2
+
+      Held when the trace ends:
+        /srv/db (deleted): pid 100 has a write lock on bytes 0-9 taken on line 2
+
+      Not understood:
+        a lock call that counts from a position that the trace doesn't give: line 11
+      """,
+    exit_code: 1,
+  )
+}
+
+test "a child's write can show a rotation, and the next log then has locks of its own"
+    with scenarios {
+  expect_report(
+    [
+      `100 openat(AT_FDCWD</>, "/log", O_RDWR) = 3</log>`,
+      "100 {call("F_SETLK", "F_WRLCK", 0, 10, "/log")}) = 0",
+      "100 fork() = 200",
+      `200 write(3</log.1>, "x", 1) = 1`,
+      `300 openat(AT_FDCWD</>, "/log", O_RDWR) = 3</log>`,
+      "300 {call("F_SETLK", "F_WRLCK", 5, 10, "/log")}) = 0",
+      "100 close(3</log.1>) = 0",
+      `100 openat(AT_FDCWD</>, "/log", O_RDWR) = 3</log>`,
+      "100 {call("F_SETLK", "F_WRLCK", 0, 10, "/log")}) = {refused}",
+    ],
+    """
+      line 9: pid 100 asked for a write lock on bytes 0-9 of /log
+        refused
+        blocked on bytes 5-9 by pid 300, with a write lock on bytes 5-14 taken on line 6
+
+      Held when the trace ends:
+        /log: pid 300 has a write lock on bytes 5-14 taken on line 6
+
+      Not understood:
+        a locked file whose name changed outside the trace, so its locks are dropped: line 4
+      """,
+    exit_code: 1,
+  )
+}
+
+test "a lock follows a hard link that's made by relative names before -y shows the folder"
+    with scenarios {
+  expect_report(
+    [
+      "100 {call("F_SETLK", "F_WRLCK", 0, 10, "/srv/db")}) = 0",
+      `200 rename("db", "/srv/db") = 0`,
+      `200 link("db", "kept") = 0`,
+      `200 unlink("db") = 0`,
+      `200 openat(AT_FDCWD</srv>, "db", O_RDWR) = -1 ENOENT (No such file or directory)`,
+      "300 {call("F_SETLK", "F_RDLCK", 9, 0, "/srv/kept")}) = {refused}",
+    ],
+    """
+      line 6: pid 300 asked for a read lock on bytes 9-end of /srv/kept
+        refused
+        blocked on byte 9 by pid 100, with a write lock on bytes 0-9 taken on line 1
+
+      Held when the trace ends:
+        /srv/kept: pid 100 has a write lock on bytes 0-9 taken on line 1
+
+      Not understood:
+        a name that may lead to a locked file: line 2
+      """,
+    exit_code: 1,
+  )
+}

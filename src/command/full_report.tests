@@ -133,3 +133,91 @@ test "what isn't understood is listed, and the exit code says so" with scenarios
     exit_code: 1,
   )
 }
+
+test "a downgrade casts doubt once the holder that blocks it may have been killed" with scenarios {
+  expect_report(
+    [
+      "100 {call("F_SETLK", "F_WRLCK", 0, 10)}) = 0",
+      "200 {call("F_SETLK", "F_WRLCK", 10, 10)}) = 0",
+      "100 {call("F_SETLKW", "F_RDLCK", 0, 20)} <unfinished ...>",
+      "300 {call("F_SETLK", "F_WRLCK", 0, 5)}) = {refused}",
+      "200 getpid() = 200",
+      "300 {call("F_SETLK", "F_WRLCK", 0, 5)}) = {refused}",
+      "200 +++ killed by SIGKILL +++",
+      "100 <... fcntl resumed>) = 0",
+    ],
+    """
+      line 3: pid 100 asked for a read lock on bytes 0-19 of /db
+        waited, and was granted on line 8
+        blocked on bytes 10-19 by pid 200, with a write lock on bytes 10-19 taken on line 2
+
+      line 4: pid 300 asked for a write lock on bytes 0-4 of /db
+        refused
+        blocked on bytes 0-4 by pid 100, with a write lock on bytes 0-9 taken on line 1
+
+      line 6: pid 300 asked for a write lock on bytes 0-4 of /db
+        refused
+        perhaps blocked on bytes 0-4 by pid 100, with a write lock on bytes 0-9 taken on line 1
+        perhaps blocked on bytes 0-4 by pid 100, with a read lock on bytes 0-19 taken on line 8 (asked for on line 3)
+
+      Held when the trace ends:
+        /db: pid 100 has a read lock on bytes 0-19 taken on line 8 (asked for on line 3)
+      """,
+  )
+}
+
+test "a deadlock and the wait that it would have met each name the other's lock" with scenarios {
+  expect_report(
+    [
+      "100 {call("F_SETLK", "F_WRLCK", 0, 10)}) = 0",
+      "200 {call("F_SETLK", "F_WRLCK", 20, -10)}) = 0",
+      "100 {call("F_SETLKW", "F_WRLCK", 5, 10)} <unfinished ...>",
+      "200 {call("F_SETLKW", "F_WRLCK", 0, 1)}) = -1 EDEADLK (Resource deadlock avoided)",
+      "200 close(3</db>) = 0",
+      "100 <... fcntl resumed>) = 0 <2.500900>",
+    ],
+    """
+      line 3: pid 100 asked for a write lock on bytes 5-14 of /db
+        waited 2.5s, and was granted on line 6
+        blocked on bytes 10-14 by pid 200, with a write lock on bytes 10-19 taken on line 2
+
+      line 4: pid 200 asked for a write lock on byte 0 of /db
+        refused, since waiting would have been a deadlock
+        blocked on byte 0 by pid 100, with a write lock on bytes 0-9 taken on line 1
+
+      Held when the trace ends:
+        /db: pid 100 has a write lock on bytes 0-4 taken on line 1
+        /db: pid 100 has a write lock on bytes 5-14 taken on line 6 (asked for on line 3)
+      """,
+  )
+}
+
+test "the closing sections come in order, and list two threads that race" with scenarios {
+  expect_report(
+    [
+      "100 clone(child_stack=0x7f20, flags=CLONE_VM|CLONE_FILES|CLONE_THREAD) = 101",
+      "100 {call("F_SETLK", "F_WRLCK", 0, 10)} <unfinished ...>",
+      "101 {call("F_SETLK", "F_RDLCK", 0, 10)}) = 0",
+      "100 <... fcntl resumed>) = 0",
+      "200 {call("F_SETLK", "F_WRLCK", 50, 1)}) = -1 ENOLCK (No locks available)",
+      "200 {call("F_SETLK", "F_WRLCK", 5, 10)}) = 0",
+    ],
+    """
+      Found no lock request that was refused or had to wait.
+
+      Held when the trace ends:
+        /db: pid 100 has a write lock on bytes 0-4 taken on line 4 (asked for on line 2)
+        /db: pid 200 has a write lock on bytes 5-14 taken on line 6
+
+      Lock calls that failed, but not because of another lock:
+        line 5: ENOLCK
+
+      Releases missing from the trace:
+        line 6: pid 200 was granted bytes 5-9 of /db, though pid 100 had a write lock on bytes 0-9 taken on line 4 (asked for on line 2)
+
+      Not understood:
+        a call that overlaps another thread's on the same bytes, so either may be first: line 3
+      """,
+    exit_code: 1,
+  )
+}

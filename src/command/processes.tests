@@ -127,3 +127,29 @@ test "a child is still blamed if it's only stopped, or if the wait for it hasn't
       """,
   )
 }
+
+test "on standard error, the first process gets its pid late, and its exec closes one file"
+    with scenarios {
+  expect_report(
+    [
+      `openat(AT_FDCWD, "/a", O_RDWR|O_CLOEXEC) = 3`,
+      `openat(AT_FDCWD, "/b", O_RDWR) = 4`,
+      `fcntl(3, F_SETLK, {l_type=F_WRLCK, l_whence=SEEK_SET, l_start=0, l_len=0}) = 0`,
+      `fcntl(4, F_SETLK, {l_type=F_WRLCK, l_whence=SEEK_SET, l_start=0, l_len=0}) = 0`,
+      "clone(child_stack=NULL, flags=SIGCHLDstrace: Process 200 attached",
+      ", child_tidptr=0x7f10) = 200",
+      `[pid   100] execve("/bin/app", ["app"], 0x7ffd /* 3 vars */) = 0`,
+      `[pid   200] fcntl(3, F_SETLK, {l_type=F_WRLCK, l_whence=SEEK_SET, l_start=0, l_len=1}) = 0`,
+      `[pid   200] fcntl(4, F_SETLK, {l_type=F_WRLCK, l_whence=SEEK_SET, l_start=0, l_len=1}) = -1 EAGAIN (Resource temporarily unavailable)`,
+    ],
+    """
+      line 9: pid 200 asked for a write lock on byte 0 of /b
+        refused
+        blocked on byte 0 by pid 100, with a write lock on bytes 0-end taken on line 4
+
+      Held when the trace ends:
+        /a: pid 200 has a write lock on byte 0 taken on line 8
+        /b: pid 100 has a write lock on bytes 0-end taken on line 4
+      """,
+  )
+}
