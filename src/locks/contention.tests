@@ -115,7 +115,7 @@ test "one sure holder doesn't hide a lock that's being released" {
   expect blamed(file.run(asks(3, :write, whole_file, 4, :refused))) == "1 2?"
 }
 
-test "nor one whose grant hasn't returned" {
+test "one sure holder doesn't hide a lock whose grant hasn't returned" {
   var file = locked_file()
   file.begin_request(Request { ..asks(2, :write, bytes(10, 19), 2), end_line: 4 })
   failure = Request { ..asks(3, :write, whole_file, 3, :refused), can_wait: each(false, true) }
@@ -158,7 +158,7 @@ test "a grant past one of a dying process's locks shows that the rest are gone" 
   expect blamed(file.run(asks(3, :write, whole_file, 4, :refused))) == "2"
 }
 
-test "unless it was unlocking those bytes" {
+test "a grant of bytes that a dying process was unlocking doesn't show that it's dead" {
   var file = locked_file()
   file.note_dying(1)
   file.begin_release(Release { pid: 1, range: bytes(0, 3), line: 2 })
@@ -172,7 +172,7 @@ test "a slow exit can explain a slow grant" {
   expect blamed(file.run(Request { ..waits(2, :write, 3, 3, :granted), duration: 3s })) == "1?"
 }
 
-test "and a refusal, even if a grant shows that it's over before the refusal returns" {
+test "a slow exit can explain a refusal, even if a grant meanwhile shows that the exit is over" {
   var file = locked_file()
   file.let_linger(1)
   refusal = Request { ..asks(2, :write, bytes(0, 3), 3, :refused), end_line: 5 }

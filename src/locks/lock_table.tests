@@ -41,7 +41,7 @@ type SmallOffset = Int where 0 <= it < 8
 type Action = lock(Mode) | miss(Mode, Outcome) | unlock
 data Step { pid: SmallPid, one_end: SmallOffset, other_end: SmallOffset, action: Action }
 
-test "agrees with a model that keeps each byte apart" (steps: List<Step>) {
+test "the table agrees with a model that keeps each byte apart" (steps: List<Step>) {
   var locks = LockTable(), model = Map<(Int, Int), (Mode, Int)>()
   for line, step in steps {
     range = bytes(min(step.one_end, step.other_end), max(step.one_end, step.other_end))

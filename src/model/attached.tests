@@ -168,7 +168,7 @@ test "the report is the one that a trace of the threads' starts would give" (
   compare(options, seed)
 }
 
-test "the same, where a process is killed just after an exec that ends a thread silently" {
+test "--threads gives the true report if a kill follows an exec that ends a thread silently" {
   compare(Options { is_on_stderr: false, is_quiet: true }, 14444159468485804195)
 }
 

@@ -108,7 +108,7 @@ test "the brief report is the full one, folded" (options: Options, seed: u64) {
   _ = compare(options, random_steps(seed, 400))
 }
 
-test "the same, on long runs that have lines to fold" {
+test "the brief report is the full one, folded, on long runs that have lines to fold" {
   options = Options { shows_names: true, is_quiet: each(false, true) }
   expect compare(options, random_steps(each(1, 2, 3), 3000)) > 0
 }

@@ -116,7 +116,7 @@ test "each line shows where it should, whatever is around it" (pieces: List<Piec
   expect_each_line_in_its_place(pieces)
 }
 
-test "the same, for each call in each form, after each other line" {
+test "each call shows where it should, in each form and after each other kind of line" {
   sample = each(Sample.all)
   for aside in Aside.all {
     expect_each_line_in_its_place([

@@ -207,7 +207,7 @@ test "an unlink or a rename of a locked file is either followed or listed" (
   check_followed_or_listed(locked, twists)
 }
 
-test "the same, after any two steps that can mislead" {
+test "an unlink of a locked file is followed or listed after any two steps that can mislead" {
   spot = Spot { folder: :p, name: :x }
   var misleading: List<Twist> = [:swap_folders]
   for folder in Folder.all {
@@ -239,7 +239,7 @@ test "the same, after any two steps that can mislead" {
   }
 }
 
-test "the same, if a wrong guess makes a rename's two names look like one" {
+test "a rename is followed or listed if a wrong guess makes its two names look like one" {
   (from, to) = (Spot { folder: :q, name: :y }, Spot { folder: :p, name: :y })
   check_followed_or_listed([from], [:open_link_in(:p), :rename(:first, from, :full, to, :full)])
 }

@@ -226,7 +226,7 @@ fn compare(options: Options, steps: [Step]) {
 }
 
 // A step that's repeated often makes a whole call.
-test "agrees with a plain kernel, however calls overlap" (
+test "the report agrees with a plain kernel, however calls overlap" (
   options: Options,
   steps: List<(Step, u8)>,
 ) {
@@ -288,20 +288,23 @@ fn steps_with_downgrades(seed: u64) -> List<Step> {
   steps
 }
 
-test "the same, on runs that are full of downgrades" (options: Options, seed: u64) {
+test "the report agrees with a plain kernel on runs that are full of downgrades" (
+  options: Options,
+  seed: u64,
+) {
   compare(options, steps_with_downgrades(seed))
 }
 
-test "the same, where two processes with one id exit and aren't reaped" {
+test "the report agrees with a plain kernel if two processes with one id exit unreaped" {
   compare(Options { shows_names: false, is_quiet: true }, steps_with_downgrades(25834351370208748))
 }
 
-test "the same, on busy runs" (options: Options, seed: u64) {
+test "the report agrees with a plain kernel on busy runs" (options: Options, seed: u64) {
   compare(options, random_steps(seed, 400))
 }
 
 // Each of these has a rare ending of a process, which once made this test fail.
-test "the same, on busy runs that have failed" {
+test "the report agrees with a plain kernel on busy runs with rare endings" {
   options = Options { shows_names: false, is_quiet: each(false, true) }
   compare(
     options,
@@ -324,7 +327,7 @@ test "the same, on busy runs that have failed" {
   )
 }
 
-test "the same, on long runs" {
+test "the report agrees with a plain kernel on long runs" {
   options = Options {
     shows_names: each(false, true),
     is_quiet: each(false, true),

@@ -180,11 +180,11 @@ test "the summary agrees with the full report and a plain kernel" (options: Opti
   compare(options, seed, 400)
 }
 
-test "the same, on long runs" {
+test "the summary agrees with the full report and a plain kernel on long runs" {
   options = Options { shows_names: true, is_quiet: each(false, true), reaps: each(false, true) }
   compare(options, each(1, 2, 3), 3000)
 }
 
-test "the same, where a slow wait that fails with EBADF has a paragraph" {
+test "the summary agrees with the full report on a slow wait that fails with EBADF" {
   compare(Options { shows_names: false, is_quiet: false, reaps: true }, 8655037009649412680, 400)
 }

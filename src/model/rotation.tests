@@ -92,7 +92,7 @@ test "the first line to show a rotation drops the locks under the old name, and 
   compare(steps)
 }
 
-test "the same, for each call that can show it, before and after the new log is locked" {
+test "each call can show a rotation, before or after the new log is locked" {
   (first, second) = (each(Use.all), each(Use.all))
   shows: List<Step> = [:use(2, first)]
   opens: List<Step> = [:open(3), :use(3, :lock)]
@@ -100,7 +100,7 @@ test "the same, for each call that can show it, before and after the new log is 
   compare([:use(1, :lock), :rotate] + middle + [:use(3, :lock), :use(1, second)])
 }
 
-test "the same, if the next rotation is shown by a process that wrote all through the first" {
+test "a second rotation can be shown by a process that wrote all through the first" {
   compare([
     :rotate,
     :open(3),

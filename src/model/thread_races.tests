@@ -116,6 +116,6 @@ test "the locks that are held are the true ones, unless a call that races is lis
   compare(seed)
 }
 
-test "the same, where a wait seems blocked by a lock that came after its grant" {
+test "a race isn't missed if a wait seems blocked by a lock that came after its grant" {
   compare(10221533716492318598)
 }

@@ -68,7 +68,7 @@ test "exit_group releases, however much of the exit the trace shows" {
   ]) == start_of(4)
 }
 
-test "otherwise a lock lasts until a line shows its process dead" {
+test "without exit_group, a lock lasts until a line shows its process dead" {
   end = each("1 +++ killed by SIGKILL +++", "1 +++ exited with 0 +++", "2 fork() = 1")
   expect loss_in(["2 getpid() = 2", end]).map(line_of) == 4
   expect loss_in(["1 exit(0) = ?", "1 +++ exited with 0 +++"]).map(line_of) == 4
@@ -90,7 +90,7 @@ test "a grant in spite of a killed holder ends all of its lock" {
   expect loss_in(["2 {sets("F_WRLCK", 0, 1)}) = 0", "1 +++ killed by SIGKILL +++"]) == end_of(3)
 }
 
-test "so does a change of the file's name outside the trace" {
+test "a change of the file's name outside the trace ends all of a lock" {
   expect loss_in(["1 {locks("3</other>")}"]) == start_of(3)
 }
 
@@ -185,7 +185,7 @@ test "a command is the list as strace printed it" {
   expect command_after([`1 execveat(4</bin>, "a", ` + "{list}, NULL, 0) = 0"], 1) == list
 }
 
-test "it comes from the latest exec that succeeded, if there's one" {
+test "a command comes from the latest exec that succeeded, if there's one" {
   failed = runs(1, `["c"]`, "-1 ENOENT (No such file or directory)")
   expect command_after([runs(1, `["a"]`), runs(1, `["b"]`), failed], 1) == `["b"]`
   expect command_after([failed, runs(2, `["b"]`)], 1) is none

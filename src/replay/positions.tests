@@ -45,7 +45,7 @@ test "a seek counts, even as the first use of a descriptor that the trace doesn'
   expect after_attaching(["1 lseek(3, 5, SEEK_SET) = 5", "1 {lockf}"]) == ([5], [])
 }
 
-test "but another process may share that descriptor's position" {
+test "another process may share the position of a descriptor that the trace doesn't open" {
   expect after_attaching([
     "1 fcntl(3, F_SETFD, 0) = 0",
     "1 lseek(3, 5, SEEK_SET) = 5",

@@ -243,7 +243,7 @@ test "a holder that's unlocking part of a lock is still blamed for sure on the r
   ) == [(1, 9, true), (0, 0, false)]
 }
 
-test "nor does that account for a grant of the rest" {
+test "unlocking part of a lock doesn't account for a grant of the rest" {
   found = replayed([
     "1 {locks("3</a>")}",
     "1 {asks("3</a>", "F_SETLK", "F_UNLCK", 0, 1)} <unfinished ...>",
@@ -264,7 +264,7 @@ test "a lock is listed if another thread's close may have come before it or afte
   expect found.gaps.map(gap => gap.line) == [3]
 }
 
-test "but not if it was still blocked when the close returned, or the process was exiting" {
+test "a lock isn't listed for a close that returned while it was blocked, or for an exit" {
   found = clean([
     "3 {locks("3</a>")}",
     "1 {clones_thread}",
@@ -317,7 +317,7 @@ test "a wait only clears a process whose exit the trace has shown" {
   expect is_blamed_after(["1 {clones_thread}", "2 getpid() = 1", "{each(1, 2)} exit(0) = ?", reaps])
 }
 
-test "it does so however the exit is shown" {
+test "a wait clears a process however its exit is shown" {
   endings: List<List<Text>> = [
     ["1 exit_group(0) = ?"],
     ["1 exit_group(0 <unfinished ...>"],
@@ -329,7 +329,7 @@ test "it does so however the exit is shown" {
   expect is_blamed_after(ending) and not is_blamed_after(ending + [reaps])
 }
 
-test "even if the line that reports the end comes later" {
+test "a wait clears a process that has exited, even if the line that reports that comes later" {
   found = clean([
     "1 {locks("3</a>")}",
     "1 {each("exit_group", "exit")}(0) = ?",

@@ -26,7 +26,7 @@ test "times are compared as they're printed, and then counts" {
   expect order == [3, 2, 1]
 }
 
-test "then the most perhaps, and then the earliest line" {
+test "if times and counts tie, the most perhaps comes first, and then the earliest line" {
   order = order_after(
     [
       "3 10:00:01 close(3</db> <unfinished ...>",

@@ -33,4 +33,4 @@ test "other text isn't a line of a trace" {
     is none
 }
 
-test "no text makes it panic" (text: Text) { _ = parse(text) }
+test "no text makes the parser of lines panic" (text: Text) { _ = parse(text) }

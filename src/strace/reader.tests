@@ -75,7 +75,7 @@ test "on standard error, the first process and the last one have no id" {
   expect threads == [7, 8, 7, 8]
 }
 
-test "the same with -qq, which announces no child and no exit" {
+test "a line with no id is placed even with -qq, which announces no child and no exit" {
   threads = closers([
     "close(3) = 0",
     "vfork( <unfinished ...>",
@@ -119,7 +119,7 @@ test "a call's result can be cut off from it by an announcement" {
   expect requests_in(texts.map(text => text[..])) == [(1, 2, :deadlock)]
 }
 
-test "so can a call that strace joined in the middle" {
+test "an announcement can cut a call that strace joined in the middle" {
   start = "restart_syscall(<... resuming interrupted read ...>"
   expect read_lines([start + "strace: Process 7 detached", " <detached ...>"]).unread.is_empty()
 }

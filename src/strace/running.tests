@@ -15,7 +15,7 @@ test "an id that the trace never mentions keeps no process alive" {
   expect holders_after([ending, "strace: Process 10 attached{each("", " with 3 threads")}"]) == [10]
 }
 
-test "nor does one that it only mentions as a child's" {
+test "an id that the trace only mentions as a child's keeps no process alive" {
   expect holders_after([
     "11 +++ killed by SIGKILL +++",
     "20 vfork( <unfinished ...>",
@@ -31,7 +31,7 @@ test "a thread whose id is given out again has ended" {
   expect holders_after([starts, "10 +++ killed by SIGKILL +++"]) == []
 }
 
-test "so has a process whose id is, and the list says no more about its threads" {
+test "a process whose id is given out again has ended, and its listed threads with it" {
   expect holders_after(["20 fork() = 10", "12 {locks("3</a>")}"]) == [12]
   expect holders_after(["11 +++ exited with 0 +++", "11 {locks("3</a>")}"]) == [11]
 }

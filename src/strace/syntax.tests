@@ -34,4 +34,4 @@ test "a structure's fields are found by name" {
   expect field(`{l_start=1, l_len=2`, "l_len") is none
 }
 
-test "no text makes it panic" (text: Text) { _ = parse_call("f({text}") }
+test "no text makes the parser of calls panic" (text: Text) { _ = parse_call("f({text}") }

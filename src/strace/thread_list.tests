@@ -10,7 +10,7 @@ test "a heading, blank lines, spaces, tabs and repeats are passed over" {
   expect pids_in(each("", "PID TID")).is_empty()
 }
 
-test "any other line is refused" {
+test "a line that isn't two ids is refused" {
   line = each("7", "7 8 9", "7 x", "7,8", "0 8", "7 0", "-7 8", "+7 8", "7 8.0", "PID 1", "7\u{b}8")
   expect pids_in(line) fails BadLine { number: 1, mistake: :not_two_ids }
   expect pids_in("1 2\n\n{line}\nx") fails BadLine { number: 3, mistake: :not_two_ids }

@@ -32,7 +32,7 @@ test "each way of giving the time" {
   expect timeline.between(start_of(1), none) == i128(gap)
 }
 
-test "other columns aren't times" {
+test "a column that isn't from -t, -tt or -ttt is no time" {
   column = each("", "     0.000194", "999999999.999999", "[00007feb2bbe5f60]", "10:00", "1:2:x")
   expect timeline_of(["7 {column} getpid() = 7 <1.000000>"]).between(start_of(1), none) is none
 }
@@ -101,7 +101,7 @@ test "a clock that's set back across midnight adds nearly a day, unless it has t
   expect times_of(texts.map(text => text[..])).map(((begins, _)) => begins / 1000) == expected
 }
 
-test "no time or duration makes it panic" (time: Text, number: u64, duration: Text) {
+test "no time or duration makes the timeline panic" (time: Text, number: u64, duration: Text) {
   column = each(time, "{number}", "{number}:{number}:{number}.{time}")
   _ = timeline_of(["1 {column} f() = 0 <{number}.{duration}>"]).between(start_of(1), end_of(1))
 }

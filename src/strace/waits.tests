@@ -32,7 +32,7 @@ test "a pid with no status counts, unless the call also asked for living childre
   expect dead_child("waitid(P_ALL, 0, \{si_pid=7}, {options}, NULL) = 0") == child
 }
 
-test "any other wait changes nothing, and isn't listed" {
+test "a wait that shows no dead child changes nothing, and isn't listed" {
   text: Text = each(
     `wait4(-1, [{WIFSTOPPED(s) && WSTOPSIG(s) == SIGSTOP}], 0, NULL) = 7`,
     `wait4(-1, [{WIFSTOPPED(s) && WSTOPSIG(s) == SIGTRAP} | PTRACE_EVENT_EXIT << 16], 0, NULL) = 7`,
