@@ -1,6 +1,7 @@
 // The command line, and input that's wrong or damaged. The reports themselves are in src/command.
 import report/printed
 import server/scenarios { CommandResult, run_command }
+import strace/traces { read_raw_trace }
 import ./command/runs { call }
 
 test "the command reads a file or standard input, names a missing file, and has --help"
@@ -66,9 +67,8 @@ fn damaged(damages: [(u16, Damage)]) -> List<u8> {
 }
 
 test "a damaged trace gets a report that's safe to print" (damages: List<(u16, Damage)>) {
-  var reader = Reader()
-  for line in damaged(damages).split('\n') { reader.add_line(line) }
-  report.write(replay.run(reader.finish()), is_brief: each(false, true), line => {
+  trace = read_raw_trace(damaged(damages).split('\n').list())
+  report.write(replay.run(trace), is_brief: each(false, true), line => {
     expect not line.chars.any(char => char.is_unsafe_to_print())
   })
 }

@@ -88,7 +88,7 @@ test "with -qq, children that have been reaped aren't blamed" with scenarios {
       "50 wait4(104, 0x7ffd10, WNOHANG, NULL) = 0",
       "50 {call("F_SETLK", "F_WRLCK", 0, 10)}) = {refused}",
     ]
-  expect_report(trace.map(line => line[..]), """
+  expect_report(trace, """
     line 17: pid 50 asked for a write lock on bytes 0-9 of /db
       refused
       perhaps blocked on bytes 0-9 by pid 104, with a read lock on bytes 0-9 taken on line 8

@@ -3,7 +3,7 @@ import server/scenarios { CommandResult, run_command }
 import /src/main
 
 pub fn expect_report(
-  trace: [Str],
+  trace: [Text],
   report: Str,
   exit_code: u8 = 0,
   threads: Str = "",

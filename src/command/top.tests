@@ -2,7 +2,7 @@
 import server/scenarios
 import ./runs { call, expect_report, refused }
 
-fn expect_summary(top: Str, trace: [Str], summary: Str, exit_code: u8 = 0, threads: Str = "") {
+fn expect_summary(top: Str, trace: [Text], summary: Str, exit_code: u8 = 0, threads: Str = "") {
   expect_report(trace, summary, exit_code, threads, options: "--top {top}")
 }
 

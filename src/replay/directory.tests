@@ -1,13 +1,13 @@
 import ./findings { Findings }
-import ./traces { blame, clean, holders, is_refused, locks, reasons, replayed, waits }
+import ./replays { blame, clean, holders, is_refused, locks, reasons, replayed, waits }
 
 // Process 1 locks /d/a and makes these calls. Returns whether it's then in the way at this name.
-fn blocks_at(name: Str, calls: [Str]) -> Bool {
+fn blocks_at(name: Str, calls: [Text]) -> Bool {
   var lines: List<Text> = [`1 open("/d/a", O_RDWR) = 3`, "1 {locks("3")}", "1 fork() = 2"]
   for call in calls { lines.push("2 {call} = 0") }
   lines.push("2 openat(AT_FDCWD, \"{name}\", O_RDWR|O_CREAT, 0644) = 4")
   lines.push("2 {is_refused("4")}")
-  not blame(clean(lines.map(line => line[..]))).is_empty()
+  not blame(clean(lines)).is_empty()
 }
 
 test "a relative name starts from the working folder" {
@@ -47,7 +47,7 @@ test "an open shows where a linked folder is, or may be" {
 // Line 1 opens /data/a as /app/a. Returns the later lines that are listed for a guess about that.
 fn guesses(lines: [Text]) -> List<Int> {
   all = [`1 open("/app/a", O_RDWR) = 3</data/a>`] + lines
-  found = replayed(all.map(line => line[..]))
+  found = replayed(all)
   expect found.gaps.all(gap => gap.reason is :guessed_link)
   found.gaps.map(gap => gap.line)
 }
@@ -100,7 +100,7 @@ fn racing(change: Str, meanwhile: [Text], afterward: [Text]) -> Findings {
     + meanwhile.map(call => "2 {call}")
     + ["1 <... {change.cut('(').0} resumed>) = 0"]
     + afterward.map(call => "2 {call}")
-  replayed(lines.map(line => line[..]))
+  replayed(lines)
 }
 
 const creates = `open("/a", O_RDWR|O_CREAT, 0600) = `
@@ -148,7 +148,7 @@ test "files that look alike are kept apart, or else the call is listed" {
 
   // This process was sent one of the descriptors over a socket.
   lines.push("9 {is_refused(descriptor)}")
-  found = replayed(lines.map(line => line[..]))
+  found = replayed(lines)
   expect found.held.size == count and found.contradictions.is_empty()
   expect blame(found) == if count == 1 { [(4, 1, 3)] } else { [] }
   expect found.gaps.map(gap => gap.line) == if count == 1 { [] } else { [lines.size] }
@@ -157,9 +157,7 @@ test "files that look alike are kept apart, or else the call is listed" {
 // Returns the names that the locks of /d/a and /e/a end up under, after these lines.
 fn names_after(lines: [Text]) -> List<Text> {
   all = ["8 {locks("3</d/a>")}", "9 {locks("3</e/a>")}"] + lines
-  replayed(all.map(line => line[..])).held
-    .sorted_by(held => held.lock.request.pid)
-    .map(held => held.file)
+  replayed(all).held.sorted_by(held => held.lock.request.pid).map(held => held.file)
 }
 
 const removes_a = `1 unlink("a") = 0`
@@ -195,9 +193,9 @@ test "no folder counts for a call that overlaps another thread's chdir" {
 }
 
 // Returns the lines that are listed for their names' last parts. Line 1 locks /d/a.
-fn namesakes(calls: [Str]) -> List<Int> {
+fn namesakes(calls: [Text]) -> List<Int> {
   all = ["9 {locks("3</d/a>")}"] + calls.map(call => "1 {call}")
-  found = replayed(all.map(line => line[..]))
+  found = replayed(all)
   expect found.gaps.all(gap => gap.reason is :namesake)
   found.gaps.map(gap => gap.line)
 }
@@ -231,7 +229,7 @@ const opens_log = `open("/log", O_RDWR) = 3</log>`
 test "a new name drops only its own process's locks, if the trace doesn't open the descriptor" {
   start: List<Text> = ["1 {opens_log}", "1 {locks("3</log>")}", "2 {is_refused("3</log>")}"]
   lines = start + ["2 fsync(3</log.1>) = 0", "2 close(3</log.1>) = 0"]
-  expect holders(clean(lines.map(line => line[..]))) == [1]
+  expect holders(clean(lines)) == [1]
 }
 
 test "a file that's deleted outside the trace keeps its locks, whoever shows that" {

@@ -1,14 +1,12 @@
 import locks/instants { line_of }
 import locks/tenure { Period }
-import strace/reader { Reader }
+import strace/traces { read_trace }
 import ./replay
-import ./traces { asks, is_refused, locks, waits }
+import ./replays { asks, is_refused, locks, waits }
 
 // Returns the grant on that line, which some request must have been blamed on.
-fn grant_from(line: Int, texts: [Str]) -> (History, Request) {
-  var reader = Reader()
-  for text in texts { reader.add_line(text) }
-  found = replay.run(reader.finish(), keeps_history: true)
+fn grant_from(line: Int, texts: [Text]) -> (History, Request) {
+  found = replay.run(read_trace(texts), keeps_history: true)
   grant = found.blocked
       .flat_map(
         blocked => blocked.explanation.blockers.map(blocker => blocker.conflict.lock.request)
@@ -18,16 +16,13 @@ fn grant_from(line: Int, texts: [Str]) -> (History, Request) {
   (found.history else panic("it was asked for"), grant)
 }
 
-fn tenure_from(line: Int, texts: [Str]) -> Tenure {
+fn tenure_from(line: Int, texts: [Text]) -> Tenure {
   (kept, grant) = grant_from(line, texts)
   kept.tenure_of(grant)
 }
 
 // Returns the lock that pid 1 takes before these lines.
-fn first_lock(later: [Text]) -> Tenure {
-  texts = ["1 {locks("3</db>")}"] + later
-  tenure_from(1, texts.map(text => text[..]))
-}
+fn first_lock(later: [Text]) -> Tenure { tenure_from(1, ["1 {locks("3</db>")}"] + later) }
 
 // These lines begin with the third.
 fn loss_in(later: [Text]) -> Instant? { first_lock(["2 {is_refused("3</db>")}"] + later).lost }
@@ -171,7 +166,7 @@ test "a lock is still blocking if it has a wanted byte when the wait's own trace
 fn command_after(earlier: [Text], thread: Int) -> Text? {
   texts = earlier
     + ["{thread} {locks("3</db>")}", "9 {is_refused("3</db>")}", runs(thread, `["too late"]`)]
-  (kept, grant) = grant_from(earlier.size + 1, texts.map(text => text[..]))
+  (kept, grant) = grant_from(earlier.size + 1, texts)
   kept.command_of(grant)
 }
 

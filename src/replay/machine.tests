@@ -1,14 +1,10 @@
-import ./traces { blame, clean, holders, is_refused, locks, reasons, replayed }
+import ./replays { blame, clean, holders, is_refused, locks, reasons, replayed }
 
 const opens = `open("/a", O_RDWR) = 3`
 const execs = `execve("/bin/app", ["app"], 0x7ffd /* 4 vars */) = 0`
 
 // Whether a process that has locked descriptor 3 still has the lock after these calls.
-fn keeps_lock(calls: [Str]) -> Bool {
-  var lines: List<Text> = [opens, locks("3")]
-  for call in calls { lines.push(call) }
-  not clean(lines.map(line => line[..])).held.is_empty()
-}
+fn keeps_lock(calls: [Text]) -> Bool { not clean([opens, locks("3")] + calls).held.is_empty() }
 
 test "a duplicate stands for the same file" {
   duplicate = each("dup(3) = 4", "dup2(3, 4) = 4", "dup3(3, 4, 0) = 4", "fcntl(3, F_DUPFD, 4) = 4")

@@ -1,13 +1,11 @@
-import ./traces { reasons, replayed }
+import ./replays { reasons, replayed }
 
 const lockf = `fcntl(3, F_SETLK, {l_type=F_WRLCK, l_whence=SEEK_CUR, l_start=0, l_len=1}) = 0`
 
 // Returns the byte that lockf locks after these calls, or none if the call is listed instead.
-fn locked_byte(calls: [Str]) -> Int? {
-  var lines: List<Text> = [`1 write(1, "hi", 2) = 2`, `1 open("/a", O_RDWR) = 3`]
-  for call in calls { lines.push(call) }
-  lines.push("1 {lockf}")
-  found = replayed(lines.map(line => line[..]))
+fn locked_byte(calls: [Text]) -> Int? {
+  lines = [`1 write(1, "hi", 2) = 2`, `1 open("/a", O_RDWR) = 3`] + calls + ["1 {lockf}"]
+  found = replayed(lines)
   if found.held is [held] { return held.lock.range.first }
   expect reasons(found) == [(lines.size, :unknown_position)]
   none
@@ -37,7 +35,7 @@ test "a position that the trace doesn't give isn't guessed" {
 // Returns the bytes that are locked, and the lines that are listed, after attaching to processes.
 fn after_attaching(calls: [Text]) -> (List<Int>, List<Int>) {
   lines = [`1 write(1, "hi", 2) = 2`] + calls.map(call => call.replace("(3,", "(3</a>,"))
-  found = replayed(lines.map(line => line[..]))
+  found = replayed(lines)
   (found.held.map(held => held.lock.range.first), found.gaps.map(gap => gap.line))
 }
 
@@ -62,8 +60,7 @@ fn listed_among(calls: [Text]) -> List<Int> {
     "1 fork() = 2",
     "1 fork() = 3",
   ]
-  lines = start + calls
-  replayed(lines.map(line => line[..])).gaps.map(gap => gap.line - start.size)
+  replayed(start + calls).gaps.map(gap => gap.line - start.size)
 }
 
 test "a call that's under way only counts if it may move the position" {

@@ -1,4 +1,4 @@
-import ./traces {
+import ./replays {
   asks, blame, clean, holders, is_refused, locks, reasons, refused, replayed, waits,
 }
 
@@ -307,7 +307,7 @@ const reaps = "9 wait4(-1, NULL, 0, NULL) = 1"
 // Process 1 takes a lock. Returns whether that's named for a refusal after these lines.
 fn is_blamed_after(lines: [Text]) -> Bool {
   all = ["1 {locks("3</a>")}"] + lines + ["3 {is_refused("3</a>")}"]
-  not blame(clean(all.map(line => line[..]))).is_empty()
+  not blame(clean(all)).is_empty()
 }
 
 test "a wait only clears a process whose exit the trace has shown" {

@@ -1,7 +1,7 @@
-import replay/traces { asks, is_refused, locks, refused, replayed }
+import replay/replays { asks, is_refused, locks, refused, replayed }
 
 // Returns each named lock's tally, by the line where it was taken.
-fn tallies_in(lines: [Str]) -> List<(Int, Tally)> {
+fn tallies_in(lines: [Text]) -> List<(Int, Tally)> {
   by_lock(replayed(lines).blocked).map((grant, tally) => (grant.end_line, tally))
 }
 

@@ -1,7 +1,6 @@
 // Reads a report back from its text, as a person would. That shares no code with the report.
 import replay/replay
-import strace/reader { Reader }
-import strace/thread_list { ThreadList }
+import strace/traces { read_trace }
 import ./report
 import ./summary
 
@@ -37,11 +36,8 @@ pub fn report_on(trace: [Text], threads: [Text] = []) -> Printed {
 }
 
 pub fn lines_of_report(trace: [Text], threads: [Text] = [], is_brief: Bool = false) -> List<Text> {
-  var list = ThreadList()
-  for line in threads { list.add_line(line) }
-  var reader = Reader(list), lines = List<Text>()
-  for line in trace { reader.add_line(line) }
-  report.write(replay.run(reader.finish()), is_brief, line => lines.push(line))
+  var lines = List<Text>()
+  report.write(replay.run(read_trace(trace, threads)), is_brief, line => lines.push(line))
   lines
 }
 
@@ -54,9 +50,8 @@ pub fn listed_for_namesakes(trace: [Text]) -> List<Int> {
 
 // Returns the lines of a summary that has every lock.
 pub fn summary_of(trace: [Text]) -> List<Text> {
-  var reader = Reader(keeps_times: true), lines = List<Text>()
-  for line in trace { reader.add_line(line) }
-  read = reader.finish()
+  var lines = List<Text>()
+  read = read_trace(trace, keeps_times: true)
   times = read.timeline else panic("it was asked for")
   summary.write(replay.run(read, keeps_history: true), times, trace.size, line => lines.push(line))
   lines

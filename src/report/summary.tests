@@ -1,4 +1,4 @@
-import replay/traces { asks, refused }
+import replay/replays { asks, refused }
 import ./printed { summary_of }
 
 // Each process has the byte with its own number.

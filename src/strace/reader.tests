@@ -1,16 +1,11 @@
 import locks/requests { Outcome }
+import ./traces { read_trace }
 
 const wait = `fcntl(3, F_SETLKW, {l_type=F_WRLCK, l_whence=SEEK_SET, l_start=0, l_len=1}`
 
-fn read_lines(texts: [Str]) -> Trace {
-  var reader = Reader()
-  for text in texts { reader.add_line(text) }
-  reader.finish()
-}
-
 // Returns the lines and the outcome of each lock request.
-fn requests_in(texts: [Str]) -> List<(Int, Int, Outcome)> {
-  read_lines(texts).events.filter_map(event => {
+fn requests_in(texts: [Text]) -> List<(Int, Int, Outcome)> {
+  read_trace(texts).events.filter_map(event => {
     :lock(call) = event.action else return none
     (event.start_line, event.end_line, call.outcome)
   })
@@ -36,17 +31,17 @@ test "a wait that never returns ends with its thread, or with the trace" {
 
 test "a half without its other half is listed" {
   lost_end = each("1 getpid() = 1", "1 getpid( <unfinished ...>")
-  expect read_lines(["1 {wait} <unfinished ...>", lost_end]).unread
+  expect read_trace(["1 {wait} <unfinished ...>", lost_end]).unread
     == [Unread { line: 1, problem: :missing_half }]
 
-  trace = read_lines(["1 {wait} <unfinished ...>", "1 <... close resumed>) = 0"])
+  trace = read_trace(["1 {wait} <unfinished ...>", "1 <... close resumed>) = 0"])
   expect trace.events.is_empty()
   expect trace.unread.map(unread => unread.line) == [1, 2]
 }
 
 test "a call that isn't understood is listed where it starts" {
   trace =
-    read_lines(["hello", "1 frob(3 <unfinished ...>", "1 <... frob resumed>) = 0", "1 close(1"])
+    read_trace(["hello", "1 frob(3 <unfinished ...>", "1 <... frob resumed>) = 0", "1 close(1"])
   expect trace.unread == [
     Unread { line: 1, problem: :not_a_trace_line },
     Unread { line: 2, problem: :unknown_call("frob") },
@@ -55,8 +50,8 @@ test "a call that isn't understood is listed where it starts" {
 }
 
 // Returns the thread of each close.
-fn closers(texts: [Str]) -> List<Int> {
-  trace = read_lines(texts)
+fn closers(texts: [Text]) -> List<Int> {
+  trace = read_trace(texts)
   expect trace.unread.is_empty()
   trace.events.filter(event => event.action is :close(_)).map(event => event.thread)
 }
@@ -93,12 +88,12 @@ test "a wait that strace is stopped in the middle of" {
     "{wait}strace: Process 7 detached",
     " <detached ...>",
   ]
-  expect requests_in(texts.map(text => text[..])) == [(2, 3, :unfinished)]
+  expect requests_in(texts) == [(2, 3, :unfinished)]
   expect closers(["strace: Process 7 attached", "close(3) = 0"]) == [7]
 }
 
 test "a line with no id is listed if it could be anyone's" {
-  expect read_lines(["1 getpid() = 1", "2 getpid() = 2", "close(3) = 0"]).unread
+  expect read_trace(["1 getpid() = 1", "2 getpid() = 2", "close(3) = 0"]).unread
     == [Unread { line: 3, problem: :unknown_thread }]
 }
 
@@ -116,22 +111,22 @@ test "with -qq, a thread can vanish with its process and leave no line" {
 
 test "a call's result can be cut off from it by an announcement" {
   texts = [wait + "strace: Process 8 attached", ") = -1 EDEADLK (Resource deadlock avoided)"]
-  expect requests_in(texts.map(text => text[..])) == [(1, 2, :deadlock)]
+  expect requests_in(texts) == [(1, 2, :deadlock)]
 }
 
 test "an announcement can cut a call that strace joined in the middle" {
   start = "restart_syscall(<... resuming interrupted read ...>"
-  expect read_lines([start + "strace: Process 7 detached", " <detached ...>"]).unread.is_empty()
+  expect read_trace([start + "strace: Process 7 detached", " <detached ...>"]).unread.is_empty()
 }
 
 test "a refusal whose error is cut short isn't taken for another error" {
-  expect read_lines(["1 {wait}) = -1 EDEA"]).unread.map(unread => unread.line) == [1]
+  expect read_trace(["1 {wait}) = -1 EDEA"]).unread.map(unread => unread.line) == [1]
 }
 
 test "a wait whose line is broken by other text isn't said to last until the trace ends" {
   texts: List<Text> = ["1 {wait}ready", ") = 0", "1 close(3) = 0"]
-  expect requests_in(texts.map(text => text[..])) == []
-  expect read_lines(texts.map(text => text[..])).unread.map(unread => unread.line) == [1, 2]
+  expect requests_in(texts) == []
+  expect read_trace(texts).unread.map(unread => unread.line) == [1, 2]
 }
 
 test "a time in whole seconds isn't a pid" {
@@ -139,6 +134,6 @@ test "a time in whole seconds isn't a pid" {
 }
 
 test "the path that strace was run by isn't part of the call that it announces in" {
-  trace = read_lines([`open("/a", O_RDWR|O_CLOEXEC/usr/bin/strace: Process 8 attached`, ") = 3"])
+  trace = read_trace([`open("/a", O_RDWR|O_CLOEXEC/usr/bin/strace: Process 8 attached`, ") = 3"])
   expect trace.events[0].action is :open(call) and call.closes_on_exec
 }

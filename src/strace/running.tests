@@ -1,4 +1,4 @@
-import replay/traces { is_refused, locks, waits }
+import replay/replays { is_refused, locks, waits }
 import report/printed { report_on }
 
 // Threads 11 and 12 are listed as process 10's, and 11 takes a lock. Returns who has it after this.

@@ -1,13 +1,11 @@
-import ./reader { Reader }
+import ./traces { read_trace }
 
-fn timeline_of(texts: [Str]) -> Timeline {
-  var reader = Reader(keeps_times: true)
-  for text in texts { reader.add_line(text) }
-  reader.finish().timeline else panic("it was asked for")
+fn timeline_of(texts: [Text]) -> Timeline {
+  read_trace(texts, keeps_times: true).timeline else panic("it was asked for")
 }
 
 // Returns when each line begins and ends, in milliseconds from the start of the first.
-fn times_of(texts: [Str]) -> List<(Int, Int)> {
+fn times_of(texts: [Text]) -> List<(Int, Int)> {
   timeline = timeline_of(texts)
   List.filled_by(texts.size, at => {
     (timeline.ms_until(start_of(at + 1)), timeline.ms_until(end_of(at + 1)))
@@ -87,7 +85,7 @@ test "lines before the first time are at that time" {
 test "a time of day is in the next day only if it's over 12 hours before the last" {
   hours = ["13:00:00", "01:00:00", "13:00:01", "01:00:00", "23:00:00", "00:00:00"]
   texts = hours.map(time => "1 {time} getpid() = 1")
-  expect times_of(texts.map(text => text[..])).map(((begins, _)) => begins / 1000)
+  expect times_of(texts).map(((begins, _)) => begins / 1000)
     == [0, 0, 1, 12 * 3600, 34 * 3600, 35 * 3600]
 }
 
@@ -98,7 +96,7 @@ test "a clock that's set back across midnight adds nearly a day, unless it has t
   )
 
   texts = clock.map(time => "1 {time} getpid() = 1")
-  expect times_of(texts.map(text => text[..])).map(((begins, _)) => begins / 1000) == expected
+  expect times_of(texts).map(((begins, _)) => begins / 1000) == expected
 }
 
 test "no time or duration makes the timeline panic" (time: Text, number: u64, duration: Text) {

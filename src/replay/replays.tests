@@ -1,5 +1,5 @@
 // Short ways to write a trace, and to look at what its replay found.
-import strace/reader { Reader }
+import strace/traces { read_trace }
 import ./findings { Findings, Reason }
 import ./replay
 
@@ -21,14 +21,10 @@ pub fn waits(descriptor: Str) -> Text {
   "{asks(descriptor, "F_SETLKW", "F_WRLCK")} <unfinished ...>"
 }
 
-pub fn replayed(lines: [Str]) -> Findings {
-  var reader = Reader()
-  for line in lines { reader.add_line(line) }
-  replay.run(reader.finish())
-}
+pub fn replayed(lines: [Text]) -> Findings { replay.run(read_trace(lines)) }
 
 // Replays a trace that should be understood in full.
-pub fn clean(lines: [Str]) -> Findings {
+pub fn clean(lines: [Text]) -> Findings {
   found = replayed(lines)
   expect found.gaps.is_empty() and found.contradictions.is_empty()
   found
