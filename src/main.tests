@@ -1,8 +1,7 @@
 // The command line, and input that's wrong or damaged. The reports themselves are in src/command.
 import report/printed
 import server/scenarios { CommandResult, run_command }
-import strace/traces { read_raw_trace }
-import ./command/runs { call }
+import strace/traces { fcntl, read_raw_trace }
 
 test "the command reads a file or standard input, names a missing file, and has --help"
     with scenarios {
@@ -17,7 +16,7 @@ test "the command reads a file or standard input, names a missing file, and has 
 }
 
 test "--top takes any positive whole number, and nothing else" with scenarios {
-  input = "100 {call("F_SETLK", "F_WRLCK", 0, 0)}) = 0"
+  input = "100 {fcntl("3</db>", "F_SETLK", "F_WRLCK", 0, 0)}) = 0"
   scenarios.run(main, autostart: false, () => {
     for top in ["1", "007", "99999999999999999999999"] {
       expect run_command("--top {top}", input: input).stdout.ends_with("locks named: 0\n")
@@ -38,8 +37,10 @@ test "a list of threads that's wrong or missing gives no report" with scenarios 
     ("x", `"x": no such file or folder`),
   )
   scenarios.run(main, autostart: false, files: files, () => {
-    expect run_command("--threads {name}", input: "101 {call("F_SETLK", "F_WRLCK", 0, 10)}) = 0")
-      == CommandResult { exit_code: 2, stderr: "whylock: {message}\n" }
+    expect run_command(
+      "--threads {name}",
+      input: "101 {fcntl("3</db>", "F_SETLK", "F_WRLCK", 0, 10)}) = 0",
+    ) == CommandResult { exit_code: 2, stderr: "whylock: {message}\n" }
   })
 }
 

@@ -1,21 +1,18 @@
 // The report that --brief prints.
 import server/scenarios
-import ./runs { call, expect_report, refused }
-
-fn call_on(descriptor: Int, command: Str, kind: Str, start: Int, length: Int) -> Text {
-  call(command, kind, start, length).replace("3</db>", "{descriptor}")
-}
+import strace/traces { fcntl, refused }
+import ./runs { expect_report }
 
 test "--brief folds a holder's lines, and leaves a single one as it is" with scenarios {
   expect_report(
     [
       `100 openat(AT_FDCWD, "/db", O_RDWR) = 3`,
-      "100 {call_on(3, "F_SETLK", "F_WRLCK", 0, 10)}) = 0",
-      "100 {call_on(3, "F_SETLK", "F_WRLCK", 10, 10)}) = 0",
-      "100 {call_on(3, "F_SETLK", "F_WRLCK", 20, 10)}) = 0",
+      "100 {fcntl("3", "F_SETLK", "F_WRLCK", 0, 10)}) = 0",
+      "100 {fcntl("3", "F_SETLK", "F_WRLCK", 10, 10)}) = 0",
+      "100 {fcntl("3", "F_SETLK", "F_WRLCK", 20, 10)}) = 0",
       `200 openat(AT_FDCWD, "/db", O_RDWR) = 3`,
-      "200 {call_on(3, "F_SETLK", "F_WRLCK", 5, 20)}) = {refused}",
-      "200 {call_on(3, "F_SETLK", "F_RDLCK", 12, 1)}) = {refused}",
+      "200 {fcntl("3", "F_SETLK", "F_WRLCK", 5, 20)}) = {refused}",
+      "200 {fcntl("3", "F_SETLK", "F_RDLCK", 12, 1)}) = {refused}",
     ],
     """
       line 6: pid 200 asked for a write lock on bytes 5-24 of /db
@@ -41,14 +38,14 @@ test "a folded line stands where its first line stood, however the locks were ta
       `101 openat(AT_FDCWD, "/db", O_RDWR) = 3`,
       `102 openat(AT_FDCWD, "/db", O_RDWR) = 3`,
       `200 openat(AT_FDCWD, "/db", O_RDWR) = 3`,
-      "101 {call_on(3, "F_SETLK", "F_RDLCK", 20, 10)}) = 0",
-      "100 {call_on(3, "F_SETLK", "F_RDLCK", 0, 10)}) = 0",
-      "102 {call_on(3, "F_SETLKW", "F_RDLCK", 5, 1)} <unfinished ...>",
-      "101 {call_on(3, "F_SETLK", "F_RDLCK", 10, 10)}) = 0",
+      "101 {fcntl("3", "F_SETLK", "F_RDLCK", 20, 10)}) = 0",
+      "100 {fcntl("3", "F_SETLK", "F_RDLCK", 0, 10)}) = 0",
+      "102 {fcntl("3", "F_SETLKW", "F_RDLCK", 5, 1)} <unfinished ...>",
+      "101 {fcntl("3", "F_SETLK", "F_RDLCK", 10, 10)}) = 0",
       "102 <... fcntl resumed>) = 0",
-      "100 {call_on(3, "F_SETLK", "F_RDLCK", 10, 10)}) = 0",
-      "101 {call_on(3, "F_SETLK", "F_RDLCK", 0, 10)}) = 0",
-      "200 {call_on(3, "F_SETLK", "F_WRLCK", 0, 0)}) = {refused}",
+      "100 {fcntl("3", "F_SETLK", "F_RDLCK", 10, 10)}) = 0",
+      "101 {fcntl("3", "F_SETLK", "F_RDLCK", 0, 10)}) = 0",
+      "200 {fcntl("3", "F_SETLK", "F_WRLCK", 0, 0)}) = {refused}",
     ],
     """
       line 12: pid 200 asked for a write lock on bytes 0-end of /db
@@ -70,13 +67,13 @@ test "lines of different modes don't fold" with scenarios {
   expect_report(
     [
       `100 openat(AT_FDCWD, "/db", O_RDWR) = 3`,
-      "100 {call_on(3, "F_SETLK", "F_WRLCK", 0, 10)}) = 0",
-      "100 {call_on(3, "F_SETLK", "F_WRLCK", 10, 10)}) = 0",
-      "100 {call_on(3, "F_SETLK", "F_RDLCK", 20, 10)}) = 0",
-      "100 {call_on(3, "F_SETLK", "F_RDLCK", 30, 0)}) = 0",
+      "100 {fcntl("3", "F_SETLK", "F_WRLCK", 0, 10)}) = 0",
+      "100 {fcntl("3", "F_SETLK", "F_WRLCK", 10, 10)}) = 0",
+      "100 {fcntl("3", "F_SETLK", "F_RDLCK", 20, 10)}) = 0",
+      "100 {fcntl("3", "F_SETLK", "F_RDLCK", 30, 0)}) = 0",
       `200 openat(AT_FDCWD, "/db", O_RDWR) = 3`,
-      "200 {call_on(3, "F_SETLK", "F_WRLCK", 15, 0)}) = {refused}",
-      "200 {call_on(3, "F_SETLK", "F_RDLCK", 0, 0)}) = {refused}",
+      "200 {fcntl("3", "F_SETLK", "F_WRLCK", 15, 0)}) = {refused}",
+      "200 {fcntl("3", "F_SETLK", "F_RDLCK", 0, 0)}) = {refused}",
     ],
     """
       line 7: pid 200 asked for a write lock on bytes 15-end of /db
@@ -102,16 +99,16 @@ test "a wait's folded line counts the same bytes each time that they were locked
       `100 openat(AT_FDCWD, "/db", O_RDWR) = 3`,
       `200 openat(AT_FDCWD, "/db", O_RDWR) = 3`,
       `300 openat(AT_FDCWD, "/db", O_RDWR) = 3`,
-      "100 {call_on(3, "F_SETLK", "F_WRLCK", 0, 1)}) = 0",
-      "200 {call_on(3, "F_SETLKW", "F_WRLCK", 0, 1)} <unfinished ...>",
-      "300 {call_on(3, "F_SETLKW", "F_WRLCK", 0, 1)} <unfinished ...>",
-      "100 {call_on(3, "F_SETLK", "F_UNLCK", 0, 1)}) = 0",
+      "100 {fcntl("3", "F_SETLK", "F_WRLCK", 0, 1)}) = 0",
+      "200 {fcntl("3", "F_SETLKW", "F_WRLCK", 0, 1)} <unfinished ...>",
+      "300 {fcntl("3", "F_SETLKW", "F_WRLCK", 0, 1)} <unfinished ...>",
+      "100 {fcntl("3", "F_SETLK", "F_UNLCK", 0, 1)}) = 0",
       "300 <... fcntl resumed>) = 0",
-      "300 {call_on(3, "F_SETLK", "F_UNLCK", 0, 1)}) = 0",
-      "100 {call_on(3, "F_SETLK", "F_WRLCK", 0, 1)}) = 0",
-      "100 {call_on(3, "F_SETLK", "F_UNLCK", 0, 1)}) = 0",
-      "300 {call_on(3, "F_SETLK", "F_WRLCK", 0, 1)}) = 0",
-      "300 {call_on(3, "F_SETLK", "F_UNLCK", 0, 1)}) = 0",
+      "300 {fcntl("3", "F_SETLK", "F_UNLCK", 0, 1)}) = 0",
+      "100 {fcntl("3", "F_SETLK", "F_WRLCK", 0, 1)}) = 0",
+      "100 {fcntl("3", "F_SETLK", "F_UNLCK", 0, 1)}) = 0",
+      "300 {fcntl("3", "F_SETLK", "F_WRLCK", 0, 1)}) = 0",
+      "300 {fcntl("3", "F_SETLK", "F_UNLCK", 0, 1)}) = 0",
       "200 <... fcntl resumed>) = 0",
     ],
     """
@@ -135,13 +132,13 @@ test "sure lines don't fold with those that say perhaps" with scenarios {
   expect_report(
     [
       `100 openat(AT_FDCWD, "/db", O_RDWR) = 3`,
-      "100 {call_on(3, "F_SETLK", "F_WRLCK", 0, 10)}) = 0",
-      "100 {call_on(3, "F_SETLK", "F_WRLCK", 10, 10)}) = 0",
-      "100 {call_on(3, "F_SETLK", "F_WRLCK", 20, 10)}) = 0",
-      "100 {call_on(3, "F_SETLK", "F_WRLCK", 30, 10)}) = 0",
+      "100 {fcntl("3", "F_SETLK", "F_WRLCK", 0, 10)}) = 0",
+      "100 {fcntl("3", "F_SETLK", "F_WRLCK", 10, 10)}) = 0",
+      "100 {fcntl("3", "F_SETLK", "F_WRLCK", 20, 10)}) = 0",
+      "100 {fcntl("3", "F_SETLK", "F_WRLCK", 30, 10)}) = 0",
       `200 openat(AT_FDCWD, "/db", O_RDWR) = 3`,
-      "100 {call_on(3, "F_SETLK", "F_UNLCK", 20, 20)} <unfinished ...>",
-      "200 {call_on(3, "F_SETLK", "F_WRLCK", 0, 35)}) = {refused}",
+      "100 {fcntl("3", "F_SETLK", "F_UNLCK", 20, 20)} <unfinished ...>",
+      "200 {fcntl("3", "F_SETLK", "F_WRLCK", 0, 35)}) = {refused}",
       "100 <... fcntl resumed>) = 0",
     ],
     """
@@ -163,10 +160,10 @@ test "--brief counts each part of a grant, keeps files apart and leaves the othe
     [
       `100 openat(AT_FDCWD, "/a", O_RDWR) = 3`,
       `100 openat(AT_FDCWD, "/b", O_RDWR) = 4`,
-      "100 {call_on(3, "F_SETLK", "F_WRLCK", 0, 30)}) = 0",
-      "101 {call_on(3, "F_SETLK", "F_WRLCK", 10, 10)}) = 0",
-      "101 {call_on(4, "F_SETLK", "F_WRLCK", 30, 10)}) = 0",
-      "100 {call_on(4, "F_SETLK", "F_WRLCK", 40, 10)}) = 0",
+      "100 {fcntl("3", "F_SETLK", "F_WRLCK", 0, 30)}) = 0",
+      "101 {fcntl("3", "F_SETLK", "F_WRLCK", 10, 10)}) = 0",
+      "101 {fcntl("4", "F_SETLK", "F_WRLCK", 30, 10)}) = 0",
+      "100 {fcntl("4", "F_SETLK", "F_WRLCK", 40, 10)}) = 0",
       "100 frobnicate(1, 2) = 0",
     ],
     """
@@ -189,11 +186,11 @@ test "--brief doesn't fold over bytes that were unlocked, and that another proce
     with scenarios {
   expect_report(
     [
-      "1 {call("F_SETLK", "F_WRLCK", 0, 30)}) = 0",
-      "1 {call("F_SETLK", "F_WRLCK", 30, 10)}) = 0",
-      "1 {call("F_SETLK", "F_UNLCK", 10, 10)}) = 0",
-      "2 {call("F_SETLK", "F_WRLCK", 10, 10)}) = 0",
-      "3 {call("F_SETLK", "F_RDLCK", 5, 30)}) = {refused}",
+      "1 {fcntl("3</db>", "F_SETLK", "F_WRLCK", 0, 30)}) = 0",
+      "1 {fcntl("3</db>", "F_SETLK", "F_WRLCK", 30, 10)}) = 0",
+      "1 {fcntl("3</db>", "F_SETLK", "F_UNLCK", 10, 10)}) = 0",
+      "2 {fcntl("3</db>", "F_SETLK", "F_WRLCK", 10, 10)}) = 0",
+      "3 {fcntl("3</db>", "F_SETLK", "F_RDLCK", 5, 30)}) = {refused}",
     ],
     """
       line 5: pid 3 asked for a read lock on bytes 5-34 of /db
@@ -214,9 +211,9 @@ test "--brief doesn't fold over bytes that were unlocked, and that another proce
 test "--brief doesn't fold over bytes whose request was interrupted" with scenarios {
   expect_report(
     [
-      "1 {call("F_SETLK", "F_WRLCK", 0, 1)}) = 0",
-      "1 {call("F_SETLKW", "F_WRLCK", 1, 1)}) = -1 EINTR (Interrupted system call)",
-      "1 {call("F_SETLK", "F_WRLCK", 2, 1)}) = 0",
+      "1 {fcntl("3</db>", "F_SETLK", "F_WRLCK", 0, 1)}) = 0",
+      "1 {fcntl("3</db>", "F_SETLKW", "F_WRLCK", 1, 1)}) = -1 EINTR (Interrupted system call)",
+      "1 {fcntl("3</db>", "F_SETLK", "F_WRLCK", 2, 1)}) = 0",
     ],
     """
       line 2: pid 1 asked for a write lock on byte 1 of /db
@@ -235,12 +232,12 @@ test "--brief changes nothing with --top" with scenarios {
   expect_report(
     [
       `100 openat(AT_FDCWD, "/db", O_RDWR) = 3`,
-      "100 {call_on(3, "F_SETLK", "F_WRLCK", 0, 10)}) = 0",
-      "100 {call_on(3, "F_SETLK", "F_WRLCK", 10, 10)}) = 0",
-      "100 {call_on(3, "F_SETLK", "F_WRLCK", 20, 10)}) = 0",
+      "100 {fcntl("3", "F_SETLK", "F_WRLCK", 0, 10)}) = 0",
+      "100 {fcntl("3", "F_SETLK", "F_WRLCK", 10, 10)}) = 0",
+      "100 {fcntl("3", "F_SETLK", "F_WRLCK", 20, 10)}) = 0",
       `200 openat(AT_FDCWD, "/db", O_RDWR) = 3`,
-      "200 {call_on(3, "F_SETLK", "F_WRLCK", 5, 20)}) = {refused}",
-      "200 {call_on(3, "F_SETLK", "F_RDLCK", 12, 1)}) = {refused}",
+      "200 {fcntl("3", "F_SETLK", "F_WRLCK", 5, 20)}) = {refused}",
+      "200 {fcntl("3", "F_SETLK", "F_RDLCK", 12, 1)}) = {refused}",
     ],
     """
       requests refused or delayed: 2; with no sure holder: 0; locks named: 3

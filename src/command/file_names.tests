@@ -1,15 +1,16 @@
 // Locked files that are unlinked or renamed, in the trace or outside it.
 import server/scenarios
-import ./runs { call, expect_report, refused }
+import strace/traces { fcntl, refused }
+import ./runs { expect_report }
 
 test "removing what may be a symbolic link to a locked file is listed" with scenarios {
   expect_report(
     [
       `100 openat(AT_FDCWD</>, "/app/jobs.db", O_RDWR) = 3</data/jobs.db>`,
-      "100 {call("F_SETLK", "F_WRLCK", 0, 100, "/data/jobs.db")}) = 0",
+      "100 {fcntl("3</data/jobs.db>", "F_SETLK", "F_WRLCK", 0, 100)}) = 0",
       `200 unlink("/app/jobs.db") = 0`,
       `200 openat(AT_FDCWD</>, "/data/jobs.db", O_RDWR|O_CREAT, 0644) = 3</data/jobs.db>`,
-      "200 {call("F_SETLK", "F_WRLCK", 0, 10, "/data/jobs.db")}) = {refused}",
+      "200 {fcntl("3</data/jobs.db>", "F_SETLK", "F_WRLCK", 0, 10)}) = {refused}",
     ],
     """
       line 5: pid 200 asked for a write lock on bytes 0-9 of /data/jobs.db
@@ -29,7 +30,7 @@ test "removing what may be a symbolic link to a locked file is listed" with scen
 test "an unlink is listed for no guess if its file has no lock, or it gives the real name"
     with scenarios {
   opens = `openat(AT_FDCWD</>, "/var/run/app.pid", O_RDWR|O_CREAT, 0644) = 3</run/app.pid>`
-  locks = "{call("F_SETLK", "F_WRLCK", 0, 0, "/run/app.pid")}) = 0"
+  locks = "{fcntl("3</run/app.pid>", "F_SETLK", "F_WRLCK", 0, 0)}) = 0"
   expect_report(
     [
       "100 {opens}",
@@ -52,12 +53,12 @@ test "an unlink is listed for no guess if its file has no lock, or it gives the 
 test "a relative name starts from the folder that a later line shows" with scenarios {
   expect_report(
     [
-      "100 {call("F_SETLK", "F_WRLCK", 0, 10, "/srv/db")}) = 0",
+      "100 {fcntl("3</srv/db>", "F_SETLK", "F_WRLCK", 0, 10)}) = 0",
       `200 unlink("db") = 0`,
       `200 openat(AT_FDCWD</srv>, "db", O_RDWR|O_CREAT, 0666) = 3</srv/db>`,
-      "200 {call("F_SETLK", "F_WRLCK", 20, 10, "/srv/db")}) = 0",
+      "200 {fcntl("3</srv/db>", "F_SETLK", "F_WRLCK", 20, 10)}) = 0",
       `300 openat(AT_FDCWD</srv>, "db", O_RDWR) = 3</srv/db>`,
-      "300 {call("F_SETLK", "F_WRLCK", 0, 0, "/srv/db")}) = {refused}",
+      "300 {fcntl("3</srv/db>", "F_SETLK", "F_WRLCK", 0, 0)}) = {refused}",
     ],
     """
       line 6: pid 300 asked for a write lock on bytes 0-end of /srv/db
@@ -74,11 +75,11 @@ test "a relative name starts from the folder that a later line shows" with scena
 test "a relative name is listed if its process changes folder before -y shows one" with scenarios {
   expect_report(
     [
-      "100 {call("F_SETLK", "F_WRLCK", 0, 10, "/srv/db")}) = 0",
+      "100 {fcntl("3</srv/db>", "F_SETLK", "F_WRLCK", 0, 10)}) = 0",
       `200 rename("db", "db.old") = 0`,
       `200 chdir("/srv") = 0`,
       `200 openat(AT_FDCWD</srv>, "db", O_RDWR) = 3</srv/db>`,
-      "200 {call("F_SETLK", "F_WRLCK", 0, 10, "/srv/db")}) = {refused}",
+      "200 {fcntl("3</srv/db>", "F_SETLK", "F_WRLCK", 0, 10)}) = {refused}",
     ],
     """
       line 5: pid 200 asked for a write lock on bytes 0-9 of /srv/db
@@ -98,11 +99,11 @@ test "a relative name is listed if its process changes folder before -y shows on
 test "an unlink through a linked folder that nothing has opened is listed" with scenarios {
   expect_report(
     [
-      "100 {call("F_SETLK", "F_WRLCK", 0, 10, "/run/x")}) = 0",
+      "100 {fcntl("3</run/x>", "F_SETLK", "F_WRLCK", 0, 10)}) = 0",
       `200 unlink("/var/run/x") = 0`,
       `200 openat(AT_FDCWD</>, "/var/run/x", O_RDWR|O_CREAT, 0666) = 4</run/x>`,
-      `200 fcntl(4</run/x>, F_SETLK, {l_type=F_WRLCK, l_whence=SEEK_SET, l_start=20, l_len=10}) = 0`,
-      "300 {call("F_SETLK", "F_WRLCK", 0, 0, "/run/x")}) = {refused}",
+      "200 {fcntl("4</run/x>", "F_SETLK", "F_WRLCK", 20, 10)}) = 0",
+      "300 {fcntl("3</run/x>", "F_SETLK", "F_WRLCK", 0, 0)}) = {refused}",
     ],
     """
       line 5: pid 300 asked for a write lock on bytes 0-end of /run/x
@@ -125,13 +126,13 @@ test "a namesake isn't listed if -y has shown it, or if its call fails or is fol
     with scenarios {
   expect_report(
     [
-      "100 {call("F_SETLK", "F_WRLCK", 0, 10, "/srv/db")}) = 0",
+      "100 {fcntl("3</srv/db>", "F_SETLK", "F_WRLCK", 0, 10)}) = 0",
       `200 openat(AT_FDCWD</>, "/tmp/db", O_RDWR) = 3</tmp/db>`,
       `200 unlink("/tmp/db") = 0`,
       `200 unlink("/tmp/olddb") = 0`,
       `200 unlink("/opt/db") = -1 ENOENT (No such file or directory)`,
       `200 rename("/srv/db", "/backup/db") = 0`,
-      "300 {call("F_SETLK", "F_WRLCK", 0, 0, "/backup/db")}) = {refused}",
+      "300 {fcntl("3</backup/db>", "F_SETLK", "F_WRLCK", 0, 0)}) = {refused}",
     ],
     """
       line 7: pid 300 asked for a write lock on bytes 0-end of /backup/db
@@ -148,13 +149,13 @@ test "a log that's rotated from outside is listed, whoever shows its new name" w
   expect_report(
     [
       `100 openat(AT_FDCWD</>, "/log", O_RDWR) = 3</log>`,
-      "100 {call("F_SETLK", "F_WRLCK", 0, 10, "/log")}) = 0",
+      "100 {fcntl("3</log>", "F_SETLK", "F_WRLCK", 0, 10)}) = 0",
       `200 openat(AT_FDCWD</>, "/log", O_RDWR) = 3</log>`,
-      "200 {call("F_SETLK", "F_WRLCK", 0, 10, "/log.1")}) = {refused}",
+      "200 {fcntl("3</log.1>", "F_SETLK", "F_WRLCK", 0, 10)}) = {refused}",
       `300 openat(AT_FDCWD</>, "/log", O_RDWR) = 3</log>`,
-      "300 {call("F_SETLK", "F_WRLCK", 20, 10, "/log")}) = 0",
+      "300 {fcntl("3</log>", "F_SETLK", "F_WRLCK", 20, 10)}) = 0",
       `400 openat(AT_FDCWD</>, "/log", O_RDWR) = 3</log>`,
-      "400 {call("F_SETLK", "F_WRLCK", 0, 0, "/log")}) = {refused}",
+      "400 {fcntl("3</log>", "F_SETLK", "F_WRLCK", 0, 0)}) = {refused}",
     ],
     """
       line 4: pid 200 asked for a write lock on bytes 0-9 of /log.1
@@ -180,16 +181,16 @@ test "one trace can show a folder, an open's file and a seek during a lockf, eac
   expect_report(
     [
       `100 openat(AT_FDCWD</srv>, "db", O_RDWR) = 3</srv/db>`,
-      "100 {call("F_SETLK", "F_WRLCK", 0, 10, "/srv/db")}) = 0",
+      "100 {fcntl("3</srv/db>", "F_SETLK", "F_WRLCK", 0, 10)}) = 0",
       `200 unlink("db" <unfinished ...>`,
       `300 openat(AT_FDCWD</>, "/srv/db", O_RDWR|O_CREAT, 0666) = 3</srv/db>`,
-      "300 {call("F_SETLK", "F_WRLCK", 5, 10, "/srv/db")}) = {refused}",
+      "300 {fcntl("3</srv/db>", "F_SETLK", "F_WRLCK", 5, 10)}) = {refused}",
       "200 <... unlink resumed>) = 0",
       "300 close(3</srv/db>(deleted)) = 0",
       `200 openat(AT_FDCWD</srv>, "db", O_RDWR|O_CREAT, 0666) = 3</srv/db>`,
       `200 write(3</srv/db>, "ab", 2) = 2`,
       "200 fork() = 201",
-      `200 fcntl(3</srv/db>, F_SETLK, {l_type=F_WRLCK, l_whence=SEEK_CUR, l_start=0, l_len=10} <unfinished ...>`,
+      "200 {fcntl("3</srv/db>", "F_SETLK", "F_WRLCK", 0, 10, "SEEK_CUR")} <unfinished ...>",
       "201 lseek(3</srv/db>, 100, SEEK_SET) = 100",
       "200 <... fcntl resumed>) = 0",
     ],
@@ -213,14 +214,14 @@ test "a child's write can show a rotation, and the next log then has locks of it
   expect_report(
     [
       `100 openat(AT_FDCWD</>, "/log", O_RDWR) = 3</log>`,
-      "100 {call("F_SETLK", "F_WRLCK", 0, 10, "/log")}) = 0",
+      "100 {fcntl("3</log>", "F_SETLK", "F_WRLCK", 0, 10)}) = 0",
       "100 fork() = 200",
       `200 write(3</log.1>, "x", 1) = 1`,
       `300 openat(AT_FDCWD</>, "/log", O_RDWR) = 3</log>`,
-      "300 {call("F_SETLK", "F_WRLCK", 5, 10, "/log")}) = 0",
+      "300 {fcntl("3</log>", "F_SETLK", "F_WRLCK", 5, 10)}) = 0",
       "100 close(3</log.1>) = 0",
       `100 openat(AT_FDCWD</>, "/log", O_RDWR) = 3</log>`,
-      "100 {call("F_SETLK", "F_WRLCK", 0, 10, "/log")}) = {refused}",
+      "100 {fcntl("3</log>", "F_SETLK", "F_WRLCK", 0, 10)}) = {refused}",
     ],
     """
       line 9: pid 100 asked for a write lock on bytes 0-9 of /log
@@ -241,12 +242,12 @@ test "a lock follows a hard link that's made by relative names before -y shows t
     with scenarios {
   expect_report(
     [
-      "100 {call("F_SETLK", "F_WRLCK", 0, 10, "/srv/db")}) = 0",
+      "100 {fcntl("3</srv/db>", "F_SETLK", "F_WRLCK", 0, 10)}) = 0",
       `200 rename("db", "/srv/db") = 0`,
       `200 link("db", "kept") = 0`,
       `200 unlink("db") = 0`,
       `200 openat(AT_FDCWD</srv>, "db", O_RDWR) = -1 ENOENT (No such file or directory)`,
-      "300 {call("F_SETLK", "F_RDLCK", 9, 0, "/srv/kept")}) = {refused}",
+      "300 {fcntl("3</srv/kept>", "F_SETLK", "F_RDLCK", 9, 0)}) = {refused}",
     ],
     """
       line 6: pid 300 asked for a read lock on bytes 9-end of /srv/kept

@@ -1,14 +1,15 @@
 // The paragraphs and the sections of the full report.
 import server/scenarios
-import ./runs { call, expect_report, refused }
+import strace/traces { fcntl, refused }
+import ./runs { expect_report }
 
 test "a refusal names each holder, overlap and line" with scenarios {
   expect_report(
     [
-      "1 {call("F_SETLK", "F_WRLCK", 0, 100)}) = 0",
-      "2 {call("F_SETLK", "F_RDLCK", 149, 0)}) = 0",
-      "1 {call("F_SETLK", "F_UNLCK", 60, 10)}) = 0",
-      "3 {call("F_SETLK", "F_WRLCK", 50, 100)}) = -1 EAGAIN (Resource temporarily unavailable)",
+      "1 {fcntl("3</db>", "F_SETLK", "F_WRLCK", 0, 100)}) = 0",
+      "2 {fcntl("3</db>", "F_SETLK", "F_RDLCK", 149, 0)}) = 0",
+      "1 {fcntl("3</db>", "F_SETLK", "F_UNLCK", 60, 10)}) = 0",
+      "3 {fcntl("3</db>", "F_SETLK", "F_WRLCK", 50, 100)}) = -1 EAGAIN (Resource temporarily unavailable)",
     ],
     """
       line 4: pid 3 asked for a write lock on bytes 50-149 of /db
@@ -26,7 +27,7 @@ test "a refusal names each holder, overlap and line" with scenarios {
 }
 
 test "a paragraph says how its wait ended" with scenarios {
-  wait = call("F_SETLKW", "F_WRLCK", 0, 1)
+  wait = fcntl("3</db>", "F_SETLKW", "F_WRLCK", 0, 1)
   expect_report(
     [
       "1 {wait}) = 0",
@@ -67,21 +68,24 @@ test "a paragraph says how its wait ended" with scenarios {
 }
 
 test "a holder that wasn't traced isn't made up" with scenarios {
-  expect_report(["{call("F_SETLKW", "F_RDLCK", 0, 0)}) = 0 <4.500000>", "close(3</db>) = 0"], """
-    line 1: the traced process asked for a read lock on bytes 0-end of /db
-      waited 4.5s, and was granted on line 1
-      the trace doesn't show who stood in the way
-    """)
+  expect_report(
+    ["{fcntl("3</db>", "F_SETLKW", "F_RDLCK", 0, 0)}) = 0 <4.500000>", "close(3</db>) = 0"],
+    """
+      line 1: the traced process asked for a read lock on bytes 0-end of /db
+        waited 4.5s, and was granted on line 1
+        the trace doesn't show who stood in the way
+      """,
+  )
 }
 
 test "a holder is blamed for sure while its wait for a read lock is blocked" with scenarios {
   expect_report(
     [
-      "100 {call("F_SETLK", "F_WRLCK", 0, 10)}) = 0",
-      "200 {call("F_SETLK", "F_WRLCK", 10, 10)}) = 0",
-      "100 {call("F_SETLKW", "F_RDLCK", 0, 20)} <unfinished ...>",
-      "300 {call("F_SETLKW", "F_RDLCK", 0, 5)} <unfinished ...>",
-      "400 {call("F_SETLK", "F_WRLCK", 0, 5)}) = {refused}",
+      "100 {fcntl("3</db>", "F_SETLK", "F_WRLCK", 0, 10)}) = 0",
+      "200 {fcntl("3</db>", "F_SETLK", "F_WRLCK", 10, 10)}) = 0",
+      "100 {fcntl("3</db>", "F_SETLKW", "F_RDLCK", 0, 20)} <unfinished ...>",
+      "300 {fcntl("3</db>", "F_SETLKW", "F_RDLCK", 0, 5)} <unfinished ...>",
+      "400 {fcntl("3</db>", "F_SETLK", "F_WRLCK", 0, 5)}) = {refused}",
       "200 close(3</db>) = 0",
       "100 <... fcntl resumed>) = 0",
       "300 <... fcntl resumed>) = 0",
@@ -112,9 +116,9 @@ test "what isn't understood is listed, and the exit code says so" with scenarios
       "1 flock(3</db>, LOCK_EX) = 0",
       "a line from a log",
       "1 flock(3</db>, LOCK_UN) = 0",
-      "1 {call("F_SETLK", "F_WRLCK", 0, 1)}) = -1 ENOLCK (No locks available)",
-      "1 {call("F_SETLK", "F_WRLCK", 0, 1)}) = 0",
-      "2 {call("F_SETLK", "F_WRLCK", 0, 1)}) = 0",
+      "1 {fcntl("3</db>", "F_SETLK", "F_WRLCK", 0, 1)}) = -1 ENOLCK (No locks available)",
+      "1 {fcntl("3</db>", "F_SETLK", "F_WRLCK", 0, 1)}) = 0",
+      "2 {fcntl("3</db>", "F_SETLK", "F_WRLCK", 0, 1)}) = 0",
       "2 close(3</db>) = 0",
     ],
     """
@@ -137,12 +141,12 @@ test "what isn't understood is listed, and the exit code says so" with scenarios
 test "a downgrade casts doubt once the holder that blocks it may have been killed" with scenarios {
   expect_report(
     [
-      "100 {call("F_SETLK", "F_WRLCK", 0, 10)}) = 0",
-      "200 {call("F_SETLK", "F_WRLCK", 10, 10)}) = 0",
-      "100 {call("F_SETLKW", "F_RDLCK", 0, 20)} <unfinished ...>",
-      "300 {call("F_SETLK", "F_WRLCK", 0, 5)}) = {refused}",
+      "100 {fcntl("3</db>", "F_SETLK", "F_WRLCK", 0, 10)}) = 0",
+      "200 {fcntl("3</db>", "F_SETLK", "F_WRLCK", 10, 10)}) = 0",
+      "100 {fcntl("3</db>", "F_SETLKW", "F_RDLCK", 0, 20)} <unfinished ...>",
+      "300 {fcntl("3</db>", "F_SETLK", "F_WRLCK", 0, 5)}) = {refused}",
       "200 getpid() = 200",
-      "300 {call("F_SETLK", "F_WRLCK", 0, 5)}) = {refused}",
+      "300 {fcntl("3</db>", "F_SETLK", "F_WRLCK", 0, 5)}) = {refused}",
       "200 +++ killed by SIGKILL +++",
       "100 <... fcntl resumed>) = 0",
     ],
@@ -169,10 +173,10 @@ test "a downgrade casts doubt once the holder that blocks it may have been kille
 test "a deadlock and the wait that it would have met each name the other's lock" with scenarios {
   expect_report(
     [
-      "100 {call("F_SETLK", "F_WRLCK", 0, 10)}) = 0",
-      "200 {call("F_SETLK", "F_WRLCK", 20, -10)}) = 0",
-      "100 {call("F_SETLKW", "F_WRLCK", 5, 10)} <unfinished ...>",
-      "200 {call("F_SETLKW", "F_WRLCK", 0, 1)}) = -1 EDEADLK (Resource deadlock avoided)",
+      "100 {fcntl("3</db>", "F_SETLK", "F_WRLCK", 0, 10)}) = 0",
+      "200 {fcntl("3</db>", "F_SETLK", "F_WRLCK", 20, -10)}) = 0",
+      "100 {fcntl("3</db>", "F_SETLKW", "F_WRLCK", 5, 10)} <unfinished ...>",
+      "200 {fcntl("3</db>", "F_SETLKW", "F_WRLCK", 0, 1)}) = -1 EDEADLK (Resource deadlock avoided)",
       "200 close(3</db>) = 0",
       "100 <... fcntl resumed>) = 0 <2.500900>",
     ],
@@ -196,11 +200,11 @@ test "the closing sections come in order, and list two threads that race" with s
   expect_report(
     [
       "100 clone(child_stack=0x7f20, flags=CLONE_VM|CLONE_FILES|CLONE_THREAD) = 101",
-      "100 {call("F_SETLK", "F_WRLCK", 0, 10)} <unfinished ...>",
-      "101 {call("F_SETLK", "F_RDLCK", 0, 10)}) = 0",
+      "100 {fcntl("3</db>", "F_SETLK", "F_WRLCK", 0, 10)} <unfinished ...>",
+      "101 {fcntl("3</db>", "F_SETLK", "F_RDLCK", 0, 10)}) = 0",
       "100 <... fcntl resumed>) = 0",
-      "200 {call("F_SETLK", "F_WRLCK", 50, 1)}) = -1 ENOLCK (No locks available)",
-      "200 {call("F_SETLK", "F_WRLCK", 5, 10)}) = 0",
+      "200 {fcntl("3</db>", "F_SETLK", "F_WRLCK", 50, 1)}) = -1 ENOLCK (No locks available)",
+      "200 {fcntl("3</db>", "F_SETLK", "F_WRLCK", 5, 10)}) = 0",
     ],
     """
       Found no lock request that was refused or had to wait.

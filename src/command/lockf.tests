@@ -1,6 +1,7 @@
 // Lock calls that count from the position of their descriptor.
 import server/scenarios
-import ./runs { call, expect_report, refused }
+import strace/traces { fcntl, refused }
+import ./runs { expect_report }
 
 test "a lockf is listed if a seek on its descriptor is under way" with scenarios {
   expect_report(
@@ -9,9 +10,9 @@ test "a lockf is listed if a seek on its descriptor is under way" with scenarios
       `100 read(3</db>, "", 1) = 0`,
       "100 fork() = 200",
       "200 lseek(3</db>, 100, SEEK_SET <unfinished ...>",
-      `100 fcntl(3</db>, F_SETLK, {l_type=F_WRLCK, l_whence=SEEK_CUR, l_start=0, l_len=10}) = 0`,
+      "100 {fcntl("3</db>", "F_SETLK", "F_WRLCK", 0, 10, "SEEK_CUR")}) = 0",
       "200 <... lseek resumed>) = 100",
-      "300 {call("F_SETLK", "F_WRLCK", 0, 0)}) = {refused}",
+      "300 {fcntl("3</db>", "F_SETLK", "F_WRLCK", 0, 0)}) = {refused}",
     ],
     """
       line 7: pid 300 asked for a write lock on bytes 0-end of /db
@@ -31,8 +32,8 @@ test "a lockf that waits keeps the position that it began with" with scenarios {
       `100 openat(AT_FDCWD</>, "/db", O_RDWR) = 3</db>`,
       `100 write(3</db>, "ab", 2) = 2`,
       "100 fork() = 200",
-      `100 fcntl(3</db>, F_SETLK, {l_type=F_WRLCK, l_whence=SEEK_CUR, l_start=0, l_len=10}) = 0`,
-      `200 fcntl(3</db>, F_SETLKW, {l_type=F_WRLCK, l_whence=SEEK_CUR, l_start=0, l_len=10} <unfinished ...>`,
+      "100 {fcntl("3</db>", "F_SETLK", "F_WRLCK", 0, 10, "SEEK_CUR")}) = 0",
+      "200 {fcntl("3</db>", "F_SETLKW", "F_WRLCK", 0, 10, "SEEK_CUR")} <unfinished ...>",
       `100 write(3</db>, "cde", 3) = 3`,
       "100 close(3</db>) = 0",
       "200 <... fcntl resumed>) = 0",

@@ -15,9 +15,3 @@ pub fn expect_report(
     expect run_command(arguments, input: input) == CommandResult { exit_code, stdout: "{report}\n" }
   })
 }
-
-pub const refused = "-1 EAGAIN (Resource temporarily unavailable)"
-
-pub fn call(command: Str, kind: Str, start: Int, length: Int, file: Str = "/db") -> Text {
-  "fcntl(3<{file}>, {command}, \{l_type={kind}, l_whence=SEEK_SET, l_start={start}, l_len={length}}"
-}

@@ -1,6 +1,7 @@
 // The summary that --top prints.
 import server/scenarios
-import ./runs { call, expect_report, refused }
+import strace/traces { fcntl, refused }
+import ./runs { expect_report }
 
 fn expect_summary(top: Str, trace: [Text], summary: Str, exit_code: u8 = 0, threads: Str = "") {
   expect_report(trace, summary, exit_code, threads, options: "--top {top}")
@@ -16,12 +17,12 @@ test "the summary ranks the holder and then the waiter that went first, with the
       "100 10:00:00.020000 clone(child_stack=NULL, flags=CLONE_CHILD_SETTID|SIGCHLD, child_tidptr=0x7f10) = 102 <0.000100>",
       `101 10:00:00.030000 execve("/usr/bin/backup", ["backup", "--full"], 0x7ffd0000 /* 3 vars */) = 0 <0.000300>`,
       `102 10:00:00.040000 execve("/bin/none", ["none"], 0x7ffd0000 /* 3 vars */) = -1 ENOENT (No such file or directory) <0.000010>`,
-      "101 10:00:01.000000 {call("F_SETLKW", "F_WRLCK", 0, 0)}) = 0 <0.000100>",
-      "102 10:00:01.500000 {call("F_SETLKW", "F_WRLCK", 0, 0)} <unfinished ...>",
-      "100 10:00:02.000000 {call("F_SETLKW", "F_WRLCK", 0, 0)} <unfinished ...>",
-      "101 10:00:04.000100 {call("F_SETLK", "F_UNLCK", 0, 0)}) = 0 <0.000100>",
+      "101 10:00:01.000000 {fcntl("3</db>", "F_SETLKW", "F_WRLCK", 0, 0)}) = 0 <0.000100>",
+      "102 10:00:01.500000 {fcntl("3</db>", "F_SETLKW", "F_WRLCK", 0, 0)} <unfinished ...>",
+      "100 10:00:02.000000 {fcntl("3</db>", "F_SETLKW", "F_WRLCK", 0, 0)} <unfinished ...>",
+      "101 10:00:04.000100 {fcntl("3</db>", "F_SETLK", "F_UNLCK", 0, 0)}) = 0 <0.000100>",
       "102 10:00:04.001000 <... fcntl resumed>) = 0 <2.501000>",
-      "102 10:00:04.021000 {call("F_SETLK", "F_UNLCK", 0, 0)}) = 0 <0.000100>",
+      "102 10:00:04.021000 {fcntl("3</db>", "F_SETLK", "F_UNLCK", 0, 0)}) = 0 <0.000100>",
       "100 10:00:04.022000 <... fcntl resumed>) = 0 <2.022000>",
     ],
     """
@@ -44,15 +45,15 @@ test "retries count like a wait, and only the worst locks are shown" with scenar
   expect_summary(
     "2",
     [
-      "50 1799340000.000000 {call("F_SETLK", "F_WRLCK", 0, 0, "/run/pid")}) = 0",
-      "100 1799340001.000000 {call("F_SETLK", "F_WRLCK", 7, 1)}) = 0",
-      "200 1799340001.250000 {call("F_SETLK", "F_WRLCK", 7, 1)}) = {refused}",
-      "200 1799340002.000000 {call("F_SETLK", "F_WRLCK", 7, 1)}) = {refused}",
-      "200 1799340003.000999 {call("F_SETLK", "F_WRLCK", 7, 1)}) = {refused}",
+      "50 1799340000.000000 {fcntl("3</run/pid>", "F_SETLK", "F_WRLCK", 0, 0)}) = 0",
+      "100 1799340001.000000 {fcntl("3</db>", "F_SETLK", "F_WRLCK", 7, 1)}) = 0",
+      "200 1799340001.250000 {fcntl("3</db>", "F_SETLK", "F_WRLCK", 7, 1)}) = {refused}",
+      "200 1799340002.000000 {fcntl("3</db>", "F_SETLK", "F_WRLCK", 7, 1)}) = {refused}",
+      "200 1799340003.000999 {fcntl("3</db>", "F_SETLK", "F_WRLCK", 7, 1)}) = {refused}",
       "100 1799340003.500000 close(3</db>) = 0",
-      "200 1799340004.000000 {call("F_SETLK", "F_WRLCK", 7, 1)}) = 0",
-      "300 1799340004.100000 {call("F_SETLKW", "F_RDLCK", 0, 10)} <unfinished ...>",
-      "60 1799340004.200000 {call("F_SETLK", "F_WRLCK", 0, 0, "/run/pid")}) = {refused}",
+      "200 1799340004.000000 {fcntl("3</db>", "F_SETLK", "F_WRLCK", 7, 1)}) = 0",
+      "300 1799340004.100000 {fcntl("3</db>", "F_SETLKW", "F_RDLCK", 0, 10)} <unfinished ...>",
+      "60 1799340004.200000 {fcntl("3</run/pid>", "F_SETLK", "F_WRLCK", 0, 0)}) = {refused}",
       "200 1799340004.400000 exit_group(0) = ?",
       "200 1799340004.450000 +++ exited with 0 +++",
       "300 1799340004.500000 <... fcntl resumed>) = 0",
@@ -75,15 +76,15 @@ test "a lock that's split is one lock, and blocks until the wanted bytes go" wit
   expect_summary(
     "10",
     [
-      "100 09:00:00 {call("F_SETLK", "F_WRLCK", 0, 100)}) = 0",
-      "200 09:00:01 {call("F_SETLK", "F_RDLCK", 100, 10)}) = 0",
-      "100 09:00:02 {call("F_SETLK", "F_UNLCK", 60, 10)}) = 0",
-      "300 09:00:03 {call("F_SETLKW", "F_WRLCK", 50, 55)} <unfinished ...>",
-      "100 09:00:05 {call("F_SETLK", "F_UNLCK", 70, 30)}) = 0",
-      "100 09:00:07 {call("F_SETLK", "F_UNLCK", 40, 20)}) = 0",
-      "200 09:00:12 {call("F_SETLK", "F_UNLCK", 0, 0)}) = 0",
+      "100 09:00:00 {fcntl("3</db>", "F_SETLK", "F_WRLCK", 0, 100)}) = 0",
+      "200 09:00:01 {fcntl("3</db>", "F_SETLK", "F_RDLCK", 100, 10)}) = 0",
+      "100 09:00:02 {fcntl("3</db>", "F_SETLK", "F_UNLCK", 60, 10)}) = 0",
+      "300 09:00:03 {fcntl("3</db>", "F_SETLKW", "F_WRLCK", 50, 55)} <unfinished ...>",
+      "100 09:00:05 {fcntl("3</db>", "F_SETLK", "F_UNLCK", 70, 30)}) = 0",
+      "100 09:00:07 {fcntl("3</db>", "F_SETLK", "F_UNLCK", 40, 20)}) = 0",
+      "200 09:00:12 {fcntl("3</db>", "F_SETLK", "F_UNLCK", 0, 0)}) = 0",
       "300 09:00:13 <... fcntl resumed>) = 0",
-      "100 09:00:20 {call("F_SETLK", "F_RDLCK", 0, 40)}) = 0",
+      "100 09:00:20 {fcntl("3</db>", "F_SETLK", "F_RDLCK", 0, 40)}) = 0",
       "100 09:00:30 getpid() = 100",
     ],
     """
@@ -104,14 +105,14 @@ test "with no times, counts decide the order, and the other sections stay" with 
   expect_summary(
     "3",
     [
-      "100 {call("F_SETLK", "F_WRLCK", 0, 10)}) = 0",
-      "200 {call("F_SETLK", "F_WRLCK", 10, 10)}) = 0",
-      "400 {call("F_SETLK", "F_WRLCK", 30, 10)}) = 0",
-      "300 {call("F_SETLK", "F_RDLCK", 5, 10)}) = {refused}",
-      "300 {call("F_SETLK", "F_RDLCK", 12, 1)}) = {refused}",
-      "300 {call("F_SETLK", "F_RDLCK", 500, 1)}) = {refused}",
-      "400 {call("F_SETLK", "F_UNLCK", 30, 10)} <unfinished ...>",
-      "300 {call("F_SETLK", "F_RDLCK", 35, 1)}) = {refused}",
+      "100 {fcntl("3</db>", "F_SETLK", "F_WRLCK", 0, 10)}) = 0",
+      "200 {fcntl("3</db>", "F_SETLK", "F_WRLCK", 10, 10)}) = 0",
+      "400 {fcntl("3</db>", "F_SETLK", "F_WRLCK", 30, 10)}) = 0",
+      "300 {fcntl("3</db>", "F_SETLK", "F_RDLCK", 5, 10)}) = {refused}",
+      "300 {fcntl("3</db>", "F_SETLK", "F_RDLCK", 12, 1)}) = {refused}",
+      "300 {fcntl("3</db>", "F_SETLK", "F_RDLCK", 500, 1)}) = {refused}",
+      "400 {fcntl("3</db>", "F_SETLK", "F_UNLCK", 30, 10)} <unfinished ...>",
+      "300 {fcntl("3</db>", "F_SETLK", "F_RDLCK", 35, 1)}) = {refused}",
       "400 <... fcntl resumed>) = 0",
       "300 frobnicate(1) = 0",
     ],
@@ -141,10 +142,10 @@ test "a lock that's still blocking comes first, under its listed process" with s
   expect_summary(
     "2",
     [
-      "200 12:00:00.000000 {call("F_SETLK", "F_WRLCK", 0, 10)}) = 0",
-      "300 12:00:01.000000 {call("F_SETLKW", "F_WRLCK", 0, 20)} <unfinished ...>",
-      "101 12:00:06.000000 {call("F_SETLK", "F_WRLCK", 10, 10)}) = 0",
-      "200 12:00:06.100000 {call("F_SETLK", "F_UNLCK", 0, 10)}) = 0",
+      "200 12:00:00.000000 {fcntl("3</db>", "F_SETLK", "F_WRLCK", 0, 10)}) = 0",
+      "300 12:00:01.000000 {fcntl("3</db>", "F_SETLKW", "F_WRLCK", 0, 20)} <unfinished ...>",
+      "101 12:00:06.000000 {fcntl("3</db>", "F_SETLK", "F_WRLCK", 10, 10)}) = 0",
+      "200 12:00:06.100000 {fcntl("3</db>", "F_SETLK", "F_UNLCK", 0, 10)}) = 0",
       "102 12:00:06.250000 getpid() = 100",
     ],
     """
@@ -167,8 +168,8 @@ test "a wait can last past midnight" with scenarios {
   expect_summary(
     "1",
     [
-      "100 23:59:58.000000 {call("F_SETLK", "F_WRLCK", 0, 0)}) = 0 <0.000000>",
-      "200 23:59:59.000000 {call("F_SETLKW", "F_RDLCK", 0, 1)}) = ? ERESTARTSYS (To be restarted if SA_RESTART is set) <5.000000>",
+      "100 23:59:58.000000 {fcntl("3</db>", "F_SETLK", "F_WRLCK", 0, 0)}) = 0 <0.000000>",
+      "200 23:59:59.000000 {fcntl("3</db>", "F_SETLKW", "F_RDLCK", 0, 1)}) = ? ERESTARTSYS (To be restarted if SA_RESTART is set) <5.000000>",
       `200 00:00:04.000100 --- SIGALRM {si_signo=SIGALRM, si_code=SI_KERNEL} ---`,
       "100 00:00:10.500000 +++ killed by SIGKILL +++",
     ],
@@ -183,7 +184,7 @@ test "a wait can last past midnight" with scenarios {
 }
 
 test "a summary of nothing is one line" with scenarios {
-  expect_summary("5", ["100      0.000000 {call("F_SETLK", "F_WRLCK", 0, 0)}) = 0"], """
+  expect_summary("5", ["100      0.000000 {fcntl("3</db>", "F_SETLK", "F_WRLCK", 0, 0)}) = 0"], """
     requests refused or delayed: 0; with no sure holder: 0; locks named: 0
     """)
 }

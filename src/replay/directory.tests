@@ -1,5 +1,6 @@
+import strace/traces { is_refused, locks, waits }
 import ./findings { Findings }
-import ./replays { blame, clean, holders, is_refused, locks, reasons, replayed, waits }
+import ./replays { blame, clean, holders, reasons, replayed }
 
 // Process 1 locks /d/a and makes these calls. Returns whether it's then in the way at this name.
 fn blocks_at(name: Str, calls: [Text]) -> Bool {

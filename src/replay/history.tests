@@ -1,8 +1,7 @@
 import locks/instants { line_of }
 import locks/tenure { Period }
-import strace/traces { read_trace }
+import strace/traces { fcntl, is_refused, locks, read_trace, waits }
 import ./replay
-import ./replays { asks, is_refused, locks, waits }
 
 // Returns the grant on that line, which some request must have been blamed on.
 fn grant_from(line: Int, texts: [Text]) -> (History, Request) {
@@ -28,7 +27,7 @@ fn first_lock(later: [Text]) -> Tenure { tenure_from(1, ["1 {locks("3</db>")}"] 
 fn loss_in(later: [Text]) -> Instant? { first_lock(["2 {is_refused("3</db>")}"] + later).lost }
 
 fn sets(kind: Str, start: Int = 0, length: Int = 10) -> Text {
-  asks("3</db>", "F_SETLK", kind, start, length)
+  fcntl("3</db>", "F_SETLK", kind, start, length)
 }
 
 const starts_thread = "1 clone(flags=CLONE_FILES|CLONE_THREAD) = 11"
@@ -107,7 +106,7 @@ test "a lock that's taken during a release is lost from that release's start" {
 }
 
 fn waits_for(start: Int, length: Int) -> Text {
-  asks("3</db>", "F_SETLKW", "F_WRLCK", start, length)
+  fcntl("3</db>", "F_SETLKW", "F_WRLCK", start, length)
 }
 
 test "retries are in the way from the first one's start to the last one's end" {

@@ -1,4 +1,5 @@
-import ./replays { blame, clean, holders, is_refused, locks, reasons, replayed }
+import strace/traces { is_refused, locks }
+import ./replays { blame, clean, holders, reasons, replayed }
 
 const opens = `open("/a", O_RDWR) = 3`
 const execs = `execve("/bin/app", ["app"], 0x7ffd /* 4 vars */) = 0`

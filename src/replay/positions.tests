@@ -1,6 +1,7 @@
+import strace/traces { fcntl }
 import ./replays { reasons, replayed }
 
-const lockf = `fcntl(3, F_SETLK, {l_type=F_WRLCK, l_whence=SEEK_CUR, l_start=0, l_len=1}) = 0`
+const lockf: Text = "{fcntl("3", "F_SETLK", "F_WRLCK", 0, 1, "SEEK_CUR")}) = 0"
 
 // Returns the byte that lockf locks after these calls, or none if the call is listed instead.
 fn locked_byte(calls: [Text]) -> Int? {
@@ -76,9 +77,9 @@ test "a call that's under way only counts if it may move the position" {
 }
 
 test "an unlock can't wait, whatever its command, so it's listed if a move begins meanwhile" {
-  unlocks = lockf.replace("F_WRLCK", "F_UNLCK").replace("F_SETLK", each("F_SETLK", "F_SETLKW"))
+  unlocks = fcntl("3", each("F_SETLK", "F_SETLKW"), "F_UNLCK", 0, 1, "SEEK_CUR")
   expect listed_among([
-    "1 {unlocks.trim_suffix(") = 0")} <unfinished ...>",
+    "1 {unlocks} <unfinished ...>",
     "2 lseek(3, 7, SEEK_SET) = 7",
     "1 <... fcntl resumed>) = 0",
   ]) == [1]

@@ -1,6 +1,5 @@
-import ./replays {
-  asks, blame, clean, holders, is_refused, locks, reasons, refused, replayed, waits,
-}
+import strace/traces { fcntl, is_refused, locks, refused, waits }
+import ./replays { blame, clean, holders, reasons, replayed }
 
 test "a refusal is blamed on the holder of the same file" {
   found = clean([
@@ -22,7 +21,7 @@ test "a lock that was waited for is taken on the line where the call returns" {
   found = clean([
     "1 {locks("3</a>")}",
     "2 {waits("3</a>")}",
-    "1 {asks("3</a>", "F_SETLK", "F_UNLCK")} <unfinished ...>",
+    "1 {fcntl("3</a>", "F_SETLK", "F_UNLCK")} <unfinished ...>",
     "2 <... fcntl resumed>) = 0",
     "1 <... fcntl resumed>) = 0",
     "1 {is_refused("3</a>")}",
@@ -49,7 +48,7 @@ test "a grant that the trace can't account for is reported, and believed" {
 }
 
 test "a lock call that can't be placed is listed" {
-  found = replayed(["1 {locks("3")}", "1 {asks("4</a>", "F_SETLK", "F_WRLCK", 5, -6)}) = 0"])
+  found = replayed(["1 {locks("3")}", "1 {fcntl("4</a>", "F_SETLK", "F_WRLCK", 5, -6)}) = 0"])
   expect reasons(found) == [(1, :unknown_descriptor), (2, :impossible_range)]
   expect holders(found) == []
 }
@@ -150,7 +149,7 @@ test "if the trace doesn't say when an exit was over, its locks may explain a re
     "1 {locks("3</a>")}",
     "1 exit_group(0) = ?",
     "2 {is_refused("3</a>")}",
-    "2 {asks("3</a>", "F_SETLKW", "F_WRLCK")}) = 0",
+    "2 {fcntl("3</a>", "F_SETLKW", "F_WRLCK")}) = 0",
     "2 close(3</a>) = 0",
     "2 {is_refused("3</a>")}",
   ])
@@ -160,9 +159,9 @@ test "if the trace doesn't say when an exit was over, its locks may explain a re
 
 test "a refusal can be the fault of a waiter whose holder isn't yet known to be dead" {
   found = clean([
-    "1 {asks("3</a>", "F_SETLK", "F_RDLCK")}) = 0",
+    "1 {fcntl("3</a>", "F_SETLK", "F_RDLCK")}) = 0",
     "2 {waits("3</a>")}",
-    "3 {asks("3</a>", "F_SETLK", "F_RDLCK")}) = {refused}",
+    "3 {fcntl("3</a>", "F_SETLK", "F_RDLCK")}) = {refused}",
     "2 <... fcntl resumed>) = 0",
     "1 +++ killed by SIGKILL +++",
   ])
@@ -173,7 +172,7 @@ test "with -qq, an exit isn't drawn out until the next owner of its id is killed
   found = clean([
     "2 {locks("3</a>")}",
     "2 exit_group(0) = ?",
-    "3 {asks("3</a>", "F_SETLKW", "F_WRLCK")}) = 0",
+    "3 {fcntl("3</a>", "F_SETLKW", "F_WRLCK")}) = 0",
     "1 fork() = 2",
     "2 +++ killed by SIGKILL +++",
   ])
@@ -233,7 +232,7 @@ test "a call that fails at once is blamed on nobody" {
 test "a holder that's unlocking part of a lock is still blamed for sure on the rest" {
   found = clean([
     "1 {locks("3</a>")}",
-    "1 {asks("3</a>", "F_SETLK", "F_UNLCK", 0, 1)} <unfinished ...>",
+    "1 {fcntl("3</a>", "F_SETLK", "F_UNLCK", 0, 1)} <unfinished ...>",
     "2 {waits("3</a>")}",
     "1 <... fcntl resumed>) = 0",
   ])
@@ -246,7 +245,7 @@ test "a holder that's unlocking part of a lock is still blamed for sure on the r
 test "unlocking part of a lock doesn't account for a grant of the rest" {
   found = replayed([
     "1 {locks("3</a>")}",
-    "1 {asks("3</a>", "F_SETLK", "F_UNLCK", 0, 1)} <unfinished ...>",
+    "1 {fcntl("3</a>", "F_SETLK", "F_UNLCK", 0, 1)} <unfinished ...>",
     "2 {locks("3</a>")}",
     "1 <... fcntl resumed>) = 0",
   ])
@@ -346,7 +345,7 @@ test "a request that began before the wait returned still names the process, on 
     "1 {locks("3</a>")}",
     "1 {locks("4</b>")}",
     "1 exit_group(0) = ?",
-    "3 {asks("4</b>", "F_SETLK", "F_WRLCK")} <unfinished ...>",
+    "3 {fcntl("4</b>", "F_SETLK", "F_WRLCK")} <unfinished ...>",
     reaps,
     "3 <... fcntl resumed>) = {refused}",
     "3 {is_refused("3</a>")}",
@@ -372,12 +371,12 @@ test "the next owner of a reaped id is blamed for its own locks" {
 
 test "a grant past an earlier owner of an id doesn't show that the next one's exit is over" {
   found = clean([
-    "1 {asks("3</a>", "F_SETLK", "F_WRLCK", 20)}) = 0",
+    "1 {fcntl("3</a>", "F_SETLK", "F_WRLCK", 20)}) = 0",
     "1 exit_group(0) = ?",
     "8 fork() = 1",
     "1 {locks("3</a>")}",
     "1 exit_group(0) = ?",
-    "2 {asks("3</a>", "F_SETLK", "F_WRLCK", 20)}) = 0",
+    "2 {fcntl("3</a>", "F_SETLK", "F_WRLCK", 20)}) = 0",
     "3 {is_refused("3</a>")}",
   ])
   expect blame(found) == [(7, 1, 4)]

@@ -1,25 +1,7 @@
-// Short ways to write a trace, and to look at what its replay found.
+// Short ways to replay a trace, and to look at what was found.
 import strace/traces { read_trace }
 import ./findings { Findings, Reason }
 import ./replay
-
-pub const refused = "-1 EAGAIN (Resource temporarily unavailable)"
-
-// Returns the first half of a call of fcntl.
-pub fn asks(descriptor: Str, command: Str, kind: Str, start: Int = 0, length: Int = 10) -> Text {
-  "fcntl({descriptor}, {command}, \{l_type={kind}, l_whence=SEEK_SET, l_start={start}, l_len={length}}"
-}
-
-// These three are about a write lock on the first ten bytes.
-pub fn locks(descriptor: Str) -> Text { "{asks(descriptor, "F_SETLK", "F_WRLCK")}) = 0" }
-
-pub fn is_refused(descriptor: Str) -> Text {
-  "{asks(descriptor, "F_SETLK", "F_WRLCK")}) = {refused}"
-}
-
-pub fn waits(descriptor: Str) -> Text {
-  "{asks(descriptor, "F_SETLKW", "F_WRLCK")} <unfinished ...>"
-}
 
 pub fn replayed(lines: [Text]) -> Findings { replay.run(read_trace(lines)) }
 

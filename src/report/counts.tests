@@ -1,4 +1,5 @@
-import replay/replays { asks, is_refused, locks, refused, replayed }
+import replay/replays { replayed }
+import strace/traces { fcntl, is_refused, locks, refused }
 
 // Returns each named lock's tally, by the line where it was taken.
 fn tallies_in(lines: [Text]) -> List<(Int, Tally)> {
@@ -8,17 +9,17 @@ fn tallies_in(lines: [Text]) -> List<(Int, Tally)> {
 test "a paragraph counts once for a lock in pieces, and as sure if any piece is" {
   tallies = tallies_in([
     "1 {locks("3</db>")}",
-    "1 {asks("3</db>", "F_SETLK", "F_UNLCK", 2, 1)}) = 0",
-    "1 {asks("3</db>", "F_SETLK", "F_UNLCK", 5, 0)} <unfinished ...>",
+    "1 {fcntl("3</db>", "F_SETLK", "F_UNLCK", 2, 1)}) = 0",
+    "1 {fcntl("3</db>", "F_SETLK", "F_UNLCK", 5, 0)} <unfinished ...>",
     "2 {is_refused("3</db>")}",
-    "2 {asks("3</db>", "F_SETLK", "F_WRLCK", 7, 1)}) = {refused}",
+    "2 {fcntl("3</db>", "F_SETLK", "F_WRLCK", 7, 1)}) = {refused}",
     "1 <... fcntl resumed>) = 0",
   ])
   expect tallies == [(1, Tally { file: "/db", refusals: 1, perhaps: 1 })]
 }
 
 test "a deadlock is a refusal, and any other ending is a wait" {
-  wait = asks("3</db>", "F_SETLKW", "F_WRLCK")
+  wait = fcntl("3</db>", "F_SETLKW", "F_WRLCK")
   tallies = tallies_in([
     "1 {locks("3</db>")}",
     "2 {wait}) = -1 EDEADLK (Resource deadlock avoided)",

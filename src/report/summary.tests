@@ -1,13 +1,13 @@
-import replay/replays { asks, refused }
+import strace/traces { fcntl, refused }
 import ./printed { summary_of }
 
 // Each process has the byte with its own number.
 fn takes(pid: Int, time: Str) -> Text {
-  "{pid} 10:00:{time} {asks("3</db>", "F_SETLK", "F_WRLCK", pid, 1)}) = 0"
+  "{pid} 10:00:{time} {fcntl("3</db>", "F_SETLK", "F_WRLCK", pid, 1)}) = 0"
 }
 
 fn refused_by(pid: Int, time: Str, duration: Str = "0.0") -> Text {
-  "9 10:00:{time} {asks("3</db>", "F_SETLK", "F_WRLCK", pid, 1)}) = {refused} <{duration}>"
+  "9 10:00:{time} {fcntl("3</db>", "F_SETLK", "F_WRLCK", pid, 1)}) = {refused} <{duration}>"
 }
 
 // Returns the holders in the summary's order, after pids 1 to 3 have taken their locks.
@@ -44,8 +44,8 @@ test "if times and counts tie, the most perhaps comes first, and then the earlie
 test "a lock that's lost before it's taken was held for no time" {
   lines = summary_of([
     "1 10:00:00 clone(flags=CLONE_FILES|CLONE_THREAD) = 11",
-    "11 10:00:01 {asks("3</db>", "F_SETLKW", "F_WRLCK")} <unfinished ...>",
-    "2 10:00:02 {asks("3</db>", "F_SETLKW", "F_WRLCK")} <unfinished ...>",
+    "11 10:00:01 {fcntl("3</db>", "F_SETLKW", "F_WRLCK")} <unfinished ...>",
+    "2 10:00:02 {fcntl("3</db>", "F_SETLKW", "F_WRLCK")} <unfinished ...>",
     "1 10:00:03 exit_group(0) = ?",
     "11 10:00:04 <... fcntl resumed>) = 0",
     "2 10:00:05 <... fcntl resumed>) = 0",

@@ -1,22 +1,23 @@
 import locks/requests { Outcome }
+import ./traces { fcntl }
 import ./events { LockCall, Span }
 import ./names { Descriptor }
 
-fn lock_call(command: Str, kind: Str, returned: Str, origin: Str = "SEEK_SET") -> Text {
-  "fcntl(3, {command}, \{l_type={kind}, l_whence={origin}, l_start=10, l_len=-5}) = {returned}"
+fn decode_lock(command: Str, kind: Str, returned: Str, origin: Str = "SEEK_SET") -> Action? {
+  decode("{fcntl("3", command, kind, 10, -5, origin)}) = {returned}")
 }
 
 fn outcome_for(returned: Str) -> Outcome? {
-  some(:lock(call)) = decode(lock_call("F_SETLKW", "F_WRLCK", returned)) else return none
+  some(:lock(call)) = decode_lock("F_SETLKW", "F_WRLCK", returned) else return none
   call.outcome
 }
 
 const span: Span = Span { descriptor: Descriptor { number: 3 }, start: 10, length: -5 }
 
 test "a lock and an unlock" {
-  expect decode(lock_call("F_SETLK", "F_RDLCK", "0"))
+  expect decode_lock("F_SETLK", "F_RDLCK", "0")
     == :lock(LockCall { span, mode: :read, can_wait: false, outcome: :granted, duration: none })
-  expect decode(lock_call("F_SETLKW", "F_UNLCK", "0")) == :unlock(span)
+  expect decode_lock("F_SETLKW", "F_UNLCK", "0") == :unlock(span)
   expect decode(`fcntl64(3, F_SETLK64, {type=F_UNLCK, whence=SEEK_SET, start=10, len=-5}) = 0`)
     == :unlock(span)
 }
@@ -51,11 +52,11 @@ test "a call that changes nothing has no action" {
 test "what isn't understood isn't guessed at" {
   expect decode("io_uring_enter(3) = 0") fails :unknown_call("io_uring_enter")
   expect decode("flock(3, LOCK_EX) = 0") fails :other_kind_of_lock("flock")
-  expect decode(lock_call("F_OFD_SETLK", "F_WRLCK", "0")) fails :other_kind_of_lock("F_OFD_SETLK")
-  expect decode(lock_call("0x6", "F_WRLCK", "0")) fails :unknown_command("0x6")
-  expect decode(lock_call("F_SETLK", "F_WRLCK", "0", "SEEK_END")) fails :counts_from_end
-  expect decode(lock_call("F_SETLK", "F_WRLCK", "?")) fails :no_result("fcntl")
-  expect decode(lock_call("F_SETLK", "0x9", "0")) fails :unreadable_arguments("fcntl")
-  expect decode(lock_call("F_SETLK", "F_WRLCK", "7")) fails :unreadable_arguments("fcntl")
+  expect decode_lock("F_OFD_SETLK", "F_WRLCK", "0") fails :other_kind_of_lock("F_OFD_SETLK")
+  expect decode_lock("0x6", "F_WRLCK", "0") fails :unknown_command("0x6")
+  expect decode_lock("F_SETLK", "F_WRLCK", "0", "SEEK_END") fails :counts_from_end
+  expect decode_lock("F_SETLK", "F_WRLCK", "?") fails :no_result("fcntl")
+  expect decode_lock("F_SETLK", "0x9", "0") fails :unreadable_arguments("fcntl")
+  expect decode_lock("F_SETLK", "F_WRLCK", "7") fails :unreadable_arguments("fcntl")
   expect decode("fcntl(3, F_SETLK, 0x7ffd) = 0") fails :unreadable_arguments("fcntl")
 }

@@ -1,7 +1,7 @@
 import locks/requests { Outcome }
-import ./traces { read_trace }
+import ./traces { fcntl, read_trace }
 
-const wait = `fcntl(3, F_SETLKW, {l_type=F_WRLCK, l_whence=SEEK_SET, l_start=0, l_len=1}`
+const wait: Text = fcntl("3", "F_SETLKW", "F_WRLCK", 0, 1)
 
 // Returns the lines and the outcome of each lock request.
 fn requests_in(texts: [Text]) -> List<(Int, Int, Outcome)> {

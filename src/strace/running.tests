@@ -1,5 +1,5 @@
-import replay/replays { is_refused, locks, waits }
 import report/printed { report_on }
+import ./traces { is_refused, locks, waits }
 
 // Threads 11 and 12 are listed as process 10's, and 11 takes a lock. Returns who has it after this.
 fn holders_after(lines: [Text]) -> List<Int> {
