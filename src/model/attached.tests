@@ -2,6 +2,7 @@
 // start and end threads and processes, and to give out the ids of the dead again.
 import random
 import report/printed { report_on }
+import strace/traces { fcntl }
 
 // Each process and thread that's running when the trace begins.
 const running = [(10, 10), (10, 11), (10, 12), (20, 20), (20, 21), (30, 30)]
@@ -25,10 +26,6 @@ data Kernel {
   threads: Map<Int, Thread>,
   holders: Map<Int, Int> = Map(),  // By byte.
   trace: List<Text> = [],
-}
-
-fn lock(command: Str, kind: Str, byte: Int) -> Text {
-  "fcntl(3</a>, {command}, \{l_type={kind}, l_whence=SEEK_SET, l_start={byte}, l_len=1}"
 }
 
 fn Kernel.write(edit self, id: Int, text: Str) {
@@ -109,16 +106,16 @@ fn Kernel.take_step(edit self, id: Int, edit rng: random.Rng) {
       @release_all(pid)
     }
     7..=9 => {
-      @write(id, "{lock("F_SETLK", "F_UNLCK", byte)}) = 0")
+      @write(id, "{fcntl("3</a>", "F_SETLK", "F_UNLCK", byte, 1)}) = 0")
       if @holders.get(byte) == pid { _ = @holders.swap_remove(byte) }
     }
     10..=12 => {
-      @write(id, "{lock("F_SETLKW", "F_WRLCK", byte)} <unfinished ...>")
+      @write(id, "{fcntl("3</a>", "F_SETLKW", "F_WRLCK", byte, 1)} <unfinished ...>")
       @threads[id].waits_for = byte
     }
     else => {
       result = if @try_lock(id, byte) { "0" } else { "-1 EAGAIN (x)" }
-      @write(id, "{lock("F_SETLK", "F_WRLCK", byte)}) = {result}")
+      @write(id, "{fcntl("3</a>", "F_SETLK", "F_WRLCK", byte, 1)}) = {result}")
     }
   }
 }

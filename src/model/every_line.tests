@@ -1,35 +1,40 @@
 // Every line of a trace is replayed, known to be harmless, or listed with its number.
 import report/printed { Printed, report_on }
+import strace/traces { fcntl }
 
 // Where a call shows in the report.
 type Fate = nowhere | paragraph | held | failure | listed
 
-const whole_file = `{l_type=F_WRLCK, l_whence=SEEK_SET, l_start=0, l_len=0}`
+fn lock_all(descriptor: Str, command: Str) -> Text { fcntl(descriptor, command, "F_WRLCK", 0, 0) }
 
-// In a call's text, @ stands for a file that no other call has, and # for that lock.
-table Sample               | start: Str                 | result: Str     | fate: Fate {
-  granted                  | "fcntl(@, F_SETLK, #"      | "0"             | :held
-  refused                  | "fcntl(@, F_SETLK, #"      | "-1 EAGAIN (x)" | :paragraph
-  interrupted              | "fcntl(@, F_SETLKW, #"     | "-1 EINTR (x)"  | :paragraph
-  failed                   | "fcntl(@, F_SETLK, #"      | "-1 ENOLCK (x)" | :failure
-  closed                   | "close(@"                  | "0"             | :nowhere
-  harmless                 | "fsync(@"                  | "0"             | :nowhere
-  question                 | "fcntl(@, F_GETLK, #"      | "0"             | :nowhere
-  failed_open              | `open("/a", O_RDWR`        | "-1 ENOENT (x)" | :nowhere
-  unknown_call             | "frob(@"                   | "0"             | :listed
-  unknown_command          | "fcntl(@, F_FROB, #"       | "0"             | :listed
-  flock                    | "flock(@, LOCK_EX"         | "0"             | :listed
-  open_file_lock           | "fcntl(@, F_OFD_SETLK, #"  | "0"             | :listed
-  unreadable               | "fcntl(@, F_SETLK, 0x7ffd" | "0"             | :listed
-  odd_result               | "fcntl(@, F_SETLK, #"      | "7"             | :listed
-  no_result                | "close(@"                  | "?"             | :listed
-  odd_clone                | "clone(flags=CLONE_FILES"  | "99"            | :listed
-  never_opened             | "fcntl(1, F_SETLK, #"      | "0"             | :listed
-  unlink_in_unknown_folder | `unlinkat(1, "a", 0`       | "0"             | :listed
-  open_in_unknown_folder   | `openat(1, "a", O_RDWR`    | "2"             | :listed
-  from_end                 | `fcntl(@, F_SETLK, {l_type=F_UNLCK, l_whence=SEEK_END, l_start=0, l_len=0}` | "0" | :listed
-  from_position            | `fcntl(@, F_SETLK, {l_type=F_UNLCK, l_whence=SEEK_CUR, l_start=0, l_len=0}` | "0" | :listed
-  no_such_bytes            | `fcntl(@, F_SETLK, {l_type=F_UNLCK, l_whence=SEEK_SET, l_start=-1, l_len=0}` | "0" | :listed
+fn unlock_from(start: Int, origin: Str) -> Text {
+  fcntl("@", "F_SETLK", "F_UNLCK", start, 0, origin)
+}
+
+// In a call's text, @ stands for a file that no other call has.
+table Sample               | start: Text                  | result: Str     | fate: Fate {
+  granted                  | lock_all("@", "F_SETLK")     | "0"             | :held
+  refused                  | lock_all("@", "F_SETLK")     | "-1 EAGAIN (x)" | :paragraph
+  interrupted              | lock_all("@", "F_SETLKW")    | "-1 EINTR (x)"  | :paragraph
+  failed                   | lock_all("@", "F_SETLK")     | "-1 ENOLCK (x)" | :failure
+  closed                   | "close(@"                    | "0"             | :nowhere
+  harmless                 | "fsync(@"                    | "0"             | :nowhere
+  question                 | lock_all("@", "F_GETLK")     | "0"             | :nowhere
+  failed_open              | `open("/a", O_RDWR`          | "-1 ENOENT (x)" | :nowhere
+  unknown_call             | "frob(@"                     | "0"             | :listed
+  unknown_command          | lock_all("@", "F_FROB")      | "0"             | :listed
+  flock                    | "flock(@, LOCK_EX"           | "0"             | :listed
+  open_file_lock           | lock_all("@", "F_OFD_SETLK") | "0"             | :listed
+  unreadable               | "fcntl(@, F_SETLK, 0x7ffd"   | "0"             | :listed
+  odd_result               | lock_all("@", "F_SETLK")     | "7"             | :listed
+  no_result                | "close(@"                    | "?"             | :listed
+  odd_clone                | "clone(flags=CLONE_FILES"    | "99"            | :listed
+  never_opened             | lock_all("1", "F_SETLK")     | "0"             | :listed
+  unlink_in_unknown_folder | `unlinkat(1, "a", 0`         | "0"             | :listed
+  open_in_unknown_folder   | `openat(1, "a", O_RDWR`      | "2"             | :listed
+  from_end                 | unlock_from(0, "SEEK_END")   | "0"             | :listed
+  from_position            | unlock_from(0, "SEEK_CUR")   | "0"             | :listed
+  no_such_bytes            | unlock_from(-1, "SEEK_SET")  | "0"             | :listed
 }
 
 // Lines that are no part of a call.
@@ -90,7 +95,7 @@ fn Writer.add(edit self, piece: Piece) {
 fn Writer.start_call(edit self, thread: Int, sample: Sample) -> Text {
   if @unfinished.swap_remove(thread) is some((line, _)) { @fates.push((line, :listed)) }
   number = 10 + @trace.size
-  "[pid {thread}] {sample.start.replace("@", "{number}</{number}>").replace("#", whole_file)}"
+  "[pid {thread}] {sample.start.replace("@", "{number}</{number}>")}"
 }
 
 fn fates_in(printed: Printed) -> List<(Int, Fate)> {
@@ -129,7 +134,7 @@ test "each call shows where it should, in each form and after each other kind of
 }
 
 test "a lock call with any one byte damaged is never passed over" {
-  line = "7 10:00:00.1 fcntl(3</a>, F_SETLKW, {whole_file}) = -1 EDEADLK (x) <0.000100>"
+  line = "7 10:00:00.1 {lock_all("3</a>", "F_SETLKW")}) = -1 EDEADLK (x) <0.000100>"
   stray = each("", " ", "(", ")", "<", ">", "\"", ",", "=", "?", "0", "x", "\{", "}")
   for at in 1..line.size {
     for damaged in [line[..at] + stray, line[..at] + stray + line[at + 1..]] {
@@ -173,9 +178,9 @@ test "a report is the same whatever the times look like, and however strace was 
     ") = 3",
     "%: Process 8 detached",
     "%: Exit of unknown pid 9 ignored",
-    "@fcntl(3, F_SETLK, {whole_file}) = 0",
+    "@{lock_all("3", "F_SETLK")}) = 0",
     `@execve("/bin/app", [], NULL) = 0`,
-    "@fcntl(4</b>, F_SETLK, {whole_file}) = 0",
+    "@{lock_all("4</b>", "F_SETLK")}) = 0",
   ]
 
   var dressed = List<Text>()

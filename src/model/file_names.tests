@@ -2,9 +2,9 @@
 // file is which, and the report has only their names to go by.
 import random
 import report/printed { Printed, listed_for_namesakes, report_on }
+import strace/traces { fcntl }
 
 const paths: List<Text> = ["/d/a", "/d/b", "/e/a"]
-const whole_file = `{l_type=F_WRLCK, l_whence=SEEK_SET, l_start=0, l_len=0}`
 
 type Action = open(Text) | lock | close | unlink(Text) | rename(Text, Text)
 
@@ -68,7 +68,7 @@ fn Kernel.choose(self, pid: Int, edit rng: random.Rng) -> Action {
 fn Kernel.begin(edit self, pid: Int, take action: Action) {
   text = match action {
     :open(name) => "open(\"{name}\", O_RDWR|O_CREAT, 0600"
-    :lock => "fcntl({@spell_descriptor(pid)}, F_SETLK, {whole_file}"
+    :lock => fcntl(@spell_descriptor(pid), "F_SETLK", "F_WRLCK", 0, 0)
     :close => "close({@spell_descriptor(pid)}"
     :unlink(name) => "unlink(\"{name}\""
     :rename(old_name, new_name) => "rename(\"{old_name}\", \"{new_name}\""

@@ -1,6 +1,7 @@
 // Processes move between folders, and remove and rename locked files from there. This kernel knows
 // which file each call means, and the report has only what -y shows.
 import report/printed { Printed, report_on }
+import strace/traces { lock_by_new_process }
 
 type Folder = p | q
 type Name = x | y
@@ -58,10 +59,7 @@ fn Kernel.move(edit self, from: Spot, to: Spot) {
 fn Kernel.take_step(edit self, step: Step) {
   match step {
     :lock(spot) => if not @holders.has(spot) {
-      pid = 100 + @trace.size
-      bytes = "l_whence=SEEK_SET, l_start=0, l_len=0"
-      @trace.push("{pid} fcntl(3<{@path(spot)}>, F_SETLK, \{l_type=F_WRLCK, {bytes}}) = 0")
-      @holders[spot] = pid
+      @holders[spot] = lock_by_new_process(edit @trace, @path(spot))
     }
     :show(thread, form) => {
       @call(thread, form.text.replace("@", "AT_FDCWD</{@processes[thread.pid].folder}>"))

@@ -1,5 +1,6 @@
 // A plain kernel, which keeps each byte apart. It writes a trace in which calls overlap in time,
 // and keeps the history that the trace only hints at. It shares no code with the program.
+import strace/traces { fcntl, refused }
 
 // The last byte stands for the whole rest of the file.
 pub const last_byte = 4
@@ -344,8 +345,7 @@ fn Kernel.spell_call(self, call: Call) -> Text {
     :lock(ask) => {
       command = if ask.can_wait { "F_SETLKW" } else { "F_SETLK" }
       length = if ask.last() == last_byte { 0 } else { ask.last() - ask.first() + 1 }
-      bytes = "l_whence=SEEK_SET, l_start={ask.first()}, l_len={length}"
-      "fcntl({descriptor}, {command}, \{l_type={ask.kind.name_in_trace}, {bytes}}"
+      fcntl(descriptor, command, ask.kind.name_in_trace, ask.first(), length)
     }
     :open(opened) => {
       flags = if opened.is_path_only { "O_RDONLY|O_PATH" } else { "O_RDWR" }
@@ -369,7 +369,7 @@ fn Kernel.spell_result(self, call: Call, result: Result) -> Text {
   match result {
     :done(child) if call.action is :fork => "{child}"
     :done(number) => @spell_descriptor(call.pid, number)
-    :refused => "-1 EAGAIN (Resource temporarily unavailable)"
+    :refused => refused
     :interrupted => "? ERESTARTSYS (To be restarted if SA_RESTART is set)"
     :bad_descriptor => "-1 EBADF (Bad file descriptor)"
     :killed => "?"

@@ -1,6 +1,7 @@
 // An open of /app/a has given /data/a. Either /app is a link or each name in it is, and the trace
 // is the same for both. So a call that goes through /app takes a name in /data only on a guess.
 import report/printed { report_on }
+import strace/traces { lock_by_new_process }
 
 type Name = a | b | folder_c | folder_d
 
@@ -40,10 +41,7 @@ fn Kernel.take_names(edit self, call: Str, names: [Spelled]) {
 fn Kernel.take_step(edit self, step: Step) {
   match step {
     :lock(name) => if not @holders.has(name) {
-      pid = 100 + @trace.size
-      bytes = "l_whence=SEEK_SET, l_start=0, l_len=0"
-      @trace.push("{pid} fcntl(3<{name.file()}>, F_SETLK, \{l_type=F_WRLCK, {bytes}}) = 0")
-      @holders[name] = pid
+      @holders[name] = lock_by_new_process(edit @trace, name.file())
     }
     :release(name) => if @holders.swap_remove(name) is some(pid) {
       @trace.push("{pid} exit_group(0) = ?")

@@ -1,6 +1,7 @@
 // lockf counts from a position, which processes may have shared since before the trace began.
 import random
 import report/printed { report_on }
+import strace/traces { fcntl }
 
 type Process = Int where 0 <= it <= 2
 type Step = seek(u8) | read(u8) | write(u8) | set_append(Bool) | open_again | lock
@@ -8,7 +9,10 @@ type Step = seek(u8) | read(u8) | write(u8) | set_append(Bool) | open_again | lo
 data Position { offset: Int = 0, appends: Bool = false }
 
 const file_size = 1_000_000
-const lockf = `fcntl(3</a>, F_SETLK, {l_type=F_WRLCK, l_whence=SEEK_CUR, l_start=0, l_len=1})`
+
+fn lockf(can_wait: Bool) -> Text {
+  fcntl("3</a>", if can_wait { "F_SETLKW" } else { "F_SETLK" }, "F_WRLCK", 0, 1, "SEEK_CUR")
+}
 
 test "lockf is shown on its true bytes or listed, and isn't listed straight after a seek" (
   inherited: (Process, Process, Process),
@@ -46,7 +50,7 @@ test "lockf is shown on its true bytes or listed, and isn't listed straight afte
       }
       :open_again => lines.extend(["{pid} close(3</a>) = 0", "{pid} open(\"/a\", O_RDWR) = 3</a>"])
       :lock => {
-        lines.push("{pid} {lockf} = -1 EAGAIN (x)")
+        lines.push("{pid} {lockf(can_wait: false)}) = -1 EAGAIN (x)")
         printed = report_on(lines)
         if printed.not_understood.has(lines.size) {
           expect not (steps.get(at - 1) is some((other, :seek(_) | :open_again))
@@ -88,8 +92,7 @@ fn Kernel.begin(edit self, pid: Int, action: Action) {
     :seek(offset) => "lseek(3</a>, {offset}, SEEK_SET"
     :read(_) => "read(3</a>, "
     :set_flags => "fcntl(3</a>, F_SETFL, O_RDWR"
-    :ask(can_wait) =>
-      lockf.trim_suffix(")").replace("F_SETLK", if can_wait { "F_SETLKW" } else { "F_SETLK" })
+    :ask(can_wait) => lockf(can_wait)
   }
 
   @trace.push("{pid} {text} <unfinished ...>")

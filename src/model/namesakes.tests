@@ -1,6 +1,7 @@
 // Which unlinks and renames are listed for the last part of a name. All these folders are real, so
 // each call is followed, but the trace can't show that of a name that -y has never given.
 import report/printed { listed_for_namesakes, report_on }
+import strace/traces { lock_by_new_process }
 
 type Folder = p | q | r
 type Name = x | y
@@ -53,10 +54,7 @@ fn Kernel.take_names(edit self, call: Str, spots: [Spot]) {
 fn Kernel.take_step(edit self, step: Step) {
   match step {
     :lock(spot) => if not @holders.has(@file_at(spot)) {
-      pid = 100 + @trace.size
-      bytes = "l_whence=SEEK_SET, l_start=0, l_len=0"
-      @trace.push("{pid} fcntl(3<{spot.path()}>, F_SETLK, \{l_type=F_WRLCK, {bytes}}) = 0")
-      @holders[@files[spot]] = pid
+      @holders[@files[spot]] = lock_by_new_process(edit @trace, spot.path())
       _ = @shown.add(spot)
     }
     :release(spot) => if @holders.swap_remove(@files.get(spot) else return) is some(pid) {

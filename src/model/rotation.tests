@@ -1,15 +1,21 @@
 // A log is rotated from outside the trace, while processes have it open and lock its bytes. This
 // kernel knows which file is which, and the report has only the names that -y shows.
 import report/printed { report_on }
+import strace/traces { fcntl }
 
 type Pid = Int where 1 <= it <= 4
 
-// Calls that use a process's only descriptor, which @ stands for. Each process locks its own byte.
-table Use | text: Str {
-  lock    | `fcntl(@, F_SETLK, {l_type=F_WRLCK, l_whence=SEEK_SET, l_start=#, l_len=1}) = 0`
-  write   | `write(@, "x", 1) = 1`
-  sync    | "fsync(@) = 0"
-  close   | "close(@) = 0"
+// Calls that use a process's only descriptor.
+type Use = lock | write | sync | close
+
+// Each process locks its own byte.
+fn Use.spell(self, pid: Int, descriptor: Str) -> Text {
+  match self {
+    :lock => "{fcntl(descriptor, "F_SETLK", "F_WRLCK", pid, 1)}) = 0"
+    :write => "write({descriptor}, \"x\", 1) = 1"
+    :sync => "fsync({descriptor}) = 0"
+    :close => "close({descriptor}) = 0"
+  }
 }
 
 type Step = open(Pid) | inherit(Pid, Pid) | use(Pid, Use) | rotate
@@ -57,7 +63,7 @@ fn Kernel.take_step(edit self, step: Step) {
 
 fn Kernel.use(edit self, pid: Int, use: Use) {
   file = @files.get(pid) else return
-  @trace.push("{pid} {use.text.replace("@", "3<{@name(file)}>").replace("#", "{pid}")}")
+  @trace.push("{pid} {use.spell(pid, "3<{@name(file)}>")}")
 
   // Until this line, the trace couldn't tell the rotated file from the newest.
   if not @is_noticed and file == @newest - 1 {

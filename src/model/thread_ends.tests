@@ -1,5 +1,6 @@
 // A process holds its locks for just as long as it lives, whatever its threads do.
 import report/printed { report_on }
+import strace/traces { fcntl }
 
 type Recording =
   | full
@@ -9,8 +10,6 @@ type Recording =
   | other_ids          // In a container, a clone returns an id that no line has.
 
 type Step = start_thread | exit_thread | exec | exit_process | be_killed
-
-const lock = `fcntl(3</a>, F_SETLK, {l_type=F_WRLCK, l_whence=SEEK_SET, l_start=0, l_len=0})`
 
 // Its pid is 1, which is also its first thread's id.
 data Process {
@@ -77,7 +76,7 @@ test "a lock is held until its process ends, and no longer" (
 ) {
   var process = Process { recording }
   process.write(1, `open("/a", O_RDWR) = 3</a>`)
-  process.write(1, "{lock} = 0")
+  process.write(1, "{fcntl("3</a>", "F_SETLK", "F_WRLCK", 0, 0)}) = 0")
   for (actor, step) in steps {
     process.take_step(process.threads[Int(actor) % process.threads.size], step)
     printed = report_on(process.trace)

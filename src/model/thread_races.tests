@@ -1,6 +1,7 @@
 // Threads of one process lock and unlock in calls that overlap, beside a process with one thread.
 import random
 import report/printed { report_on }
+import strace/traces { fcntl }
 
 const size = 3  // Of the file, in bytes.
 
@@ -47,11 +48,10 @@ fn Kernel.running(self, thread: Int) -> Int? {
 fn Kernel.begin(edit self, thread: Int, kind: Kind, one_end: Int, other_end: Int) {
   first = if kind is :close { 0 } else { min(one_end, other_end) }
   last = if kind is :close { size - 1 } else { max(one_end, other_end) }
-  bytes = "l_whence=SEEK_SET, l_start={first}, l_len={last - first + 1}"
   text = if kind is :close {
     "close({10 + @calls.size}</a>"
   } else {
-    "fcntl(3</a>, F_SETLKW, \{l_type={kind.name_in_trace}, {bytes}}"
+    fcntl("3</a>", "F_SETLKW", kind.name_in_trace, first, last - first + 1)
   }
 
   @trace.push("{thread} {text} <unfinished ...>")

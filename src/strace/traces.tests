@@ -29,6 +29,13 @@ pub fn waits(descriptor: Str) -> Text {
   "{fcntl(descriptor, "F_SETLKW", "F_WRLCK")} <unfinished ...>"
 }
 
+// Adds a line on which a new process locks all of a file, and returns its pid.
+pub fn lock_by_new_process(edit trace: List<Text>, path: Str) -> Int {
+  pid = 100 + trace.size
+  trace.push("{pid} {fcntl("3<{path}>", "F_SETLK", "F_WRLCK", 0, 0)}) = 0")
+  pid
+}
+
 pub fn read_trace(lines: [Text], threads: [Text] = [], keeps_times: Bool = false) -> Trace {
   read_raw_trace(lines.map(line => line.bytes), threads, keeps_times)
 }
