@@ -76,5 +76,5 @@ fn main() -> u8 {
     return io.report(2, "whylock: the report is incomplete: {e}")
   }
 
-  if found.gaps.is_empty() and found.contradictions.is_empty() { 0 } else { 1 }
+  if found.listings.is_empty() and found.contradictions.is_empty() { 0 } else { 1 }
 }

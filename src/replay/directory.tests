@@ -49,8 +49,8 @@ test "an open shows where a linked folder is, or may be" {
 fn guesses(lines: [Text]) -> List<Int> {
   all = [`1 open("/app/a", O_RDWR) = 3</data/a>`] + lines
   found = replayed(all)
-  expect found.gaps.all(gap => gap.reason is :guessed_link)
-  found.gaps.map(gap => gap.line)
+  expect found.listings.all(listing => listing.reason is :guessed_link)
+  found.listings.map(listing => listing.line)
 }
 
 test "a guess is listed if there's a lock when its call begins" {
@@ -152,7 +152,7 @@ test "files that look alike are kept apart, or else the call is listed" {
   found = replayed(lines)
   expect found.held.size == count and found.contradictions.is_empty()
   expect blame(found) == if count == 1 { [(4, 1, 3)] } else { [] }
-  expect found.gaps.map(gap => gap.line) == if count == 1 { [] } else { [lines.size] }
+  expect found.listings.map(listing => listing.line) == if count == 1 { [] } else { [lines.size] }
 }
 
 // Returns the names that the locks of /d/a and /e/a end up under, after these lines.
@@ -197,8 +197,8 @@ test "no folder counts for a call that overlaps another thread's chdir" {
 fn namesakes(calls: [Text]) -> List<Int> {
   all = ["9 {locks("3</d/a>")}"] + calls.map(call => "1 {call}")
   found = replayed(all)
-  expect found.gaps.all(gap => gap.reason is :namesake)
-  found.gaps.map(gap => gap.line)
+  expect found.listings.all(listing => listing.reason is :namesake)
+  found.listings.map(listing => listing.line)
 }
 
 test "an open shows whose name it was given, but not whose the names beside it are" {

@@ -11,13 +11,17 @@ pub data Findings {
   held: List<Held> = [],  // When the trace ends, by file and offset.
   failures: List<Failure> = [],
   contradictions: List<Contradiction> = [],
-  gaps: List<Gap> = [],
+  listings: List<Listing> = [],
   history: History? = none,  // Only if the replay was asked to keep it.
 }
 
 internal fn Findings.add_blocked(edit self, take blocked: Blocked) {
   if edit @history is some(kept) { kept.blame(blocked.explanation) }
   @blocked.push(blocked)
+}
+
+internal fn Findings.list(edit self, line: Int, take reason: Reason) {
+  @listings.push(Listing { line, reason })
 }
 
 // A request that was refused or had to wait.
@@ -31,18 +35,20 @@ pub data Failure { line: Int, error: Text }
 // A request that was granted although a lock seemed to be in its way.
 pub data Contradiction { file: Text, request: Request, conflict: Conflict }
 
-// A line that couldn't be replayed in full.
-pub data Gap { line: Int, reason: Reason }
+// A line that the report lists as not understood.
+pub data Listing { line: Int, reason: Reason }
 
 pub type Reason =
+  // For these, the call isn't replayed, or not all of it is.
   | unread(Problem)
   | unknown_descriptor
   | unknown_position
   | impossible_range
   | uncertain_exec
   | unknown_folder
-  | changed_name
   | uncertain_file
+  // For these, it's still replayed, but what follows from it may be wrong.
+  | changed_name
   | guessed_link
   | namesake
   | racing_names

@@ -37,7 +37,7 @@ test "a position that the trace doesn't give isn't guessed" {
 fn after_attaching(calls: [Text]) -> (List<Int>, List<Int>) {
   lines = [`1 write(1, "hi", 2) = 2`] + calls.map(call => call.replace("(3,", "(3</a>,"))
   found = replayed(lines)
-  (found.held.map(held => held.lock.range.first), found.gaps.map(gap => gap.line))
+  (found.held.map(held => held.lock.range.first), found.listings.map(listing => listing.line))
 }
 
 test "a seek counts, even as the first use of a descriptor that the trace doesn't open" {
@@ -61,7 +61,7 @@ fn listed_among(calls: [Text]) -> List<Int> {
     "1 fork() = 2",
     "1 fork() = 3",
   ]
-  replayed(start + calls).gaps.map(gap => gap.line - start.size)
+  replayed(start + calls).listings.map(listing => listing.line - start.size)
 }
 
 test "a call that's under way only counts if it may move the position" {

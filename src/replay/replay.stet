@@ -9,7 +9,7 @@ import strace/events { Event, LockCall, Place, Sighting, Span, Trace }
 import strace/names { Descriptor, working_folder }
 import ./directory { Directory, FileId }
 import ./doubts { Doubts }
-import ./findings { Blocked, Contradiction, Failure, Findings, Gap, Held, Reason }
+import ./findings { Blocked, Contradiction, Failure, Findings, Listing, Held, Reason }
 import ./folders { FoldersOfCalls }
 import ./history { History }
 import ./machine { ChangedName, Machine, OpenFile }
@@ -40,16 +40,16 @@ type Replay {
 
 pub fn run(trace: Trace, keeps_history: Bool = false) -> Findings {
   claim every unread in trace.unread {
-    result.gaps.has(Gap { line: unread.line, reason: :unread(unread.problem) })
+    result.listings.has(Listing { line: unread.line, reason: :unread(unread.problem) })
   }
 
   var replay = play_with_hindsight(trace, keeps_history)
   for at, unread in trace.unread {
     invariant every done in trace.unread[..at] {
-      replay.findings.gaps.has(Gap { line: done.line, reason: :unread(done.problem) })
+      replay.findings.listings.has(Listing { line: done.line, reason: :unread(done.problem) })
     }
 
-    replay.skip(unread.line, :unread(unread.problem))
+    replay.findings.list(unread.line, :unread(unread.problem))
   }
 
   replay.into_findings()
@@ -194,7 +194,7 @@ fn Replay.begin(edit self, event: Event) {
     :unlink(place) => if @names_changed_by(event, [place]) is some([name]) {
       @check_namesakes([name], line)
       file = @machine.directory.unlink(name.path, event.end_line)
-      if name.is_guess and @is_locked(file) { @skip(line, :guessed_link) }
+      if name.is_guess and @is_locked(file) { @findings.list(line, :guessed_link) }
     }
     :link(source, target) => if @names_changed_by(event, [source, target]) is some([from, to]) {
       @note_namesake(@machine.directory.link(from.path, to.path))
@@ -212,7 +212,7 @@ fn Replay.begin(edit self, event: Event) {
       for file in moved + displaced { @note_namesake(file) }
       if (from.is_guess and moved.any(file => @is_locked(file)))
           or (to.is_guess and displaced.any(file => @is_locked(file))) {
-        @skip(line, :guessed_link)
+        @findings.list(line, :guessed_link)
       }
     }
     :change_folder(_) => @machine.begin_folder_change(pid, event)
@@ -238,10 +238,10 @@ fn Replay.finish(edit self, event: Event) {
       @machine.duplicate(pid, call)
     }
     :open(call) => if not @machine.open(pid, call, event.start_line) {
-      @skip(event.start_line, :unknown_folder)
+      @findings.list(event.start_line, :unknown_folder)
     }
     :change_folder(place) => if not @machine.change_folder(pid, place) {
-      @skip(event.start_line, :unknown_folder)
+      @findings.list(event.start_line, :unknown_folder)
     }
     :move(descriptor, movement) => @machine.finish_move(pid, descriptor, movement)
     :move_two(one, other) => for each in [one, other] { @machine.finish_move(pid, each, :unknown) }
@@ -275,7 +275,7 @@ fn Replay.names_changed_by(edit self, event: Event, places: [Place]) -> List<Cha
   var names = List<ChangedName>()
   for place in places {
     name = @machine.name_changed_by(event, place) else {
-      @skip(event.start_line, :unknown_folder)
+      @findings.list(event.start_line, :unknown_folder)
       return none
     }
 
@@ -283,7 +283,7 @@ fn Replay.names_changed_by(edit self, event: Event, places: [Place]) -> List<Cha
   }
 
   if not @machine.directory.begin_change(names.map(name => name.path), event.end_line) {
-    @skip(event.start_line, :racing_names)
+    @findings.list(event.start_line, :racing_names)
   }
 
   names
@@ -291,7 +291,7 @@ fn Replay.names_changed_by(edit self, event: Event, places: [Place]) -> List<Cha
 
 fn Replay.check_namesakes(edit self, names: [ChangedName], line: Int) {
   if @namesakes.may_be_missed(names, @machine.directory, id => is_locked(@files, id)) {
-    @skip(line, :namesake)
+    @findings.list(line, :namesake)
   }
 }
 
@@ -308,7 +308,7 @@ fn Replay.check_name(edit self, pid: Pid, descriptor: Descriptor, line: Int) {
   holders = Set.of(file.contention.table.locks.map(lock => lock.request.pid))
     .filter(holder => earlier.is_traced or holder == pid)
   for holder in holders { @forget(earlier.file, holder) }
-  if not holders.is_empty() { @skip(line, :changed_name) }
+  if not holders.is_empty() { @findings.list(line, :changed_name) }
 }
 
 fn Replay.begin_close(edit self, pid: Pid, descriptor: Descriptor, line: Int) {
@@ -327,7 +327,7 @@ fn Replay.begin_exec(edit self, pid: Pid, line: Int) {
   // If one of these is still open, the next call that uses it gives its name again.
   uncertain = @machine.close_where(pid, (_, slot) => slot.closes_on_exec is none)
   if uncertain.any(file => not closed.has(file) and @has_locks(pid, file)) {
-    @skip(line, :uncertain_exec)
+    @findings.list(line, :uncertain_exec)
   }
 }
 
@@ -401,10 +401,10 @@ fn Replay.stop_lingering(edit self, pid: Pid) {
 
 // Returns the file and the bytes that a lock call names, or else lists the call.
 fn Replay.locate(edit self, event: Event, span: Span, can_wait: Bool) -> (OpenFile, Range)? {
-  claim result is not none or any gap in @findings.gaps { gap.line == event.start_line }
+  claim result is not none or any listing in @findings.listings { listing.line == event.start_line }
 
   @find_target(event, span, can_wait) catch reason {
-    @skip(event.start_line, reason)
+    @findings.list(event.start_line, reason)
     none
   }
 }
@@ -463,7 +463,7 @@ fn Replay.begin_request(
 fn Replay.begin_release(edit self, id: FileId, release: Release) {
   if @machine.directory.doubts.candidates(id) is some(files)
       and files.any(each => @has_locks(release.pid, each)) {
-    @skip(release.line, :uncertain_file)
+    @findings.list(release.line, :uncertain_file)
   }
 
   // If nobody has ever asked to lock the file, this only matters to another thread that's about to.
@@ -491,7 +491,7 @@ fn Replay.finish_pending(edit self, start_line: Int) {
 
 fn Replay.finish_release(edit self, id: FileId, release: Release) {
   if @files[id].contention.is_racing(release.pid, release.range, none, release.line) {
-    @skip(release.line, :racing_threads)
+    @findings.list(release.line, :racing_threads)
   }
 
   @note_loss(id, release.pid, release.range)
@@ -503,7 +503,7 @@ fn Replay.finish_request(edit self, id: FileId, request: Request) {
       and @files[id].contention.is_racing(
         request.pid, request.range, request.mode, request.start_line,
       ) {
-    @skip(request.start_line, :racing_threads)
+    @findings.list(request.start_line, :racing_threads)
   }
 
   edit file = @files[id]
@@ -535,12 +535,8 @@ fn Replay.finish_failed_wait(edit self, number: Int, open_file: OpenFile, reques
   }
 }
 
-fn Replay.skip(edit self, line: Int, take reason: Reason) {
-  @findings.gaps.push(Gap { line, reason })
-}
-
 fn Replay.into_findings(take self) -> Findings {
-  claim every gap in old @findings.gaps { result.gaps.has(gap) }
+  claim every listing in old @findings.listings { result.listings.has(listing) }
 
   var found = take @findings
   @files.retain((_, file) => not file.contention.table.locks.is_empty())
@@ -551,6 +547,6 @@ fn Replay.into_findings(take self) -> Findings {
 
   found.held.sort_by(held => (held.file[..], held.lock.range.first, held.lock.request.end_line))
   found.blocked.sort_by_int(blocked => blocked.explanation.request.start_line)
-  found.gaps.sort_by_int(gap => gap.line)
+  found.listings.sort_by_int(listing => listing.line)
   found
 }

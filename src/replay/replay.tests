@@ -260,7 +260,7 @@ test "a lock is listed if another thread's close may have come before it or afte
     "2 {locks("3</a>")}",
     "1 <... close resumed>) = 0",
   ])
-  expect found.gaps.map(gap => gap.line) == [3]
+  expect found.listings.map(listing => listing.line) == [3]
 }
 
 test "a lock isn't listed for a close that returned while it was blocked, or for an exit" {

@@ -8,7 +8,7 @@ pub fn replayed(lines: [Text]) -> Findings { replay.run(read_trace(lines)) }
 // Replays a trace that should be understood in full.
 pub fn clean(lines: [Text]) -> Findings {
   found = replayed(lines)
-  expect found.gaps.is_empty() and found.contradictions.is_empty()
+  expect found.listings.is_empty() and found.contradictions.is_empty()
   found
 }
 
@@ -24,5 +24,5 @@ pub fn blame(found: Findings) -> List<(Int, Int, Int)> {
 pub fn holders(found: Findings) -> List<Int> { found.held.map(held => held.lock.request.pid) }
 
 pub fn reasons(found: Findings) -> List<(Int, Reason)> {
-  found.gaps.map(gap => (gap.line, gap.reason))
+  found.listings.map(listing => (listing.line, listing.reason))
 }

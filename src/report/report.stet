@@ -5,7 +5,7 @@ import printf
 import locks/contention { Blocker }
 import locks/ranges { Range, last_offset }
 import locks/requests { Lock, Pid, Request }
-import replay/findings { Blocked, Contradiction, Findings, Gap, Held, Reason }
+import replay/findings { Blocked, Contradiction, Findings, Listing, Held, Reason }
 import strace/events { Problem }
 import strace/reader { unnamed_thread }
 import ./folds { Fold }
@@ -61,7 +61,7 @@ internal fn write_problems<E>(found: Findings, print: fn(Str) fails E) fails E {
     found.contradictions.map(describe_contradiction),
     print,
   )
-  write_section("Not understood", list_gaps(found.gaps), print)
+  write_section("Not understood", describe_listings(found.listings), print)
 }
 
 // Every line goes through here, so that claims can say what's printed.
@@ -69,8 +69,8 @@ fn say<E>(line: Str, print: fn(Str) fails E) { print(line) }
 
 spec fn paragraphs(all: [Blocked], is_brief: Bool) -> [Text] {
   last = all.last() else return []
-  gap = if all.size > 1 { [""] } else { [] }
-  paragraphs(all[..all.size - 1], is_brief) + gap + explain(last, is_brief)
+  blank = if all.size > 1 { [""] } else { [] }
+  paragraphs(all[..all.size - 1], is_brief) + blank + explain(last, is_brief)
 }
 
 proof fn paragraphs_grow(all: [Blocked], is_brief: Bool, count: Int) {
@@ -224,10 +224,10 @@ internal fn bytes(range: Range) -> Text {
 }
 
 // Returns one line for each reason, with the numbers of all the lines that it applies to.
-fn list_gaps(gaps: [Gap]) -> List<Text> {
+fn describe_listings(listings: [Listing]) -> List<Text> {
   var lines_by_reason = Map<Text, List<Text>>()
-  for gap in gaps {
-    lines_by_reason.get_or_insert(describe_reason(gap.reason), []).push("{gap.line}")
+  for listing in listings {
+    lines_by_reason.get_or_insert(describe_reason(listing.reason), []).push("{listing.line}")
   }
 
   lines_by_reason.map((reason, lines) => {

@@ -16,10 +16,10 @@ data Asked {
 }
 
 // Returns findings with numbers of every size. Each request has a file name of its own.
-fn findings_for(all_asked: [Asked], gaps: [Gap], failures: [(u32, u8)]) -> Findings {
+fn findings_for(all_asked: [Asked], listings: [Listing], failures: [(u32, u8)]) -> Findings {
   var file = Contention()
   var found = Findings {
-    gaps: copy gaps,
+    listings: copy listings,
     failures: failures.map(((line, code)) => Failure { line, error: "E{code}" }),
   }
 
@@ -93,10 +93,10 @@ fn paragraph_for(blocked: Blocked) -> Paragraph {
 
 test "a report reads back as all that was found, and nothing else" (
   all_asked: List<Asked>,
-  gaps: List<Gap>,
+  listings: List<Listing>,
   failures: List<(u32, u8)>,
 ) {
-  found = findings_for(all_asked, gaps, failures)
+  found = findings_for(all_asked, listings, failures)
   var lines = List<Text>()
   write(found, is_brief: false, line => lines.push(line))
   expect read_report(lines) == Printed {
@@ -110,6 +110,6 @@ test "a report reads back as all that was found, and nothing else" (
       file: each.file,
       lock: named(each.conflict.lock),
     }),
-    not_understood: gaps.map(gap => gap.line).sorted(),
+    not_understood: listings.map(listing => listing.line).sorted(),
   }
 }
