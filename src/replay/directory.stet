@@ -1,7 +1,8 @@
 // Which file each name stands for. A trace has no inode numbers, so the replay gives out its own.
 //
 // An unlink or a rename takes effect at some moment between its two lines. Here it's made on the
-// first, and until the last a file may still go by the name that it lost.
+// first, and until the last a file may still go by the name that it lost. `now` is always the
+// line that's being replayed.
 import sorted { SortedMap }
 import ./doubts { Doubts }
 
@@ -14,7 +15,6 @@ data Loss { file: FileId, line: Int, is_deleted: Bool }
 data Showing { line: Int, real: Text? = none }
 
 internal type Directory {
-  internal line: Int = 0,      // The one that's being replayed.
   internal shows_names: Bool,  // Whether the trace was recorded with -y.
   internal doubts: Doubts,
   files: SortedMap<Text, FileId> = SortedMap(),
@@ -48,7 +48,9 @@ internal fn Directory.has_changed_since(self, name: Str, line: Int) -> Bool {
   false
 }
 
-internal fn Directory.note_shown(edit self, name: Str) { @showings[name] = Showing { line: @line } }
+internal fn Directory.note_shown(edit self, name: Str, now: Int) {
+  @showings[name] = Showing { line: now }
+}
 
 // Call this after noting the real name, which an open of the given one has returned.
 internal fn Directory.note_opened_as(edit self, given: Str, real: Str, start_line: Int) {
@@ -91,10 +93,10 @@ fn Directory.drop_name_of(edit self, file: FileId, name: Text) {
 }
 
 // Whether -y could show this file in this way on the current line.
-internal fn Directory.fits(self, file: FileId, name: Text, is_deleted: Bool) -> Bool {
+internal fn Directory.fits(self, file: FileId, name: Text, is_deleted: Bool, now: Int) -> Bool {
   if @names_of(file).has(name) { return not is_deleted }
   if is_deleted { return @deleted_as.get(file) == name }
-  @losses_since(name, @line).any(loss => loss.file == file)
+  @losses_since(name, now).any(loss => loss.file == file)
 }
 
 // Returns the file that had this name at some moment from that line to the current one.
@@ -128,10 +130,16 @@ fn Directory.one_of(edit self, files: [FileId]) -> FileId {
 }
 
 // Uses the name that -y shows for a file to settle any doubt about it, and returns the file.
-internal fn Directory.recognize(edit self, file: FileId, name: Text, is_deleted: Bool) -> FileId {
+internal fn Directory.recognize(
+  edit self,
+  file: FileId,
+  name: Text,
+  is_deleted: Bool,
+  now: Int,
+) -> FileId {
   candidates = @doubts.candidates(file) else return file
   if candidates is [only] { return only }
-  @doubts.narrow(file, candidates.filter(each => @fits(each, name, is_deleted)))
+  @doubts.narrow(file, candidates.filter(each => @fits(each, name, is_deleted, now)))
 }
 
 fn Directory.file_named(edit self, name: Text) -> FileId {
@@ -161,8 +169,7 @@ fn Directory.note_loss(edit self, name: Text, loss: Loss) {
 }
 
 // Returns false if another call is changing one of the names, since either may have come first.
-internal fn Directory.begin_change(edit self, names: [Text], end_line: Int) -> Bool {
-  now = @line
+internal fn Directory.begin_change(edit self, names: [Text], now: Int, end_line: Int) -> Bool {
   @changing.retain(((_, until)) => until >= now)
   is_alone = not @changing.any(((name, _)) => names.has(name))
   for name in names { @changing.push((name, end_line)) }
@@ -178,8 +185,8 @@ internal fn Directory.unlink(edit self, name: Text, end_line: Int) -> FileId {
 }
 
 // For when -y shows that a file was deleted, though no call in the trace did that.
-internal fn Directory.unlink_if_named(edit self, file: FileId, name: Text) {
-  if @files.get(name) == file { _ = @unlink(name, @line) }
+internal fn Directory.unlink_if_named(edit self, file: FileId, name: Text, now: Int) {
+  if @files.get(name) == file { _ = @unlink(name, now) }
 }
 
 // For when -y shows a file under a name that no call in the trace gave it. Descriptors of the next

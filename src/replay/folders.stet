@@ -28,7 +28,7 @@ internal fn WorkingFolder.for_child(self) -> WorkingFolder {
 }
 
 // With -y, a path that has been renamed is given up, since a later line will show the new one.
-internal fn WorkingFolder.now(self, directory: Directory) -> Resolved {
+internal fn WorkingFolder.current(self, directory: Directory) -> Resolved {
   is_stale = directory.shows_names and directory.has_changed_since(@place.path, @since)
   if is_stale { Resolved { path: unknown } } else { @place }
 }
@@ -38,7 +38,7 @@ internal fn WorkingFolder.use_for(edit self, call: Event, directory: Directory) 
   if not directory.shows_names { return @place }
   if call.start_line < @changing_until { return Resolved { path: unknown } }
 
-  place = @now(directory)
+  place = @current(directory)
   if place != @place {
     @place = place
     @is_shown = false
@@ -53,11 +53,12 @@ internal fn WorkingFolder.use_for(edit self, call: Event, directory: Directory) 
 internal fn WorkingFolder.show(
   edit self,
   path: Text,
+  now: Int,
   directory: Directory,
   edit found: FoldersOfCalls,
 ) {
   // It could be the old folder or the new one.
-  if directory.line < @changing_until { return }
+  if now < @changing_until { return }
 
   place = Resolved { path }
   for line in replace(edit @unplaced, []) {
@@ -65,7 +66,7 @@ internal fn WorkingFolder.show(
   }
 
   @place = place
-  @since = directory.line
+  @since = now
   @is_shown = true
 }
 

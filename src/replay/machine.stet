@@ -1,4 +1,5 @@
-// The traced processes, and the files that their descriptors stand for.
+// The traced processes, and the files that their descriptors stand for. `now` is always the line
+// that's being replayed.
 import locks/requests { Pid }
 import strace/events { DuplicateCall, Event, Movement, OpenCall, Place }
 import strace/names { Descriptor, working_folder }
@@ -153,7 +154,7 @@ fn Machine.path_of(edit self, pid: Pid, place: Place) -> Resolved? {
   edit process = @process(pid)
   if place.name.starts_with("/") { return Resolved { path: paths.join("/", place.name) } }
   if place.folder.number == working_folder and place.folder.name is none {
-    return process.folder.now(@directory).join(place.name)
+    return process.folder.current(@directory).join(place.name)
   }
 
   folder = try (place.folder.name else process.descriptors.get(place.folder.number)?.open_file.name)
@@ -179,7 +180,7 @@ internal fn Machine.name_changed_by(edit self, call: Event, place: Place) -> Cha
 // Returns the call's working folder, which its own line may give, and whether -y has shown that.
 fn Machine.folder_for(edit self, call: Event, on_its_line: Text?) -> (Resolved, Bool) {
   pid = @pid_of(call.thread)
-  if on_its_line is some(shown) { @show_folder(pid, shown) }
+  if on_its_line is some(shown) { @show_folder(pid, shown, call.start_line) }
   edit folder = @process(pid).folder
   place = folder.use_for(call, @directory)
   path = @folders_of_calls.get(call.start_line) else return (place, folder.is_shown)
@@ -191,8 +192,8 @@ fn Machine.follow_links(self, given: Resolved) -> Resolved {
   Resolved { is_guess: given.is_guess or path != given.path, path }
 }
 
-internal fn Machine.show_folder(edit self, pid: Pid, path: Text) {
-  @process(pid).folder.show(path, @directory, edit @folders_of_calls)
+internal fn Machine.show_folder(edit self, pid: Pid, path: Text, now: Int) {
+  @process(pid).folder.show(path, now, @directory, edit @folders_of_calls)
 }
 
 internal fn Machine.begin_folder_change(edit self, pid: Pid, call: Event) {
@@ -200,21 +201,21 @@ internal fn Machine.begin_folder_change(edit self, pid: Pid, call: Event) {
 }
 
 // Returns false if the trace doesn't show which folder it is.
-internal fn Machine.change_folder(edit self, pid: Pid, place: Place) -> Bool {
+internal fn Machine.change_folder(edit self, pid: Pid, place: Place, now: Int) -> Bool {
   folder = @follow_links(@path_of(pid, place) else return false)
-  @process(pid).folder.finish_change(folder, @directory.line)
+  @process(pid).folder.finish_change(folder, now)
   true
 }
 
 // Returns false if the trace doesn't show which file was opened.
-internal fn Machine.open(edit self, pid: Pid, call: OpenCall, start_line: Int) -> Bool {
+internal fn Machine.open(edit self, pid: Pid, call: OpenCall, start_line: Int, now: Int) -> Bool {
   given = @path_of(pid, call.place)?.path
   if given is some(path) and call.opened.name is some(real) {
     @directory.learn_links(path, real, start_line)
   }
 
   if call.opened.name is some(real) and not call.opened.is_deleted {
-    @directory.note_shown(real)
+    @directory.note_shown(real, now)
     if given is some(path) and not paths.may_back_out_of_link(call.place.name, false) {
       @directory.note_opened_as(path, real, start_line)
     }
@@ -224,7 +225,7 @@ internal fn Machine.open(edit self, pid: Pid, call: OpenCall, start_line: Int) -
   file = if call.is_nameless {
     @directory.new_nameless_file(name)
   } else {
-    @file_of(call.opened, name, start_line)
+    @file_of(call.opened, name, start_line, now)
   }
 
   position = @positions.add_opened(call.appends)
@@ -238,16 +239,22 @@ internal fn Machine.open(edit self, pid: Pid, call: OpenCall, start_line: Int) -
 }
 
 // -y gives the name that the file has now. Without it, that's the name at some moment of the call.
-fn Machine.file_of(edit self, descriptor: Descriptor, name: Text, start_line: Int) -> FileId {
+fn Machine.file_of(
+  edit self,
+  descriptor: Descriptor,
+  name: Text,
+  start_line: Int,
+  now: Int,
+) -> FileId {
   if descriptor.is_deleted { return @directory.deleted_file(name, start_line) }
-  @directory.file_since(name, if descriptor.name is none { start_line } else { @directory.line })
+  @directory.file_since(name, if descriptor.name is none { start_line } else { now })
 }
 
 // Returns none if the trace neither opens the descriptor nor gives its name.
-internal fn Machine.look_up(edit self, pid: Pid, descriptor: Descriptor) -> OpenFile? {
+internal fn Machine.look_up(edit self, pid: Pid, descriptor: Descriptor, now: Int) -> OpenFile? {
   if @process(pid).descriptors.get(descriptor.number) is some(slot) { return slot.open_file }
   name = try descriptor.name
-  file = @file_of(descriptor, name, start_line: 0)
+  file = @file_of(descriptor, name, start_line: 0, now: now)
   open_file = OpenFile { file, name, position: @positions.add_inherited(file) }
   @process(pid).descriptors[descriptor.number] = Slot { open_file, closes_on_exec: none }
   open_file
@@ -260,19 +267,21 @@ internal fn Machine.still_has(self, pid: Pid, number: Int, open_file: OpenFile) 
 
 // Compares the name that -y gives with what the replay believes. If that's another file's name,
 // the descriptor now stands for that file, and the result is what it was thought to stand for.
-internal fn Machine.check_name(edit self, pid: Pid, descriptor: Descriptor) -> OpenFile? {
+internal fn Machine.check_name(edit self, pid: Pid, descriptor: Descriptor, now: Int) -> OpenFile? {
   name = try descriptor.name
   edit slot = (try @processes.get(pid)).descriptors.get(descriptor.number) else return none
-  file = @directory.recognize(slot.open_file.file, name, descriptor.is_deleted)
+  file = @directory.recognize(slot.open_file.file, name, descriptor.is_deleted, now)
   slot.open_file.file = file
   if @directory.doubts.candidates(file) is not none { return none }
-  if descriptor.is_deleted { @directory.unlink_if_named(file, name) }
-  if descriptor.is_deleted or @directory.fits(file, name, is_deleted: false) { return none }
+  if descriptor.is_deleted { @directory.unlink_if_named(file, name, now) }
+  if descriptor.is_deleted or @directory.fits(file, name, is_deleted: false, now: now) {
+    return none
+  }
 
   earlier = copy slot.open_file
   if earlier.is_traced and earlier.name == name and @directory.has_lost_track(file) {
     // It was another descriptor's file that was renamed, and this is the next of that name.
-    slot.open_file.file = @directory.file_since(name, @directory.line)
+    slot.open_file.file = @directory.file_since(name, now)
     return earlier
   }
 
@@ -280,7 +289,7 @@ internal fn Machine.check_name(edit self, pid: Pid, descriptor: Descriptor) -> O
   _ = @process(pid).descriptors.swap_remove(descriptor.number)
   if earlier.is_traced {
     @directory.lose_track(file, name)
-    _ = @look_up(pid, descriptor)
+    _ = @look_up(pid, descriptor, now)
     @process(pid).descriptors[descriptor.number].open_file.is_traced = true
   }
 
@@ -293,31 +302,42 @@ internal fn Machine.saw_open(self, pid: Pid, number: Int) -> Bool {
   open_file.is_traced and @directory.doubts.candidates(open_file.file) is none | some([_])
 }
 
-fn Machine.position_of(edit self, pid: Pid, descriptor: Descriptor) -> PositionId? {
+fn Machine.position_of(edit self, pid: Pid, descriptor: Descriptor, now: Int) -> PositionId? {
   @process(pid).descriptors.get(descriptor.number)?.open_file.position
-    else @look_up(pid, descriptor)?.position
+    else @look_up(pid, descriptor, now)?.position
 }
 
 internal fn Machine.begin_move(edit self, call: Event, descriptor: Descriptor, movement: Movement) {
-  position = @position_of(@pid_of(call.thread), descriptor) else return
+  position = @position_of(@pid_of(call.thread), descriptor, call.start_line) else return
   @positions.begin_move(position, movement, call)
 }
 
-internal fn Machine.finish_move(edit self, pid: Pid, descriptor: Descriptor, movement: Movement) {
-  position = @position_of(pid, descriptor) else return
-  @positions.finish_move(position, movement, @directory.line)
+internal fn Machine.finish_move(
+  edit self,
+  call: Event,
+  descriptor: Descriptor,
+  movement: Movement,
+) {
+  position = @position_of(@pid_of(call.thread), descriptor, call.end_line) else return
+  @positions.finish_move(position, movement, call.end_line)
 }
 
-internal fn Machine.duplicate(edit self, pid: Pid, call: DuplicateCall) {
-  open_file = @look_up(pid, call.source) else return
+internal fn Machine.duplicate(edit self, pid: Pid, call: DuplicateCall, now: Int) {
+  open_file = @look_up(pid, call.source, now) else return
   @process(pid).descriptors[call.new_number] = Slot {
     open_file,
     closes_on_exec: call.closes_on_exec,
   }
 }
 
-internal fn Machine.set_close_on_exec(edit self, pid: Pid, descriptor: Descriptor, closes: Bool) {
-  _ = @look_up(pid, descriptor) else return
+internal fn Machine.set_close_on_exec(
+  edit self,
+  pid: Pid,
+  descriptor: Descriptor,
+  closes: Bool,
+  now: Int,
+) {
+  _ = @look_up(pid, descriptor, now) else return
   @process(pid).descriptors[descriptor.number].closes_on_exec = closes
 }
 
@@ -328,8 +348,8 @@ internal fn Machine.close_range_on_exec(edit self, pid: Pid, first: Int, last: I
 }
 
 // Returns the file whose locks the process loses by this.
-internal fn Machine.close(edit self, pid: Pid, descriptor: Descriptor) -> FileId? {
-  open_file = try @look_up(pid, descriptor)
+internal fn Machine.close(edit self, pid: Pid, descriptor: Descriptor, now: Int) -> FileId? {
+  open_file = try @look_up(pid, descriptor, now)
   _ = @process(pid).descriptors.swap_remove(descriptor.number)
   open_file.released_by_closing()
 }

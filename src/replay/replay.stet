@@ -2,7 +2,7 @@
 pub module
 
 import locks/contention { Contention, Release }
-import locks/instants { Instant, end_of, line_of, start_of }
+import locks/instants { Instant, end_of, start_of }
 import locks/ranges { Range, from_length, whole_file }
 import locks/requests { Pid, Request }
 import strace/events { Event, LockCall, Place, Sighting, Span, Trace }
@@ -100,7 +100,7 @@ fn play(trace: Trace, known: Hindsight, keeps_history: Bool) -> Replay {
       unseen = unseen[1..]
     }
 
-    replay.advance_to(instant)
+    replay.now = instant
     if edge.is_end { replay.finish(event) } else { replay.begin(event) }
   }
 
@@ -126,19 +126,14 @@ fn edges(events: [Event]) -> List<Edge> {
   edges
 }
 
-fn Replay.advance_to(edit self, instant: Instant) {
-  @now = instant
-  @machine.directory.line = line_of(instant)
-}
-
 fn Replay.see(edit self, sighting: Sighting) {
-  @advance_to(start_of(sighting.line))
+  @now = start_of(sighting.line)
   pid = @machine.pid_of(sighting.thread)
   descriptor = sighting.descriptor
   name = descriptor.name else return
-  if descriptor.number == working_folder { return @machine.show_folder(pid, name) }
+  if descriptor.number == working_folder { return @machine.show_folder(pid, name, sighting.line) }
   if descriptor.is_deleted { return }
-  @machine.directory.note_shown(name)
+  @machine.directory.note_shown(name, sighting.line)
   if @machine.saw_open(pid, descriptor.number) { @check_name(pid, descriptor, sighting.line) }
 }
 
@@ -171,7 +166,8 @@ fn Replay.begin(edit self, event: Event) {
         @begin_release(file, Release { pid, range: whole_file, line })
       }
     }
-    :set_close_on_exec(descriptor, closes) => @machine.set_close_on_exec(pid, descriptor, closes)
+    :set_close_on_exec(descriptor, closes) =>
+      @machine.set_close_on_exec(pid, descriptor, closes, line)
     :close_range_on_exec(first, last) => @machine.close_range_on_exec(pid, first, last)
     :exec(_) => @begin_exec(pid, line)
 
@@ -235,16 +231,18 @@ fn Replay.finish(edit self, event: Event) {
     }
     :duplicate(call) => {
       @finish_pending(event.start_line)
-      @machine.duplicate(pid, call)
+      @machine.duplicate(pid, call, event.end_line)
     }
-    :open(call) => if not @machine.open(pid, call, event.start_line) {
+    :open(call) => if not @machine.open(pid, call, event.start_line, event.end_line) {
       @findings.list(event.start_line, :unknown_folder)
     }
-    :change_folder(place) => if not @machine.change_folder(pid, place) {
+    :change_folder(place) => if not @machine.change_folder(pid, place, event.end_line) {
       @findings.list(event.start_line, :unknown_folder)
     }
-    :move(descriptor, movement) => @machine.finish_move(pid, descriptor, movement)
-    :move_two(one, other) => for each in [one, other] { @machine.finish_move(pid, each, :unknown) }
+    :move(descriptor, movement) => @machine.finish_move(event, descriptor, movement)
+    :move_two(one, other) => for each in [one, other] {
+      @machine.finish_move(event, each, :unknown)
+    }
     :end_process => {
       if @files_asked_for.swap_remove(pid) is some(ids) {
         @stop_lingering(pid)  // Any earlier process with this id has been reaped.
@@ -282,7 +280,11 @@ fn Replay.names_changed_by(edit self, event: Event, places: [Place]) -> List<Cha
     names.push(name)
   }
 
-  if not @machine.directory.begin_change(names.map(name => name.path), event.end_line) {
+  if not @machine.directory.begin_change(
+    names.map(name => name.path),
+    event.start_line,
+    event.end_line,
+  ) {
     @findings.list(event.start_line, :racing_names)
   }
 
@@ -303,7 +305,7 @@ fn Replay.note_namesake(edit self, id: FileId) {
 // A file that has changed unseen was renamed or closed. Its locks would only be blamed wrongly.
 // If the trace doesn't open the descriptor, it's too unsure of the file to drop anyone else's.
 fn Replay.check_name(edit self, pid: Pid, descriptor: Descriptor, line: Int) {
-  earlier = @machine.check_name(pid, descriptor) else return
+  earlier = @machine.check_name(pid, descriptor, line) else return
   file = @files.get(earlier.file) else return
   holders = Set.of(file.contention.table.locks.map(lock => lock.request.pid))
     .filter(holder => earlier.is_traced or holder == pid)
@@ -313,7 +315,7 @@ fn Replay.check_name(edit self, pid: Pid, descriptor: Descriptor, line: Int) {
 
 fn Replay.begin_close(edit self, pid: Pid, descriptor: Descriptor, line: Int) {
   @check_name(pid, descriptor, line)
-  file = @machine.close(pid, descriptor) else return
+  file = @machine.close(pid, descriptor, line) else return
   @begin_release(file, Release { pid, range: whole_file, line })
 }
 
@@ -412,7 +414,8 @@ fn Replay.locate(edit self, event: Event, span: Span, can_wait: Bool) -> (OpenFi
 fn Replay.find_target(edit self, event: Event, span: Span, can_wait: Bool) -> (OpenFile, Range) {
   pid = @machine.pid_of(event.thread)
   @check_name(pid, span.descriptor, event.start_line)
-  open_file = @machine.look_up(pid, span.descriptor) else fail Reason.unknown_descriptor
+  open_file =
+    @machine.look_up(pid, span.descriptor, event.start_line) else fail Reason.unknown_descriptor
   if @machine.directory.doubts.candidates(open_file.file) is not none { fail Reason.uncertain_file }
   origin = if span.is_from_position {
     if not @shows_reads_and_writes { fail Reason.unknown_position }
