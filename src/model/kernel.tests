@@ -1,6 +1,7 @@
+import strace/traces { fcntl, refused }
+
 // A plain kernel, which keeps each byte apart. It writes a trace in which calls overlap in time,
 // and keeps the history that the trace only hints at. It shares no code with the program.
-import strace/traces { fcntl, refused }
 
 // The last byte stands for the whole rest of the file.
 pub const last_byte = 4

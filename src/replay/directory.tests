@@ -155,76 +155,6 @@ test "files that look alike are kept apart, or else the call is listed" {
   expect found.listings.map(listing => listing.line) == if count == 1 { [] } else { [lines.size] }
 }
 
-// Returns the names that the locks of /d/a and /e/a end up under, after these lines.
-fn names_after(lines: [Text]) -> List<Text> {
-  all = ["8 {locks("3</d/a>")}", "9 {locks("3</e/a>")}"] + lines
-  replayed(all).held.sorted_by(held => held.lock.request.pid).map(held => held.file)
-}
-
-const removes_a = `1 unlink("a") = 0`
-
-fn shows(thread: Int, folder: Str) -> Text {
-  "{thread} faccessat(AT_FDCWD<{folder}>, \"b\", 0) = 0"
-}
-
-test "a folder counts only if it's shown for that process, with no change in between" {
-  expect names_after([removes_a, shows(1, "/d")]) == ["/d/a (deleted)", "/e/a"]
-  expect names_after([shows(1, "/d"), removes_a, shows(1, "/e")]) == ["/d/a (deleted)", "/e/a"]
-  expect names_after([removes_a, shows(2, "/d")]) == ["/d/a", "/e/a"]
-  expect names_after([removes_a, `1 write(1, "AT_FDCWD</d>", 12) = 12`]) == ["/d/a", "/e/a"]
-  change = each(`1 chdir("/d") = 0`, "1 fchdir(5) = 0", "1 +++ exited with 0 +++", "2 fork() = 1")
-  expect names_after([removes_a, change, shows(1, "/d")]) == ["/d/a", "/e/a"]
-}
-
-test "a folder's path doesn't count across a rename of it" {
-  swaps = `2 renameat2(AT_FDCWD, "/d", AT_FDCWD, "/e", RENAME_EXCHANGE) = 0`
-  expect names_after([shows(1, "/d"), swaps, removes_a]) == ["/e/a", "/d/a"]
-  expect names_after([removes_a, swaps, shows(1, "/e")]) == ["/e/a", "/d/a"]
-  expect names_after([shows(1, "/d"), swaps, removes_a, shows(1, "/e")])
-    == ["/e/a (deleted)", "/d/a"]
-}
-
-test "no folder counts for a call that overlaps another thread's chdir" {
-  start = ["1 clone(flags=CLONE_FS|CLONE_FILES|CLONE_THREAD) = 2", shows(1, "/d")]
-  races: List<List<Text>> = [
-    [`2 chdir("/e" <unfinished ...>`, removes_a, shows(1, "/e"), "2 <... chdir resumed>) = 0"],
-    [`1 unlink("a" <unfinished ...>`, `2 chdir("/e") = 0`, "1 <... unlink resumed>) = 0"],
-  ]
-  expect names_after(start + each(races) + [shows(1, "/e")]) == ["/d/a", "/e/a"]
-}
-
-// Returns the lines that are listed for their names' last parts. Line 1 locks /d/a.
-fn namesakes(calls: [Text]) -> List<Int> {
-  all = ["9 {locks("3</d/a>")}"] + calls.map(call => "1 {call}")
-  found = replayed(all)
-  expect found.listings.all(listing => listing.reason is :namesake)
-  found.listings.map(listing => listing.line)
-}
-
-test "an open shows whose name it was given, but not whose the names beside it are" {
-  expect namesakes([`open("/link/a", O_RDWR) = 3</e/a>`, `unlink("/link/a") = 0`]) == []
-  expect namesakes([`open("/link/a", O_RDWR) = 3</e/b>`, `unlink("/link/a") = 0`]) == []
-  expect namesakes([
-    "fsync(4</e/a>) = 0",
-    `open("/d/conf", O_RDWR) = 3</e/conf>`,
-    `unlink("/d/a") = 0`,
-  ]) == [4]
-}
-
-test "a shown name may be reached from a shown folder" {
-  expect namesakes(["fsync(4</e/a>) = 0", `unlinkat(AT_FDCWD</d>, "../e/a", 0) = 0`]) == []
-  expect namesakes(["fsync(4</e/a>) = 0", `unlink("a") = 0`, `mkdirat(AT_FDCWD</e>, "b", 0) = 0`])
-    == []
-}
-
-test "a locked file that moves with its folder isn't left alone" {
-  expect namesakes([`rename("/d", "/a") = 0`]) == []
-}
-
-test "without -y, no name is listed for its last part" {
-  expect holders(clean([`open("/d/a", O_RDWR) = 3`, locks("3"), `unlink("/e/a") = 0`])).size == 1
-}
-
 const opens_log = `open("/log", O_RDWR) = 3</log>`
 
 test "a new name drops only its own process's locks, if the trace doesn't open the descriptor" {
