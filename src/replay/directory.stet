@@ -11,20 +11,15 @@ internal type FileId = Int
 // A file has lost a name by this line at the latest.
 data Loss { file: FileId, line: Int, is_deleted: Bool }
 
-// On this line, -y showed a name to be a file's own, or else to lead to the real one.
-data Showing { line: Int, real: Text? = none }
-
 internal type Directory {
   internal shows_names: Bool,  // Whether the trace was recorded with -y.
   internal doubts: Doubts,
   files: SortedMap<Text, FileId> = SortedMap(),
   names: Map<FileId, List<Text>> = Map(),  // The other way around.
-  showings: Map<Text, Showing> = Map(),
   losses: Map<Text, List<Loss>> = Map(),  // By name, in the order of their lines.
   deleted_as: Map<FileId, Text> = Map(),  // The latest name that each file was deleted under.
   strays: Map<FileId, Text> = Map(),  // The name that each showed when the replay lost track of it.
   changing: List<(Text, Int)> = [],  // The names that calls are changing, and until which line.
-  real_folders: Map<Text, Text> = Map(),  // Where the symbolic links to folders lead.
   next_id: FileId = 0,
 }
 
@@ -37,38 +32,20 @@ fn Directory.losses_since(self, name: Str, line: Int) -> [Loss] {
   losses[losses.partition_point(loss => loss.line < line)..]
 }
 
-// Whether this name, or a folder above it, may have been unlinked or renamed from that line on.
+// Whether this name may have been unlinked or renamed from that line on.
+internal fn Directory.was_lost_since(self, name: Str, line: Int) -> Bool {
+  not @losses_since(name, line).is_empty()
+}
+
+// The same, for this name or any folder above it.
 internal fn Directory.has_changed_since(self, name: Str, line: Int) -> Bool {
   var rest = name
   while rest.starts_with("/") {
-    if not @losses_since(rest, line).is_empty() { return true }
+    if @was_lost_since(rest, line) { return true }
     rest = rest.cut_last('/').0
   }
 
   false
-}
-
-internal fn Directory.note_shown(edit self, name: Str, now: Int) {
-  @showings[name] = Showing { line: now }
-}
-
-// Call this after noting the real name, which an open of the given one has returned.
-internal fn Directory.note_opened_as(edit self, given: Str, real: Str, start_line: Int) {
-  if given != real and given.starts_with("/") {
-    @showings[given] = Showing { line: start_line, real }
-  }
-}
-
-// Returns the real name that -y has shown this one to stand for, unless either has changed since.
-internal fn Directory.shown_as(self, name: Str) -> Text? {
-  showing = try @showings.get(name)
-  if @has_changed_since(name, showing.line) { return none }
-  real = showing.real else return name
-  if @is_shown(real) { real } else { none }
-}
-
-fn Directory.is_shown(self, name: Str) -> Bool {
-  @showings.get(name) is some(Showing { line, real: none }) and not @has_changed_since(name, line)
 }
 
 internal fn Directory.file_at(self, name: Text) -> FileId? { @files.get(name) }
@@ -213,11 +190,7 @@ internal fn Directory.rename(
   end_line: Int,
   exchanges: Bool,
 ) -> (List<FileId>, List<FileId>) {
-  if old_name == new_name { return ([], []) }
-
-  // A name that passes straight to another file is never free, so it's still as -y showed it.
-  if @is_shown(new_name) { @showings[new_name].line = end_line + 1 }
-  if exchanges and @is_shown(old_name) { @showings[old_name].line = end_line + 1 }
+  require old_name != new_name
 
   moved = @take_tree(old_name, end_line)
   displaced: List<FileId> = if exchanges {
@@ -274,24 +247,4 @@ internal fn Directory.current_names(self, used: Map<FileId, Text>) -> Map<FileId
   }
 
   names
-}
-
-// With -y, an open shows where the links in its path lead. An unlink or a rename doesn't.
-internal fn Directory.learn_links(edit self, given: Str, real: Str, start_line: Int) {
-  // The file may have been renamed while it was being opened.
-  if not @losses_since(@follow_links(given), start_line).is_empty() { return }
-
-  (given_folder, given_name) = given.cut_last('/')
-  (real_folder, real_name) = real.cut_last('/')
-  if not given.starts_with("/") or given_name != real_name { return }
-  if given_folder == real_folder {
-    _ = @real_folders.swap_remove(given_folder)
-  } else {
-    @real_folders[given_folder] = real_folder
-  }
-}
-
-internal fn Directory.follow_links(self, path: Str) -> Text {
-  (folder, some(name)) = path.cut_last('/') else return path
-  if @real_folders.get(folder) is some(real) { "{real}/{name}" } else { path }
 }

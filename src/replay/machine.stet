@@ -5,6 +5,8 @@ import strace/events { DuplicateCall, Event, Movement, OpenCall, Place }
 import strace/names { Descriptor, working_folder }
 import ./directory { Directory, FileId }
 import ./folders { FoldersOfCalls, WorkingFolder }
+import ./links { Links }
+import ./shown_names { ShownNames }
 import ./paths { Resolved }
 import ./positions { PositionId, Positions }
 
@@ -40,6 +42,8 @@ internal type Machine {
   processes: Map<Pid, Process> = Map(),
   pids: Map<Int, Pid> = Map(),  // The process of each thread but its first.
   internal directory: Directory,
+  internal shown: ShownNames = ShownNames(),
+  links: Links = Links(),
   internal positions: Positions,
   internal folders_of_calls: FoldersOfCalls,
 }
@@ -172,8 +176,8 @@ internal fn Machine.name_changed_by(edit self, call: Event, place: Place) -> Cha
   }
 
   is_unsure = paths.may_back_out_of_link(place.name, starts_in_real_folder)
-  shown_as = if is_unsure { none } else { @directory.shown_as(given.path) }
-  Resolved { path, is_guess } = @follow_links(given)
+  shown_as = if is_unsure { none } else { @shown.real_name_of(given.path, @directory) }
+  Resolved { path, is_guess } = @links.follow(given)
   ChangedName { path, is_guess, shown_as }
 }
 
@@ -187,11 +191,6 @@ fn Machine.folder_for(edit self, call: Event, on_its_line: Text?) -> (Resolved, 
   (Resolved { path }, true)
 }
 
-fn Machine.follow_links(self, given: Resolved) -> Resolved {
-  path = @directory.follow_links(given.path)
-  Resolved { is_guess: given.is_guess or path != given.path, path }
-}
-
 internal fn Machine.show_folder(edit self, pid: Pid, path: Text, now: Int) {
   @process(pid).folder.show(path, now, @directory, edit @folders_of_calls)
 }
@@ -202,7 +201,7 @@ internal fn Machine.begin_folder_change(edit self, pid: Pid, call: Event) {
 
 // Returns false if the trace doesn't show which folder it is.
 internal fn Machine.change_folder(edit self, pid: Pid, place: Place, now: Int) -> Bool {
-  folder = @follow_links(@path_of(pid, place) else return false)
+  folder = @links.follow(@path_of(pid, place) else return false)
   @process(pid).folder.finish_change(folder, now)
   true
 }
@@ -211,13 +210,13 @@ internal fn Machine.change_folder(edit self, pid: Pid, place: Place, now: Int) -
 internal fn Machine.open(edit self, pid: Pid, call: OpenCall, start_line: Int, now: Int) -> Bool {
   given = @path_of(pid, call.place)?.path
   if given is some(path) and call.opened.name is some(real) {
-    @directory.learn_links(path, real, start_line)
+    @links.learn(path, real, start_line, @directory)
   }
 
   if call.opened.name is some(real) and not call.opened.is_deleted {
-    @directory.note_shown(real, now)
+    @shown.add(real, now)
     if given is some(path) and not paths.may_back_out_of_link(call.place.name, false) {
-      @directory.note_opened_as(path, real, start_line)
+      @shown.add_alias(path, real, start_line)
     }
   }
 

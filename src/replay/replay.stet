@@ -133,7 +133,7 @@ fn Replay.see(edit self, sighting: Sighting) {
   name = descriptor.name else return
   if descriptor.number == working_folder { return @machine.show_folder(pid, name, sighting.line) }
   if descriptor.is_deleted { return }
-  @machine.directory.note_shown(name, sighting.line)
+  @machine.shown.add(name, sighting.line)
   if @machine.saw_open(pid, descriptor.number) { @check_name(pid, descriptor, sighting.line) }
 }
 
@@ -198,12 +198,15 @@ fn Replay.begin(edit self, event: Event) {
     :rename(source, target) | :exchange(source, target) => {
       some([from, to]) = @names_changed_by(event, [source, target]) else return
       @check_namesakes([from, to], line)
-      (moved, displaced) = @machine.directory.rename(
-        from.path,
-        to.path,
-        event.end_line,
-        exchanges: event.action is :exchange(_, _),
-      )
+      if from.path == to.path { return }
+
+      exchanges = event.action is :exchange(_, _)
+      @machine.shown.keep_past(to.path, event.end_line, @machine.directory)
+      if exchanges {
+        @machine.shown.keep_past(from.path, event.end_line, @machine.directory)
+      }
+
+      (moved, displaced) = @machine.directory.rename(from.path, to.path, event.end_line, exchanges)
 
       for file in moved + displaced { @note_namesake(file) }
       if (from.is_guess and moved.any(file => @is_locked(file)))
