@@ -12,7 +12,6 @@ internal type FileId = Int
 data Loss { file: FileId, line: Int, is_deleted: Bool }
 
 internal type Directory {
-  internal shows_names: Bool,  // Whether the trace was recorded with -y.
   internal doubts: Doubts,
   files: SortedMap<Text, FileId> = SortedMap(),
   names: Map<FileId, List<Text>> = Map(),  // The other way around.
@@ -23,9 +22,7 @@ internal type Directory {
   next_id: FileId = 0,
 }
 
-internal fn Directory.new(shows_names: Bool, take doubts: Doubts) -> Directory {
-  Directory { shows_names, doubts }
-}
+internal fn Directory.new(take doubts: Doubts) -> Directory { Directory { doubts } }
 
 fn Directory.losses_since(self, name: Str, line: Int) -> [Loss] {
   losses = @losses.get(name) else return []

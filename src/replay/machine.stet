@@ -1,13 +1,9 @@
 // The traced processes, and the files that their descriptors stand for. `now` is always the line
 // that's being replayed.
 import locks/requests { Pid }
-import strace/events { DuplicateCall, Event, Movement, OpenCall, Place }
-import strace/names { Descriptor, working_folder }
+import strace/events { DuplicateCall, Event, Movement, OpenCall }
+import strace/names { Descriptor }
 import ./directory { Directory, FileId }
-import ./folders { FoldersOfCalls, WorkingFolder }
-import ./links { Links }
-import ./shown_names { ShownNames }
-import ./paths { Resolved }
 import ./positions { PositionId, Positions }
 
 internal data OpenFile {
@@ -21,15 +17,8 @@ internal data OpenFile {
 // The flag is none if the descriptor was opened before the trace began.
 internal data Slot { open_file: OpenFile, closes_on_exec: Bool? }
 
-internal data ChangedName {
-  path: Text,
-  is_guess: Bool,
-  shown_as: Text?,  // The real name that -y has shown for the one that the call gives.
-}
-
 data Process {
   descriptors: Map<Int, Slot> = Map(),
-  folder: WorkingFolder = WorkingFolder(),
   command: Frozen<Text>? = none,  // From its latest exec, or its parent's.
   threads: Set<Int>,
   // Those that have made their last call, and whether that was an exit.
@@ -42,20 +31,16 @@ internal type Machine {
   processes: Map<Pid, Process> = Map(),
   pids: Map<Int, Pid> = Map(),  // The process of each thread but its first.
   internal directory: Directory,
-  internal shown: ShownNames = ShownNames(),
-  links: Links = Links(),
   internal positions: Positions,
-  internal folders_of_calls: FoldersOfCalls,
 }
 
 // `running` has the process of each thread that's known to be there from the start.
 internal fn Machine.new(
   take directory: Directory,
   take positions: Positions,
-  take folders_of_calls: FoldersOfCalls,
   running: Map<Int, Pid>,
 ) -> Machine {
-  var machine = Machine { directory, positions, folders_of_calls }
+  var machine = Machine { directory, positions }
   for thread, pid in running {
     // Only these keep the process alive, and its first thread may not be among them.
     _ = machine.processes.get_or_insert(pid, Process { threads: Set() }).threads.add(thread)
@@ -77,7 +62,6 @@ internal fn Machine.fork(edit self, parent: Pid, child: Pid) {
   copied = @process(parent)
   process = Process {
     descriptors: copied.descriptors,
-    folder: copied.folder.for_child(),
     command: copied.command,
     threads: Set.of([child]),
   }
@@ -153,88 +137,20 @@ internal fn Machine.end_process(edit self, pid: Pid) {
   for thread in process.threads { _ = @pids.swap_remove(thread) }
 }
 
-// Returns none if the name is in a folder that isn't known.
-fn Machine.path_of(edit self, pid: Pid, place: Place) -> Resolved? {
-  edit process = @process(pid)
-  if place.name.starts_with("/") { return Resolved { path: paths.join("/", place.name) } }
-  if place.folder.number == working_folder and place.folder.name is none {
-    return process.folder.current(@directory).join(place.name)
-  }
-
-  folder = try (place.folder.name else process.descriptors.get(place.folder.number)?.open_file.name)
-  Resolved { path: paths.join(folder, place.name) }
-}
-
-// Returns one of the names that an unlink, a link or a rename is beginning to change.
-internal fn Machine.name_changed_by(edit self, call: Event, place: Place) -> ChangedName? {
-  is_relative = place.folder.number == working_folder and not place.name.starts_with("/")
-  (given, starts_in_real_folder) = if is_relative {
-    (folder, is_shown) = @folder_for(call, place.folder.name)
-    (folder.join(place.name), is_shown)
-  } else {
-    (try @path_of(@pid_of(call.thread), place), true)
-  }
-
-  is_unsure = paths.may_back_out_of_link(place.name, starts_in_real_folder)
-  shown_as = if is_unsure { none } else { @shown.real_name_of(given.path, @directory) }
-  Resolved { path, is_guess } = @links.follow(given)
-  ChangedName { path, is_guess, shown_as }
-}
-
-// Returns the call's working folder, which its own line may give, and whether -y has shown that.
-fn Machine.folder_for(edit self, call: Event, on_its_line: Text?) -> (Resolved, Bool) {
-  pid = @pid_of(call.thread)
-  if on_its_line is some(shown) { @show_folder(pid, shown, call.start_line) }
-  edit folder = @process(pid).folder
-  place = folder.use_for(call, @directory)
-  path = @folders_of_calls.get(call.start_line) else return (place, folder.is_shown)
-  (Resolved { path }, true)
-}
-
-internal fn Machine.show_folder(edit self, pid: Pid, path: Text, now: Int) {
-  @process(pid).folder.show(path, now, @directory, edit @folders_of_calls)
-}
-
-internal fn Machine.begin_folder_change(edit self, pid: Pid, call: Event) {
-  @process(pid).folder.begin_change(call, edit @folders_of_calls)
-}
-
-// Returns false if the trace doesn't show which folder it is.
-internal fn Machine.change_folder(edit self, pid: Pid, place: Place, now: Int) -> Bool {
-  folder = @links.follow(@path_of(pid, place) else return false)
-  @process(pid).folder.finish_change(folder, now)
-  true
-}
-
-// Returns false if the trace doesn't show which file was opened.
-internal fn Machine.open(edit self, pid: Pid, call: OpenCall, start_line: Int, now: Int) -> Bool {
-  given = @path_of(pid, call.place)?.path
-  if given is some(path) and call.opened.name is some(real) {
-    @links.learn(path, real, start_line, @directory)
-  }
-
-  if call.opened.name is some(real) and not call.opened.is_deleted {
-    @shown.add(real, now)
-    if given is some(path) and not paths.may_back_out_of_link(call.place.name, false) {
-      @shown.add_alias(path, real, start_line)
-    }
-  }
-
-  name = call.opened.name else given else return false
+// Call this as the open returns, with the name of its file.
+internal fn Machine.open(edit self, event: Event, call: OpenCall, take name: Text) {
   file = if call.is_nameless {
     @directory.new_nameless_file(name)
   } else {
-    @file_of(call.opened, name, start_line, now)
+    @file_of(call.opened, name, event.start_line, now: event.end_line)
   }
 
   position = @positions.add_opened(call.appends)
   open_file = OpenFile { file, name, position, is_path_only: call.is_path_only, is_traced: true }
-  @process(pid).descriptors[call.opened.number] = Slot {
+  @process(@pid_of(event.thread)).descriptors[call.opened.number] = Slot {
     open_file,
     closes_on_exec: call.closes_on_exec,
   }
-
-  true
 }
 
 // -y gives the name that the file has now. Without it, that's the name at some moment of the call.
@@ -249,6 +165,11 @@ fn Machine.file_of(
   @directory.file_since(name, if descriptor.name is none { start_line } else { now })
 }
 
+// Returns none if the replay hasn't met the descriptor yet.
+internal fn Machine.open_file(self, pid: Pid, number: Int) -> read OpenFile? {
+  (try (try @processes.get(pid)).descriptors.get(number)).open_file
+}
+
 // Returns none if the trace neither opens the descriptor nor gives its name.
 internal fn Machine.look_up(edit self, pid: Pid, descriptor: Descriptor, now: Int) -> OpenFile? {
   if @process(pid).descriptors.get(descriptor.number) is some(slot) { return slot.open_file }
@@ -261,7 +182,7 @@ internal fn Machine.look_up(edit self, pid: Pid, descriptor: Descriptor, now: In
 
 // Whether the descriptor still comes from the same open.
 internal fn Machine.still_has(self, pid: Pid, number: Int, open_file: OpenFile) -> Bool {
-  @processes.get(pid)?.descriptors.get(number)?.open_file.position == open_file.position
+  @open_file(pid, number)?.position == open_file.position
 }
 
 // Compares the name that -y gives with what the replay believes. If that's another file's name,
@@ -297,7 +218,7 @@ internal fn Machine.check_name(edit self, pid: Pid, descriptor: Descriptor, now:
 
 // Whether the trace opened the descriptor, and there's no doubt about which file it got.
 internal fn Machine.saw_open(self, pid: Pid, number: Int) -> Bool {
-  open_file = @processes.get(pid)?.descriptors.get(number)?.open_file else return false
+  open_file = @open_file(pid, number) else return false
   open_file.is_traced and @directory.doubts.candidates(open_file.file) is none | some([_])
 }
 

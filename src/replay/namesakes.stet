@@ -1,7 +1,7 @@
 // An unlink or a rename may reach a locked file by a way that the trace doesn't show. Its name then
 // has the same last part as the file's.
 import ./directory { Directory, FileId }
-import ./machine { ChangedName }
+import ./resolver { ChangedName }
 import ./paths
 
 // Every locked file is in here. One that has lost its locks or its name goes when it's next met.

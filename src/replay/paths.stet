@@ -7,6 +7,11 @@ internal fn Resolved.join(self, name: Str) -> Resolved {
   Resolved { path: join(@path, name), is_guess: @is_guess and not name.starts_with("/") }
 }
 
+// Where a name starts from. It's real if its path is known to have no symbolic link.
+internal data Folder { place: Resolved, is_real: Bool }
+
+internal fn Folder.real(path: Str) -> Folder { Folder { place: Resolved { path }, is_real: true } }
+
 // Returns the path in its shortest form. A relative one is relative to where the trace began.
 internal fn join(folder: Str, name: Str) -> Text {
   path: Text = if name.starts_with("/") { name } else { "{folder}/{name}" }

@@ -10,9 +10,10 @@ import strace/names { Descriptor, working_folder }
 import ./directory { Directory, FileId }
 import ./doubts { Doubts }
 import ./findings { Blocked, Contradiction, Failure, Findings, Listing, Held, Reason }
-import ./folders { FoldersOfCalls }
+import ./folders { FoldersOfCalls, WorkingFolders }
 import ./history { History }
-import ./machine { ChangedName, Machine, OpenFile }
+import ./resolver { ChangedName, Resolver }
+import ./machine { Machine, OpenFile }
 import ./namesakes { Namesakes }
 import ./positions { Positions }
 
@@ -26,9 +27,11 @@ type Pending =
   | release(FileId, Release)
 
 type Replay {
+  shows_names: Bool,             // Whether the trace was recorded with -y.
   shows_reads_and_writes: Bool,  // If strace was told to leave them out, no position is known.
   threads_with_lines: Set<Int>,
   machine: Machine,
+  resolver: Resolver,
   files: Map<FileId, LockedFile> = Map(),
   namesakes: Namesakes = Namesakes(),
   files_asked_for: Map<Pid, Set<FileId>> = Map(),  // Where each living process may hold locks.
@@ -68,8 +71,8 @@ fn play_with_hindsight(trace: Trace, keeps_history: Bool) -> Replay {
     replay = play(trace, known, keeps_history)
 
     // Each kind is learned once, and depends on those before it.
-    if known.folders.is_empty() and not replay.machine.folders_of_calls.is_empty() {
-      known = Hindsight { folders: replay.machine.folders_of_calls }
+    if known.folders.is_empty() and not replay.resolver.folders.of_calls.is_empty() {
+      known = Hindsight { folders: replay.resolver.folders.of_calls }
     } else if known.doubts is none and replay.machine.directory.doubts.hindsight() is some(doubts) {
       known = Hindsight { folders: known.folders, doubts }
     } else if known.disturbed.is_empty() and not replay.machine.positions.disturbed.is_empty() {
@@ -81,13 +84,15 @@ fn play_with_hindsight(trace: Trace, keeps_history: Bool) -> Replay {
 }
 
 fn play(trace: Trace, known: Hindsight, keeps_history: Bool) -> Replay {
-  directory = Directory(trace.shows_names(), known.doubts else Doubts())
+  directory = Directory(known.doubts else Doubts())
   var replay = Replay {
+    shows_names: trace.shows_names(),
     shows_reads_and_writes: trace.events.any(
       event => event.action is :move(_, :read(_) | :write(_))
     ),
     threads_with_lines: trace.threads,
-    machine: Machine(directory, Positions(known.disturbed), known.folders, trace.running),
+    machine: Machine(directory, Positions(known.disturbed), trace.running),
+    resolver: Resolver(WorkingFolders(trace.shows_names(), known.folders)),
     findings: Findings { history: if keeps_history { History() } else { none } },
   }
 
@@ -131,9 +136,12 @@ fn Replay.see(edit self, sighting: Sighting) {
   pid = @machine.pid_of(sighting.thread)
   descriptor = sighting.descriptor
   name = descriptor.name else return
-  if descriptor.number == working_folder { return @machine.show_folder(pid, name, sighting.line) }
+  if descriptor.number == working_folder {
+    return @resolver.folders.show(pid, name, sighting.line, @machine.directory)
+  }
+
   if descriptor.is_deleted { return }
-  @machine.shown.add(name, sighting.line)
+  @resolver.shown.add(name, sighting.line)
   if @machine.saw_open(pid, descriptor.number) { @check_name(pid, descriptor, sighting.line) }
 }
 
@@ -176,6 +184,7 @@ fn Replay.begin(edit self, event: Event) {
       @end_earlier_thread(child)
       @end_process(child)  // An id is only used again once its process has ended.
       @machine.fork(pid, child)
+      @resolver.folders.fork(pid, child)
     }
     :start_thread(thread) if @threads_with_lines.has(thread) => {
       @end_earlier_thread(thread)
@@ -201,9 +210,9 @@ fn Replay.begin(edit self, event: Event) {
       if from.path == to.path { return }
 
       exchanges = event.action is :exchange(_, _)
-      @machine.shown.keep_past(to.path, event.end_line, @machine.directory)
+      @resolver.shown.keep_past(to.path, event.end_line, @machine.directory)
       if exchanges {
-        @machine.shown.keep_past(from.path, event.end_line, @machine.directory)
+        @resolver.shown.keep_past(from.path, event.end_line, @machine.directory)
       }
 
       (moved, displaced) = @machine.directory.rename(from.path, to.path, event.end_line, exchanges)
@@ -214,7 +223,7 @@ fn Replay.begin(edit self, event: Event) {
         @findings.list(line, :guessed_link)
       }
     }
-    :change_folder(_) => @machine.begin_folder_change(pid, event)
+    :change_folder(_) => @resolver.folders.begin_change(pid, event)
     :move(descriptor, movement) => @machine.begin_move(event, descriptor, movement)
     :move_two(one, other) => for each in [one, other] { @machine.begin_move(event, each, :unknown) }
     :open(_) | :reap(_) => {}
@@ -236,10 +245,12 @@ fn Replay.finish(edit self, event: Event) {
       @finish_pending(event.start_line)
       @machine.duplicate(pid, call, event.end_line)
     }
-    :open(call) => if not @machine.open(pid, call, event.start_line, event.end_line) {
+    :open(call) => if @resolver.resolve_open(event, call, @machine) is some(name) {
+      @machine.open(event, call, name)
+    } else {
       @findings.list(event.start_line, :unknown_folder)
     }
-    :change_folder(place) => if not @machine.change_folder(pid, place, event.end_line) {
+    :change_folder(place) => if not @resolver.enter(event, place, @machine) {
       @findings.list(event.start_line, :unknown_folder)
     }
     :move(descriptor, movement) => @machine.finish_move(event, descriptor, movement)
@@ -275,7 +286,7 @@ fn Replay.finish(edit self, event: Event) {
 fn Replay.names_changed_by(edit self, event: Event, places: [Place]) -> List<ChangedName>? {
   var names = List<ChangedName>()
   for place in places {
-    name = @machine.name_changed_by(event, place) else {
+    name = @resolver.resolve_change(event, place, @machine) else {
       @findings.list(event.start_line, :unknown_folder)
       return none
     }
@@ -302,7 +313,7 @@ fn Replay.check_namesakes(edit self, names: [ChangedName], line: Int) {
 
 // Without -y, no file is noted, so no call is listed for its last part.
 fn Replay.note_namesake(edit self, id: FileId) {
-  if @machine.directory.shows_names and @is_locked(id) { @namesakes.note(id) }
+  if @shows_names and @is_locked(id) { @namesakes.note(id) }
 }
 
 // A file that has changed unseen was renamed or closed. Its locks would only be blamed wrongly.
@@ -379,6 +390,7 @@ fn Replay.end_earlier_thread(edit self, id: Int) {
 
 fn Replay.end_process(edit self, pid: Pid) {
   @machine.end_process(pid)
+  @resolver.folders.forget(pid)
   ids = @files_asked_for.swap_remove(pid) else return
   for id in ids { @forget(id, pid) }
 }
