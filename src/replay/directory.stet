@@ -17,7 +17,6 @@ internal type Directory {
   names: Map<FileId, List<Text>> = Map(),  // The other way around.
   losses: Map<Text, List<Loss>> = Map(),  // By name, in the order of their lines.
   deleted_as: Map<FileId, Text> = Map(),  // The latest name that each file was deleted under.
-  strays: Map<FileId, Text> = Map(),  // The name that each showed when the replay lost track of it.
   changing: List<(Text, Int)> = [],  // The names that calls are changing, and until which line.
   next_id: FileId = 0,
 }
@@ -104,7 +103,7 @@ fn Directory.one_of(edit self, files: [FileId]) -> FileId {
 }
 
 // Uses the name that -y shows for a file to settle any doubt about it, and returns the file.
-internal fn Directory.recognize(
+internal fn Directory.settle(
   edit self,
   file: FileId,
   name: Text,
@@ -158,19 +157,10 @@ internal fn Directory.unlink(edit self, name: Text, end_line: Int) -> FileId {
   file
 }
 
-// For when -y shows that a file was deleted, though no call in the trace did that.
-internal fn Directory.unlink_if_named(edit self, file: FileId, name: Text, now: Int) {
-  if @files.get(name) == file { _ = @unlink(name, now) }
-}
-
-// For when -y shows a file under a name that no call in the trace gave it. Descriptors of the next
-// file with its old name may have been taken for it too, so from now on no name leads to it.
-internal fn Directory.lose_track(edit self, file: FileId, new_name: Text) {
+// Leaves the file with no name, though it isn't deleted.
+internal fn Directory.forget_names(edit self, file: FileId) {
   for name in copy @names_of(file) { _ = @take_name(name) }
-  @strays[file] = new_name
 }
-
-internal fn Directory.has_lost_track(self, file: FileId) -> Bool { @strays.has(file) }
 
 // Returns the file that has both names.
 internal fn Directory.link(edit self, old_name: Text, new_name: Text) -> FileId {
@@ -235,7 +225,6 @@ internal fn Directory.current_names(self, used: Map<FileId, Text>) -> Map<FileId
 
   var counts = Map<Text, Int>()
   for file, known in used {
-    if @strays.get(file) is some(name) { names[file] = name }
     if names.has(file) { continue }
     name = @deleted_as.get(file) else known
     edit count = counts.get_or_insert(name, 0)

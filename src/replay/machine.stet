@@ -185,35 +185,30 @@ internal fn Machine.still_has(self, pid: Pid, number: Int, open_file: OpenFile) 
   @open_file(pid, number)?.position == open_file.position
 }
 
-// Compares the name that -y gives with what the replay believes. If that's another file's name,
-// the descriptor now stands for that file, and the result is what it was thought to stand for.
-internal fn Machine.check_name(edit self, pid: Pid, descriptor: Descriptor, now: Int) -> OpenFile? {
+// Uses the name that -y gives the descriptor to narrow any doubt about its file. Returns the file,
+// unless that's still in doubt or the replay hasn't met the descriptor.
+internal fn Machine.settle_file(edit self, pid: Pid, descriptor: Descriptor, now: Int) -> FileId? {
   name = try descriptor.name
   edit slot = (try @processes.get(pid)).descriptors.get(descriptor.number) else return none
-  file = @directory.recognize(slot.open_file.file, name, descriptor.is_deleted, now)
+  file = @directory.settle(slot.open_file.file, name, descriptor.is_deleted, now)
   slot.open_file.file = file
-  if @directory.doubts.candidates(file) is not none { return none }
-  if descriptor.is_deleted { @directory.unlink_if_named(file, name, now) }
-  if descriptor.is_deleted or @directory.fits(file, name, is_deleted: false, now: now) {
-    return none
-  }
+  if @directory.doubts.candidates(file) is none { file } else { none }
+}
 
-  earlier = copy slot.open_file
-  if earlier.is_traced and earlier.name == name and @directory.has_lost_track(file) {
-    // It was another descriptor's file that was renamed, and this is the next of that name.
-    slot.open_file.file = @directory.file_since(name, now)
-    return earlier
-  }
+internal fn Machine.set_file(edit self, pid: Pid, number: Int, file: FileId) {
+  @process(pid).descriptors[number].open_file.file = file
+}
 
-  // The number may have been closed and used again unseen, so its position and flag are forgotten.
-  _ = @process(pid).descriptors.swap_remove(descriptor.number)
-  if earlier.is_traced {
-    @directory.lose_track(file, name)
-    _ = @look_up(pid, descriptor, now)
-    @process(pid).descriptors[descriptor.number].open_file.is_traced = true
-  }
+internal fn Machine.forget_descriptor(edit self, pid: Pid, number: Int) {
+  _ = @process(pid).descriptors.swap_remove(number)
+}
 
-  earlier
+// Starts a descriptor that the trace opened afresh, from the name that -y gives it. The number may
+// have been closed and used again unseen, so its position and flag are forgotten.
+internal fn Machine.replace_opened(edit self, pid: Pid, descriptor: Descriptor, now: Int) {
+  @forget_descriptor(pid, descriptor.number)
+  _ = @look_up(pid, descriptor, now)
+  @process(pid).descriptors[descriptor.number].open_file.is_traced = true
 }
 
 // Whether the trace opened the descriptor, and there's no doubt about which file it got.
@@ -270,7 +265,7 @@ internal fn Machine.close_range_on_exec(edit self, pid: Pid, first: Int, last: I
 // Returns the file whose locks the process loses by this.
 internal fn Machine.close(edit self, pid: Pid, descriptor: Descriptor, now: Int) -> FileId? {
   open_file = try @look_up(pid, descriptor, now)
-  _ = @process(pid).descriptors.swap_remove(descriptor.number)
+  @forget_descriptor(pid, descriptor.number)
   open_file.released_by_closing()
 }
 

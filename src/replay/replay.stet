@@ -1,6 +1,8 @@
 // Replays a trace's calls in order. Each begins on its first line and is finished on its last.
 pub module
 
+part outside_changes
+
 import locks/contention { Contention, Release }
 import locks/instants { Instant, end_of, start_of }
 import locks/ranges { Range, from_length, whole_file }
@@ -34,9 +36,10 @@ type Replay {
   resolver: Resolver,
   files: Map<FileId, LockedFile> = Map(),
   namesakes: Namesakes = Namesakes(),
+  strays: Map<FileId, Text> = Map(),  // The new name of each file that was renamed from outside.
   files_asked_for: Map<Pid, Set<FileId>> = Map(),  // Where each living process may hold locks.
-  lingering_in: Map<Pid, Set<FileId>> = Map(),     // Where each one that has exited left some.
-  pending: Map<Int, List<Pending>> = Map(),        // By the line where the call starts.
+  lingering_in: Map<Pid, Set<FileId>> = Map(),  // Where each one that has exited left some.
+  pending: Map<Int, List<Pending>> = Map(),  // By the line where the call starts.
   now: Instant = 0,
   findings: Findings,
 }
@@ -142,7 +145,9 @@ fn Replay.see(edit self, sighting: Sighting) {
 
   if descriptor.is_deleted { return }
   @resolver.shown.add(name, sighting.line)
-  if @machine.saw_open(pid, descriptor.number) { @check_name(pid, descriptor, sighting.line) }
+  if @machine.saw_open(pid, descriptor.number) {
+    @follow_outside_change(pid, descriptor, sighting.line)
+  }
 }
 
 fn Replay.begin(edit self, event: Event) {
@@ -316,19 +321,8 @@ fn Replay.note_namesake(edit self, id: FileId) {
   if @shows_names and @is_locked(id) { @namesakes.note(id) }
 }
 
-// A file that has changed unseen was renamed or closed. Its locks would only be blamed wrongly.
-// If the trace doesn't open the descriptor, it's too unsure of the file to drop anyone else's.
-fn Replay.check_name(edit self, pid: Pid, descriptor: Descriptor, line: Int) {
-  earlier = @machine.check_name(pid, descriptor, line) else return
-  file = @files.get(earlier.file) else return
-  holders = Set.of(file.contention.table.locks.map(lock => lock.request.pid))
-    .filter(holder => earlier.is_traced or holder == pid)
-  for holder in holders { @forget(earlier.file, holder) }
-  if not holders.is_empty() { @findings.list(line, :changed_name) }
-}
-
 fn Replay.begin_close(edit self, pid: Pid, descriptor: Descriptor, line: Int) {
-  @check_name(pid, descriptor, line)
+  @follow_outside_change(pid, descriptor, line)
   file = @machine.close(pid, descriptor, line) else return
   @begin_release(file, Release { pid, range: whole_file, line })
 }
@@ -428,7 +422,7 @@ fn Replay.locate(edit self, event: Event, span: Span, can_wait: Bool) -> (OpenFi
 
 fn Replay.find_target(edit self, event: Event, span: Span, can_wait: Bool) -> (OpenFile, Range) {
   pid = @machine.pid_of(event.thread)
-  @check_name(pid, span.descriptor, event.start_line)
+  @follow_outside_change(pid, span.descriptor, event.start_line)
   open_file =
     @machine.look_up(pid, span.descriptor, event.start_line) else fail Reason.unknown_descriptor
   if @machine.directory.doubts.candidates(open_file.file) is not none { fail Reason.uncertain_file }
@@ -558,9 +552,11 @@ fn Replay.into_findings(take self) -> Findings {
 
   var found = take @findings
   @files.retain((_, file) => not file.contention.table.locks.is_empty())
-  names = @machine.directory.current_names(Map.of_pairs(@files.map((id, file) => (id, file.name))))
+  followed = @files.filter_map((id, file) => if @strays.has(id) { none } else { (id, file.name) })
+  names = @machine.directory.current_names(Map.of_pairs(followed))
   for id, file in @files {
-    for lock in file.contention.table.locks { found.held.push(Held { file: names[id], lock }) }
+    name = @strays.get(id) else names[id]
+    for lock in file.contention.table.locks { found.held.push(Held { file: name, lock }) }
   }
 
   found.held.sort_by(held => (held.file[..], held.lock.range.first, held.lock.request.end_line))
