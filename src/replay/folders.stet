@@ -25,11 +25,12 @@ data WorkingFolder {
 internal type WorkingFolders {
   shows_names: Bool,  // Whether the trace was recorded with -y.
   by_pid: Map<Pid, WorkingFolder> = Map(),
-  internal readonly of_calls: FoldersOfCalls,
+  given: FoldersOfCalls,
+  internal readonly found: FoldersOfCalls = Map(),
 }
 
-internal fn WorkingFolders.new(shows_names: Bool, take of_calls: FoldersOfCalls) -> WorkingFolders {
-  WorkingFolders { shows_names, of_calls }
+internal fn WorkingFolders.new(shows_names: Bool, take given: FoldersOfCalls) -> WorkingFolders {
+  WorkingFolders { shows_names, given }
 }
 
 internal fn WorkingFolders.fork(edit self, parent: Pid, child: Pid) {
@@ -64,7 +65,9 @@ internal fn WorkingFolders.use_for(
     folder.current(directory)
   }
 
-  if @of_calls.get(call.start_line) is some(path) { return Folder.real(path) }
+  // This replay has only found the call's folder by now if its second name has just shown it.
+  shown_later = @found.get(call.start_line) else @given.get(call.start_line)
+  if shown_later is some(path) { return Folder.real(path) }
   Folder { place, is_real: folder.is_shown }
 }
 
@@ -76,9 +79,7 @@ internal fn WorkingFolders.show(edit self, pid: Pid, path: Text, now: Int, direc
 
   place = Resolved { path }
   for line in replace(edit folder.unplaced, []) {
-    if place != folder.place and not directory.has_changed_since(path, line) {
-      @of_calls[line] = path
-    }
+    if place != folder.place and not directory.has_changed_since(path, line) { @found[line] = path }
   }
 
   folder.place = place
@@ -90,7 +91,7 @@ internal fn WorkingFolders.show(edit self, pid: Pid, path: Text, now: Int, direc
 internal fn WorkingFolders.begin_change(edit self, pid: Pid, change: Event) {
   edit folder = @by_pid.get_or_insert_by(pid, WorkingFolder.new)
   for call in replace(edit folder.under_way, []) {
-    if call.end_line > change.start_line { @of_calls[call.start_line] = unknown }
+    if call.end_line > change.start_line { @found[call.start_line] = unknown }
   }
 
   folder.unplaced.clear()

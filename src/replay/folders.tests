@@ -38,3 +38,14 @@ test "no folder counts for a call that overlaps another thread's chdir" {
   ]
   expect names_after(start + each(races) + [shows(1, "/e")]) == ["/d/a", "/e/a"]
 }
+
+test "if a folder is renamed while a call's line is written, the second name has the new path" {
+  expect names_after([
+    "1 clone(flags=CLONE_FS|CLONE_FILES|CLONE_THREAD) = 2",
+    `3 rename("/c", "/link/e" <unfinished ...>`,
+    `1 renameat(AT_FDCWD</c>, "b", AT_FDCWD</e>, "a" <unfinished ...>`,
+    each("", `2 chdir("/f") = 0`),
+    "1 <... renameat resumed>) = 0",
+    "3 <... rename resumed>) = 0",
+  ]) == ["/d/a", "/e/a (deleted)"]
+}

@@ -30,16 +30,19 @@ data Activity {
   racing_until: Int = 0,  // The last line of the moves whose order matters, and isn't known.
 }
 
+// The lines of the lock calls that a move began in the middle of.
+internal type DisturbedCalls = Set<Int>
+
 // A file's inherited positions may really be one, so only the latest to change is known.
 internal type Positions {
   all: List<Position> = [],
   latest_inherited: Map<FileId, PositionId> = Map(),
   activity: Map<Sharing, Activity> = Map(),
-  // The lines of the lock calls that a move began in the middle of. The next replay starts from it.
-  internal readonly disturbed: Set<Int>,
+  given: DisturbedCalls,
+  internal readonly found: DisturbedCalls = Set(),
 }
 
-internal fn Positions.new(take disturbed: Set<Int>) -> Positions { Positions { disturbed } }
+internal fn Positions.new(take given: DisturbedCalls) -> Positions { Positions { given } }
 
 internal fn Positions.add_opened(edit self, appends: Bool) -> PositionId {
   @add(Position { offset: 0, appends })
@@ -65,7 +68,7 @@ internal fn Positions.origin(edit self, id: PositionId, call: Event, can_wait: B
     move.end_line > call.start_line and may_move_from(offset, move.movement)
   })
 
-  if is_moving or @disturbed.has(call.start_line) { return none }
+  if is_moving or @given.has(call.start_line) { return none }
   if not can_wait and call.end_line > call.start_line {
     edit readings = @activity.get_or_insert(@sharing(id), Activity {}).readings
     readings.retain(reading => reading.end_line > call.start_line)
@@ -83,7 +86,7 @@ internal fn Positions.begin_move(edit self, id: PositionId, movement: Movement, 
   edit activity = @activity.get_or_insert(sharing, Activity {})
   activity.readings.retain(reading => reading.end_line > call.start_line)
   for reading in activity.readings {
-    if may_move_from(reading.offset, movement) { _ = @disturbed.add(reading.start_line) }
+    if may_move_from(reading.offset, movement) { _ = @found.add(reading.start_line) }
   }
 
   activity.moves.retain(other => other.end_line > call.start_line)

@@ -12,7 +12,8 @@ import strace/names { Descriptor, working_folder }
 import ./directory { Directory, FileId }
 import ./doubts { Doubts }
 import ./findings { Blocked, Contradiction, Failure, Findings, Listing, Held, Reason }
-import ./folders { FoldersOfCalls, WorkingFolders }
+import ./folders { WorkingFolders }
+import ./hindsight { Hindsight }
 import ./history { History }
 import ./resolver { ChangedName, Resolver }
 import ./machine { Machine, OpenFile }
@@ -61,41 +62,29 @@ pub fn run(trace: Trace, keeps_history: Bool = false) -> Findings {
   replay.into_findings()
 }
 
-// What a trace shows only after the lines that depend on it. One replay finds it for the next.
-data Hindsight {
-  folders: FoldersOfCalls = Map(),
-  doubts: Doubts? = none,
-  disturbed: Set<Int> = Set(),
-}
-
 fn play_with_hindsight(trace: Trace, keeps_history: Bool) -> Replay {
-  var known = Hindsight {}
+  var given = Hindsight {}
   loop {
-    replay = play(trace, known, keeps_history)
-
-    // Each kind is learned once, and depends on those before it.
-    if known.folders.is_empty() and not replay.resolver.folders.of_calls.is_empty() {
-      known = Hindsight { folders: replay.resolver.folders.of_calls }
-    } else if known.doubts is none and replay.machine.directory.doubts.hindsight() is some(doubts) {
-      known = Hindsight { folders: known.folders, doubts }
-    } else if known.disturbed.is_empty() and not replay.machine.positions.disturbed.is_empty() {
-      known.disturbed = replay.machine.positions.disturbed
-    } else {
-      return replay
+    replay = play(trace, given, keeps_history)
+    found = Hindsight {
+      folders: replay.resolver.folders.found,
+      files: replay.machine.directory.doubts.found,
+      disturbed: replay.machine.positions.found,
     }
+
+    if not given.learn(found) { return replay }
   }
 }
 
-fn play(trace: Trace, known: Hindsight, keeps_history: Bool) -> Replay {
-  directory = Directory(known.doubts else Doubts())
+fn play(trace: Trace, given: Hindsight, keeps_history: Bool) -> Replay {
   var replay = Replay {
     shows_names: trace.shows_names(),
     shows_reads_and_writes: trace.events.any(
       event => event.action is :move(_, :read(_) | :write(_))
     ),
     threads_with_lines: trace.threads,
-    machine: Machine(directory, Positions(known.disturbed), trace.running),
-    resolver: Resolver(WorkingFolders(trace.shows_names(), known.folders)),
+    machine: Machine(Directory(Doubts(given.files)), Positions(given.disturbed), trace.running),
+    resolver: Resolver(WorkingFolders(trace.shows_names(), given.folders)),
     findings: Findings { history: if keeps_history { History() } else { none } },
   }
 
