@@ -1,7 +1,7 @@
 // Replays a trace's calls in order. Each begins on its first line and is finished on its last.
 pub module
 
-part outside_changes
+part name_changes, outside_changes
 
 import locks/contention { Contention, Release }
 import locks/instants { Instant, end_of, start_of }
@@ -190,33 +190,10 @@ fn Replay.begin(edit self, event: Event) {
       @machine.begin_ending(event.thread, is_exit: event.action is not :end_thread)
       @note_if_dying(pid)
     }
-    :unlink(place) => if @names_changed_by(event, [place]) is some([name]) {
-      @check_namesakes([name], line)
-      file = @machine.directory.unlink(name.path, event.end_line)
-      if name.is_guess and @is_locked(file) { @findings.list(line, :guessed_link) }
-    }
-    :link(source, target) => if @names_changed_by(event, [source, target]) is some([from, to]) {
-      @note_namesake(@machine.directory.link(from.path, to.path))
-    }
-    :rename(source, target) | :exchange(source, target) => {
-      some([from, to]) = @names_changed_by(event, [source, target]) else return
-      @check_namesakes([from, to], line)
-      if from.path == to.path { return }
-
-      exchanges = event.action is :exchange(_, _)
-      @resolver.shown.keep_past(to.path, event.end_line, @machine.directory)
-      if exchanges {
-        @resolver.shown.keep_past(from.path, event.end_line, @machine.directory)
-      }
-
-      (moved, displaced) = @machine.directory.rename(from.path, to.path, event.end_line, exchanges)
-
-      for file in moved + displaced { @note_namesake(file) }
-      if (from.is_guess and moved.any(file => @is_locked(file)))
-          or (to.is_guess and displaced.any(file => @is_locked(file))) {
-        @findings.list(line, :guessed_link)
-      }
-    }
+    :unlink(place) => @unlink(event, place)
+    :link(source, target) => @link(event, source, target)
+    :rename(source, target) => @rename(event, source, target, exchanges: false)
+    :exchange(source, target) => @rename(event, source, target, exchanges: true)
     :change_folder(_) => @resolver.folders.begin_change(pid, event)
     :move(descriptor, movement) => @machine.begin_move(event, descriptor, movement)
     :move_two(one, other) => for each in [one, other] { @machine.begin_move(event, each, :unknown) }
@@ -275,41 +252,6 @@ fn Replay.finish(edit self, event: Event) {
   }
 }
 
-// Returns the paths of a call that changes names, or else lists it. It's listed too if it races
-// with another such call.
-fn Replay.names_changed_by(edit self, event: Event, places: [Place]) -> List<ChangedName>? {
-  var names = List<ChangedName>()
-  for place in places {
-    name = @resolver.resolve_change(event, place, @machine) else {
-      @findings.list(event.start_line, :unknown_folder)
-      return none
-    }
-
-    names.push(name)
-  }
-
-  if not @machine.directory.begin_change(
-    names.map(name => name.path),
-    event.start_line,
-    event.end_line,
-  ) {
-    @findings.list(event.start_line, :racing_names)
-  }
-
-  names
-}
-
-fn Replay.check_namesakes(edit self, names: [ChangedName], line: Int) {
-  if @namesakes.may_be_missed(names, @machine.directory, id => is_locked(@files, id)) {
-    @findings.list(line, :namesake)
-  }
-}
-
-// Without -y, no file is noted, so no call is listed for its last part.
-fn Replay.note_namesake(edit self, id: FileId) {
-  if @shows_names and @is_locked(id) { @namesakes.note(id) }
-}
-
 fn Replay.begin_close(edit self, pid: Pid, descriptor: Descriptor, line: Int) {
   @follow_outside_change(pid, descriptor, line)
   file = @machine.close(pid, descriptor, line) else return
@@ -328,12 +270,6 @@ fn Replay.begin_exec(edit self, pid: Pid, line: Int) {
   if uncertain.any(file => not closed.has(file) and @has_locks(pid, file)) {
     @findings.list(line, :uncertain_exec)
   }
-}
-
-fn Replay.is_locked(self, id: FileId) -> Bool { is_locked(@files, id) }
-
-fn is_locked(files: Map<FileId, LockedFile>, id: FileId) -> Bool {
-  files.get(id) is some(file) and not file.contention.table.locks.is_empty()
 }
 
 fn Replay.has_locks(self, pid: Pid, id: FileId) -> Bool {
