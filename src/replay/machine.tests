@@ -1,7 +1,6 @@
 import strace/traces { is_refused, locks }
-import ./replays { blame, clean, holders, reasons, replayed }
+import ./replays { blame, clean, holders, opens, reasons, replayed }
 
-const opens = `open("/a", O_RDWR) = 3`
 const execs = `execve("/bin/app", ["app"], 0x7ffd /* 4 vars */) = 0`
 
 // Whether a process that has locked descriptor 3 still has the lock after these calls.

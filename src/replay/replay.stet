@@ -1,7 +1,7 @@
 // Replays a trace's calls in order. Each begins on its first line and is finished on its last.
 pub module
 
-part name_changes, outside_changes
+part name_changes, outside_changes, process_ends
 
 import locks/contention { Contention, Release }
 import locks/instants { Instant, end_of, start_of }
@@ -186,10 +186,8 @@ fn Replay.begin(edit self, event: Event) {
     }
     :start_thread(_) => @machine.start_unseen_thread(pid)
     :announce_exit | :end_process => @begin_exit(pid, line)
-    :exit_thread | :reported_exit | :end_thread => {
-      @machine.begin_ending(event.thread, is_exit: event.action is not :end_thread)
-      @note_if_dying(pid)
-    }
+    :exit_thread | :reported_exit => @begin_ending(event.thread, is_exit: true)
+    :end_thread => @begin_ending(event.thread, is_exit: false)
     :unlink(place) => @unlink(event, place)
     :link(source, target) => @link(event, source, target)
     :rename(source, target) => @rename(event, source, target, exchanges: false)
@@ -228,23 +226,9 @@ fn Replay.finish(edit self, event: Event) {
     :move_two(one, other) => for each in [one, other] {
       @machine.finish_move(event, each, :unknown)
     }
-    :end_process => {
-      if @files_asked_for.swap_remove(pid) is some(ids) {
-        @stop_lingering(pid)  // Any earlier process with this id has been reaped.
-        for id in ids {
-          if @has_locks(pid, id) { _ = @lingering_in.get_or_insert(pid, Set()).add(id) }
-          @note_loss(id, pid, whole_file)
-          @files[id].contention.let_linger(pid)
-        }
-      }
-
-      @end_process(pid)
-    }
-    :exit_thread | :reported_exit | :end_thread => {
-      if @machine.end_thread(event.thread, is_reported: event.action is not :exit_thread) {
-        @end_process(pid)
-      }
-    }
+    :end_process => @finish_quiet_exit(pid)
+    :exit_thread => @end_thread(event.thread, is_reported: false)
+    :reported_exit | :end_thread => @end_thread(event.thread, is_reported: true)
     :reap(child) => @reap(child)
     :failed_lock(_) | :fork(_) | :start_thread(_) | :announce_exit => {}
     :set_close_on_exec(_, _) | :close_range_on_exec(_, _) => {}
@@ -276,44 +260,6 @@ fn Replay.has_locks(self, pid: Pid, id: FileId) -> Bool {
   @files.get(id) is some(file) and file.contention.table.locks.any(lock => lock.request.pid == pid)
 }
 
-fn Replay.begin_exit(edit self, pid: Pid, line: Int) {
-  @machine.note_exit(pid)
-  ids = @files_asked_for.get(pid) else return
-  if edit @findings.history is some(kept) {
-    kept.begin_exit(pid, @now)
-    for id in ids { kept.release(@files[id].contention, pid, whole_file, @now) }
-  }
-
-  for id in ids {
-    @files[id].contention.begin_release(Release {
-      pid,
-      range: whole_file,
-      line,
-      ends_threads: true,
-    })
-  }
-}
-
-fn Replay.note_if_dying(edit self, pid: Pid) {
-  if not @machine.is_ending(pid) { return }
-  ids = @files_asked_for.get(pid) else return
-  for id in ids { @files[id].contention.note_dying(pid) }
-}
-
-// If a process's later thread had an id that's given out again, it has ended with no line to say
-// so.
-fn Replay.end_earlier_thread(edit self, id: Int) {
-  pid = @machine.pid_of(id)
-  if pid != id and @machine.end_thread(id, is_reported: false) { @end_process(pid) }
-}
-
-fn Replay.end_process(edit self, pid: Pid) {
-  @machine.end_process(pid)
-  @resolver.folders.forget(pid)
-  ids = @files_asked_for.swap_remove(pid) else return
-  for id in ids { @forget(id, pid) }
-}
-
 fn Replay.forget(edit self, id: FileId, pid: Pid) {
   @note_loss(id, pid, whole_file)
   @files[id].contention.forget(pid)
@@ -322,17 +268,6 @@ fn Replay.forget(edit self, id: FileId, pid: Pid) {
 fn Replay.note_loss(edit self, id: FileId, pid: Pid, range: Range) {
   edit kept = @findings.history else return
   kept.release(@files[id].contention, pid, range, @now)
-}
-
-// A wait's word isn't enough, since its id may be a container's, or already be a new process's.
-fn Replay.reap(edit self, pid: Pid) {
-  if @machine.has_shown_exit(pid) { @end_process(pid) }
-  @stop_lingering(pid)
-}
-
-fn Replay.stop_lingering(edit self, pid: Pid) {
-  ids = @lingering_in.swap_remove(pid) else return
-  for id in ids { @files[id].contention.stop_lingering(pid) }
 }
 
 // Returns the file and the bytes that a lock call names, or else lists the call.

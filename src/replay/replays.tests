@@ -1,7 +1,12 @@
-// Short ways to replay a trace, and to look at what was found.
+// Calls that many tests make, and short ways to replay a trace and look at what was found.
 import strace/traces { read_trace }
 import ./findings { Findings, Reason }
 import ./replay
+
+pub const opens = `open("/a", O_RDWR) = 3`
+
+pub const clones_thread =
+  `clone3({flags=CLONE_VM|CLONE_FILES|CLONE_THREAD} => {parent_tid=[2]}, 88) = 2`
 
 pub fn replayed(lines: [Text]) -> Findings { replay.run(read_trace(lines)) }
 
