@@ -34,7 +34,7 @@ fn Replay.follow_new_name(edit self, pid: Pid, descriptor: Descriptor, name: Tex
   // Its locks would only be blamed wrongly. But if the trace doesn't open the descriptor, it's too
   // unsure of the file to drop anyone else's.
   holders = @holders_of(file).filter(holder => is_traced or holder == pid)
-  for holder in holders { @forget(file, holder) }
+  for holder in holders { @drop_locks(file, holder) }
   if not holders.is_empty() { @findings.list(line, :changed_name) }
 }
 

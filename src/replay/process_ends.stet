@@ -59,7 +59,7 @@ fn Replay.end_process(edit self, pid: Pid) {
   @machine.end_process(pid)
   @resolver.folders.forget(pid)
   ids = @files_asked_for.swap_remove(pid) else return
-  for id in ids { @forget(id, pid) }
+  for id in ids { @drop_locks(id, pid) }
 }
 
 // A wait's word isn't enough, since its id may be a container's, or already be a new process's.
