@@ -6,6 +6,8 @@
 // way are kept beside it.
 pub module
 
+part obstacles
+
 import ./lock_table {
   LockTable, can_share, holds, is_in_way, is_part_of_one, parts_missing_from, parts_outside_all,
 }
@@ -20,8 +22,8 @@ pub data Release {
   ends_threads: Bool = false,  // So it takes effect after their calls, as an exec or an exit does.
 }
 
-// It isn't certain if the lock was being taken or released at the same time as the request ran.
-pub data Blocker { conflict: Conflict, is_certain: Bool }
+// It isn't sure if the lock was being taken or released at the same time as the request ran.
+pub data Blocker { conflict: Conflict, is_sure: Bool }
 
 // There are no blockers if the holder isn't in the trace.
 pub type Explanation { pub readonly request: Request, pub readonly blockers: List<Blocker> }
@@ -39,7 +41,7 @@ spec fn Explanation.names(self, taken: Request, byte: Int) -> Bool {
 // The same, with no "perhaps".
 spec fn Explanation.names_for_sure(self, taken: Request, byte: Int) -> Bool {
   any blocker in @blockers {
-    blocker.is_certain
+    blocker.is_sure
       and blocker.conflict.lock.request == taken
       and blocker.conflict.overlap.has(byte)
   }
@@ -63,7 +65,7 @@ spec fn Explanation.is_no_surer_than(self, earlier: Explanation) -> Bool {
 data Attempt {
   explanation: Explanation,
   lingering: List<Lock>,  // Those that were in its way when it began.
-  doubted_until: Int,  // The last line of the downgrades that made any of its blockers uncertain.
+  doubted_until: Int,     // The last line of the downgrades that made any of its blockers unsure.
 }
 
 pub type Contention {
@@ -164,7 +166,7 @@ pub fn Contention.begin_request(edit self, request: Request) {
       attempt.explanation.names(taken, byte) == is_in_way(@table.locks, request, taken, byte)
     }
 
-  blockers = @table.conflicts(request).map(conflict => Blocker { conflict, is_certain: false })
+  blockers = @table.conflicts(request).map(conflict => Blocker { conflict, is_sure: false })
   firm = @firm_conflicts(request, request.pid)
   explanation = sure_only_of(Explanation { request, blockers }, firm)
   lingering = @lingering.filter(lock => request.conflict_with(lock) is not none)
@@ -173,7 +175,7 @@ pub fn Contention.begin_request(edit self, request: Request) {
 
 fn Contention.doubted_until(self, explanation: Explanation) -> Int {
   downgrades = explanation.blockers
-    .filter(blocker => not blocker.is_certain)
+    .filter(blocker => not blocker.is_sure)
     .flat_map(blocker => @downgrades_by(blocker.conflict.lock.request.pid))
   downgrades.map(downgrade => downgrade.end_line).max() else 0
 }
@@ -181,7 +183,7 @@ fn Contention.doubted_until(self, explanation: Explanation) -> Int {
 // Returns the locks that a request was granted in spite of, though nothing was releasing them.
 // The trace must have left something out. Ask before the request is finished.
 pub fn Contention.contradictions(self, request: Request) -> List<Conflict> {
-  if request.outcome is :granted { @obstacles(request) } else { [] }
+  if request.outcome is :granted { @obstacles(request, request.pid) } else { [] }
 }
 
 // Whether a call that's returning may have taken effect after one that another thread of its
@@ -198,7 +200,7 @@ pub fn Contention.is_racing(self, pid: Pid, range: Range, mode: Mode?, start_lin
       and other.outcome is :granted
       and other.mode != mode
       and other.range.overlaps(range)
-      and not @obstacles(other).any(conflict => conflict.lock.request.end_line < start_line)
+      and not @obstacles(other, pid).any(conflict => conflict.lock.request.end_line < start_line)
   })
 }
 
@@ -229,7 +231,7 @@ pub fn Contention.finish_request(edit self, request: Request) -> Explanation? {
 
   @drop_the_dead(request)
   @table.settle(request)
-  for edit other in @attempts { other.explanation.meet(lock, is_certain: true) }
+  for edit other in @attempts { other.explanation.meet(lock, is_sure: true) }
   @confirm_blockers(request)
 
   has_waited =
@@ -262,8 +264,7 @@ fn Explanation.confirm(edit self, firm: [Conflict]) {
   sure = Set.of(firm.map(conflict => (conflict.lock.request, conflict.overlap)))
   @blockers = @blockers.map(blocker => Blocker {
     conflict: blocker.conflict,
-    is_certain: blocker.is_certain
-      or sure.has((blocker.conflict.lock.request, blocker.conflict.overlap)),
+    is_sure: blocker.is_sure or sure.has((blocker.conflict.lock.request, blocker.conflict.overlap)),
   })
 }
 
@@ -332,12 +333,12 @@ spec fn Contention.has_lost_only_the_dying(self, earlier: Contention) -> Bool {
   }
 }
 
-fn Explanation.meet(edit self, lock: Lock, is_certain: Bool) {
+fn Explanation.meet(edit self, lock: Lock, is_sure: Bool) {
   claim @adds(old self, [lock])
-  claim if not is_certain { @is_no_surer_than(old self) }
+  claim if not is_sure { @is_no_surer_than(old self) }
 
   if @request.conflict_with(lock) is some(conflict) {
-    @blockers.push(Blocker { conflict, is_certain })
+    @blockers.push(Blocker { conflict, is_sure })
   }
 }
 
@@ -348,13 +349,13 @@ fn Explanation.suspect(edit self, locks: [Lock]) {
   for at, lock in locks {
     invariant @adds(old self, locks[..at]) and @is_no_surer_than(old self)
 
-    @meet(lock, is_certain: false)
+    @meet(lock, is_sure: false)
   }
 }
 
 // An exit may have been over long ago, so its locks are only named if there's no sure blocker.
 fn Explanation.fall_back_on(edit self, lingering: [Lock]) {
-  if not @blockers.any(blocker => blocker.is_certain) { @suspect(lingering) }
+  if not @blockers.any(blocker => blocker.is_sure) { @suspect(lingering) }
 }
 
 fn Contention.explain_failure(self, attempt: Attempt) -> Explanation {
@@ -380,7 +381,9 @@ fn Contention.explain_failure(self, attempt: Attempt) -> Explanation {
   explanation
 }
 
-// The kernel may have granted a request that hasn't returned yet, unless that's still blocked.
+// The kernel may have granted a request that hasn't returned yet, unless that has an obstacle. If a
+// lock was held throughout the failure, a firm lock is enough, even though its holder may be dead.
+// Otherwise, killing a holder to end a stall would put its waiters under suspicion for all of it.
 fn Contention.early_grants(self, failed: Request, held_throughout: [Conflict]) -> List<Lock> {
   claim every lock in result {
     any other in @attempts { other.explanation.request == lock.request }
@@ -389,28 +392,15 @@ fn Contention.early_grants(self, failed: Request, held_throughout: [Conflict]) -
   @attempts.filter_map(other => {
     lock = try other.explanation.request.lock()
     _ = try failed.conflict_with(lock)
-    if @is_still_blocked(lock.request, failed.pid, held_throughout) { none } else { lock }
+    is_blocked = if held_throughout.is_empty() {
+      not @obstacles(lock.request, failed.pid).is_empty()
+    } else {
+      held_throughout.any(conflict => lock.request.conflict_with(conflict.lock) is not none)
+        or not @firm_conflicts(lock.request, failed.pid).is_empty()
+    }
+
+    if is_blocked { none } else { lock }
   })
-}
-
-// A process is only supposed to have been killed already if no lock was held throughout a failure.
-// Otherwise, killing a holder to end a stall would put its waiters under suspicion for all of it.
-// The process whose call failed was alive in any case.
-fn Contention.is_still_blocked(
-  self,
-  request: Request,
-  caller: Pid,
-  held_throughout: [Conflict],
-) -> Bool {
-  if held_throughout.is_empty() {
-    return @firm_conflicts(request, caller).any(conflict => {
-      holder = conflict.lock.request.pid
-      holder == caller or not @dying.has(holder)
-    })
-  }
-
-  held_throughout.any(conflict => request.conflict_with(conflict.lock) is not none)
-    or not @firm_conflicts(request, caller).is_empty()
 }
 
 // Names these conflicts for sure, and all the other bytes that the attempt names with "perhaps".
@@ -429,71 +419,11 @@ fn sure_only_of(attempt: Explanation, sure: [Conflict]) -> Explanation {
       and if result.names_for_sure(taken, byte) { is_held }
   }
 
-  blockers = sure.map(conflict => Blocker { conflict, is_certain: true })
+  blockers = sure.map(conflict => Blocker { conflict, is_sure: true })
   var explanation = Explanation { request: attempt.request, blockers }
   met = attempt.blockers.map(blocker => blocker.conflict.lock)
   explanation.suspect(parts_missing_from(sure.map(conflict => conflict.lock), met))
   explanation
-}
-
-// Returns the locks that the kernel can't have granted this request past.
-fn Contention.obstacles(self, request: Request) -> List<Conflict> {
-  @firm_conflicts(request, request.pid)
-    .filter(conflict => not @dying.has(conflict.lock.request.pid))
-}
-
-// Returns what's in the request's way, apart from the bytes that are being released. The caller is
-// the process whose line is being replayed, so it's alive.
-fn Contention.firm_conflicts(self, request: Request, caller: Pid) -> List<Conflict> {
-  claim every conflict in result { @is_in_table(conflict, request) }
-
-  conflicts = @table.conflicts(request)
-  downgrades = @unblocked_downgrades(conflicts, caller)
-  var firm = List<Conflict>()
-  for conflict in conflicts {
-    invariant every each in firm { @is_in_table(each, request) }
-
-    holes = @ranges_being_released(conflict, downgrades)
-    if holes.is_empty() {
-      firm.push(conflict)
-    } else {
-      parts = parts_outside_all(conflict.lock, holes)
-      firm.append(parts.filter_map(part => request.conflict_with(part)))
-    }
-  }
-
-  firm
-}
-
-spec fn Contention.is_in_table(self, conflict: Conflict, request: Request) -> Bool {
-  conflict.wanted == request.range
-    and stands_in_way(conflict.lock, request)
-    and is_part_of_one(conflict.lock, @table.locks)
-}
-
-// Returns the ranges of the holder's unlocks, and of its downgrades among these, that touch the
-// overlap.
-fn Contention.ranges_being_released(
-  self,
-  conflict: Conflict,
-  downgrades: [Request],
-) -> List<Range> {
-  held = conflict.lock.request
-  var ranges = List<Range>()
-  for release in @releases {
-    if release.pid == held.pid and release.range.overlaps(conflict.overlap) {
-      ranges.push(release.range)
-    }
-  }
-
-  if held.mode is :read { return ranges }
-  for request in downgrades {
-    if request.pid == held.pid and request.range.overlaps(conflict.overlap) {
-      ranges.push(request.range)
-    }
-  }
-
-  ranges
 }
 
 // Returns the process's requests under way that will put read locks in place of any that it has.
@@ -522,7 +452,7 @@ fn Contention.unblocked_downgrades(self, conflicts: [Conflict], caller: Pid) -> 
   }
 
   while queue.pop() is some(downgrade) {
-    if @sure_blocker_of(downgrade, unblocked, caller) is some(holder) {
+    if @holder_of_obstacle(downgrade, unblocked, caller) is some(holder) {
       if not behind.has(holder) { queue.append(@downgrades_by(holder)) }
       behind.get_or_insert(holder, []).push(downgrade)
     } else {
@@ -532,14 +462,4 @@ fn Contention.unblocked_downgrades(self, conflicts: [Conflict], caller: Pid) -> 
   }
 
   unblocked
-}
-
-// Returns a process that's surely alive, and in the request's way even after these downgrades.
-fn Contention.sure_blocker_of(self, request: Request, downgrades: [Request], caller: Pid) -> Pid? {
-  @table.locks.first_where(lock => {
-    conflict = request.conflict_with(lock) else return false
-    (lock.request.pid == caller or not @dying.has(lock.request.pid))
-      and parts_outside_all(lock, @ranges_being_released(conflict, downgrades))
-        .any(part => part.range.overlaps(request.range))
-  })?.request.pid
 }

@@ -11,13 +11,11 @@ fn Contention.run(edit self, request: Request) -> Explanation? {
   @finish_request(request)
 }
 
-// Lists the processes that are blamed, with a question mark after each that isn't certain.
+// Lists the processes that are blamed, with a question mark after each that isn't sure.
 fn blamed(found: Explanation?) -> Text {
   explanation = found else return "no wait"
   explanation.blockers
-    .map(
-      blocker => "{blocker.conflict.lock.request.pid}{if blocker.is_certain { "" } else { "?" }}"
-    )
+    .map(blocker => "{blocker.conflict.lock.request.pid}{if blocker.is_sure { "" } else { "?" }}")
     .join(" ")
 }
 
@@ -128,7 +126,7 @@ test "the part of a lock that's unlocked while a refusal runs is named apart fro
   file.begin_request(refusal)
   file.finish_release(Release { pid: 1, range: bytes(0, 3), line: 3 })
   explanation = file.finish_request(refusal) else panic("a refusal is explained")
-  expect explanation.blockers.map(blocker => (blocker.conflict.overlap, blocker.is_certain))
+  expect explanation.blockers.map(blocker => (blocker.conflict.overlap, blocker.is_sure))
     == [(bytes(4, 9), true), (bytes(0, 3), false)]
 }
 

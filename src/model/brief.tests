@@ -8,13 +8,13 @@ data Line {
   text: Text,
   lock: NamedLock,
   overlap: Stretch? = none,
-  is_certain: Bool = true,
+  is_sure: Bool = true,
   file: Text = "",
 }
 
 fn Line.is_like(self, other: Line) -> Bool {
-  (@file, @lock.pid, @lock.mode, @is_certain)
-    == (other.file, other.lock.pid, other.lock.mode, other.is_certain)
+  (@file, @lock.pid, @lock.mode, @is_sure)
+    == (other.file, other.lock.pid, other.lock.mode, other.is_sure)
 }
 
 fn Line.bytes(self) -> Stretch { @overlap else @lock.bytes }
@@ -51,7 +51,7 @@ fn one_line(group: [Line]) -> Text {
     + "taken on lines {taken[0]} to {taken[taken.size - 1]}"
   if first.overlap is none { return "  {first.file}: pid {first.lock.pid} has {locks}" }
   overlap = written(span(group.map(line => line.bytes())))
-  doubt = if first.is_certain { "" } else { "perhaps " }
+  doubt = if first.is_sure { "" } else { "perhaps " }
   "  {doubt}blocked on {overlap} by pid {first.lock.pid}, with {locks}"
 }
 
@@ -76,12 +76,7 @@ fn brief_from(full: [Text]) -> List<Text> {
     if found.paragraphs.get(number) is some(paragraph) {
       for at, blame in paragraph.blames {
         text = section[2 + at]
-        lines.push(Line {
-          text,
-          lock: blame.lock,
-          overlap: blame.overlap,
-          is_certain: blame.is_certain,
-        })
+        lines.push(Line { text, lock: blame.lock, overlap: blame.overlap, is_sure: blame.is_sure })
       }
     } else if section[0] == "Held when the trace ends:" {
       for at, (file, lock) in found.held { lines.push(Line { text: section[1 + at], lock, file }) }

@@ -115,7 +115,7 @@ fn Kernel.check_blame(self, call: Call, ask: Ask, blame: Blame, steady: [Hold]) 
 
   for hold in @holds_named(blame.lock, blame.overlap) {
     expect steady.all(other => can_coexist(hold, other) or @may_be_dead(other, call, steady))
-    if blame.is_certain { expect hold.from < to and from < @in_way_until(hold, call) }
+    if blame.is_sure { expect hold.from < to and from < @in_way_until(hold, call) }
   }
 }
 
@@ -158,7 +158,7 @@ fn Kernel.check_request(self, call: Call, found: Paragraph?) {
     @check_blame(call, ask, blame, steady)
     holds = @holds_named(blame.lock, blame.overlap)
     named.extend(holds)
-    if blame.is_certain { named_for_sure.extend(holds) }
+    if blame.is_sure { named_for_sure.extend(holds) }
   }
 
   expect named.all(hold => named.count(other => other == hold) == 1)
@@ -181,7 +181,7 @@ fn ending(call: Call, blames: [Blame]) -> Text {
     some(:killed) => "waited until it was killed on line {line}, and was never granted"
     some(:done(_)) => {
       expect call.action is :lock(Ask { can_wait: true, .. }) and not blames.is_empty()
-      verb = if blames.any(blame => blame.is_certain) { "waited" } else { "may have waited" }
+      verb = if blames.any(blame => blame.is_sure) { "waited" } else { "may have waited" }
       "{verb}, and was granted on line {line}"
     }
     some(:bad_descriptor) => panic("the call is a request")

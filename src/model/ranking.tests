@@ -102,9 +102,7 @@ fn Run.call_on(self, line: Int) -> Call {
 }
 
 fn names(paragraph: Paragraph, line: Int, for_sure: Bool) -> Bool {
-  paragraph.blames.any(
-    blame => blame.lock.asked_line == line and (blame.is_certain or not for_sure)
-  )
+  paragraph.blames.any(blame => blame.lock.asked_line == line and (blame.is_sure or not for_sure))
 }
 
 data Entry { rank: List<Int>, lines: List<Text> }
@@ -166,7 +164,7 @@ fn compare(options: Options, seed: u64, steps: Size) {
   paragraphs = report_on(run.trace).paragraphs
   named = Set.of(paragraphs.flat_map(each => each.blames.map(blame => blame.lock.asked_line)))
   entries = named.map(line => run.entry_for(line, paragraphs)).sorted_by(entry => entry.rank)
-  unsure = paragraphs.count(each => not each.blames.any(blame => blame.is_certain))
+  unsure = paragraphs.count(each => not each.blames.any(blame => blame.is_sure))
   totals = "requests refused or delayed: {paragraphs.size}; with no sure holder: {unsure}; "
     + "locks named: {named.size}"
 

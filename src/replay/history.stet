@@ -60,7 +60,7 @@ internal fn History.grant(edit self, file: Contention, request: Request, has_end
 // Call this as the request ends. A lock may be named in many pieces, and counts once.
 internal fn History.blame(edit self, explanation: Explanation) {
   sure = explanation.blockers.filter_map(blocker => {
-    if blocker.is_certain { blocker.conflict.lock.request.start_line } else { none }
+    if blocker.is_sure { blocker.conflict.lock.request.start_line } else { none }
   })
 
   for line in Set.of(sure) { @tenures[line].block(explanation.request) }

@@ -17,7 +17,7 @@ test "a process holds its locks until its last thread has gone" {
     "1 +++ exited with 0 +++",
   ])
   expect blame(found) == [(5, 1, 2)]
-  expect not found.blocked[0].explanation.blockers[0].is_certain
+  expect not found.blocked[0].explanation.blockers[0].is_sure
   expect holders(found) == []
 }
 
@@ -56,7 +56,7 @@ test "if the trace doesn't say when an exit was over, its locks may explain a re
     "2 {is_refused("3</a>")}",
   ])
   expect blame(found) == [(3, 1, 1)]
-  expect found.blocked.size == 2 and not found.blocked[0].explanation.blockers[0].is_certain
+  expect found.blocked.size == 2 and not found.blocked[0].explanation.blockers[0].is_sure
 }
 
 test "a refusal can be the fault of a waiter whose holder isn't yet known to be dead" {

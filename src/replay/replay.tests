@@ -138,7 +138,7 @@ test "a holder that's unlocking part of a lock is still blamed for sure on the r
   ])
   blockers = found.blocked[0].explanation.blockers
   expect blockers.map(
-    each => (each.conflict.overlap.first, each.conflict.overlap.last, each.is_certain)
+    each => (each.conflict.overlap.first, each.conflict.overlap.last, each.is_sure)
   ) == [(1, 9, true), (0, 0, false)]
 }
 

@@ -12,9 +12,7 @@ spec fn names(explanation: Explanation, grant: Request) -> Bool {
 }
 
 spec fn names_for_sure(explanation: Explanation, grant: Request) -> Bool {
-  any blocker in explanation.blockers {
-    blocker.conflict.lock.request == grant and blocker.is_certain
-  }
+  any blocker in explanation.blockers { blocker.conflict.lock.request == grant and blocker.is_sure }
 }
 
 type Column = refusals | waits | perhaps
@@ -91,12 +89,12 @@ fn named_by(explanation: Explanation) -> Map<Request, Bool> {
   var named = Map<Request, Bool>()
   for blocker in explanation.blockers {
     edit is_sure = named.get_or_insert(blocker.conflict.lock.request, false)
-    if blocker.is_certain { is_sure = true }
+    if blocker.is_sure { is_sure = true }
   }
 
   named
 }
 
 internal fn with_no_sure_holder(paragraphs: [Blocked]) -> Int {
-  paragraphs.count(blocked => not blocked.explanation.blockers.any(blocker => blocker.is_certain))
+  paragraphs.count(blocked => not blocked.explanation.blockers.any(blocker => blocker.is_sure))
 }

@@ -3,7 +3,7 @@ import locks/ranges { Range }
 import locks/requests { Lock, Mode, Pid }
 
 // Lines fold only if they agree on all of this.
-internal data Holder { pid: Pid, mode: Mode, is_certain: Bool }
+internal data Holder { pid: Pid, mode: Mode, is_sure: Bool }
 
 // One line of the full report, or several that were folded together.
 internal data Fold {
@@ -15,10 +15,10 @@ internal data Fold {
   last_taken: Int,
 }
 
-internal fn Fold.new(place: Int, lock: Lock, is_certain: Bool = true) -> Fold {
+internal fn Fold.new(place: Int, lock: Lock, is_sure: Bool = true) -> Fold {
   taken = lock.request
   Fold {
-    holder: Holder { pid: taken.pid, mode: taken.mode, is_certain },
+    holder: Holder { pid: taken.pid, mode: taken.mode, is_sure },
     range: lock.range,
     count: 1,
     place,
@@ -94,7 +94,7 @@ internal fn fold(lines: [Fold]) -> List<Fold> {
 }
 
 fn by_holder_and_offset(line: Fold) -> (Pid, Bool, Bool, Int) {
-  (line.holder.pid, line.holder.mode is :write, line.holder.is_certain, line.range.first)
+  (line.holder.pid, line.holder.mode is :write, line.holder.is_sure, line.range.first)
 }
 
 // Folding across a gap would blame the holder for bytes that it doesn't have.

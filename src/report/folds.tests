@@ -3,7 +3,7 @@ import locks/ranges { last_offset }
 // Returns the first byte, last byte and count of each fold of one holder's lines.
 fn folded(ranges: [(Int, Int)]) -> List<(Int, Int, Int)> {
   lines = List.filled_by(ranges.size, place => Fold {
-    holder: Holder { pid: 1, mode: :write, is_certain: true },
+    holder: Holder { pid: 1, mode: :write, is_sure: true },
     range: Range { first: ranges[place].0, last: ranges[place].1 },
     count: 1,
     place,

@@ -9,7 +9,7 @@ pub const end_of_file = 0x7fff_ffff_ffff_ffff
 
 pub data Stretch { first: Int, last: Int }
 pub data NamedLock { pid: Int, mode: Text, bytes: Stretch, asked_line: Int, taken_line: Int }
-pub data Blame { is_certain: Bool, overlap: Stretch, lock: NamedLock }
+pub data Blame { is_sure: Bool, overlap: Stretch, lock: NamedLock }
 
 pub data Paragraph {
   line: Int,
@@ -101,7 +101,7 @@ fn read_paragraph(heading: Str, entries: [Str]) -> Paragraph {
 fn read_blame(entry: Str) -> Blame {
   parts = blanks(entry.trim_prefix("perhaps "), "blocked on _ by _, with a _")
   Blame {
-    is_certain: not entry.starts_with("perhaps "),
+    is_sure: not entry.starts_with("perhaps "),
     overlap: read_bytes(parts[0]),
     lock: read_lock(parts[1], parts[2]),
   }

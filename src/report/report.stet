@@ -126,7 +126,7 @@ fn explain(blocked: Blocked, is_brief: Bool) -> List<Text> {
 
 fn waited_for_sure(blocked: Blocked) -> Bool {
   blockers = blocked.explanation.blockers
-  blockers.is_empty() or blockers.any(blocker => blocker.is_certain)
+  blockers.is_empty() or blockers.any(blocker => blocker.is_sure)
 }
 
 fn ending(request: Request, is_sure: Bool) -> Text {
@@ -150,20 +150,20 @@ inline fn describe_blocker(blocker: Blocker) -> Text {
   claim "  ".bytes + result.bytes == wording.blame(blocker)
 
   conflict = blocker.conflict
-  verb = if blocker.is_certain { "blocked" } else { "perhaps blocked" }
+  verb = if blocker.is_sure { "blocked" } else { "perhaps blocked" }
   holder = process(conflict.lock.request.pid)
   "{verb} on {bytes(conflict.overlap)} by {holder}, with a {describe_lock(conflict.lock)}"
 }
 
 fn fold_blockers(blockers: [Blocker], wanted: Range) -> List<Text> {
   lines = List.filled_by(blockers.size, at => {
-    Fold(at, blockers[at].conflict.lock, blockers[at].is_certain)
+    Fold(at, blockers[at].conflict.lock, blockers[at].is_sure)
   })
 
   folds.fold(lines).map(fold => {
     if fold.count == 1 { return describe_blocker(blockers[fold.place]) }
     overlap = wanted.intersection(fold.range) else panic("each of its locks is in the way")
-    verb = if fold.holder.is_certain { "blocked" } else { "perhaps blocked" }
+    verb = if fold.holder.is_sure { "blocked" } else { "perhaps blocked" }
     "{verb} on {bytes(overlap)} by {process(fold.holder.pid)}, with {describe_fold(fold)}"
   })
 }

@@ -66,7 +66,7 @@ fn named(lock: Lock) -> NamedLock {
 fn paragraph_for(blocked: Blocked) -> Paragraph {
   request = blocked.explanation.request
   blames = blocked.explanation.blockers.map(blocker => Blame {
-    is_certain: blocker.is_certain,
+    is_sure: blocker.is_sure,
     overlap: stretch(blocker.conflict.overlap),
     lock: named(blocker.conflict.lock),
   })

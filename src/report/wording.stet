@@ -18,7 +18,7 @@ internal spec fn heading(request: Request, file: Str) -> [u8] {
 
 internal spec fn blame(blocker: Blocker) -> [u8] {
   conflict = blocker.conflict
-  verb = if blocker.is_certain { "  blocked on " } else { "  perhaps blocked on " }
+  verb = if blocker.is_sure { "  blocked on " } else { "  perhaps blocked on " }
   verb.bytes
     + range_text(conflict.overlap)
     + " by ".bytes
