@@ -6,7 +6,7 @@
 // way are kept beside it.
 pub module
 
-part obstacles
+part downgrades, obstacles
 
 import ./lock_table {
   LockTable, can_share, holds, is_in_way, is_part_of_one, parts_missing_from, parts_outside_all,
@@ -65,7 +65,7 @@ spec fn Explanation.is_no_surer_than(self, earlier: Explanation) -> Bool {
 data Attempt {
   explanation: Explanation,
   lingering: List<Lock>,  // Those that were in its way when it began.
-  doubted_until: Int,     // The last line of the downgrades that made any of its blockers unsure.
+  doubted_until: Int,     // Until this line, a grant may make one of its blockers sure.
 }
 
 pub type Contention {
@@ -173,13 +173,6 @@ pub fn Contention.begin_request(edit self, request: Request) {
   @attempts.push(Attempt { explanation, lingering, doubted_until: @doubted_until(explanation) })
 }
 
-fn Contention.doubted_until(self, explanation: Explanation) -> Int {
-  downgrades = explanation.blockers
-    .filter(blocker => not blocker.is_sure)
-    .flat_map(blocker => @downgrades_by(blocker.conflict.lock.request.pid))
-  downgrades.map(downgrade => downgrade.end_line).max() else 0
-}
-
 // Returns the locks that a request was granted in spite of, though nothing was releasing them.
 // The trace must have left something out. Ask before the request is finished.
 pub fn Contention.contradictions(self, request: Request) -> List<Conflict> {
@@ -240,32 +233,6 @@ pub fn Contention.finish_request(edit self, request: Request) -> Explanation? {
   var explanation = attempt.explanation
   explanation.fall_back_on(attempt.lingering)
   explanation
-}
-
-// A grant can block a downgrade that seemed free to go ahead. The lock that it was to replace is
-// then sure to have been in the way of the requests under way.
-fn Contention.confirm_blockers(edit self, granted: Request) {
-  claim @table == old @table and @attempts.size == (old @attempts).size
-  claim every index, other in old @attempts {
-    @attempts[index].lingering == other.lingering
-      and @attempts[index].explanation.adds(other.explanation, [])
-  }
-
-  for at in 0..@attempts.size {
-    if @attempts[at].doubted_until < granted.end_line { continue }
-    firm = @firm_conflicts(@attempts[at].explanation.request, granted.pid)
-    @attempts[at].explanation.confirm(firm)
-  }
-}
-
-fn Explanation.confirm(edit self, firm: [Conflict]) {
-  claim @adds(old self, [])
-
-  sure = Set.of(firm.map(conflict => (conflict.lock.request, conflict.overlap)))
-  @blockers = @blockers.map(blocker => Blocker {
-    conflict: blocker.conflict,
-    is_sure: blocker.is_sure or sure.has((blocker.conflict.lock.request, blocker.conflict.overlap)),
-  })
 }
 
 // What a request's last word may be, given what it met while it was under way.
@@ -424,42 +391,4 @@ fn sure_only_of(attempt: Explanation, sure: [Conflict]) -> Explanation {
   met = attempt.blockers.map(blocker => blocker.conflict.lock)
   explanation.suspect(parts_missing_from(sure.map(conflict => conflict.lock), met))
   explanation
-}
-
-// Returns the process's requests under way that will put read locks in place of any that it has.
-fn Contention.downgrades_by(self, pid: Pid) -> List<Request> {
-  @attempts.filter_map(attempt => {
-    request = attempt.explanation.request
-    if request.pid == pid and request.mode is :read and request.outcome is :granted {
-      request
-    } else {
-      none
-    }
-  })
-}
-
-// Returns the downgrades that may have taken effect, of those that these conflicts depend on. One
-// may free another, but those that block each other in a ring all stay blocked.
-fn Contention.unblocked_downgrades(self, conflicts: [Conflict], caller: Pid) -> List<Request> {
-  var unblocked = List<Request>(), queue = List<Request>()
-  var behind = Map<Pid, List<Request>>()  // Those that are blocked, for each holder met so far.
-  for conflict in conflicts {
-    held = conflict.lock.request
-    if held.mode is :write and not behind.has(held.pid) {
-      behind[held.pid] = []
-      queue.append(@downgrades_by(held.pid))
-    }
-  }
-
-  while queue.pop() is some(downgrade) {
-    if @holder_of_obstacle(downgrade, unblocked, caller) is some(holder) {
-      if not behind.has(holder) { queue.append(@downgrades_by(holder)) }
-      behind.get_or_insert(holder, []).push(downgrade)
-    } else {
-      unblocked.push(downgrade)
-      queue.append(replace(edit behind[downgrade.pid], []))
-    }
-  }
-
-  unblocked
 }

@@ -1,37 +1,12 @@
-import ./requests { Mode, Outcome }
-import ./samples { asks, bytes }
-
-// Returns a request that may wait, for the first ten bytes.
-fn waits(pid: Pid, mode: Mode, start_line: Int, end_line: Int, outcome: Outcome) -> Request {
-  Request { ..asks(pid, mode, bytes(0, 9), start_line, outcome), can_wait: true, end_line }
-}
-
-fn Contention.run(edit self, request: Request) -> Explanation? {
-  @begin_request(request)
-  @finish_request(request)
-}
-
-// Lists the processes that are blamed, with a question mark after each that isn't sure.
-fn blamed(found: Explanation?) -> Text {
-  explanation = found else return "no wait"
-  explanation.blockers
-    .map(blocker => "{blocker.conflict.lock.request.pid}{if blocker.is_sure { "" } else { "?" }}")
-    .join(" ")
-}
-
-// Returns a file on which process 1 has a write lock on the first ten bytes.
-fn locked_file() -> Contention {
-  var file = Contention()
-  expect file.run(asks(1, :write, bytes(0, 9), 1)) is none
-  file
-}
+import ./requests { Outcome }
+import ./samples { asks, blamed, bytes, locked_file, run, waits }
 
 test "a refusal names each holder in its way" {
   var file = locked_file()
-  _ = file.run(asks(2, :read, bytes(10, 19), 2))
-  expect blamed(file.run(asks(3, :write, whole_file, 3, :refused))) == "1 2"
-  expect blamed(file.run(asks(3, :read, whole_file, 4, :refused))) == "1"
-  expect blamed(file.run(asks(3, :read, bytes(50, 59), 5, :refused))) == ""
+  _ = run(edit file, asks(2, :read, bytes(10, 19), 2))
+  expect blamed(run(edit file, asks(3, :write, whole_file, 3, :refused))) == "1 2"
+  expect blamed(run(edit file, asks(3, :read, whole_file, 4, :refused))) == "1"
+  expect blamed(run(edit file, asks(3, :read, bytes(50, 59), 5, :refused))) == ""
 }
 
 test "a wait also names those who got in ahead of it" {
@@ -39,7 +14,7 @@ test "a wait also names those who got in ahead of it" {
   waiter = waits(2, :write, 2, 6, :granted)
   file.begin_request(waiter)
   file.forget(1)
-  _ = file.run(asks(3, :read, bytes(5, 5), 4))
+  _ = run(edit file, asks(3, :read, bytes(5, 5), 4))
   file.forget(3)
   expect blamed(file.finish_request(waiter)) == "1 3"
 }
@@ -59,42 +34,36 @@ test "a waiter can return before the unlock that freed it" {
   expect file.table.locks.map(lock => lock.request) == [waiter]
 }
 
-test "a reader can return before the downgrade that freed it" {
-  var file = locked_file()
-  file.begin_request(asks(1, :read, bytes(0, 9), 2))
-  expect file.contradictions(waits(2, :read, 3, 3, :granted)).is_empty()
-}
-
 test "a refusal during a handover may be the fault of either side" {
   var file = locked_file()
   file.begin_request(waits(2, :write, 2, 9, :granted))
   file.begin_request(waits(3, :write, 3, 9, :interrupted))
-  expect blamed(file.run(asks(4, :write, whole_file, 4, :refused))) == "1"
+  expect blamed(run(edit file, asks(4, :write, whole_file, 4, :refused))) == "1"
 
   file.begin_release(Release { pid: 1, range: whole_file, line: 5 })
-  expect blamed(file.run(asks(4, :write, whole_file, 6, :refused))) == "1? 2?"
+  expect blamed(run(edit file, asks(4, :write, whole_file, 6, :refused))) == "1? 2?"
 }
 
 test "a lock that's taken while a refusal runs may have come too late to cause it" {
   var file = Contention()
   refusal = Request { ..asks(2, :write, whole_file, 1, :refused), end_line: 3 }
   file.begin_request(refusal)
-  _ = file.run(asks(1, :write, bytes(0, 9), 2))
+  _ = run(edit file, asks(1, :write, bytes(0, 9), 2))
   expect blamed(file.finish_request(refusal)) == "1?"
 }
 
 test "an interrupted wait is explained, and blocks nobody afterward" {
   var file = locked_file()
-  expect blamed(file.run(waits(2, :write, 2, 2, :interrupted))) == "1"
+  expect blamed(run(edit file, waits(2, :write, 2, 2, :interrupted))) == "1"
   file.forget(1)
-  expect blamed(file.run(waits(3, :write, 4, 4, :granted))) == "no wait"
+  expect blamed(run(edit file, waits(3, :write, 4, 4, :granted))) == "no wait"
 }
 
 test "a slow call has waited, even with no holder in sight" {
   var file = Contention()
   request = waits(1, :write, 1, 1, :granted)
-  expect file.run(Request { ..request, duration: 999ms }) is none
-  expect blamed(file.run(Request { ..request, duration: 1s })) == ""
+  expect run(edit file, Request { ..request, duration: 999ms }) is none
+  expect blamed(run(edit file, Request { ..request, duration: 1s })) == ""
 }
 
 test "an interrupted wait may have been held up last by a grant that hasn't returned" {
@@ -108,16 +77,16 @@ test "an interrupted wait may have been held up last by a grant that hasn't retu
 
 test "one sure holder doesn't hide a lock that's being released" {
   var file = locked_file()
-  _ = file.run(asks(2, :write, bytes(10, 19), 2))
+  _ = run(edit file, asks(2, :write, bytes(10, 19), 2))
   file.begin_release(Release { pid: 2, range: whole_file, line: 3 })
-  expect blamed(file.run(asks(3, :write, whole_file, 4, :refused))) == "1 2?"
+  expect blamed(run(edit file, asks(3, :write, whole_file, 4, :refused))) == "1 2?"
 }
 
 test "one sure holder doesn't hide a lock whose grant hasn't returned" {
   var file = locked_file()
   file.begin_request(Request { ..asks(2, :write, bytes(10, 19), 2), end_line: 4 })
   failure = Request { ..asks(3, :write, whole_file, 3, :refused), can_wait: each(false, true) }
-  expect blamed(file.run(failure)) == "1 2?"
+  expect blamed(run(edit file, failure)) == "1 2?"
 }
 
 test "the part of a lock that's unlocked while a refusal runs is named apart from the rest" {
@@ -142,7 +111,7 @@ test "killing a holder later doesn't put its waiters under suspicion" {
   var file = locked_file()
   file.note_dying(1)
   file.begin_request(waits(2, :write, 2, 9, :granted))
-  expect blamed(file.run(asks(3, :write, whole_file, 3, :refused))) == "1"
+  expect blamed(run(edit file, asks(3, :write, whole_file, 3, :refused))) == "1"
 }
 
 test "a grant past one of a dying process's locks shows that the rest are gone" {
@@ -152,22 +121,23 @@ test "a grant past one of a dying process's locks shows that the rest are gone" 
     file.begin_release(Release { pid: 1, range: whole_file, line: 2 })
   }
 
-  _ = file.run(asks(2, :write, bytes(0, 3), 3))
-  expect blamed(file.run(asks(3, :write, whole_file, 4, :refused))) == "2"
+  _ = run(edit file, asks(2, :write, bytes(0, 3), 3))
+  expect blamed(run(edit file, asks(3, :write, whole_file, 4, :refused))) == "2"
 }
 
 test "a grant of bytes that a dying process was unlocking doesn't show that it's dead" {
   var file = locked_file()
   file.note_dying(1)
   file.begin_release(Release { pid: 1, range: bytes(0, 3), line: 2 })
-  _ = file.run(asks(2, :write, bytes(0, 3), 3))
-  expect blamed(file.run(asks(3, :write, whole_file, 4, :refused))) == "1 2"
+  _ = run(edit file, asks(2, :write, bytes(0, 3), 3))
+  expect blamed(run(edit file, asks(3, :write, whole_file, 4, :refused))) == "1 2"
 }
 
 test "a slow exit can explain a slow grant" {
   var file = locked_file()
   file.let_linger(1)
-  expect blamed(file.run(Request { ..waits(2, :write, 3, 3, :granted), duration: 3s })) == "1?"
+  expect blamed(run(edit file, Request { ..waits(2, :write, 3, 3, :granted), duration: 3s }))
+    == "1?"
 }
 
 test "a slow exit can explain a refusal, even if a grant meanwhile shows that the exit is over" {
@@ -175,7 +145,7 @@ test "a slow exit can explain a refusal, even if a grant meanwhile shows that th
   file.let_linger(1)
   refusal = Request { ..asks(2, :write, bytes(0, 3), 3, :refused), end_line: 5 }
   file.begin_request(refusal)
-  _ = file.run(asks(3, :write, bytes(4, 9), 4))
+  _ = run(edit file, asks(3, :write, bytes(4, 9), 4))
   expect blamed(file.finish_request(refusal)) == "1?"
 }
 
@@ -183,58 +153,7 @@ test "a process is alive during its own call, so a waiter that it blocks can't b
   var file = locked_file()
   file.begin_request(waits(2, :write, 2, 9, :granted))
   file.note_dying(1)
-  expect blamed(file.run(asks(1, :write, whole_file, 3, each(Outcome.refused, Outcome.killed))))
-    == ""
-}
-
-// Each of these processes has a write lock on its own byte, and waits to read it and the next.
-fn chain_of_downgrades(count: Size) -> Contention {
-  var file = Contention()
-  for pid in 1..=count + 1 { _ = file.run(asks(pid, :write, bytes(pid, pid), pid)) }
-  for pid in 1..=count {
-    file.begin_request(Request {
-      ..waits(pid, :read, 100 + pid, 900, :granted),
-      range: bytes(pid, pid + 1),
-    })
-  }
-
-  file
-}
-
-test "a chain of downgrades is blocked until the lock at its end may have gone" {
-  count = each(1, 2, 60)
-  var file = chain_of_downgrades(count)
-  refusal = asks(99, :read, bytes(1, 1), 500, :refused)
-  grant = asks(99, :read, bytes(1, 1), 500)
-  expect blamed(file.run(refusal)) == "1" and file.contradictions(grant).size == 1
-
-  if each(false, true) {
-    file.note_dying(count + 1)
-  } else {
-    file.begin_release(Release { pid: count + 1, range: whole_file, line: 400 })
-  }
-
-  expect blamed(file.run(refusal)) == "1?" and file.contradictions(grant).is_empty()
-}
-
-test "downgrades that block each other all stay blocked" {
-  var file = chain_of_downgrades(1)
-  file.begin_request(waits(2, :read, 200, 900, :granted))
-  expect blamed(file.run(asks(3, :write, whole_file, 500, :refused))) == "1 2"
-}
-
-test "a downgrade is blocked by the caller's own lock, even if the caller is about to be killed" {
-  var file = chain_of_downgrades(1)
-  file.note_dying(2)
-  expect blamed(file.run(asks(2, :write, bytes(1, 1), 500, :refused))) == "1"
-}
-
-test "a wait's doubt ends if another lock gets in ahead of the downgrade that caused it" {
-  var file = chain_of_downgrades(1)
-  file.forget(2)
-  waiter = Request { ..waits(3, :read, 200, 800, :interrupted), range: bytes(1, 1) }
-  file.begin_request(waiter)
-  is_blocked_again = each(false, true)
-  _ = file.run(asks(4, :write, if is_blocked_again { bytes(2, 2) } else { bytes(3, 3) }, 300))
-  expect blamed(file.finish_request(waiter)) == if is_blocked_again { "1" } else { "1?" }
+  expect blamed(
+    run(edit file, asks(1, :write, whole_file, 3, each(Outcome.refused, Outcome.killed)))
+  ) == ""
 }
