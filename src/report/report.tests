@@ -1,7 +1,7 @@
 import locks/contention { Contention }
 import locks/ranges { Offset }
-import locks/requests { Mode, Outcome }
-import replay/findings { Failure, Held }
+import locks/requests { Lock, Mode, Outcome }
+import replay/findings { Contradiction, Failure, Held, Listing }
 import ./printed { Blame, MissingRelease, NamedLock, Paragraph, Printed, Stretch, read_report }
 
 data Asked {

@@ -8,7 +8,8 @@ import locks/tenure { Tenure }
 import replay/findings { Findings }
 import strace/timeline { Nanoseconds, Timeline }
 import ./counts { Tally }
-import ./report
+import ./phrases { bytes, process }
+import ./sections { write_problems }
 
 // As they're printed. None stands for any duration in a trace that has no times.
 type Milliseconds = i128
@@ -40,7 +41,7 @@ pub fn write<E>(found: Findings, times: Timeline, top: Size, print: fn(Str) fail
     for line in describe(entry, history.command_of(entry.grant)) { print(line) }
   }
 
-  report.write_problems(found, print)
+  write_problems(found, print)
 }
 
 fn entry_for(grant: Request, take tally: Tally, tenure: Tenure, times: Timeline) -> Entry {
@@ -80,8 +81,8 @@ fn rank(entry: Entry) -> (Bool, Milliseconds, Int, Int, Int) {
 fn describe(entry: Entry, command: Text?) -> List<Text> {
   grant = entry.grant
   tally = entry.tally
-  lock = "{grant.mode} lock on {report.bytes(grant.range)} of {tally.file}"
-  var lines: List<Text> = ["{report.process(grant.pid)}: {lock} taken on line {grant.end_line}"]
+  lock = "{grant.mode} lock on {bytes(grant.range)} of {tally.file}"
+  var lines: List<Text> = ["{process(grant.pid)}: {lock} taken on line {grant.end_line}"]
 
   // strace escapes control characters, so this only changes a damaged line.
   if command is some(list) {
