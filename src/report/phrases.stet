@@ -1,6 +1,8 @@
-// How every kind of report words a process, a range and a lock.
+// How every kind of report words a process, a range, a lock and the lines about locks.
+import locks/contention { Blocker }
 import locks/ranges { Range, last_offset }
 import locks/requests { Lock, Pid }
+import replay/findings { Held }
 import strace/reader { unnamed_thread }
 import ./wording
 
@@ -22,7 +24,7 @@ internal fn bytes(range: Range) -> Text {
 }
 
 internal fn describe_lock(lock: Lock) -> Text {
-  claim result == wording.lock_text(lock)
+  claim result == "a ".bytes + wording.lock_text(lock)
 
   taken = lock.request
   asked = if taken.start_line == taken.end_line {
@@ -31,5 +33,26 @@ internal fn describe_lock(lock: Lock) -> Text {
     " (asked for on line {taken.start_line})"
   }
 
-  "{taken.mode} lock on {bytes(lock.range)} taken on line {taken.end_line}{asked}"
+  "a {taken.mode} lock on {bytes(lock.range)} taken on line {taken.end_line}{asked}"
+}
+
+// The next four are inline so that sharing them with the brief report doesn't slow the full one.
+internal inline fn describe_blocker(blocker: Blocker) -> Text {
+  claim "  ".bytes + result.bytes == wording.blame(blocker)
+
+  lock = blocker.conflict.lock
+  blocked_line(blocker.is_sure, blocker.conflict.overlap, lock.request.pid, describe_lock(lock))
+}
+
+internal inline fn describe_held(held: Held) -> Text {
+  held_line(held.file, held.lock.request.pid, describe_lock(held.lock))
+}
+
+internal inline fn blocked_line(is_sure: Bool, overlap: Range, holder: Pid, locks: Str) -> Text {
+  verb = if is_sure { "blocked" } else { "perhaps blocked" }
+  "{verb} on {bytes(overlap)} by {process(holder)}, with {locks}"
+}
+
+internal inline fn held_line(file: Str, holder: Pid, locks: Str) -> Text {
+  "{file}: {process(holder)} has {locks}"
 }

@@ -1,12 +1,10 @@
 // Puts a replay's findings into words.
 pub module
 
-import locks/contention { Blocker }
-import locks/ranges { Range }
 import locks/requests { Request }
-import replay/findings { Blocked, Findings, Held }
-import ./folds { Fold }
-import ./phrases { bytes, describe_lock, process }
+import replay/findings { Blocked, Findings }
+import ./brief
+import ./phrases { bytes, describe_blocker, describe_held, process }
 import ./sections { say, write_problems, write_section }
 import ./wording
 
@@ -42,7 +40,7 @@ pub fn write<E>(found: Findings, is_brief: Bool, print: fn(Str) fails E) fails E
   }
 
   held = if is_brief {
-    found.held.chunks_by(each => each.file[..]).flat_map(fold_held)
+    found.held.chunks_by(each => each.file[..]).flat_map(brief.fold_held)
   } else {
     found.held.map(describe_held)
   }
@@ -92,7 +90,7 @@ fn explain(blocked: Blocked, is_brief: Bool) -> List<Text> {
   })
 
   if is_brief {
-    for line in fold_blockers(in_order, request.range) { lines.push("  {line}") }
+    for line in brief.fold_blockers(in_order, request.range) { lines.push("  {line}") }
   } else {
     for blocker in in_order { lines.push("  {describe_blocker(blocker)}") }
   }
@@ -120,45 +118,4 @@ fn ending(request: Request, is_sure: Bool) -> Text {
     :killed => "waited until it was killed on line {line}, and was never granted"
     :unfinished => "was still waiting when its trace ended on line {line}"
   }
-}
-
-// This and describe_held are inline so that their second caller doesn't slow the full report.
-inline fn describe_blocker(blocker: Blocker) -> Text {
-  claim "  ".bytes + result.bytes == wording.blame(blocker)
-
-  conflict = blocker.conflict
-  verb = if blocker.is_sure { "blocked" } else { "perhaps blocked" }
-  holder = process(conflict.lock.request.pid)
-  "{verb} on {bytes(conflict.overlap)} by {holder}, with a {describe_lock(conflict.lock)}"
-}
-
-fn fold_blockers(blockers: [Blocker], wanted: Range) -> List<Text> {
-  lines = List.filled_by(blockers.size, at => {
-    Fold(at, blockers[at].conflict.lock, blockers[at].is_sure)
-  })
-
-  folds.fold(lines).map(fold => {
-    if fold.count == 1 { return describe_blocker(blockers[fold.place]) }
-    overlap = wanted.intersection(fold.range) else panic("each of its locks is in the way")
-    verb = if fold.holder.is_sure { "blocked" } else { "perhaps blocked" }
-    "{verb} on {bytes(overlap)} by {process(fold.holder.pid)}, with {describe_fold(fold)}"
-  })
-}
-
-inline fn describe_held(held: Held) -> Text {
-  "{held.file}: {process(held.lock.request.pid)} has a {describe_lock(held.lock)}"
-}
-
-fn fold_held(on_one_file: [Held]) -> List<Text> {
-  lines = List.filled_by(on_one_file.size, at => Fold(at, on_one_file[at].lock))
-  folds.fold(lines).map(fold => {
-    first = on_one_file[fold.place]
-    if fold.count == 1 { return describe_held(first) }
-    "{first.file}: {process(fold.holder.pid)} has {describe_fold(fold)}"
-  })
-}
-
-fn describe_fold(fold: Fold) -> Text {
-  "{fold.count} {fold.holder.mode} locks on {bytes(fold.range)} "
-    + "taken on lines {fold.first_taken} to {fold.last_taken}"
 }

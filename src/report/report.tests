@@ -1,5 +1,5 @@
 import locks/contention { Contention }
-import locks/ranges { Offset }
+import locks/ranges { Offset, Range }
 import locks/requests { Lock, Mode, Outcome }
 import replay/findings { Contradiction, Failure, Held, Listing }
 import ./printed { Blame, MissingRelease, NamedLock, Paragraph, Printed, Stretch, read_report }

@@ -30,7 +30,7 @@ fn describe_contradiction(found: Contradiction) -> Text {
   lock = found.conflict.lock
   "line {found.request.end_line}: {process(found.request.pid)} was granted "
     + "{bytes(found.conflict.overlap)} of {found.file}, "
-    + "though {process(lock.request.pid)} had a {describe_lock(lock)}"
+    + "though {process(lock.request.pid)} had {describe_lock(lock)}"
 }
 
 // Returns one line for each reason, with the numbers of all the lines that it applies to.
