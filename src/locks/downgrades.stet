@@ -58,7 +58,9 @@ fn Contention.confirm_blockers(edit self, granted: Request) {
 
   for at in 0..@attempts.size {
     // Once those downgrades have returned, the bytes in doubt have left the table, and can't turn
-    // firm. So this only saves time, which would grow with the cube of the number of waiters.
+    // firm. So skipping the attempt changes no answer. It keeps a queue of waiters from taking
+    // cubic time, since each grant visits them all, and `firm_conflicts` looks through them all
+    // again.
     if @attempts[at].doubted_until < granted.end_line { continue }
     firm = @firm_conflicts(@attempts[at].explanation.request, granted.pid)
     @attempts[at].explanation.confirm(firm)

@@ -3,8 +3,8 @@
 // - They're an *obstacle* if they're firm, and their holder can't have been killed yet. A request
 //   is surely blocked just if it has one.
 //
-// A blocker is *sure* if the report names it with no "perhaps". Its bytes have to be firm, but
-// needn't be an obstacle, since a killed holder is blamed until the trace shows it dead.
+// A blocker is *sure* if the report names it with no "perhaps". That takes firm bytes, or a grant
+// during the wait. It needn't be an obstacle, since a holder is blamed until it's shown dead.
 //
 // `caller` is always the process whose line is being replayed.
 part of contention

@@ -12,14 +12,14 @@ import strace/events { Event, LockCall, Place, Sighting, Span, Trace }
 import strace/names { Descriptor, working_folder }
 import ./directory { Directory, FileId }
 import ./doubts { Doubts }
-import ./findings { Blocked, Contradiction, Failure, Findings, Listing, Held, Reason }
+import ./findings { Blocked, Contradiction, Failure, Findings, Held, Listing, Reason }
 import ./folders { WorkingFolders }
 import ./hindsight { Hindsight }
 import ./history { History }
-import ./resolver { ChangedName, Resolver }
 import ./machine { Machine, OpenFile }
 import ./namesakes { Namesakes }
 import ./positions { Positions }
+import ./resolver { ChangedName, Resolver }
 
 type Replay {
   shows_names: Bool,             // Whether the trace was recorded with -y.
